@@ -1,0 +1,107 @@
+// Stretches of time, and the arithmetic that decides how many exposures fit in them.
+import json { Json }
+
+// Seconds since 1970, in the years 0 to 9999.
+pub type Instant = Int where -62_167_219_200 <= it <= 253_402_300_799
+
+// The seconds that one exposure takes. It can't outlast a night.
+pub type Exposure = Int where 1 <= it <= 86_400
+
+// It includes its start and leaves out its end.
+pub data Span { start: Instant, end: Instant } where start < end, "has to end after it starts"
+
+pub Span is Json
+
+pub fn Span.seconds(self) -> Int { @end - @start }
+
+pub fn Span.has(self, time: Int) -> Bool { @start <= time < @end }
+
+pub fn Span.overlaps(self, other: Span) -> Bool { @start < other.end and other.start < @end }
+
+pub spec fn is_inside(inner: Span, outer: Span) -> Bool {
+  outer.start <= inner.start and inner.end <= outer.end
+}
+
+pub spec fn are_apart(a: Span, b: Span) -> Bool { a.end <= b.start or b.end <= a.start }
+
+// Returns the parts of `periods` that are inside `window`.
+pub fn within(periods: [Span], window: Span) -> List<Span> {
+  claim every piece in result {
+    is_inside(piece, window) and any period in periods { is_inside(piece, period) }
+  }
+
+  var pieces = List<Span>()
+  for period in periods {
+    if period.overlaps(window) {
+      pieces.push(Span { start: max(period.start, window.start), end: min(period.end, window.end) })
+    }
+  }
+
+  pieces
+}
+
+// Returns the parts of `periods` that none of `gaps` touches.
+pub fn without(periods: [Span], gaps: [Span]) -> List<Span> {
+  claim every piece in result {
+    any period in periods { is_inside(piece, period) }
+  }
+
+  claim every piece in result {
+    every gap in gaps { are_apart(piece, gap) }
+  }
+
+  var pieces = copy periods
+  for gap in gaps { pieces = without_one(pieces, gap) }
+  pieces
+}
+
+fn without_one(periods: [Span], gap: Span) -> List<Span> {
+  claim every piece in result {
+    are_apart(piece, gap) and any period in periods { is_inside(piece, period) }
+  }
+
+  var pieces = List<Span>()
+  for period in periods {
+    if period.start < gap.start {
+      pieces.push(Span { start: period.start, end: min(period.end, gap.start) })
+    }
+
+    if gap.end < period.end {
+      pieces.push(Span { start: max(period.start, gap.end), end: period.end })
+    }
+  }
+
+  pieces
+}
+
+// An exposure can't pause, so what's left over in one period is no use to the next.
+pub fn exposures_in(periods: [Span], exposure: Exposure) -> Int {
+  claim result == periods.sum(period => (period.end - period.start) / exposure)
+
+  periods.sum(period => period.seconds() / exposure)
+}
+
+// Places up to `wanted` exposures as early as they'll go, and returns each unbroken run of them.
+pub fn fit(periods: [Span], exposure: Exposure, wanted: Size) -> List<Span> {
+  claim every run in result {
+    run.seconds() % exposure == 0 and any period in periods { is_inside(run, period) }
+  }
+
+  claim result.sum(run => (run.end - run.start) / exposure)
+    == min(wanted, periods.sum(period => (period.end - period.start) / exposure))
+
+  var runs = List<Span>(), left = wanted
+  for at, period in periods {
+    invariant runs.sum(run => (run.end - run.start) / exposure) == wanted - left
+    invariant wanted - left
+      == min(wanted, periods[..at].sum(each => (each.end - each.start) / exposure))
+
+    count = min(left, period.seconds() / exposure)
+    if count > 0 {
+      runs.push(Span { start: period.start, end: period.start + count * exposure })
+      left -= count
+    }
+  }
+
+  runs
+}

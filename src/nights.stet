@@ -1,0 +1,135 @@
+// One night's sky, minute by minute, and the periods of it in which a target can be photographed.
+import json { Json }
+import time
+import ./filters { Filter }
+import ./horizon { Obstacle }
+import ./sky { Coordinates, Direction, Moon, Orientation, Place }
+import ./spans { Instant, Span }
+
+// A night runs from noon to noon by the Sun, and is known by the date on which it starts.
+pub type Night = time.Date
+
+// How many degrees below the horizon the Sun has to be for the sky to count as dark.
+pub type Darkness = F64 where 6.0 <= it <= 18.0
+
+pub data Site { place: Place, darkness: Darkness = 18.0 }
+
+pub Site is Json
+
+pub data Sample { orientation: Orientation, is_dark: Bool, moon: Moon }
+
+// There's a sample at the start of each minute, and one at the end of the last.
+pub type NightSky { pub readonly night: Night, pub readonly window: Span, samples: List<Sample> }
+
+// Why a target can't be photographed at some moment.
+pub type Hindrance = daylight | horizon | moonlight
+
+const seconds_per_day = 86_400
+const minutes_per_day = 1440
+
+// Noon at Greenwich comes 4 minutes after noon 1° to the east.
+fn noon_offset(place: Place) -> Int {
+  minutes = (place.longitude * 4.0).round().to_int(-720, 720) else panic("longitudes are in range")
+  seconds_per_day / 2 - minutes * 60
+}
+
+pub fn Site.window(self, night: Night) -> Span {
+  start = night.day_number() * seconds_per_day + noon_offset(@place)
+  Span { start, end: start + seconds_per_day }
+}
+
+pub fn Site.night_at(self, moment: Instant) -> Night {
+  time.Date.from_day_number((moment - noon_offset(@place)).floor_div(seconds_per_day))
+}
+
+pub fn after(night: Night, count: Int) -> Night {
+  night.plus_days(count) else panic("nights are far from the ends of the calendar")
+}
+
+pub fn Site.is_dark(self, orientation: Orientation, moment: Instant) -> Bool {
+  orientation.locate(sky.sun_direction(moment)).altitude() <= -@darkness
+}
+
+pub fn NightSky.new(site: Site, night: Night) -> NightSky {
+  window = site.window(night)
+  samples = List.filled_by(minutes_per_day + 1, minute => {
+    moment = window.start + minute * 60
+    orientation = Orientation(site.place, moment)
+    Sample {
+      orientation,
+      is_dark: site.is_dark(orientation, moment),
+      moon: orientation.moon(moment),
+    }
+  })
+
+  NightSky { night, window, samples }
+}
+
+pub fn NightSky.sample_at(self, moment: Int) -> Sample {
+  require @window.has(moment)
+
+  @samples[(moment - @window.start) / 60]
+}
+
+pub fn NightSky.midnight(self) -> Instant { @window.start + seconds_per_day / 2 }
+
+// With no filter, the Moon is ignored.
+pub fn Sample.hindrance(
+  self,
+  obstacles: [Obstacle],
+  target: Direction,
+  filter: Filter?,
+) -> Hindrance? {
+  claim if result is none {
+    @is_dark and horizon.is_clear(obstacles, @orientation.locate(target))
+  }
+
+  if not @is_dark { return :daylight }
+  bearing = @orientation.locate(target)
+  if not horizon.is_clear(obstacles, bearing) { return :horizon }
+  if filter is some(chosen) and chosen.is_moonlit(@moon, bearing) { return :moonlight }
+  none
+}
+
+pub fn NightSky.dark_periods(self) -> List<Span> {
+  periods_of(@window.start, @samples.map(sample => sample.is_dark))
+}
+
+// The periods in which nothing hinders the target, if the night is clear.
+pub fn NightSky.usable(
+  self,
+  obstacles: [Obstacle],
+  target: Coordinates,
+  filter: Filter?,
+) -> List<Span> {
+  direction = target.direction(@window.start)
+  are_usable = @samples.map(sample => sample.hindrance(obstacles, direction, filter) is none)
+  periods_of(@window.start, are_usable)
+}
+
+// Joins samples that are a minute apart into periods. A minute counts only if both its ends passed.
+fn periods_of(start: Instant, passed: [Bool]) -> List<Span> {
+  claim every period in result {
+    start <= period.start and period.end <= start + (passed.size - 1) * 60
+  }
+
+  claim every period in result {
+    every minute in 0..passed.size {
+      if period.start - 60 < start + minute * 60 < period.end + 60 { passed[minute] }
+    }
+  }
+
+  var periods = List<Span>()
+  for minute in 1..passed.size {
+    if not passed[minute - 1] or not passed[minute] { continue }
+
+    end = start + minute * 60
+    if periods.last() is some(last) and last.end == end - 60 {
+      periods[periods.size - 1] = Span { start: last.start, end }
+    } else {
+      periods.push(Span { start: end - 60, end })
+    }
+  }
+
+  periods
+}

@@ -51,7 +51,11 @@ pub fn without(periods: [Span], gaps: [Span]) -> List<Span> {
   }
 
   var pieces = copy periods
-  for gap in gaps { pieces = without_one(pieces, gap) }
+  for gap in gaps {
+    // Most gaps are on other nights.
+    if pieces.any(piece => piece.overlaps(gap)) { pieces = without_one(pieces, gap) }
+  }
+
   pieces
 }
 

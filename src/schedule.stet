@@ -1,0 +1,126 @@
+// What the telescope does and when: the exposures that are planned, and those that were taken.
+import json { Json }
+import ./filters { Filter }
+import ./nights { Night }
+import ./spans { Exposure, Span, are_apart, is_inside }
+
+pub type TargetId = Int where 0 <= it < 1 << 53  // Any JSON reader keeps these exact.
+
+// One target through one filter, which is a row of the table.
+pub data Row { target: TargetId, filter: Filter }
+
+pub data Cell { row: Row, night: Night }
+
+// The planner may replace what it suggested, but not what she assigned herself.
+pub table Status | is_logged: Bool {
+  suggested      | false
+  assigned       | false
+  good           | true
+  spoiled        | true
+}
+
+// An unbroken run of exposures.
+pub data Booking { cell: Cell, status: Status, exposure: Exposure, span: Span }
+  where (span.end - span.start) % exposure == 0, "has to hold whole exposures"
+
+pub type Schedule { pub readonly bookings: List<Booking> = [] }
+  // The telescope never does two things at once.
+  // allow(slow-guard): a file is tested once, and years of observing make a few thousand bookings.
+  claim every later in 0..@bookings.size {
+    every earlier in 0..later { are_apart(@bookings[earlier].span, @bookings[later].span) }
+  }
+
+pub Schedule is Json
+
+pub fn Schedule.new() -> Schedule { Schedule {} }
+
+pub fn Booking.count(self) -> Int { @span.seconds() / @exposure }
+
+pub fn count_of(bookings: [Booking]) -> Int { bookings.sum(booking => booking.count()) }
+
+pub fn seconds_of(bookings: [Booking]) -> Int { bookings.sum(booking => booking.span.seconds()) }
+
+// Returns the runs of this booking's exposures that lie wholly inside one of `periods`.
+pub fn Booking.runs_inside(self, periods: [Span]) -> List<Span> {
+  var runs = List<Span>()
+  for piece in spans.within(periods, @span) {
+    start = @span.start + (piece.start - @span.start).round_up(@exposure)
+    end = @span.start + (piece.end - @span.start) / @exposure * @exposure
+    if start < end { runs.push(Span { start, end }) }
+  }
+
+  runs
+}
+
+// Returns the bookings that pass the test, earliest first.
+pub fn Schedule.select(self, test: fn(Booking) -> Bool) -> List<Booking> {
+  @bookings.filter(test).sorted_by(booking => booking.span.start)
+}
+
+// Returns the parts of `periods` in which the telescope has nothing to do.
+pub fn Schedule.free(self, periods: [Span]) -> List<Span> {
+  claim every piece in result {
+    any period in periods { is_inside(piece, period) }
+  }
+
+  claim every piece in result {
+    every booking in @bookings { are_apart(piece, booking.span) }
+  }
+
+  spans.without(periods, @bookings.map(booking => booking.span))
+}
+
+// The seconds of good exposures for this row.
+pub fn Schedule.progress(self, row: Row) -> Int {
+  claim result == good_seconds(@bookings, row)
+
+  @bookings.sum(booking => {
+    if booking.cell.row == row and booking.status is :good { booking.span.seconds() } else { 0 }
+  })
+}
+
+spec fn good_seconds(bookings: [Booking], row: Row) -> Int {
+  bookings.sum(each => {
+    if each.cell.row == row and each.status == :good { each.span.end - each.span.start } else { 0 }
+  })
+}
+
+// Books up to `wanted` exposures in the earliest free parts of `periods`, and returns how many.
+pub fn Schedule.book(
+  edit self,
+  cell: Cell,
+  status: Status,
+  exposure: Exposure,
+  periods: [Span],
+  wanted: Size,
+) -> Size {
+  claim result <= wanted
+  claim @bookings.size >= old @bookings.size and @bookings[..old @bookings.size] == old @bookings
+  claim every added in @bookings[old @bookings.size..] {
+    added.cell == cell
+      and added.status == status
+      and added.exposure == exposure
+      and any period in periods { is_inside(added.span, period) }
+  }
+
+  // Only good exposures add to progress, and only to their own row's.
+  claim every row: Row {
+    good_seconds(@bookings, row)
+      == good_seconds(old @bookings, row)
+        + if status == :good and row == cell.row { result * exposure } else { 0 }
+  }
+
+  var booked = 0
+  loop {
+    run = spans.fit(@free(periods), exposure, wanted - booked).first() else return booked
+    @bookings.push(Booking { cell, status, exposure, span: run })
+    booked += run.seconds() / exposure
+  }
+}
+
+// Removes the bookings that pass the test, and returns them, earliest first.
+pub fn Schedule.release(edit self, test: fn(Booking) -> Bool) -> List<Booking> {
+  released = @select(test)
+  @bookings.retain(booking => not test(booking))
+  released
+}

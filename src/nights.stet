@@ -19,7 +19,12 @@ pub Site is Json
 pub data Sample { orientation: Orientation, is_dark: Bool, moon: Moon }
 
 // There's a sample at the start of each minute, and one at the end of the last.
-pub type NightSky { pub readonly night: Night, pub readonly window: Span, samples: List<Sample> }
+pub type NightSky {
+  pub readonly site: Site,
+  pub readonly night: Night,
+  pub readonly window: Span,
+  samples: List<Sample>,
+}
 
 // Why a target can't be photographed at some moment.
 pub type Hindrance = daylight | horizon | moonlight
@@ -62,7 +67,7 @@ pub fn NightSky.new(site: Site, night: Night) -> NightSky {
     }
   })
 
-  NightSky { night, window, samples }
+  NightSky { site, night, window, samples }
 }
 
 pub fn NightSky.sample_at(self, moment: Int) -> Sample {

@@ -2,7 +2,7 @@
 import json { Json }
 import ./filters { Filter }
 import ./nights { Night }
-import ./spans { Exposure, Span, are_apart, is_inside }
+import ./spans { Exposure, Instant, Span, are_apart, is_inside }
 
 pub type TargetId = Int where 0 <= it < 1 << 53  // Any JSON reader keeps these exact.
 
@@ -52,6 +52,19 @@ pub fn Booking.runs_inside(self, periods: [Span]) -> List<Span> {
   runs
 }
 
+// Returns the exposures that began before `now`, and then those that are still to come.
+pub fn Booking.split(self, now: Instant) -> (Booking?, Booking?) {
+  if now <= @span.start { return (none, self) }
+
+  boundary = @span.start + (now - @span.start).round_up(@exposure)
+  if boundary >= @span.end { return (self, none) }
+
+  (
+    Booking { ..self, span: Span { start: @span.start, end: boundary } },
+    Booking { ..self, span: Span { start: boundary, end: @span.end } },
+  )
+}
+
 // Returns the bookings that pass the test, earliest first.
 pub fn Schedule.select(self, test: fn(Booking) -> Bool) -> List<Booking> {
   @bookings.filter(test).sorted_by(booking => booking.span.start)
@@ -79,7 +92,7 @@ pub fn Schedule.progress(self, row: Row) -> Int {
   })
 }
 
-spec fn good_seconds(bookings: [Booking], row: Row) -> Int {
+pub spec fn good_seconds(bookings: [Booking], row: Row) -> Int {
   bookings.sum(each => {
     if each.cell.row == row and each.status == :good { each.span.end - each.span.start } else { 0 }
   })
@@ -122,5 +135,34 @@ pub fn Schedule.book(
 pub fn Schedule.release(edit self, test: fn(Booking) -> Bool) -> List<Booking> {
   released = @select(test)
   @bookings.retain(booking => not test(booking))
+  released
+}
+
+// Books as much of `periods` as is free, for the same purpose as `like`.
+pub fn Schedule.fill(edit self, like: Booking, periods: [Span]) {
+  _ = @book(
+    like.cell,
+    like.status,
+    like.exposure,
+    periods,
+    spans.exposures_in(periods, like.exposure),
+  )
+}
+
+// Like `release`, but only for planned exposures that haven't begun.
+pub fn Schedule.release_upcoming(
+  edit self,
+  now: Instant,
+  test: fn(Booking) -> Bool,
+) -> List<Booking> {
+  var released = List<Booking>()
+  for booking in @release(
+    each => not each.status.is_logged and each.span.end > now and test(each)
+  ) {
+    (begun, upcoming) = booking.split(now)
+    if begun is some(part) { @fill(part, [part.span]) }
+    if upcoming is some(part) { released.push(part) }
+  }
+
   released
 }

@@ -4,7 +4,7 @@ const tonight = time.Date { year: 2027, month: 1, day: 9 }
 const red = Cell { row: Row { target: 1, filter: :red }, night: tonight }
 const blue = Cell { row: Row { target: 2, filter: :blue }, night: tonight }
 
-fn span(start: spans.Instant, end: spans.Instant) -> Span { Span { start, end } }
+fn span(start: Instant, end: Instant) -> Span { Span { start, end } }
 
 test "a second target gets only the whole exposures that fit around the first" {
   var schedule = Schedule()
@@ -25,6 +25,13 @@ test "released time is free again" {
   _ = schedule.book(red, :assigned, 100, [span(0, 1000)], 10)
   expect count_of(schedule.release(booking => booking.cell == red)) == 10
   expect schedule.free([span(0, 1000)]) == [span(0, 1000)]
+}
+
+test "an exposure that's under way isn't released as upcoming" {
+  var schedule = Schedule()
+  _ = schedule.book(red, :assigned, 100, [span(0, 1000)], 10)
+  expect count_of(schedule.release_upcoming(250, _ => true)) == 7
+  expect schedule.bookings.map(booking => booking.span) == [span(0, 300)]
 }
 
 test "an exposure that's cut at either end doesn't survive" {

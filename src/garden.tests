@@ -1,0 +1,52 @@
+// A garden in London in January 2027, which the other tests share. The Moon is new on the 7th, and
+// the sky is dark from 18:14 to 06:01 on the 9th.
+import time
+import ./horizon { Obstacle }
+import ./nights { Night, NightSky, Site }
+import ./plan { Plan }
+import ./schedule { Row }
+import ./sky { Coordinates, Place }
+import ./spans { Instant, Span }
+import ./targets { Goal }
+
+pub const london = Site { place: Place { latitude: 51.5, longitude: -0.1 } }
+pub const tonight = time.Date { year: 2027, month: 1, day: 9 }
+pub const afternoon = 1_799_506_800  // 15:00 on the 9th
+
+pub const orion = Coordinates { right_ascension: 5.588, declination: -5.39 }
+pub const pinwheel = Coordinates { right_ascension: 14.053, declination: 54.35 }
+pub const helix = Coordinates { right_ascension: 22.494, declination: -20.84 }
+
+// It hides Orion from 21:46 to 22:54.
+pub const oak = Obstacle { name: "Oak", from: 170.0, to: 190.0, height: 40.0 }
+
+pub const orion_red = Row { target: 1, filter: :red }
+pub const pinwheel_blue = Row { target: 2, filter: :blue }
+
+// Five hours are wanted of Orion in red, and ten of the Pinwheel in blue.
+pub fn two_pictures() -> Plan {
+  var garden = Plan(london)
+  first = garden.add_target("Orion", orion)
+  garden.set_goal(first, Goal { filter: :red, wanted: 5 * 3600, exposure: 300 }, afternoon)
+  second = garden.add_target("Pinwheel", pinwheel)
+  garden.set_goal(second, Goal { filter: :blue, wanted: 10 * 3600, exposure: 600 }, afternoon)
+  garden
+}
+
+pub fn sky_after(count: Int) -> NightSky { NightSky(london, nights.after(tonight, count)) }
+
+// A time of the night of the 9th.
+pub fn at(hour: Int, minute: Int) -> Instant {
+  afternoon + ((hour + 12) % 24 - 3) * 3600 + minute * 60
+}
+
+fn clock(moment: Instant) -> Text { time.format(Moment.from_seconds(moment))[11..16] }
+
+// Each booking, as in "18:14-19:14 Orion R assigned".
+pub fn timetable(garden: Plan) -> List<Text> {
+  garden.schedule.select(_ => true).map(booking => {
+    row = booking.cell.row
+    times = "{clock(booking.span.start)}-{clock(booking.span.end)}"
+    "{times} {garden.target(row.target).name} {row.filter.label} {booking.status.name}"
+  })
+}

@@ -1,0 +1,66 @@
+import ./garden { afternoon, at, oak, orion_red, pinwheel_blue, sky_after, timetable, two_pictures }
+
+test "a second target gets the time that the first leaves" {
+  var plan = two_pictures()
+  expect plan.assign(sky_after(0), orion_red, :assigned, 60, afternoon) == 60
+  expect plan.assign(sky_after(0), pinwheel_blue, :assigned, 60, afternoon) == 40
+  expect timetable(plan) == ["18:14-23:14 Orion R assigned", "23:14-05:54 Pinwheel B assigned"]
+  expect plan.unplanned(orion_red, afternoon) == 0
+    and plan.unplanned(pinwheel_blue, afternoon) == 20
+  expect plan.remaining(orion_red) == 5 * 3600
+}
+
+test "time that has gone by can't be planned" {
+  var plan = two_pictures()
+  expect plan.assign(sky_after(-1), orion_red, :assigned, 60, afternoon) == 0
+  expect plan.assign(sky_after(0), orion_red, :assigned, 60, at(3, 0)) == 10
+}
+
+test "nothing is expected of a past night that wasn't logged" {
+  var plan = two_pictures()
+  _ = plan.assign(sky_after(0), orion_red, :assigned, 60, afternoon)
+  expect plan.unplanned(orion_red, afternoon + 24 * 3600) == 60
+}
+
+test "a cell grows and shrinks at its end, and keeps what has begun" {
+  var plan = two_pictures()
+  plan.adjust(sky_after(0), orion_red, 12, afternoon)
+  plan.adjust(sky_after(0), orion_red, 3, afternoon)
+  expect timetable(plan) == ["18:14-19:29 Orion R assigned"]
+  plan.adjust(sky_after(0), orion_red, -99, at(18, 30))
+  expect timetable(plan) == ["18:14-18:34 Orion R assigned"]
+}
+
+test "a new tree takes away the exposures that it touches" {
+  var plan = two_pictures()
+  _ = plan.assign(sky_after(0), orion_red, :assigned, 60, afternoon)
+  plan.set_obstacles([oak])
+  expect timetable(plan) == ["18:14-21:44 Orion R assigned", "22:54-23:14 Orion R assigned"]
+}
+
+test "corrected coordinates, or a move, take away what's no longer usable" {
+  var plan = two_pictures()
+  _ = plan.assign(sky_after(0), orion_red, :assigned, 60, afternoon)
+  var moved = copy plan
+  moved.set_site(Site { place: sky.Place { latitude: -34.0, longitude: 151.0 } })
+  plan.change_target(1, "Far south", Coordinates { right_ascension: 5.588, declination: -69.0 })
+  expect timetable(plan).is_empty() and timetable(moved).is_empty()
+}
+
+test "longer exposures are fitted into the time that was planned" {
+  var plan = two_pictures()
+  _ = plan.assign(sky_after(0), orion_red, :assigned, 5, afternoon)
+  plan.set_goal(1, Goal { filter: :red, wanted: 3600, exposure: 600 }, afternoon)
+  expect timetable(plan) == ["18:14-18:34 Orion R assigned"]
+}
+
+test "removing a target or a filter frees its time, and a new target starts afresh" {
+  var plan = two_pictures()
+  _ = plan.assign(sky_after(0), orion_red, :assigned, 5, afternoon)
+  _ = plan.assign(sky_after(0), pinwheel_blue, :assigned, 5, afternoon)
+  plan.remove_target(1)
+  expect timetable(plan) == ["18:39-19:29 Pinwheel B assigned"]
+  plan.remove_goal(pinwheel_blue)
+  _ = plan.add_target("Helix", garden.helix)
+  expect timetable(plan).is_empty() and plan.targets.all(target => target.goals.is_empty())
+}

@@ -5,17 +5,24 @@ import ./horizon { Obstacle }
 import ./nights { Night, NightSky, Site }
 import ./schedule { Booking, Cell, Row, Schedule, Status, TargetId }
 import ./sky { Coordinates }
-import ./spans { Instant, Span }
+import ./spans { Exposure, Instant, Span }
 import ./targets { Goal, Target }
 
 pub type Plan {
   pub readonly site: Site,
   pub readonly obstacles: List<Obstacle> = [],
   pub readonly targets: List<Target> = [],
+  pub readonly clouds: List<Span> = [],
   pub readonly schedule: Schedule = Schedule.new(),
 }
 
 pub Plan is Json { is_saved = true }
+
+// What came of one cell.
+pub data Outcome { good: Size, spoiled: Size, exposure: Exposure }
+
+// Why an outcome can't be logged. The numbers are how many exposures did fit.
+pub type LogError = night_to_come | too_many_good(Size) | too_many_taken(Size)
 
 pub fn Plan.new(site: Site) -> Plan { Plan { site } }
 
@@ -37,7 +44,7 @@ pub fn Plan.bookings_in(self, cell: Cell) -> List<Booking> {
 pub fn Plan.usable(self, night_sky: NightSky, id: TargetId, filter: Filter?) -> List<Span> {
   require night_sky.site == @site
 
-  night_sky.usable(@obstacles, @target(id).coordinates, filter)
+  spans.without(night_sky.usable(@obstacles, @target(id).coordinates, filter), @clouds)
 }
 
 // The seconds of good exposures that this row still lacks.
@@ -102,6 +109,73 @@ pub fn Plan.unassign(edit self, test: fn(Cell) -> Bool) -> Int {
     @schedule.release(booking => not booking.status.is_logged and test(booking.cell))
   )
 }
+
+// Records what came of a cell, in place of what was planned or logged there before. Exposures that
+// haven't begun, and aren't part of the outcome, stay planned.
+pub fn Plan.log(edit self, night_sky: NightSky, row: Row, outcome: Outcome, now: Instant) {
+  claim if fails { identical(self, old self) }
+
+  // The cell adds its good exposures to the row's other nights, however many were spoiled.
+  claim if succeeds {
+    schedule.good_seconds(@schedule.bookings, row)
+      == schedule.good_seconds_elsewhere(old @schedule.bookings, Cell {
+        row,
+        night: night_sky.night,
+      }) + outcome.good * outcome.exposure
+  }
+
+  if now < night_sky.window.start { fail LogError.night_to_come }
+
+  cell = Cell { row, night: night_sky.night }
+  var draft = copy @schedule
+  earlier = draft.clear(cell)
+
+  // Exposures go in the cell's own time first, and then in any other that was free and usable.
+  clear = @clear_runs(earlier) + @usable(night_sky, row.target, row.filter)
+  good = draft.book(cell, :good, outcome.exposure, clear, outcome.good)
+  if good < outcome.good { fail LogError.too_many_good(good) }
+
+  clear_or_cloudy = earlier.map(booking => booking.span)
+    + night_sky.usable(@obstacles, @target(row.target).coordinates, row.filter)
+  spoiled = draft.book(cell, :spoiled, outcome.exposure, clear_or_cloudy, outcome.spoiled)
+  if spoiled < outcome.spoiled { fail LogError.too_many_taken(good + spoiled) }
+
+  for booking in earlier {
+    if not booking.status.is_logged and booking.split(now).1 is some(upcoming) {
+      draft.fill(upcoming, upcoming.runs_inside(draft.free([upcoming.span])))
+    }
+  }
+
+  @schedule = draft
+}
+
+// The runs of these bookings' exposures that no cloud touches.
+fn Plan.clear_runs(self, bookings: [Booking]) -> List<Span> {
+  bookings.flat_map(booking => booking.runs_inside(spans.without([booking.span], @clouds)))
+}
+
+// Planned exposures that the cloud touches are dropped, and good ones become spoiled.
+pub fn Plan.add_cloud(edit self, cloud: Span) {
+  @clouds = spans.without(@clouds, [cloud]) + [cloud]
+  @trim_planned()
+
+  touched = @schedule.select(booking => booking.status is :good and booking.span.overlaps(cloud))
+  for cell in Set.of(touched.map(booking => booking.cell)) { @spoil_clouded(cell) }
+}
+
+// A log doesn't say which exposures were spoiled, so those that it has are taken to be the clouded
+// ones. Otherwise a cloud that she had already allowed for would cost her twice.
+fn Plan.spoil_clouded(edit self, cell: Cell) {
+  logged = @schedule.release(booking => booking.cell == cell and booking.status.is_logged)
+  var good = schedule.count_of(logged.filter(booking => booking.status is :good))
+  for booking in logged {
+    good -= @schedule.book(cell, :good, booking.exposure, @clear_runs([booking]), good)
+    @schedule.fill(Booking { ..booking, status: :spoiled }, [booking.span])
+  }
+}
+
+// This makes the time usable again, but doesn't bring back exposures.
+pub fn Plan.remove_clouds(edit self, window: Span) { @clouds = spans.without(@clouds, [window]) }
 
 pub fn Plan.add_target(edit self, name: Str, coordinates: Coordinates) -> TargetId {
   var id = 1

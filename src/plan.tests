@@ -64,3 +64,78 @@ test "removing a target or a filter frees its time, and a new target starts afre
   _ = plan.add_target("Helix", garden.helix)
   expect timetable(plan).is_empty() and plan.targets.all(target => target.goals.is_empty())
 }
+
+const morning = at(8, 0)
+
+// Orion is assigned from 18:14 to 23:14.
+fn assigned() -> Plan {
+  var plan = two_pictures()
+  _ = plan.assign(sky_after(0), orion_red, :assigned, 60, afternoon)
+  plan
+}
+
+fn outcome(good: Size, spoiled: Size) -> Outcome { Outcome { good, spoiled, exposure: 300 } }
+
+test "spoiled exposures remain to be taken, and a second log corrects the first" {
+  var plan = assigned()
+  plan.log(sky_after(0), orion_red, outcome(48, 12), morning)
+  expect plan.remaining(orion_red) == 3600 and plan.unplanned(orion_red, morning) == 12
+  plan.log(sky_after(0), orion_red, outcome(0, 6), morning)
+  expect plan.remaining(orion_red) == 5 * 3600
+  expect timetable(plan) == ["18:14-18:44 Orion R spoiled"]
+}
+
+test "a log in the middle of the night leaves the rest planned" {
+  var plan = assigned()
+  plan.log(sky_after(0), orion_red, outcome(10, 1), at(19, 30))
+  expect timetable(plan)
+    == ["18:14-19:04 Orion R good", "19:04-19:09 Orion R spoiled", "19:34-23:14 Orion R assigned"]
+}
+
+test "a night that wasn't planned can be logged, but not with more than fits" {
+  var plan = two_pictures()
+  expect plan.log(sky_after(0), orion_red, outcome(116, 0), morning) fails :too_many_good(115)
+  expect plan.log(sky_after(0), orion_red, outcome(100, 16), morning) fails :too_many_taken(115)
+  expect plan.log(sky_after(1), orion_red, outcome(1, 0), morning) fails :night_to_come
+  expect plan == two_pictures()
+  plan.log(sky_after(0), orion_red, outcome(115, 0), morning)
+  expect plan.remaining(orion_red) == 0
+}
+
+test "a cloud drops the planned exposures that it touches, until it's removed" {
+  var plan = assigned()
+  plan.add_cloud(Span { start: at(20, 0), end: at(21, 0) })
+  expect timetable(plan) == ["18:14-19:59 Orion R assigned", "21:04-23:14 Orion R assigned"]
+  expect plan.unplanned(orion_red, afternoon) == 13
+
+  plan.remove_clouds(sky_after(0).window)
+  plan.adjust(sky_after(0), orion_red, 13, afternoon)
+  expect timetable(plan) == timetable(assigned())
+}
+
+test "a cloud spoils logged exposures, but not twice" {
+  spoiled = each(0, 13, 20)
+  var plan = assigned()
+  plan.log(sky_after(0), orion_red, outcome(60 - spoiled, spoiled), morning)
+  plan.add_cloud(Span { start: at(20, 0), end: at(21, 0) })
+  expect plan.remaining(orion_red) == max(spoiled, 13) * 300
+  expect schedule.count_of(plan.schedule.bookings) == 60
+}
+
+test "under an overcast sky, exposures can only have been spoiled" {
+  var plan = assigned()
+  plan.add_cloud(sky_after(0).window)
+  expect plan.log(sky_after(0), orion_red, outcome(1, 0), morning) fails :too_many_good(0)
+  plan.log(sky_after(0), orion_red, outcome(0, 5), morning)
+  expect timetable(plan) == ["18:14-18:39 Orion R spoiled"]
+}
+
+test "a log outlasts a new tree, a new exposure length and unassigning" {
+  var plan = assigned()
+  plan.log(sky_after(0), orion_red, outcome(58, 2), morning)
+  logged = timetable(plan)
+  plan.set_obstacles([oak])
+  plan.set_goal(1, Goal { filter: :red, wanted: 5 * 3600, exposure: 60 }, afternoon)
+  expect plan.unassign(_ => true) == 0
+  expect timetable(plan) == logged and plan.remaining(orion_red) == 600
+}

@@ -98,6 +98,11 @@ pub spec fn good_seconds(bookings: [Booking], row: Row) -> Int {
   })
 }
 
+// What the cell's row has from its other nights.
+pub spec fn good_seconds_elsewhere(bookings: [Booking], cell: Cell) -> Int {
+  good_seconds(bookings.filter(each => each.cell != cell), cell.row)
+}
+
 // Books up to `wanted` exposures in the earliest free parts of `periods`, and returns how many.
 pub fn Schedule.book(
   edit self,
@@ -136,6 +141,13 @@ pub fn Schedule.release(edit self, test: fn(Booking) -> Bool) -> List<Booking> {
   released = @select(test)
   @bookings.retain(booking => not test(booking))
   released
+}
+
+// Releases all that a cell has, whether planned or logged.
+pub fn Schedule.clear(edit self, cell: Cell) -> List<Booking> {
+  claim @bookings == (old @bookings).filter(each => each.cell != cell)
+
+  @release(booking => booking.cell == cell)
 }
 
 // Books as much of `periods` as is free, for the same purpose as `like`.

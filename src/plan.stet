@@ -1,5 +1,6 @@
 // All that she has entered, and the changes that she can make to it.
 import json { Json }
+import time
 import ./filters { Filter }
 import ./horizon { Obstacle }
 import ./nights { Night, NightSky, Site }
@@ -108,6 +109,13 @@ pub fn Plan.unassign(edit self, test: fn(Cell) -> Bool) -> Int {
   schedule.count_of(
     @schedule.release(booking => not booking.status.is_logged and test(booking.cell))
   )
+}
+
+// Removes what was suggested for `count` nights, apart from exposures that have begun.
+pub fn Plan.withdraw_suggestions(edit self, first: Night, count: Size, now: Instant) {
+  _ = @schedule.release_upcoming(now, booking => {
+    booking.status is :suggested and 0 <= time.days_between(first, booking.cell.night) < count
+  })
 }
 
 // Records what came of a cell, in place of what was planned or logged there before. Exposures that

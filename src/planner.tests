@@ -2,7 +2,6 @@ import ./filters { Filter }
 import ./garden {
   afternoon, at, orion_red, pinwheel_blue, sky_after, timetable, tonight, two_pictures,
 }
-import ./spans { Span }
 import ./targets { Goal }
 
 fn hours(filter: Filter, count: Int) -> Goal {

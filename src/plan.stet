@@ -27,6 +27,29 @@ pub type LogError = night_to_come | too_many_good(Size) | too_many_taken(Size)
 
 pub fn Plan.new(site: Site) -> Plan { Plan { site } }
 
+// Says what's wrong with a plan from a file, beyond what its types rule out.
+pub fn Plan.flaw(self) -> LogLine? {
+  if Set.of(@targets.map(target => target.id)).size < @targets.size {
+    return "two targets have the same id"
+  }
+
+  rows = @targets.flat_map(target => target.goals.map(goal => target.row(goal)))
+  known = Set.of(rows)
+  if known.size < rows.size { return "a target has two goals for one filter" }
+
+  for booking in @schedule.bookings {
+    if not known.has(booking.cell.row) { return "a booking is for a missing target or filter" }
+
+    // The night's start depends on the longitude, which she may have changed since.
+    offset = booking.span.start - booking.cell.night.start_of_day().seconds()
+    if not 0 <= offset <= 2 * 86_400 or not 1 <= booking.cell.night.year <= 9998 {
+      return "a booking isn't on its night"
+    }
+  }
+
+  none
+}
+
 fn Plan.position(self, id: TargetId) -> Size {
   @targets.find_where(target => target.id == id) else panic("an id comes from this plan")
 }
@@ -235,7 +258,7 @@ pub fn Plan.set_obstacles(edit self, take obstacles: List<Obstacle>) {
 }
 
 // Drops each planned exposure that's no longer in usable time. Logged ones are history, and stay.
-fn Plan.trim_planned(edit self) {
+pub fn Plan.trim_planned(edit self) {
   planned = @schedule.release(booking => not booking.status.is_logged)
   for night, bookings in planned.group_by(booking => booking.cell.night) {
     night_sky = NightSky(@site, night)

@@ -1,7 +1,8 @@
 // The state of the interface, and what she can do to it. It uses no ports, so it's told the time.
 import zone { Zone }
 import ./forms { Form }
-import ./nights { Site }
+import ./nights { Night, Site }
+import ./outlook { Line, Outlook }
 import ./plan { Plan }
 import ./sky { Place }
 import ./spans { Instant }
@@ -17,6 +18,10 @@ pub type App {
   pub readonly revision: Int = 0,
   pub readonly local: Frozen<Zone>,
   pub readonly now: Instant,
+  pub readonly outlook: Frozen<Outlook> = Frozen.of(Outlook.new()),
+  // The selected cell, as a position among the outlook's lines and a night.
+  pub readonly selected: Size = 0,
+  pub readonly night: Night,
   pub form: Form? = none,
   pub notice: Text = "",
   earlier_plans: List<Frozen<Plan>> = [],
@@ -24,16 +29,54 @@ pub type App {
 
 pub fn App.new(take saved: Plan?, take local: Zone, now: Instant) -> App {
   has_site = saved is not none
-  App {
-    plan: Frozen.of(saved else Plan(Site { place: Place { latitude: 0.0, longitude: 0.0 } })),
+  first = saved else Plan(Site { place: Place { latitude: 0.0, longitude: 0.0 } })
+  var state = App {
+    night: first.site.night_at(now),
+    plan: Frozen.of(first),
     has_site,
     local: Frozen.of(local),
     now,
     form: if has_site { none } else { forms.site(none) },
   }
+
+  if has_site { state.refresh() }
+  state
 }
 
-pub fn App.set_time(edit self, now: Instant) { @now = now }
+pub fn App.tonight(self) -> Night { @plan.site.night_at(@now) }
+
+// Names a night by the date that her clock shows on its afternoon. Near the date line, that can be
+// a day away from the date by the Sun.
+pub fn App.date(self, pattern: Str, night: Night) -> Text {
+  @local.format(pattern, Moment.from_seconds(@plan.site.window(night).start))
+}
+
+pub fn App.line(self) -> Line? { @outlook.lines.get(@selected) }
+
+pub fn App.set_time(edit self, now: Instant) {
+  was_tonight = @tonight()
+  @now = now
+  if @has_site and @tonight() != was_tonight { @refresh() }
+}
+
+// Stops at the first or the last line.
+pub fn App.select(edit self, line: Int) { @selected = max(min(line, @outlook.lines.size - 1), 0) }
+
+pub fn App.go_to(edit self, night: Night) {
+  @night = night
+  site = @plan.site
+  @outlook.edit_value(view => view.look_around(site, night))
+}
+
+// Brings the outlook up to date. The selection follows its line if the order changes.
+fn App.refresh(edit self) {
+  line = @line()
+  (current, tonight) = (copy @plan, @tonight())
+  @outlook.edit_value(view => view.rank(current.value, tonight))
+
+  @select(@outlook.lines.find_where(each => each == line) else @selected)
+  @go_to(@night)
+}
 
 // Every change to the plan comes through here, so each can be undone and is saved.
 fn App.commit(edit self, take draft: Plan) {
@@ -41,6 +84,8 @@ fn App.commit(edit self, take draft: Plan) {
     if draft == @plan.value { return }
     if @earlier_plans.size == undo_depth { _ = @earlier_plans.remove(0) }
     @earlier_plans.push(@plan)
+  } else {
+    @night = draft.site.night_at(@now)
   }
 
   @has_site = true
@@ -50,6 +95,7 @@ fn App.commit(edit self, take draft: Plan) {
 fn App.show_plan(edit self, take shown: Frozen<Plan>) {
   @plan = shown
   @revision += 1
+  @refresh()
 }
 
 // Takes up a plan that was changed elsewhere.

@@ -71,6 +71,14 @@ pub fn Plan.usable(self, night_sky: NightSky, id: TargetId, filter: Filter?) -> 
   spans.without(night_sky.usable(@obstacles, @target(id).coordinates, filter), @clouds)
 }
 
+// The parts of `periods` that are still to come, and in which the telescope has nothing to do.
+pub fn Plan.still_free(self, periods: [Span], now: Instant) -> List<Span> {
+  last = periods.last() else return []
+  if now >= last.end { return [] }
+
+  @schedule.free(spans.within(periods, Span { start: now, end: last.end }))
+}
+
 // The seconds of good exposures that this row still lacks.
 pub fn Plan.remaining(self, row: Row) -> Int { max(@goal(row).wanted - @schedule.progress(row), 0) }
 

@@ -3,12 +3,14 @@ import extra/term_ui as ui
 import extra/tui { Style }
 import ./app { App }
 import ./forms
+import ./grid
+import ./nights
 import ./notation
+import ./styles { alarming, muted }
 
 pub type Resolution = reload | overwrite
 
-const muted = Style { dim: true }
-const alarming = Style { color: :red, bold: true }
+const page_lines = 10
 
 // This runs several times for each key, so the plan changes only inside a handler.
 pub fn show(edit state: App) {
@@ -19,15 +21,15 @@ pub fn show(edit state: App) {
   })
 
   title_bar(state)
-  ui.spacer()
-  ui.label(" {state.notice}", style: Style { color: :yellow })
+  if state.has_site { grid.show(state) } else { ui.spacer() }
+  ui.label(" {state.notice}", style: styles.caution)
   if state.has_site { shortcuts(edit state) }
   form_dialog(edit state)
 }
 
 fn title_bar(state: App) {
   ui.row(style: Style { reverse: true }, () => {
-    ui.label(" Clear Nights, Few Hours", style: Style { bold: true }, width: :fill)
+    ui.label(" Clear Nights, Few Hours", style: styles.heading, width: :fill)
     if not state.has_site { return }
 
     place = state.plan.site.place
@@ -39,6 +41,15 @@ fn title_bar(state: App) {
 }
 
 fn shortcuts(edit state: App) {
+  if ui.is_pressed(:up) { state.select(state.selected - 1) }
+  if ui.is_pressed(:down) { state.select(state.selected + 1) }
+  if ui.is_pressed(:page_up) { state.select(state.selected - page_lines) }
+  if ui.is_pressed(:page_down) { state.select(state.selected + page_lines) }
+  if ui.is_pressed(:left) { state.go_to(nights.after(state.night, -1)) }
+  if ui.is_pressed(:right) { state.go_to(nights.after(state.night, 1)) }
+  if ui.is_pressed(:char('[')) { state.go_to(nights.after(state.night, -7)) }
+  if ui.is_pressed(:char(']')) { state.go_to(nights.after(state.night, 7)) }
+  if ui.is_pressed(:char('.')) { state.go_to(state.tonight()) }
   if ui.is_pressed(:char('s')) { state.form = forms.site(state.plan.site) }
   if ui.is_pressed(:char('u')) { state.undo() }
   if ui.is_pressed(:char('q')) { ui.quit() }

@@ -1,7 +1,13 @@
 // A Session runs the view with no terminal.
 import zone { Zone }
-import ./garden { afternoon }
+import ./garden { afternoon, two_pictures }
 import ./plan { Plan }
+import ./targets
+
+const up = "\x1b[A"
+const down = "\x1b[B"
+const right = "\x1b[C"
+const left = "\x1b[D"
 
 type Screen { state: App, session: ui.Session }
 
@@ -10,9 +16,16 @@ fn Screen.new(take saved: Plan?) -> Screen {
 }
 
 // Returns the text on the screen after these keys are typed.
-fn Screen.press(edit self, keys: Str) -> Text {
+fn Screen.press(edit self, keys: Str) -> Text { @frame_after(keys).text() }
+
+// Returns the text of the selected cell after these keys are typed.
+fn Screen.cell(edit self, keys: Str) -> Text {
+  ui.highlighted_text(@frame_after(keys)).lines()[1..].join("|").trim()
+}
+
+fn Screen.frame_after(edit self, keys: Str) -> tui.Frame {
   @session.send_keys(keys, uses_alt: false)
-  @session.render((edit provider) => with ui.View = edit provider { show(edit @state) }).text()
+  @session.render((edit provider) => with ui.View = edit provider { show(edit @state) })
 }
 
 test "the first run asks where she is, until it gets an answer that makes sense" {
@@ -37,4 +50,41 @@ test "a blank field keeps its value, and a change can be undone" {
   expect screen.press("s40\r\r\r").contains("40°N 0.1°W")
   expect screen.press("u").contains("51.5°N 0.1°W")
   expect screen.press("u").contains("nothing to undo")
+}
+
+test "each cell shows the time of the whole exposures that fit" {
+  var screen = Screen(two_pictures())
+  expect screen.cell("") == "9:38"
+  expect screen.cell(down) == "9:35"
+  expect screen.cell(down + down) == "11:40"
+}
+
+test "the table moves through the nights, and back to tonight" {
+  var screen = Screen(two_pictures())
+  expect screen.press(down + "]]]]]]").contains("February 2027")
+  expect screen.cell("") == "·"  // The Moon is full.
+  expect screen.press("." + left + left + right).contains("Fri 8")
+  expect screen.cell(right + up) == "9:38"
+}
+
+test "the picture that leaves first is at the top" {
+  var garden_plan = two_pictures()
+  helix = garden_plan.add_target("Helix", garden.helix)
+  garden_plan.set_goal(
+    helix,
+    targets.Goal { filter: :oxygen, wanted: 3600, exposure: 60 },
+    afternoon,
+  )
+  var screen = Screen(garden_plan)
+  names = screen.press("").lines().filter(line => line.contains(" by "))
+  expect names[0].contains("Helix") and names[1].contains("Orion") and names[2].contains("Pinwheel")
+  expect names[1].contains("by 18 Apr")
+}
+
+test "a long table scrolls to keep the selection in view" {
+  var garden_plan = Plan(garden.london)
+  for number in 1..=40 { _ = garden_plan.add_target("Star {number}", garden.orion) }
+  var screen = Screen(garden_plan)
+  expect screen.press("").contains("↓")
+  expect screen.press(down.repeat(50)).contains("›Star 40") and not screen.press("").contains("↓")
 }

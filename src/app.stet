@@ -9,6 +9,8 @@ import ./spans { Instant }
 
 const undo_depth = 100
 
+pub type Popup = removal(Line)
+
 // The event loop copies this for each key, so whatever is large is Frozen.
 pub type App {
   pub readonly plan: Frozen<Plan>,
@@ -23,6 +25,7 @@ pub type App {
   pub readonly selected: Size = 0,
   pub readonly night: Night,
   pub form: Form? = none,
+  pub popup: Popup? = none,
   pub notice: Text = "",
   earlier_plans: List<Frozen<Plan>> = [],
 }
@@ -100,7 +103,7 @@ fn App.show_plan(edit self, take shown: Frozen<Plan>) {
 
 // Takes up a plan that was changed elsewhere.
 pub fn App.reload(edit self, take loaded: Plan) {
-  (@has_site, @form, @earlier_plans) = (true, none, [])
+  (@has_site, @form, @popup, @earlier_plans) = (true, none, none, [])
   @show_plan(Frozen.of(loaded))
   @notice = "The plan was read again from its file."
 }
@@ -119,11 +122,38 @@ pub fn App.undo(edit self) {
 pub fn App.submit(edit self) {
   edit form = @form else return
   var draft = copy @plan.value
-  @notice = form.apply(edit draft) catch problem {
+  @notice = form.apply(edit draft, @now) catch problem {
     form.problem = problem
     return
   }
 
+  is_new_target = form.purpose is :new_target
   @form = none
+  @commit(draft)
+  if is_new_target and @plan.targets.last() is some(added) {
+    @select(@outlook.lines.find_where(line => line.target == added.id) else panic("it has lines"))
+    @select(@selected + 1)
+  }
+}
+
+// As in "Orion R".
+pub fn App.name_of(self, line: Line) -> Text {
+  name = @plan.target(line.target).name
+  if line.filter is some(filter) { "{name} {filter.label}" } else { name }
+}
+
+pub fn App.edit_line(edit self, line: Line) {
+  target = @plan.target(line.target)
+  @form = if line.row() is some(row) {
+    forms.goal(target, @plan.goal(row))
+  } else {
+    forms.target(target)
+  }
+}
+
+pub fn App.remove_line(edit self, line: Line) {
+  var draft = copy @plan.value
+  if line.row() is some(row) { draft.remove_goal(row) } else { draft.remove_target(line.target) }
+  @notice = "{@name_of(line)} is deleted. Press u to undo."
   @commit(draft)
 }

@@ -1,13 +1,17 @@
 // The questions that the program asks, and what each set of answers does to the plan.
+import ./filters { Filter }
 import ./nights { Darkness, Site }
 import ./notation
 import ./plan { Plan }
-import ./sky { Place }
+import ./schedule { Row, TargetId }
+import ./sky { Coordinates, Place }
+import ./spans { Exposure, Instant }
+import ./targets { Goal, Target, Wanted }
 
 // A field that's left blank takes its default.
 pub data Field { label: Text, hint: Text, default: Text = "", typed: Text = "" }
 
-pub type Purpose = site
+pub type Purpose = site | new_target | target(TargetId) | new_goals(TargetId) | goal(Row)
 
 // `field` is the position of the one that she should correct.
 pub data Invalid { field: Size, message: Text }
@@ -23,9 +27,22 @@ fn invalid(field: Size, message: Str) -> Invalid { Invalid { field, message } }
 
 // Changes the plan as the answers say, and returns what to tell her. After a failure the plan may
 // be half changed, so pass a draft.
-pub fn Form.apply(self, edit draft: Plan) -> Text {
+pub fn Form.apply(self, edit draft: Plan, now: Instant) -> Text {
   match @purpose {
     :site => @apply_site(edit draft)
+    :new_target => {
+      id = draft.add_target(@target_name(), @coordinates())
+      @add_goals(edit draft, id, 3, now)
+    }
+    :target(id) => {
+      draft.change_target(id, @target_name(), @coordinates())
+      "{@target_name()} is changed."
+    }
+    :new_goals(id) => @add_goals(edit draft, id, 0, now)
+    :goal(row) => {
+      draft.set_goal(row.target, @goal_at(0, row.filter), now)
+      "The goal for {row.filter.label} is changed."
+    }
   }
 }
 
@@ -64,4 +81,113 @@ fn Form.apply_site(self, edit draft: Plan) -> Text {
 
   draft.set_site(Site { place: Place { latitude, longitude }, darkness })
   "Your site is set."
+}
+
+pub fn new_target() -> Form {
+  fields = target_fields(none) + [filters_field("L R G B")] + goal_fields(none)
+  Form { purpose: :new_target, title: "A new target", fields }
+}
+
+pub fn target(current: Target) -> Form {
+  Form { purpose: :target(current.id), title: current.name, fields: target_fields(current) }
+}
+
+pub fn new_goals(current: Target) -> Form {
+  Form {
+    purpose: :new_goals(current.id),
+    title: "More filters for {current.name}",
+    fields: [filters_field("")] + goal_fields(none),
+  }
+}
+
+pub fn goal(owner: Target, current: Goal) -> Form {
+  Form {
+    purpose: :goal(owner.row(current)),
+    title: "{owner.name} through {current.filter.label}",
+    fields: goal_fields(current),
+  }
+}
+
+fn target_fields(current: Target?) -> List<Field> {
+  star = current?.coordinates
+  [
+    Field { label: "Name", hint: "Such as M42 Orion", default: current?.name else "" },
+    Field {
+      label: "RA",
+      hint: "Right ascension for J2000, such as 5:35:17, 5h35m or 83.82°",
+      default: star.map(it => notation.sexagesimal(it.right_ascension)) else "",
+    },
+    Field {
+      label: "Dec",
+      hint: "Declination for J2000, such as -5:23:28 or -5.39",
+      default: star.map(it => notation.sexagesimal(it.declination)) else "",
+    },
+  ]
+}
+
+fn filter_names() -> Text { Filter.all.map(filter => filter.label).join(" ") }
+
+fn filters_field(default: Str) -> Field {
+  Field { label: "Filters", hint: "One or more of {filter_names()}", default }
+}
+
+fn goal_fields(current: Goal?) -> List<Field> {
+  [
+    Field {
+      label: "Hours",
+      hint: "The time that you want through each filter, such as 4 or 2:30",
+      default: current.map(it => notation.sexagesimal(F64(it.wanted) / 3600.0)) else "3",
+    },
+    exposure_field(current?.exposure else 300),
+  ]
+}
+
+fn exposure_field(default: Exposure) -> Field {
+  Field { label: "Exposure", hint: "The seconds that one exposure takes", default: "{default}" }
+}
+
+fn Form.target_name(self) -> Str {
+  if @answer(0).is_empty() { fail invalid(0, "A target needs a name.") }
+  @answer(0)
+}
+
+fn Form.coordinates(self) -> Coordinates {
+  right_ascension = notation.parse_right_ascension(@answer(1))
+    else fail invalid(1, "RA is below 24 hours. For degrees, end it with ° or d.")
+  declination =
+    notation.parse_latitude(@answer(2)) else fail invalid(2, "Dec is from -90 to +90 degrees.")
+  Coordinates { right_ascension, declination }
+}
+
+// Reads the filters at `field`, and the hours and the exposure after it.
+fn Form.add_goals(self, edit draft: Plan, id: TargetId, field: Size, now: Instant) -> Text {
+  listed = @answer(field).replace(",", " ")
+  if listed.is_blank() { fail invalid(field, "Choose from {filter_names()}.") }
+
+  for word in listed.words() {
+    filter = Filter.all.first_where(each => each.label.equals_no_case_ascii(word))
+      else fail invalid(field, "There's no {word}. Choose from {filter_names()}.")
+    if draft.target(id).goal(filter) is not none {
+      fail invalid(field, "This target already has {filter.label}.")
+    }
+
+    draft.set_goal(id, @goal_at(field + 1, filter), now)
+  }
+
+  "Press Space to assign a cell, or p to have the night planned."
+}
+
+fn Form.goal_at(self, field: Size, filter: Filter) -> Goal {
+  some(some(wanted)) = notation.parse_hours(@answer(field)).map(seconds => Wanted.of(seconds))
+    else fail invalid(field, "Give more than 0 hours, and up to 10000.")
+  Goal { filter, wanted, exposure: @exposure_at(field + 1) }
+}
+
+fn Form.exposure_at(self, field: Size) -> Exposure {
+  some(some(exposure)) = @answer(field)
+      .trim_suffix("s")
+      .to_int()
+      .map(seconds => Exposure.of(seconds))
+    else fail invalid(field, "An exposure is a whole number of seconds, from 1 to 86400.")
+  exposure
 }

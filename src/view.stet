@@ -6,6 +6,7 @@ import ./forms
 import ./grid
 import ./nights
 import ./notation
+import ./outlook { Line }
 import ./styles { alarming, muted }
 
 pub type Resolution = reload | overwrite
@@ -24,6 +25,7 @@ pub fn show(edit state: App) {
   if state.has_site { grid.show(state) } else { ui.spacer() }
   ui.label(" {state.notice}", style: styles.caution)
   if state.has_site { shortcuts(edit state) }
+  popup(edit state)
   form_dialog(edit state)
 }
 
@@ -52,7 +54,35 @@ fn shortcuts(edit state: App) {
   if ui.is_pressed(:char('.')) { state.go_to(state.tonight()) }
   if ui.is_pressed(:char('s')) { state.form = forms.site(state.plan.site) }
   if ui.is_pressed(:char('u')) { state.undo() }
+  if ui.is_pressed(:char('n')) { state.form = forms.new_target() }
   if ui.is_pressed(:char('q')) { ui.quit() }
+  if state.line() is some(line) { line_shortcuts(edit state, line) }
+}
+
+fn line_shortcuts(edit state: App, line: Line) {
+  if ui.is_pressed(:char('e')) { state.edit_line(line) }
+  if ui.is_pressed(:char('f')) { state.form = forms.new_goals(state.plan.target(line.target)) }
+  if ui.is_pressed(:char('d')) { state.popup = :removal(line) }
+}
+
+fn popup(edit state: App) {
+  shown = state.popup else return
+  match shown {
+    :removal(line) => removal_dialog(edit state, line)
+  }
+}
+
+fn removal_dialog(edit state: App, line: Line) {
+  ui.dialog("removal", "Delete {state.name_of(line)}?", () => {
+    ui.text("What you've planned and logged for it goes too.\n")
+    if ui.is_pressed(:char('y'), help: "delete") {
+      state.popup = none
+      state.remove_line(line)
+    }
+
+    if ui.is_pressed(:char('n'), help: "keep") or ui.is_pressed(:escape) { state.popup = none }
+    ui.key_help()
+  })
 }
 
 fn form_dialog(edit state: App) {

@@ -88,3 +88,38 @@ test "a long table scrolls to keep the selection in view" {
   expect screen.press("").contains("↓")
   expect screen.press(down.repeat(50)).contains("›Star 40") and not screen.press("").contains("↓")
 }
+
+test "a new target gets a line for each filter, and its first is selected" {
+  var screen = Screen(two_pictures())
+  shown = screen.press("nM31\r0h42m44s\r+41 16\rha, L\r2:30\r120\r")
+  expect shown.contains("› L      120s ·······    2:30") and shown.contains("  Ha     120s")
+  expect screen.state.name_of(screen.state.line() else panic("no line")) == "M31 L"
+}
+
+test "a mistake in any field is pointed out, and nothing is added" {
+  (keys, field) = each(
+    ("\r5\r5\r\r\r\r", 0),
+    ("A\r83.8\r5\r\r\r\r", 1),
+    ("A\r5\r91\r\r\r\r", 2),
+    ("A\r5\r5\rL X\r\r\r", 3),
+    ("A\r5\r5\rL l\r\r\r", 3),
+    ("A\r5\r5\r\r0\r\r", 4),
+    ("A\r5\r5\r\r\r0\r", 5),
+  )
+  var screen = Screen(two_pictures())
+  _ = screen.press("n" + keys)
+  expect screen.state.form?.problem?.field == field and screen.session.focused_name() == "{field}"
+  expect screen.state.plan.value == two_pictures()
+}
+
+test "targets and filters can be changed, added and deleted" {
+  var screen = Screen(two_pictures())
+  expect screen.press("eM42\r\r\r").contains("›M42")
+  expect screen.press("foiii\r1\r\r").contains("  OIII   300s ·······    1:00")
+  expect screen.press(down + "e7\r60\r").contains("› R       60s ·······    7:00")
+  expect screen.press("d").contains("Delete M42 R?")
+  expect screen.press("n").contains("› R ")
+  expect screen.press("dy").contains("› OIII")
+  expect screen.press(up + "dydy").contains("Press n to enter a target")
+  expect screen.press("uuu").contains(" R       60s")
+}

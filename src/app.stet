@@ -1,9 +1,15 @@
 // The state of the interface, and what she can do to it. It uses no ports, so it's told the time.
+part assigning
+
+import time
 import zone { Zone }
 import ./forms { Form }
 import ./nights { Night, Site }
+import ./notation { duration }
 import ./outlook { Line, Outlook }
 import ./plan { Plan }
+import ./planner
+import ./schedule { Booking, Row }
 import ./sky { Place }
 import ./spans { Instant }
 

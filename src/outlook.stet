@@ -15,6 +15,10 @@ pub data Line { target: TargetId, filter: Filter? }
 
 pub fn Line.row(self) -> Row? { Row { target: @target, filter: try @filter } }
 
+pub fn Line.includes(self, row: Row) -> Bool {
+  row.target == @target and (@filter is none or @filter == row.filter)
+}
+
 // The most nights that the table shows at once.
 pub const max_columns = 28
 

@@ -129,10 +129,17 @@ pub fn Plan.assign(
 }
 
 // Plans this many more exposures in a cell, or fewer if it's negative, and makes the cell her own.
+// If there isn't enough free time, the planner's suggestions give way.
 pub fn Plan.adjust(edit self, night_sky: NightSky, row: Row, change: Int, now: Instant) {
   cell = Cell { row, night: night_sky.night }
   had = schedule.count_of(@schedule.release_upcoming(now, booking => booking.cell == cell))
-  _ = @assign(night_sky, row, :assigned, max(had + change, 0), now)
+  wanted = max(had + change, 0)
+  lacking = wanted - @assign(night_sky, row, :assigned, wanted, now)
+  if lacking == 0 { return }
+
+  suggested = @withdraw_suggestions(night_sky.night, 1, now)
+  _ = @assign(night_sky, row, :assigned, lacking, now)
+  for booking in suggested { @schedule.restore(booking) }
 }
 
 // Removes the planned exposures of these cells, and returns how many. Logged ones stay.
@@ -142,9 +149,14 @@ pub fn Plan.unassign(edit self, test: fn(Cell) -> Bool) -> Int {
   )
 }
 
-// Removes what was suggested for `count` nights, apart from exposures that have begun.
-pub fn Plan.withdraw_suggestions(edit self, first: Night, count: Size, now: Instant) {
-  _ = @schedule.release_upcoming(now, booking => {
+// Removes and returns what was suggested for `count` nights, apart from exposures that have begun.
+pub fn Plan.withdraw_suggestions(
+  edit self,
+  first: Night,
+  count: Size,
+  now: Instant,
+) -> List<Booking> {
+  @schedule.release_upcoming(now, booking => {
     booking.status is :suggested and 0 <= time.days_between(first, booking.cell.night) < count
   })
 }
@@ -181,7 +193,7 @@ pub fn Plan.log(edit self, night_sky: NightSky, row: Row, outcome: Outcome, now:
 
   for booking in earlier {
     if not booking.status.is_logged and booking.split(now).1 is some(upcoming) {
-      draft.fill(upcoming, upcoming.runs_inside(draft.free([upcoming.span])))
+      draft.restore(upcoming)
     }
   }
 

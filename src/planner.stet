@@ -1,7 +1,7 @@
 // Suggests what to photograph on each night, favoring the pictures whose seasons end first.
 import ./nights { Night, NightSky }
 import ./plan { Plan }
-import ./schedule { TargetId }
+import ./schedule { Row, TargetId }
 import ./seasons { Evenings, Season }
 import ./spans { Instant }
 
@@ -40,7 +40,7 @@ spec fn must_go_before(a: Picture, b: Picture) -> Bool {
 
 // Fills the free time of `count` nights, in place of what was suggested for them before.
 pub fn suggest(edit current: Plan, first: Night, count: Size, now: Instant) {
-  current.withdraw_suggestions(first, count, now)
+  _ = current.withdraw_suggestions(first, count, now)
 
   evenings = Evenings(current.site, first, count)
   year = current.targets.map(
@@ -55,15 +55,18 @@ pub fn suggest(edit current: Plan, first: Night, count: Size, now: Instant) {
 
 // Filters that need the darkest sky choose first, since the others can use moonlit time. Among
 // equals, the one that's furthest behind does, so that a picture isn't left with a color missing.
-pub fn suggest_target(edit current: Plan, night_sky: NightSky, id: TargetId, now: Instant) {
-  target = copy current.target(id)
+pub fn rows_in_order(current: Plan, id: TargetId, now: Instant) -> List<Row> {
+  target = current.target(id)
   goals = target.goals.sorted_by(goal => {
     lacking = F64(current.unplanned(target.row(goal), now) * goal.exposure) / F64(goal.wanted)
     (-goal.filter.moon_distance, -lacking)
   })
 
-  for goal in goals {
-    row = target.row(goal)
+  goals.map(goal => target.row(goal))
+}
+
+pub fn suggest_target(edit current: Plan, night_sky: NightSky, id: TargetId, now: Instant) {
+  for row in rows_in_order(current, id, now) {
     wanted = current.unplanned(row, now)
     if wanted > 0 { _ = current.assign(night_sky, row, :suggested, wanted, now) }
   }

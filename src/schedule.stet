@@ -161,6 +161,11 @@ pub fn Schedule.fill(edit self, like: Booking, periods: [Span]) {
   )
 }
 
+// Puts back those of a released booking's exposures whose time is still free.
+pub fn Schedule.restore(edit self, booking: Booking) {
+  @fill(booking, booking.runs_inside(@free([booking.span])))
+}
+
 // Like `release`, but only for planned exposures that haven't begun.
 pub fn Schedule.release_upcoming(
   edit self,

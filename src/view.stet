@@ -12,6 +12,7 @@ import ./styles { alarming, muted }
 pub type Resolution = reload | overwrite
 
 const page_lines = 10
+const fortnight = 14
 
 // This runs several times for each key, so the plan changes only inside a handler.
 pub fn show(edit state: App) {
@@ -54,12 +55,18 @@ fn shortcuts(edit state: App) {
   if ui.is_pressed(:char('.')) { state.go_to(state.tonight()) }
   if ui.is_pressed(:char('s')) { state.form = forms.site(state.plan.site) }
   if ui.is_pressed(:char('u')) { state.undo() }
+  if ui.is_pressed(:char('p')) { state.suggest(1) }
+  if ui.is_pressed(:char('P')) { state.suggest(fortnight) }
+  if ui.is_pressed(:char('x')) { state.clear_night() }
   if ui.is_pressed(:char('n')) { state.form = forms.new_target() }
   if ui.is_pressed(:char('q')) { ui.quit() }
   if state.line() is some(line) { line_shortcuts(edit state, line) }
 }
 
 fn line_shortcuts(edit state: App, line: Line) {
+  if ui.is_pressed(:char(' ')) { state.toggle(line) }
+  if ui.is_pressed(:char('+')) or ui.is_pressed(:char('=')) { state.nudge(line, 1) }
+  if ui.is_pressed(:char('-')) { state.nudge(line, -1) }
   if ui.is_pressed(:char('e')) { state.edit_line(line) }
   if ui.is_pressed(:char('f')) { state.form = forms.new_goals(state.plan.target(line.target)) }
   if ui.is_pressed(:char('d')) { state.popup = :removal(line) }

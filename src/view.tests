@@ -123,3 +123,45 @@ test "targets and filters can be changed, added and deleted" {
   expect screen.press(up + "dydy").contains("Press n to enter a target")
   expect screen.press("uuu").contains(" R       60s")
 }
+
+test "Space assigns what a cell needs and can get, and takes it back" {
+  var screen = Screen(two_pictures())
+  expect screen.cell(down + " ") == "●5:00"
+  expect screen.cell(down + down + " ") == "●6:40"
+  expect screen.press("+").contains("No more whole exposures fit")
+  expect screen.cell("-") == "●6:30" and screen.cell("+") == "●6:40"
+  expect screen.cell(" ") == "11:40"
+}
+
+test "Space on a heading assigns each of the target's filters" {
+  var screen = Screen(two_pictures())
+  expect screen.press("fG\r1\r\r ").contains("Orion has 6:00 on Sat 9 Jan.")
+  expect screen.press(" ").contains("Orion is unassigned.")
+    and screen.state.plan.schedule.bookings.is_empty()
+}
+
+test "it says why a cell gets no time" {
+  (keys, reason) = each(
+    (left + " ", "That night is over"),
+    (left + "p", "That night is over"),
+    ("]]]]]] ", "no usable time"),
+    (" " + right + " ", "All that it needs"),
+    (up + "+", "Move down"),
+  )
+  var screen = Screen(two_pictures())
+  expect screen.press(down + keys).contains(reason)
+}
+
+test "suggestions give way to what she assigns, and x clears the night" {
+  var screen = Screen(two_pictures())
+  expect screen.press("p").contains("Suggested 11:40 in 1 night")
+  expect screen.cell(down) == "○5:00"
+  _ = screen.press(down + down + "+")
+  expect garden.timetable(screen.state.plan.value) == [
+    "18:14-18:24 Pinwheel B assigned",
+    "18:24-23:14 Orion R suggested",
+    "23:14-05:54 Pinwheel B assigned",
+  ]
+  expect screen.press("x").contains("Removed 99 planned exposures")
+  expect screen.press("P").contains("Suggested 15:00 in 14 nights")
+}

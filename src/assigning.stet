@@ -1,0 +1,99 @@
+// The keys that give the telescope's time to targets, and take it back.
+part of app
+
+// About how much time one press of + or - is worth.
+const step_seconds = 15 * 60
+
+const night_is_over = "That night is over. Press Enter to log what you took."
+
+fn App.is_night_over(self) -> Bool {
+  night_sky = @outlook.sky(@night)
+  @now >= (night_sky.dark_periods().last()?.end else night_sky.window.end)
+}
+
+// The seconds that are planned on the selected night for a line's rows.
+fn App.planned_for(self, line: Line) -> Int {
+  schedule.seconds_of(@plan.schedule.select(booking => {
+    booking.cell.night == @night
+      and line.includes(booking.cell.row)
+      and not booking.status.is_logged
+  }))
+}
+
+// Gives a line all that it needs and can get of the selected night, or takes back what it has.
+pub fn App.toggle(edit self, line: Line) {
+  var draft = copy @plan.value
+  if draft.unassign(cell => cell.night == @night and line.includes(cell.row)) > 0 {
+    @notice = "{@name_of(line)} is unassigned."
+    return @commit(draft)
+  }
+
+  rows = planner.rows_in_order(draft, line.target, @now).filter(row => line.includes(row))
+  if rows.is_empty() { return @notice.add("Press f to give this target a filter.") }
+  if not @is_night_over() and rows.all(row => draft.unplanned(row, @now) == 0) {
+    return @notice.add("All that it needs is taken or planned. Press + on a filter for more.")
+  }
+
+  for row in rows {
+    wanted = draft.unplanned(row, @now)
+    if wanted > 0 { draft.adjust(@outlook.sky(@night), row, wanted, @now) }
+  }
+
+  @commit(draft)
+  @notice = if @planned_for(line) > 0 { @planned_notice(line) } else { @why_no_time(line) }
+}
+
+// `steps` is 1 for more time, and -1 for less.
+pub fn App.nudge(edit self, line: Line, steps: Int) {
+  row = line.row() else return @notice.add("Move down to one of this target's filters.")
+  before = @planned_for(line)
+  var draft = copy @plan.value
+  draft.adjust(
+    @outlook.sky(@night),
+    row,
+    steps * max(step_seconds / draft.goal(row).exposure, 1),
+    @now,
+  )
+  @commit(draft)
+
+  is_stuck = steps > 0 and @planned_for(line) == before
+  @notice = if is_stuck or @is_night_over() { @why_no_time(line) } else { @planned_notice(line) }
+}
+
+fn App.planned_notice(self, line: Line) -> Text {
+  "{@name_of(line)} has {duration(@planned_for(line))} on {@date("%a %-d %b", @night)}."
+}
+
+fn App.why_no_time(self, line: Line) -> Text {
+  if @is_night_over() { return night_is_over }
+  if @plan.usable(@outlook.sky(@night), line.target, line.filter).is_empty() {
+    return "{@name_of(line)} has no usable time on this night."
+  }
+
+  "No more whole exposures fit in the free time that it can use."
+}
+
+// Has `count` nights planned, from the selected one on.
+pub fn App.suggest(edit self, count: Size) {
+  if count == 1 and @is_night_over() { return @notice.add(night_is_over) }
+
+  var draft = copy @plan.value
+  planner.suggest(edit draft, @night, count, @now)
+  suggested = draft.schedule.select(booking => {
+    booking.status is :suggested and 0 <= time.days_between(@night, booking.cell.night) < count
+  })
+
+  @commit(draft)
+  @notice = if suggested.is_empty() {
+    "No unfinished picture can use the free time."
+  } else {
+    "Suggested {duration(schedule.seconds_of(suggested))} in {count.with_noun("night", "nights")}, the most urgent first."
+  }
+}
+
+pub fn App.clear_night(edit self) {
+  var draft = copy @plan.value
+  count = draft.unassign(cell => cell.night == @night)
+  @commit(draft)
+  @notice = "Removed {count.with_noun("planned exposure", "planned exposures")}."
+}

@@ -9,7 +9,7 @@ import ./notation { duration }
 import ./outlook { Line, Outlook }
 import ./plan { Plan }
 import ./planner
-import ./schedule { Booking, Row }
+import ./schedule { Cell }
 import ./sky { Place }
 import ./spans { Instant }
 
@@ -128,7 +128,7 @@ pub fn App.undo(edit self) {
 pub fn App.submit(edit self) {
   edit form = @form else return
   var draft = copy @plan.value
-  @notice = form.apply(edit draft, @now) catch problem {
+  @notice = form.apply(edit draft, @now, @local.value) catch problem {
     form.problem = problem
     return
   }
@@ -162,4 +162,27 @@ pub fn App.remove_line(edit self, line: Line) {
   if line.row() is some(row) { draft.remove_goal(row) } else { draft.remove_target(line.target) }
   @notice = "{@name_of(line)} is deleted. Press u to undo."
   @commit(draft)
+}
+
+pub fn App.open_log(edit self, line: Line) {
+  row = line.row() else return @notice.add("Move down to one of this target's filters.")
+  if @night.is_after(@tonight()) {
+    return @notice.add("That night hasn't come yet. Press Space to assign it.")
+  }
+
+  title = "Log {@name_of(line)} on {@date("%a %-d %b", @night)}"
+  @form = forms.log(@plan.value, Cell { row, night: @night }, title, @now)
+}
+
+pub fn App.remove_clouds(edit self) {
+  var draft = copy @plan.value
+  draft.remove_clouds(draft.site.window(@night))
+  @commit(draft)
+  @notice = "This night has no clouds now."
+}
+
+// The nights with planned exposures that are over and haven't been logged, earliest first.
+pub fn App.unlogged_nights(self) -> List<Night> {
+  over = @plan.schedule.select(booking => not booking.status.is_logged and booking.span.end <= @now)
+  Set.of(over.map(booking => booking.cell.night)).keys()
 }

@@ -1,17 +1,27 @@
 // The questions that the program asks, and what each set of answers does to the plan.
+part log_forms
+
+import zone { Zone }
 import ./filters { Filter }
-import ./nights { Darkness, Site }
+import ./nights { Darkness, Night, NightSky, Site }
 import ./notation
-import ./plan { Plan }
-import ./schedule { Row, TargetId }
+import ./plan { Outcome, Plan }
+import ./schedule { Cell, Row, TargetId }
 import ./sky { Coordinates, Place }
-import ./spans { Exposure, Instant }
+import ./spans { Exposure, Instant, Span }
 import ./targets { Goal, Target, Wanted }
 
 // A field that's left blank takes its default.
 pub data Field { label: Text, hint: Text, default: Text = "", typed: Text = "" }
 
-pub type Purpose = site | new_target | target(TargetId) | new_goals(TargetId) | goal(Row)
+pub type Purpose =
+  | site
+  | new_target
+  | target(TargetId)
+  | new_goals(TargetId)
+  | goal(Row)
+  | log(Cell)
+  | cloud(Night)
 
 // `field` is the position of the one that she should correct.
 pub data Invalid { field: Size, message: Text }
@@ -27,7 +37,7 @@ fn invalid(field: Size, message: Str) -> Invalid { Invalid { field, message } }
 
 // Changes the plan as the answers say, and returns what to tell her. After a failure the plan may
 // be half changed, so pass a draft.
-pub fn Form.apply(self, edit draft: Plan, now: Instant) -> Text {
+pub fn Form.apply(self, edit draft: Plan, now: Instant, local: Zone) -> Text {
   match @purpose {
     :site => @apply_site(edit draft)
     :new_target => {
@@ -38,6 +48,8 @@ pub fn Form.apply(self, edit draft: Plan, now: Instant) -> Text {
       draft.change_target(id, @target_name(), @coordinates())
       "{@target_name()} is changed."
     }
+    :log(cell) => @apply_log(edit draft, cell, now)
+    :cloud(night) => @apply_cloud(edit draft, night, local)
     :new_goals(id) => @add_goals(edit draft, id, 0, now)
     :goal(row) => {
       draft.set_goal(row.target, @goal_at(0, row.filter), now)

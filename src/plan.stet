@@ -181,13 +181,16 @@ pub fn Plan.log(edit self, night_sky: NightSky, row: Row, outcome: Outcome, now:
   var draft = copy @schedule
   earlier = draft.clear(cell)
 
-  // Exposures go in the cell's own time first, and then in any other that was free and usable.
-  clear = @clear_runs(earlier) + @usable(night_sky, row.target, row.filter)
+  // Exposures go in the cell's own time first, and then in any other that was free and usable. She
+  // is the judge of whether the Moon spoiled them, so moonlit time will do as a last resort.
+  clear = @clear_runs(earlier)
+    + @usable(night_sky, row.target, row.filter)
+    + @usable(night_sky, row.target, none)
   good = draft.book(cell, :good, outcome.exposure, clear, outcome.good)
   if good < outcome.good { fail LogError.too_many_good(good) }
 
   clear_or_cloudy = earlier.map(booking => booking.span)
-    + night_sky.usable(@obstacles, @target(row.target).coordinates, row.filter)
+    + night_sky.usable(@obstacles, @target(row.target).coordinates, none)
   spoiled = draft.book(cell, :spoiled, outcome.exposure, clear_or_cloudy, outcome.spoiled)
   if spoiled < outcome.spoiled { fail LogError.too_many_taken(good + spoiled) }
 

@@ -102,6 +102,13 @@ test "a night that wasn't planned can be logged, but not with more than fits" {
   expect plan.remaining(orion_red) == 0
 }
 
+test "what she took by moonlight can be logged, though it couldn't be planned" {
+  var plan = two_pictures()
+  expect plan.assign(sky_after(42), orion_red, :assigned, 12, afternoon) == 0
+  plan.log(sky_after(42), orion_red, outcome(12, 1), morning + 42 * 86_400)
+  expect plan.remaining(orion_red) == 4 * 3600
+}
+
 test "a cloud drops the planned exposures that it touches, until it's removed" {
   var plan = assigned()
   plan.add_cloud(Span { start: at(20, 0), end: at(21, 0) })

@@ -24,10 +24,19 @@ pub fn show(edit state: App) {
 
   title_bar(state)
   if state.has_site { grid.show(state) } else { ui.spacer() }
-  ui.label(" {state.notice}", style: styles.caution)
+  ui.label(" {status(state)}", style: styles.caution)
   if state.has_site { shortcuts(edit state) }
   popup(edit state)
   form_dialog(edit state)
+}
+
+fn status(state: App) -> Text {
+  if not state.notice.is_empty() { return state.notice }
+
+  unlogged = state.unlogged_nights()
+  first = unlogged.first() else return ""
+  others = if unlogged.size > 1 { " and {unlogged.size - 1} more" } else { "" }
+  "Not logged yet: {state.date("%a %-d %b", first)}{others}. Press Enter on each cell with a ?"
 }
 
 fn title_bar(state: App) {
@@ -57,6 +66,11 @@ fn shortcuts(edit state: App) {
   if ui.is_pressed(:char('u')) { state.undo() }
   if ui.is_pressed(:char('p')) { state.suggest(1) }
   if ui.is_pressed(:char('P')) { state.suggest(fortnight) }
+  if ui.is_pressed(:char('c')) {
+    state.form = forms.cloud(state.night, "Clouds on {state.date("%a %-d %b", state.night)}")
+  }
+
+  if ui.is_pressed(:char('C')) { state.remove_clouds() }
   if ui.is_pressed(:char('x')) { state.clear_night() }
   if ui.is_pressed(:char('n')) { state.form = forms.new_target() }
   if ui.is_pressed(:char('q')) { ui.quit() }
@@ -67,6 +81,7 @@ fn line_shortcuts(edit state: App, line: Line) {
   if ui.is_pressed(:char(' ')) { state.toggle(line) }
   if ui.is_pressed(:char('+')) or ui.is_pressed(:char('=')) { state.nudge(line, 1) }
   if ui.is_pressed(:char('-')) { state.nudge(line, -1) }
+  if ui.is_pressed(:enter) { state.open_log(line) }
   if ui.is_pressed(:char('e')) { state.edit_line(line) }
   if ui.is_pressed(:char('f')) { state.form = forms.new_goals(state.plan.target(line.target)) }
   if ui.is_pressed(:char('d')) { state.popup = :removal(line) }

@@ -165,3 +165,51 @@ test "suggestions give way to what she assigns, and x clears the night" {
   expect screen.press("x").contains("Removed 99 planned exposures")
   expect screen.press("P").contains("Suggested 15:00 in 14 nights")
 }
+
+// Orion was assigned from 18:14 to 23:14, and it's now the next morning.
+fn morning_after() -> Screen {
+  var screen = Screen(two_pictures())
+  _ = screen.press(down + " ")
+  screen.state.set_time(garden.at(8, 0))
+  _ = screen.press(".")  // A key clears yesterday's notice.
+  screen
+}
+
+test "she's reminded to log a night, and spoiled exposures are left to go" {
+  var screen = morning_after()
+  expect screen.cell("") == "?5:00" and screen.press("").contains("Not logged yet: Sat 9 Jan.")
+  expect screen.press("\r\r12\r\r").contains("48 good and 12 spoiled. 1:00 to go.")
+  expect screen.cell(left + right) == "✓4:00" and not screen.press("").contains("Not logged")
+  expect screen.cell("\r\r\r\r") == "✓4:00"
+  expect screen.cell("\r\r60\r\r") == "✗0:00"
+}
+
+test "a finished picture moves to the bottom, and the selection goes with it" {
+  var screen = morning_after()
+  expect screen.press("\r\r\r\r").contains("finished")
+  expect screen.state.selected == 3 and screen.cell("") == "✓5:00"
+}
+
+test "a log that can't be true is refused" {
+  (keys, reason) = each(
+    ("\r5\r6\r\r", "from 0 to the number taken"),
+    ("\r-1\r\r\r", "whole number"),
+    ("\r999\r\r\r", "Only 115 good"),
+    ("\r9223372036854775807\r\r\r", "whole number"),
+    ("\r200\r100\r\r", "Only 115 exposures"),
+    (right + "\r", "hasn't come yet"),
+  )
+  var screen = morning_after()
+  expect screen.press(keys).contains(reason)
+    and screen.state.plan.remaining(garden.orion_red) == 18_000
+}
+
+test "clouds take their time out of the night, until they're removed" {
+  var screen = morning_after()
+  expect screen.press("c20:00\r19:00\r").contains("end after they start")
+  shown = screen.press("\x1521:00\r")
+  expect shown.contains("≈10:47") and shown.contains("13 planned exposures dropped")
+  expect screen.cell("\r\r\r\r") == "✓3:55"
+  expect screen.press("c\r\r").contains("47 logged as good now spoiled")
+  expect screen.cell("") == "✗0:00" and not screen.press("C").contains("≈")
+}

@@ -1,0 +1,93 @@
+// The forms for what became of a night: the exposures that she took, and the clouds.
+part of forms
+
+// It starts from what's logged, and the planned exposures that are over. If there are none of
+// either, it starts from all that's planned.
+pub fn log(current: Plan, cell: Cell, title: Str, now: Instant) -> Form {
+  bookings = current.bookings_in(cell)
+  over = bookings.sum(booking => {
+    if booking.status.is_logged or booking.span.end <= now { return booking.count() }
+    max(now - booking.span.start, 0) / booking.exposure
+  })
+
+  taken = if over > 0 { over } else { schedule.count_of(bookings) }
+  spoiled = schedule.count_of(bookings.filter(booking => booking.status is :spoiled))
+  Form {
+    purpose: :log(cell),
+    title,
+    fields: [
+      Field {
+        label: "Taken",
+        hint: "All of this night's exposures, good or not",
+        default: "{taken}",
+      },
+      Field { label: "Spoiled", hint: "How many of those you won't use", default: "{spoiled}" },
+      exposure_field(bookings.first()?.exposure else current.goal(cell.row).exposure),
+    ],
+  }
+}
+
+fn Form.count_at(self, field: Size) -> Size? { Size.of(try @answer(field).to_int()) }
+
+fn Form.apply_log(self, edit draft: Plan, cell: Cell, now: Instant) -> Text {
+  taken = @count_at(0) else fail invalid(0, "Give a whole number of exposures.")
+  spoiled = @count_at(1) else fail invalid(1, "Give a whole number of exposures.")
+  if spoiled > taken { fail invalid(1, "Give from 0 to the number taken.") }
+
+  outcome = Outcome { good: taken - spoiled, spoiled, exposure: @exposure_at(2) }
+  draft.log(NightSky(draft.site, cell.night), cell.row, outcome, now) catch refusal {
+    room = "fit in the dark time when it was in view and the telescope was free"
+    fail invalid(0, match refusal {
+      :night_to_come => "That night hasn't come yet."
+      :too_many_good(count) => "Only {count} good exposures {room}, apart from clouds."
+      :too_many_taken(count) => "Only {count} exposures {room}."
+    })
+  }
+
+  "Logged {outcome.good} good and {spoiled} spoiled. {notation.duration(draft.remaining(cell.row))} to go."
+}
+
+pub fn cloud(night: Night, title: Str) -> Form {
+  Form {
+    purpose: :cloud(night),
+    title,
+    fields: [
+      Field { label: "From", hint: "When they came or are due, such as 22:30", default: "dusk" },
+      Field { label: "To", hint: "When they cleared, such as 1:15", default: "dawn" },
+    ],
+  }
+}
+
+fn Form.apply_cloud(self, edit draft: Plan, night: Night, local: Zone) -> Text {
+  // If the clocks show a time twice, the longer stretch is the safer guess.
+  window = draft.site.window(night)
+  unknown = "Give a time that this night has, on the 24-hour clock."
+  start = if @answer(0) == "dusk" {
+    window.start
+  } else {
+    notation.parse_clock(@answer(0), window, local).first() else fail invalid(0, unknown)
+  }
+
+  end = if @answer(1) == "dawn" {
+    window.end
+  } else {
+    notation.parse_clock(@answer(1), window, local).last() else fail invalid(1, unknown)
+  }
+
+  if end <= start {
+    fail invalid(1, "Clouds have to end after they start, between noon and noon.")
+  }
+
+  before = copy draft.schedule
+  draft.add_cloud(Span { start, end })
+  dropped = schedule.count_of(before.bookings) - schedule.count_of(draft.schedule.bookings)
+  spoiled = count_good(before) - count_good(draft.schedule)
+
+  var notice = "Clouds logged: {dropped.with_noun("planned exposure", "planned exposures")} dropped"
+  if spoiled > 0 { notice.add(", and {spoiled} logged as good now spoiled") }
+  notice + "."
+}
+
+fn count_good(booked: schedule.Schedule) -> Int {
+  schedule.count_of(booked.select(booking => booking.status is :good))
+}

@@ -15,6 +15,9 @@ import ./spans { Instant }
 
 const undo_depth = 100
 
+// A forecast goes out of date as the night passes.
+const refresh_seconds = 600
+
 pub type Popup = removal(Line)
 
 // The event loop copies this for each key, so whatever is large is Frozen.
@@ -63,13 +66,19 @@ pub fn App.date(self, pattern: Str, night: Night) -> Text {
 pub fn App.line(self) -> Line? { @outlook.lines.get(@selected) }
 
 pub fn App.set_time(edit self, now: Instant) {
-  was_tonight = @tonight()
+  (was_tonight, was_now) = (@tonight(), @now)
   @now = now
-  if @has_site and @tonight() != was_tonight { @refresh() }
+  is_stale = @tonight() != was_tonight or now / refresh_seconds != was_now / refresh_seconds
+  if @has_site and is_stale { @refresh() }
 }
 
 // Stops at the first or the last line.
-pub fn App.select(edit self, line: Int) { @selected = max(min(line, @outlook.lines.size - 1), 0) }
+pub fn App.select(edit self, position: Int) {
+  @selected = max(min(position, @outlook.lines.size - 1), 0)
+  line = @line() else return
+  (current, now) = (copy @plan, @now)
+  @outlook.edit_value(view => view.look_ahead(current.value, line.target, now))
+}
 
 pub fn App.go_to(edit self, night: Night) {
   @night = night

@@ -5,10 +5,11 @@ import ./filters { Filter }
 import ./horizon { Obstacle }
 import ./nights { Night, NightSky, Site }
 import ./plan { Plan }
-import ./planner { Picture }
+import ./planner { Forecast, Picture }
 import ./schedule { Row, TargetId }
 import ./seasons { Evenings, Season }
 import ./sky { Coordinates }
+import ./spans { Instant }
 
 // A line of the table. With no filter, it's the target's heading.
 pub data Line { target: TargetId, filter: Filter? }
@@ -28,6 +29,7 @@ pub type Outlook {
   // The most urgent picture's come first.
   pub readonly lines: List<Line> = [],
   pictures: Map<TargetId, Picture> = Map(),
+  forecasts: Map<TargetId, Forecast> = Map(),
   basis: Basis? = none,
   seasons: List<Season> = [],
   skies: Map<Night, Frozen<NightSky>> = Map(),
@@ -36,6 +38,9 @@ pub type Outlook {
 pub fn Outlook.new() -> Outlook { Outlook {} }
 
 pub fn Outlook.picture(self, id: TargetId) -> Picture { @pictures[id] }
+
+// It's none for a finished picture, and for one that `look_ahead` hasn't been asked about.
+pub fn Outlook.forecast(self, id: TargetId) -> Forecast? { @forecasts.get(id) }
 
 pub fn Outlook.sky(self, night: Night) -> read NightSky { @skies[night].value }
 
@@ -51,6 +56,7 @@ pub fn Outlook.rank(edit self, current: Plan, tonight: Night) {
   pictures =
     List.filled_by(stars.size, at => Picture(current, current.targets[at].id, @seasons[at]))
   @pictures = Map.of(pictures, picture => (picture.id, picture))
+  @forecasts.clear()
   @lines.clear()
   for picture in planner.by_urgency(pictures) {
     @lines.push(Line { target: picture.id, filter: none })
@@ -70,4 +76,17 @@ pub fn Outlook.look_around(edit self, site: Site, center: Night) {
     night = nights.after(center, offset)
     if not @skies.has(night) { @skies[night] = Frozen.of(NightSky(site, night)) }
   }
+}
+
+pub fn Outlook.look_ahead(edit self, current: Plan, id: TargetId, now: Instant) {
+  picture = @picture(id)
+  if @forecasts.has(id) or picture.remaining == 0 { return }
+
+  last = match picture.season {
+    :ends(night) => night
+    :all_year => nights.after(current.site.night_at(now), 365)
+    :unseen => return
+  }
+
+  @forecasts[id] = planner.forecast(current, id, last, now)
 }

@@ -2,6 +2,7 @@
 import extra/term_ui as ui
 import extra/tui { Style }
 import ./app { App }
+import ./details
 import ./forms
 import ./grid
 import ./nights
@@ -24,6 +25,7 @@ pub fn show(edit state: App) {
 
   title_bar(state)
   if state.has_site { grid.show(state) } else { ui.spacer() }
+  if state.line() is some(line) { details.show(state, line) }
   ui.label(" {status(state)}", style: styles.caution)
   if state.has_site { shortcuts(edit state) }
   popup(edit state)

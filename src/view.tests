@@ -213,3 +213,29 @@ test "clouds take their time out of the night, until they're removed" {
   expect screen.press("c\r\r").contains("47 logged as good now spoiled")
   expect screen.cell("") == "✗0:00" and not screen.press("C").contains("≈")
 }
+
+test "the panel explains a cell, and draws its night" {
+  var garden_plan = two_pictures()
+  garden_plan.set_obstacles([garden.oak])
+  var screen = Screen(garden_plan)
+  shown = screen.press(down + "p")
+  expect shown.contains("Orion has 100 nights left. Clear skies could finish it by 9 Jan.")
+  expect shown.contains("Sat 9 Jan: 60 suggested · 101 × 300s fit in 18:14–21:46, 22:54–03:52")
+  expect shown.contains("▃######▃") and shown.contains("○R Orion━")
+}
+
+test "the panel says why a cell has no time" {
+  (keys, reason) = each(
+    ("]]]]]]", "the Moon is too bright"),
+    ("]".repeat(17), "doesn't clear your horizon"),
+    ("]".repeat(23), "doesn't get dark"),
+    ("c\r\r", "clouded out"),
+  )
+  var screen = Screen(two_pictures())
+  expect screen.press(down + keys).contains(reason)
+}
+
+test "the panel warns of a picture that can't be finished in time" {
+  var screen = Screen(two_pictures())
+  expect screen.press("nHelix\r22:29:39\r-20:50\rHa\r50\r\r").contains("At best it falls")
+}

@@ -18,7 +18,8 @@ const undo_depth = 100
 // A forecast goes out of date as the night passes.
 const refresh_seconds = 600
 
-pub type Popup = removal(Line)
+// `horizon` holds the position of the selected obstacle.
+pub type Popup = removal(Line) | horizon(Size)
 
 // The event loop copies this for each key, so whatever is large is Frozen.
 pub type App {
@@ -142,6 +143,12 @@ pub fn App.submit(edit self) {
     return
   }
 
+  // A log or a cloud has its own way of saying what it cost.
+  lost = schedule.seconds_of(@plan.schedule.bookings) - schedule.seconds_of(draft.schedule.bookings)
+  if lost > 0 and form.purpose is not :log(_) | :cloud(_) {
+    @notice = "{duration(lost)} of what you had planned no longer fits, and is unassigned."
+  }
+
   is_new_target = form.purpose is :new_target
   @form = none
   @commit(draft)
@@ -170,6 +177,13 @@ pub fn App.remove_line(edit self, line: Line) {
   var draft = copy @plan.value
   if line.row() is some(row) { draft.remove_goal(row) } else { draft.remove_target(line.target) }
   @notice = "{@name_of(line)} is deleted. Press u to undo."
+  @commit(draft)
+}
+
+pub fn App.remove_obstacle(edit self, position: Size) {
+  var draft = copy @plan.value, obstacles = copy @plan.obstacles
+  @notice = "{obstacles.remove(position).name} is deleted. Press u to undo."
+  draft.set_obstacles(obstacles)
   @commit(draft)
 }
 

@@ -3,6 +3,7 @@ part log_forms
 
 import zone { Zone }
 import ./filters { Filter }
+import ./horizon { Height, Obstacle }
 import ./nights { Darkness, Night, NightSky, Site }
 import ./notation
 import ./plan { Outcome, Plan }
@@ -22,6 +23,8 @@ pub type Purpose =
   | goal(Row)
   | log(Cell)
   | cloud(Night)
+  // It holds the position of the one that's being changed.
+  | obstacle(Size?)
 
 // `field` is the position of the one that she should correct.
 pub data Invalid { field: Size, message: Text }
@@ -48,6 +51,7 @@ pub fn Form.apply(self, edit draft: Plan, now: Instant, local: Zone) -> Text {
       draft.change_target(id, @target_name(), @coordinates())
       "{@target_name()} is changed."
     }
+    :obstacle(position) => @apply_obstacle(edit draft, position)
     :log(cell) => @apply_log(edit draft, cell, now)
     :cloud(night) => @apply_cloud(edit draft, night, local)
     :new_goals(id) => @add_goals(edit draft, id, 0, now)
@@ -92,7 +96,65 @@ fn Form.apply_site(self, edit draft: Plan) -> Text {
     else fail invalid(2, "Darkness starts from 6 to 18 degrees down.")
 
   draft.set_site(Site { place: Place { latitude, longitude }, darkness })
-  "Your site is set."
+  "Your site is set. Press h to enter the roofs and trees around it."
+}
+
+pub fn obstacle(current: Plan, position: Size?) -> Form {
+  was = position.map(at => copy current.obstacles[at])
+  Form {
+    purpose: :obstacle(position),
+    title: "A roof or a tree",
+    fields: [
+      Field { label: "Name", hint: "Such as Oak, or Garage", default: was?.name else "Tree" },
+      Field {
+        label: "From",
+        hint: "The bearing of its left edge from true north, such as 135 or SE",
+        default: was.map(it => notation.decimal(it.from, 2)) else "",
+      },
+      Field {
+        label: "To",
+        hint: "The bearing of its right edge. From 0 to 360 is a fence all the way around.",
+        default: was.map(it => notation.decimal(it.to, 2)) else "",
+      },
+      Field {
+        label: "Height",
+        hint: "In degrees, or else how far it rises above the telescope, in any unit",
+        default: was.map(it => notation.decimal(it.height, 2)) else "",
+      },
+      Field {
+        label: "Distance",
+        hint: "How far away it is, in the same unit. Leave it blank if the height is in degrees.",
+      },
+    ],
+  }
+}
+
+fn Form.apply_obstacle(self, edit draft: Plan, position: Size?) -> Text {
+  unknown = "A bearing is from 0 to 360, or a compass point such as SW."
+  from = notation.parse_azimuth(@answer(1)) else fail invalid(1, unknown)
+  to = notation.parse_azimuth(@answer(2)) else fail invalid(2, unknown)
+  if from == to or (from == 360.0 and to == 0.0) {
+    fail invalid(2, "Its edges are the same. For all the way around, give 0 to 360.")
+  }
+
+  changed = Obstacle { name: @answer(0), from, to, height: @height() }
+  var obstacles = copy draft.obstacles
+  if position is some(at) { obstacles[at] = changed } else { obstacles.push(changed) }
+  draft.set_obstacles(obstacles)
+  "{changed.name} is {notation.decimal(changed.height, 1)}° high."
+}
+
+fn Form.height(self) -> Height {
+  if @answer(4).is_empty() {
+    some(some(height)) = notation.parse_degrees(@answer(3)).map(degrees => Height.of(degrees))
+      else fail invalid(3, "A height is from 0 to 90 degrees, unless you give a distance.")
+    return height
+  }
+
+  rise = notation.parse_number(@answer(3)) else fail invalid(3, "Give just a number, with no unit.")
+  distance =
+    notation.parse_number(@answer(4)) else fail invalid(4, "Give just a number, with no unit.")
+  horizon.angle_of(rise, distance)
 }
 
 pub fn new_target() -> Form {

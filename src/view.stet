@@ -8,6 +8,7 @@ import ./grid
 import ./nights
 import ./notation
 import ./outlook { Line }
+import ./skyline
 import ./styles { alarming, muted }
 
 pub type Resolution = reload | overwrite
@@ -65,6 +66,7 @@ fn shortcuts(edit state: App) {
   if ui.is_pressed(:char(']')) { state.go_to(nights.after(state.night, 7)) }
   if ui.is_pressed(:char('.')) { state.go_to(state.tonight()) }
   if ui.is_pressed(:char('s')) { state.form = forms.site(state.plan.site) }
+  if ui.is_pressed(:char('h')) { state.popup = :horizon(0) }
   if ui.is_pressed(:char('u')) { state.undo() }
   if ui.is_pressed(:char('p')) { state.suggest(1) }
   if ui.is_pressed(:char('P')) { state.suggest(fortnight) }
@@ -92,6 +94,7 @@ fn line_shortcuts(edit state: App, line: Line) {
 fn popup(edit state: App) {
   shown = state.popup else return
   match shown {
+    :horizon(selected) => skyline.show(edit state, selected)
     :removal(line) => removal_dialog(edit state, line)
   }
 }

@@ -239,3 +239,27 @@ test "the panel warns of a picture that can't be finished in time" {
   var screen = Screen(two_pictures())
   expect screen.press("nHelix\r22:29:39\r-20:50\rHa\r50\r\r").contains("At best it falls")
 }
+
+test "a tree is entered by its height and distance, and takes its time out of the plan" {
+  var screen = Screen(two_pictures())
+  expect screen.press(down + " h").contains("Nothing stands in the way")
+  shown = screen.press("nOak\r170\r190\r12\r12\r")
+  expect shown.contains("170° to 190°") and shown.contains("45° high") and shown.contains("*xx")
+  expect shown.contains("1:10 of what you had planned no longer fits")
+  expect screen.cell("\x1b") == "●3:50"
+}
+
+test "obstacles can be changed and deleted" {
+  var screen = Screen(two_pictures())
+  _ = screen.press("hn\rNW\rNE\r20\r\rnRoof\rS\rW\r30\r\r")
+  expect screen.press(down + "e\r\r\r35\r\r").contains("Roof is 35° high.")
+  expect screen.press("d").contains("315° to 45°") and screen.state.plan.obstacles.size == 1
+  expect screen.press("du").contains("315° to 45°")
+}
+
+test "an obstacle that makes no sense is refused" {
+  keys = each("\rup\r9\r9\r\r", "\r9\r9\r9\r\r", "\r1\r9\r91\r\r", "\r1\r9\r9\r-1\r")
+  var screen = Screen(two_pictures())
+  _ = screen.press("hn" + keys)
+  expect screen.state.form?.problem is not none and screen.state.plan.obstacles.is_empty()
+}

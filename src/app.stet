@@ -19,7 +19,7 @@ const undo_depth = 100
 const refresh_seconds = 600
 
 // `horizon` holds the position of the selected obstacle.
-pub type Popup = removal(Line) | horizon(Size)
+pub type Popup = removal(Line) | horizon(Size) | timetable | help
 
 // The event loop copies this for each key, so whatever is large is Frozen.
 pub type App {

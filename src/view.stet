@@ -8,6 +8,7 @@ import ./grid
 import ./nights
 import ./notation
 import ./outlook { Line }
+import ./sheets
 import ./skyline
 import ./styles { alarming, muted }
 
@@ -15,6 +16,17 @@ pub type Resolution = reload | overwrite
 
 const page_lines = 10
 const fortnight = 14
+
+const main_keys = [
+  ("Space", "assign"),
+  ("p", "plan"),
+  ("Enter", "log"),
+  ("c", "clouds"),
+  ("n", "target"),
+  ("h", "horizon"),
+  ("?", "help"),
+  ("q", "quit"),
+]
 
 // This runs several times for each key, so the plan changes only inside a handler.
 pub fn show(edit state: App) {
@@ -28,7 +40,11 @@ pub fn show(edit state: App) {
   if state.has_site { grid.show(state) } else { ui.spacer() }
   if state.line() is some(line) { details.show(state, line) }
   ui.label(" {status(state)}", style: styles.caution)
-  if state.has_site { shortcuts(edit state) }
+  if state.has_site {
+    key_bar()
+    shortcuts(edit state)
+  }
+
   popup(edit state)
   form_dialog(edit state)
 }
@@ -55,6 +71,16 @@ fn title_bar(state: App) {
   })
 }
 
+fn key_bar() {
+  var runs = List<tui.Run>()
+  for (key, meaning) in main_keys {
+    runs.push(tui.Run { text: " {key} ", style: styles.heading })
+    runs.push(tui.Run { text: "{meaning} ", style: muted })
+  }
+
+  ui.styled_text(runs, wraps: false)
+}
+
 fn shortcuts(edit state: App) {
   if ui.is_pressed(:up) { state.select(state.selected - 1) }
   if ui.is_pressed(:down) { state.select(state.selected + 1) }
@@ -67,6 +93,8 @@ fn shortcuts(edit state: App) {
   if ui.is_pressed(:char('.')) { state.go_to(state.tonight()) }
   if ui.is_pressed(:char('s')) { state.form = forms.site(state.plan.site) }
   if ui.is_pressed(:char('h')) { state.popup = :horizon(0) }
+  if ui.is_pressed(:char('t')) { state.popup = :timetable }
+  if ui.is_pressed(:char('?')) { state.popup = :help }
   if ui.is_pressed(:char('u')) { state.undo() }
   if ui.is_pressed(:char('p')) { state.suggest(1) }
   if ui.is_pressed(:char('P')) { state.suggest(fortnight) }
@@ -95,6 +123,8 @@ fn popup(edit state: App) {
   shown = state.popup else return
   match shown {
     :horizon(selected) => skyline.show(edit state, selected)
+    :timetable => sheets.timetable(edit state)
+    :help => sheets.help(edit state)
     :removal(line) => removal_dialog(edit state, line)
   }
 }

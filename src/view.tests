@@ -1,4 +1,5 @@
 // A Session runs the view with no terminal.
+import json
 import zone { Zone }
 import ./garden { afternoon, two_pictures }
 import ./plan { Plan }
@@ -262,4 +263,64 @@ test "an obstacle that makes no sense is refused" {
   var screen = Screen(two_pictures())
   _ = screen.press("hn" + keys)
   expect screen.state.form?.problem is not none and screen.state.plan.obstacles.is_empty()
+}
+
+test "the timetable lists a night in order, and the help fits on the screen" {
+  var screen = Screen(two_pictures())
+  lines = screen.press("pt").lines().filter(line => line.contains("○ suggested"))
+  expect lines.size == 2
+    and lines[0].contains("18:14–23:14  Orion")
+    and lines[1].contains("40 × 600s")
+  expect screen.press("t?").contains("too moonlit") and screen.press("").contains("arrows")
+  expect not screen.press("\x1b").contains("arrows")
+}
+
+// Whole answers are among the keys, or few forms would ever be accepted.
+const any_keys = [
+  up,
+  down,
+  left,
+  right,
+  "[",
+  "]",
+  ".",
+  " ",
+  "+",
+  "-",
+  "p",
+  "x",
+  "u",
+  "C",
+  "t",
+  "?",
+  "h",
+  "e",
+  "d",
+  "y",
+  "\r",
+  "\x1b",
+  "3",
+  "\r\r2\r\r",
+  "c22\r1\r",
+  "nM1\r5:34\r22\rHa\r\r\r",
+  "fG\r\r\r",
+  "hn\rE\rW\r50\r\r",
+  "s-89\r180\r\r",
+]
+
+test "any keys, on a screen of any size, leave a plan that can be saved and read" (
+  choices: List<u8>,
+  columns: u8,
+  rows: u8,
+) {
+  set_time_limit(120s)
+  var screen = Screen(two_pictures())
+  screen.session.resize((columns, rows % 50))
+  for choice in choices.first_items(20) {
+    if choice >= 240 { screen.state.set_time(screen.state.now + 7 * 3600) }
+    _ = screen.press(any_keys[choice % any_keys.size])
+  }
+
+  saved = json.decode_saved<Plan>(json.encode(screen.state.plan.value))
+  expect saved == screen.state.plan.value and saved.flaw() is none
 }

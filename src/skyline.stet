@@ -15,7 +15,7 @@ const path_step_seconds = 300
 
 pub fn show(edit state: App, selected: Size) {
   ui.dialog("horizon", "Your horizon", width: :fixed(80), () => {
-    ui.canvas(height: :fixed(sky_rows + 1), (edit frame) => draw(edit frame, state, selected))
+    ui.canvas(height: :fixed(sky_rows + 2), (edit frame) => draw(edit frame, state, selected))
     ui.separator()
 
     count = state.plan.obstacles.size
@@ -110,7 +110,7 @@ fn draw_path(edit frame: Frame, state: App, view: Panorama) {
   night_sky = state.outlook.sky(state.night)
   direction = target.coordinates.direction(night_sky.window.start)
   legend = "{target.name} on {state.date("%-d %b", state.night)}: * in view, x hidden"
-  frame.put(margin + 1, 0, legend, styles.muted)
+  frame.put(margin, sky_rows + 1, legend, styles.muted)
 
   for period in night_sky.dark_periods() {
     for moment in period.start..period.end by path_step_seconds {

@@ -163,7 +163,7 @@ fn form_dialog(edit state: App) {
     ui.separator()
     ui.column(height: :fixed(2), () => ui.text(hint))
     if form.problem is some(problem) { ui.text(problem.message, style: alarming) }
-    ui.label("Enter next or save · Tab move · Esc cancel · blank keeps gray", style: muted)
+    ui.label("Enter next or save · Esc cancel · gray stays unless you type", style: muted)
     is_canceled = ui.is_pressed(:escape)
   })
 

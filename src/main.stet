@@ -70,7 +70,7 @@ fn keep_saved(edit state: State, path: Path) {
   }
 }
 
-fn run(path: Path) {
+fn run(path: Path) -> ui.Ending {
   local = zone.local(system.time_zone()) catch e { fail Failure { message: "{e}" } }
   (file, loaded) = plan_file.load(path) catch e {
     fail Failure { message: "can't read the plan: {e}" }
@@ -80,7 +80,7 @@ fn run(path: Path) {
 
   // Without Alt, a quick key after Esc isn't lost.
   options = ui.Options { uses_alt: false, uses_mouse: false }
-  (_, received) = terminal.full_screen(time_to_stop, screen => with ScreenIo = screen.io() {
+  (ending, received) = terminal.full_screen(time_to_stop, screen => with ScreenIo = screen.io() {
     ui.run(edit state, options, (edit draft, edit provider) => with ui.View = edit provider {
       _ = ui.every("clock", clock_interval)
       draft.app.set_time(Clock.now().seconds())
@@ -99,13 +99,18 @@ fn run(path: Path) {
     Console.print(json.encode(state.app.plan.value))
     fail Failure { message: "the plan couldn't be saved, so it's printed above" }
   }
+
+  ending
 }
 
 fn main() -> u8 {
   options = cli.read<Options>("clear-nights") catch e { return cli.report(e) }
-  run(options.file?.path() else "clear-nights.json") catch failure {
+  ending = run(options.file?.path() else "clear-nights.json") catch failure {
     return io.report(1, "clear-nights: {failure.message}")
   }
 
-  0
+  match ending {
+    :quit => 0
+    :interrupted => 130  // as a shell reports Ctrl-C
+  }
 }

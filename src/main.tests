@@ -1,4 +1,5 @@
 // These tests run the real main on a simulated machine, where waiting takes no time.
+import tasks
 import extra/tui
 import server/scenarios {
   HostProcess, becomes_true, read_file, run_command, start_command, write_file,
@@ -123,5 +124,28 @@ test "it says so if there's no terminal" with scenarios {
   on_machine(() => {
     outcome = run_command("")
     expect outcome.exit_code == 1 and outcome.stderr.contains("can't use the terminal")
+  })
+}
+
+test "Ctrl-C and SIGTERM keep the plan, put the terminal back and aren't a success" with scenarios {
+  is_signal = each(false, true)
+  on_machine(() => {
+    program = open_garden()
+    press(program, "s40\r\r\r", "40°N")
+    if is_signal { program.signal(:term) } else { program.type_text("\x03") }
+    expect program.wait_for_exit(10s) == if is_signal { 143 } else { 130 }
+    expect program.terminal_output().ends_with("\x1b[?1049l") and saved_latitude() == 40.0
+  })
+}
+
+test "whatever fails during a save, the file holds the old plan or the new one" with scenarios {
+  on_machine(() => {
+    program = open_garden()
+    simulate(() => {
+      program.type_text("s40\r\r\r")
+      _ = tasks.sleep(20s)
+    })
+
+    expect [40.0, 51.5].has(saved_latitude()) and saved("garden.json").targets.size == 2
   })
 }

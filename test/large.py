@@ -1,0 +1,89 @@
+#!/usr/bin/env python3
+"""Plans a fortnight for 200 targets with nine filters each and ten years of logs, in $PROGRAM."""
+import datetime
+import fcntl
+import json
+import os
+import pty
+import select
+import struct
+import subprocess
+import termios
+import time
+
+FILTERS = "luminance red green blue color oxygen dual_band hydrogen sulfur".split()
+TARGETS = 200
+
+targets = [
+    {
+        "id": number,
+        "name": f"Target {number}",
+        "coordinates": {"right_ascension": number * 7.3 % 24, "declination": number * 37 % 150 - 60},
+        "goals": [{"filter": name, "wanted": 50 * 3600, "exposure": 120} for name in FILTERS],
+    }
+    for number in range(1, TARGETS + 1)
+]
+
+logged = []
+today = datetime.datetime.now(datetime.timezone.utc).replace(hour=0, minute=0, second=0, microsecond=0)
+for count in range(3 * 3650):
+    day = today - datetime.timedelta(days=3 + count // 3)
+    start = int(day.timestamp()) + (22 + count % 3) * 3600
+    row = {"target": 1 + count % TARGETS, "filter": FILTERS[count % len(FILTERS)]}
+    logged.append({
+        "cell": {"row": row, "night": day.date().isoformat()},
+        "status": "spoiled" if count % 10 == 0 else "good",
+        "exposure": 120,
+        "span": {"start": start, "end": start + 3600},
+    })
+
+with open("plan.json", "w") as file:
+    json.dump({
+        "site": {"place": {"latitude": 30, "longitude": 0}},
+        "obstacles": [{"name": "Tree", "from": at, "to": at + 9, "height": 15 + at % 40} for at in range(0, 360, 10)],
+        "targets": targets,
+        "schedule": {"bookings": logged},
+    }, file)
+
+keyboard, terminal = pty.openpty()
+fcntl.ioctl(terminal, termios.TIOCSWINSZ, struct.pack("4H", 50, 160, 0, 0))
+program = subprocess.Popen([os.environ["PROGRAM"], "plan.json"], stdin=terminal, stdout=terminal)
+os.close(terminal)
+
+
+def press(name, keys, expected):
+    began, screen = time.monotonic(), b""
+    os.write(keyboard, keys)
+    while expected not in screen:
+        assert select.select([keyboard], [], [], 60)[0], f"{name} didn't show {expected}"
+        screen += os.read(keyboard, 65536)
+    print(f"{name}: {time.monotonic() - began:.2f} s")
+
+
+try:
+    press("starting", b"", b"quit")
+    press("moving down", b"\x1b[B", "›".encode())
+    press("moving to another target", b"\x1b[6~", "›".encode())
+    press("planning", b"P", b"Suggested")
+    press("opening a form", b"c", b"dusk")
+    press("logging clouds", b"\r\r", b"dropped")
+    os.write(keyboard, b"q")
+    try:
+        while os.read(keyboard, 65536):
+            pass
+    except OSError:
+        pass  # On Linux, this is how a read says that the program has closed the terminal.
+    assert program.wait(60) == 0
+finally:
+    program.kill()
+
+with open("plan.json") as file:
+    bookings = json.load(file)["schedule"]["bookings"]
+
+assert [each for each in bookings if each["status"] != "suggested"] == logged
+spans = sorted((each["span"]["start"], each["span"]["end"]) for each in bookings)
+assert all(before[1] <= after[0] for before, after in zip(spans, spans[1:]))
+
+# With so many targets, most of the dark time of the thirteen clear nights is used.
+suggested = sum(each["span"]["end"] - each["span"]["start"] for each in bookings if each["status"] == "suggested")
+assert suggested > 13 * 5 * 3600, suggested

@@ -107,6 +107,19 @@ pub fn NightSky.usable(
   target: Coordinates,
   filter: Filter?,
 ) -> List<Span> {
+  // A period never reaches into a minute that starts or ends in twilight or behind something.
+  claim every period in result {
+    every minute, sample in @samples {
+      if period.start - 60 < @window.start + minute * 60 < period.end + 60 {
+        sample.is_dark
+          and horizon.is_clear(
+            obstacles,
+            sample.orientation.locate(target.direction(@window.start)),
+          )
+      }
+    }
+  }
+
   direction = target.direction(@window.start)
   are_usable = @samples.map(sample => sample.hindrance(obstacles, direction, filter) is none)
   periods_of(@window.start, are_usable)

@@ -68,6 +68,16 @@ pub fn Plan.bookings_in(self, cell: Cell) -> List<Booking> {
 pub fn Plan.usable(self, night_sky: NightSky, id: TargetId, filter: Filter?) -> List<Span> {
   require night_sky.site == @site
 
+  claim every piece in result {
+    any period in night_sky.usable(@obstacles, @target(id).coordinates, filter) {
+      spans.is_inside(piece, period)
+    }
+  }
+
+  claim every piece in result {
+    every cloud in @clouds { spans.are_apart(piece, cloud) }
+  }
+
   spans.without(night_sky.usable(@obstacles, @target(id).coordinates, filter), @clouds)
 }
 

@@ -19,3 +19,27 @@ SPEC.md is a brief, so these were decided without the owner.
 4. A spoiled exposure never counts as progress, and nor does one that I've only planned.
 5. A picture whose target leaves the evening sky sooner gets the first pick of a night.
 6. What I've logged is never lost behind my back.
+
+## Other rules
+- A night runs from noon to noon by the Sun, so "tonight" is last night until about midday.
+- The table shows a cell's usable time whatever else is booked, and dims it if none of it is free.
+- Exposures go as early in the night as they fit. Time that has gone by can be logged but not planned.
+- What she assigns takes free time first, and then pushes suggestions aside.
+- Planning replaces only the suggestions for those nights. What's planned on other nights still counts
+  toward a goal, unless the night is past and wasn't logged.
+- Of two pictures that leave together, the one that's nearer to done goes first. Within a picture, the
+  filters that need the darkest sky go first, and then the one that's furthest behind.
+- The forecast supposes that every night is clear, and that this picture has the first pick of each.
+- A log replaces the cell's earlier log, and has one exposure length. Exposures that haven't begun stay
+  planned. Tonight and earlier nights can be logged, whether or not they were planned.
+- A log is refused if its exposures don't fit in dark time when the target was in view and the telescope
+  was free. Good ones also have to avoid clouds. Moonlight is no bar, since she has seen the result.
+- A cloud drops the planned exposures that it touches. In a logged cell, it raises the number spoiled to
+  the number under cloud, if it was lower. Removing the cloud brings neither back.
+- A change to the site, the horizon or a target drops the planned exposures that no longer fit, and
+  leaves logs alone. A new exposure length divides up the planned time that hasn't begun.
+- A Moon that's behind a tree still counts as up.
+- Deleting a target or a filter deletes its logs, after asking. Undo goes back 100 changes, within a run.
+- A goal is at most 10,000 hours, and an exposure is 1 to 86,400 whole seconds.
+- If something else has changed the file, she chooses between reading it again and overwriting it. A
+  failed save is retried, and a plan that's still unsaved at the end is printed, with exit code 1.

@@ -130,6 +130,10 @@ test "the rules hold after any changes" (steps: List<Step>) {
   var current = two_pictures(), now = afternoon, diary = Map<(Subject, Int), (Int, Int)>()
   current.set_obstacles([oak])
   planner.suggest_target(edit current, sky_of(current, 0), 1, now)
+  first_log = Outcome { good: 20, spoiled: 1, exposure: 600 }
+  current.log(sky_of(current, 0), pinwheel_blue, first_log, now)
+  diary[(:pinwheel, 0)] = (20 * 600, 21 * 600)
+
   for step in steps.first_items(12) {
     match step {
       :adjust(subject, offset, count, is_less) => current.adjust(

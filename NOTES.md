@@ -1,17 +1,5 @@
 # Notes
 
-## Open questions
-SPEC.md is a brief, so these were decided without the owner.
-
-- **How much moonlight is too much?** While the Moon is up, a target has to be a distance from it
-  that grows with the lit part of its disk. README.md has the figures, which are rules of thumb.
-- **When has a target left the evening sky?** On the last night that it clears her horizon between
-  dusk and solar midnight, before at least 30 nights on which it doesn't.
-- **Should a picture that can no longer be finished this season still be favored?** It is, since
-  these are its last nights. She can lower its hours, or assign the time herself.
-- **Does slewing, focusing or downloading take time?** None is allowed for. Exposures follow each
-  other with no gap.
-
 ## Rules that must always hold
 1. Time counts only while the sky is dark and the target clears my own horizon.
 2. Only whole exposures that fit inside a usable period are counted.
@@ -22,6 +10,10 @@ SPEC.md is a brief, so these were decided without the owner.
 
 ## Other rules
 - A night runs from noon to noon by the Sun, so "tonight" is last night until about midday.
+- A target leaves the evening sky on the last night that it clears her horizon between dusk and solar
+  midnight, before at least 30 nights on which it doesn't.
+- A picture that can no longer be finished this season is still favored, since these are its last nights.
+- No time is allowed for slewing, focusing or downloading. Exposures follow each other with no gap.
 - The table shows a cell's usable time whatever else is booked, and dims it if none of it is free.
 - Exposures go as early in the night as they fit. Time that has gone by can be logged but not planned.
 - What she assigns takes free time first, and then pushes suggestions aside.
@@ -38,7 +30,8 @@ SPEC.md is a brief, so these were decided without the owner.
   the number under cloud, if it was lower. Removing the cloud brings neither back.
 - A change to the site, the horizon or a target drops the planned exposures that no longer fit, and
   leaves logs alone. A new exposure length divides up the planned time that hasn't begun.
-- A Moon that's behind a tree still counts as up.
+- While the Moon is up, a target has to be as far from it as README.md says. A Moon that's behind a
+  tree still counts as up.
 - Deleting a target or a filter deletes its logs, after asking. Undo goes back 100 changes, within a run.
 - A goal is at most 10,000 hours, and an exposure is 1 to 86,400 whole seconds.
 - If something else has changed the file, she chooses between reading it again and overwriting it. A

@@ -4,6 +4,7 @@ import zone { Zone }
 import ./garden { afternoon, two_pictures }
 import ./plan { Plan }
 import ./targets
+import ./schedule
 
 const up = "\x1b[A"
 const down = "\x1b[B"
@@ -323,4 +324,58 @@ test "any keys, on a screen of any size, leave a plan that can be saved and read
 
   saved = json.decode_saved<Plan>(json.encode(screen.state.plan.value))
   expect saved == screen.state.plan.value and saved.flaw() is none
+}
+
+// The hour and minute of the night of 8 January, when M42 is usable from 18:13 to 03:56 and M81
+// from 18:13 to 06:01.
+fn on_the_8th(hour: Int, minute: Int) -> Int { garden.at(hour, minute) - 86_400 }
+
+const m42 = schedule.Row { target: 1, filter: :red }
+
+// She wants 4 hours of M42 and 20 of M81, and the night of the 8th is selected.
+fn two_messiers(now: Int) -> Screen {
+  var screen = Screen(Plan(garden.london))
+  screen.state.set_time(now)
+  _ = screen.press(".nM42\r5:35:17\r-5:23\rR\r4\r300\rnM81\r9:55:33\r+69:04\rL\r20\r300\r")
+  screen
+}
+
+// Types the keys on a row's line, wherever the ranking has put it.
+fn Screen.press_on(edit self, row: schedule.Row, keys: Str) -> Text {
+  position = @state.outlook.lines.find_where(line => line.row() == row) else panic("no such row")
+  @state.select(position)
+  @press(keys)
+}
+
+// As in "18 good, 2 spoiled, 0 planned, 2:30 to go".
+fn Screen.counts(self, row: schedule.Row) -> Text {
+  bookings = @state.plan.schedule.select(booking => booking.cell.row == row)
+  good = schedule.count_of(bookings.filter(booking => booking.status is :good))
+  spoiled = schedule.count_of(bookings.filter(booking => booking.status is :spoiled))
+  planned = schedule.count_of(bookings) - good - spoiled
+  to_go = notation.duration(@state.plan.remaining(row))
+  "{good} good, {spoiled} spoiled, {planned} planned, {to_go} to go"
+}
+
+test "the form offers nothing before dusk" {
+  var screen = two_messiers(on_the_8th(10, 5))  // 15:35 on the 9th in Delhi
+  _ = screen.press("s28.6 N\r77.2 E\r\r.")
+  expect not screen.press_on(m42, " \r\r\r\r").contains("done")
+  expect screen.counts(m42) == "0 good, 0 spoiled, 48 planned, 4:00 to go"
+}
+
+test "a log holds only exposures that could have ended by now" {
+  var screen = two_messiers(on_the_8th(15, 0))
+  _ = screen.press_on(m42, " ")
+  for count in [48, 1] {
+    expect screen.press("\r{count}\r\r\r").contains("Only 0 good")
+    _ = screen.press("\x1b")
+    expect garden.timetable(screen.state.plan.value) == ["18:13-22:13 M42 R assigned"]
+  }
+
+  screen.state.set_time(on_the_8th(19, 15))
+  expect screen.press("\r13\r\r\r").contains("Only 12 good")
+  expect screen.press("\x1b\r13\r1\r\r").contains("Only 12 exposures")
+  expect screen.press("\x1b\r\r\r\r").contains("Logged 12 good and 0 spoiled. 3:00 to go.")
+  expect screen.counts(m42) == "12 good, 0 spoiled, 35 planned, 3:00 to go"
 }

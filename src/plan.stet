@@ -185,6 +185,15 @@ pub fn Plan.log(edit self, night_sky: NightSky, row: Row, outcome: Outcome, now:
       }) + outcome.good * outcome.exposure
   }
 
+  // An exposure that can't have ended yet is never logged.
+  claim if succeeds {
+    every booking in @schedule.bookings {
+      if booking.cell == Cell { row, night: night_sky.night } and booking.status.is_logged {
+        booking.span.end <= now
+      }
+    }
+  }
+
   if now < night_sky.window.start { fail LogError.night_to_come }
 
   cell = Cell { row, night: night_sky.night }

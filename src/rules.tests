@@ -10,7 +10,7 @@ import ./sky { Place }
 import ./spans { Span }
 import ./targets { Goal }
 
-type Offset = Int where 0 <= it <= 1
+type Offset = Int where -1 <= it <= 1
 type Hour = Int where 0 <= it <= 23
 type Count = Int where 0 <= it <= 70
 
@@ -89,7 +89,7 @@ fn expect_usable(current: Plan, booking: Booking, moment: Int) {
   }
 }
 
-fn expect_rules(current: Plan) {
+fn expect_rules(current: Plan, now: Int) {
   var free_from = 0
   for booking in current.schedule.bookings.sorted_by(each => each.span.start) {
     Span { start, end } = booking.span
@@ -99,6 +99,8 @@ fn expect_rules(current: Plan) {
     if booking.status is :suggested | :assigned {
       for moment in start..end by 97 { expect_usable(current, booking, moment) }
       expect_usable(current, booking, end)
+    } else {
+      expect end <= now
     }
 
     if booking.status is not :spoiled {
@@ -129,10 +131,11 @@ test "the rules hold after any changes" (steps: List<Step>) {
   // `diary` has what she has said was good, and taken, for each subject and night.
   var current = two_pictures(), now = afternoon, diary = Map<(Subject, Int), (Int, Int)>()
   current.set_obstacles([oak])
+  planner.suggest_target(edit current, sky_of(current, -1), 1, now - 86_400)
   planner.suggest_target(edit current, sky_of(current, 0), 1, now)
   first_log = Outcome { good: 20, spoiled: 1, exposure: 600 }
-  current.log(sky_of(current, 0), pinwheel_blue, first_log, now)
-  diary[(:pinwheel, 0)] = (20 * 600, 21 * 600)
+  current.log(sky_of(current, -1), pinwheel_blue, first_log, now)
+  diary[(:pinwheel, -1)] = (20 * 600, 21 * 600)
 
   for step in steps.first_items(12) {
     match step {
@@ -181,10 +184,10 @@ test "the rules hold after any changes" (steps: List<Step>) {
       :wait(hours) => now += hours * 3600 + 7
     }
 
-    expect_rules(current)
+    expect_rules(current, now)
     for subject in Subject.all {
       var good = 0
-      for offset in 0..=1 {
+      for offset in -1..=1 {
         said = diary.get((subject, offset)) else (0, 0)
         expect logged(current, subject, offset) == said
         good += said.0

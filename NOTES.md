@@ -7,6 +7,7 @@
 4. A spoiled exposure never counts as progress, and nor does one that I've only planned.
 5. A picture whose target leaves the evening sky sooner gets the first pick of a night.
 6. What I've logged is never lost behind my back.
+7. An exposure that can't have ended yet is never logged.
 
 ## Other rules
 - A night runs from noon to noon by the Sun, so "tonight" is last night until about midday.
@@ -24,8 +25,10 @@
 - The forecast supposes that every night is clear, and that this picture has the first pick of each.
 - A log replaces the cell's earlier log, and has one exposure length. Exposures that haven't begun stay
   planned. Tonight and earlier nights can be logged, whether or not they were planned.
-- A log is refused if its exposures don't fit in dark time when the target was in view and the telescope
-  was free. Good ones also have to avoid clouds. Moonlight is no bar, since she has seen the result.
+- The log form offers what's logged, and the planned exposures that are over.
+- A log is refused, saying how many fit, if its exposures don't fit in the dark time so far when the
+  target was in view and the telescope was free. Good ones also have to avoid clouds. Moonlight is no
+  bar, since she has seen the result.
 - A cloud drops the planned exposures that it touches. In a logged cell, it raises the number spoiled to
   the number under cloud, if it was lower. Removing the cloud brings neither back.
 - A change to the site, the horizon or a target drops the planned exposures that no longer fit, and

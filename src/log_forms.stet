@@ -1,16 +1,14 @@
 // The forms for what became of a night: the exposures that she took, and the clouds.
 part of forms
 
-// It starts from what's logged, and the planned exposures that are over. If there are none of
-// either, it starts from all that's planned.
+// It starts from what's logged, and the planned exposures that are over.
 pub fn log(current: Plan, cell: Cell, title: Str, now: Instant) -> Form {
   bookings = current.bookings_in(cell)
-  over = bookings.sum(booking => {
+  taken = bookings.sum(booking => {
     if booking.status.is_logged or booking.span.end <= now { return booking.count() }
     max(now - booking.span.start, 0) / booking.exposure
   })
 
-  taken = if over > 0 { over } else { schedule.count_of(bookings) }
   spoiled = schedule.count_of(bookings.filter(booking => booking.status is :spoiled))
   Form {
     purpose: :log(cell),
@@ -36,7 +34,7 @@ fn Form.apply_log(self, edit draft: Plan, cell: Cell, now: Instant) -> Text {
 
   outcome = Outcome { good: taken - spoiled, spoiled, exposure: @exposure_at(2) }
   draft.log(NightSky(draft.site, cell.night), cell.row, outcome, now) catch refusal {
-    room = "fit in the dark time when it was in view and the telescope was free"
+    room = "fit in the dark time so far when it was in view and the telescope was free"
     fail invalid(0, match refusal {
       :night_to_come => "That night hasn't come yet."
       :too_many_good(count) => "Only {count} good exposures {room}, apart from clouds."

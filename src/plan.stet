@@ -205,12 +205,18 @@ pub fn Plan.log(edit self, night_sky: NightSky, row: Row, outcome: Outcome, now:
   clear = @clear_runs(earlier)
     + @usable(night_sky, row.target, row.filter)
     + @usable(night_sky, row.target, none)
-  good = draft.book(cell, :good, outcome.exposure, clear, outcome.good)
+  good = draft.book(cell, :good, outcome.exposure, spans.before(clear, now), outcome.good)
   if good < outcome.good { fail LogError.too_many_good(good) }
 
   clear_or_cloudy = earlier.map(booking => booking.span)
     + night_sky.usable(@obstacles, @target(row.target).coordinates, none)
-  spoiled = draft.book(cell, :spoiled, outcome.exposure, clear_or_cloudy, outcome.spoiled)
+  spoiled = draft.book(
+    cell,
+    :spoiled,
+    outcome.exposure,
+    spans.before(clear_or_cloudy, now),
+    outcome.spoiled,
+  )
   if spoiled < outcome.spoiled { fail LogError.too_many_taken(good + spoiled) }
 
   for booking in earlier {

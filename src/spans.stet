@@ -40,6 +40,15 @@ pub fn within(periods: [Span], window: Span) -> List<Span> {
   pieces
 }
 
+// Returns the parts of `periods` that have gone by.
+pub fn before(periods: [Span], now: Instant) -> List<Span> {
+  claim every piece in result { piece.end <= now }
+
+  periods.filter_map(period => {
+    if period.start < now { Span { start: period.start, end: min(period.end, now) } } else { none }
+  })
+}
+
 // Returns the parts of `periods` that none of `gaps` touches.
 pub fn without(periods: [Span], gaps: [Span]) -> List<Span> {
   claim every piece in result {

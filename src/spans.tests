@@ -40,5 +40,6 @@ test "cutting agrees with looking at each second" (
   for time in 0..=60 {
     expect covers(left, time) == (covers(periods, time) and not covers(gaps, time))
     expect covers(inside, time) == (covers(periods, time) and 10 <= time < 30)
+    expect covers(before(periods, 30), time) == (covers(periods, time) and time < 30)
   }
 }

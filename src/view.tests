@@ -331,6 +331,7 @@ test "any keys, on a screen of any size, leave a plan that can be saved and read
 fn on_the_8th(hour: Int, minute: Int) -> Int { garden.at(hour, minute) - 86_400 }
 
 const m42 = schedule.Row { target: 1, filter: :red }
+const m81 = schedule.Row { target: 2, filter: :luminance }
 
 // She wants 4 hours of M42 and 20 of M81, and the night of the 8th is selected.
 fn two_messiers(now: Int) -> Screen {
@@ -378,4 +379,38 @@ test "a log holds only exposures that could have ended by now" {
   expect screen.press("\x1b\r13\r1\r\r").contains("Only 12 exposures")
   expect screen.press("\x1b\r\r\r\r").contains("Logged 12 good and 0 spoiled. 3:00 to go.")
   expect screen.counts(m42) == "12 good, 0 spoiled, 35 planned, 3:00 to go"
+}
+
+const morning_of_the_9th = on_the_8th(10, 0)
+
+test "two logs that fit together are accepted in either order" {
+  entries = [(m81, "\r48\r\r\r"), (m42, "\r72\r\r\r")]
+  var screen = two_messiers(morning_of_the_9th)
+  for (row, keys) in each(copy entries[..], entries.reversed()) {
+    expect screen.press_on(row, keys).contains("Logged")
+  }
+
+  expect screen.counts(m81) == "48 good, 0 spoiled, 0 planned, 16:00 to go"
+  expect screen.counts(m42) == "72 good, 0 spoiled, 0 planned, 0:00 to go"
+  expect garden.timetable(screen.state.plan.value)
+    == ["18:13-00:13 M42 R good", "00:13-04:13 M81 L good"]
+}
+
+test "a log that the night can't hold is refused, and moves nothing" {
+  var screen = two_messiers(morning_of_the_9th)
+  _ = screen.press_on(m81, "\r48\r\r\r")
+  before = copy screen.state.plan.value
+  expect screen.press_on(m42, "\r100\r\r\r").contains("Only 93 good")
+  expect screen.state.plan.value == before
+  expect screen.press("\x1b\r93\r\r\r").contains("Logged 93 good")
+}
+
+test "a log that a new wall hides outlasts other logs and clouds" {
+  var screen = two_messiers(morning_of_the_9th)
+  _ = screen.press_on(m42, "\r24\r\r\r")
+  _ = screen.press("hnWall\r0\r360\r60\r\r\x1b")
+  _ = screen.press_on(m81, "\r12\r\r\r")
+  expect screen.press("c05:00\r\r").contains("Clouds logged")
+  expect screen.counts(m42) == "24 good, 0 spoiled, 0 planned, 2:00 to go"
+  expect screen.counts(m81) == "12 good, 0 spoiled, 0 planned, 19:00 to go"
 }

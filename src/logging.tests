@@ -1,0 +1,139 @@
+// Plays out nights at the telescope, and then enters what happened in any order. Since it did
+// happen, it fits, and the plan has to end up saying just that.
+import random { Rng }
+import ./garden { afternoon, at, london, sky_after }
+import ./horizon { Obstacle }
+import ./nights { NightSky }
+import ./plan { Outcome, Plan }
+import ./schedule { Booking, Row }
+import ./sky { Coordinates }
+import ./spans { Span }
+import ./targets { Goal }
+import ./filters
+
+const morning = at(10, 0)
+const nights_per_run = 10
+
+// They set, rise or stay up at different times of the night.
+const stars = [
+  garden.orion,
+  garden.pinwheel,
+  Coordinates { right_ascension: 23.5, declination: 15.0 },
+  Coordinates { right_ascension: 2.0, declination: 20.0 },
+  Coordinates { right_ascension: 11.3, declination: 13.0 },
+]
+
+type Entry = log(Row, Outcome) | cloud(Span)
+
+fn draw_garden(edit rng: Rng) -> Plan {
+  var drawn = Plan(london)
+  for star in stars {
+    id = drawn.add_target("Star", star)
+    for filter in [filters.Filter.red, :hydrogen] {
+      exposure = [120, 180, 300, 600][rng.below(4)]
+      drawn.set_goal(id, Goal { filter, wanted: 20 * 3600, exposure }, afternoon)
+    }
+  }
+
+  drawn.set_obstacles(List.filled_by(rng.below(4), _ => {
+    from = F64(rng.below(320))
+    Obstacle { name: "Tree", from, to: from + F64(10 + rng.below(30)), height: F64(rng.below(70)) }
+  }))
+
+  drawn
+}
+
+fn draw_row(edit rng: Rng) -> Row {
+  Row { target: 1 + rng.below(stars.size), filter: if rng.chance(0.8) { :red } else { :hydrogen } }
+}
+
+fn draw_clouds(edit rng: Rng) -> List<Span> {
+  List.filled_by(rng.below(3), _ => {
+    start = at(17, 0) + rng.below(12 * 60) * 60
+    Span { start, end: start + (10 + rng.below(200)) * 60 }
+  })
+}
+
+fn in_view(current: Plan, night_sky: NightSky, row: Row) -> List<Span> {
+  night_sky.usable(current.obstacles, current.target(row.target).coordinates, none)
+}
+
+fn holds(periods: [Span], start: Int, end: Int) -> Bool {
+  periods.any(period => period.start <= start and end <= period.end)
+}
+
+// She turns from one target to another all night. A tenth of each count is left out, because a very
+// tight night may be refused.
+fn observe(current: Plan, night_sky: NightSky, clouds: [Span], edit rng: Rng) -> Map<Row, Outcome> {
+  var taken = Map<Row, Outcome>(), clock = at(18, 0)
+  while clock < at(6, 0) {
+    row = draw_row(edit rng)
+    (exposure, periods) = (current.goal(row).exposure, in_view(current, night_sky, row))
+    for _ in 0..rng.below(5 * 3600) / exposure {
+      if not holds(periods, clock, clock + exposure) { break }
+
+      edit outcome = taken.get_or_insert(row, Outcome { good: 0, spoiled: 0, exposure })
+      if clouds.any(cloud => cloud.start < clock + exposure and clock < cloud.end) {
+        if rng.chance(0.5) { outcome.spoiled += 1 }
+      } else if rng.chance(0.1) {
+        outcome.spoiled += 1
+      } else {
+        outcome.good += 1
+      }
+
+      clock += exposure
+    }
+
+    clock += 60
+  }
+
+  Map.of_pairs(taken.map((row, all) => {
+    (row, Outcome { ..all, good: all.good * 9 / 10, spoiled: all.spoiled * 9 / 10 })
+  }))
+}
+
+fn enter(edit current: Plan, night_sky: NightSky, entry: Entry) {
+  match entry {
+    :log(row, outcome) => expect current.log(night_sky, row, outcome, morning) succeeds
+    :cloud(cloud) => current.add_cloud(cloud)
+  }
+}
+
+// Each exposure's time, whatever runs they're booked in.
+fn exposures(current: Plan, test: fn(Booking) -> Bool) -> List<Span> {
+  current.schedule.select(test).flat_map(booking => {
+    List.filled_by(booking.count(), index => {
+      start = booking.span.start + index * booking.exposure
+      Span { start, end: start + booking.exposure }
+    })
+  })
+}
+
+fn expect_logged(current: Plan, night_sky: NightSky, row: Row, outcome: Outcome) {
+  good = exposures(current, each => each.cell.row == row and each.status is :good)
+  spoiled = exposures(current, each => each.cell.row == row and each.status is :spoiled)
+  expect (good.size, spoiled.size) == (outcome.good, outcome.spoiled)
+
+  periods = in_view(current, night_sky, row)
+  expect (good + spoiled).all(each => holds(periods, each.start, each.end))
+  expect good.all(each => not current.clouds.any(cloud => cloud.overlaps(each)))
+}
+
+test "a true night is logged as it was, in whatever order it's entered" (seed: Int) {
+  set_time_limit(120s)
+  var rng = random.new(seed)
+  night_sky = sky_after(0)
+  for _ in 0..nights_per_run {
+    var current = draw_garden(edit rng)
+    clouds = draw_clouds(edit rng)
+    taken = observe(current, night_sky, clouds, edit rng)
+
+    var entries = taken.map((row, outcome) => Entry.log(row, outcome))
+    rng.shuffle(edit entries)
+    for entry in clouds.map(cloud => Entry.cloud(cloud)) + entries {
+      enter(edit current, night_sky, entry)
+    }
+
+    for row, outcome in taken { expect_logged(current, night_sky, row, outcome) }
+  }
+}

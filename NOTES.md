@@ -8,6 +8,8 @@
 5. A picture whose target leaves the evening sky sooner gets the first pick of a night.
 6. What I've logged is never lost behind my back.
 7. An exposure that can't have ended yet is never logged.
+8. Logging one cell never changes how many good or spoiled exposures another cell has, and a refused
+   log changes nothing.
 
 ## Other rules
 - A night runs from noon to noon by the Sun, so "tonight" is last night until about midday.
@@ -25,6 +27,8 @@
 - The forecast supposes that every night is clear, and that this picture has the first pick of each.
 - A log replaces the cell's earlier log, and has one exposure length. Exposures that haven't begun stay
   planned. Tonight and earlier nights can be logged, whether or not they were planned.
+- Logged times are estimates, and move within their night by README.md's rule. A log that a later tree
+  or site would rule out may still use the time that it holds.
 - The log form offers what's logged, and the planned exposures that are over.
 - A log is refused, saying how many fit, if its exposures don't fit in the dark time so far when the
   target was in view and the telescope was free. Good ones also have to avoid clouds. Moonlight is no

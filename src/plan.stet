@@ -4,7 +4,8 @@ import time
 import ./filters { Filter }
 import ./horizon { Obstacle }
 import ./nights { Night, NightSky, Site }
-import ./schedule { Booking, Cell, Row, Schedule, Status, TargetId }
+import ./packing { Batch, Packing }
+import ./schedule { Booking, Cell, Kind, Row, Schedule, Status, TargetId }
 import ./sky { Coordinates }
 import ./spans { Exposure, Instant, Span }
 import ./targets { Goal, Target }
@@ -200,24 +201,9 @@ pub fn Plan.log(edit self, night_sky: NightSky, row: Row, outcome: Outcome, now:
   var draft = copy @schedule
   earlier = draft.clear(cell)
 
-  // Exposures go in the cell's own time first, and then in any other that was free and usable. She
-  // is the judge of whether the Moon spoiled them, so moonlit time will do as a last resort.
-  clear = @clear_runs(earlier)
-    + @usable(night_sky, row.target, row.filter)
-    + @usable(night_sky, row.target, none)
-  good = draft.book(cell, :good, outcome.exposure, spans.before(clear, now), outcome.good)
-  if good < outcome.good { fail LogError.too_many_good(good) }
-
-  clear_or_cloudy = earlier.map(booking => booking.span)
-    + night_sky.usable(@obstacles, @target(row.target).coordinates, none)
-  spoiled = draft.book(
-    cell,
-    :spoiled,
-    outcome.exposure,
-    spans.before(clear_or_cloudy, now),
-    outcome.spoiled,
-  )
-  if spoiled < outcome.spoiled { fail LogError.too_many_taken(good + spoiled) }
+  night = @packing(night_sky, cell, outcome.exposure, earlier, now)
+  layout = night.layout(outcome.good, outcome.spoiled) else fail refusal(night, outcome)
+  enter(edit draft, cell, outcome, layout, now)
 
   for booking in earlier {
     if not booking.status.is_logged and booking.split(now).1 is some(upcoming) {
@@ -226,6 +212,72 @@ pub fn Plan.log(edit self, night_sky: NightSky, row: Row, outcome: Outcome, now:
   }
 
   @schedule = draft
+}
+
+fn refusal(night: Packing, outcome: Outcome) -> LogError {
+  good = packing.most(0, outcome.good, count => night.layout(count, 0) is not none)
+  if good < outcome.good { return :too_many_good(good) }
+
+  spoiled = packing.most(0, outcome.spoiled, count => night.layout(good, count) is not none)
+  :too_many_taken(good + spoiled)
+}
+
+// Adds a cell's log to `draft`, with the night's logs where `layout` has them.
+fn enter(edit draft: Schedule, cell: Cell, outcome: Outcome, layout: Schedule, now: Instant) {
+  draft.move_logs(cell.night, layout)
+
+  good = Kind { cell, status: :good, exposure: outcome.exposure }
+  spoiled = Kind { ..good, status: :spoiled }
+  draft.place(good, spans.before(layout.times(good), now), outcome.good * outcome.exposure)
+  draft.place(spoiled, spans.before(layout.times(spoiled), now), outcome.spoiled * outcome.exposure)
+}
+
+// Gathers what decides where a night's logs can go, if this cell's takes the place of `earlier`.
+fn Plan.packing(
+  self,
+  night_sky: NightSky,
+  cell: Cell,
+  exposure: Exposure,
+  earlier: [Booking],
+  now: Instant,
+) -> Packing {
+  logged = @schedule.select(booking => {
+    booking.cell.night == cell.night and booking.status.is_logged and not earlier.has(booking)
+  })
+
+  others = logged.group_by(booking => booking.kind()).map((kind, runs) => {
+    held = schedule.spans_of(logged.filter(booking => booking.cell == kind.cell))
+    room = @room(night_sky, kind, held, now)
+    Batch { kind, count: schedule.count_of(runs), room, likely: schedule.spans_of(runs) }
+  })
+
+  // Exposures go in the cell's own time first, and then in any other that was free and usable. She
+  // is the judge of whether the Moon spoiled them, so moonlit time will do as a last resort.
+  own = spans.before(schedule.spans_of(earlier), now)
+  clear = @clear_runs(earlier) + @usable(night_sky, cell.row.target, cell.row.filter)
+  good = Kind { cell, status: :good, exposure }
+  spoiled = Kind { cell, status: :spoiled, exposure }
+  Packing {
+    good: Batch.open(good, @room(night_sky, good, own, now), best: clear),
+    spoiled: Batch.open(spoiled, @room(night_sky, spoiled, own, now), best: own),
+    others,
+  }
+}
+
+// All the time in which logged exposures could have been taken. It includes what their cell has
+// `held`, since a tree that she entered later doesn't undo a log.
+fn Plan.room(self, night_sky: NightSky, kind: Kind, held: [Span], now: Instant) -> List<Span> {
+  in_view = night_sky.usable(@obstacles, @target(kind.cell.row.target).coordinates, none)
+
+  // After a change of site, another night's log can reach into this one.
+  fixed = @schedule.bookings.filter(booking => {
+    booking.cell.night != night_sky.night
+      or (not booking.status.is_logged and not held.any(span => span.overlaps(booking.span)))
+  })
+
+  periods =
+    spans.without(spans.joined(spans.before(in_view, now) + copy held), schedule.spans_of(fixed))
+  if kind.status is :good { spans.without(periods, @clouds) } else { periods }
 }
 
 // The runs of these bookings' exposures that no cloud touches.

@@ -23,6 +23,9 @@ pub table Status | is_logged: Bool {
 pub data Booking { cell: Cell, status: Status, exposure: Exposure, span: Span }
   where (span.end - span.start) % exposure == 0, "has to hold whole exposures"
 
+// What exposures have in common if they differ only in when they are.
+pub data Kind { cell: Cell, status: Status, exposure: Exposure }
+
 pub type Schedule { pub readonly bookings: List<Booking> = [] }
   // The telescope never does two things at once.
   // allow(slow-guard): a file is tested once, and years of observing make a few thousand bookings.
@@ -36,9 +39,13 @@ pub fn Schedule.new() -> Schedule { Schedule {} }
 
 pub fn Booking.count(self) -> Int { @span.seconds() / @exposure }
 
+pub fn Booking.kind(self) -> Kind { Kind { cell: @cell, status: @status, exposure: @exposure } }
+
 pub fn count_of(bookings: [Booking]) -> Int { bookings.sum(booking => booking.count()) }
 
 pub fn seconds_of(bookings: [Booking]) -> Int { bookings.sum(booking => booking.span.seconds()) }
+
+pub fn spans_of(bookings: [Booking]) -> List<Span> { bookings.map(booking => booking.span) }
 
 // Returns the runs of this booking's exposures that lie wholly inside one of `periods`.
 pub fn Booking.runs_inside(self, periods: [Span]) -> List<Span> {
@@ -164,6 +171,26 @@ pub fn Schedule.fill(edit self, like: Booking, periods: [Span]) {
 // Puts back those of a released booking's exposures whose time is still free.
 pub fn Schedule.restore(edit self, booking: Booking) {
   @fill(booking, booking.runs_inside(@free([booking.span])))
+}
+
+// The times of this kind's exposures, earliest first.
+pub fn Schedule.times(self, kind: Kind) -> List<Span> {
+  spans.joined(spans_of(@bookings.filter(booking => booking.kind() == kind)))
+}
+
+// Books `seconds` of exposures in times that have been found for them.
+pub fn Schedule.place(edit self, kind: Kind, times: [Span], seconds: Size) {
+  booked = @book(kind.cell, kind.status, kind.exposure, times, seconds / kind.exposure)
+  if booked * kind.exposure != seconds { panic("a layout has free time for all its exposures") }
+}
+
+// Moves a night's logged exposures to the times that `layout` has for them.
+pub fn Schedule.move_logs(edit self, night: Night, layout: Schedule) {
+  var waiting = @release(booking => booking.cell.night == night and booking.status.is_logged)
+  while waiting.first()?.kind() is some(kind) {
+    @place(kind, layout.times(kind), seconds_of(waiting.filter(booking => booking.kind() == kind)))
+    waiting.retain(booking => booking.kind() != kind)
+  }
 }
 
 // Like `release`, but only for planned exposures that haven't begun.

@@ -87,6 +87,20 @@ fn without_one(periods: [Span], gap: Span) -> List<Span> {
   pieces
 }
 
+// Returns the time that any of `periods` has, earliest first, with those that touch made one.
+pub fn joined(periods: [Span]) -> List<Span> {
+  var whole = List<Span>()
+  for period in periods.sorted_by(each => each.start) {
+    if whole.last() is some(last) and period.start <= last.end {
+      whole[whole.size - 1] = Span { start: last.start, end: max(last.end, period.end) }
+    } else {
+      whole.push(period)
+    }
+  }
+
+  whole
+}
+
 // An exposure can't pause, so what's left over in one period is no use to the next.
 pub fn exposures_in(periods: [Span], exposure: Exposure) -> Int {
   claim result == periods.sum(period => (period.end - period.start) / exposure)

@@ -37,7 +37,10 @@ test "cutting agrees with looking at each second" (
   gaps = spans_of(drawn_gaps)
   left = without(periods, gaps)
   inside = within(periods, span(10, 30))
+  whole = joined(periods)
+  for at in 1..whole.size { expect whole[at - 1].end < whole[at].start }
   for time in 0..=60 {
+    expect covers(whole, time) == covers(periods, time)
     expect covers(left, time) == (covers(periods, time) and not covers(gaps, time))
     expect covers(inside, time) == (covers(periods, time) and 10 <= time < 30)
     expect covers(before(periods, 30), time) == (covers(periods, time) and time < 30)

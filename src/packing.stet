@@ -1,0 +1,104 @@
+// Finds times for a night's logged exposures. A log says how many she took and never when, so these
+// are estimates. README.md gives the rule and its limit.
+import ./schedule { Kind, Schedule }
+import ./spans { Span }
+
+// Logged exposures that are alike. `room` is all the time in which they could have been taken, and
+// `likely` is where to try them before anything is moved, best first.
+pub data Batch { kind: Kind, count: Size, room: List<Span>, likely: List<Span> }
+
+// A batch that's being entered, and has no count yet. It tries `best` before the rest of its room.
+pub fn Batch.open(kind: Kind, room: [Span], best: [Span]) -> Batch {
+  likely = best.flat_map(period => spans.within(room, period)) + copy room
+  Batch { kind, count: 0, room, likely }
+}
+
+// One cell's log, whose counts are still open, and the rest of its night.
+pub data Packing { good: Batch, spoiled: Batch, others: List<Batch> }
+
+// Returns all the night's logs, with these counts for the open one, or none if they don't fit.
+pub fn Packing.layout(self, good: Size, spoiled: Size) -> Schedule? {
+  entered = [Batch { ..@good, count: good }, Batch { ..@spoiled, count: spoiled }]
+  if entered.any(batch => batch.count > spans.exposures_in(batch.room, batch.kind.exposure)) {
+    return none
+  }
+
+  batches = @others + entered.filter(batch => batch.count > 0)
+  in_place(batches) else afresh(batches)
+}
+
+// Returns the highest count from `low` to `high` that fits, supposing that `low` does.
+pub fn most(low: Size, high: Size, fits: fn(Size) -> Bool) -> Size {
+  if fits(high) { return high }
+
+  var enough = low, too_many = high
+  while too_many - enough > 1 {
+    middle = enough + (too_many - enough) / 2
+    if fits(middle) { enough = middle } else { too_many = middle }
+  }
+
+  enough
+}
+
+fn in_place(batches: [Batch]) -> Schedule? {
+  var layout = Schedule()
+  for batch in batches {
+    if add(edit layout, batch.kind, batch.likely, batch.count) < batch.count { return none }
+  }
+
+  layout
+}
+
+// The batch with the least room goes first, into the time that the rest need least. Ties are broken
+// by row, so that the order in which she entered the logs plays no part.
+fn afresh(batches: [Batch]) -> Schedule? {
+  queue = batches.sorted_by(batch => {
+    row = batch.kind.cell.row
+    (batch.room_seconds(), row.target, Int(row.filter), Int(batch.kind.status))
+  })
+
+  var layout = Schedule()
+  for at, batch in queue {
+    var left = batch.count
+    pieces = by_demand(layout.free(batch.room), queue[at + 1..])
+    for count in 1..=pieces.size {
+      // What's left over of one piece can share an exposure with the next.
+      left -= add(edit layout, batch.kind, spans.joined(pieces[..count]), left)
+      if left == 0 { break }
+    }
+
+    if left > 0 { return none }
+  }
+
+  layout
+}
+
+// Cuts `periods` wherever a rival's room starts or ends, and puts the least needed piece first.
+fn by_demand(periods: [Span], rivals: [Batch]) -> List<Span> {
+  all = rivals.flat_map(rival => rival.room) + copy periods
+  var edges = all.flat_map(span => [span.start, span.end])
+  edges.sort()
+  edges.dedup()
+
+  var pieces = List<(F64, Span)>()
+  for at in 1..edges.size {
+    start = edges[at - 1]
+    if periods.any(period => period.has(start)) {
+      pieces.push((rivals.sum(rival => rival.demand(start)), Span { start, end: edges[at] }))
+    }
+  }
+
+  pieces.sorted_by(piece => piece.0).map(piece => piece.1)
+}
+
+fn Batch.room_seconds(self) -> Int { @room.sum(period => period.seconds()) }
+
+// How much of a moment this batch would use, if it were spread evenly over its room.
+fn Batch.demand(self, moment: Int) -> F64 {
+  if not @room.any(period => period.has(moment)) { return 0.0 }
+  F64(@count * @kind.exposure) / F64(@room_seconds())
+}
+
+fn add(edit layout: Schedule, kind: Kind, periods: [Span], wanted: Size) -> Size {
+  layout.book(kind.cell, kind.status, kind.exposure, periods, wanted)
+}

@@ -146,3 +146,22 @@ test "a log outlasts a new tree, a new exposure length and unassigning" {
   expect plan.unassign(_ => true) == 0
   expect timetable(plan) == logged and plan.remaining(orion_red) == 600
 }
+
+test "a log takes free time before another cell's plan" {
+  var plan = two_pictures()
+  _ = plan.assign(sky_after(0), pinwheel_blue, :suggested, 52, afternoon)
+  plan.log(sky_after(0), orion_red, outcome(14, 0), morning)
+  expect timetable(plan)
+    == ["18:14-18:29 Orion R good", "18:34-02:54 Pinwheel B suggested", "02:54-03:49 Orion R good"]
+}
+
+test "another log moves aside, if that spares a plan" {
+  var plan = two_pictures()
+  green = Row { target: 1, filter: :green }
+  plan.set_goal(1, Goal { filter: :green, wanted: 3600, exposure: 300 }, afternoon)
+  _ = plan.assign(sky_after(0), green, :assigned, 20, afternoon)
+  plan.log(sky_after(0), pinwheel_blue, outcome(96, 0), morning)
+  plan.log(sky_after(0), orion_red, outcome(20, 0), morning)
+  expect timetable(plan)
+    == ["18:14-19:54 Orion G assigned", "19:54-21:34 Orion R good", "21:34-05:34 Pinwheel B good"]
+}

@@ -414,3 +414,19 @@ test "a log that a new wall hides outlasts other logs and clouds" {
   expect screen.counts(m42) == "24 good, 0 spoiled, 0 planned, 2:00 to go"
   expect screen.counts(m81) == "12 good, 0 spoiled, 0 planned, 19:00 to go"
 }
+
+test "a log displaces a plan that she didn't follow, and one undo brings it back" {
+  var screen = two_messiers(on_the_8th(15, 0))
+  _ = screen.press_on(m81, " ")
+  screen.state.set_time(morning_of_the_9th)
+  before = copy screen.state.plan.value
+  expect screen.counts(m81) == "0 good, 0 spoiled, 141 planned, 20:00 to go"
+
+  expect screen.press_on(m42, "\r20\r2\r\r")
+    .contains("Logged 18 good and 2 spoiled. 2:30 to go. 20 planned exposures dropped.")
+  expect screen.counts(m42) == "18 good, 2 spoiled, 0 planned, 2:30 to go"
+  expect screen.counts(m81) == "0 good, 0 spoiled, 121 planned, 20:00 to go"
+
+  _ = screen.press("u")
+  expect screen.state.plan.value == before
+}

@@ -5,7 +5,7 @@ import ./garden { afternoon, at, london, sky_after }
 import ./horizon { Obstacle }
 import ./nights { NightSky }
 import ./plan { Outcome, Plan }
-import ./schedule { Booking, Row }
+import ./schedule { Booking, Row, Status }
 import ./sky { Coordinates }
 import ./spans { Span }
 import ./targets { Goal }
@@ -45,6 +45,14 @@ fn draw_garden(edit rng: Rng) -> Plan {
 
 fn draw_row(edit rng: Rng) -> Row {
   Row { target: 1 + rng.below(stars.size), filter: if rng.chance(0.8) { :red } else { :hydrogen } }
+}
+
+// What she meant to do, which has nothing to do with what she did.
+fn draw_plans(edit current: Plan, night_sky: NightSky, edit rng: Rng) {
+  for _ in 0..rng.below(4) {
+    status: Status = if rng.chance(0.5) { :assigned } else { :suggested }
+    _ = current.assign(night_sky, draw_row(edit rng), status, rng.below(100), afternoon)
+  }
 }
 
 fn draw_clouds(edit rng: Rng) -> List<Span> {
@@ -94,7 +102,11 @@ fn observe(current: Plan, night_sky: NightSky, clouds: [Span], edit rng: Rng) ->
 
 fn enter(edit current: Plan, night_sky: NightSky, entry: Entry) {
   match entry {
-    :log(row, outcome) => expect current.log(night_sky, row, outcome, morning) succeeds
+    :log(row, outcome) => {
+      planned = exposures(current, each => not each.status.is_logged and each.cell.row != row)
+      expect current.log(night_sky, row, outcome, morning) succeeds
+      expect_displaced(current, night_sky, planned)
+    }
     :cloud(cloud) => current.add_cloud(cloud)
   }
 }
@@ -107,6 +119,20 @@ fn exposures(current: Plan, test: fn(Booking) -> Bool) -> List<Span> {
       Span { start, end: start + booking.exposure }
     })
   })
+}
+
+// A planned exposure is dropped just if a log has taken its time, for want of enough free time.
+fn expect_displaced(current: Plan, night_sky: NightSky, planned: [Span]) {
+  logged = current.schedule.select(each => each.status.is_logged)
+  expect exposures(current, each => not each.status.is_logged)
+    == planned.filter(span => not logged.any(each => each.span.overlaps(span)))
+
+  for booking in logged.filter(each => planned.any(span => span.overlaps(each.span))) {
+    free =
+      current.schedule.free(spans.without(in_view(current, night_sky, booking.cell.row), planned))
+    usable = if booking.status is :good { spans.without(free, current.clouds) } else { free }
+    expect spans.exposures_in(usable, booking.exposure) == 0
+  }
 }
 
 fn expect_logged(current: Plan, night_sky: NightSky, row: Row, outcome: Outcome) {
@@ -125,6 +151,7 @@ test "a true night is logged as it was, in whatever order it's entered" (seed: I
   night_sky = sky_after(0)
   for _ in 0..nights_per_run {
     var current = draw_garden(edit rng)
+    draw_plans(edit current, night_sky, edit rng)
     clouds = draw_clouds(edit rng)
     taken = observe(current, night_sky, clouds, edit rng)
 

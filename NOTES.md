@@ -31,8 +31,10 @@
   or site would rule out may still use the time that it holds.
 - The log form offers what's logged, and the planned exposures that are over.
 - A log is refused, saying how many fit, if its exposures don't fit in the dark time so far when the
-  target was in view and the telescope was free. Good ones also have to avoid clouds. Moonlight is no
-  bar, since she has seen the result.
+  target was in view, beside the night's other logs. Good ones also have to avoid clouds. Moonlight is
+  no bar, since she has seen the result.
+- A plan never blocks a log. Other logs move aside if that spares planned exposures. The number that a
+  log says it dropped leaves out its own cell's, which it replaces.
 - A cloud drops the planned exposures that it touches. In a logged cell, it raises the number spoiled to
   the number under cloud, if it was lower. Removing the cloud brings neither back.
 - A change to the site, the horizon or a target drops the planned exposures that no longer fit, and

@@ -33,8 +33,9 @@ fn Form.apply_log(self, edit draft: Plan, cell: Cell, now: Instant) -> Text {
   if spoiled > taken { fail invalid(1, "Give from 0 to the number taken.") }
 
   outcome = Outcome { good: taken - spoiled, spoiled, exposure: @exposure_at(2) }
+  planned = count_planned_beside(draft, cell)
   draft.log(NightSky(draft.site, cell.night), cell.row, outcome, now) catch refusal {
-    room = "fit in the dark time so far when it was in view and the telescope was free"
+    room = "fit beside the night's other logs in the dark time so far when it was in view"
     fail invalid(0, match refusal {
       :night_to_come => "That night hasn't come yet."
       :too_many_good(count) => "Only {count} good exposures {room}, apart from clouds."
@@ -42,7 +43,20 @@ fn Form.apply_log(self, edit draft: Plan, cell: Cell, now: Instant) -> Text {
     })
   }
 
-  "Logged {outcome.good} good and {spoiled} spoiled. {notation.duration(draft.remaining(cell.row))} to go."
+  to_go = notation.duration(draft.remaining(cell.row))
+  var notice = "Logged {outcome.good} good and {spoiled} spoiled. {to_go} to go."
+  dropped = planned - count_planned_beside(draft, cell)
+  if dropped > 0 {
+    notice.add(" {dropped.with_noun("planned exposure", "planned exposures")} dropped.")
+  }
+
+  notice
+}
+
+fn count_planned_beside(current: Plan, cell: Cell) -> Int {
+  schedule.count_of(
+    current.schedule.select(booking => not booking.status.is_logged and booking.cell != cell)
+  )
 }
 
 pub fn cloud(night: Night, title: Str) -> Form {

@@ -1,6 +1,6 @@
 // Finds times for a night's logged exposures. A log says how many she took and never when, so these
 // are estimates. README.md gives the rule and its limit.
-import ./schedule { Kind, Schedule }
+import ./schedule { Booking, Kind, Schedule }
 import ./spans { Span }
 
 // Logged exposures that are alike. `room` is all the time in which they could have been taken, and
@@ -14,7 +14,7 @@ pub fn Batch.open(kind: Kind, room: [Span], best: [Span]) -> Batch {
 }
 
 // One cell's log, whose counts are still open, and the rest of its night.
-pub data Packing { good: Batch, spoiled: Batch, others: List<Batch> }
+pub data Packing { good: Batch, spoiled: Batch, others: List<Batch>, planned: List<Booking> }
 
 // Returns all the night's logs, with these counts for the open one, or none if they don't fit.
 pub fn Packing.layout(self, good: Size, spoiled: Size) -> Schedule? {
@@ -24,7 +24,24 @@ pub fn Packing.layout(self, good: Size, spoiled: Size) -> Schedule? {
   }
 
   batches = @others + entered.filter(batch => batch.count > 0)
-  in_place(batches) else afresh(batches)
+  plans = schedule.spans_of(@planned)
+  unmoved = in_place(batches, plans)
+  if unmoved is some(layout) and @displaced(layout) == 0 { return unmoved }
+
+  around_plans = batches.map(batch => Batch { ..batch, room: spans.without(batch.room, plans) })
+  if afresh(around_plans) is some(layout) { return layout }
+
+  // This one is laid out as if nothing were planned, so a plan can never be why a log is refused.
+  moved = afresh(batches).map(layout => off_plans(layout, batches, plans))
+  [unmoved, moved].filter_map(layout => layout).min_by(layout => @displaced(layout))
+}
+
+// How many planned exposures lose their time to a layout.
+fn Packing.displaced(self, layout: Schedule) -> Int {
+  @planned.sum(booking => {
+    kept = booking.runs_inside(layout.free([booking.span]))
+    booking.count() - spans.exposures_in(kept, booking.exposure)
+  })
 }
 
 // Returns the highest count from `low` to `high` that fits, supposing that `low` does.
@@ -40,10 +57,11 @@ pub fn most(low: Size, high: Size, fits: fn(Size) -> Bool) -> Size {
   enough
 }
 
-fn in_place(batches: [Batch]) -> Schedule? {
+fn in_place(batches: [Batch], plans: [Span]) -> Schedule? {
   var layout = Schedule()
   for batch in batches {
-    if add(edit layout, batch.kind, batch.likely, batch.count) < batch.count { return none }
+    periods = spans.without(batch.likely, plans) + batch.likely
+    if add(edit layout, batch.kind, periods, batch.count) < batch.count { return none }
   }
 
   layout
@@ -68,6 +86,27 @@ fn afresh(batches: [Batch]) -> Schedule? {
     }
 
     if left > 0 { return none }
+  }
+
+  layout
+}
+
+// Moves exposures out of planned time, for as long as there's free time for one of them.
+fn off_plans(crowded: Schedule, batches: [Batch], plans: [Span]) -> Schedule {
+  var layout = copy crowded, has_moved = true
+  while has_moved {
+    has_moved = false
+    for batch in batches {
+      runs = layout.select(booking => booking.kind() == batch.kind)
+      harmless = runs.flat_map(run => run.runs_inside(spans.without([run.span], plans)))
+      in_the_way = spans.without(schedule.spans_of(runs), harmless)
+      free = layout.free(spans.without(batch.room, plans))
+      if in_the_way.is_empty() or spans.exposures_in(free, batch.kind.exposure) == 0 { continue }
+
+      _ = layout.release(booking => booking.kind() == batch.kind)
+      _ = add(edit layout, batch.kind, harmless + free + in_the_way, batch.count)
+      has_moved = true
+    }
   }
 
   layout

@@ -173,7 +173,8 @@ pub fn Plan.withdraw_suggestions(
 }
 
 // Records what came of a cell, in place of what was planned or logged there before. Exposures that
-// haven't begun, and aren't part of the outcome, stay planned.
+// haven't begun, and aren't part of the outcome, stay planned. Other cells' logs may move, and
+// their plans give way.
 pub fn Plan.log(edit self, night_sky: NightSky, row: Row, outcome: Outcome, now: Instant) {
   claim if fails { identical(self, old self) }
 
@@ -222,14 +223,18 @@ fn refusal(night: Packing, outcome: Outcome) -> LogError {
   :too_many_taken(good + spoiled)
 }
 
-// Adds a cell's log to `draft`, with the night's logs where `layout` has them.
+// Adds a cell's log to `draft`, with the night's logs where `layout` has them. Planned exposures
+// whose time they take are dropped.
 fn enter(edit draft: Schedule, cell: Cell, outcome: Outcome, layout: Schedule, now: Instant) {
+  planned =
+    draft.release(booking => booking.cell.night == cell.night and not booking.status.is_logged)
   draft.move_logs(cell.night, layout)
 
   good = Kind { cell, status: :good, exposure: outcome.exposure }
   spoiled = Kind { ..good, status: :spoiled }
   draft.place(good, spans.before(layout.times(good), now), outcome.good * outcome.exposure)
   draft.place(spoiled, spans.before(layout.times(spoiled), now), outcome.spoiled * outcome.exposure)
+  for booking in planned { draft.restore(booking) }
 }
 
 // Gathers what decides where a night's logs can go, if this cell's takes the place of `earlier`.
@@ -241,10 +246,8 @@ fn Plan.packing(
   earlier: [Booking],
   now: Instant,
 ) -> Packing {
-  logged = @schedule.select(booking => {
-    booking.cell.night == cell.night and booking.status.is_logged and not earlier.has(booking)
-  })
-
+  rest = @schedule.select(booking => booking.cell.night == cell.night and not earlier.has(booking))
+  logged = rest.filter(booking => booking.status.is_logged)
   others = logged.group_by(booking => booking.kind()).map((kind, runs) => {
     held = schedule.spans_of(logged.filter(booking => booking.cell == kind.cell))
     room = @room(night_sky, kind, held, now)
@@ -261,6 +264,7 @@ fn Plan.packing(
     good: Batch.open(good, @room(night_sky, good, own, now), best: clear),
     spoiled: Batch.open(spoiled, @room(night_sky, spoiled, own, now), best: own),
     others,
+    planned: rest.filter(booking => not booking.status.is_logged),
   }
 }
 
@@ -270,13 +274,11 @@ fn Plan.room(self, night_sky: NightSky, kind: Kind, held: [Span], now: Instant) 
   in_view = night_sky.usable(@obstacles, @target(kind.cell.row.target).coordinates, none)
 
   // After a change of site, another night's log can reach into this one.
-  fixed = @schedule.bookings.filter(booking => {
-    booking.cell.night != night_sky.night
-      or (not booking.status.is_logged and not held.any(span => span.overlaps(booking.span)))
-  })
-
-  periods =
-    spans.without(spans.joined(spans.before(in_view, now) + copy held), schedule.spans_of(fixed))
+  elsewhere = @schedule.bookings.filter(booking => booking.cell.night != night_sky.night)
+  periods = spans.without(
+    spans.joined(spans.before(in_view, now) + copy held),
+    schedule.spans_of(elsewhere),
+  )
   if kind.status is :good { spans.without(periods, @clouds) } else { periods }
 }
 

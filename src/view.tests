@@ -430,3 +430,18 @@ test "a log displaces a plan that she didn't follow, and one undo brings it back
   _ = screen.press("u")
   expect screen.state.plan.value == before
 }
+
+test "exposures taken after the clouds cleared are good, whichever is entered first" {
+  entries = ["\r24\r\r\r", "c\r21:00\r"]
+  var screen = two_messiers(morning_of_the_9th)
+  for keys in each(copy entries[..], entries.reversed()) { _ = screen.press_on(m42, keys) }
+  expect screen.counts(m42) == "24 good, 0 spoiled, 0 planned, 2:00 to go"
+  expect garden.timetable(screen.state.plan.value) == ["21:00-23:00 M42 R good"]
+}
+
+test "a cloud spoils only the exposures that find no room, and says how many" {
+  var screen = two_messiers(morning_of_the_9th)
+  _ = screen.press_on(m42, "\r24\r\r\r")
+  expect screen.press("c\r02:52\r").contains("and 12 logged as good now spoiled")
+  expect screen.counts(m42) == "12 good, 12 spoiled, 0 planned, 3:00 to go"
+}

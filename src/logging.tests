@@ -145,6 +145,20 @@ fn expect_logged(current: Plan, night_sky: NightSky, row: Row, outcome: Outcome)
   expect good.all(each => not current.clouds.any(cloud => cloud.overlaps(each)))
 }
 
+fn expect_spoiled_for_cause(current: Plan, night_sky: NightSky, row: Row, said: Outcome) {
+  good = exposures(current, each => each.cell.row == row and each.status is :good).size
+  expect good <= said.good
+  expect_logged(current, night_sky, row, Outcome {
+    ..said,
+    good,
+    spoiled: said.good + said.spoiled - good,
+  })
+
+  clear = spans.without(in_view(current, night_sky, row), current.clouds)
+  unused = spans.without(clear, exposures(current, each => each.status.is_logged))
+  if good < said.good { expect spans.exposures_in(unused, said.exposure) == 0 }
+}
+
 test "a true night is logged as it was, in whatever order it's entered" (seed: Int) {
   set_time_limit(120s)
   var rng = random.new(seed)
@@ -156,11 +170,38 @@ test "a true night is logged as it was, in whatever order it's entered" (seed: I
     taken = observe(current, night_sky, clouds, edit rng)
 
     var entries = taken.map((row, outcome) => Entry.log(row, outcome))
+    entries += clouds.map(cloud => Entry.cloud(cloud))
     rng.shuffle(edit entries)
-    for entry in clouds.map(cloud => Entry.cloud(cloud)) + entries {
-      enter(edit current, night_sky, entry)
-    }
+    for entry in entries { enter(edit current, night_sky, entry) }
 
     for row, outcome in taken { expect_logged(current, night_sky, row, outcome) }
+
+    // Clouds that she did shoot through spoil nothing that still has somewhere to go.
+    for cloud in draw_clouds(edit rng).first_items(1) {
+      enter(edit current, night_sky, :cloud(cloud))
+      for row, outcome in taken { expect_spoiled_for_cause(current, night_sky, row, outcome) }
+    }
+  }
+}
+
+// With one log there's nothing to pack, so the answer is exact.
+test "clouds spoil just the good exposures that the clear time can't hold" (seed: Int) {
+  set_time_limit(120s)
+  var rng = random.new(seed)
+  night_sky = sky_after(0)
+  for _ in 0..nights_per_run {
+    var current = draw_garden(edit rng)
+    row = draw_row(edit rng)
+    (exposure, periods) = (current.goal(row).exposure, in_view(current, night_sky, row))
+    taken = rng.below(spans.exposures_in(periods, exposure) * 9 / 10 + 1)
+    var good = rng.below(taken + 1)
+    enter(edit current, night_sky, :log(row, Outcome { good, spoiled: taken - good, exposure }))
+
+    draw_plans(edit current, night_sky, edit rng)
+    for cloud in draw_clouds(edit rng) + draw_clouds(edit rng) {
+      enter(edit current, night_sky, :cloud(cloud))
+      good = min(good, spans.exposures_in(spans.without(periods, current.clouds), exposure))
+      expect_logged(current, night_sky, row, Outcome { good, spoiled: taken - good, exposure })
+    }
   }
 }

@@ -10,6 +10,7 @@
 7. An exposure that can't have ended yet is never logged.
 8. Logging one cell never changes how many good or spoiled exposures another cell has, and a refused
    log changes nothing.
+9. A good exposure becomes spoiled only when I say so, or when a cloud leaves no room for it.
 
 ## Other rules
 - A night runs from noon to noon by the Sun, so "tonight" is last night until about midday.
@@ -35,8 +36,11 @@
   no bar, since she has seen the result.
 - A plan never blocks a log. Other logs move aside if that spares planned exposures. The number that a
   log says it dropped leaves out its own cell's, which it replaces.
-- A cloud drops the planned exposures that it touches. In a logged cell, it raises the number spoiled to
-  the number under cloud, if it was lower. Removing the cloud brings neither back.
+- A cloud drops the planned exposures that it touches, and those that logs then move onto. Exposures
+  that are already spoiled can be the ones under it, so it doesn't cost her twice. Removing the cloud
+  brings back nothing that it dropped or spoiled.
+- If a cloud leaves too little room for several logs, those that were shown under it lose exposures,
+  and the one that was shown first has the first pick of the room.
 - A change to the site, the horizon or a target drops the planned exposures that no longer fit, and
   leaves logs alone. A new exposure length divides up the planned time that hasn't begun.
 - While the Moon is up, a target has to be as far from it as README.md says. A Moon that's behind a

@@ -53,7 +53,7 @@ pub fn Form.apply(self, edit draft: Plan, now: Instant, local: Zone) -> Text {
     }
     :obstacle(position) => @apply_obstacle(edit draft, position)
     :log(cell) => @apply_log(edit draft, cell, now)
-    :cloud(night) => @apply_cloud(edit draft, night, local)
+    :cloud(night) => @apply_cloud(edit draft, night, now, local)
     :new_goals(id) => @add_goals(edit draft, id, 0, now)
     :goal(row) => {
       draft.set_goal(row.target, @goal_at(0, row.filter), now)

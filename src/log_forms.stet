@@ -70,7 +70,7 @@ pub fn cloud(night: Night, title: Str) -> Form {
   }
 }
 
-fn Form.apply_cloud(self, edit draft: Plan, night: Night, local: Zone) -> Text {
+fn Form.apply_cloud(self, edit draft: Plan, night: Night, now: Instant, local: Zone) -> Text {
   // If the clocks show a time twice, the longer stretch is the safer guess.
   window = draft.site.window(night)
   unknown = "Give a time that this night has, on the 24-hour clock."
@@ -91,7 +91,7 @@ fn Form.apply_cloud(self, edit draft: Plan, night: Night, local: Zone) -> Text {
   }
 
   before = copy draft.schedule
-  draft.add_cloud(Span { start, end })
+  draft.add_cloud(Span { start, end }, now)
   dropped = schedule.count_of(before.bookings) - schedule.count_of(draft.schedule.bookings)
   spoiled = count_good(before) - count_good(draft.schedule)
 

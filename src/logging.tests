@@ -107,7 +107,7 @@ fn enter(edit current: Plan, night_sky: NightSky, entry: Entry) {
       expect current.log(night_sky, row, outcome, morning) succeeds
       expect_displaced(current, night_sky, planned)
     }
-    :cloud(cloud) => current.add_cloud(cloud)
+    :cloud(cloud) => current.add_cloud(cloud, morning)
   }
 }
 
@@ -159,8 +159,7 @@ fn expect_spoiled_for_cause(current: Plan, night_sky: NightSky, row: Row, said: 
   if good < said.good { expect spans.exposures_in(unused, said.exposure) == 0 }
 }
 
-test "a true night is logged as it was, in whatever order it's entered" (seed: Int) {
-  set_time_limit(120s)
+fn play_nights(seed: Int) {
   var rng = random.new(seed)
   night_sky = sky_after(0)
   for _ in 0..nights_per_run {
@@ -183,6 +182,13 @@ test "a true night is logged as it was, in whatever order it's entered" (seed: I
     }
   }
 }
+
+test "a true night is logged as it was, in whatever order it's entered" (seed: Int) {
+  set_time_limit(120s)
+  play_nights(seed)
+}
+
+test "a log gets the gap that's left when a cloud moves another" { play_nights(300) }
 
 // With one log there's nothing to pack, so the answer is exact.
 test "clouds spoil just the good exposures that the clear time can't hold" (seed: Int) {

@@ -287,13 +287,49 @@ fn Plan.clear_runs(self, bookings: [Booking]) -> List<Span> {
   bookings.flat_map(booking => booking.runs_inside(spans.without([booking.span], @clouds)))
 }
 
-// Planned exposures that the cloud touches are dropped, and good ones become spoiled.
-pub fn Plan.add_cloud(edit self, cloud: Span) {
+// Planned exposures that the cloud touches are dropped. Good ones move out of its way, and those
+// that find no room become spoiled.
+pub fn Plan.add_cloud(edit self, cloud: Span, now: Instant) {
   @clouds = spans.without(@clouds, [cloud]) + [cloud]
   @trim_planned()
 
-  touched = @schedule.select(booking => booking.status is :good and booking.span.overlaps(cloud))
+  // Spoiling them in place always works, so no exposure is lost if the night can't be rearranged.
+  before = copy @schedule
+  touched = before.select(booking => booking.status is :good and booking.span.overlaps(cloud))
   for cell in Set.of(touched.map(booking => booking.cell)) { @spoil_clouded(cell) }
+
+  // Moving one log can leave a gap for another that was tried before it.
+  kinds = Set.of(touched.map(booking => booking.kind()))
+  var has_gained = true
+  while has_gained {
+    has_gained = false
+    for kind in kinds {
+      if @rescue(kind, before.count(kind), now) { has_gained = true }
+    }
+  }
+}
+
+// Brings a log back up to `wanted` good exposures, or to as many as there's room for. Returns
+// whether it gained any.
+fn Plan.rescue(edit self, kind: Kind, wanted: Size, now: Instant) -> Bool {
+  Kind { cell, exposure, .. } = kind
+  kept = @schedule.count(kind)
+  if kept >= wanted { return false }
+
+  var draft = copy @schedule
+  earlier = draft.release(booking => {
+    booking.cell == cell and booking.status.is_logged and booking.exposure == exposure
+  })
+
+  taken = schedule.count_of(earlier)
+  night = @packing(NightSky(@site, cell.night), cell, exposure, earlier, now)
+  good = packing.most(kept, wanted, count => night.layout(count, taken - count) is not none)
+  if good == kept { return false }
+
+  layout = night.layout(good, taken - good) else panic("the search found that it fits")
+  enter(edit draft, cell, Outcome { good, spoiled: taken - good, exposure }, layout, now)
+  @schedule = draft
+  true
 }
 
 // A log doesn't say which exposures were spoiled, so those that it has are taken to be the clouded

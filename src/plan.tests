@@ -111,7 +111,7 @@ test "what she took by moonlight can be logged, though it couldn't be planned" {
 
 test "a cloud drops the planned exposures that it touches, until it's removed" {
   var plan = assigned()
-  plan.add_cloud(Span { start: at(20, 0), end: at(21, 0) })
+  plan.add_cloud(Span { start: at(20, 0), end: at(21, 0) }, afternoon)
   expect timetable(plan) == ["18:14-19:59 Orion R assigned", "21:04-23:14 Orion R assigned"]
   expect plan.unplanned(orion_red, afternoon) == 13
 
@@ -120,18 +120,37 @@ test "a cloud drops the planned exposures that it touches, until it's removed" {
   expect timetable(plan) == timetable(assigned())
 }
 
-test "a cloud spoils logged exposures, but not twice" {
+test "a cloud spoils logged exposures that can't move, but not twice" {
   spoiled = each(0, 13, 20)
   var plan = assigned()
-  plan.log(sky_after(0), orion_red, outcome(60 - spoiled, spoiled), morning)
-  plan.add_cloud(Span { start: at(20, 0), end: at(21, 0) })
-  expect plan.remaining(orion_red) == max(spoiled, 13) * 300
+
+  // There's no time to move to when the last of them has just ended.
+  now = each(at(23, 14), morning)
+  plan.log(sky_after(0), orion_red, outcome(60 - spoiled, spoiled), now)
+  plan.add_cloud(Span { start: at(20, 0), end: at(21, 0) }, now)
+  expect plan.remaining(orion_red) == 300 * if now == morning { spoiled } else { max(spoiled, 13) }
   expect schedule.count_of(plan.schedule.bookings) == 60
+}
+
+test "a cloud moves a log onto a plan, or moves another log, before it spoils anything" {
+  is_logged = each(false, true)
+  var plan = two_pictures()
+  plan.log(sky_after(0), orion_red, outcome(24, 0), morning)
+  if is_logged {
+    plan.log(sky_after(0), pinwheel_blue, outcome(84, 0), morning)
+  } else {
+    _ = plan.assign(sky_after(0), pinwheel_blue, :assigned, 60, afternoon)
+  }
+
+  plan.add_cloud(Span { start: afternoon, end: at(21, 0) }, morning)
+  rest = if is_logged { "23:00-06:00 Pinwheel B good" } else { "23:04-05:54 Pinwheel B assigned" }
+  expect timetable(plan).size == 2 and timetable(plan)[1] == rest
+  expect plan.remaining(orion_red) == 3 * 3600
 }
 
 test "under an overcast sky, exposures can only have been spoiled" {
   var plan = assigned()
-  plan.add_cloud(sky_after(0).window)
+  plan.add_cloud(sky_after(0).window, afternoon)
   expect plan.log(sky_after(0), orion_red, outcome(1, 0), morning) fails :too_many_good(0)
   plan.log(sky_after(0), orion_red, outcome(0, 5), morning)
   expect timetable(plan) == ["18:14-18:39 Orion R spoiled"]

@@ -42,7 +42,7 @@ test "what she assigned herself stays, even in an urgent picture's way" {
 test "after clouds, the urgent picture takes the next night from one that can wait" {
   var current = two_pictures()
   suggest(edit current, tonight, 2, afternoon)
-  current.add_cloud(sky_after(0).window)
+  current.add_cloud(sky_after(0).window, afternoon)
   suggest(edit current, tonight, 2, afternoon)
   expect timetable(current)[0] == "18:15-23:15 Orion R suggested"
 }

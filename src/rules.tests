@@ -162,7 +162,7 @@ test "the rules hold after any changes" (steps: List<Step>) {
       }
       :cloud(offset, hour, minutes) => {
         start = garden.at(hour, 0) + offset * 86_400
-        current.add_cloud(Span { start, end: start + 1 + minutes * 60 })
+        current.add_cloud(Span { start, end: start + 1 + minutes * 60 }, now)
         for (subject, night), (good, taken) in copy diary {
           left = logged(current, subject, night).0
           expect left <= good

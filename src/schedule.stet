@@ -173,6 +173,10 @@ pub fn Schedule.restore(edit self, booking: Booking) {
   @fill(booking, booking.runs_inside(@free([booking.span])))
 }
 
+pub fn Schedule.count(self, kind: Kind) -> Int {
+  count_of(@bookings.filter(booking => booking.kind() == kind))
+}
+
 // The times of this kind's exposures, earliest first.
 pub fn Schedule.times(self, kind: Kind) -> List<Span> {
   spans.joined(spans_of(@bookings.filter(booking => booking.kind() == kind)))

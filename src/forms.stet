@@ -6,8 +6,8 @@ import ./filters { Filter }
 import ./horizon { Height, Obstacle }
 import ./nights { Darkness, Night, NightSky, Site }
 import ./notation
-import ./plan { Outcome, Plan }
-import ./schedule { Cell, Row, TargetId }
+import ./plan { Plan }
+import ./schedule { Cell, Outcome, Row, TargetId }
 import ./sky { Coordinates, Place }
 import ./spans { Exposure, Instant, Span }
 import ./targets { Goal, Target, Wanted }

@@ -4,8 +4,8 @@ import random { Rng }
 import ./garden { afternoon, at, london, sky_after }
 import ./horizon { Obstacle }
 import ./nights { NightSky }
-import ./plan { Outcome, Plan }
-import ./schedule { Booking, Row, Status }
+import ./plan { Plan }
+import ./schedule { Booking, Outcome, Row, Status }
 import ./sky { Coordinates }
 import ./spans { Span }
 import ./targets { Goal }

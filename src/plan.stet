@@ -5,7 +5,7 @@ import ./filters { Filter }
 import ./horizon { Obstacle }
 import ./nights { Night, NightSky, Site }
 import ./packing { Batch, Packing }
-import ./schedule { Booking, Cell, Kind, Row, Schedule, Status, TargetId }
+import ./schedule { Booking, Cell, Kind, Outcome, Row, Schedule, Status, TargetId }
 import ./sky { Coordinates }
 import ./spans { Exposure, Instant, Span }
 import ./targets { Goal, Target }
@@ -19,9 +19,6 @@ pub type Plan {
 }
 
 pub Plan is Json { is_saved = true }
-
-// What came of one cell.
-pub data Outcome { good: Size, spoiled: Size, exposure: Exposure }
 
 // Why an outcome can't be logged. The numbers are how many exposures did fit.
 pub type LogError = night_to_come | too_many_good(Size) | too_many_taken(Size)
@@ -187,13 +184,17 @@ pub fn Plan.log(edit self, night_sky: NightSky, row: Row, outcome: Outcome, now:
       }) + outcome.good * outcome.exposure
   }
 
+  // No other cell gains or loses a good or a spoiled exposure.
+  claim every kind: Kind {
+    if kind.status.is_logged and kind.cell != Cell { row, night: night_sky.night } {
+      schedule.seconds_in(@schedule.bookings, kind)
+        == schedule.seconds_in(old @schedule.bookings, kind)
+    }
+  }
+
   // An exposure that can't have ended yet is never logged.
   claim if succeeds {
-    every booking in @schedule.bookings {
-      if booking.cell == Cell { row, night: night_sky.night } and booking.status.is_logged {
-        booking.span.end <= now
-      }
-    }
+    schedule.is_over(@schedule.bookings, Cell { row, night: night_sky.night }, now)
   }
 
   if now < night_sky.window.start { fail LogError.night_to_come }
@@ -204,9 +205,12 @@ pub fn Plan.log(edit self, night_sky: NightSky, row: Row, outcome: Outcome, now:
 
   night = @packing(night_sky, cell, outcome.exposure, earlier, now)
   layout = night.layout(outcome.good, outcome.spoiled) else fail refusal(night, outcome)
-  enter(edit draft, cell, outcome, layout, now)
+  draft.enter(cell, outcome, layout, now)
 
+  spec entered = draft.bookings
   for booking in earlier {
+    invariant schedule.has_same_logs(draft.bookings, entered)
+
     if not booking.status.is_logged and booking.split(now).1 is some(upcoming) {
       draft.restore(upcoming)
     }
@@ -221,20 +225,6 @@ fn refusal(night: Packing, outcome: Outcome) -> LogError {
 
   spoiled = packing.most(0, outcome.spoiled, count => night.layout(good, count) is not none)
   :too_many_taken(good + spoiled)
-}
-
-// Adds a cell's log to `draft`, with the night's logs where `layout` has them. Planned exposures
-// whose time they take are dropped.
-fn enter(edit draft: Schedule, cell: Cell, outcome: Outcome, layout: Schedule, now: Instant) {
-  planned =
-    draft.release(booking => booking.cell.night == cell.night and not booking.status.is_logged)
-  draft.move_logs(cell.night, layout)
-
-  good = Kind { cell, status: :good, exposure: outcome.exposure }
-  spoiled = Kind { ..good, status: :spoiled }
-  draft.place(good, spans.before(layout.times(good), now), outcome.good * outcome.exposure)
-  draft.place(spoiled, spans.before(layout.times(spoiled), now), outcome.spoiled * outcome.exposure)
-  for booking in planned { draft.restore(booking) }
 }
 
 // Gathers what decides where a night's logs can go, if this cell's takes the place of `earlier`.
@@ -327,7 +317,7 @@ fn Plan.rescue(edit self, kind: Kind, wanted: Size, now: Instant) -> Bool {
   if good == kept { return false }
 
   layout = night.layout(good, taken - good) else panic("the search found that it fits")
-  enter(edit draft, cell, Outcome { good, spoiled: taken - good, exposure }, layout, now)
+  draft.enter(cell, Outcome { good, spoiled: taken - good, exposure }, layout, now)
   @schedule = draft
   true
 }

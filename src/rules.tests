@@ -3,9 +3,9 @@
 import ./garden { afternoon, oak, orion_red, pinwheel_blue, tonight, two_pictures }
 import ./horizon { Obstacle }
 import ./nights { NightSky, Site }
-import ./plan { Outcome, Plan }
+import ./plan { Plan }
 import ./planner
-import ./schedule { Booking, Row }
+import ./schedule { Booking, Outcome, Row }
 import ./sky { Place }
 import ./spans { Span }
 import ./targets { Goal }

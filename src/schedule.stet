@@ -26,6 +26,9 @@ pub data Booking { cell: Cell, status: Status, exposure: Exposure, span: Span }
 // What exposures have in common if they differ only in when they are.
 pub data Kind { cell: Cell, status: Status, exposure: Exposure }
 
+// What came of one cell.
+pub data Outcome { good: Size, spoiled: Size, exposure: Exposure }
+
 pub type Schedule { pub readonly bookings: List<Booking> = [] }
   // The telescope never does two things at once.
   // allow(slow-guard): a file is tested once, and years of observing make a few thousand bookings.
@@ -110,6 +113,34 @@ pub spec fn good_seconds_elsewhere(bookings: [Booking], cell: Cell) -> Int {
   good_seconds(bookings.filter(each => each.cell != cell), cell.row)
 }
 
+// A kind has one exposure length, so this also says how many exposures it has.
+pub spec fn seconds_in(bookings: [Booking], kind: Kind) -> Int {
+  bookings.sum(each => {
+    if each.cell == kind.cell and each.status == kind.status and each.exposure == kind.exposure {
+      each.span.end - each.span.start
+    } else {
+      0
+    }
+  })
+}
+
+// All that's logged for the cell has ended by `now`.
+pub spec fn is_over(bookings: [Booking], cell: Cell, now: Instant) -> Bool {
+  every each in bookings {
+    if each.cell == cell and each.status.is_logged { each.span.end <= now }
+  }
+}
+
+pub spec fn has_same_logs(after: [Booking], before: [Booking]) -> Bool {
+  (every row: Row { good_seconds(after, row) == good_seconds(before, row) })
+    and (every kind: Kind {
+      if kind.status.is_logged { seconds_in(after, kind) == seconds_in(before, kind) }
+    })
+    and every each in after {
+      if each.status.is_logged { before.has(each) }
+    }
+}
+
 // Books up to `wanted` exposures in the earliest free parts of `periods`, and returns how many.
 pub fn Schedule.book(
   edit self,
@@ -133,6 +164,12 @@ pub fn Schedule.book(
     good_seconds(@bookings, row)
       == good_seconds(old @bookings, row)
         + if status == :good and row == cell.row { result * exposure } else { 0 }
+  }
+
+  claim every kind: Kind {
+    seconds_in(@bookings, kind)
+      == seconds_in(old @bookings, kind)
+        + if kind == Kind { cell, status, exposure } { result * exposure } else { 0 }
   }
 
   var booked = 0
@@ -170,6 +207,8 @@ pub fn Schedule.fill(edit self, like: Booking, periods: [Span]) {
 
 // Puts back those of a released booking's exposures whose time is still free.
 pub fn Schedule.restore(edit self, booking: Booking) {
+  claim if not booking.status.is_logged { has_same_logs(@bookings, old @bookings) }
+
   @fill(booking, booking.runs_inside(@free([booking.span])))
 }
 
@@ -180,21 +219,6 @@ pub fn Schedule.count(self, kind: Kind) -> Int {
 // The times of this kind's exposures, earliest first.
 pub fn Schedule.times(self, kind: Kind) -> List<Span> {
   spans.joined(spans_of(@bookings.filter(booking => booking.kind() == kind)))
-}
-
-// Books `seconds` of exposures in times that have been found for them.
-pub fn Schedule.place(edit self, kind: Kind, times: [Span], seconds: Size) {
-  booked = @book(kind.cell, kind.status, kind.exposure, times, seconds / kind.exposure)
-  if booked * kind.exposure != seconds { panic("a layout has free time for all its exposures") }
-}
-
-// Moves a night's logged exposures to the times that `layout` has for them.
-pub fn Schedule.move_logs(edit self, night: Night, layout: Schedule) {
-  var waiting = @release(booking => booking.cell.night == night and booking.status.is_logged)
-  while waiting.first()?.kind() is some(kind) {
-    @place(kind, layout.times(kind), seconds_of(waiting.filter(booking => booking.kind() == kind)))
-    waiting.retain(booking => booking.kind() != kind)
-  }
 }
 
 // Like `release`, but only for planned exposures that haven't begun.
@@ -213,4 +237,108 @@ pub fn Schedule.release_upcoming(
   }
 
   released
+}
+
+// Adds a cell's log, with the night's logs where `layout` has them. Planned exposures whose time
+// they take are dropped.
+pub fn Schedule.enter(edit self, cell: Cell, outcome: Outcome, layout: Schedule, now: Instant) {
+  claim good_seconds(@bookings, cell.row)
+    == good_seconds(old @bookings, cell.row) + outcome.good * outcome.exposure
+  claim every kind: Kind {
+    if kind.status.is_logged and kind.cell != cell {
+      seconds_in(@bookings, kind) == seconds_in(old @bookings, kind)
+    }
+  }
+
+  claim if (old @bookings).all(each => each.cell != cell) { is_over(@bookings, cell, now) }
+
+  planned = @release(booking => booking.cell.night == cell.night and not booking.status.is_logged)
+  @move_logs(cell.night, layout)
+
+  good = Kind { cell, status: :good, exposure: outcome.exposure }
+  spoiled = Kind { ..good, status: :spoiled }
+  @place(good, spans.before(layout.times(good), now), outcome.good * outcome.exposure)
+  @place(spoiled, spans.before(layout.times(spoiled), now), outcome.spoiled * outcome.exposure)
+
+  spec entered = @bookings
+  for booking in planned {
+    invariant has_same_logs(@bookings, entered)
+
+    @restore(booking)
+  }
+}
+
+// Moves a night's logged exposures to the times that `layout` has for them.
+fn Schedule.move_logs(edit self, night: Night, layout: Schedule) {
+  claim every row: Row {
+    good_seconds(@bookings, row) == good_seconds(old @bookings, row)
+  }
+
+  claim every kind: Kind {
+    seconds_in(@bookings, kind) == seconds_in(old @bookings, kind)
+  }
+
+  claim every each in @bookings {
+    any earlier in old @bookings { earlier.cell == each.cell }
+  }
+
+  var waiting = @release(booking => booking.cell.night == night and booking.status.is_logged)
+  while waiting.first()?.kind() is some(kind) {
+    invariant every row: Row {
+      good_seconds(@bookings, row) + good_seconds(waiting, row) == good_seconds(old @bookings, row)
+    }
+
+    invariant every each: Kind {
+      seconds_in(@bookings, each) + seconds_in(waiting, each) == seconds_in(old @bookings, each)
+    }
+
+    invariant every each in @bookings {
+      any earlier in old @bookings { earlier.cell == each.cell }
+    }
+
+    invariant every each in waiting { (old @bookings).has(each) }
+
+    @place(kind, layout.times(kind), remove_kind(edit waiting, kind))
+  }
+}
+
+// Returns the seconds that were removed.
+fn remove_kind(edit bookings: List<Booking>, kind: Kind) -> Int {
+  claim every each in bookings { (old bookings).has(each) }
+  claim every row: Row {
+    good_seconds(bookings, row)
+      == good_seconds(old bookings, row)
+        - if kind.status == :good and row == kind.cell.row { result } else { 0 }
+  }
+
+  claim every each: Kind {
+    seconds_in(bookings, each)
+      == seconds_in(old bookings, each) - if each == kind { result } else { 0 }
+  }
+
+  seconds = bookings.sum(booking => if booking.kind() == kind { booking.span.seconds() } else { 0 })
+  bookings.retain(booking => booking.kind() != kind)
+  seconds
+}
+
+// Books `seconds` of exposures in times that have been found for them.
+fn Schedule.place(edit self, kind: Kind, times: [Span], seconds: Size) {
+  claim every each in @bookings {
+    (old @bookings).has(each)
+      or (each.cell == kind.cell and any period in times { is_inside(each.span, period) })
+  }
+
+  claim every row: Row {
+    good_seconds(@bookings, row)
+      == good_seconds(old @bookings, row)
+        + if kind.status == :good and row == kind.cell.row { seconds } else { 0 }
+  }
+
+  claim every each: Kind {
+    seconds_in(@bookings, each)
+      == seconds_in(old @bookings, each) + if each == kind { seconds } else { 0 }
+  }
+
+  booked = @book(kind.cell, kind.status, kind.exposure, times, seconds / kind.exposure)
+  if booked * kind.exposure != seconds { panic("a layout has free time for all its exposures") }
 }

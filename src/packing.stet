@@ -28,6 +28,8 @@ pub fn Packing.layout(self, good: Size, spoiled: Size) -> Schedule? {
   unmoved = in_place(batches, plans)
   if unmoved is some(layout) and @displaced(layout) == 0 { return unmoved }
 
+  if plans.is_empty() { return afresh(batches) }
+
   around_plans = batches.map(batch => Batch { ..batch, room: spans.without(batch.room, plans) })
   if afresh(around_plans) is some(layout) { return layout }
 

@@ -1,5 +1,9 @@
 #!/usr/bin/env python3
-"""Plans a fortnight for 200 targets with nine filters each and ten years of logs, in $PROGRAM."""
+"""Plans a fortnight for 200 targets with nine filters each and ten years of logs, in $PROGRAM.
+
+Then it logs exposures and clouds on a night that already has 110 logs.
+"""
+import collections
 import datetime
 import fcntl
 import json
@@ -37,12 +41,26 @@ for count in range(3 * 3650):
         "span": {"start": start, "end": start + 3600},
     })
 
+# Last night was a marathon.
+marathon = []
+day = (datetime.datetime.now(datetime.timezone.utc) - datetime.timedelta(hours=36)).replace(
+    hour=0, minute=0, second=0, microsecond=0
+)
+for count in range(110):
+    start = int(day.timestamp()) + 21 * 3600 + count * 180
+    marathon.append({
+        "cell": {"row": {"target": 1 + count, "filter": "sulfur"}, "night": day.date().isoformat()},
+        "status": "good",
+        "exposure": 60,
+        "span": {"start": start, "end": start + 120},
+    })
+
 with open("plan.json", "w") as file:
     json.dump({
         "site": {"place": {"latitude": 30, "longitude": 0}},
         "obstacles": [{"name": "Tree", "from": at, "to": at + 9, "height": 15 + at % 40} for at in range(0, 360, 10)],
         "targets": targets,
-        "schedule": {"bookings": logged},
+        "schedule": {"bookings": logged + marathon},
     }, file)
 
 keyboard, terminal = pty.openpty()
@@ -55,6 +73,7 @@ def press(name, keys, expected):
     began, screen = time.monotonic(), b""
     os.write(keyboard, keys)
     while expected not in screen:
+        assert time.monotonic() - began < 60, f"{name} didn't show {expected}"
         assert select.select([keyboard], [], [], 60)[0], f"{name} didn't show {expected}"
         screen += os.read(keyboard, 65536)
     print(f"{name}: {time.monotonic() - began:.2f} s")
@@ -67,6 +86,9 @@ try:
     press("planning", b"P", b"Suggested")
     press("opening a form", b"c", b"dusk")
     press("logging clouds", b"\r\r", b"dropped")
+    press("refusing a log on the marathon's night", b"\x1b[D\r99999\r\r1\r", b"Only")
+    press("correcting it", b"\x150\r\r\r", b"Logged")
+    press("logging its clouds", b"c\r1\r", b"dropped")
     os.write(keyboard, b"q")
     try:
         while os.read(keyboard, 65536):
@@ -80,7 +102,12 @@ finally:
 with open("plan.json") as file:
     bookings = json.load(file)["schedule"]["bookings"]
 
-assert [each for each in bookings if each["status"] != "suggested"] == logged
+moved = [each for each in bookings if each["cell"]["night"] == marathon[0]["cell"]["night"]]
+assert [each for each in bookings if each["status"] != "suggested" and each not in moved] == logged
+taken = collections.Counter()
+for each in moved:
+    taken[each["cell"]["row"]["target"]] += each["span"]["end"] - each["span"]["start"]
+assert taken == {1 + count: 120 for count in range(110)}, taken
 spans = sorted((each["span"]["start"], each["span"]["end"]) for each in bookings)
 assert all(before[1] <= after[0] for before, after in zip(spans, spans[1:]))
 

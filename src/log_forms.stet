@@ -35,11 +35,12 @@ fn Form.apply_log(self, edit draft: Plan, cell: Cell, now: Instant) -> Text {
   outcome = Outcome { good: taken - spoiled, spoiled, exposure: @exposure_at(2) }
   planned = count_planned_beside(draft, cell)
   draft.log(NightSky(draft.site, cell.night), cell.row, outcome, now) catch refusal {
-    room = "fit beside the night's other logs in the dark time so far when it was in view"
+    room = "fit in the dark time so far when it was in view"
     fail invalid(0, match refusal {
       :night_to_come => "That night hasn't come yet."
-      :too_many_good(count) => "Only {count} good exposures {room}, apart from clouds."
-      :too_many_taken(count) => "Only {count} exposures {room}."
+      :too_many_good(count) =>
+        "Only {count} good exposures {room}, apart from clouds and other logs."
+      :too_many_taken(count) => "Only {count} exposures {room}, apart from other logs."
     })
   }
 

@@ -166,6 +166,33 @@ test "a log outlasts a new tree, a new exposure length and unassigning" {
   expect timetable(plan) == logged and plan.remaining(orion_red) == 600
 }
 
+// An earlier version could save such a log.
+test "a saved log that reaches into the future keeps its counts" {
+  var earlier = assigned()
+  earlier.log(sky_after(0), orion_red, outcome(58, 2), morning)
+  var plan = json.decode_saved<Plan>(json.encode(earlier))
+  plan.trim_planned()
+
+  now = at(19, 0)
+  expect plan.log(sky_after(0), pinwheel_blue, outcome(1, 0), now) fails :too_many_good(0)
+  plan.log(sky_after(0), pinwheel_blue, outcome(0, 0), now)
+  plan.add_cloud(Span { start: at(2, 0), end: at(3, 0) }, now)
+  expect timetable(plan) == timetable(earlier)
+}
+
+test "a hidden log keeps its time while others move around it, and a cloud on it spoils it" {
+  var plan = two_pictures()
+  plan.log(sky_after(0), orion_red, outcome(24, 0), morning)
+  plan.log(sky_after(0), pinwheel_blue, outcome(90, 0), morning)
+  plan.set_obstacles([Obstacle { name: "Wall", from: 90.0, to: 280.0, height: 40.0 }])
+  plan.add_cloud(Span { start: at(21, 0), end: at(22, 0) }, morning)
+  expect timetable(plan)[0] == "18:14-20:14 Orion R good"
+  expect plan.remaining(pinwheel_blue) == 10 * 3600 - 90 * 300
+
+  plan.add_cloud(Span { start: afternoon, end: at(19, 14) }, morning)
+  expect timetable(plan)[..2] == ["18:14-19:14 Orion R spoiled", "19:14-20:14 Orion R good"]
+}
+
 test "a log takes free time before another cell's plan" {
   var plan = two_pictures()
   _ = plan.assign(sky_after(0), pinwheel_blue, :suggested, 52, afternoon)

@@ -1,5 +1,10 @@
 # Notes
 
+## Open questions
+- **Where can a log go once a later tree or wall hides its target?** It keeps the time that it holds,
+  and can move only to time that's in view now. So a cloud over a wholly hidden log spoils it, though
+  it would have moved before the wall was entered. The plan doesn't remember earlier horizons.
+
 ## Rules that must always hold
 1. Time counts only while the sky is dark and the target clears my own horizon.
 2. Only whole exposures that fit inside a usable period are counted.
@@ -19,7 +24,7 @@
 - A picture that can no longer be finished this season is still favored, since these are its last nights.
 - No time is allowed for slewing, focusing or downloading. Exposures follow each other with no gap.
 - The table shows a cell's usable time whatever else is booked, and dims it if none of it is free.
-- Exposures go as early in the night as they fit. Time that has gone by can be logged but not planned.
+- Planned exposures go as early as they fit. Time that has gone by can be logged but not planned.
 - What she assigns takes free time first, and then pushes suggestions aside.
 - Planning replaces only the suggestions for those nights. What's planned on other nights still counts
   toward a goal, unless the night is past and wasn't logged.
@@ -28,8 +33,9 @@
 - The forecast supposes that every night is clear, and that this picture has the first pick of each.
 - A log replaces the cell's earlier log, and has one exposure length. Exposures that haven't begun stay
   planned. Tonight and earlier nights can be logged, whether or not they were planned.
-- Logged times are estimates, and move within their night by README.md's rule. A log that a later tree
-  or site would rule out may still use the time that it holds.
+- Logged times are estimates, and move within their night by README.md's rule. A log may always use
+  the time that it holds, even if a later tree or site would rule that out.
+- A saved log that reaches into the future keeps its counts until she corrects it.
 - The log form offers what's logged, and the planned exposures that are over.
 - A log is refused, saying how many fit, if its exposures don't fit in the dark time so far when the
   target was in view, beside the night's other logs. Good ones also have to avoid clouds. Moonlight is

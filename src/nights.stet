@@ -25,6 +25,11 @@ pub type NightSky {
   pub readonly window: Span,
   samples: List<Sample>,
 }
+  claim @window.end == @window.start + seconds_per_day
+  claim @samples.size == minutes_per_day + 1
+  claim every minute, sample in @samples {
+    identical(sample, @site.sample(@window.start + minute * 60))
+  }
 
 // Why a target can't be photographed at some moment.
 pub type Hindrance = daylight | horizon | moonlight
@@ -55,18 +60,14 @@ pub fn Site.is_dark(self, orientation: Orientation, moment: Instant) -> Bool {
   orientation.locate(sky.sun_direction(moment)).altitude() <= -@darkness
 }
 
+fn Site.sample(self, moment: Instant) -> Sample {
+  orientation = Orientation(@place, moment)
+  Sample { orientation, is_dark: @is_dark(orientation, moment), moon: orientation.moon(moment) }
+}
+
 pub fn NightSky.new(site: Site, night: Night) -> NightSky {
   window = site.window(night)
-  samples = List.filled_by(minutes_per_day + 1, minute => {
-    moment = window.start + minute * 60
-    orientation = Orientation(site.place, moment)
-    Sample {
-      orientation,
-      is_dark: site.is_dark(orientation, moment),
-      moon: orientation.moon(moment),
-    }
-  })
-
+  samples = List.filled_by(minutes_per_day + 1, minute => site.sample(window.start + minute * 60))
   NightSky { site, night, window, samples }
 }
 
@@ -78,6 +79,14 @@ pub fn NightSky.sample_at(self, moment: Int) -> Sample {
 
 pub fn NightSky.midnight(self) -> Instant { @window.start + seconds_per_day / 2 }
 
+// The sky is dark, the target clears her horizon, and it's far enough from the Moon.
+pub spec fn Sample.suits(self, obstacles: [Obstacle], target: Direction, filter: Filter?) -> Bool {
+  bearing = @orientation.locate(target)
+  @is_dark
+    and horizon.is_clear(obstacles, bearing)
+    and not (filter is some(chosen) and chosen.is_moonlit(@moon, bearing))
+}
+
 // With no filter, the Moon is ignored.
 pub fn Sample.hindrance(
   self,
@@ -85,9 +94,7 @@ pub fn Sample.hindrance(
   target: Direction,
   filter: Filter?,
 ) -> Hindrance? {
-  claim if result is none {
-    @is_dark and horizon.is_clear(obstacles, @orientation.locate(target))
-  }
+  claim (result is none) == @suits(obstacles, target, filter)
 
   if not @is_dark { return :daylight }
   bearing = @orientation.locate(target)
@@ -107,22 +114,41 @@ pub fn NightSky.usable(
   target: Coordinates,
   filter: Filter?,
 ) -> List<Span> {
-  // A period never reaches into a minute that starts or ends in twilight or behind something.
+  // A period never reaches into a minute that starts or ends in twilight, in moonlight or behind
+  // something.
   claim every period in result {
     every minute, sample in @samples {
       if period.start - 60 < @window.start + minute * 60 < period.end + 60 {
-        sample.is_dark
-          and horizon.is_clear(
-            obstacles,
-            sample.orientation.locate(target.direction(@window.start)),
-          )
+        sample.suits(obstacles, target.direction(@window.start), filter)
       }
     }
   }
 
+  claim every period in result { spans.is_inside(period, @window) }
+
+  // Each unbroken run of the other minutes is inside one period, so no period could be longer.
+  claim every last in 0..@samples.size {
+    every first in 0..last {
+      if every minute in first..=last {
+        @samples[minute].suits(obstacles, target.direction(@window.start), filter)
+      } {
+        has_minutes(result, @window.start, first, last)
+      }
+    }
+  }
+
+  claim spans.are_in_order(result)
+
   direction = target.direction(@window.start)
   are_usable = @samples.map(sample => sample.hindrance(obstacles, direction, filter) is none)
   periods_of(@window.start, are_usable)
+}
+
+// One period has all the time from the `first` minute after `start` to the `last`.
+spec fn has_minutes(periods: [Span], start: Int, first: Int, last: Int) -> Bool {
+  any period in periods {
+    period.start <= start + first * 60 and start + last * 60 <= period.end
+  }
 }
 
 // Joins samples that are a minute apart into periods. A minute counts only if both its ends passed.
@@ -136,6 +162,14 @@ fn periods_of(start: Instant, passed: [Bool]) -> List<Span> {
       if period.start - 60 < start + minute * 60 < period.end + 60 { passed[minute] }
     }
   }
+
+  claim every last in 0..passed.size {
+    every first in 0..last {
+      if every minute in first..=last { passed[minute] } { has_minutes(result, start, first, last) }
+    }
+  }
+
+  claim spans.are_in_order(result)
 
   var periods = List<Span>()
   for minute in 1..passed.size {

@@ -76,6 +76,15 @@ pub fn Plan.usable(self, night_sky: NightSky, id: TargetId, filter: Filter?) -> 
     every cloud in @clouds { spans.are_apart(piece, cloud) }
   }
 
+  // Only clouds take anything away, and no second is counted twice.
+  claim every span: Span {
+    if spans.holds(night_sky.usable(@obstacles, @target(id).coordinates, filter), span) {
+      if spans.avoids(span, @clouds) { spans.holds(result, span) }
+    }
+  }
+
+  claim spans.are_in_order(result)
+
   spans.without(night_sky.usable(@obstacles, @target(id).coordinates, filter), @clouds)
 }
 

@@ -24,6 +24,22 @@ pub spec fn is_inside(inner: Span, outer: Span) -> Bool {
 
 pub spec fn are_apart(a: Span, b: Span) -> Bool { a.end <= b.start or b.end <= a.start }
 
+// One of the periods has all of the span.
+pub spec fn holds(periods: [Span], span: Span) -> Bool {
+  any period in periods { is_inside(span, period) }
+}
+
+pub spec fn avoids(span: Span, gaps: [Span]) -> Bool {
+  every gap in gaps { are_apart(span, gap) }
+}
+
+// The earliest is first, and no two share a second or could be made one.
+pub spec fn are_in_order(periods: [Span]) -> Bool {
+  every later in 0..periods.size {
+    every earlier in 0..later { periods[earlier].end < periods[later].start }
+  }
+}
+
 // Returns the parts of `periods` that are inside `window`.
 pub fn within(periods: [Span], window: Span) -> List<Span> {
   claim every piece in result {
@@ -59,6 +75,13 @@ pub fn without(periods: [Span], gaps: [Span]) -> List<Span> {
     every gap in gaps { are_apart(piece, gap) }
   }
 
+  // Nothing else is lost, and a period is cut only where a gap is.
+  claim every span: Span {
+    if holds(periods, span) and avoids(span, gaps) { holds(result, span) }
+  }
+
+  claim if are_in_order(periods) { are_in_order(result) }
+
   var pieces = copy periods
   for gap in gaps {
     // Most gaps are on other nights.
@@ -72,6 +95,12 @@ fn without_one(periods: [Span], gap: Span) -> List<Span> {
   claim every piece in result {
     are_apart(piece, gap) and any period in periods { is_inside(piece, period) }
   }
+
+  claim every span: Span {
+    if holds(periods, span) and are_apart(span, gap) { holds(result, span) }
+  }
+
+  claim if are_in_order(periods) { are_in_order(result) }
 
   var pieces = List<Span>()
   for period in periods {

@@ -23,6 +23,11 @@ pub Plan is Json { is_saved = true }
 // Why an outcome can't be logged. The numbers are how many exposures did fit.
 pub type LogError = night_to_come | too_many_good(Size) | too_many_taken(Size)
 
+// Each logged exposure is just as it was, and there are no others.
+pub spec fn Plan.keeps_logs(self, before: Plan) -> Bool {
+  schedule.logs(@schedule.bookings) == schedule.logs(before.schedule.bookings)
+}
+
 pub fn Plan.new(site: Site) -> Plan { Plan { site } }
 
 // Says what's wrong with a plan from a file, beyond what its types rule out.
@@ -126,6 +131,8 @@ pub fn Plan.assign(
 ) -> Size {
   require not status.is_logged
 
+  claim @keeps_logs(old self)
+
   // Planning is never progress, and it uses only this row's usable time that's still to come.
   claim every each: Row {
     schedule.good_seconds(@schedule.bookings, each)
@@ -148,6 +155,8 @@ pub fn Plan.assign(
 // Plans this many more exposures in a cell, or fewer if it's negative, and makes the cell her own.
 // If there isn't enough free time, the planner's suggestions give way.
 pub fn Plan.adjust(edit self, night_sky: NightSky, row: Row, change: Int, now: Instant) {
+  claim @keeps_logs(old self)
+
   cell = Cell { row, night: night_sky.night }
   had = schedule.count_of(@schedule.release_upcoming(now, booking => booking.cell == cell))
   wanted = max(had + change, 0)
@@ -161,6 +170,8 @@ pub fn Plan.adjust(edit self, night_sky: NightSky, row: Row, change: Int, now: I
 
 // Removes the planned exposures of these cells, and returns how many. Logged ones stay.
 pub fn Plan.unassign(edit self, test: fn(Cell) -> Bool) -> Int {
+  claim @keeps_logs(old self)
+
   schedule.count_of(
     @schedule.release(booking => not booking.status.is_logged and test(booking.cell))
   )
@@ -173,6 +184,8 @@ pub fn Plan.withdraw_suggestions(
   count: Size,
   now: Instant,
 ) -> List<Booking> {
+  claim @keeps_logs(old self)
+
   @schedule.release_upcoming(now, booking => {
     booking.status is :suggested and 0 <= time.days_between(first, booking.cell.night) < count
   })
@@ -343,9 +356,15 @@ fn Plan.spoil_clouded(edit self, cell: Cell) {
 }
 
 // This makes the time usable again, but doesn't bring back exposures.
-pub fn Plan.remove_clouds(edit self, window: Span) { @clouds = spans.without(@clouds, [window]) }
+pub fn Plan.remove_clouds(edit self, window: Span) {
+  claim @keeps_logs(old self)
+
+  @clouds = spans.without(@clouds, [window])
+}
 
 pub fn Plan.add_target(edit self, name: Str, coordinates: Coordinates) -> TargetId {
+  claim @keeps_logs(old self)
+
   var id = 1
   while @targets.any(target => target.id == id) { id += 1 }
   @targets.push(Target { id, name, coordinates })
@@ -353,12 +372,16 @@ pub fn Plan.add_target(edit self, name: Str, coordinates: Coordinates) -> Target
 }
 
 pub fn Plan.change_target(edit self, id: TargetId, name: Str, coordinates: Coordinates) {
+  claim @keeps_logs(old self)
+
   edit target = @targets[@position(id)]
   (target.name, target.coordinates) = (name, coordinates)
   @trim_planned()
 }
 
 pub fn Plan.remove_target(edit self, id: TargetId) {
+  claim @schedule.bookings == (old @schedule.bookings).filter(each => each.cell.row.target != id)
+
   @targets.retain(target => target.id != id)
   _ = @schedule.release(booking => booking.cell.row.target == id)
 }
@@ -366,6 +389,8 @@ pub fn Plan.remove_target(edit self, id: TargetId) {
 // Adds the goal, or replaces the target's goal for that filter. Time that's planned and hasn't
 // begun is divided into exposures of the new length.
 pub fn Plan.set_goal(edit self, id: TargetId, goal: Goal, now: Instant) {
+  claim @keeps_logs(old self)
+
   edit goals = @targets[@position(id)].goals
   goals.retain(other => other.filter != goal.filter)
   goals.push(goal)
@@ -380,26 +405,39 @@ pub fn Plan.set_goal(edit self, id: TargetId, goal: Goal, now: Instant) {
 }
 
 pub fn Plan.remove_goal(edit self, row: Row) {
+  claim @schedule.bookings == (old @schedule.bookings).filter(each => each.cell.row != row)
+
   @targets[@position(row.target)].goals.retain(goal => goal.filter != row.filter)
   _ = @schedule.release(booking => booking.cell.row == row)
 }
 
 pub fn Plan.set_site(edit self, site: Site) {
+  claim @keeps_logs(old self)
+
   @site = site
   @trim_planned()
 }
 
 pub fn Plan.set_obstacles(edit self, take obstacles: List<Obstacle>) {
+  claim @keeps_logs(old self)
+
   @obstacles = obstacles
   @trim_planned()
 }
 
 // Drops each planned exposure that's no longer in usable time. Logged ones are history, and stay.
 pub fn Plan.trim_planned(edit self) {
+  claim @keeps_logs(old self)
+
   planned = @schedule.release(booking => not booking.status.is_logged)
   for night, bookings in planned.group_by(booking => booking.cell.night) {
+    invariant @keeps_logs(old self)
+
+    prove every each in bookings { planned.has(each) and each.cell.night == night }
     night_sky = NightSky(@site, night)
     for booking in bookings {
+      invariant @keeps_logs(old self)
+
       usable = @usable(night_sky, booking.cell.row.target, booking.cell.row.filter)
       @schedule.fill(booking, booking.runs_inside(usable))
     }

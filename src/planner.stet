@@ -40,6 +40,8 @@ spec fn must_go_before(a: Picture, b: Picture) -> Bool {
 
 // Fills the free time of `count` nights, in place of what was suggested for them before.
 pub fn suggest(edit current: Plan, first: Night, count: Size, now: Instant) {
+  claim current.keeps_logs(old current)
+
   _ = current.withdraw_suggestions(first, count, now)
 
   evenings = Evenings(current.site, first, count)
@@ -66,6 +68,8 @@ pub fn rows_in_order(current: Plan, id: TargetId, now: Instant) -> List<Row> {
 }
 
 pub fn suggest_target(edit current: Plan, night_sky: NightSky, id: TargetId, now: Instant) {
+  claim current.keeps_logs(old current)
+
   for row in rows_in_order(current, id, now) {
     wanted = current.unplanned(row, now)
     if wanted > 0 { _ = current.assign(night_sky, row, :suggested, wanted, now) }

@@ -131,6 +131,16 @@ pub spec fn is_over(bookings: [Booking], cell: Cell, now: Instant) -> Bool {
   }
 }
 
+pub spec fn logs(bookings: [Booking]) -> [Booking] {
+  bookings.filter(each => each.status.is_logged)
+}
+
+proof fn logs_outlast(bookings: [Booking], test: fn(Booking) -> Bool) {
+  require every each in bookings { not (each.status.is_logged and test(each)) }
+
+  claim logs(bookings.filter(each => not test(each))) == logs(bookings)
+}
+
 pub spec fn has_same_logs(after: [Booking], before: [Booking]) -> Bool {
   (every row: Row { good_seconds(after, row) == good_seconds(before, row) })
     and (every kind: Kind {
@@ -159,6 +169,8 @@ pub fn Schedule.book(
       and any period in periods { is_inside(added.span, period) }
   }
 
+  claim if not status.is_logged { logs(@bookings) == logs(old @bookings) }
+
   // Only good exposures add to progress, and only to their own row's.
   claim every row: Row {
     good_seconds(@bookings, row)
@@ -182,6 +194,14 @@ pub fn Schedule.book(
 
 // Removes the bookings that pass the test, and returns them, earliest first.
 pub fn Schedule.release(edit self, test: fn(Booking) -> Bool) -> List<Booking> {
+  claim @bookings == (old @bookings).filter(each => not test(each))
+  claim is_permutation(result, (old @bookings).filter(test))
+  claim if result.all(each => not each.status.is_logged) { logs(@bookings) == logs(old @bookings) }
+
+  proof if @bookings.all(each => not (each.status.is_logged and test(each))) {
+    logs_outlast(@bookings, test)
+  }
+
   released = @select(test)
   @bookings.retain(booking => not test(booking))
   released
@@ -196,6 +216,8 @@ pub fn Schedule.clear(edit self, cell: Cell) -> List<Booking> {
 
 // Books as much of `periods` as is free, for the same purpose as `like`.
 pub fn Schedule.fill(edit self, like: Booking, periods: [Span]) {
+  claim if not like.status.is_logged { logs(@bookings) == logs(old @bookings) }
+
   _ = @book(
     like.cell,
     like.status,
@@ -227,6 +249,9 @@ pub fn Schedule.release_upcoming(
   now: Instant,
   test: fn(Booking) -> Bool,
 ) -> List<Booking> {
+  claim logs(@bookings) == logs(old @bookings)
+  claim every each in result { not each.status.is_logged }
+
   var released = List<Booking>()
   for booking in @release(
     each => not each.status.is_logged and each.span.end > now and test(each)

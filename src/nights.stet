@@ -25,6 +25,7 @@ pub type NightSky {
   pub readonly window: Span,
   samples: List<Sample>,
 }
+  claim @site.known_window(@night) == @window
   claim @window.end == @window.start + seconds_per_day
   claim @samples.size == minutes_per_day + 1
   claim every minute, sample in @samples {
@@ -47,6 +48,9 @@ pub fn Site.window(self, night: Night) -> Span {
   start = night.day_number() * seconds_per_day + noon_offset(@place)
   Span { start, end: start + seconds_per_day }
 }
+
+// For claims, to which it's none if the night is beyond the calendar.
+fn Site.known_window(self, night: Night) -> Span? { @window(night) }
 
 pub fn Site.night_at(self, moment: Instant) -> Night {
   time.Date.from_day_number((moment - noon_offset(@place)).floor_div(seconds_per_day))
@@ -87,6 +91,25 @@ pub spec fn Sample.suits(self, obstacles: [Obstacle], target: Direction, filter:
     and not (filter is some(chosen) and chosen.is_moonlit(@moon, bearing))
 }
 
+// The span is in this night, and each minute that it reaches into suits the target at both ends.
+pub spec fn Site.can_photograph(
+  self,
+  night: Night,
+  obstacles: [Obstacle],
+  target: Coordinates,
+  filter: Filter?,
+  span: Span,
+) -> Bool {
+  @known_window(night) is some(window)
+    and spans.is_inside(span, window)
+    and every minute in 0..=minutes_per_day {
+      moment = window.start + minute * 60
+      if span.start - 60 < moment < span.end + 60 and moment <= window.end {
+        @sample(moment).suits(obstacles, target.direction(window.start), filter)
+      }
+    }
+}
+
 // With no filter, the Moon is ignored.
 pub fn Sample.hindrance(
   self,
@@ -114,17 +137,9 @@ pub fn NightSky.usable(
   target: Coordinates,
   filter: Filter?,
 ) -> List<Span> {
-  // A period never reaches into a minute that starts or ends in twilight, in moonlight or behind
-  // something.
   claim every period in result {
-    every minute, sample in @samples {
-      if period.start - 60 < @window.start + minute * 60 < period.end + 60 {
-        sample.suits(obstacles, target.direction(@window.start), filter)
-      }
-    }
+    @site.can_photograph(@night, obstacles, target, filter, period)
   }
-
-  claim every period in result { spans.is_inside(period, @window) }
 
   // Each unbroken run of the other minutes is inside one period, so no period could be longer.
   claim every last in 0..@samples.size {

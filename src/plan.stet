@@ -28,6 +28,19 @@ pub spec fn Plan.keeps_logs(self, before: Plan) -> Bool {
   schedule.logs(@schedule.bookings) == schedule.logs(before.schedule.bookings)
 }
 
+// The booking's time is dark, in view, far enough from the Moon and clear of clouds.
+pub spec fn Plan.can_take(self, booking: Booking) -> Bool {
+  Cell { row, night } = booking.cell
+  spans.avoids(booking.span, @clouds) and any target in @targets {
+    target.id == row.target
+      and @site.can_photograph(night, @obstacles, target.coordinates, row.filter, booking.span)
+  }
+}
+
+pub spec fn Plan.can_take_all_planned(self) -> Bool {
+  every booking in @schedule.bookings { booking.status.is_logged or @can_take(booking) }
+}
+
 pub fn Plan.new(site: Site) -> Plan { Plan { site } }
 
 // Says what's wrong with a plan from a file, beyond what its types rule out.
@@ -372,6 +385,7 @@ pub fn Plan.add_target(edit self, name: Str, coordinates: Coordinates) -> Target
 }
 
 pub fn Plan.change_target(edit self, id: TargetId, name: Str, coordinates: Coordinates) {
+  claim @can_take_all_planned()
   claim @keeps_logs(old self)
 
   edit target = @targets[@position(id)]
@@ -412,6 +426,7 @@ pub fn Plan.remove_goal(edit self, row: Row) {
 }
 
 pub fn Plan.set_site(edit self, site: Site) {
+  claim @can_take_all_planned()
   claim @keeps_logs(old self)
 
   @site = site
@@ -419,6 +434,7 @@ pub fn Plan.set_site(edit self, site: Site) {
 }
 
 pub fn Plan.set_obstacles(edit self, take obstacles: List<Obstacle>) {
+  claim @can_take_all_planned()
   claim @keeps_logs(old self)
 
   @obstacles = obstacles
@@ -427,16 +443,17 @@ pub fn Plan.set_obstacles(edit self, take obstacles: List<Obstacle>) {
 
 // Drops each planned exposure that's no longer in usable time. Logged ones are history, and stay.
 pub fn Plan.trim_planned(edit self) {
+  claim @can_take_all_planned()
   claim @keeps_logs(old self)
 
   planned = @schedule.release(booking => not booking.status.is_logged)
   for night, bookings in planned.group_by(booking => booking.cell.night) {
-    invariant @keeps_logs(old self)
+    invariant @keeps_logs(old self) and @can_take_all_planned()
 
     prove every each in bookings { planned.has(each) and each.cell.night == night }
     night_sky = NightSky(@site, night)
     for booking in bookings {
-      invariant @keeps_logs(old self)
+      invariant @keeps_logs(old self) and @can_take_all_planned()
 
       usable = @usable(night_sky, booking.cell.row.target, booking.cell.row.filter)
       @schedule.fill(booking, booking.runs_inside(usable))

@@ -19,6 +19,8 @@ ChangedElsewhere is Shown {
 
 // The plan is none if there's no file yet.
 pub fn load(path: Path) -> (PlanFile, Plan?) {
+  claim if succeeds and result.1 is some(found) { found.can_take_all_planned() }
+
   contents = io.read(path) catch io.Error { reason: :missing, .. } { return (PlanFile {}, none) }
   var loaded = json.decode_saved<Plan>(contents) catch e { fail Damaged { reason: "{e}" } }
   if loaded.flaw() is some(reason) { fail Damaged { reason } }

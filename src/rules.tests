@@ -1,4 +1,5 @@
 // Makes changes to a plan in any order, and checks NOTES.md's rules after each.
+import json
 import ./almanac
 import ./garden { afternoon, oak, orion_red, pinwheel_blue, tonight, two_pictures }
 import ./horizon { Obstacle }
@@ -6,7 +7,7 @@ import ./nights { NightSky, Site }
 import ./plan { Plan }
 import ./planner
 import ./schedule { Booking, Cell, Outcome, Row }
-import ./sky { Place }
+import ./sky { Coordinates, Place }
 import ./spans { Span }
 import ./targets { Goal }
 
@@ -37,6 +38,8 @@ type Step =
   | clear_up(Offset)
   | build(from: Hour, to: Hour, height: Count)
   | move(Home, Twilight)
+  | correct(Subject, Hour)
+  | reopen
   | expose(Subject, Count)
   | wait(Hour)
 
@@ -61,6 +64,26 @@ fn expect_rules(current: Plan, now: Int) {
 
     if booking.status is not :spoiled {
       expect current.clouds.all(cloud => cloud.end <= start or end <= cloud.start)
+    }
+  }
+}
+
+// A planned exposure stays just as it was, unless some minute of it is no longer usable.
+fn expect_dropped_for_cause(earlier: Plan, current: Plan) {
+  for booking in earlier.schedule.bookings.filter(each => not each.status.is_logged) {
+    window = current.site.window(booking.cell.night)
+    for start in booking.span.start..booking.span.end by booking.exposure {
+      end = start + booking.exposure
+      minutes = List.filled_by(end.ceil_div(60) - start / 60 + 1, at => (start / 60 + at) * 60)
+      fits = window.start <= start and end <= window.end and minutes.all(moment => {
+        almanac.verdict(current, booking.cell.row, moment) is :usable
+      })
+
+      if fits {
+        expect current.schedule.bookings.any(each => {
+          each.kind() == booking.kind() and each.span.start <= start and end <= each.span.end
+        })
+      }
     }
   }
 }
@@ -98,6 +121,7 @@ test "the rules hold after any changes" (phase: Phase, steps: List<Step>) {
   diary[cell_of(:pinwheel, phase - 1)] = (20 * 600, 21 * 600)
 
   for step in steps.first_items(12) {
+    earlier = copy current
     match step {
       :adjust(subject, offset, count, is_less) => current.adjust(
         sky_of(current, phase + offset),
@@ -140,11 +164,24 @@ test "the rules hold after any changes" (phase: Phase, steps: List<Step>) {
         place: Place { latitude: home.latitude, longitude: home.longitude },
         darkness: F64(18 - twilight),
       })
+      :correct(subject, hour) => current.change_target(subject.row.target, "Star", Coordinates {
+        ..current.target(subject.row.target).coordinates,
+        right_ascension: F64(hour),
+      })
+      :reopen => {
+        current = json.decode_saved<Plan>(json.encode(current))
+        expect current.flaw() is none
+        current.trim_planned()
+      }
       :expose(subject, count) => {
         goal = Goal { ..current.goal(subject.row), exposure: 30 + count * 13 }
         current.set_goal(subject.row.target, goal, now)
       }
       :wait(hours) => now += hours * 3600 + 7
+    }
+
+    if step is :build(..) | :move(..) | :correct(..) | :reopen | :clear_up(_) {
+      expect_dropped_for_cause(earlier, current)
     }
 
     expect_rules(current, now)

@@ -52,6 +52,8 @@ pub fn spans_of(bookings: [Booking]) -> List<Span> { bookings.map(booking => boo
 
 // Returns the runs of this booking's exposures that lie wholly inside one of `periods`.
 pub fn Booking.runs_inside(self, periods: [Span]) -> List<Span> {
+  claim every run in result { is_inside(run, @span) and spans.holds(periods, run) }
+
   var runs = List<Span>()
   for piece in spans.within(periods, @span) {
     start = @span.start + (piece.start - @span.start).round_up(@exposure)
@@ -216,6 +218,10 @@ pub fn Schedule.clear(edit self, cell: Cell) -> List<Booking> {
 
 // Books as much of `periods` as is free, for the same purpose as `like`.
 pub fn Schedule.fill(edit self, like: Booking, periods: [Span]) {
+  claim every each in @bookings {
+    (old @bookings).has(each) or (each.kind() == like.kind() and spans.holds(periods, each.span))
+  }
+
   claim if not like.status.is_logged { logs(@bookings) == logs(old @bookings) }
 
   _ = @book(

@@ -25,7 +25,7 @@ pub type NightSky {
   pub readonly window: Span,
   samples: List<Sample>,
 }
-  claim @site.known_window(@night) == @window
+  claim @window.start == @site.noon(@night)
   claim @window.end == @window.start + seconds_per_day
   claim @samples.size == minutes_per_day + 1
   claim every minute, sample in @samples {
@@ -49,8 +49,10 @@ pub fn Site.window(self, night: Night) -> Span {
   Span { start, end: start + seconds_per_day }
 }
 
-// For claims, to which it's none if the night is beyond the calendar.
-fn Site.known_window(self, night: Night) -> Span? { @window(night) }
+spec fn Site.noon(self, night: Night) -> Int {
+  minutes_early = (@place.longitude * 4.0).round().to_int(-720, 720) else 0
+  (night.day_number() * minutes_per_day + 12 * 60 - minutes_early) * 60
+}
 
 pub fn Site.night_at(self, moment: Instant) -> Night {
   time.Date.from_day_number((moment - noon_offset(@place)).floor_div(seconds_per_day))
@@ -100,14 +102,35 @@ pub spec fn Site.can_photograph(
   filter: Filter?,
   span: Span,
 ) -> Bool {
-  @known_window(night) is some(window)
-    and spans.is_inside(span, window)
+  opaque
+
+  start = Instant.of(@noon(night)) else return false
+  start <= span.start
+    and span.end <= start + seconds_per_day
     and every minute in 0..=minutes_per_day {
-      moment = window.start + minute * 60
-      if span.start - 60 < moment < span.end + 60 and moment <= window.end {
-        @sample(moment).suits(obstacles, target.direction(window.start), filter)
+      if Instant.of(start + minute * 60) is some(moment)
+          and span.start - 60 < moment < span.end + 60 {
+        @sample(moment).suits(obstacles, target.direction(start), filter)
       }
     }
+}
+
+pub proof fn part_can_be_photographed(
+  site: Site,
+  night: Night,
+  obstacles: [Obstacle],
+  target: Coordinates,
+  filter: Filter?,
+  whole: Span,
+  part: Span,
+) {
+  about site.can_photograph(night, obstacles, target, filter, whole),
+    site.can_photograph(night, obstacles, target, filter, part)
+
+  claim if site.can_photograph(night, obstacles, target, filter, whole)
+      and spans.is_inside(part, whole) {
+    site.can_photograph(night, obstacles, target, filter, part)
+  }
 }
 
 // With no filter, the Moon is ignored.

@@ -144,6 +144,10 @@ pub fn Plan.assign(
 ) -> Size {
   require not status.is_logged
 
+  claim if (old self).can_take_all_planned() and identical(night_sky.site, @site) {
+    @can_take_all_planned()
+  }
+
   claim @keeps_logs(old self)
 
   // Planning is never progress, and it uses only this row's usable time that's still to come.
@@ -168,21 +172,37 @@ pub fn Plan.assign(
 // Plans this many more exposures in a cell, or fewer if it's negative, and makes the cell her own.
 // If there isn't enough free time, the planner's suggestions give way.
 pub fn Plan.adjust(edit self, night_sky: NightSky, row: Row, change: Int, now: Instant) {
+  claim if (old self).can_take_all_planned() and identical(night_sky.site, @site) {
+    @can_take_all_planned()
+  }
+
   claim @keeps_logs(old self)
 
   cell = Cell { row, night: night_sky.night }
   had = schedule.count_of(@schedule.release_upcoming(now, booking => booking.cell == cell))
+  prove if (old self).can_take_all_planned() { @can_take_all_planned() }
   wanted = max(had + change, 0)
   lacking = wanted - @assign(night_sky, row, :assigned, wanted, now)
   if lacking == 0 { return }
 
   suggested = @withdraw_suggestions(night_sky.night, 1, now)
   _ = @assign(night_sky, row, :assigned, lacking, now)
-  for booking in suggested { @schedule.restore(booking) }
+  spec was_sound = (old self).can_take_all_planned() and identical(night_sky.site, @site)
+  prove if was_sound {
+    every each in suggested { @can_take(each) }
+  }
+
+  for booking in suggested {
+    invariant if was_sound { @can_take_all_planned() }
+    invariant @keeps_logs(old self)
+
+    @schedule.restore(booking)
+  }
 }
 
 // Removes the planned exposures of these cells, and returns how many. Logged ones stay.
 pub fn Plan.unassign(edit self, test: fn(Cell) -> Bool) -> Int {
+  claim if (old self).can_take_all_planned() { @can_take_all_planned() }
   claim @keeps_logs(old self)
 
   schedule.count_of(
@@ -197,6 +217,12 @@ pub fn Plan.withdraw_suggestions(
   count: Size,
   now: Instant,
 ) -> List<Booking> {
+  claim every each in result { not each.status.is_logged }
+  claim if (old self).can_take_all_planned() {
+    every each in result { @can_take(each) }
+  }
+
+  claim if (old self).can_take_all_planned() { @can_take_all_planned() }
   claim @keeps_logs(old self)
 
   @schedule.release_upcoming(now, booking => {
@@ -370,12 +396,14 @@ fn Plan.spoil_clouded(edit self, cell: Cell) {
 
 // This makes the time usable again, but doesn't bring back exposures.
 pub fn Plan.remove_clouds(edit self, window: Span) {
+  claim if (old self).can_take_all_planned() { @can_take_all_planned() }
   claim @keeps_logs(old self)
 
   @clouds = spans.without(@clouds, [window])
 }
 
 pub fn Plan.add_target(edit self, name: Str, coordinates: Coordinates) -> TargetId {
+  claim if (old self).can_take_all_planned() { @can_take_all_planned() }
   claim @keeps_logs(old self)
 
   var id = 1
@@ -394,6 +422,7 @@ pub fn Plan.change_target(edit self, id: TargetId, name: Str, coordinates: Coord
 }
 
 pub fn Plan.remove_target(edit self, id: TargetId) {
+  claim if (old self).can_take_all_planned() { @can_take_all_planned() }
   claim @schedule.bookings == (old @schedule.bookings).filter(each => each.cell.row.target != id)
 
   @targets.retain(target => target.id != id)
@@ -403,6 +432,7 @@ pub fn Plan.remove_target(edit self, id: TargetId) {
 // Adds the goal, or replaces the target's goal for that filter. Time that's planned and hasn't
 // begun is divided into exposures of the new length.
 pub fn Plan.set_goal(edit self, id: TargetId, goal: Goal, now: Instant) {
+  claim if (old self).can_take_all_planned() { @can_take_all_planned() }
   claim @keeps_logs(old self)
 
   edit goals = @targets[@position(id)].goals
@@ -411,7 +441,16 @@ pub fn Plan.set_goal(edit self, id: TargetId, goal: Goal, now: Instant) {
   goals.sort_by(each => Int(each.filter))
 
   row = Row { target: id, filter: goal.filter }
-  for booking in @schedule.release_upcoming(now, each => each.cell.row == row) {
+  upcoming = @schedule.release_upcoming(now, each => each.cell.row == row)
+  spec was_sound = (old self).can_take_all_planned()
+  prove if was_sound {
+    every each in upcoming { @can_take(each) }
+  }
+
+  for booking in upcoming {
+    invariant if was_sound { @can_take_all_planned() }
+    invariant @keeps_logs(old self)
+
     periods = [booking.span]
     count = spans.exposures_in(periods, goal.exposure)
     _ = @schedule.book(booking.cell, booking.status, goal.exposure, periods, count)
@@ -419,6 +458,7 @@ pub fn Plan.set_goal(edit self, id: TargetId, goal: Goal, now: Instant) {
 }
 
 pub fn Plan.remove_goal(edit self, row: Row) {
+  claim if (old self).can_take_all_planned() { @can_take_all_planned() }
   claim @schedule.bookings == (old @schedule.bookings).filter(each => each.cell.row != row)
 
   @targets[@position(row.target)].goals.retain(goal => goal.filter != row.filter)

@@ -40,6 +40,7 @@ spec fn must_go_before(a: Picture, b: Picture) -> Bool {
 
 // Fills the free time of `count` nights, in place of what was suggested for them before.
 pub fn suggest(edit current: Plan, first: Night, count: Size, now: Instant) {
+  claim if (old current).can_take_all_planned() { current.can_take_all_planned() }
   claim current.keeps_logs(old current)
 
   _ = current.withdraw_suggestions(first, count, now)
@@ -68,6 +69,10 @@ pub fn rows_in_order(current: Plan, id: TargetId, now: Instant) -> List<Row> {
 }
 
 pub fn suggest_target(edit current: Plan, night_sky: NightSky, id: TargetId, now: Instant) {
+  claim if (old current).can_take_all_planned() and identical(night_sky.site, current.site) {
+    current.can_take_all_planned()
+  }
+
   claim current.keeps_logs(old current)
 
   for row in rows_in_order(current, id, now) {

@@ -137,6 +137,17 @@ pub spec fn logs(bookings: [Booking]) -> [Booking] {
   bookings.filter(each => each.status.is_logged)
 }
 
+// Each planned booking is in time that `before` had planned for the same cell.
+pub spec fn plans_nothing_new(after: [Booking], before: [Booking]) -> Bool {
+  every each in after {
+    each.status.is_logged or any earlier in before {
+      not earlier.status.is_logged
+        and earlier.cell == each.cell
+        and is_inside(each.span, earlier.span)
+    }
+  }
+}
+
 proof fn logs_outlast(bookings: [Booking], test: fn(Booking) -> Bool) {
   require every each in bookings { not (each.status.is_logged and test(each)) }
 
@@ -235,6 +246,11 @@ pub fn Schedule.fill(edit self, like: Booking, periods: [Span]) {
 
 // Puts back those of a released booking's exposures whose time is still free.
 pub fn Schedule.restore(edit self, booking: Booking) {
+  claim every each in @bookings {
+    (old @bookings).has(each)
+      or (each.kind() == booking.kind() and is_inside(each.span, booking.span))
+  }
+
   claim if not booking.status.is_logged { has_same_logs(@bookings, old @bookings) }
 
   @fill(booking, booking.runs_inside(@free([booking.span])))
@@ -257,6 +273,7 @@ pub fn Schedule.release_upcoming(
 ) -> List<Booking> {
   claim logs(@bookings) == logs(old @bookings)
   claim every each in result { not each.status.is_logged }
+  claim plans_nothing_new(@bookings, old @bookings) and plans_nothing_new(result, old @bookings)
 
   var released = List<Booking>()
   for booking in @release(

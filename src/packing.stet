@@ -1,7 +1,7 @@
 // Finds times for a night's logged exposures. A log says how many she took and never when, so these
 // are estimates. README.md gives the rule and its limit.
-import ./schedule { Booking, Kind, Schedule }
-import ./spans { Span }
+import ./schedule { Booking, Kind, Schedule, is_taking, seconds_in }
+import ./spans { Span, covers }
 
 // Logged exposures that are alike. `room` is all the time in which they could have been taken, and
 // `likely` is where to try them before anything is moved, best first.
@@ -13,17 +13,58 @@ pub fn Batch.open(kind: Kind, room: [Span], best: [Span]) -> Batch {
   Batch { kind, count: 0, room, likely }
 }
 
+pub spec fn seconds_wanted(batches: [Batch], kind: Kind) -> Int {
+  batches.sum(batch => if batch.kind == kind { batch.count * kind.exposure } else { 0 })
+}
+
+pub spec fn allows(batches: [Batch], kind: Kind, time: Int) -> Bool {
+  any batch in batches {
+    batch.kind == kind and (covers(batch.room, time) or covers(batch.likely, time))
+  }
+}
+
+pub spec fn keeps_to(layout: Schedule, batches: [Batch]) -> Bool {
+  every kind: Kind {
+    every time: Int {
+      if is_taking(layout.bookings, kind, time) { allows(batches, kind, time) }
+    }
+  }
+}
+
+// The layout has all of the batches' exposures and no others, each in time that its batch can use.
+pub spec fn lays_out(layout: Schedule, batches: [Batch]) -> Bool {
+  keeps_to(layout, batches) and every kind: Kind {
+    seconds_in(layout.bookings, kind) == seconds_wanted(batches, kind)
+  }
+}
+
 // One cell's log, whose counts are still open, and the rest of its night.
 pub data Packing { good: Batch, spoiled: Batch, others: List<Batch>, planned: List<Booking> }
 
+pub spec fn Packing.batches(self, good: Size, spoiled: Size) -> [Batch] {
+  @others + [Batch { ..@good, count: good }, Batch { ..@spoiled, count: spoiled }]
+}
+
 // Returns all the night's logs, with these counts for the open one, or none if they don't fit.
 pub fn Packing.layout(self, good: Size, spoiled: Size) -> Schedule? {
+  claim if result is some(layout) { lays_out(layout, @batches(good, spoiled)) }
+
   entered = [Batch { ..@good, count: good }, Batch { ..@spoiled, count: spoiled }]
   if entered.any(batch => batch.count > spans.exposures_in(batch.room, batch.kind.exposure)) {
     return none
   }
 
   batches = @others + entered.filter(batch => batch.count > 0)
+  prove every kind: Kind {
+    seconds_wanted(batches, kind) == seconds_wanted(@batches(good, spoiled), kind)
+  }
+
+  prove every kind: Kind {
+    every time: Int {
+      if allows(batches, kind, time) { allows(@batches(good, spoiled), kind, time) }
+    }
+  }
+
   plans = schedule.spans_of(@planned)
   unmoved = in_place(batches, plans)
   if unmoved is some(layout) and @displaced(layout) == 0 { return unmoved }
@@ -31,6 +72,16 @@ pub fn Packing.layout(self, good: Size, spoiled: Size) -> Schedule? {
   if plans.is_empty() { return afresh(batches) }
 
   around_plans = batches.map(batch => Batch { ..batch, room: spans.without(batch.room, plans) })
+  prove every kind: Kind {
+    seconds_wanted(around_plans, kind) == seconds_wanted(batches, kind)
+  }
+
+  prove every kind: Kind {
+    every time: Int {
+      if allows(around_plans, kind, time) { allows(batches, kind, time) }
+    }
+  }
+
   if afresh(around_plans) is some(layout) { return layout }
 
   // This one is laid out as if nothing were planned, so a plan can never be why a log is refused.
@@ -60,8 +111,15 @@ pub fn most(low: Size, high: Size, fits: fn(Size) -> Bool) -> Size {
 }
 
 fn in_place(batches: [Batch], plans: [Span]) -> Schedule? {
+  claim if result is some(layout) { lays_out(layout, batches) }
+
   var layout = Schedule()
-  for batch in batches {
+  for at, batch in batches {
+    invariant keeps_to(layout, batches)
+    invariant every kind: Kind {
+      seconds_in(layout.bookings, kind) == seconds_wanted(batches[..at], kind)
+    }
+
     periods = spans.without(batch.likely, plans) + batch.likely
     if add(edit layout, batch.kind, periods, batch.count) < batch.count { return none }
   }
@@ -72,6 +130,8 @@ fn in_place(batches: [Batch], plans: [Span]) -> Schedule? {
 // The batch with the least room goes first, into the time that the rest need least. Ties are broken
 // by row, so that the order in which she entered the logs plays no part.
 fn afresh(batches: [Batch]) -> Schedule? {
+  claim if result is some(layout) { lays_out(layout, batches) }
+
   queue = batches.sorted_by(batch => {
     row = batch.kind.cell.row
     (batch.room_seconds(), row.target, Int(row.filter), Int(batch.kind.status))
@@ -79,9 +139,21 @@ fn afresh(batches: [Batch]) -> Schedule? {
 
   var layout = Schedule()
   for at, batch in queue {
+    invariant keeps_to(layout, batches)
+    invariant every kind: Kind {
+      seconds_in(layout.bookings, kind) == seconds_wanted(queue[..at], kind)
+    }
+
     var left = batch.count
     pieces = by_demand(layout.free(batch.room), queue[at + 1..])
-    for count in 1..=pieces.size {
+    for count in 1..pieces.size + 1 {
+      invariant keeps_to(layout, batches)
+      invariant every kind: Kind {
+        seconds_in(layout.bookings, kind)
+          == seconds_wanted(queue[..at], kind)
+            + if kind == batch.kind { (batch.count - left) * kind.exposure } else { 0 }
+      }
+
       // What's left over of one piece can share an exposure with the next.
       left -= add(edit layout, batch.kind, spans.joined(pieces[..count]), left)
       if left == 0 { break }
@@ -95,27 +167,68 @@ fn afresh(batches: [Batch]) -> Schedule? {
 
 // Moves exposures out of planned time, for as long as there's free time for one of them.
 fn off_plans(crowded: Schedule, batches: [Batch], plans: [Span]) -> Schedule {
+  claim if lays_out(crowded, batches) { lays_out(result, batches) }
+
   var layout = copy crowded, has_moved = true
   while has_moved {
+    invariant if lays_out(crowded, batches) { lays_out(layout, batches) }
+
     has_moved = false
     for batch in batches {
-      runs = layout.select(booking => booking.kind() == batch.kind)
-      harmless = runs.flat_map(run => run.runs_inside(spans.without([run.span], plans)))
-      in_the_way = spans.without(schedule.spans_of(runs), harmless)
-      free = layout.free(spans.without(batch.room, plans))
-      if in_the_way.is_empty() or spans.exposures_in(free, batch.kind.exposure) == 0 { continue }
+      invariant if lays_out(crowded, batches) { lays_out(layout, batches) }
 
-      _ = layout.release(booking => booking.kind() == batch.kind)
-      _ = add(edit layout, batch.kind, harmless + free + in_the_way, batch.count)
-      has_moved = true
+      if step_off_plans(layout, batch, plans) is some(moved) { (layout, has_moved) = (moved, true) }
     }
   }
 
   layout
 }
 
+// Returns the layout with more of this batch in free time, or none if that can't be done.
+fn step_off_plans(layout: Schedule, batch: Batch, plans: [Span]) -> Schedule? {
+  claim if result is some(moved) {
+    every kind: Kind {
+      seconds_in(moved.bookings, kind) == seconds_in(layout.bookings, kind)
+    }
+  }
+
+  claim if result is some(moved) {
+    every kind: Kind {
+      every time: Int {
+        if is_taking(moved.bookings, kind, time) {
+          is_taking(layout.bookings, kind, time)
+            or (kind == batch.kind and covers(batch.room, time))
+        }
+      }
+    }
+  }
+
+  runs = layout.select(booking => booking.kind() == batch.kind)
+  harmless = runs.flat_map(run => run.runs_inside(spans.without([run.span], plans)))
+  in_the_way = spans.without(schedule.spans_of(runs), harmless)
+  free = layout.free(spans.without(batch.room, plans))
+  if in_the_way.is_empty() or spans.exposures_in(free, batch.kind.exposure) == 0 { return none }
+
+  prove every each in harmless {
+    any run in runs { spans.is_inside(each, run.span) }
+  }
+
+  prove every each in in_the_way {
+    any run in runs { spans.is_inside(each, run.span) }
+  }
+
+  prove every each in free { spans.holds(batch.room, each) }
+  var moved = copy layout
+  count = schedule.count_of(moved.release(booking => booking.kind() == batch.kind))
+  prove count * batch.kind.exposure == seconds_in(layout.bookings, batch.kind)
+  if add(edit moved, batch.kind, harmless + free + in_the_way, count) < count { return none }
+  moved
+}
+
 // Cuts `periods` wherever a rival's room starts or ends, and puts the least needed piece first.
 fn by_demand(periods: [Span], rivals: [Batch]) -> List<Span> {
+  claim every piece in result { spans.holds(periods, piece) }
+
   all = rivals.flat_map(rival => rival.room) + copy periods
   var edges = all.flat_map(span => [span.start, span.end])
   edges.sort()
@@ -123,9 +236,9 @@ fn by_demand(periods: [Span], rivals: [Batch]) -> List<Span> {
 
   var pieces = List<(F64, Span)>()
   for at in 1..edges.size {
-    start = edges[at - 1]
-    if periods.any(period => period.has(start)) {
-      pieces.push((rivals.sum(rival => rival.demand(start)), Span { start, end: edges[at] }))
+    (start, end) = (edges[at - 1], edges[at])
+    if periods.any(period => period.start <= start and end <= period.end) {
+      pieces.push((rivals.sum(rival => rival.demand(start)), Span { start, end }))
     }
   }
 
@@ -141,5 +254,20 @@ fn Batch.demand(self, moment: Int) -> F64 {
 }
 
 fn add(edit layout: Schedule, kind: Kind, periods: [Span], wanted: Size) -> Size {
+  claim result <= wanted
+  claim every each: Kind {
+    seconds_in(layout.bookings, each)
+      == seconds_in(old layout.bookings, each)
+        + if each == kind { result * kind.exposure } else { 0 }
+  }
+
+  claim every each: Kind {
+    every time: Int {
+      if is_taking(layout.bookings, each, time) {
+        is_taking(old layout.bookings, each, time) or (each == kind and covers(periods, time))
+      }
+    }
+  }
+
   layout.book(kind.cell, kind.status, kind.exposure, periods, wanted)
 }

@@ -44,7 +44,15 @@ pub fn Booking.count(self) -> Int { @span.seconds() / @exposure }
 
 pub fn Booking.kind(self) -> Kind { Kind { cell: @cell, status: @status, exposure: @exposure } }
 
-pub fn count_of(bookings: [Booking]) -> Int { bookings.sum(booking => booking.count()) }
+pub fn count_of(bookings: [Booking]) -> Int {
+  claim every kind: Kind {
+    if bookings.all(each => each.kind() == kind) {
+      result * kind.exposure == seconds_in(bookings, kind)
+    }
+  }
+
+  bookings.sum(booking => booking.count())
+}
 
 pub fn seconds_of(bookings: [Booking]) -> Int { bookings.sum(booking => booking.span.seconds()) }
 
@@ -124,6 +132,11 @@ pub spec fn seconds_in(bookings: [Booking], kind: Kind) -> Int {
       0
     }
   })
+}
+
+// An exposure of this kind is under way in this second.
+pub spec fn is_taking(bookings: [Booking], kind: Kind, time: Int) -> Bool {
+  any each in bookings { each.kind() == kind and each.span.has(time) }
 }
 
 // All that's logged for the cell has ended by `now`.

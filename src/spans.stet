@@ -29,6 +29,10 @@ pub spec fn holds(periods: [Span], span: Span) -> Bool {
   any period in periods { is_inside(span, period) }
 }
 
+pub spec fn covers(periods: [Span], time: Int) -> Bool {
+  any period in periods { period.has(time) }
+}
+
 pub spec fn avoids(span: Span, gaps: [Span]) -> Bool {
   every gap in gaps { are_apart(span, gap) }
 }
@@ -118,8 +122,16 @@ fn without_one(periods: [Span], gap: Span) -> List<Span> {
 
 // Returns the time that any of `periods` has, earliest first, with those that touch made one.
 pub fn joined(periods: [Span]) -> List<Span> {
+  claim every time: Int { covers(result, time) == covers(periods, time) }
+
+  sorted = periods.sorted_by(each => each.start)
   var whole = List<Span>()
-  for period in periods.sorted_by(each => each.start) {
+  for at, period in sorted {
+    invariant every time: Int { covers(whole, time) == covers(sorted[..at], time) }
+    invariant every each in whole {
+      every later in sorted[at..] { each.start <= later.start }
+    }
+
     if whole.last() is some(last) and period.start <= last.end {
       whole[whole.size - 1] = Span { start: last.start, end: max(last.end, period.end) }
     } else {

@@ -7,7 +7,7 @@ fn spans_of(drawn: [(Tick, Length)]) -> List<Span> {
   drawn.first_items(6).map(((start, length)) => span(start, start + length))
 }
 
-fn covers(periods: [Span], time: Int) -> Bool {
+fn has_second(periods: [Span], time: Int) -> Bool {
   periods.any(period => period.start <= time and time < period.end)
 }
 
@@ -40,9 +40,9 @@ test "cutting agrees with looking at each second" (
   whole = joined(periods)
   for at in 1..whole.size { expect whole[at - 1].end < whole[at].start }
   for time in 0..=60 {
-    expect covers(whole, time) == covers(periods, time)
-    expect covers(left, time) == (covers(periods, time) and not covers(gaps, time))
-    expect covers(inside, time) == (covers(periods, time) and 10 <= time < 30)
-    expect covers(before(periods, 30), time) == (covers(periods, time) and time < 30)
+    expect has_second(whole, time) == has_second(periods, time)
+    expect has_second(left, time) == (has_second(periods, time) and not has_second(gaps, time))
+    expect has_second(inside, time) == (has_second(periods, time) and 10 <= time < 30)
+    expect has_second(before(periods, 30), time) == (has_second(periods, time) and time < 30)
   }
 }

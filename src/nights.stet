@@ -72,6 +72,8 @@ fn Site.sample(self, moment: Instant) -> Sample {
 }
 
 pub fn NightSky.new(site: Site, night: Night) -> NightSky {
+  claim identical(result.site, site) and result.night == night
+
   window = site.window(night)
   samples = List.filled_by(minutes_per_day + 1, minute => site.sample(window.start + minute * 60))
   NightSky { site, night, window, samples }

@@ -9,6 +9,9 @@ pub data Batch { kind: Kind, count: Size, room: List<Span>, likely: List<Span> }
 
 // A batch that's being entered, and has no count yet. It tries `best` before the rest of its room.
 pub fn Batch.open(kind: Kind, room: [Span], best: [Span]) -> Batch {
+  claim result.kind == kind
+  claim every time: Int { result.allows(time) == covers(room, time) }
+
   likely = best.flat_map(period => spans.within(room, period)) + copy room
   Batch { kind, count: 0, room, likely }
 }
@@ -17,10 +20,10 @@ pub spec fn seconds_wanted(batches: [Batch], kind: Kind) -> Int {
   batches.sum(batch => if batch.kind == kind { batch.count * kind.exposure } else { 0 })
 }
 
+pub spec fn Batch.allows(self, time: Int) -> Bool { covers(@room, time) or covers(@likely, time) }
+
 pub spec fn allows(batches: [Batch], kind: Kind, time: Int) -> Bool {
-  any batch in batches {
-    batch.kind == kind and (covers(batch.room, time) or covers(batch.likely, time))
-  }
+  any batch in batches { batch.kind == kind and batch.allows(time) }
 }
 
 pub spec fn keeps_to(layout: Schedule, batches: [Batch]) -> Bool {

@@ -9,12 +9,16 @@ fn batch(target: Size, count: Size, exposure: Exposure, room: [Span]) -> Batch {
   Batch { kind: Kind { cell, status: :good, exposure }, count, room, likely: [] }
 }
 
+fn times(layout: Schedule, kind: Kind) -> List<Span> {
+  spans.joined(schedule.spans_of(layout.select(booking => booking.kind() == kind)))
+}
+
 test "a log leaves alone the time that another can't spare" {
   first = batch(1, 15, 1, [span(20, 60)])
   needy = batch(2, 40, 1, [span(0, 45)])
   easy = batch(3, 10, 1, [span(40, 120)])
   layout = afresh([easy, needy, first]) else panic("they fit")
-  expect layout.times(first.kind) == [span(45, 60)] and layout.times(needy.kind) == [span(0, 40)]
+  expect times(layout, first.kind) == [span(45, 60)] and times(layout, needy.kind) == [span(0, 40)]
 }
 
 test "the gap that one log leaves takes another out of planned time" {
@@ -23,7 +27,7 @@ test "the gap that one log leaves takes another out of planned time" {
   var crowded = Schedule()
   _ = add(edit crowded, short.kind, short.room, 1) + add(edit crowded, long.kind, long.room, 1)
   layout = off_plans(crowded, [short, long], [span(0, 3), span(14, 16)])
-  expect layout.times(short.kind) == [span(10, 13)] and layout.times(long.kind) == [span(16, 22)]
+  expect times(layout, short.kind) == [span(10, 13)] and times(layout, long.kind) == [span(16, 22)]
 }
 
 test "the search finds the highest count that fits" {

@@ -4,8 +4,10 @@ import time
 import ./filters { Filter }
 import ./horizon { Obstacle }
 import ./nights { Night, NightSky, Site }
-import ./packing { Batch, Packing }
-import ./schedule { Booking, Cell, Kind, Outcome, Row, Schedule, Status, TargetId }
+import ./packing { Batch, Packing, seconds_wanted }
+import ./schedule {
+  Booking, Cell, Kind, Outcome, Row, Schedule, Status, TargetId, is_taking, seconds_in,
+}
 import ./sky { Coordinates }
 import ./spans { Exposure, Instant, Span }
 import ./targets { Goal, Target }
@@ -245,6 +247,15 @@ pub fn Plan.log(edit self, night_sky: NightSky, row: Row, outcome: Outcome, now:
       }) + outcome.good * outcome.exposure
   }
 
+  // The cell has just the good and the spoiled exposures that she gave.
+  claim if succeeds {
+    every kind: Kind {
+      if kind.status.is_logged and kind.cell == Cell { row, night: night_sky.night } {
+        seconds_in(@schedule.bookings, kind) == outcome.seconds(kind)
+      }
+    }
+  }
+
   // No other cell gains or loses a good or a spoiled exposure.
   claim every kind: Kind {
     if kind.status.is_logged and kind.cell != Cell { row, night: night_sky.night } {
@@ -258,21 +269,41 @@ pub fn Plan.log(edit self, night_sky: NightSky, row: Row, outcome: Outcome, now:
     schedule.is_over(@schedule.bookings, Cell { row, night: night_sky.night }, now)
   }
 
+  claim if (old self).can_take_all_planned() { @can_take_all_planned() }
+
   if now < night_sky.window.start { fail LogError.night_to_come }
 
   cell = Cell { row, night: night_sky.night }
   var draft = copy @schedule
   earlier = draft.clear(cell)
 
-  night = @packing(night_sky, cell, outcome.exposure, earlier, now)
+  night = @packing(night_sky, cell, outcome.exposure, earlier, draft, now)
   layout = night.layout(outcome.good, outcome.spoiled) else fail refusal(night, outcome)
-  draft.enter(cell, outcome, layout, now)
+  spec cleared = draft.bookings
+  draft.adopt(cell.night, layout)
+  prove every kind: Kind {
+    if kind.status.is_logged {
+      seconds_in(draft.bookings, kind)
+        == if kind.cell == cell { outcome.seconds(kind) } else { seconds_in(cleared, kind) }
+    }
+  }
+
+  proof schedule.progress_gains(draft.bookings, cleared, Kind {
+    cell,
+    status: :good,
+    exposure: outcome.exposure,
+  })
+
+  prove every each in draft.bookings { is_taking(draft.bookings, each.kind(), each.span.end - 1) }
+  prove schedule.is_over(draft.bookings, cell, now)
 
   spec entered = draft.bookings
   for booking in earlier {
     invariant schedule.has_same_logs(draft.bookings, entered)
+    invariant schedule.plans_nothing_new(draft.bookings, @schedule.bookings)
 
     if not booking.status.is_logged and booking.split(now).1 is some(upcoming) {
+      prove @schedule.bookings.has(booking)
       draft.restore(upcoming)
     }
   }
@@ -289,21 +320,30 @@ fn refusal(night: Packing, outcome: Outcome) -> LogError {
 }
 
 // Gathers what decides where a night's logs can go, if this cell's takes the place of `earlier`.
+// `rest` is the schedule without those.
 fn Plan.packing(
   self,
   night_sky: NightSky,
   cell: Cell,
   exposure: Exposure,
   earlier: [Booking],
+  rest: Schedule,
   now: Instant,
 ) -> Packing {
-  rest = @schedule.select(booking => booking.cell.night == cell.night and not earlier.has(booking))
-  logged = rest.filter(booking => booking.status.is_logged)
-  others = logged.group_by(booking => booking.kind()).map((kind, runs) => {
-    held = schedule.spans_of(logged.filter(booking => booking.cell == kind.cell))
-    room = @room(night_sky, kind, held, now)
-    Batch { kind, count: schedule.count_of(runs), room, likely: schedule.spans_of(runs) }
-  })
+  proved require cell.night == night_sky.night
+
+  claim result.good.kind == Kind { cell, status: :good, exposure }
+  claim result.spoiled.kind == Kind { cell, status: :spoiled, exposure }
+  claim every time: Int {
+    if result.good.allows(time) { time < now and @has_room(rest, result.good.kind, time) }
+  }
+
+  claim every time: Int {
+    if result.spoiled.allows(time) { time < now and @has_room(rest, result.spoiled.kind, time) }
+  }
+
+  claim counts_logs(result.others, rest, cell.night)
+  claim every batch in result.others { @can_move(batch, rest, cell.night) }
 
   // Exposures go in the cell's own time first, and then in any other that was free and usable. She
   // is the judge of whether the Moon spoiled them, so moonlit time will do as a last resort.
@@ -312,20 +352,106 @@ fn Plan.packing(
   good = Kind { cell, status: :good, exposure }
   spoiled = Kind { cell, status: :spoiled, exposure }
   Packing {
-    good: Batch.open(good, @room(night_sky, good, own, now), best: clear),
-    spoiled: Batch.open(spoiled, @room(night_sky, spoiled, own, now), best: own),
-    others,
-    planned: rest.filter(booking => not booking.status.is_logged),
+    good: Batch.open(good, @room(night_sky, rest, good, own, now), best: clear),
+    spoiled: Batch.open(spoiled, @room(night_sky, rest, spoiled, own, now), best: own),
+    others: @batches(night_sky, rest, now),
+    planned: rest.select(
+      booking => booking.cell.night == cell.night and not booking.status.is_logged
+    ),
   }
+}
+
+// No other night has booked the second, and if the exposure is good, there's no cloud in it.
+spec fn Plan.has_room(self, rest: Schedule, kind: Kind, time: Int) -> Bool {
+  schedule.is_left_to(rest.bookings, kind.cell.night, time)
+    and not (kind.status == :good and spans.covers(@clouds, time))
+}
+
+// The batch is for one of the night's logs, which can stay put or move to where there's room.
+spec fn Plan.can_move(self, batch: Batch, rest: Schedule, night: Night) -> Bool {
+  kind = batch.kind
+  kind.status.is_logged
+    and kind.cell.night == night
+    and (any each in rest.bookings { each.kind() == kind })
+    and every time: Int {
+      if batch.allows(time) {
+        is_taking(rest.bookings, kind, time) or @has_room(rest, kind, time)
+      }
+    }
+}
+
+spec fn counts_logs(batches: [Batch], rest: Schedule, night: Night) -> Bool {
+  every kind: Kind {
+    seconds_wanted(batches, kind)
+      == if kind.status.is_logged and kind.cell.night == night {
+        seconds_in(rest.bookings, kind)
+      } else {
+        0
+      }
+  }
+}
+
+// A batch for each kind of exposure that `rest` has logged on this night.
+fn Plan.batches(self, night_sky: NightSky, rest: Schedule, now: Instant) -> List<Batch> {
+  claim counts_logs(result, rest, night_sky.night)
+  claim every batch in result { @can_move(batch, rest, night_sky.night) }
+
+  logged =
+    rest.select(booking => booking.cell.night == night_sky.night and booking.status.is_logged)
+  groups = logged.group_by(booking => booking.kind())
+  var batches = List<Batch>()
+  for kind, runs in groups {
+    invariant every each: Kind {
+      seconds_wanted(batches, each) == if _rest.has(each) { 0 } else { seconds_in(logged, each) }
+    }
+
+    invariant every batch in batches { @can_move(batch, rest, night_sky.night) }
+
+    prove runs == logged.filter(each => each.kind() == kind)
+    prove every each in runs {
+      rest.bookings.has(each)
+        and each.kind() == kind
+        and each.status.is_logged
+        and each.cell.night == night_sky.night
+    }
+
+    prove runs[0].kind() == kind
+    prove seconds_in(runs, kind) == seconds_in(logged, kind)
+    held = schedule.spans_of(logged.filter(booking => booking.cell == kind.cell))
+    room = @room(night_sky, rest, kind, held, now)
+    batches.push(Batch {
+      kind,
+      count: schedule.count_of(runs),
+      room,
+      likely: schedule.spans_of(runs),
+    })
+  }
+
+  batches
 }
 
 // All the time in which logged exposures could have been taken. It includes what their cell has
 // `held`, since a tree that she entered later doesn't undo a log.
-fn Plan.room(self, night_sky: NightSky, kind: Kind, held: [Span], now: Instant) -> List<Span> {
+fn Plan.room(
+  self,
+  night_sky: NightSky,
+  rest: Schedule,
+  kind: Kind,
+  held: [Span],
+  now: Instant,
+) -> List<Span> {
+  proved require kind.cell.night == night_sky.night
+
+  claim every time: Int {
+    if spans.covers(result, time) {
+      @has_room(rest, kind, time) and (time < now or spans.covers(held, time))
+    }
+  }
+
   in_view = night_sky.usable(@obstacles, @target(kind.cell.row.target).coordinates, none)
 
   // After a change of site, another night's log can reach into this one.
-  elsewhere = @schedule.bookings.filter(booking => booking.cell.night != night_sky.night)
+  elsewhere = rest.bookings.filter(booking => booking.cell.night != night_sky.night)
   periods = spans.without(
     spans.joined(spans.before(in_view, now) + copy held),
     schedule.spans_of(elsewhere),
@@ -373,12 +499,12 @@ fn Plan.rescue(edit self, kind: Kind, wanted: Size, now: Instant) -> Bool {
   })
 
   taken = schedule.count_of(earlier)
-  night = @packing(NightSky(@site, cell.night), cell, exposure, earlier, now)
+  night = @packing(NightSky(@site, cell.night), cell, exposure, earlier, draft, now)
   good = packing.most(kept, wanted, count => night.layout(count, taken - count) is not none)
   if good == kept { return false }
 
   layout = night.layout(good, taken - good) else panic("the search found that it fits")
-  draft.enter(cell, Outcome { good, spoiled: taken - good, exposure }, layout, now)
+  draft.adopt(cell.night, layout)
   @schedule = draft
   true
 }

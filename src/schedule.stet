@@ -1,4 +1,6 @@
 // What the telescope does and when: the exposures that are planned, and those that were taken.
+part proofs/schedule
+
 import json { Json }
 import ./filters { Filter }
 import ./nights { Night }
@@ -28,6 +30,12 @@ pub data Kind { cell: Cell, status: Status, exposure: Exposure }
 
 // What came of one cell.
 pub data Outcome { good: Size, spoiled: Size, exposure: Exposure }
+
+// The seconds that an outcome has of one of its cell's logged kinds.
+pub spec fn Outcome.seconds(self, kind: Kind) -> Int {
+  if kind.exposure != @exposure { return 0 }
+  @exposure * if kind.status == :good { @good } else { @spoiled }
+}
 
 pub type Schedule { pub readonly bookings: List<Booking> = [] }
   // The telescope never does two things at once.
@@ -74,6 +82,9 @@ pub fn Booking.runs_inside(self, periods: [Span]) -> List<Span> {
 
 // Returns the exposures that began before `now`, and then those that are still to come.
 pub fn Booking.split(self, now: Instant) -> (Booking?, Booking?) {
+  claim if result.0 is some(part) { part.kind() == @kind() and is_inside(part.span, @span) }
+  claim if result.1 is some(part) { part.kind() == @kind() and is_inside(part.span, @span) }
+
   if now <= @span.start { return (none, self) }
 
   boundary = @span.start + (now - @span.start).round_up(@exposure)
@@ -161,12 +172,6 @@ pub spec fn plans_nothing_new(after: [Booking], before: [Booking]) -> Bool {
   }
 }
 
-proof fn logs_outlast(bookings: [Booking], test: fn(Booking) -> Bool) {
-  require every each in bookings { not (each.status.is_logged and test(each)) }
-
-  claim logs(bookings.filter(each => not test(each))) == logs(bookings)
-}
-
 pub spec fn has_same_logs(after: [Booking], before: [Booking]) -> Bool {
   (every row: Row { good_seconds(after, row) == good_seconds(before, row) })
     and (every kind: Kind {
@@ -236,6 +241,7 @@ pub fn Schedule.release(edit self, test: fn(Booking) -> Bool) -> List<Booking> {
 // Releases all that a cell has, whether planned or logged.
 pub fn Schedule.clear(edit self, cell: Cell) -> List<Booking> {
   claim @bookings == (old @bookings).filter(each => each.cell != cell)
+  claim every each in result { (old @bookings).has(each) }
 
   @release(booking => booking.cell == cell)
 }
@@ -273,11 +279,6 @@ pub fn Schedule.count(self, kind: Kind) -> Int {
   count_of(@bookings.filter(booking => booking.kind() == kind))
 }
 
-// The times of this kind's exposures, earliest first.
-pub fn Schedule.times(self, kind: Kind) -> List<Span> {
-  spans.joined(spans_of(@bookings.filter(booking => booking.kind() == kind)))
-}
-
 // Like `release`, but only for planned exposures that haven't begun.
 pub fn Schedule.release_upcoming(
   edit self,
@@ -300,106 +301,132 @@ pub fn Schedule.release_upcoming(
   released
 }
 
-// Adds a cell's log, with the night's logs where `layout` has them. Planned exposures whose time
-// they take are dropped.
-pub fn Schedule.enter(edit self, cell: Cell, outcome: Outcome, layout: Schedule, now: Instant) {
-  claim good_seconds(@bookings, cell.row)
-    == good_seconds(old @bookings, cell.row) + outcome.good * outcome.exposure
-  claim every kind: Kind {
-    if kind.status.is_logged and kind.cell != cell {
-      seconds_in(@bookings, kind) == seconds_in(old @bookings, kind)
+// A log of this night may take the second, since no other night has booked it.
+pub spec fn is_left_to(bookings: [Booking], night: Night, time: Int) -> Bool {
+  every each in bookings { each.cell.night == night or not each.span.has(time) }
+}
+
+// Replaces a night's logs with those of `layout`. Planned exposures whose time they take are
+// dropped.
+pub fn Schedule.adopt(edit self, night: Night, layout: Schedule) {
+  proved require every kind: Kind {
+    every time: Int {
+      if is_taking(layout.bookings, kind, time) {
+        kind.status.is_logged and kind.cell.night == night and is_left_to(@bookings, night, time)
+      }
     }
   }
 
-  claim if (old @bookings).all(each => each.cell != cell) { is_over(@bookings, cell, now) }
+  claim every kind: Kind {
+    if kind.status.is_logged {
+      seconds_in(@bookings, kind)
+        == seconds_in(if kind.cell.night == night { layout.bookings } else { old @bookings }, kind)
+    }
+  }
 
-  planned = @release(booking => booking.cell.night == cell.night and not booking.status.is_logged)
-  @move_logs(cell.night, layout)
+  claim every kind: Kind {
+    every time: Int {
+      if kind.status.is_logged and is_taking(@bookings, kind, time) {
+        is_taking(
+          if kind.cell.night == night { layout.bookings } else { old @bookings },
+          kind,
+          time,
+        )
+      }
+    }
+  }
 
-  good = Kind { cell, status: :good, exposure: outcome.exposure }
-  spoiled = Kind { ..good, status: :spoiled }
-  @place(good, spans.before(layout.times(good), now), outcome.good * outcome.exposure)
-  @place(spoiled, spans.before(layout.times(spoiled), now), outcome.spoiled * outcome.exposure)
+  claim plans_nothing_new(@bookings, old @bookings)
+
+  replaced = @release(booking => booking.cell.night == night)
+  runs = layout.joined().bookings
+  prove every run in runs { is_taking(runs, run.kind(), run.span.start) }
+  prove every run in runs { run.status.is_logged and run.cell.night == night }
+  prove every run in runs {
+    every other in @bookings { are_apart(run.span, other.span) }
+  } by {
+    prove are_apart(run.span, other.span)
+      or is_taking(runs, run.kind(), max(run.span.start, other.span.start))
+  }
+
+  spec elsewhere = @bookings
+  prove every kind: Kind {
+    seconds_in(elsewhere, kind)
+      == if kind.cell.night == night { 0 } else { seconds_in(old @bookings, kind) }
+  }
+
+  prove every kind: Kind {
+    if kind.cell.night != night { seconds_in(runs, kind) == 0 }
+  }
+
+  @bookings.extend(runs)
 
   spec entered = @bookings
-  for booking in planned {
-    invariant has_same_logs(@bookings, entered)
+  prove every kind: Kind {
+    seconds_in(entered, kind) == seconds_in(elsewhere, kind) + seconds_in(runs, kind)
+  }
 
-    @restore(booking)
+  prove every kind: Kind {
+    every time: Int {
+      if is_taking(entered, kind, time) {
+        if kind.cell.night == night {
+          is_taking(runs, kind, time)
+        } else {
+          is_taking(old @bookings, kind, time)
+        }
+      }
+    }
+  }
+
+  for booking in replaced {
+    invariant has_same_logs(@bookings, entered) and plans_nothing_new(@bookings, old @bookings)
+
+    if not booking.status.is_logged { @restore(booking) }
   }
 }
 
-// Moves a night's logged exposures to the times that `layout` has for them.
-fn Schedule.move_logs(edit self, night: Night, layout: Schedule) {
-  claim every row: Row {
-    good_seconds(@bookings, row) == good_seconds(old @bookings, row)
+// The same exposures, earliest first, with runs of one kind that touch made one.
+fn Schedule.joined(self) -> Schedule {
+  claim every kind: Kind {
+    seconds_in(result.bookings, kind) == seconds_in(@bookings, kind)
   }
 
   claim every kind: Kind {
-    seconds_in(@bookings, kind) == seconds_in(old @bookings, kind)
+    every time: Int {
+      if is_taking(result.bookings, kind, time) { is_taking(@bookings, kind, time) }
+    }
   }
 
-  claim every each in @bookings {
-    any earlier in old @bookings { earlier.cell == each.cell }
+  sorted = @bookings.sorted_by(booking => booking.span.start)
+  prove every later in 0..sorted.size {
+    every earlier in 0..later { sorted[earlier].span.end <= sorted[later].span.start }
   }
 
-  var waiting = @release(booking => booking.cell.night == night and booking.status.is_logged)
-  while waiting.first()?.kind() is some(kind) {
-    invariant every row: Row {
-      good_seconds(@bookings, row) + good_seconds(waiting, row) == good_seconds(old @bookings, row)
+  var whole = List<Booking>()
+  for at, booking in sorted {
+    invariant every kind: Kind { seconds_in(whole, kind) == seconds_in(sorted[..at], kind) }
+    invariant every kind: Kind {
+      every time: Int {
+        if is_taking(whole, kind, time) { is_taking(@bookings, kind, time) }
+      }
     }
 
-    invariant every each: Kind {
-      seconds_in(@bookings, each) + seconds_in(waiting, each) == seconds_in(old @bookings, each)
+    invariant every later in 0..whole.size {
+      every earlier in 0..later { whole[earlier].span.end <= whole[later].span.start }
     }
 
-    invariant every each in @bookings {
-      any earlier in old @bookings { earlier.cell == each.cell }
+    invariant every each in whole {
+      every later in sorted[at..] { each.span.end <= later.span.start }
     }
 
-    invariant every each in waiting { (old @bookings).has(each) }
-
-    @place(kind, layout.times(kind), remove_kind(edit waiting, kind))
-  }
-}
-
-// Returns the seconds that were removed.
-fn remove_kind(edit bookings: List<Booking>, kind: Kind) -> Int {
-  claim every each in bookings { (old bookings).has(each) }
-  claim every row: Row {
-    good_seconds(bookings, row)
-      == good_seconds(old bookings, row)
-        - if kind.status == :good and row == kind.cell.row { result } else { 0 }
+    if whole.last() is some(last)
+        and last.kind() == booking.kind()
+        and last.span.end == booking.span.start {
+      whole[whole.size - 1] = Booking { ..last, span: Span { ..last.span, end: booking.span.end } }
+    } else {
+      whole.push(booking)
+    }
   }
 
-  claim every each: Kind {
-    seconds_in(bookings, each)
-      == seconds_in(old bookings, each) - if each == kind { result } else { 0 }
-  }
-
-  seconds = bookings.sum(booking => if booking.kind() == kind { booking.span.seconds() } else { 0 })
-  bookings.retain(booking => booking.kind() != kind)
-  seconds
-}
-
-// Books `seconds` of exposures in times that have been found for them.
-fn Schedule.place(edit self, kind: Kind, times: [Span], seconds: Size) {
-  claim every each in @bookings {
-    (old @bookings).has(each)
-      or (each.cell == kind.cell and any period in times { is_inside(each.span, period) })
-  }
-
-  claim every row: Row {
-    good_seconds(@bookings, row)
-      == good_seconds(old @bookings, row)
-        + if kind.status == :good and row == kind.cell.row { seconds } else { 0 }
-  }
-
-  claim every each: Kind {
-    seconds_in(@bookings, each)
-      == seconds_in(old @bookings, each) + if each == kind { seconds } else { 0 }
-  }
-
-  booked = @book(kind.cell, kind.status, kind.exposure, times, seconds / kind.exposure)
-  if booked * kind.exposure != seconds { panic("a layout has free time for all its exposures") }
+  Schedule { bookings: whole }
 }

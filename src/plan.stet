@@ -473,10 +473,10 @@ pub fn Plan.add_cloud(edit self, cloud: Span, now: Instant) {
   // Spoiling them in place always works, so no exposure is lost if the night can't be rearranged.
   before = copy @schedule
   touched = before.select(booking => booking.status is :good and booking.span.overlaps(cloud))
-  for cell in Set.of(touched.map(booking => booking.cell)) { @spoil_clouded(cell) }
+  kinds = Set.of(touched.map(booking => booking.kind()))
+  for kind in kinds { @spoil_clouded(kind) }
 
   // Moving one log can leave a gap for another that was tried before it.
-  kinds = Set.of(touched.map(booking => booking.kind()))
   var has_gained = true
   while has_gained {
     has_gained = false
@@ -511,11 +511,15 @@ fn Plan.rescue(edit self, kind: Kind, wanted: Size, now: Instant) -> Bool {
 
 // A log doesn't say which exposures were spoiled, so those that it has are taken to be the clouded
 // ones. Otherwise a cloud that she had already allowed for would cost her twice.
-fn Plan.spoil_clouded(edit self, cell: Cell) {
-  logged = @schedule.release(booking => booking.cell == cell and booking.status.is_logged)
+fn Plan.spoil_clouded(edit self, kind: Kind) {
+  Kind { cell, exposure, .. } = kind
+  logged = @schedule.release(booking => {
+    booking.cell == cell and booking.status.is_logged and booking.exposure == exposure
+  })
+
   var good = schedule.count_of(logged.filter(booking => booking.status is :good))
   for booking in logged {
-    good -= @schedule.book(cell, :good, booking.exposure, @clear_runs([booking]), good)
+    good -= @schedule.book(cell, :good, exposure, @clear_runs([booking]), good)
     @schedule.fill(Booking { ..booking, status: :spoiled }, [booking.span])
   }
 }

@@ -132,6 +132,20 @@ test "a cloud spoils logged exposures that can't move, but not twice" {
   expect schedule.count_of(plan.schedule.bookings) == 60
 }
 
+// The forms give a cell one exposure length, but a file that she has edited can give it two.
+test "a cloud doesn't trade short good exposures for long spoiled ones" {
+  var plan = two_pictures()
+  cell = Cell { row: orion_red, night: garden.tonight }
+  cloud = Span { start: at(19, 0), end: at(19, 10) }
+  _ = plan.schedule.book(cell, :good, 60, [cloud], 10)
+  _ = plan.schedule.book(cell, :spoiled, 600, [Span { start: at(20, 0), end: at(21, 40) }], 10)
+  expect plan.flaw() is none
+
+  plan.add_cloud(cloud, morning)
+  expect plan.schedule.progress(orion_red) == 10 * 60
+  expect timetable(plan) == ["18:14-18:24 Orion R good", "20:00-21:40 Orion R spoiled"]
+}
+
 test "a cloud moves a log onto a plan, or moves another log, before it spoils anything" {
   is_logged = each(false, true)
   var plan = two_pictures()

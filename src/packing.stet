@@ -102,6 +102,8 @@ fn Packing.displaced(self, layout: Schedule) -> Int {
 
 // Returns the highest count from `low` to `high` that fits, supposing that `low` does.
 pub fn most(low: Size, high: Size, fits: fn(Size) -> Bool) -> Size {
+  claim if low <= high { low <= result <= high }
+
   if fits(high) { return high }
 
   var enough = low, too_many = high

@@ -348,7 +348,8 @@ fn Plan.packing(
   // Exposures go in the cell's own time first, and then in any other that was free and usable. She
   // is the judge of whether the Moon spoiled them, so moonlit time will do as a last resort.
   own = spans.before(schedule.spans_of(earlier), now)
-  clear = @clear_runs(earlier) + @usable(night_sky, cell.row.target, cell.row.filter)
+  clear = earlier.flat_map(booking => booking.clear_runs(@clouds))
+    + @usable(night_sky, cell.row.target, cell.row.filter)
   good = Kind { cell, status: :good, exposure }
   spoiled = Kind { cell, status: :spoiled, exposure }
   Packing {
@@ -459,69 +460,168 @@ fn Plan.room(
   if kind.status is :good { spans.without(periods, @clouds) } else { periods }
 }
 
-// The runs of these bookings' exposures that no cloud touches.
-fn Plan.clear_runs(self, bookings: [Booking]) -> List<Span> {
-  bookings.flat_map(booking => booking.runs_inside(spans.without([booking.span], @clouds)))
-}
-
 // Planned exposures that the cloud touches are dropped. Good ones move out of its way, and those
 // that find no room become spoiled.
 pub fn Plan.add_cloud(edit self, cloud: Span, now: Instant) {
+  claim every time: Int {
+    spans.covers(@clouds, time) == (cloud.has(time) or spans.covers(old @clouds, time))
+  }
+
+  claim @can_take_all_planned()
+
+  // It never raises progress, and it loses no logged exposure.
+  claim every row: Row {
+    schedule.good_seconds(@schedule.bookings, row)
+      <= schedule.good_seconds(old @schedule.bookings, row)
+  }
+
+  claim schedule.only_spoils(@schedule.bookings, old @schedule.bookings)
+
+  // It leaves no good exposure under it, and spoils none of a log that it doesn't touch.
+  claim every each in @schedule.bookings {
+    each.status != :good or spans.are_apart(each.span, cloud)
+  }
+
+  claim every kind: Kind {
+    if kind.status == :good and every each in old @schedule.bookings {
+      each.kind() != kind or spans.are_apart(each.span, cloud)
+    } {
+      seconds_in(@schedule.bookings, kind) == seconds_in(old @schedule.bookings, kind)
+    }
+  }
+
   @clouds = spans.without(@clouds, [cloud]) + [cloud]
   @trim_planned()
+  proof schedule.same_logs(@schedule.bookings, old @schedule.bookings)
 
   // Spoiling them in place always works, so no exposure is lost if the night can't be rearranged.
   before = copy @schedule
   touched = before.select(booking => booking.status is :good and booking.span.overlaps(cloud))
-  kinds = Set.of(touched.map(booking => booking.kind()))
-  for kind in kinds { @spoil_clouded(kind) }
+  kinds = Set.of(touched.map(booking => booking.kind())).keys()
+  prove every kind in kinds {
+    kind.status == :good
+      and any each in old @schedule.bookings { each.kind() == kind and each.span.overlaps(cloud) }
+  }
+
+  for at, kind in kinds {
+    invariant schedule.only_spoils(@schedule.bookings, before.bookings)
+    invariant schedule.plans_nothing_new(@schedule.bookings, before.bookings)
+    invariant every each: Kind {
+      if each.status == :good and not kinds.has(each) {
+        seconds_in(@schedule.bookings, each) == seconds_in(before.bookings, each)
+      }
+    }
+
+    invariant every each in @schedule.bookings {
+      if each.status == :good and each.span.overlaps(cloud) { kinds[at..].has(each.kind()) }
+    }
+
+    @schedule.spoil(kind, @clouds)
+  }
 
   // Moving one log can leave a gap for another that was tried before it.
   var has_gained = true
   while has_gained {
+    invariant schedule.only_spoils(@schedule.bookings, before.bookings)
+    invariant @can_take_all_planned()
+    invariant every each: Kind {
+      if each.status == :good and not kinds.has(each) {
+        seconds_in(@schedule.bookings, each) == seconds_in(before.bookings, each)
+      }
+    }
+
+    invariant every each in @schedule.bookings {
+      each.status != :good or spans.are_apart(each.span, cloud)
+    }
+
     has_gained = false
     for kind in kinds {
+      invariant schedule.only_spoils(@schedule.bookings, before.bookings)
+      invariant @can_take_all_planned()
+      invariant every each: Kind {
+        if each.status == :good and not kinds.has(each) {
+          seconds_in(@schedule.bookings, each) == seconds_in(before.bookings, each)
+        }
+      }
+
+      invariant every each in @schedule.bookings {
+        each.status != :good or spans.are_apart(each.span, cloud)
+      }
+
       if @rescue(kind, before.count(kind), now) { has_gained = true }
     }
+  }
+
+  prove every row: Row {
+    schedule.good_seconds(@schedule.bookings, row)
+      <= schedule.good_seconds(old @schedule.bookings, row)
+  } by {
+    schedule.progress_follows_kinds(@schedule.bookings, old @schedule.bookings, row)
   }
 }
 
 // Brings a log back up to `wanted` good exposures, or to as many as there's room for. Returns
 // whether it gained any.
 fn Plan.rescue(edit self, kind: Kind, wanted: Size, now: Instant) -> Bool {
-  Kind { cell, exposure, .. } = kind
+  proved require kind.status == :good
+
+  claim schedule.regrades(@schedule.bookings, old @schedule.bookings, kind)
+  claim seconds_in(@schedule.bookings, kind)
+    <= max(seconds_in(old @schedule.bookings, kind), wanted * kind.exposure)
+  claim if (old self).can_take_all_planned() { @can_take_all_planned() }
+  claim every cloud in @clouds {
+    if every each in old @schedule.bookings {
+      each.status != :good or spans.are_apart(each.span, cloud)
+    } {
+      every each in @schedule.bookings { each.status != :good or spans.are_apart(each.span, cloud) }
+    }
+  }
+
   kept = @schedule.count(kind)
   if kept >= wanted { return false }
 
+  taken = kept + @schedule.count(kind.spoiled())
   var draft = copy @schedule
-  earlier = draft.release(booking => {
-    booking.cell == cell and booking.status.is_logged and booking.exposure == exposure
-  })
-
-  taken = schedule.count_of(earlier)
-  night = @packing(NightSky(@site, cell.night), cell, exposure, earlier, draft, now)
+  earlier = draft.release_log(kind)
+  night = @packing(NightSky(@site, kind.cell.night), kind.cell, kind.exposure, earlier, draft, now)
   good = packing.most(kept, wanted, count => night.layout(count, taken - count) is not none)
   if good == kept { return false }
 
   layout = night.layout(good, taken - good) else panic("the search found that it fits")
-  draft.adopt(cell.night, layout)
+  spec rest = draft.bookings
+  draft.adopt(kind.cell.night, layout)
+  prove every each: Kind {
+    if each.status.is_logged {
+      seconds_in(draft.bookings, each)
+        == if each == kind {
+          good * kind.exposure
+        } else if each == kind.spoiled() {
+          (taken - good) * kind.exposure
+        } else {
+          seconds_in(rest, each)
+        }
+    }
+  }
+
+  prove every each: Kind {
+    every time: Int {
+      if each.status == :good
+          and is_taking(draft.bookings, each, time)
+          and spans.covers(@clouds, time) {
+        is_taking(@schedule.bookings, each, time)
+      }
+    }
+  }
+
+  prove every cloud in @clouds {
+    every each in draft.bookings {
+      spans.are_apart(each.span, cloud)
+        or is_taking(draft.bookings, each.kind(), max(each.span.start, cloud.start))
+    }
+  }
+
   @schedule = draft
   true
-}
-
-// A log doesn't say which exposures were spoiled, so those that it has are taken to be the clouded
-// ones. Otherwise a cloud that she had already allowed for would cost her twice.
-fn Plan.spoil_clouded(edit self, kind: Kind) {
-  Kind { cell, exposure, .. } = kind
-  logged = @schedule.release(booking => {
-    booking.cell == cell and booking.status.is_logged and booking.exposure == exposure
-  })
-
-  var good = schedule.count_of(logged.filter(booking => booking.status is :good))
-  for booking in logged {
-    good -= @schedule.book(cell, :good, exposure, @clear_runs([booking]), good)
-    @schedule.fill(Booking { ..booking, status: :spoiled }, [booking.span])
-  }
 }
 
 // This makes the time usable again, but doesn't bring back exposures.

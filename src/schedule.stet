@@ -52,6 +52,12 @@ pub fn Booking.count(self) -> Int { @span.seconds() / @exposure }
 
 pub fn Booking.kind(self) -> Kind { Kind { cell: @cell, status: @status, exposure: @exposure } }
 
+pub fn Kind.spoiled(self) -> Kind { Kind { ..self, status: :spoiled } }
+
+fn Kind.at(self, span: Span) -> Booking {
+  Booking { cell: @cell, status: @status, exposure: @exposure, span }
+}
+
 pub fn count_of(bookings: [Booking]) -> Int {
   claim every kind: Kind {
     if bookings.all(each => each.kind() == kind) {
@@ -78,6 +84,13 @@ pub fn Booking.runs_inside(self, periods: [Span]) -> List<Span> {
   }
 
   runs
+}
+
+// The runs of its exposures that no cloud touches.
+pub fn Booking.clear_runs(self, clouds: [Span]) -> List<Span> {
+  claim every run in result { is_inside(run, @span) and spans.avoids(run, clouds) }
+
+  @runs_inside(spans.without([@span], clouds))
 }
 
 // Returns the exposures that began before `now`, and then those that are still to come.
@@ -159,6 +172,28 @@ pub spec fn is_over(bookings: [Booking], cell: Cell, now: Instant) -> Bool {
 
 pub spec fn logs(bookings: [Booking]) -> [Booking] {
   bookings.filter(each => each.status.is_logged)
+}
+
+// Only the log that has this good kind may have changed, and it has as many exposures as before.
+pub spec fn regrades(after: [Booking], before: [Booking], good: Kind) -> Bool {
+  seconds_in(after, good) + seconds_in(after, good.spoiled())
+      == seconds_in(before, good) + seconds_in(before, good.spoiled())
+    and every kind: Kind {
+      if kind.status.is_logged and kind != good and kind != good.spoiled() {
+        seconds_in(after, kind) == seconds_in(before, kind)
+      }
+    }
+}
+
+// Each log has as many exposures as before, and no more of them are good.
+pub spec fn only_spoils(after: [Booking], before: [Booking]) -> Bool {
+  every good: Kind {
+    if good.status == :good {
+      seconds_in(after, good) <= seconds_in(before, good)
+        and seconds_in(after, good) + seconds_in(after, good.spoiled())
+          == seconds_in(before, good) + seconds_in(before, good.spoiled())
+    }
+  }
 }
 
 // Each planned booking is in time that `before` had planned for the same cell.
@@ -246,6 +281,141 @@ pub fn Schedule.clear(edit self, cell: Cell) -> List<Booking> {
   @release(booking => booking.cell == cell)
 }
 
+// Releases the exposures of a good kind, and the spoiled ones of the same log.
+pub fn Schedule.release_log(edit self, good: Kind) -> List<Booking> {
+  proved require good.status == :good
+
+  claim every each in @bookings { (old @bookings).has(each) and each.kind() != good }
+  claim every each in result { each.kind() == good or each.kind() == good.spoiled() }
+  claim every kind: Kind {
+    seconds_in(@bookings, kind)
+      == if kind == good or kind == good.spoiled() { 0 } else { seconds_in(old @bookings, kind) }
+  }
+
+  claim seconds_in(result, good) == seconds_in(old @bookings, good)
+  claim seconds_in(result, good.spoiled()) == seconds_in(old @bookings, good.spoiled())
+  claim every later in 0..result.size {
+    every earlier in 0..later { are_apart(result[earlier].span, result[later].span) }
+  }
+
+  claim every each in result {
+    every other in @bookings { are_apart(each.span, other.span) }
+  }
+
+  @release(booking => booking.kind() == good or booking.kind() == good.spoiled())
+}
+
+// Leaves a log's exposures where they are, with none that's good under a cloud. A log doesn't say
+// which were spoiled, so those that it has are taken to be the clouded ones. Otherwise a cloud that
+// she had already allowed for would cost her twice.
+pub fn Schedule.spoil(edit self, good: Kind, clouds: [Span]) {
+  proved require good.status == :good
+
+  claim regrades(@bookings, old @bookings, good)
+  claim seconds_in(@bookings, good) <= seconds_in(old @bookings, good)
+  claim every each in @bookings {
+    if each.kind() == good {
+      spans.avoids(each.span, clouds)
+    } else {
+      each.status == :spoiled or (old @bookings).has(each)
+    }
+  }
+
+  var left = @count(good)
+  logged = @release_log(good)
+  spec rest = @bookings
+  for at, booking in logged {
+    invariant left >= 0
+      and seconds_in(@bookings, good) + left * good.exposure == seconds_in(old @bookings, good)
+    invariant seconds_in(@bookings, good) + seconds_in(@bookings, good.spoiled())
+      == seconds_in(logged[..at], good) + seconds_in(logged[..at], good.spoiled())
+    invariant every kind: Kind {
+      if kind != good and kind != good.spoiled() {
+        seconds_in(@bookings, kind) == seconds_in(rest, kind)
+      }
+    }
+
+    invariant every each in @bookings {
+      if each.kind() == good {
+        spans.avoids(each.span, clouds)
+      } else {
+        each.status == :spoiled or (old @bookings).has(each)
+      }
+    }
+
+    invariant every each in logged[at..] {
+      every other in @bookings { are_apart(each.span, other.span) }
+    }
+
+    left -= @grade(good, booking.span, clouds, left)
+  }
+}
+
+// Fills free time with up to `wanted` good exposures that avoid the clouds, and with spoiled ones
+// around them. Returns how many are good.
+fn Schedule.grade(edit self, good: Kind, time: Span, clouds: [Span], wanted: Size) -> Size {
+  proved require good.status == :good
+  proved require every each in @bookings { are_apart(each.span, time) }
+
+  claim result <= wanted
+  claim every kind: Kind {
+    seconds_in(@bookings, kind)
+      == seconds_in(old @bookings, kind)
+        + if kind == good {
+          result * good.exposure
+        } else if kind == good.spoiled() {
+          time.seconds() - result * good.exposure
+        } else {
+          0
+        }
+  }
+
+  claim every each in @bookings {
+    (old @bookings).has(each)
+      or (is_inside(each.span, time)
+        and (each.kind() == good.spoiled()
+          or (each.kind() == good and spans.avoids(each.span, clouds))))
+  }
+
+  var from = time.start, kept = 0
+  while from < time.end {
+    invariant time.start <= from <= time.end and 0 <= kept <= wanted
+    invariant every kind: Kind {
+      seconds_in(@bookings, kind)
+        == seconds_in(old @bookings, kind)
+          + if kind == good {
+            kept * good.exposure
+          } else if kind == good.spoiled() {
+            from - time.start - kept * good.exposure
+          } else {
+            0
+          }
+    }
+
+    invariant every each in @bookings {
+      (old @bookings).has(each)
+        or (is_inside(each.span, time)
+          and each.span.end <= from
+          and (each.kind() == good.spoiled()
+            or (each.kind() == good and spans.avoids(each.span, clouds))))
+    }
+
+    rest = good.at(Span { start: from, end: time.end })
+    run = spans.fit(rest.clear_runs(clouds), good.exposure, wanted - kept).first()
+    next = if run is some(clear) and clear.start == from {
+      kept += clear.seconds() / good.exposure
+      good.at(clear)
+    } else {
+      good.spoiled().at(Span { start: from, end: run?.start else time.end })
+    }
+
+    @bookings.push(next)
+    from = next.span.end
+  }
+
+  kept
+}
+
 // Books as much of `periods` as is free, for the same purpose as `like`.
 pub fn Schedule.fill(edit self, like: Booking, periods: [Span]) {
   claim every each in @bookings {
@@ -276,6 +446,8 @@ pub fn Schedule.restore(edit self, booking: Booking) {
 }
 
 pub fn Schedule.count(self, kind: Kind) -> Int {
+  claim result * kind.exposure == seconds_in(@bookings, kind)
+
   count_of(@bookings.filter(booking => booking.kind() == kind))
 }
 

@@ -84,6 +84,10 @@ pub fn without(periods: [Span], gaps: [Span]) -> List<Span> {
     if holds(periods, span) and avoids(span, gaps) { holds(result, span) }
   }
 
+  claim every time: Int {
+    covers(result, time) == (covers(periods, time) and not covers(gaps, time))
+  }
+
   claim if are_in_order(periods) { are_in_order(result) }
 
   var pieces = copy periods
@@ -102,6 +106,10 @@ fn without_one(periods: [Span], gap: Span) -> List<Span> {
 
   claim every span: Span {
     if holds(periods, span) and are_apart(span, gap) { holds(result, span) }
+  }
+
+  claim every time: Int {
+    covers(result, time) == (covers(periods, time) and not gap.has(time))
   }
 
   claim if are_in_order(periods) { are_in_order(result) }

@@ -57,3 +57,27 @@ proof fn set_aside(bookings: [Booking], kind: Kind, row: Row) {
     other_kinds(bookings, kind).size < bookings.size
   }
 }
+
+pub proof fn same_logs(after: [Booking], before: [Booking]) {
+  require logs(after) == logs(before)
+
+  claim every kind: Kind {
+    if kind.status.is_logged { seconds_in(after, kind) == seconds_in(before, kind) }
+  }
+
+  claim every each in after {
+    if each.status.is_logged { before.has(each) }
+  }
+
+  prove every kind: Kind {
+    if kind.status.is_logged { seconds_in(logs(after), kind) == seconds_in(after, kind) }
+  }
+
+  prove every kind: Kind {
+    if kind.status.is_logged { seconds_in(logs(before), kind) == seconds_in(before, kind) }
+  }
+
+  prove every each in after {
+    if each.status.is_logged { logs(after).has(each) }
+  }
+}

@@ -3,11 +3,14 @@
 import ./filters { Filter }
 import ./horizon { Obstacle }
 import ./plan { Plan }
-import ./schedule { Row }
+import ./schedule { Row, TargetId }
 import ./sky { Coordinates, Place }
 
 // The two ways of working out the sky differ by up to this many degrees.
 const tolerance = 0.02
+
+// The program looks a year ahead for a season without allowing for that year's precession.
+const season_tolerance = 0.05
 
 // The program's Moon is good to about 0.3°. The distance that it asks for can be off by half as
 // much again, since that depends on the phase.
@@ -116,7 +119,7 @@ fn either(a: Verdict, b: Verdict) -> Verdict {
   if Int(a) > Int(b) { a } else { b }
 }
 
-fn clears(target: Position, obstacle: Obstacle) -> Verdict {
+fn clears(target: Position, obstacle: Obstacle, doubt: F64) -> Verdict {
   width = obstacle.to - obstacle.from + if obstacle.to < obstacle.from { 360.0 } else { 0.0 }
   past_edge = (target.azimuth - obstacle.from).floor_mod(360.0)
   beside = if past_edge > width {
@@ -125,7 +128,7 @@ fn clears(target: Position, obstacle: Obstacle) -> Verdict {
     -min(past_edge, width - past_edge)
   }
 
-  judge(max(beside, target.altitude - obstacle.height), tolerance)
+  judge(max(beside, target.altitude - obstacle.height), doubt)
 }
 
 fn escapes_moon(place: Place, target: Position, filter: Filter, moment: Int) -> Verdict {
@@ -139,16 +142,33 @@ fn escapes_moon(place: Place, target: Position, filter: Filter, moment: Int) -> 
   )
 }
 
+// Whether the sky is dark and the target clears her horizon, give or take `doubt` degrees.
+fn in_view(current: Plan, target: Position, moment: Int, doubt: F64) -> Verdict {
+  var worst = both(
+    judge(-current.site.darkness - sun(current.site.place, moment).altitude, doubt),
+    judge(target.altitude, doubt),
+  )
+  for obstacle in current.obstacles { worst = both(worst, clears(target, obstacle, doubt)) }
+  worst
+}
+
 // Whether a row could be photographed at this moment, if there were no clouds.
 pub fn verdict(current: Plan, row: Row, moment: Int) -> Verdict {
-  place = current.site.place
-  target = star(place, current.target(row.target).coordinates, moment)
-  var worst = both(
-    judge(-current.site.darkness - sun(place, moment).altitude, tolerance),
-    judge(target.altitude, tolerance),
-  )
-  for obstacle in current.obstacles { worst = both(worst, clears(target, obstacle)) }
-  if worst is :unusable { return worst }
+  target = star(current.site.place, current.target(row.target).coordinates, moment)
+  seen = in_view(current, target, moment, tolerance)
+  if seen is :unusable { return seen }
 
-  both(worst, escapes_moon(place, target, row.filter, moment))
+  both(seen, escapes_moon(current.site.place, target, row.filter, moment))
+}
+
+// Whether a target is in view at any fifth minute from `noon` to midnight.
+pub fn evening(current: Plan, id: TargetId, noon: Int) -> Verdict {
+  var best = Verdict.unusable
+  for moment in noon..=noon + 12 * 3600 by 300 {
+    target = star(current.site.place, current.target(id).coordinates, moment)
+    best = either(best, in_view(current, target, moment, season_tolerance))
+    if best is :usable { break }
+  }
+
+  best
 }

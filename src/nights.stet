@@ -49,12 +49,14 @@ pub fn Site.window(self, night: Night) -> Span {
   Span { start, end: start + seconds_per_day }
 }
 
-spec fn Site.noon(self, night: Night) -> Int {
+pub spec fn Site.noon(self, night: Night) -> Int {
   minutes_early = (@place.longitude * 4.0).round().to_int(-720, 720) else 0
   (night.day_number() * minutes_per_day + 12 * 60 - minutes_early) * 60
 }
 
 pub fn Site.night_at(self, moment: Instant) -> Night {
+  claim @noon(result) <= moment < @noon(result) + seconds_per_day
+
   time.Date.from_day_number((moment - noon_offset(@place)).floor_div(seconds_per_day))
 }
 
@@ -175,6 +177,19 @@ pub fn NightSky.usable(
         has_minutes(result, @window.start, first, last)
       }
     }
+  }
+
+  claim every span: Span {
+    if @site.can_photograph(@night, obstacles, target, filter, span) { spans.holds(result, span) }
+  } by {
+    spec first = (span.start - @window.start) / 60
+    spec last = (span.end - @window.start + 59) / 60
+    prove 0 <= first < last <= minutes_per_day
+    prove every minute in first..=last {
+      @samples[minute].suits(obstacles, target.direction(@window.start), filter)
+    }
+
+    prove has_minutes(result, @window.start, first, last)
   }
 
   claim spans.are_in_order(result)

@@ -43,6 +43,59 @@ pub spec fn Plan.can_take_all_planned(self) -> Bool {
   every booking in @schedule.bookings { booking.status.is_logged or @can_take(booking) }
 }
 
+// The row's seconds that are good, or planned for a night that isn't over.
+pub spec fn Plan.expected(self, row: Row, now: Instant) -> Int {
+  schedule.good_seconds(@schedule.bookings, row)
+    + seconds_planned(@schedule.bookings, @site, row, now)
+}
+
+spec fn seconds_planned(bookings: [Booking], site: Site, row: Row, now: Instant) -> Int {
+  bookings.sum(each => {
+    if each.cell.row == row
+        and not each.status.is_logged
+        and now < site.noon(each.cell.night) + 86_400 {
+      each.span.end - each.span.start
+    } else {
+      0
+    }
+  })
+}
+
+// The cell's row needs another exposure, and could take it in `slot` if the telescope were free.
+pub spec fn Plan.could_use(self, cell: Cell, slot: Span, now: Instant) -> Bool {
+  target = @targets.first_where(each => each.id == cell.row.target) else return false
+  goal = target.goals.first_where(each => each.filter == cell.row.filter) else return false
+  @expected(cell.row, now) < goal.wanted
+    and slot.start >= now
+    and slot.seconds() == goal.exposure
+    and spans.avoids(slot, @clouds)
+    and @site.can_photograph(cell.night, @obstacles, target.coordinates, cell.row.filter, slot)
+}
+
+// Bookings may have been added, and nothing else has changed.
+pub spec fn Plan.adds_to(self, before: Plan) -> Bool {
+  identical(self, Plan { ..before, schedule: @schedule })
+    and before.schedule.bookings.is_prefix_of(@schedule.bookings)
+}
+
+// What's been added can only take slots, and fill goals.
+pub proof fn adding_opens_nothing(after: Plan, before: Plan, now: Instant) {
+  require after.adds_to(before)
+
+  claim every cell: Cell {
+    every slot: Span {
+      if after.could_use(cell, slot, now) { before.could_use(cell, slot, now) }
+    }
+  }
+
+  prove every row: Row { after.expected(row, now) >= before.expected(row, now) } by {
+    spec added = after.schedule.bookings[before.schedule.bookings.size..]
+    prove after.schedule.bookings == before.schedule.bookings + added
+    prove schedule.good_seconds(added, row) >= 0
+      and seconds_planned(added, before.site, row, now) >= 0
+  }
+}
+
 pub fn Plan.new(site: Site) -> Plan { Plan { site } }
 
 // Says what's wrong with a plan from a file, beyond what its types rule out.
@@ -103,6 +156,18 @@ pub fn Plan.usable(self, night_sky: NightSky, id: TargetId, filter: Filter?) -> 
     }
   }
 
+  claim every span: Span {
+    if night_sky.site.can_photograph(
+      night_sky.night,
+      @obstacles,
+      @target(id).coordinates,
+      filter,
+      span,
+    ) and spans.avoids(span, @clouds) {
+      spans.holds(result, span)
+    }
+  }
+
   claim spans.are_in_order(result)
 
   spans.without(night_sky.usable(@obstacles, @target(id).coordinates, filter), @clouds)
@@ -117,11 +182,17 @@ pub fn Plan.still_free(self, periods: [Span], now: Instant) -> List<Span> {
 }
 
 // The seconds of good exposures that this row still lacks.
-pub fn Plan.remaining(self, row: Row) -> Int { max(@goal(row).wanted - @schedule.progress(row), 0) }
+pub fn Plan.remaining(self, row: Row) -> Int {
+  claim result == max(@goal(row).wanted - schedule.good_seconds(@schedule.bookings, row), 0)
+
+  max(@goal(row).wanted - @schedule.progress(row), 0)
+}
 
 // The seconds that are planned from tonight on. A past night that wasn't logged may have been
 // cloudy, so nothing is expected of it.
 pub fn Plan.planned(self, row: Row, now: Instant) -> Int {
+  claim result == seconds_planned(@schedule.bookings, @site, row, now)
+
   tonight = @site.night_at(now)
   schedule.seconds_of(@schedule.select(booking => {
     booking.cell.row == row
@@ -132,6 +203,8 @@ pub fn Plan.planned(self, row: Row, now: Instant) -> Int {
 
 // How many more exposures have to be planned for this row to be finished.
 pub fn Plan.unplanned(self, row: Row, now: Instant) -> Size {
+  claim @expected(row, now) + result * @goal(row).exposure >= @goal(row).wanted
+
   max(@remaining(row) - @planned(row, now), 0).ceil_div(@goal(row).exposure)
 }
 
@@ -161,6 +234,22 @@ pub fn Plan.assign(
   claim every added in @schedule.bookings[old @schedule.bookings.size..] {
     added.span.start >= now and any period in (old self).usable(night_sky, row.target, row.filter) {
       spans.is_inside(added.span, period)
+    }
+  }
+
+  claim @adds_to(old self)
+  claim every added in @schedule.bookings[old @schedule.bookings.size..] { added.cell.row == row }
+  claim if identical(night_sky.site, @site) and result > 0 {
+    @expected(row, now) == (old self).expected(row, now) + result * (old self).goal(row).exposure
+  }
+
+  // It stops short only when each slot that the row could use is taken.
+  claim result <= wanted
+  claim if result < wanted and identical(night_sky.site, @site) {
+    every slot: Span {
+      if @could_use(Cell { row, night: night_sky.night }, slot, now) {
+        schedule.is_busy(@schedule.bookings, slot)
+      }
     }
   }
 

@@ -1,9 +1,9 @@
 // Suggests what to photograph on each night, favoring the pictures whose seasons end first.
 import ./nights { Night, NightSky }
 import ./plan { Plan }
-import ./schedule { Row, TargetId }
+import ./schedule { Cell, Row, TargetId }
 import ./seasons { Evenings, Season }
-import ./spans { Instant }
+import ./spans { Instant, Span }
 
 // `remaining` is the seconds that the whole picture lacks.
 pub data Picture { id: TargetId, season: Season, remaining: Int }
@@ -52,13 +52,82 @@ pub fn suggest(edit current: Plan, first: Night, count: Size, now: Instant) {
   for offset in 0..count {
     night_sky = NightSky(current.site, nights.after(first, offset))
     pictures = year.map(((id, sightings)) => Picture(current, id, sightings.season(offset)))
-    for picture in by_urgency(pictures) { suggest_target(edit current, night_sky, picture.id, now) }
+    suggest_night(edit current, night_sky, pictures, now)
+  }
+}
+
+fn suggest_night(edit current: Plan, night_sky: NightSky, pictures: [Picture], now: Instant) {
+  proved require identical(night_sky.site, current.site)
+
+  claim current.adds_to(old current) and current.keeps_logs(old current)
+  claim if (old current).can_take_all_planned() { current.can_take_all_planned() }
+  claim every picture in pictures {
+    has_had_its_pick(current, old current, night_sky.night, picture, pictures, now)
+  }
+
+  queue = by_urgency(pictures)
+  for at, picture in queue {
+    invariant current.adds_to(old current) and current.keeps_logs(old current)
+    invariant if (old current).can_take_all_planned() { current.can_take_all_planned() }
+    invariant every added in current.schedule.bookings[(old current).schedule.bookings.size..] {
+      any earlier in queue[..at] { earlier.id == added.cell.row.target }
+    }
+
+    invariant every earlier in queue[..at] {
+      has_had_its_pick(current, old current, night_sky.night, earlier, pictures, now)
+    }
+
+    spec before = current
+    suggest_target(edit current, night_sky, picture.id, now)
+    proof plan.adding_opens_nothing(current, before, now)
+    prove every earlier in queue[..at] {
+      has_had_its_pick(current, old current, night_sky.night, earlier, pictures, now)
+    }
+
+    prove every each in current.schedule.bookings {
+      (old current).schedule.bookings.has(each) or any rival in pictures {
+        rival.id == each.cell.row.target and not must_go_before(picture, rival)
+      }
+    }
+
+    prove has_had_its_pick(current, old current, night_sky.night, picture, pictures, now)
+  }
+}
+
+// Any slot that the picture could still use is taken by something that was booked before, or by a
+// picture that doesn't have to wait for it.
+spec fn has_had_its_pick(
+  after: Plan,
+  before: Plan,
+  night: Night,
+  picture: Picture,
+  pictures: [Picture],
+  now: Instant,
+) -> Bool {
+  every cell: Cell {
+    every slot: Span {
+      if cell.row.target == picture.id
+          and cell.night == night
+          and after.could_use(cell, slot, now) {
+        any each in after.schedule.bookings {
+          each.span.overlaps(slot)
+            and (before.schedule.bookings.has(each) or any rival in pictures {
+              rival.id == each.cell.row.target and not must_go_before(picture, rival)
+            })
+        }
+      }
+    }
   }
 }
 
 // Filters that need the darkest sky choose first, since the others can use moonlit time. Among
 // equals, the one that's furthest behind does, so that a picture isn't left with a color missing.
 pub fn rows_in_order(current: Plan, id: TargetId, now: Instant) -> List<Row> {
+  claim every row in result { row.target == id }
+  claim every goal in current.target(id).goals {
+    result.has(Row { target: id, filter: goal.filter })
+  }
+
   target = current.target(id)
   goals = target.goals.sorted_by(goal => {
     lacking = F64(current.unplanned(target.row(goal), now) * goal.exposure) / F64(goal.wanted)
@@ -75,9 +144,58 @@ pub fn suggest_target(edit current: Plan, night_sky: NightSky, id: TargetId, now
 
   claim current.keeps_logs(old current)
 
-  for row in rows_in_order(current, id, now) {
+  claim current.adds_to(old current)
+  claim every added in current.schedule.bookings[(old current).schedule.bookings.size..] {
+    added.cell.row.target == id
+  }
+
+  // Each of its rows gets all that it needs, or all that's free.
+  claim if identical(night_sky.site, current.site) {
+    every cell: Cell {
+      every slot: Span {
+        if cell.row.target == id
+            and cell.night == night_sky.night
+            and current.could_use(cell, slot, now) {
+          schedule.is_busy(current.schedule.bookings, slot)
+        }
+      }
+    }
+  }
+
+  rows = rows_in_order(current, id, now)
+  for at, row in rows {
+    invariant current.adds_to(old current) and current.keeps_logs(old current)
+    invariant if (old current).can_take_all_planned() and identical(night_sky.site, current.site) {
+      current.can_take_all_planned()
+    }
+
+    invariant every added in current.schedule.bookings[(old current).schedule.bookings.size..] {
+      added.cell.row.target == id
+    }
+
+    invariant if identical(night_sky.site, current.site) {
+      every cell: Cell {
+        every slot: Span {
+          if rows[..at].has(cell.row)
+              and cell.night == night_sky.night
+              and current.could_use(cell, slot, now) {
+            schedule.is_busy(current.schedule.bookings, slot)
+          }
+        }
+      }
+    }
+
+    spec before = current
     wanted = current.unplanned(row, now)
     if wanted > 0 { _ = current.assign(night_sky, row, :suggested, wanted, now) }
+    proof plan.adding_opens_nothing(current, before, now)
+    prove if identical(night_sky.site, current.site) {
+      every slot: Span {
+        if current.could_use(Cell { row, night: night_sky.night }, slot, now) {
+          schedule.is_busy(current.schedule.bookings, slot)
+        }
+      }
+    }
   }
 }
 

@@ -114,6 +114,14 @@ pub fn Schedule.select(self, test: fn(Booking) -> Bool) -> List<Booking> {
   @bookings.filter(test).sorted_by(booking => booking.span.start)
 }
 
+pub spec fn seconds_booked(bookings: [Booking]) -> Int {
+  bookings.sum(each => each.span.end - each.span.start)
+}
+
+pub spec fn is_busy(bookings: [Booking], span: Span) -> Bool {
+  any each in bookings { each.span.overlaps(span) }
+}
+
 // Returns the parts of `periods` in which the telescope has nothing to do.
 pub fn Schedule.free(self, periods: [Span]) -> List<Span> {
   claim every piece in result {
@@ -122,6 +130,10 @@ pub fn Schedule.free(self, periods: [Span]) -> List<Span> {
 
   claim every piece in result {
     every booking in @bookings { are_apart(piece, booking.span) }
+  }
+
+  claim every span: Span {
+    if spans.holds(periods, span) and not is_busy(@bookings, span) { spans.holds(result, span) }
   }
 
   spans.without(periods, @bookings.map(booking => booking.span))
@@ -249,6 +261,15 @@ pub fn Schedule.book(
       == seconds_in(old @bookings, kind)
         + if kind == Kind { cell, status, exposure } { result * exposure } else { 0 }
   }
+
+  // It stops short only when there's no room for another.
+  claim if result < wanted {
+    every slot: Span {
+      if slot.seconds() == exposure and spans.holds(periods, slot) { is_busy(@bookings, slot) }
+    }
+  }
+
+  claim seconds_booked(@bookings[old @bookings.size..]) == result * exposure
 
   var booked = 0
   loop {

@@ -50,6 +50,10 @@ pub fn within(periods: [Span], window: Span) -> List<Span> {
     is_inside(piece, window) and any period in periods { is_inside(piece, period) }
   }
 
+  claim every span: Span {
+    if holds(periods, span) and is_inside(span, window) { holds(result, span) }
+  }
+
   var pieces = List<Span>()
   for period in periods {
     if period.overlaps(window) {
@@ -165,6 +169,8 @@ pub fn fit(periods: [Span], exposure: Exposure, wanted: Size) -> List<Span> {
 
   claim result.sum(run => (run.end - run.start) / exposure)
     == min(wanted, periods.sum(period => (period.end - period.start) / exposure))
+
+  claim if wanted > 0 and periods.any(period => period.seconds() >= exposure) { result.size > 0 }
 
   var runs = List<Span>(), left = wanted
   for at, period in periods {

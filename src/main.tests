@@ -120,6 +120,18 @@ test "a file that isn't a sound plan is refused and left alone" with scenarios {
   })
 }
 
+test "a tree that she adds in an editor takes its time out of the plan" with scenarios {
+  var booked = garden.two_pictures()
+  booked.adjust(garden.sky_after(0), garden.orion_red, 60, garden.afternoon)
+  edited = json.encode(booked).replace(`"obstacles":[`, `"obstacles":[` + json.encode(garden.oak))
+  on_machine(() => {
+    write_file("garden.json", edited)
+    press(open_garden(), "fG\r\r\r", " G ")
+    expect garden.timetable(saved("garden.json"))
+      == ["18:14-21:44 Orion R assigned", "22:54-23:14 Orion R assigned"]
+  })
+}
+
 test "it says so if there's no terminal" with scenarios {
   on_machine(() => {
     outcome = run_command("")

@@ -225,3 +225,15 @@ test "another log moves aside, if that spares a plan" {
   expect timetable(plan)
     == ["18:14-19:54 Orion G assigned", "19:54-21:34 Orion R good", "21:34-05:34 Pinwheel B good"]
 }
+
+test "after a move, a log keeps out of time that the night before has logged" {
+  var plan = two_pictures()
+  plan.log(sky_after(0), pinwheel_blue, outcome(140, 0), morning)
+
+  // This site's night of the 10th starts at 00:00 in London, and is dark all the way through.
+  plan.set_site(Site { place: sky.Place { latitude: 89.0, longitude: 180.0 } })
+  (next, later) = (NightSky(plan.site, nights.after(garden.tonight, 1)), morning + 86_400)
+  expect plan.log(next, pinwheel_blue, outcome(288, 0), later) fails :too_many_good(217)
+  plan.log(next, pinwheel_blue, outcome(217, 0), later)
+  expect timetable(plan) == ["18:14-05:54 Pinwheel B good", "05:54-23:59 Pinwheel B good"]
+}

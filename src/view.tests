@@ -61,6 +61,14 @@ test "each cell shows the time of the whole exposures that fit" {
   expect screen.cell(down + down) == "11:40"
 }
 
+test "what's left over on each side of a tree doesn't add up to an exposure" {
+  var garden_plan = two_pictures()
+  garden_plan.set_obstacles([garden.oak])
+  var screen = Screen(garden_plan)
+  expect screen.cell("") == "8:30"
+  expect screen.cell(down) == "8:25"
+}
+
 test "the table moves through the nights, and back to tonight" {
   var screen = Screen(two_pictures())
   expect screen.press(down + "]]]]]]").contains("February 2027")

@@ -184,7 +184,6 @@ pub fn NightSky.usable(
   } by {
     spec first = (span.start - @window.start) / 60
     spec last = (span.end - @window.start + 59) / 60
-    prove 0 <= first < last <= minutes_per_day
     prove every minute in first..=last {
       @samples[minute].suits(obstacles, target.direction(@window.start), filter)
     }

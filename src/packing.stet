@@ -119,11 +119,8 @@ fn in_place(batches: [Batch], plans: [Span]) -> Schedule? {
   claim if result is some(layout) { lays_out(layout, batches) }
 
   var layout = Schedule()
-  for at, batch in batches {
+  for batch in batches {
     invariant keeps_to(layout, batches)
-    invariant every kind: Kind {
-      seconds_in(layout.bookings, kind) == seconds_wanted(batches[..at], kind)
-    }
 
     periods = spans.without(batch.likely, plans) + batch.likely
     if add(edit layout, batch.kind, periods, batch.count) < batch.count { return none }
@@ -145,9 +142,6 @@ fn afresh(batches: [Batch]) -> Schedule? {
   var layout = Schedule()
   for at, batch in queue {
     invariant keeps_to(layout, batches)
-    invariant every kind: Kind {
-      seconds_in(layout.bookings, kind) == seconds_wanted(queue[..at], kind)
-    }
 
     var left = batch.count
     pieces = by_demand(layout.free(batch.room), queue[at + 1..])
@@ -176,12 +170,8 @@ fn off_plans(crowded: Schedule, batches: [Batch], plans: [Span]) -> Schedule {
 
   var layout = copy crowded, has_moved = true
   while has_moved {
-    invariant if lays_out(crowded, batches) { lays_out(layout, batches) }
-
     has_moved = false
     for batch in batches {
-      invariant if lays_out(crowded, batches) { lays_out(layout, batches) }
-
       if step_off_plans(layout, batch, plans) is some(moved) { (layout, has_moved) = (moved, true) }
     }
   }

@@ -91,8 +91,6 @@ pub proof fn adding_opens_nothing(after: Plan, before: Plan, now: Instant) {
   prove every row: Row { after.expected(row, now) >= before.expected(row, now) } by {
     spec added = after.schedule.bookings[before.schedule.bookings.size..]
     prove after.schedule.bookings == before.schedule.bookings + added
-    prove schedule.good_seconds(added, row) >= 0
-      and seconds_planned(added, before.site, row, now) >= 0
   }
 }
 
@@ -279,13 +277,9 @@ pub fn Plan.adjust(edit self, night_sky: NightSky, row: Row, change: Int, now: I
   suggested = @withdraw_suggestions(night_sky.night, 1, now)
   _ = @assign(night_sky, row, :assigned, lacking, now)
   spec was_sound = (old self).can_take_all_planned() and identical(night_sky.site, @site)
-  prove if was_sound {
-    every each in suggested { @can_take(each) }
-  }
 
   for booking in suggested {
     invariant if was_sound { @can_take_all_planned() }
-    invariant @keeps_logs(old self)
 
     @schedule.restore(booking)
   }
@@ -392,7 +386,6 @@ pub fn Plan.log(edit self, night_sky: NightSky, row: Row, outcome: Outcome, now:
     invariant schedule.plans_nothing_new(draft.bookings, @schedule.bookings)
 
     if not booking.status.is_logged and booking.split(now).1 is some(upcoming) {
-      prove @schedule.bookings.has(booking)
       draft.restore(upcoming)
     }
   }
@@ -768,7 +761,6 @@ pub fn Plan.set_goal(edit self, id: TargetId, goal: Goal, now: Instant) {
 
   for booking in upcoming {
     invariant if was_sound { @can_take_all_planned() }
-    invariant @keeps_logs(old self)
 
     periods = [booking.span]
     count = spans.exposures_in(periods, goal.exposure)
@@ -812,8 +804,6 @@ pub fn Plan.trim_planned(edit self) {
     prove every each in bookings { planned.has(each) and each.cell.night == night }
     night_sky = NightSky(@site, night)
     for booking in bookings {
-      invariant @keeps_logs(old self) and @can_take_all_planned()
-
       usable = @usable(night_sky, booking.cell.row.target, booking.cell.row.filter)
       @schedule.fill(booking, booking.runs_inside(usable))
     }

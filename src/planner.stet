@@ -67,8 +67,6 @@ fn suggest_night(edit current: Plan, night_sky: NightSky, pictures: [Picture], n
 
   queue = by_urgency(pictures)
   for at, picture in queue {
-    invariant current.adds_to(old current) and current.keeps_logs(old current)
-    invariant if (old current).can_take_all_planned() { current.can_take_all_planned() }
     invariant every added in current.schedule.bookings[(old current).schedule.bookings.size..] {
       any earlier in queue[..at] { earlier.id == added.cell.row.target }
     }
@@ -77,9 +75,7 @@ fn suggest_night(edit current: Plan, night_sky: NightSky, pictures: [Picture], n
       has_had_its_pick(current, old current, night_sky.night, earlier, pictures, now)
     }
 
-    spec before = current
     suggest_target(edit current, night_sky, picture.id, now)
-    proof plan.adding_opens_nothing(current, before, now)
     prove every earlier in queue[..at] {
       has_had_its_pick(current, old current, night_sky.night, earlier, pictures, now)
     }
@@ -89,8 +85,6 @@ fn suggest_night(edit current: Plan, night_sky: NightSky, pictures: [Picture], n
         rival.id == each.cell.row.target and not must_go_before(picture, rival)
       }
     }
-
-    prove has_had_its_pick(current, old current, night_sky.night, picture, pictures, now)
   }
 }
 

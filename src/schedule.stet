@@ -344,25 +344,11 @@ pub fn Schedule.spoil(edit self, good: Kind, clouds: [Span]) {
 
   var left = @count(good)
   logged = @release_log(good)
-  spec rest = @bookings
   for at, booking in logged {
     invariant left >= 0
       and seconds_in(@bookings, good) + left * good.exposure == seconds_in(old @bookings, good)
     invariant seconds_in(@bookings, good) + seconds_in(@bookings, good.spoiled())
       == seconds_in(logged[..at], good) + seconds_in(logged[..at], good.spoiled())
-    invariant every kind: Kind {
-      if kind != good and kind != good.spoiled() {
-        seconds_in(@bookings, kind) == seconds_in(rest, kind)
-      }
-    }
-
-    invariant every each in @bookings {
-      if each.kind() == good {
-        spans.avoids(each.span, clouds)
-      } else {
-        each.status == :spoiled or (old @bookings).has(each)
-      }
-    }
 
     invariant every each in logged[at..] {
       every other in @bookings { are_apart(each.span, other.span) }
@@ -400,7 +386,6 @@ fn Schedule.grade(edit self, good: Kind, time: Span, clouds: [Span], wanted: Siz
 
   var from = time.start, kept = 0
   while from < time.end {
-    invariant time.start <= from <= time.end and 0 <= kept <= wanted
     invariant every kind: Kind {
       seconds_in(@bookings, kind)
         == seconds_in(old @bookings, kind)
@@ -591,9 +576,6 @@ fn Schedule.joined(self) -> Schedule {
   }
 
   sorted = @bookings.sorted_by(booking => booking.span.start)
-  prove every later in 0..sorted.size {
-    every earlier in 0..later { sorted[earlier].span.end <= sorted[later].span.start }
-  }
 
   var whole = List<Booking>()
   for at, booking in sorted {
@@ -602,10 +584,6 @@ fn Schedule.joined(self) -> Schedule {
       every time: Int {
         if is_taking(whole, kind, time) { is_taking(@bookings, kind, time) }
       }
-    }
-
-    invariant every later in 0..whole.size {
-      every earlier in 0..later { whole[earlier].span.end <= whole[later].span.start }
     }
 
     invariant every each in whole {

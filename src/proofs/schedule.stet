@@ -35,7 +35,6 @@ pub proof fn progress_gains(after: [Booking], before: [Booking], gainer: Kind) {
     == seconds_in(after, gainer) - seconds_in(before, gainer)
 
   set_aside(after, gainer, gainer.cell.row)
-  set_aside(before, gainer, gainer.cell.row)
   progress_follows_kinds(other_kinds(after, gainer), other_kinds(before, gainer), gainer.cell.row)
   progress_follows_kinds(other_kinds(before, gainer), other_kinds(after, gainer), gainer.cell.row)
 }
@@ -71,13 +70,5 @@ pub proof fn same_logs(after: [Booking], before: [Booking]) {
 
   prove every kind: Kind {
     if kind.status.is_logged { seconds_in(logs(after), kind) == seconds_in(after, kind) }
-  }
-
-  prove every kind: Kind {
-    if kind.status.is_logged { seconds_in(logs(before), kind) == seconds_in(before, kind) }
-  }
-
-  prove every each in after {
-    if each.status.is_logged { logs(after).has(each) }
   }
 }

@@ -1,4 +1,6 @@
 // One night's sky, minute by minute, and the periods of it in which a target can be photographed.
+part proofs/nights
+
 import json { Json }
 import time
 import ./filters { Filter }
@@ -49,6 +51,7 @@ pub fn Site.window(self, night: Night) -> Span {
   Span { start, end: start + seconds_per_day }
 }
 
+// When the night starts.
 pub spec fn Site.noon(self, night: Night) -> Int {
   minutes_early = (@place.longitude * 4.0).round().to_int(-720, 720) else 0
   (night.day_number() * minutes_per_day + 12 * 60 - minutes_early) * 60
@@ -119,24 +122,6 @@ pub spec fn Site.can_photograph(
     }
 }
 
-pub proof fn part_can_be_photographed(
-  site: Site,
-  night: Night,
-  obstacles: [Obstacle],
-  target: Coordinates,
-  filter: Filter?,
-  whole: Span,
-  part: Span,
-) {
-  about site.can_photograph(night, obstacles, target, filter, whole),
-    site.can_photograph(night, obstacles, target, filter, part)
-
-  claim if site.can_photograph(night, obstacles, target, filter, whole)
-      and spans.is_inside(part, whole) {
-    site.can_photograph(night, obstacles, target, filter, part)
-  }
-}
-
 // With no filter, the Moon is ignored.
 pub fn Sample.hindrance(
   self,
@@ -168,7 +153,7 @@ pub fn NightSky.usable(
     @site.can_photograph(@night, obstacles, target, filter, period)
   }
 
-  // Each unbroken run of the other minutes is inside one period, so no period could be longer.
+  // Each unbroken run of minutes that suit it is inside one period, so no period could be longer.
   claim every last in 0..@samples.size {
     every first in 0..last {
       if every minute in first..=last {

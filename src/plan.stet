@@ -1,4 +1,6 @@
 // All that she has entered, and the changes that she can make to it.
+part proofs/plan
+
 import json { Json }
 import time
 import ./filters { Filter }
@@ -76,22 +78,6 @@ pub spec fn Plan.could_use(self, cell: Cell, slot: Span, now: Instant) -> Bool {
 pub spec fn Plan.adds_to(self, before: Plan) -> Bool {
   identical(self, Plan { ..before, schedule: @schedule })
     and before.schedule.bookings.is_prefix_of(@schedule.bookings)
-}
-
-// What's been added can only take slots, and fill goals.
-pub proof fn adding_opens_nothing(after: Plan, before: Plan, now: Instant) {
-  require after.adds_to(before)
-
-  claim every cell: Cell {
-    every slot: Span {
-      if after.could_use(cell, slot, now) { before.could_use(cell, slot, now) }
-    }
-  }
-
-  prove every row: Row { after.expected(row, now) >= before.expected(row, now) } by {
-    spec added = after.schedule.bookings[before.schedule.bookings.size..]
-    prove after.schedule.bookings == before.schedule.bookings + added
-  }
 }
 
 pub fn Plan.new(site: Site) -> Plan { Plan { site } }
@@ -444,36 +430,6 @@ fn Plan.packing(
   }
 }
 
-// No other night has booked the second, and if the exposure is good, there's no cloud in it.
-spec fn Plan.has_room(self, rest: Schedule, kind: Kind, time: Int) -> Bool {
-  schedule.is_left_to(rest.bookings, kind.cell.night, time)
-    and not (kind.status == :good and spans.covers(@clouds, time))
-}
-
-// The batch is for one of the night's logs, which can stay put or move to where there's room.
-spec fn Plan.can_move(self, batch: Batch, rest: Schedule, night: Night) -> Bool {
-  kind = batch.kind
-  kind.status.is_logged
-    and kind.cell.night == night
-    and (any each in rest.bookings { each.kind() == kind })
-    and every time: Int {
-      if batch.allows(time) {
-        is_taking(rest.bookings, kind, time) or @has_room(rest, kind, time)
-      }
-    }
-}
-
-spec fn counts_logs(batches: [Batch], rest: Schedule, night: Night) -> Bool {
-  every kind: Kind {
-    seconds_wanted(batches, kind)
-      == if kind.status.is_logged and kind.cell.night == night {
-        seconds_in(rest.bookings, kind)
-      } else {
-        0
-      }
-  }
-}
-
 // A batch for each kind of exposure that `rest` has logged on this night.
 fn Plan.batches(self, night_sky: NightSky, rest: Schedule, now: Instant) -> List<Batch> {
   claim counts_logs(result, rest, night_sky.night)
@@ -560,10 +516,7 @@ pub fn Plan.add_cloud(edit self, cloud: Span, now: Instant) {
   claim schedule.only_spoils(@schedule.bookings, old @schedule.bookings)
 
   // It leaves no good exposure under it, and spoils none of a log that it doesn't touch.
-  claim every each in @schedule.bookings {
-    each.status != :good or spans.are_apart(each.span, cloud)
-  }
-
+  claim schedule.has_nothing_good_in(@schedule.bookings, cloud)
   claim every kind: Kind {
     if kind.status == :good and every each in old @schedule.bookings {
       each.kind() != kind or spans.are_apart(each.span, cloud)
@@ -586,14 +539,8 @@ pub fn Plan.add_cloud(edit self, cloud: Span, now: Instant) {
   }
 
   for at, kind in kinds {
-    invariant schedule.only_spoils(@schedule.bookings, before.bookings)
+    invariant spoils_among(@schedule, before, kinds)
     invariant schedule.plans_nothing_new(@schedule.bookings, before.bookings)
-    invariant every each: Kind {
-      if each.status == :good and not kinds.has(each) {
-        seconds_in(@schedule.bookings, each) == seconds_in(before.bookings, each)
-      }
-    }
-
     invariant every each in @schedule.bookings {
       if each.status == :good and each.span.overlaps(cloud) { kinds[at..].has(each.kind()) }
     }
@@ -604,31 +551,13 @@ pub fn Plan.add_cloud(edit self, cloud: Span, now: Instant) {
   // Moving one log can leave a gap for another that was tried before it.
   var has_gained = true
   while has_gained {
-    invariant schedule.only_spoils(@schedule.bookings, before.bookings)
-    invariant @can_take_all_planned()
-    invariant every each: Kind {
-      if each.status == :good and not kinds.has(each) {
-        seconds_in(@schedule.bookings, each) == seconds_in(before.bookings, each)
-      }
-    }
-
-    invariant every each in @schedule.bookings {
-      each.status != :good or spans.are_apart(each.span, cloud)
-    }
+    invariant spoils_among(@schedule, before, kinds) and @can_take_all_planned()
+    invariant schedule.has_nothing_good_in(@schedule.bookings, cloud)
 
     has_gained = false
     for kind in kinds {
-      invariant schedule.only_spoils(@schedule.bookings, before.bookings)
-      invariant @can_take_all_planned()
-      invariant every each: Kind {
-        if each.status == :good and not kinds.has(each) {
-          seconds_in(@schedule.bookings, each) == seconds_in(before.bookings, each)
-        }
-      }
-
-      invariant every each in @schedule.bookings {
-        each.status != :good or spans.are_apart(each.span, cloud)
-      }
+      invariant spoils_among(@schedule, before, kinds) and @can_take_all_planned()
+      invariant schedule.has_nothing_good_in(@schedule.bookings, cloud)
 
       if @rescue(kind, before.count(kind), now) { has_gained = true }
     }
@@ -652,10 +581,8 @@ fn Plan.rescue(edit self, kind: Kind, wanted: Size, now: Instant) -> Bool {
     <= max(seconds_in(old @schedule.bookings, kind), wanted * kind.exposure)
   claim if (old self).can_take_all_planned() { @can_take_all_planned() }
   claim every cloud in @clouds {
-    if every each in old @schedule.bookings {
-      each.status != :good or spans.are_apart(each.span, cloud)
-    } {
-      every each in @schedule.bookings { each.status != :good or spans.are_apart(each.span, cloud) }
+    if schedule.has_nothing_good_in(old @schedule.bookings, cloud) {
+      schedule.has_nothing_good_in(@schedule.bookings, cloud)
     }
   }
 

@@ -208,6 +208,10 @@ pub spec fn only_spoils(after: [Booking], before: [Booking]) -> Bool {
   }
 }
 
+pub spec fn has_nothing_good_in(bookings: [Booking], cloud: Span) -> Bool {
+  every each in bookings { each.status != :good or are_apart(each.span, cloud) }
+}
+
 // Each planned booking is in time that `before` had planned for the same cell.
 pub spec fn plans_nothing_new(after: [Booking], before: [Booking]) -> Bool {
   every each in after {

@@ -1,0 +1,57 @@
+// Lemmas about a plan, and terms that only its private helpers' claims use.
+part of plan
+
+// What's been added can only take slots, and fill goals.
+pub proof fn adding_opens_nothing(after: Plan, before: Plan, now: Instant) {
+  require after.adds_to(before)
+
+  claim every cell: Cell {
+    every slot: Span {
+      if after.could_use(cell, slot, now) { before.could_use(cell, slot, now) }
+    }
+  }
+
+  prove every row: Row { after.expected(row, now) >= before.expected(row, now) } by {
+    spec added = after.schedule.bookings[before.schedule.bookings.size..]
+    prove after.schedule.bookings == before.schedule.bookings + added
+  }
+}
+
+// No other night has booked the second, and if the exposure is good, there's no cloud in it.
+spec fn Plan.has_room(self, rest: Schedule, kind: Kind, time: Int) -> Bool {
+  schedule.is_left_to(rest.bookings, kind.cell.night, time)
+    and not (kind.status == :good and spans.covers(@clouds, time))
+}
+
+// The batch is for one of the night's logs, which can stay put or move to where there's room.
+spec fn Plan.can_move(self, batch: Batch, rest: Schedule, night: Night) -> Bool {
+  kind = batch.kind
+  kind.status.is_logged
+    and kind.cell.night == night
+    and (any each in rest.bookings { each.kind() == kind })
+    and every time: Int {
+      if batch.allows(time) {
+        is_taking(rest.bookings, kind, time) or @has_room(rest, kind, time)
+      }
+    }
+}
+
+spec fn counts_logs(batches: [Batch], rest: Schedule, night: Night) -> Bool {
+  every kind: Kind {
+    seconds_wanted(batches, kind)
+      == if kind.status.is_logged and kind.cell.night == night {
+        seconds_in(rest.bookings, kind)
+      } else {
+        0
+      }
+  }
+}
+
+// Some exposures of these kinds may have been spoiled, and no log has changed in any other way.
+spec fn spoils_among(after: Schedule, before: Schedule, kinds: [Kind]) -> Bool {
+  schedule.only_spoils(after.bookings, before.bookings) and every kind: Kind {
+    if kind.status == :good and not kinds.has(kind) {
+      seconds_in(after.bookings, kind) == seconds_in(before.bookings, kind)
+    }
+  }
+}

@@ -8,7 +8,7 @@ import ./horizon { Obstacle }
 import ./nights { Night, NightSky, Site }
 import ./packing { Batch, Packing, seconds_wanted }
 import ./schedule {
-  Booking, Cell, Kind, Outcome, Row, Schedule, Status, TargetId, is_taking, seconds_in,
+  Booking, Cell, Kind, Outcome, Row, Schedule, Status, TargetId, is_taking, logs_end_by, seconds_in,
 }
 import ./sky { Coordinates }
 import ./spans { Exposure, Instant, Span }
@@ -338,6 +338,7 @@ pub fn Plan.log(edit self, night_sky: NightSky, row: Row, outcome: Outcome, now:
     schedule.is_over(@schedule.bookings, Cell { row, night: night_sky.night }, now)
   }
 
+  claim if logs_end_by(old @schedule.bookings, now) { logs_end_by(@schedule.bookings, now) }
   claim if (old self).can_take_all_planned() { @can_take_all_planned() }
 
   if now < night_sky.window.start { fail LogError.night_to_come }
@@ -411,7 +412,7 @@ fn Plan.packing(
   }
 
   claim counts_logs(result.others, rest, cell.night)
-  claim every batch in result.others { @can_move(batch, rest, cell.night) }
+  claim every batch in result.others { @can_move(batch, rest, cell.night, now) }
 
   // Exposures go in the cell's own time first, and then in any other that was free and usable. She
   // is the judge of whether the Moon spoiled them, so moonlit time will do as a last resort.
@@ -433,7 +434,7 @@ fn Plan.packing(
 // A batch for each kind of exposure that `rest` has logged on this night.
 fn Plan.batches(self, night_sky: NightSky, rest: Schedule, now: Instant) -> List<Batch> {
   claim counts_logs(result, rest, night_sky.night)
-  claim every batch in result { @can_move(batch, rest, night_sky.night) }
+  claim every batch in result { @can_move(batch, rest, night_sky.night, now) }
 
   logged =
     rest.select(booking => booking.cell.night == night_sky.night and booking.status.is_logged)
@@ -444,7 +445,7 @@ fn Plan.batches(self, night_sky: NightSky, rest: Schedule, now: Instant) -> List
       seconds_wanted(batches, each) == if _rest.has(each) { 0 } else { seconds_in(logged, each) }
     }
 
-    invariant every batch in batches { @can_move(batch, rest, night_sky.night) }
+    invariant every batch in batches { @can_move(batch, rest, night_sky.night, now) }
 
     prove runs == logged.filter(each => each.kind() == kind)
     prove every each in runs {
@@ -457,6 +458,10 @@ fn Plan.batches(self, night_sky: NightSky, rest: Schedule, now: Instant) -> List
     prove runs[0].kind() == kind
     prove seconds_in(runs, kind) == seconds_in(logged, kind)
     held = schedule.spans_of(logged.filter(booking => booking.cell == kind.cell))
+    prove if logs_end_by(rest.bookings, now) {
+      every span in held { span.end <= now }
+    }
+
     room = @room(night_sky, rest, kind, held, now)
     batches.push(Batch {
       kind,
@@ -506,6 +511,7 @@ pub fn Plan.add_cloud(edit self, cloud: Span, now: Instant) {
   }
 
   claim @can_take_all_planned()
+  claim if logs_end_by(old @schedule.bookings, now) { logs_end_by(@schedule.bookings, now) }
 
   // It never raises progress, and it loses no logged exposure.
   claim every row: Row {
@@ -540,6 +546,7 @@ pub fn Plan.add_cloud(edit self, cloud: Span, now: Instant) {
 
   for at, kind in kinds {
     invariant spoils_among(@schedule, before, kinds)
+    invariant if logs_end_by(before.bookings, now) { logs_end_by(@schedule.bookings, now) }
     invariant schedule.plans_nothing_new(@schedule.bookings, before.bookings)
     invariant every each in @schedule.bookings {
       if each.status == :good and each.span.overlaps(cloud) { kinds[at..].has(each.kind()) }
@@ -552,11 +559,13 @@ pub fn Plan.add_cloud(edit self, cloud: Span, now: Instant) {
   var has_gained = true
   while has_gained {
     invariant spoils_among(@schedule, before, kinds) and @can_take_all_planned()
+    invariant if logs_end_by(before.bookings, now) { logs_end_by(@schedule.bookings, now) }
     invariant schedule.has_nothing_good_in(@schedule.bookings, cloud)
 
     has_gained = false
     for kind in kinds {
       invariant spoils_among(@schedule, before, kinds) and @can_take_all_planned()
+      invariant if logs_end_by(before.bookings, now) { logs_end_by(@schedule.bookings, now) }
       invariant schedule.has_nothing_good_in(@schedule.bookings, cloud)
 
       if @rescue(kind, before.count(kind), now) { has_gained = true }
@@ -580,6 +589,7 @@ fn Plan.rescue(edit self, kind: Kind, wanted: Size, now: Instant) -> Bool {
   claim seconds_in(@schedule.bookings, kind)
     <= max(seconds_in(old @schedule.bookings, kind), wanted * kind.exposure)
   claim if (old self).can_take_all_planned() { @can_take_all_planned() }
+  claim if logs_end_by(old @schedule.bookings, now) { logs_end_by(@schedule.bookings, now) }
   claim every cloud in @clouds {
     if schedule.has_nothing_good_in(old @schedule.bookings, cloud) {
       schedule.has_nothing_good_in(@schedule.bookings, cloud)
@@ -597,6 +607,14 @@ fn Plan.rescue(edit self, kind: Kind, wanted: Size, now: Instant) -> Bool {
   if good == kept { return false }
 
   layout = night.layout(good, taken - good) else panic("the search found that it fits")
+  prove if logs_end_by(@schedule.bookings, now) {
+    every each: Kind {
+      every time: Int {
+        if is_taking(layout.bookings, each, time) { time < now }
+      }
+    }
+  }
+
   spec rest = draft.bookings
   draft.adopt(kind.cell.night, layout)
   prove every each: Kind {
@@ -629,6 +647,7 @@ fn Plan.rescue(edit self, kind: Kind, wanted: Size, now: Instant) -> Bool {
     }
   }
 
+  prove every each in draft.bookings { is_taking(draft.bookings, each.kind(), each.span.end - 1) }
   @schedule = draft
   true
 }

@@ -182,6 +182,10 @@ pub spec fn is_over(bookings: [Booking], cell: Cell, now: Instant) -> Bool {
   }
 }
 
+pub spec fn logs_end_by(bookings: [Booking], now: Instant) -> Bool {
+  every each in bookings { not each.status.is_logged or each.span.end <= now }
+}
+
 pub spec fn logs(bookings: [Booking]) -> [Booking] {
   bookings.filter(each => each.status.is_logged)
 }
@@ -311,6 +315,7 @@ pub fn Schedule.release_log(edit self, good: Kind) -> List<Booking> {
   proved require good.status == :good
 
   claim every each in @bookings { (old @bookings).has(each) and each.kind() != good }
+  claim every each in result { (old @bookings).has(each) }
   claim every each in result { each.kind() == good or each.kind() == good.spoiled() }
   claim every kind: Kind {
     seconds_in(@bookings, kind)
@@ -346,6 +351,10 @@ pub fn Schedule.spoil(edit self, good: Kind, clouds: [Span]) {
     }
   }
 
+  claim every now: Instant {
+    if logs_end_by(old @bookings, now) { logs_end_by(@bookings, now) }
+  }
+
   var left = @count(good)
   logged = @release_log(good)
   for at, booking in logged {
@@ -356,6 +365,10 @@ pub fn Schedule.spoil(edit self, good: Kind, clouds: [Span]) {
 
     invariant every each in logged[at..] {
       every other in @bookings { are_apart(each.span, other.span) }
+    }
+
+    invariant every now: Instant {
+      if logs_end_by(old @bookings, now) { logs_end_by(@bookings, now) }
     }
 
     left -= @grade(good, booking.span, clouds, left)

@@ -24,14 +24,15 @@ spec fn Plan.has_room(self, rest: Schedule, kind: Kind, time: Int) -> Bool {
 }
 
 // The batch is for one of the night's logs, which can stay put or move to where there's room.
-spec fn Plan.can_move(self, batch: Batch, rest: Schedule, night: Night) -> Bool {
+spec fn Plan.can_move(self, batch: Batch, rest: Schedule, night: Night, now: Instant) -> Bool {
   kind = batch.kind
   kind.status.is_logged
     and kind.cell.night == night
     and (any each in rest.bookings { each.kind() == kind })
     and every time: Int {
       if batch.allows(time) {
-        is_taking(rest.bookings, kind, time) or @has_room(rest, kind, time)
+        (is_taking(rest.bookings, kind, time) or @has_room(rest, kind, time))
+          and (time < now or not logs_end_by(rest.bookings, now))
       }
     }
 }

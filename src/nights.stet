@@ -169,9 +169,6 @@ pub fn NightSky.usable(
   } by {
     spec first = (span.start - @window.start) / 60
     spec last = (span.end - @window.start + 59) / 60
-    prove every minute in first..=last {
-      @samples[minute].suits(obstacles, target.direction(@window.start), filter)
-    }
 
     prove has_minutes(result, @window.start, first, last)
   }

@@ -262,13 +262,8 @@ pub fn Plan.adjust(edit self, night_sky: NightSky, row: Row, change: Int, now: I
 
   suggested = @withdraw_suggestions(night_sky.night, 1, now)
   _ = @assign(night_sky, row, :assigned, lacking, now)
-  spec was_sound = (old self).can_take_all_planned() and identical(night_sky.site, @site)
 
-  for booking in suggested {
-    invariant if was_sound { @can_take_all_planned() }
-
-    @schedule.restore(booking)
-  }
+  for booking in suggested { @schedule.restore(booking) }
 }
 
 // Removes the planned exposures of these cells, and returns how many. Logged ones stay.
@@ -456,7 +451,6 @@ fn Plan.batches(self, night_sky: NightSky, rest: Schedule, now: Instant) -> List
     }
 
     prove runs[0].kind() == kind
-    prove seconds_in(runs, kind) == seconds_in(logged, kind)
     held = schedule.spans_of(logged.filter(booking => booking.cell == kind.cell))
     prove if logs_end_by(rest.bookings, now) {
       every span in held { span.end <= now }

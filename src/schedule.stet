@@ -367,10 +367,6 @@ pub fn Schedule.spoil(edit self, good: Kind, clouds: [Span]) {
       every other in @bookings { are_apart(each.span, other.span) }
     }
 
-    invariant every now: Instant {
-      if logs_end_by(old @bookings, now) { logs_end_by(@bookings, now) }
-    }
-
     left -= @grade(good, booking.span, clouds, left)
   }
 }

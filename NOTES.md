@@ -33,6 +33,7 @@
 - The forecast supposes that every night is clear, and that this picture has the first pick of each.
 - A log replaces the cell's earlier log, and has one exposure length. Exposures that haven't begun stay
   planned. Tonight and earlier nights can be logged, whether or not they were planned.
+- If an edited file gives a cell logs of two exposure lengths, a cloud treats each as a log of its own.
 - Logged times are estimates, and move within their night by README.md's rule. A log may always use
   the time that it holds, even if a later tree or site would rule that out.
 - A saved log that reaches into the future keeps its counts until she corrects it.

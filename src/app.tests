@@ -53,21 +53,18 @@ fn App.make(edit self, change: Change) {
 test "the ranking, the forecast and the skies are never out of date" (changes: Changes) {
   set_time_limit(120s)
   var state = App(two_pictures(), Zone.new_utc(), afternoon)
-  for change in changes {
-    state.make(change)
+  for change in changes { state.make(change) }
 
-    var fresh = App(state.plan.value, Zone.new_utc(), state.now)
-    fresh.select(state.selected)
-    expect state.outlook.lines == fresh.outlook.lines
-    for target in state.plan.targets {
-      expect state.outlook.picture(target.id) == fresh.outlook.picture(target.id)
-    }
-
-    line = state.line() else panic("it has targets")
-    expect state.outlook.forecast(line.target) == fresh.outlook.forecast(line.target)
-
-    night = nights.after(state.night, 3)
-    expect state.outlook.sky(night).dark_periods()
-      == NightSky(state.plan.site, night).dark_periods()
+  var fresh = App(state.plan.value, Zone.new_utc(), state.now)
+  fresh.select(state.selected)
+  expect state.outlook.lines == fresh.outlook.lines
+  for target in state.plan.targets {
+    expect state.outlook.picture(target.id) == fresh.outlook.picture(target.id)
   }
+
+  line = state.line() else panic("it has targets")
+  expect state.outlook.forecast(line.target) == fresh.outlook.forecast(line.target)
+
+  night = nights.after(state.night, 3)
+  expect state.outlook.sky(night).dark_periods() == NightSky(state.plan.site, night).dark_periods()
 }

@@ -453,3 +453,15 @@ test "a cloud spoils only the exposures that find no room, and says how many" {
   expect screen.press("c\r02:52\r").contains("and 12 logged as good now spoiled")
   expect screen.counts(m42) == "12 good, 12 spoiled, 0 planned, 3:00 to go"
 }
+
+test "the form doesn't offer short exposures as long ones" {
+  var screen = two_messiers(on_the_8th(15, 0))
+  _ = screen.press_on(m42, " ")
+
+  // After two exposures she halves their length, and wants six hours in all.
+  screen.state.set_time(on_the_8th(18, 23))
+  _ = screen.press("e6\r150\r")
+  screen.state.set_time(morning_of_the_9th)
+  _ = screen.press("\r\r\r\r")
+  expect screen.counts(m42) == "96 good, 0 spoiled, 0 planned, 2:00 to go"
+}

@@ -1,0 +1,56 @@
+import ./garden { afternoon, at, oak, orion_red, sky_after, tonight, two_pictures }
+
+type Minutes = Int where 0 <= it <= 120
+type Length = Int where 30 <= it <= 900
+
+// What she does while the telescope works through its plan.
+type Step = wait(Minutes) | expose(Length) | accept_offer | spoil_one
+type Steps = List<Step> where it.size <= 8
+
+const cell = Cell { row: orion_red, night: tonight }
+
+// Each of the cell's exposures that has ended and isn't spoiled, as its length.
+fn unspoiled(current: Plan, now: Int) -> List<Int> {
+  var lengths = List<Int>()
+  for booking in current.bookings_in(cell) {
+    for start in booking.span.start..booking.span.end by booking.exposure {
+      if booking.status is not :spoiled and start + booking.exposure <= now {
+        lengths.push(booking.exposure)
+      }
+    }
+  }
+
+  lengths
+}
+
+fn accept_offer(edit current: Plan, now: Int) {
+  (lengths, runs) = (unspoiled(current, now), current.bookings_in(cell).size)
+  expect log(current, cell, "", now).apply(edit current, now, Zone.new_utc()) succeeds
+
+  // Only where lengths are mixed can part of an exposure be left over from each run.
+  lost = lengths.sum() - current.schedule.progress(orion_red)
+  logged = current.bookings_in(cell).first_where(booking => booking.status.is_logged)
+  length = logged?.exposure else 0
+  is_mixed = lengths.any(each => each != length)
+  expect 0 <= lost <= if is_mixed { runs * (lengths.min() else 0) } else { 0 }
+}
+
+test "what the log form offers is the time that the telescope has spent" (steps: Steps) {
+  var current = two_pictures(), now = at(18, 30)
+  current.set_obstacles([oak])
+  current.adjust(sky_after(0), orion_red, 60, afternoon)
+  for step in steps {
+    match step {
+      :wait(minutes) => now += minutes * 60
+      :expose(exposure) => current.set_goal(1, Goal { ..current.goal(orion_red), exposure }, now)
+      :accept_offer => accept_offer(edit current, now)
+      :spoil_one => {
+        var form = log(current, cell, "", now)
+        form.fields[1].typed = "1"
+        expect form.apply(edit current, now, Zone.new_utc()) succeeds
+      }
+    }
+  }
+
+  accept_offer(edit current, max(now, at(10, 0)))
+}

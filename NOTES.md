@@ -37,7 +37,8 @@
 - Logged times are estimates, and move within their night by README.md's rule. A log may always use
   the time that it holds, even if a later tree or site would rule that out.
 - A saved log that reaches into the future keeps its counts until she corrects it.
-- The log form offers what's logged, and the planned exposures that are over.
+- The log form offers what's logged, and the planned exposures that are over. If those have several
+  lengths, it offers their time in exposures of the shortest.
 - A log is refused, saying how many fit, if its exposures don't fit in the dark time so far when the
   target was in view, beside the night's other logs. Good ones also have to avoid clouds. Moonlight is
   no bar, since she has seen the result.

@@ -3,13 +3,16 @@ part of forms
 
 // It starts from what's logged, and the planned exposures that are over.
 pub fn log(current: Plan, cell: Cell, title: Str, now: Instant) -> Form {
-  bookings = current.bookings_in(cell)
-  taken = bookings.sum(booking => {
-    if booking.status.is_logged or booking.span.end <= now { return booking.count() }
-    max(now - booking.span.start, 0) / booking.exposure
-  })
+  ended = current.bookings_in(cell).filter(booking => seconds_taken(booking, now) > 0)
 
-  spoiled = schedule.count_of(bookings.filter(booking => booking.status is :spoiled))
+  // A log has one exposure length. If the cell has several, the shortest leaves the least time out.
+  exposure = ended.map(booking => booking.exposure).min() else current.goal(cell.row).exposure
+  taken = ended.sum(booking => seconds_taken(booking, now) / exposure)
+  spoiled = spans.exposures_in(
+    schedule.spans_of(ended.filter(booking => booking.status is :spoiled)),
+    exposure,
+  )
+
   Form {
     purpose: :log(cell),
     title,
@@ -20,9 +23,15 @@ pub fn log(current: Plan, cell: Cell, title: Str, now: Instant) -> Form {
         default: "{taken}",
       },
       Field { label: "Spoiled", hint: "How many of those you won't use", default: "{spoiled}" },
-      exposure_field(bookings.first()?.exposure else current.goal(cell.row).exposure),
+      exposure_field(exposure),
     ],
   }
+}
+
+// All of a logged booking's time, or that of the planned exposures that are over.
+fn seconds_taken(booking: Booking, now: Instant) -> Int {
+  if booking.status.is_logged or booking.span.end <= now { return booking.span.seconds() }
+  max(now - booking.span.start, 0) / booking.exposure * booking.exposure
 }
 
 fn Form.count_at(self, field: Size) -> Size? { Size.of(try @answer(field).to_int()) }

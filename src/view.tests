@@ -465,3 +465,18 @@ test "the form doesn't offer short exposures as long ones" {
   _ = screen.press("\r\r\r\r")
   expect screen.counts(m42) == "96 good, 0 spoiled, 0 planned, 2:00 to go"
 }
+
+test "a night that went by its timetable can be logged after its clouds" {
+  var screen = Screen(two_pictures())
+  _ = screen.press("p")
+  screen.state.set_time(garden.at(10, 0))
+  _ = screen.press("c\r19:00\rc04:00\r\r")
+  expect screen.press_on(garden.pinwheel_blue, "\r40\r12\r\r").contains("28 good and 12 spoiled")
+  expect screen.press_on(garden.orion_red, "\r60\r10\r\r").contains("50 good and 10 spoiled")
+  expect garden.timetable(screen.state.plan.value) == [
+    "18:14-19:04 Orion R spoiled",
+    "19:04-23:14 Orion R good",
+    "23:14-03:54 Pinwheel B good",
+    "03:54-05:54 Pinwheel B spoiled",
+  ]
+}

@@ -5,6 +5,7 @@ import ./garden { afternoon, at, london, sky_after }
 import ./horizon { Obstacle }
 import ./nights { NightSky }
 import ./plan { Plan }
+import ./planner
 import ./schedule { Booking, Outcome, Row, Status }
 import ./sky { Coordinates }
 import ./spans { Span }
@@ -210,4 +211,74 @@ test "clouds spoil just the good exposures that the clear time can't hold" (seed
       expect_logged(current, night_sky, row, Outcome { good, spoiled: taken - good, exposure })
     }
   }
+}
+
+// Goals of a few hours each, so that the planner divides the night among several cells.
+fn draw_timetable(night_sky: NightSky, edit rng: Rng) -> Plan {
+  var drawn = draw_garden(edit rng), targets = copy drawn.targets
+  rng.shuffle(edit targets)
+  for target in targets {
+    for goal in target.goals {
+      drawn.set_goal(target.id, Goal { ..goal, wanted: (1 + rng.below(4)) * 3600 }, afternoon)
+    }
+
+    planner.suggest_target(edit drawn, night_sky, target.id, afternoon)
+  }
+
+  drawn
+}
+
+// What comes of the planned exposures that end by `now`. Under a cloud, the telescope either
+// carries on or waits.
+fn follow(planned: Plan, clouds: [Span], carries_on: Bool, now: Int) -> Map<Row, Outcome> {
+  var taken = Map<Row, Outcome>()
+  for booking in planned.schedule.bookings {
+    for span in exposures(planned, each => each == booking).filter(span => span.end <= now) {
+      none_yet = Outcome { good: 0, spoiled: 0, exposure: booking.exposure }
+      edit outcome = taken.get_or_insert(booking.cell.row, none_yet)
+      if clouds.any(cloud => cloud.overlaps(span)) {
+        if carries_on { outcome.spoiled += 1 }
+      } else if span.start % 17 == 0 {
+        outcome.spoiled += 1  // A gust of wind, say.
+      } else {
+        outcome.good += 1
+      }
+    }
+  }
+
+  taken
+}
+
+// Nothing is left out of these counts, however full the night is.
+fn follow_timetables(seed: Int) {
+  var rng = random.new(seed)
+  night_sky = sky_after(0)
+  for _ in 0..3 * nights_per_run {
+    planned = draw_timetable(night_sky, edit rng)
+    (clouds, carries_on) = (draw_clouds(edit rng), rng.chance(0.5))
+
+    // She may log some cells during the night too, and correct them in the morning.
+    var current = copy planned
+    now = at(18, 0) + rng.below(12 * 3600)
+    for row, outcome in follow(planned, clouds, carries_on, now) {
+      if rng.chance(0.2) { expect current.log(night_sky, row, outcome, now) succeeds }
+    }
+
+    taken = follow(planned, clouds, carries_on, morning)
+    var entries = taken.map((row, outcome) => Entry.log(row, outcome))
+    rng.shuffle(edit entries)
+    for cloud in clouds {
+      position = [0, entries.size, rng.below(entries.size + 1)][rng.below(3)]
+      entries.insert(position, :cloud(cloud))
+    }
+
+    for entry in entries { enter(edit current, night_sky, entry) }
+
+    for row, outcome in taken { expect_logged(current, night_sky, row, outcome) }
+  }
+}
+
+test "a night that went by its timetable is logged in full, in any order" (seed: Int) {
+  set_time_limit(120s)
+  follow_timetables(seed)
 }

@@ -20,6 +20,9 @@ pub type Plan {
   pub readonly targets: List<Target> = [],
   pub readonly clouds: List<Span> = [],
   pub readonly schedule: Schedule = Schedule.new(),
+  // What was planned before a cloud or a log freed some of its time, newest first. These hold no
+  // time, but she may have followed them, so they're where their cells' logs most likely belong.
+  former_plans: List<Booking> = [],
 }
 
 pub Plan is Json { is_saved = true }
@@ -373,6 +376,15 @@ pub fn Plan.log(edit self, night_sky: NightSky, row: Row, outcome: Outcome, now:
   }
 
   @schedule = draft
+  @remember(earlier)
+}
+
+// Keeps in mind the planned ones among these bookings, if some of their time has been freed.
+fn Plan.remember(edit self, bookings: [Booking]) {
+  freed = bookings.filter(
+    each => not each.status.is_logged and not @schedule.free([each.span]).is_empty()
+  )
+  @former_plans = freed + @former_plans
 }
 
 fn refusal(night: Packing, outcome: Outcome) -> LogError {
@@ -411,14 +423,19 @@ fn Plan.packing(
 
   // Exposures go in the cell's own time first, and then in any other that was free and usable. She
   // is the judge of whether the Moon spoiled them, so moonlit time will do as a last resort.
-  own = spans.before(schedule.spans_of(earlier), now)
-  clear = earlier.flat_map(booking => booking.clear_runs(@clouds))
+  held = spans.before(schedule.spans_of(earlier), now)
+  own = earlier + @former_plans.filter(booking => booking.cell == cell)
+  clear = own.flat_map(booking => booking.clear_runs(@clouds))
     + @usable(night_sky, cell.row.target, cell.row.filter)
   good = Kind { cell, status: :good, exposure }
   spoiled = Kind { cell, status: :spoiled, exposure }
   Packing {
-    good: Batch.open(good, @room(night_sky, rest, good, own, now), best: clear),
-    spoiled: Batch.open(spoiled, @room(night_sky, rest, spoiled, own, now), best: own),
+    good: Batch.open(good, @room(night_sky, rest, good, held, now), best: clear),
+    spoiled: Batch.open(
+      spoiled,
+      @room(night_sky, rest, spoiled, held, now),
+      best: schedule.spans_of(own),
+    ),
     others: @batches(night_sky, rest, now),
     planned: rest.select(
       booking => booking.cell.night == cell.night and not booking.status.is_logged
@@ -525,8 +542,10 @@ pub fn Plan.add_cloud(edit self, cloud: Span, now: Instant) {
     }
   }
 
+  clouded = @schedule.select(booking => booking.span.overlaps(cloud))
   @clouds = spans.without(@clouds, [cloud]) + [cloud]
   @trim_planned()
+  @remember(clouded)
   proof schedule.same_logs(@schedule.bookings, old @schedule.bookings)
 
   // Spoiling them in place always works, so no exposure is lost if the night can't be rearranged.
@@ -678,6 +697,7 @@ pub fn Plan.remove_target(edit self, id: TargetId) {
   claim @schedule.bookings == (old @schedule.bookings).filter(each => each.cell.row.target != id)
 
   @targets.retain(target => target.id != id)
+  @former_plans.retain(booking => booking.cell.row.target != id)
   _ = @schedule.release(booking => booking.cell.row.target == id)
 }
 
@@ -713,6 +733,7 @@ pub fn Plan.remove_goal(edit self, row: Row) {
   claim @schedule.bookings == (old @schedule.bookings).filter(each => each.cell.row != row)
 
   @targets[@position(row.target)].goals.retain(goal => goal.filter != row.filter)
+  @former_plans.retain(booking => booking.cell.row != row)
   _ = @schedule.release(booking => booking.cell.row == row)
 }
 

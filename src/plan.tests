@@ -237,3 +237,16 @@ test "after a move, a log keeps out of time that the night before has logged" {
   plan.log(next, pinwheel_blue, outcome(217, 0), later)
   expect timetable(plan) == ["18:14-05:54 Pinwheel B good", "05:54-23:59 Pinwheel B good"]
 }
+
+test "a cell's former time outlasts a restart, but not its filter or its target" {
+  var earlier = two_pictures()
+  _ = earlier.assign(sky_after(0), orion_red, :assigned, 12, at(22, 0))
+  earlier.add_cloud(sky_after(0).window, morning)
+
+  var plan = json.decode_saved<Plan>(json.encode(earlier))
+  plan.log(sky_after(0), orion_red, outcome(0, 12), morning)
+  expect timetable(plan) == ["22:00-23:00 Orion R spoiled"]
+
+  if each(false, true) { plan.remove_target(1) } else { plan.remove_goal(orion_red) }
+  expect plan.former_plans.is_empty()
+}

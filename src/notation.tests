@@ -58,6 +58,21 @@ test "a time after midnight is on the next day, and the clocks may repeat it or 
   expect in_london(each("25:00", "22.30", "late"), "2027-01-09").is_empty()
 }
 
+test "a small s after the minutes is south" {
+  expect is_about(parse_latitude(each("33d52m s", "33d52ms")), -33.867)
+}
+
+test "a capital S after capital minutes is seconds" {
+  expect is_about(parse_latitude("41D16M09S"), 41.269)
+}
+
+test "a part isn't read in another part's unit" {
+  (text, is_angle) = each((":30", false), ("2h 30s", false), ("5°30\u{2033}", true), ("7h", true))
+  expect if is_angle { parse_longitude(text) is none } else { parse_hours(text) is none }
+}
+
+expect in_london("0015", "2027-01-09").is_empty()
+
 test "no text causes a panic" (text: Text) {
   _ = (parse_latitude(text), parse_right_ascension(text), parse_azimuth(text), parse_hours(text))
 }

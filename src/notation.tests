@@ -73,6 +73,70 @@ test "a part isn't read in another part's unit" {
 
 expect in_london("0015", "2027-01-09").is_empty()
 
+type Whole = Int where 0 <= it <= 23
+type Sixtieths = Int where 0 <= it <= 59
+
+const degree_marks = [
+  ["d", "m", "s"],
+  ["D", "M", "S"],
+  ["° ", "′ ", "\u{2033}"],
+  ["°", "'", "''"],
+  ["d:", "m:", "s"],
+]
+
+// Writes the parts that are `shown`, each with its mark, and returns what they add up to.
+fn spell(parts: [Int], marks: [Str], shown: [Int]) -> (Text, F64) {
+  text = shown.map(at => "{parts[at]}{marks[at]}").join("")
+  (text, shown.sum(at => F64(parts[at]) / 60.0.powi(at)))
+}
+
+test "an angle is read as she meant it, and only one with a part missing is refused" (
+  whole: Whole,
+  minutes: Sixtieths,
+  seconds: Sixtieths,
+) {
+  for marks in degree_marks {
+    for shown in [[0][..], [0, 1], [0, 1, 2], [1], [2], [0, 2], [1, 2]] {
+      (text, size) = spell([whole, minutes, seconds], marks, shown)
+      is_complete = shown.last() == shown.size - 1
+
+      // "17s" and "5d30s" are ways to write south.
+      if not shown.has(1) and text.lower_ascii().ends_with("s") { continue }
+
+      for (before, after, sign) in [
+        ("", "", 1.0),
+        ("+", "", 1.0),
+        ("-", "", -1.0),
+        ("", " n", 1.0),
+        ("", " s", -1.0),
+        ("", " S", -1.0),
+        ("", "S", -1.0),
+      ] {
+        found = parse_latitude("{before}{text}{after}")
+        expect is_about(found, sign * size) or (found is none and not is_complete)
+      }
+    }
+  }
+}
+
+test "a time is read as she meant it, or refused" (hour: Whole, minute: Sixtieths) {
+  (hh, mm) = (hour.zero_pad(2), minute.zero_pad(2))
+  meant = in_london("{hh}:{mm}", "2027-01-09")
+  expect meant.size == 1 and meant[0].ends_with("{hh}:{mm}")
+  for text in ["{hour}:{mm}", "{hour}h{mm}", "{hh}:{mm}h", "{hour}h {minute}m", "{hh} {mm}"] {
+    expect in_london(text, "2027-01-09") == meant
+  }
+
+  for text in ["{hh}{mm}", "{hour}{mm}", "{hh}.{mm}"] {
+    found = in_london(text, "2027-01-09")
+    expect found == meant or found.is_empty()
+  }
+
+  for (text, seconds) in [(":{mm}", minute * 60), ("{hour}h {minute}s", hour * 3600 + minute)] {
+    expect parse_hours(text) is none or parse_hours(text) == seconds
+  }
+}
+
 test "no text causes a panic" (text: Text) {
   _ = (parse_latitude(text), parse_right_ascension(text), parse_azimuth(text), parse_hours(text))
 }

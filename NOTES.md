@@ -54,6 +54,8 @@
 - While the Moon is up, a target has to be as far from it as README.md says. A Moon that's behind a
   tree still counts as up.
 - Deleting a target or a filter deletes its logs, after asking. Undo goes back 100 changes, within a run.
+- In a latitude or a declination, a last `s` means seconds if it's written like the `m` before it, as in
+  `41d16m09s`, and otherwise south.
 - A goal is at most 10,000 hours, and an exposure is 1 to 86,400 whole seconds.
 - If something else has changed the file, she chooses between reading it again and overwriting it. A
   failed save is retried, and a plan that's still unsaved at the end is printed, with exit code 1.

@@ -9,9 +9,10 @@ const compass_points = [
   "NNW",
 ]
 
-// What can follow whole hours or degrees, and what can follow minutes or seconds.
-const whole_marks = [":", "h", "d", "°"]
-const part_marks = ["m", "'", "′", "s", `"`, "\u{2033}"]
+// These marks can follow any part, as in "22:30h". The others say which part they follow.
+const general_marks = [":", "h", "d", "°"]
+const minute_marks = ["m", "'", "′"]
+const second_marks = ["s", `"`, "\u{2033}", "''", "′′"]
 
 // Only digits and a point, so that "nan", "1e9" and "-5" aren't numbers.
 pub fn parse_number(text: Str) -> F64? {
@@ -22,25 +23,35 @@ pub fn parse_number(text: Str) -> F64? {
 
 // Reads "5.5", "5:30", "5 30 00", "5h30m" or "5°30′". Only the last part can have a fraction.
 pub fn parse_sexagesimal(text: Str) -> F64? {
-  var spaced = text.lower_ascii()
-  for mark in whole_marks { spaced = spaced.replace(mark, " ") }
-  for mark in part_marks { spaced = spaced.replace(mark, " ") }
+  lower = text.lower_ascii()
+  var spaced = copy lower
+  for mark in general_marks { spaced = spaced.replace(mark, " ") }
+  for mark in minute_marks { spaced = spaced.replace(mark, " ") }
+  for mark in second_marks { spaced = spaced.replace(mark, " ") }
 
   parts = spaced.words().list()
   if not 1 <= parts.size <= 3 { return none }
 
-  // In "30m" the first part isn't whole hours or degrees, and reading it as such would be far off.
-  unit = text.lower_ascii().trim().trim_prefix(parts[0]).trim()
-  if part_marks.any(mark => unit.starts_with(mark)) { return none }
+  // A part is known by its place, so in ":30", "30m" or "2h 30s" it would be read far off.
+  if not lower.trim().starts_with(parts[0]) { return none }
 
-  var total = 0.0
+  var total = 0.0, rest: Str = lower
   for at, part in parts {
+    rest = rest.cut_text(part).1 else panic("the parts come from this text")
+    if at < marked_place(rest.trim()) { return none }
+
     number = try parse_number(part)
     if (at > 0 and number >= 60.0) or (at < parts.size - 1 and part.contains(".")) { return none }
     total += number / 60.0.powi(at)
   }
 
   total
+}
+
+// How many parts have to come before the one that this text follows.
+fn marked_place(after: Str) -> Size {
+  if second_marks.any(mark => after.starts_with(mark)) { return 2 }
+  if minute_marks.any(mark => after.starts_with(mark)) { 1 } else { 0 }
 }
 
 // The sign belongs to the whole angle, so "-0 30" is below zero.
@@ -52,18 +63,28 @@ fn parse_signed(text: Str) -> F64? {
   parse_sexagesimal(text.trim_prefix("+"))
 }
 
-// An angle with a sign, or with one of two letters after it.
+// Degrees with a sign, or with one of two letters after them.
 fn parse_sided(text: Str, positive: Str, negative: Str) -> F64? {
   lower = text.lower_ascii()
+  if lower.contains("h") { return none }
   if lower.strip_suffix(positive) is some(rest) { return parse_sexagesimal(rest) }
 
-  // In "51d30m10s", the s stands for seconds.
-  ends_in_seconds = lower.contains("m") and lower.count("s") == 1 and text.ends_with("s")
-  if not ends_in_seconds and lower.strip_suffix(negative) is some(rest) {
+  if not ends_in_seconds(text) and lower.strip_suffix(negative) is some(rest) {
     return -(try parse_sexagesimal(rest))
   }
 
   parse_signed(text)
+}
+
+// An s stands for seconds if it's written like the m before it, as in "51d30m10s" and "51D30M10S".
+// It's south in "51d30m s", "51d30m10S", "51D30M10 S" and "51d30m10s s".
+fn ends_in_seconds(text: Str) -> Bool {
+  [("m", "s"), ("M", "S")].any(((minutes, seconds)) => {
+    (before, some(after)) = text.cut_text(minutes) else return false
+    number = after.strip_suffix(seconds) else return false
+    parse_number(number.trim_prefix(":").trim()) is not none
+      and number.ends_with(" ") == before.ends_with(" ")
+  })
 }
 
 // This reads declinations too.
@@ -96,6 +117,11 @@ pub fn parse_hours(text: Str) -> Int? {
 pub fn parse_clock(text: Str, window: Span, local: Zone) -> List<Instant> {
   seconds = parse_hours(text) else return []
   if text.contains(".") or seconds > 86_400 { return [] }
+
+  // "0015" doesn't mean 15 hours.
+  if text.bytes.split_where(byte => not byte.is_digit()).any(digits => digits.size > 2) {
+    return []
+  }
 
   var moments = List<Instant>()
   for moment in window.start..window.end by 60 {

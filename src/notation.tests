@@ -66,6 +66,11 @@ test "a capital S after capital minutes is seconds" {
   expect is_about(parse_latitude("41D16M09S"), 41.269)
 }
 
+test "an s that's set apart, unlike the m, is south" {
+  expect is_about(parse_latitude(each("41D16M09 S", "41d16m09 s", "41d16m09S")), -41.269)
+  expect is_about(parse_latitude("41 d 16 m 09 s"), 41.269)
+}
+
 test "a part isn't read in another part's unit" {
   (text, is_angle) = each((":30", false), ("2h 30s", false), ("5°30\u{2033}", true), ("7h", true))
   expect if is_angle { parse_longitude(text) is none } else { parse_hours(text) is none }

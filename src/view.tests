@@ -480,3 +480,9 @@ test "a night that went by its timetable can be logged after its clouds" {
     "03:54-05:54 Pinwheel B spoiled",
   ]
 }
+
+test "a target just short of 24 hours can be renamed" {
+  var screen = Screen(Plan(garden.london))
+  _ = screen.press("nEdge\r359.9999°\r60\rHa\r\r\r")
+  expect screen.press(up + "eRim\r\r\r").contains("Rim is changed.")
+}

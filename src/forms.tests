@@ -2,6 +2,7 @@ import ./garden { afternoon, at, oak, orion_red, sky_after, tonight, two_picture
 
 type Minutes = Int where 0 <= it <= 120
 type Length = Int where 30 <= it <= 900
+type Power = Int where 0 <= it <= 9
 
 // What she does while the telescope works through its plan.
 type Step = wait(Minutes) | expose(Length) | accept_offer | spoil_one
@@ -53,4 +54,33 @@ test "what the log form offers is the time that the telescope has spent" (steps:
   }
 
   accept_offer(edit current, max(now, at(10, 0)))
+}
+
+// It's for values at the ends of their ranges, which is where rounding can leave the range.
+fn hair(power: Power) -> F64 { 0.1.powi(power) }
+
+fn expect_accepted(form: Form, take current: Plan) {
+  expect form.apply(edit current, afternoon, Zone.new_utc()) succeeds
+}
+
+test "each form for a change accepts the values that it starts from" (
+  any_site: Site,
+  star: Coordinates,
+  any_goal: Goal,
+  power: Power,
+) {
+  var current = Plan(any_site)
+  expect_accepted(site(any_site), current)
+
+  for coordinates in [star, Coordinates { ..star, right_ascension: 24.0 - hair(power) }] {
+    id = current.add_target("Star", coordinates)
+    current.set_goal(id, any_goal, afternoon)
+    expect_accepted(target(current.target(id)), current)
+    expect_accepted(goal(current.target(id), any_goal), current)
+  }
+
+  for (from, to) in [(0.0, hair(power)), (360.0 - hair(power), 0.0), (hair(power), 0.0)] {
+    current.set_obstacles([Obstacle { name: "Mast", from, to, height: 90.0 - hair(power) }])
+    expect_accepted(obstacle(current, 0), current)
+  }
 }

@@ -109,12 +109,12 @@ pub fn obstacle(current: Plan, position: Size?) -> Form {
       Field {
         label: "From",
         hint: "The bearing of its left edge from true north, such as 135 or SE",
-        default: was.map(it => notation.decimal(it.from, 2)) else "",
+        default: was.map(it => it.from.without_exponent()) else "",
       },
       Field {
         label: "To",
         hint: "The bearing of its right edge. From 0 to 360 is a fence all the way around.",
-        default: was.map(it => notation.decimal(it.to, 2)) else "",
+        default: was.map(it => it.to.without_exponent()) else "",
       },
       Field {
         label: "Height",
@@ -189,7 +189,7 @@ fn target_fields(current: Target?) -> List<Field> {
     Field {
       label: "RA",
       hint: "Right ascension for J2000, such as 5:35:17, 5h35m or 83.82°",
-      default: star.map(it => notation.sexagesimal(it.right_ascension)) else "",
+      default: star.map(it => notation.right_ascension(it.right_ascension)) else "",
     },
     Field {
       label: "Dec",

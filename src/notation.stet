@@ -162,6 +162,12 @@ pub fn sexagesimal(number: F64) -> Text {
   if tenths % 10 == 0 { seconds } else { "{seconds}.{tenths % 10}" }
 }
 
+// One that rounds up to 24 hours starts again from 0.
+pub fn right_ascension(hours: Hours) -> Text {
+  written = sexagesimal(hours)
+  if written == "24:00" { "0:00" } else { written }
+}
+
 // As in "51.5°N".
 pub fn sided(degrees: F64, positive: Str, negative: Str) -> Text {
   "{decimal(degrees.abs(), 4)}°{if degrees < 0.0 { negative } else { positive }}"

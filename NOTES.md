@@ -3,7 +3,15 @@
 ## Open questions
 - **Where can a log go once a later tree or wall hides its target?** It keeps the time that it holds,
   and can move only to time that's in view now. So a cloud over a wholly hidden log spoils it, though
-  it would have moved before the wall was entered. The plan doesn't remember earlier horizons.
+  it would have moved before the wall was entered, and its count can't be corrected upward. The plan
+  doesn't remember earlier horizons or sites. It could keep each with the date that it was entered.
+- **Should suggestions for later nights give up an urgent picture's first pick?** They count toward
+  its goal. So if she has had 10 March planned, Orion gets 0:55 of 9 January and a picture that can
+  wait gets 5:30, which stakes Orion on a clear night near the end of its season. Planning could
+  instead take back the later suggestions.
+- **Is the packing rule good enough for a full night with no timetable?** If she shoots several cells
+  back to back from dusk to dawn, and hadn't planned them here, a true log is often refused. A search
+  would accept more of them, but wouldn't be the one simple rule that was asked for.
 
 ## Rules that must always hold
 1. Time counts only while the sky is dark and the target clears my own horizon.

@@ -486,3 +486,93 @@ test "a target just short of 24 hours can be renamed" {
   _ = screen.press("nEdge\r359.9999°\r60\rHa\r\r\r")
   expect screen.press(up + "eRim\r\r\r").contains("Rim is changed.")
 }
+
+const one_on_the_9th = garden.at(13, 0)
+const tenth_of_march = 60  // Nights after 9 January.
+
+// Types the keys on the night that's this many after 9 January.
+fn Screen.press_after(edit self, offset: Int, keys: Str) -> Text {
+  @state.go_to(nights.after(garden.tonight, offset))
+  @press(keys)
+}
+
+// The timetable of the night that's this many after 9 January.
+fn Screen.night(self, offset: Int) -> List<Text> {
+  var alone = copy @state.plan.value
+  _ = alone.unassign(cell => cell.night != nights.after(garden.tonight, offset))
+  garden.timetable(alone)
+}
+
+const m42_then_m81: List<Text> = ["18:14-22:14 M42 R suggested", "22:14-05:59 M81 L suggested"]
+
+test "tonight isn't given away for a night in March, and one undo reverses the step" {
+  var screen = two_messiers(one_on_the_9th)
+  expect not screen.press_after(tenth_of_march, "p").contains("given back")
+  expect screen.night(tenth_of_march)
+    == ["19:48-23:48 M42 R suggested", "23:48-04:28 M81 L suggested"]
+  before = copy screen.state.plan.value
+
+  shown = screen.press_after(0, "p")
+  expect screen.night(0) == m42_then_m81
+  expect screen.night(tenth_of_march) == ["23:48-04:28 M81 L suggested"]
+  expect shown.contains("Suggested 11:45 in 1 night, the most urgent first. 4:00 was given back.")
+
+  _ = screen.press("u")
+  expect screen.state.plan.value == before
+}
+
+test "a later night keeps the exposures that a goal still needs" {
+  var screen = two_messiers(one_on_the_9th)
+  _ = screen.press_on(m42, "e12\r\r")
+  _ = screen.press_after(tenth_of_march, "p")
+  expect screen.night(tenth_of_march)
+    == ["19:48-23:53 M42 R suggested", "23:53-04:28 M81 L suggested"]
+
+  shown = screen.press_after(0, "p")
+  expect screen.night(0) == ["18:14-03:49 M42 R suggested", "03:49-05:59 M81 L suggested"]
+  expect screen.night(tenth_of_march)
+    == ["19:48-22:13 M42 R suggested", "23:53-04:28 M81 L suggested"]
+  expect shown.contains("1:40 was given back.")
+}
+
+test "a night whose forecast clears is planned, and the latest suggestions are given back" {
+  var screen = two_messiers(one_on_the_9th)
+  _ = screen.press("c\r\rP")
+  expect screen.night(1) == ["18:15-22:15 M42 R suggested", "22:15-06:00 M81 L suggested"]
+  expect screen.night(2) == ["18:16-05:56 M81 L suggested"]
+  expect screen.night(3) == ["18:18-18:53 M81 L suggested"]
+
+  shown = screen.press("Cp")
+  expect screen.night(0) == m42_then_m81
+  expect screen.night(1) == ["22:15-06:00 M81 L suggested"]
+  expect screen.night(2) == ["18:16-22:46 M81 L suggested"] and screen.night(3).is_empty()
+  expect shown.contains("11:45 was given back.")
+
+  revision = screen.state.revision
+  expect not screen.press("p").contains("given back") and screen.state.revision == revision
+}
+
+test "what she assigned for a later night counts toward its goal, and stays" {
+  var screen = two_messiers(one_on_the_9th)
+  _ = screen.press_after(tenth_of_march, "")
+  _ = screen.press_on(m42, " ")
+  expect not screen.press_after(0, "p").contains("given back")
+  expect screen.night(0) == ["18:14-05:59 M81 L suggested"]
+  expect screen.night(tenth_of_march) == ["19:48-23:48 M42 R assigned"]
+}
+
+test "a suggestion for an earlier night counts toward its goal, and stays" {
+  var screen = two_messiers(one_on_the_9th)
+  _ = screen.press("p" + right + "p")
+  expect screen.night(0) == m42_then_m81
+  expect screen.night(1) == ["18:15-06:00 M81 L suggested"]
+}
+
+test "Space still counts later suggestions, and + takes none of them back" {
+  var screen = two_messiers(one_on_the_9th)
+  _ = screen.press_after(tenth_of_march, "p.")
+  march = screen.night(tenth_of_march)
+  expect screen.press_on(m42, " ").contains("All that it needs is taken or planned.")
+  _ = screen.press("+")
+  expect screen.night(0) == ["18:14-18:29 M42 R assigned"] and screen.night(tenth_of_march) == march
+}

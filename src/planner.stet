@@ -43,6 +43,13 @@ pub fn suggest(edit current: Plan, first: Night, count: Size, now: Instant) {
   claim if (old current).can_take_all_planned() { current.can_take_all_planned() }
   claim current.keeps_logs(old current)
 
+  // It never removes or moves what she assigned or logged, or a suggestion for an earlier night.
+  claim every each in (old current).schedule.bookings {
+    if each.status != :suggested or each.cell.night.day_number() < first.day_number() {
+      current.schedule.bookings.has(each)
+    }
+  }
+
   _ = current.withdraw_suggestions(first, count, now)
 
   evenings = Evenings(current.site, first, count)
@@ -58,6 +65,8 @@ pub fn suggest(edit current: Plan, first: Night, count: Size, now: Instant) {
 
 fn suggest_night(edit current: Plan, night_sky: NightSky, pictures: [Picture], now: Instant) {
   proved require identical(night_sky.site, current.site)
+  // They would count toward its goal, and so cost a picture its pick of this night.
+  proved require has_no_suggestions_after(current, night_sky.night.day_number(), now)
 
   claim current.adds_to(old current) and current.keeps_logs(old current)
   claim if (old current).can_take_all_planned() { current.can_take_all_planned() }
@@ -84,6 +93,15 @@ fn suggest_night(edit current: Plan, night_sky: NightSky, pictures: [Picture], n
       (old current).schedule.bookings.has(each) or any rival in pictures {
         rival.id == each.cell.row.target and not must_go_before(picture, rival)
       }
+    }
+  }
+}
+
+// Nothing that's still to begin is suggested for a night after the one with this day number.
+spec fn has_no_suggestions_after(current: Plan, day: Int, now: Instant) -> Bool {
+  every each in current.schedule.bookings {
+    if each.status == :suggested and each.cell.night.day_number() > day {
+      each.span.end - each.exposure < now
     }
   }
 }

@@ -9,7 +9,7 @@ import ./horizon { Obstacle }
 import ./nights { Night, NightSky, Site }
 import ./plan { Plan }
 import ./planner
-import ./schedule { Outcome, Row, TargetId }
+import ./schedule { Booking, Outcome, Row, TargetId }
 import ./seasons { Evenings }
 import ./sky { Coordinates, Place }
 import ./spans { Span }
@@ -67,6 +67,15 @@ fn draw_history(edit current: Plan, first: Night, now: Int, edit rng: Rng) {
 
   start = now + rng.below(2 * 86_400)
   current.add_cloud(Span { start, end: start + 1 + rng.below(4 * 3600) }, now)
+}
+
+// She has had some of the `count` nights from `first` on planned, each for one picture.
+fn draw_suggestions(edit current: Plan, first: Night, count: Size, now: Int, edit rng: Rng) {
+  for _ in 0..rng.below(8) {
+    night_sky = NightSky(current.site, nights.after(first, rng.below(count)))
+    id = current.targets[rng.below(current.targets.size)].id
+    planner.suggest_target(edit current, night_sky, id, now)
+  }
 }
 
 // The position of the last sighting before 30 nights with none, or the list's size if it stays.
@@ -144,6 +153,7 @@ test "no picture gets time that one which leaves sooner could have used" (seed: 
   draw_history(edit current, first, now, edit rng)
 
   own = current.schedule.select(_ => true)
+  draw_suggestions(edit current, nights.after(first, count), 60, now, edit rng)
   planner.suggest(edit current, first, count, now)
   expect current.schedule.select(booking => booking.status is not :suggested) == own
 
@@ -151,6 +161,77 @@ test "no picture gets time that one which leaves sooner could have used" (seed: 
   for offset in 0..count {
     deadlines = Map.of(year, ((id, evenings)) => (id, deadline(evenings, offset)))
     expect_first_pick(current, nights.after(first, offset), deadlines, now)
+  }
+}
+
+// A row's exposures among these, each as a booking of its own.
+fn one_by_one(bookings: [Booking], row: Row) -> List<Booking> {
+  bookings.filter(each => each.cell.row == row).flat_map(booking => {
+    List.filled_by(booking.count(), index => {
+      start = booking.span.start + index * booking.exposure
+      Booking { ..booking, span: Span { start, end: start + booking.exposure } }
+    })
+  })
+}
+
+// What's left of a row's `later` suggestions once it has given back, one at a time, all that it
+// can. `rest` is the plan without them.
+fn still_needed(later: [Booking], rest: Plan, row: Row, now: Int) -> List<Booking> {
+  var kept = one_by_one(later, row)
+  counted = (one_by_one(rest.schedule.bookings, row) + kept).filter(each => match each.status {
+    :good => true
+    :spoiled => false
+    :assigned | :suggested => now < rest.site.window(each.cell.night).end
+  })
+
+  var spare = schedule.seconds_of(counted) - rest.goal(row).wanted
+  while kept.last() is some(latest) and latest.span.start >= now and latest.exposure <= spare {
+    spare -= latest.exposure
+    _ = kept.pop()
+  }
+
+  kept
+}
+
+fn is_suggested_from(booking: Booking, night: Night) -> Bool {
+  booking.status is :suggested and not booking.cell.night.is_before(night)
+}
+
+test "later suggestions play no part in planning, and only the needed ones stay" (seed: Int) {
+  set_time_limit(120s)
+  var rng = random.new(seed)
+  var alone = draw_garden(edit rng, garden.afternoon)
+  (first, count) = (nights.after(tonight, rng.below(366)), 1 + rng.below(most_nights))
+  eve = alone.site.window(first).start - 86_400
+  draw_history(edit alone, first, eve + 86_400, edit rng)
+  if rng.chance(0.5) {
+    draw_suggestions(edit alone, nights.after(first, -1), 1, eve, edit rng)
+  }
+
+  if rng.chance(0.3) { draw_suggestions(edit alone, first, count, eve, edit rng) }
+
+  var current = copy alone
+  next = nights.after(first, count)
+  draw_suggestions(edit current, next, [2, 60][rng.below(2)], eve, edit rng)
+
+  // By now the nights may be over and a later one under way, and she may want something else.
+  days = if rng.chance(0.7) { 2 } else { count + 3 }
+  now = eve + rng.below(days * 86_400)
+  for row in rows(current).filter(_ => rng.chance(0.3)) {
+    goal = Goal { filter: row.filter, wanted: 1 + rng.below(6 * 3600), exposure: 420 }
+    alone.set_goal(row.target, goal, now)
+    current.set_goal(row.target, goal, now)
+  }
+
+  later = current.schedule.select(each => is_suggested_from(each, next))
+  planner.suggest(edit alone, first, count, now)
+  planner.suggest(edit current, first, count, now)
+  expect current.schedule.select(each => not is_suggested_from(each, next))
+    == alone.schedule.select(_ => true)
+
+  kept = current.schedule.select(each => is_suggested_from(each, next))
+  for row in rows(current) {
+    expect one_by_one(kept, row) == still_needed(later, alone, row, now)
   }
 }
 

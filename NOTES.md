@@ -5,10 +5,6 @@
   and can move only to time that's in view now. So a cloud over a wholly hidden log spoils it, though
   it would have moved before the wall was entered, and its count can't be corrected upward. The plan
   doesn't remember earlier horizons or sites. It could keep each with the date that it was entered.
-- **Should suggestions for later nights give up an urgent picture's first pick?** They count toward
-  its goal. So if she has had 10 March planned, Orion gets 0:55 of 9 January and a picture that can
-  wait gets 5:30, which stakes Orion on a clear night near the end of its season. Planning could
-  instead take back the later suggestions.
 - **Is the packing rule good enough for a full night with no timetable?** If she shoots several cells
   back to back from dusk to dawn, and hadn't planned them here, a true log is often refused. A search
   would accept more of them, but wouldn't be the one simple rule that was asked for.
@@ -18,12 +14,14 @@
 2. Only whole exposures that fit inside a usable period are counted.
 3. My telescope is never assigned two targets at once.
 4. A spoiled exposure never counts as progress, and nor does one that I've only planned.
-5. A picture whose target leaves the evening sky sooner gets the first pick of a night.
+5. A picture whose target leaves the evening sky sooner gets the first pick of a night, whatever has
+   been suggested for later nights.
 6. What I've logged is never lost behind my back.
 7. An exposure that can't have ended yet is never logged.
 8. Logging one cell never changes how many good or spoiled exposures another cell has, and a refused
    log changes nothing.
 9. A good exposure becomes spoiled only when I say so, or when a cloud leaves no room for it.
+10. Planning never removes or moves what I've assigned or logged, or a suggestion for an earlier night.
 
 ## Other rules
 - A night runs from noon to noon by the Sun, so "tonight" is last night until about midday.
@@ -34,8 +32,10 @@
 - The table shows a cell's usable time whatever else is booked, and dims it if none of it is free.
 - Planned exposures go as early as they fit. Time that has gone by can be logged but not planned.
 - What she assigns takes free time first, and then pushes suggestions aside.
-- Planning replaces only the suggestions for those nights. What's planned on other nights still counts
-  toward a goal, unless the night is past and wasn't logged.
+- Planning replaces the suggestions for its own nights. What she has assigned, and what's suggested for
+  earlier nights, counts toward a goal, unless the night is past and wasn't logged.
+- Planning gives back all the later suggestions that aren't needed, even if it suggested nothing itself.
+  Nothing else gives them back, and Space counts them toward a goal.
 - Of two pictures that leave together, the one that's nearer to done goes first. Within a picture, the
   filters that need the darkest sky go first, and then the one that's furthest behind.
 - The forecast supposes that every night is clear, and that this picture has the first pick of each.

@@ -83,12 +83,22 @@ pub fn App.suggest(edit self, count: Size) {
     booking.status is :suggested and 0 <= time.days_between(@night, booking.cell.night) < count
   })
 
-  @commit(draft)
+  last = nights.after(@night, count - 1)
+  given_back = booked_after(@plan.value, last) - booked_after(draft, last)
+
+  // Planning can put the same bookings in another order, which is nothing to save or undo.
+  if draft.schedule.select(_ => true) != @plan.schedule.select(_ => true) { @commit(draft) }
   @notice = if suggested.is_empty() {
     "No unfinished picture can use the free time."
   } else {
     "Suggested {duration(schedule.seconds_of(suggested))} in {count.with_noun("night", "nights")}, the most urgent first."
   }
+
+  if given_back > 0 { @notice.add(" {duration(given_back)} was given back.") }
+}
+
+fn booked_after(current: Plan, night: Night) -> Int {
+  schedule.seconds_of(current.schedule.select(booking => booking.cell.night.is_after(night)))
 }
 
 pub fn App.clear_night(edit self) {

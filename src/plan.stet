@@ -2,7 +2,6 @@
 part proofs/plan
 
 import json { Json }
-import time
 import ./filters { Filter }
 import ./horizon { Obstacle }
 import ./nights { Night, NightSky, Site }
@@ -192,7 +191,11 @@ pub fn Plan.planned(self, row: Row, now: Instant) -> Int {
 pub fn Plan.unplanned(self, row: Row, now: Instant) -> Size {
   claim @expected(row, now) + result * @goal(row).exposure >= @goal(row).wanted
 
-  max(@remaining(row) - @planned(row, now), 0).ceil_div(@goal(row).exposure)
+  @seconds_unplanned(row, now).ceil_div(@goal(row).exposure)
+}
+
+fn Plan.seconds_unplanned(self, row: Row, now: Instant) -> Size {
+  max(@remaining(row) - @planned(row, now), 0)
 }
 
 // Plans up to `wanted` more exposures in what's left of the night, and returns how many.
@@ -225,7 +228,10 @@ pub fn Plan.assign(
   }
 
   claim @adds_to(old self)
-  claim every added in @schedule.bookings[old @schedule.bookings.size..] { added.cell.row == row }
+  claim every added in @schedule.bookings[old @schedule.bookings.size..] {
+    added.cell == Cell { row, night: night_sky.night }
+  }
+
   claim if identical(night_sky.site, @site) and result > 0 {
     @expected(row, now) == (old self).expected(row, now) + result * (old self).goal(row).exposure
   }
@@ -263,7 +269,7 @@ pub fn Plan.adjust(edit self, night_sky: NightSky, row: Row, change: Int, now: I
   lacking = wanted - @assign(night_sky, row, :assigned, wanted, now)
   if lacking == 0 { return }
 
-  suggested = @withdraw_suggestions(night_sky.night, 1, now)
+  suggested = @withdraw_suggestions(now, night => night == night_sky.night)
   _ = @assign(night_sky, row, :assigned, lacking, now)
 
   for booking in suggested { @schedule.restore(booking) }
@@ -279,12 +285,11 @@ pub fn Plan.unassign(edit self, test: fn(Cell) -> Bool) -> Int {
   )
 }
 
-// Removes and returns what was suggested for `count` nights, apart from exposures that have begun.
+// Removes and returns what was suggested for these nights, apart from exposures that have begun.
 pub fn Plan.withdraw_suggestions(
   edit self,
-  first: Night,
-  count: Size,
   now: Instant,
+  test: fn(Night) -> Bool,
 ) -> List<Booking> {
   claim every each in result { not each.status.is_logged }
   claim if (old self).can_take_all_planned() {
@@ -293,10 +298,33 @@ pub fn Plan.withdraw_suggestions(
 
   claim if (old self).can_take_all_planned() { @can_take_all_planned() }
   claim @keeps_logs(old self)
+  claim every each in old @schedule.bookings {
+    (each.status == :suggested and test(each.cell.night)) or @schedule.bookings.has(each)
+  }
 
-  @schedule.release_upcoming(now, booking => {
-    booking.status is :suggested and 0 <= time.days_between(first, booking.cell.night) < count
-  })
+  claim every each in @schedule.bookings {
+    if each.status == :suggested and test(each.cell.night) { each.has_all_begun(now) }
+  }
+
+  @schedule.release_upcoming(now, each => each.status is :suggested and test(each.cell.night))
+}
+
+// Puts withdrawn exposures back where they were, in the order given, until each row's goal is
+// covered.
+pub fn Plan.restore_needed(edit self, withdrawn: [Booking], now: Instant) {
+  proved require every each in withdrawn { not each.status.is_logged }
+
+  claim if (old self).can_take_all_planned()
+      and every each in withdrawn { (old self).can_take(each) } {
+    @can_take_all_planned()
+  }
+
+  claim @adds_to(old self) and @keeps_logs(old self)
+
+  for booking in withdrawn {
+    needed = @seconds_unplanned(booking.cell.row, now).ceil_div(booking.exposure)
+    _ = @schedule.book(booking.cell, booking.status, booking.exposure, [booking.span], needed)
+  }
 }
 
 // Records what came of a cell, in place of what was planned or logged there before. Exposures that

@@ -1,4 +1,5 @@
 // Suggests what to photograph on each night, favoring the pictures whose seasons end first.
+import time
 import ./nights { Night, NightSky }
 import ./plan { Plan }
 import ./schedule { Cell, Row, TargetId }
@@ -38,7 +39,8 @@ spec fn must_go_before(a: Picture, b: Picture) -> Bool {
   }
 }
 
-// Fills the free time of `count` nights, in place of what was suggested for them before.
+// Fills the free time of `count` nights, in place of what was suggested for them before, and as if
+// nothing were suggested for later ones. Those then keep only what's still needed.
 pub fn suggest(edit current: Plan, first: Night, count: Size, now: Instant) {
   claim if (old current).can_take_all_planned() { current.can_take_all_planned() }
   claim current.keeps_logs(old current)
@@ -50,26 +52,39 @@ pub fn suggest(edit current: Plan, first: Night, count: Size, now: Instant) {
     }
   }
 
-  _ = current.withdraw_suggestions(first, count, now)
+  withdrawn = current.withdraw_suggestions(now, night => not night.is_before(first))
+  spec cleared = current
 
   evenings = Evenings(current.site, first, count)
   year = current.targets.map(
     target => (target.id, evenings.sightings(current.obstacles, target.coordinates))
   )
   for offset in 0..count {
+    invariant current.adds_to(cleared) and current.keeps_logs(cleared)
+    invariant if (old current).can_take_all_planned() { current.can_take_all_planned() }
+    invariant has_no_suggestions_after(current, first.day_number() + offset, now)
+
     night_sky = NightSky(current.site, nights.after(first, offset))
     pictures = year.map(((id, sightings)) => Picture(current, id, sightings.season(offset)))
     suggest_night(edit current, night_sky, pictures, now)
   }
+
+  later = withdrawn.filter(booking => time.days_between(first, booking.cell.night) >= count)
+  current.restore_needed(later, now)
 }
 
 fn suggest_night(edit current: Plan, night_sky: NightSky, pictures: [Picture], now: Instant) {
   proved require identical(night_sky.site, current.site)
+
   // They would count toward its goal, and so cost a picture its pick of this night.
   proved require has_no_suggestions_after(current, night_sky.night.day_number(), now)
 
   claim current.adds_to(old current) and current.keeps_logs(old current)
   claim if (old current).can_take_all_planned() { current.can_take_all_planned() }
+  claim every added in current.schedule.bookings[(old current).schedule.bookings.size..] {
+    added.cell.night == night_sky.night
+  }
+
   claim every picture in pictures {
     has_had_its_pick(current, old current, night_sky.night, picture, pictures, now)
   }
@@ -77,7 +92,8 @@ fn suggest_night(edit current: Plan, night_sky: NightSky, pictures: [Picture], n
   queue = by_urgency(pictures)
   for at, picture in queue {
     invariant every added in current.schedule.bookings[(old current).schedule.bookings.size..] {
-      any earlier in queue[..at] { earlier.id == added.cell.row.target }
+      added.cell.night == night_sky.night
+        and any earlier in queue[..at] { earlier.id == added.cell.row.target }
     }
 
     invariant every earlier in queue[..at] {
@@ -100,9 +116,7 @@ fn suggest_night(edit current: Plan, night_sky: NightSky, pictures: [Picture], n
 // Nothing that's still to begin is suggested for a night after the one with this day number.
 spec fn has_no_suggestions_after(current: Plan, day: Int, now: Instant) -> Bool {
   every each in current.schedule.bookings {
-    if each.status == :suggested and each.cell.night.day_number() > day {
-      each.span.end - each.exposure < now
-    }
+    if each.status == :suggested and each.cell.night.day_number() > day { each.has_all_begun(now) }
   }
 }
 
@@ -158,7 +172,7 @@ pub fn suggest_target(edit current: Plan, night_sky: NightSky, id: TargetId, now
 
   claim current.adds_to(old current)
   claim every added in current.schedule.bookings[(old current).schedule.bookings.size..] {
-    added.cell.row.target == id
+    added.cell.row.target == id and added.cell.night == night_sky.night
   }
 
   // Each of its rows gets all that it needs, or all that's free.
@@ -182,7 +196,7 @@ pub fn suggest_target(edit current: Plan, night_sky: NightSky, id: TargetId, now
     }
 
     invariant every added in current.schedule.bookings[(old current).schedule.bookings.size..] {
-      added.cell.row.target == id
+      added.cell.row.target == id and added.cell.night == night_sky.night
     }
 
     invariant if identical(night_sky.site, current.site) {

@@ -93,10 +93,13 @@ pub fn Booking.clear_runs(self, clouds: [Span]) -> List<Span> {
   @runs_inside(spans.without([@span], clouds))
 }
 
+pub spec fn Booking.has_all_begun(self, now: Instant) -> Bool { @span.end - @exposure < now }
+
 // Returns the exposures that began before `now`, and then those that are still to come.
 pub fn Booking.split(self, now: Instant) -> (Booking?, Booking?) {
   claim if result.0 is some(part) { part.kind() == @kind() and is_inside(part.span, @span) }
   claim if result.1 is some(part) { part.kind() == @kind() and is_inside(part.span, @span) }
+  claim if result.0 is some(part) { part.has_all_begun(now) }
 
   if now <= @span.start { return (none, self) }
 
@@ -479,6 +482,10 @@ pub fn Schedule.release_upcoming(
   claim logs(@bookings) == logs(old @bookings)
   claim every each in result { not each.status.is_logged }
   claim plans_nothing_new(@bookings, old @bookings) and plans_nothing_new(result, old @bookings)
+  claim every each in old @bookings { test(each) or @bookings.has(each) }
+  claim every each in @bookings {
+    each.status.is_logged or not test(each) or each.has_all_begun(now)
+  }
 
   var released = List<Booking>()
   for booking in @release(

@@ -576,3 +576,20 @@ test "Space still counts later suggestions, and + takes none of them back" {
   _ = screen.press("+")
   expect screen.night(0) == ["18:14-18:29 M42 R assigned"] and screen.night(tenth_of_march) == march
 }
+
+test "planning a night that has no usable time leaves nothing to undo" {
+  var screen = two_messiers(one_on_the_9th)
+  _ = screen.press_after(tenth_of_march, "p.c\r\r" + right)
+  _ = screen.press_on(m81, "+.")
+  revision = screen.state.revision
+  expect screen.press("p").contains("No unfinished picture") and screen.state.revision == revision
+}
+
+test "an exposure that has begun isn't given back, even when the goal no longer needs it" {
+  var screen = two_messiers(one_on_the_9th)
+  _ = screen.press("p")
+  screen.state.set_time(garden.at(19, 16))
+  _ = screen.press_on(m42, "e0:30\r\r")
+  expect screen.press_after(-14, "P").contains("the free time. 2:55 was given back.")
+  expect screen.night(0) == ["18:14-19:19 M42 R suggested", "22:14-05:59 M81 L suggested"]
+}

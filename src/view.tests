@@ -593,3 +593,42 @@ test "an exposure that has begun isn't given back, even when the goal no longer 
   expect screen.press_after(-14, "P").contains("the free time. 2:55 was given back.")
   expect screen.night(0) == ["18:14-19:19 M42 R suggested", "22:14-05:59 M81 L suggested"]
 }
+
+// M42 is assigned 48 exposures from 18:14, and the thirteenth is under way.
+fn under_way() -> Screen {
+  var screen = two_messiers(one_on_the_9th)
+  _ = screen.press_on(m42, " ")
+  screen.state.set_time(garden.at(19, 16))
+  screen
+}
+
+test "logging during the night loses no exposure" {
+  var screen = under_way()
+  expect screen.press("\r13\r\r\r").contains("Only 12 good")
+  expect screen.press("\x1b\r\r\r\r").contains("Logged 12 good")
+  expect screen.night(0) == ["18:14-19:14 M42 R good", "19:14-22:14 M42 R assigned"]
+  expect screen.press("\r13\r\r\r").contains("Only 12 good")
+
+  screen.state.set_time(garden.at(20, 17))
+  expect screen.press("\x1b\r\r\r\r").contains("Logged 24 good")
+  expect screen.night(0) == ["18:14-20:14 M42 R good", "20:14-22:14 M42 R assigned"]
+
+  screen.state.set_time(garden.at(8, 0))
+  expect screen.press("\r\r\r\r").contains("Logged 48 good")
+  expect screen.counts(m42) == "48 good, 0 spoiled, 0 planned, 0:00 to go"
+}
+
+test "a log can take time from the exposure that's under way, which is then dropped" {
+  var screen = under_way()
+  expect screen.press("\r31\r\r120\r").contains("Logged 31 good")
+  expect screen.night(0) == ["18:14-19:16 M42 R good", "19:19-22:14 M42 R assigned"]
+}
+
+test "an exposure that ends while the log form is open can be logged, or stays planned" {
+  (taken, boundary) = each(("", "19:14"), ("13", "19:19"))
+  var screen = under_way()
+  _ = screen.press("\r")
+  screen.state.set_time(garden.at(19, 20))
+  _ = screen.press("{taken}\r\r\r")
+  expect screen.night(0) == ["18:14-{boundary} M42 R good", "{boundary}-22:14 M42 R assigned"]
+}

@@ -24,9 +24,24 @@ fn unspoiled(current: Plan, now: Int) -> List<Int> {
   lengths
 }
 
+// Each of the cell's exposures that hasn't ended.
+fn unfinished(current: Plan, now: Int) -> List<Span> {
+  var found = List<Span>()
+  for booking in current.bookings_in(cell) {
+    for start in booking.span.start..booking.span.end by booking.exposure {
+      end = start + booking.exposure
+      if end > now { found.push(Span { start, end }) }
+    }
+  }
+
+  found
+}
+
 fn accept_offer(edit current: Plan, now: Int) {
+  to_come = unfinished(current, now)
   (lengths, runs) = (unspoiled(current, now), current.bookings_in(cell).size)
   expect log(current, cell, "", now).apply(edit current, now, Zone.new_utc()) succeeds
+  expect unfinished(current, now) == to_come
 
   // Only where lengths are mixed can part of an exposure be left over from each run.
   lost = lengths.sum() - current.schedule.progress(orion_red)

@@ -1,12 +1,14 @@
 // Plays out nights at the telescope, and then enters what happened in any order. Since it did
 // happen, it fits, and the plan has to end up saying just that.
 import random { Rng }
+import zone { Zone }
+import ./forms
 import ./garden { afternoon, at, london, sky_after }
 import ./horizon { Obstacle }
 import ./nights { NightSky }
 import ./plan { Plan }
 import ./planner
-import ./schedule { Booking, Outcome, Row, Status }
+import ./schedule { Booking, Cell, Outcome, Row, Status }
 import ./sky { Coordinates }
 import ./spans { Span }
 import ./targets { Goal }
@@ -281,4 +283,70 @@ fn follow_timetables(seed: Int) {
 test "a night that went by its timetable is logged in full, in any order" (seed: Int) {
   set_time_limit(120s)
   follow_timetables(seed)
+}
+
+fn accept_offer(edit current: Plan, cell: Cell, opened: Int, now: Int) {
+  expect forms.log(current, cell, "", opened).apply(edit current, now, Zone.new_utc()) succeeds
+}
+
+test "accepting each offer logs all of a timetable, however often she does it" (seed: Int) {
+  set_time_limit(120s)
+  var rng = random.new(seed)
+  for _ in 0..nights_per_run {
+    var planned = draw_timetable(sky_after(0), edit rng)
+    for forecast in draw_clouds(edit rng) { planned.add_cloud(forecast, afternoon) }
+    var cells = Set.of(planned.schedule.bookings.map(booking => booking.cell)).keys()
+
+    // Whole minutes often fall just between two exposures. A form can stay open for a while.
+    var current = copy planned, now = at(18, 0)
+    while now < at(6, 0) {
+      opened = now
+        + if rng.chance(0.5) { rng.below(5400) } else { rng.below(90) * 60 - now % 60 + 60 }
+      now = opened + if rng.chance(0.3) { rng.below(900) } else { 0 }
+      in_use = planned.schedule.bookings.first_where(booking => booking.span.has(opened))
+      cell = if rng.chance(0.7) { in_use?.cell } else { rng.choice(cells) }
+      accept_offer(edit current, cell else continue, opened, now)
+    }
+
+    rng.shuffle(edit cells)
+    for cell in cells { accept_offer(edit current, cell, morning, morning) }
+    for cell in cells {
+      expect exposures(current, each => each.cell == cell and each.status is :good)
+        == exposures(planned, each => each.cell == cell)
+    }
+  }
+}
+
+// The logs are drawn with no regard to the timetable, so many are refused and many displace it.
+test "an exposure that isn't over gives way to a log just if the log takes its time" (seed: Int) {
+  set_time_limit(120s)
+  var rng = random.new(seed)
+  night_sky = sky_after(0)
+  for _ in 0..nights_per_run {
+    var current = draw_timetable(night_sky, edit rng)
+    now = at(18, 0) + rng.below(12 * 3600)
+    in_use = current.schedule.bookings.first_where(booking => booking.span.has(now)) else continue
+    for _ in 0..4 {
+      unfinished =
+        exposures(current, each => not each.status.is_logged).filter(span => span.end > now)
+      var without = copy current
+      _ = without.withdraw_suggestions(unfinished.first()?.start else now, _ => true)
+
+      row = if rng.chance(0.5) { in_use.cell.row } else { draw_row(edit rng) }
+      exposure = [30, 120, 300][rng.below(3)]
+      room = spans.exposures_in(spans.before(in_view(current, night_sky, row), now), exposure)
+      outcome = Outcome { good: room / (1 + rng.below(3)), spoiled: rng.below(2), exposure }
+      expect is_accepted(edit current, row, outcome, now)
+        == is_accepted(edit without, row, outcome, now)
+
+      logged = exposures(current, each => each.status.is_logged)
+      expect exposures(current, each => not each.status.is_logged).filter(span => span.end > now)
+        == unfinished.filter(span => not logged.any(each => each.overlaps(span)))
+    }
+  }
+}
+
+fn is_accepted(edit current: Plan, row: Row, outcome: Outcome, now: Int) -> Bool {
+  current.log(sky_after(0), row, outcome, now) catch _ { return false }
+  true
 }

@@ -22,6 +22,8 @@
    log changes nothing.
 9. A good exposure becomes spoiled only when I say so, or when a cloud leaves no room for it.
 10. Planning never removes or moves what I've assigned or logged, or a suggestion for an earlier night.
+11. If I follow the timetable and accept each offer, I end with the same count however often I log
+    during the night.
 
 ## Other rules
 - A night runs from noon to noon by the Sun, so "tonight" is last night until about midday.
@@ -39,8 +41,10 @@
 - Of two pictures that leave together, the one that's nearer to done goes first. Within a picture, the
   filters that need the darkest sky go first, and then the one that's furthest behind.
 - The forecast supposes that every night is clear, and that this picture has the first pick of each.
-- A log replaces the cell's earlier log, and has one exposure length. Exposures that haven't begun stay
-  planned. Tonight and earlier nights can be logged, whether or not they were planned.
+- A log replaces the cell's earlier log, and has one exposure length. Tonight and earlier nights can be
+  logged, whether or not they were planned.
+- The cell's exposures that weren't over when the log form opened stay planned, unless a log takes some
+  of their time. One that's under way can't be logged until it's over, and never blocks a log.
 - If an edited file gives a cell logs of two exposure lengths, a cloud treats each as a log of its own.
 - Logged times are estimates, and move within their night by README.md's rule. A log may always use
   the time that it holds, even if a later tree or site would rule that out.

@@ -145,7 +145,7 @@ pub fn App.submit(edit self) {
 
   // A log or a cloud has its own way of saying what it cost.
   lost = schedule.seconds_of(@plan.schedule.bookings) - schedule.seconds_of(draft.schedule.bookings)
-  if lost > 0 and form.purpose is not :log(_) | :cloud(_) {
+  if lost > 0 and form.purpose is not :log(..) | :cloud(_) {
     @notice = "{duration(lost)} of what you had planned no longer fits, and is unassigned."
   }
 

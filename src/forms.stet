@@ -21,7 +21,7 @@ pub type Purpose =
   | target(TargetId)
   | new_goals(TargetId)
   | goal(Row)
-  | log(Cell)
+  | log(Cell, asked: Instant)
   | cloud(Night)
   // It holds the position of the one that's being changed.
   | obstacle(Size?)
@@ -52,7 +52,7 @@ pub fn Form.apply(self, edit draft: Plan, now: Instant, local: Zone) -> Text {
       "{@target_name()} is changed."
     }
     :obstacle(position) => @apply_obstacle(edit draft, position)
-    :log(cell) => @apply_log(edit draft, cell, now)
+    :log(cell, asked) => @apply_log(edit draft, cell, asked, now)
     :cloud(night) => @apply_cloud(edit draft, night, now, local)
     :new_goals(id) => @add_goals(edit draft, id, 0, now)
     :goal(row) => {

@@ -14,7 +14,7 @@ pub fn log(current: Plan, cell: Cell, title: Str, now: Instant) -> Form {
   )
 
   Form {
-    purpose: :log(cell),
+    purpose: :log(cell, now),
     title,
     fields: [
       Field {
@@ -36,14 +36,14 @@ fn seconds_taken(booking: Booking, now: Instant) -> Int {
 
 fn Form.count_at(self, field: Size) -> Size? { Size.of(try @answer(field).to_int()) }
 
-fn Form.apply_log(self, edit draft: Plan, cell: Cell, now: Instant) -> Text {
+fn Form.apply_log(self, edit draft: Plan, cell: Cell, asked: Instant, now: Instant) -> Text {
   taken = @count_at(0) else fail invalid(0, "Give a whole number of exposures.")
   spoiled = @count_at(1) else fail invalid(1, "Give a whole number of exposures.")
   if spoiled > taken { fail invalid(1, "Give from 0 to the number taken.") }
 
   outcome = Outcome { good: taken - spoiled, spoiled, exposure: @exposure_at(2) }
   planned = count_planned_beside(draft, cell)
-  draft.log(NightSky(draft.site, cell.night), cell.row, outcome, now) catch refusal {
+  draft.log(NightSky(draft.site, cell.night), cell.row, outcome, now, asked) catch refusal {
     room = "fit in the dark time so far when it was in view"
     fail invalid(0, match refusal {
       :night_to_come => "That night hasn't come yet."

@@ -328,9 +328,16 @@ pub fn Plan.restore_needed(edit self, withdrawn: [Booking], now: Instant) {
 }
 
 // Records what came of a cell, in place of what was planned or logged there before. Exposures that
-// haven't begun, and aren't part of the outcome, stay planned. Other cells' logs may move, and
-// their plans give way.
-pub fn Plan.log(edit self, night_sky: NightSky, row: Row, outcome: Outcome, now: Instant) {
+// aren't over, or weren't when she was `asked`, stay planned unless a log takes some of their time.
+// Other cells' logs may move, and their plans give way.
+pub fn Plan.log(
+  edit self,
+  night_sky: NightSky,
+  row: Row,
+  outcome: Outcome,
+  now: Instant,
+  asked: Instant? = none,
+) {
   claim if fails { identical(self, old self) }
 
   // The cell adds its good exposures to the row's other nights, however many were spoiled.
@@ -393,13 +400,14 @@ pub fn Plan.log(edit self, night_sky: NightSky, row: Row, outcome: Outcome, now:
   prove every each in draft.bookings { is_taking(draft.bookings, each.kind(), each.span.end - 1) }
   prove schedule.is_over(draft.bookings, cell, now)
 
+  counted = min(asked else now, now)
   spec entered = draft.bookings
   for booking in earlier {
     invariant schedule.has_same_logs(draft.bookings, entered)
     invariant schedule.plans_nothing_new(draft.bookings, @schedule.bookings)
 
-    if not booking.status.is_logged and booking.split(now).1 is some(upcoming) {
-      draft.restore(upcoming)
+    if not booking.status.is_logged and booking.unfinished(counted) is some(rest) {
+      draft.restore(rest)
     }
   }
 

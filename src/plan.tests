@@ -89,7 +89,7 @@ test "a log in the middle of the night leaves the rest planned" {
   var plan = assigned()
   plan.log(sky_after(0), orion_red, outcome(10, 1), at(19, 30))
   expect timetable(plan)
-    == ["18:14-19:04 Orion R good", "19:04-19:09 Orion R spoiled", "19:34-23:14 Orion R assigned"]
+    == ["18:14-19:04 Orion R good", "19:04-19:09 Orion R spoiled", "19:29-23:14 Orion R assigned"]
 }
 
 test "a night that wasn't planned can be logged, but not with more than fits" {

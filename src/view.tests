@@ -386,7 +386,7 @@ test "a log holds only exposures that could have ended by now" {
   expect screen.press("\r13\r\r\r").contains("Only 12 good")
   expect screen.press("\x1b\r13\r1\r\r").contains("Only 12 exposures")
   expect screen.press("\x1b\r\r\r\r").contains("Logged 12 good and 0 spoiled. 3:00 to go.")
-  expect screen.counts(m42) == "12 good, 0 spoiled, 35 planned, 3:00 to go"
+  expect screen.counts(m42) == "12 good, 0 spoiled, 36 planned, 3:00 to go"
 }
 
 const morning_of_the_9th = on_the_8th(10, 0)

@@ -632,3 +632,17 @@ test "an exposure that ends while the log form is open can be logged, or stays p
   _ = screen.press("{taken}\r\r\r")
   expect screen.night(0) == ["18:14-{boundary} M42 R good", "{boundary}-22:14 M42 R assigned"]
 }
+
+test "logging during the night costs nothing when the exposure length changes" {
+  (length, count) = each((120, 120), (450, 48))
+  var screen = two_messiers(one_on_the_9th)
+  _ = screen.press_on(m42, " ")
+  screen.state.set_time(garden.at(19, 11))
+  _ = screen.press("\r\r\r\re\r{length}\r")
+  for (hour, minute) in [(19, 25), (20, 5), (20, 45), (8, 0)] {
+    screen.state.set_time(garden.at(hour, minute))
+    _ = screen.press("\r\r\r\r")
+  }
+
+  expect screen.counts(m42) == "{count} good, 0 spoiled, 0 planned, 0:00 to go"
+}

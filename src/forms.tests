@@ -71,6 +71,33 @@ test "what the log form offers is the time that the telescope has spent" (steps:
   accept_offer(edit current, max(now, at(10, 0)))
 }
 
+// She waits, may accept the offer, and may then change the exposure length.
+data Visit { minutes: Minutes, logs: Bool, exposure: Length? }
+type Visits = List<Visit> where it.size <= 12
+
+test "the night ends with the same count, however often she accepts the offer" (visits: Visits) {
+  var once = two_pictures(), now = at(18, 30)
+  once.set_obstacles([oak])
+  once.adjust(sky_after(0), orion_red, 70, afternoon)
+  once.adjust(sky_after(0), garden.pinwheel_blue, 60, afternoon)
+
+  var often = copy once
+  for visit in visits {
+    now += visit.minutes * 60
+    if visit.logs { accept_offer(edit often, now) }
+    if visit.exposure is some(exposure) {
+      goal = Goal { ..once.goal(orion_red), exposure }
+      once.set_goal(1, goal, now)
+      often.set_goal(1, goal, now)
+    }
+  }
+
+  accept_offer(edit once, max(now, at(10, 0)))
+  accept_offer(edit often, max(now, at(10, 0)))
+  expect often.schedule.progress(orion_red) == once.schedule.progress(orion_red)
+  expect schedule.count_of(often.schedule.bookings) == schedule.count_of(once.schedule.bookings)
+}
+
 // It's for values at the ends of their ranges, which is where rounding can leave the range.
 fn hair(power: Power) -> F64 { 0.1.powi(power) }
 

@@ -50,7 +50,8 @@
   the time that it holds, even if a later tree or site would rule that out.
 - A saved log that reaches into the future keeps its counts until she corrects it.
 - The log form offers what's logged, and the planned exposures that are over. If those have several
-  lengths, it offers their time in exposures of the shortest.
+  lengths, it offers their time in exposures of the shortest. What an accepted offer rounds off isn't
+  progress, but counts toward the next offer, unless a cloud or another log takes that time.
 - A log is refused, saying how many fit, if its exposures don't fit in the dark time so far when the
   target was in view, beside the night's other logs. Good ones also have to avoid clouds. Moonlight is
   no bar, since she has seen the result.

@@ -7,7 +7,7 @@ import ./horizon { Height, Obstacle }
 import ./nights { Darkness, Night, NightSky, Site }
 import ./notation
 import ./plan { Plan }
-import ./schedule { Booking, Cell, Outcome, Row, TargetId }
+import ./schedule { Cell, Outcome, Row, TargetId }
 import ./sky { Coordinates, Place }
 import ./spans { Exposure, Instant, Span }
 import ./targets { Goal, Target, Wanted }

@@ -37,29 +37,39 @@ fn unfinished(current: Plan, now: Int) -> List<Span> {
   found
 }
 
-fn accept_offer(edit current: Plan, now: Int) {
+// `unlogged` has the same timetable and no log, so it says how much time has really been spent.
+fn accept_offer(edit current: Plan, unlogged: Plan, now: Int) {
   to_come = unfinished(current, now)
   (lengths, runs) = (unspoiled(current, now), current.bookings_in(cell).size)
+  spoiled = schedule.seconds_of(current.schedule.select(booking => booking.status is :spoiled))
+  rounded_off = unspoiled(unlogged, now).sum() - lengths.sum() - spoiled
   expect log(current, cell, "", now).apply(edit current, now, Zone.new_utc()) succeeds
   expect unfinished(current, now) == to_come
 
-  // Only where lengths are mixed can part of an exposure be left over from each run.
+  // Only where lengths are mixed can part of an exposure be left over from each run, or what
+  // was left over before be made up.
   lost = lengths.sum() - current.schedule.progress(orion_red)
   logged = current.bookings_in(cell).first_where(booking => booking.status.is_logged)
   length = logged?.exposure else 0
   is_mixed = lengths.any(each => each != length)
-  expect 0 <= lost <= if is_mixed { runs * (lengths.min() else 0) } else { 0 }
+  expect if is_mixed { -rounded_off <= lost <= runs * (lengths.min() else 0) } else { lost == 0 }
 }
 
 test "what the log form offers is the time that the telescope has spent" (steps: Steps) {
   var current = two_pictures(), now = at(18, 30)
   current.set_obstacles([oak])
   current.adjust(sky_after(0), orion_red, 60, afternoon)
+
+  var unlogged = copy current
   for step in steps {
     match step {
       :wait(minutes) => now += minutes * 60
-      :expose(exposure) => current.set_goal(1, Goal { ..current.goal(orion_red), exposure }, now)
-      :accept_offer => accept_offer(edit current, now)
+      :expose(exposure) => {
+        goal = Goal { ..current.goal(orion_red), exposure }
+        current.set_goal(1, goal, now)
+        unlogged.set_goal(1, goal, now)
+      }
+      :accept_offer => accept_offer(edit current, unlogged, now)
       :spoil_one => {
         var form = log(current, cell, "", now)
         form.fields[1].typed = "1"
@@ -68,7 +78,7 @@ test "what the log form offers is the time that the telescope has spent" (steps:
     }
   }
 
-  accept_offer(edit current, max(now, at(10, 0)))
+  accept_offer(edit current, unlogged, max(now, at(10, 0)))
 }
 
 // She waits, may accept the offer, and may then change the exposure length.
@@ -84,7 +94,7 @@ test "the night ends with the same count, however often she accepts the offer" (
   var often = copy once
   for visit in visits {
     now += visit.minutes * 60
-    if visit.logs { accept_offer(edit often, now) }
+    if visit.logs { accept_offer(edit often, once, now) }
     if visit.exposure is some(exposure) {
       goal = Goal { ..once.goal(orion_red), exposure }
       once.set_goal(1, goal, now)
@@ -92,8 +102,9 @@ test "the night ends with the same count, however often she accepts the offer" (
     }
   }
 
-  accept_offer(edit once, max(now, at(10, 0)))
-  accept_offer(edit often, max(now, at(10, 0)))
+  unlogged = copy once
+  accept_offer(edit once, unlogged, max(now, at(10, 0)))
+  accept_offer(edit often, unlogged, max(now, at(10, 0)))
   expect often.schedule.progress(orion_red) == once.schedule.progress(orion_red)
   expect schedule.count_of(often.schedule.bookings) == schedule.count_of(once.schedule.bookings)
 }

@@ -1,18 +1,8 @@
 // The forms for what became of a night: the exposures that she took, and the clouds.
 part of forms
 
-// It starts from what's logged, and the planned exposures that are over.
 pub fn log(current: Plan, cell: Cell, title: Str, now: Instant) -> Form {
-  ended = current.bookings_in(cell).filter(booking => seconds_taken(booking, now) > 0)
-
-  // A log has one exposure length. If the cell has several, the shortest leaves the least time out.
-  exposure = ended.map(booking => booking.exposure).min() else current.goal(cell.row).exposure
-  taken = ended.sum(booking => seconds_taken(booking, now) / exposure)
-  spoiled = spans.exposures_in(
-    schedule.spans_of(ended.filter(booking => booking.status is :spoiled)),
-    exposure,
-  )
-
+  Outcome { good, spoiled, exposure } = current.offer(cell, now)
   Form {
     purpose: :log(cell, now),
     title,
@@ -20,18 +10,12 @@ pub fn log(current: Plan, cell: Cell, title: Str, now: Instant) -> Form {
       Field {
         label: "Taken",
         hint: "All of this night's exposures, good or not",
-        default: "{taken}",
+        default: "{good + spoiled}",
       },
       Field { label: "Spoiled", hint: "How many of those you won't use", default: "{spoiled}" },
       exposure_field(exposure),
     ],
   }
-}
-
-// All of a logged booking's time, or that of the planned exposures that are over.
-fn seconds_taken(booking: Booking, now: Instant) -> Int {
-  if booking.status.is_logged or booking.span.end <= now { return booking.span.seconds() }
-  max(now - booking.span.start, 0) / booking.exposure * booking.exposure
 }
 
 fn Form.count_at(self, field: Size) -> Size? { Size.of(try @answer(field).to_int()) }

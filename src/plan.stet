@@ -22,7 +22,12 @@ pub type Plan {
   // What was planned before a cloud or a log freed some of its time, newest first. These hold no
   // time, but she may have followed them, so they're where their cells' logs most likely belong.
   former_plans: List<Booking> = [],
+  leftovers: List<Leftover> = [],
 }
+
+// Time that a cell's exposures took, and that its log rounded off, since a log has only one length.
+// It holds no time and isn't progress, but it counts toward the next offer.
+data Leftover { cell: Cell, span: Span }
 
 pub Plan is Json { is_saved = true }
 
@@ -119,6 +124,32 @@ pub fn Plan.goal(self, row: Row) -> Goal {
 
 pub fn Plan.bookings_in(self, cell: Cell) -> List<Booking> {
   @schedule.select(booking => booking.cell == cell)
+}
+
+// What the log form starts from: what's logged, and the planned exposures that are over.
+pub fn Plan.offer(self, cell: Cell, now: Instant) -> Outcome {
+  ended = @bookings_in(cell).filter(booking => booking.time_taken(now) is not none)
+  spoiled = schedule.spans_of(ended.filter(booking => booking.status is :spoiled))
+
+  // A log has one exposure length. If the cell has several, the shortest leaves the least time out.
+  exposure = ended.map(booking => booking.exposure).min() else @goal(cell.row).exposure
+  Outcome {
+    good: spans.exposures_in(@time_taken(cell, now), exposure),
+    spoiled: spans.exposures_in(spoiled, exposure),
+    exposure,
+  }
+}
+
+// The time that has gone into the cell's unspoiled exposures, whether or not they're logged yet.
+fn Plan.time_taken(self, cell: Cell, now: Instant) -> List<Span> {
+  unspoiled = @bookings_in(cell).filter(booking => booking.status is not :spoiled)
+  spans.joined(unspoiled.filter_map(booking => booking.time_taken(now)) + @leftover_time(cell))
+}
+
+// A cloud or another booking may have taken some of it since.
+fn Plan.leftover_time(self, cell: Cell) -> List<Span> {
+  kept = @leftovers.filter(each => each.cell == cell).map(each => each.span)
+  @schedule.free(spans.without(kept, @clouds))
 }
 
 // The periods in which this target can be photographed. With no filter, the Moon is ignored.
@@ -411,8 +442,19 @@ pub fn Plan.log(
     }
   }
 
+  @carry_leftovers(cell, outcome, counted)
   @schedule = draft
   @remember(earlier)
+}
+
+// Keeps in mind what an accepted offer rounded off, or logging more often would cost her exposures.
+fn Plan.carry_leftovers(edit self, cell: Cell, outcome: Outcome, now: Instant) {
+  (offer, taken) = (@offer(cell, now), @time_taken(cell, now))
+  @leftovers.retain(each => each.cell != cell)
+  if outcome != offer { return }
+
+  rest = spans.without(taken, spans.fit(taken, outcome.exposure, outcome.good))
+  @leftovers += rest.map(span => Leftover { cell, span })
 }
 
 // Keeps in mind the planned ones among these bookings, if some of their time has been freed.
@@ -459,9 +501,11 @@ fn Plan.packing(
 
   // Exposures go in the cell's own time first, and then in any other that was free and usable. She
   // is the judge of whether the Moon spoiled them, so moonlit time will do as a last resort.
-  held = spans.before(schedule.spans_of(earlier), now)
-  own = earlier + @former_plans.filter(booking => booking.cell == cell)
-  clear = own.flat_map(booking => booking.clear_runs(@clouds))
+  leftovers = @leftover_time(cell)
+  held = spans.before(spans.joined(schedule.spans_of(earlier) + leftovers), now)
+  former = @former_plans.filter(booking => booking.cell == cell)
+  clear = spans.joined(earlier.flat_map(booking => booking.clear_runs(@clouds)) + leftovers)
+    + former.flat_map(booking => booking.clear_runs(@clouds))
     + @usable(night_sky, cell.row.target, cell.row.filter)
   good = Kind { cell, status: :good, exposure }
   spoiled = Kind { cell, status: :spoiled, exposure }
@@ -470,7 +514,7 @@ fn Plan.packing(
     spoiled: Batch.open(
       spoiled,
       @room(night_sky, rest, spoiled, held, now),
-      best: schedule.spans_of(own),
+      best: held + schedule.spans_of(former),
     ),
     others: @batches(night_sky, rest, now),
     planned: rest.select(
@@ -734,6 +778,7 @@ pub fn Plan.remove_target(edit self, id: TargetId) {
 
   @targets.retain(target => target.id != id)
   @former_plans.retain(booking => booking.cell.row.target != id)
+  @leftovers.retain(each => each.cell.row.target != id)
   _ = @schedule.release(booking => booking.cell.row.target == id)
 }
 
@@ -770,6 +815,7 @@ pub fn Plan.remove_goal(edit self, row: Row) {
 
   @targets[@position(row.target)].goals.retain(goal => goal.filter != row.filter)
   @former_plans.retain(booking => booking.cell.row != row)
+  @leftovers.retain(each => each.cell.row != row)
   _ = @schedule.release(booking => booking.cell.row == row)
 }
 

@@ -250,3 +250,24 @@ test "a cell's former time outlasts a restart, but not its filter or its target"
   if each(false, true) { plan.remove_target(1) } else { plan.remove_goal(orion_red) }
   expect plan.former_plans.is_empty()
 }
+
+test "what a log rounds off outlasts a restart, but not a cloud, another count or its row" {
+  var earlier = assigned()
+  earlier.set_goal(1, Goal { ..earlier.goal(orion_red), exposure: 120 }, at(18, 19))
+  (offer, now) = (Outcome { good: 3, spoiled: 0, exposure: 120 }, at(18, 21))
+  earlier.log(sky_after(0), orion_red, offer, now)
+
+  var plan = json.decode_saved<Plan>(json.encode(earlier))
+  cell = Cell { row: orion_red, night: garden.tonight }
+  odd_minute = Span { start: at(18, 20), end: now }
+  expect plan.leftover_time(cell) == [odd_minute] and plan.schedule.progress(orion_red) == 3 * 120
+
+  match each(0..4) {
+    0 => plan.add_cloud(odd_minute, now)
+    1 => plan.log(sky_after(0), orion_red, Outcome { ..offer, good: 2 }, now)
+    2 => plan.remove_goal(orion_red)
+    else => plan.remove_target(1)
+  }
+
+  expect plan.leftover_time(cell).is_empty()
+}

@@ -115,6 +115,11 @@ pub fn Booking.split(self, now: Instant) -> (Booking?, Booking?) {
 // Returns the exposures that aren't over at `now`, including one that's under way.
 pub fn Booking.unfinished(self, now: Instant) -> Booking? { @split(now - @exposure + 1).1 }
 
+// All of a logged booking's time, or that of the planned exposures that are over.
+pub fn Booking.time_taken(self, now: Instant) -> Span? {
+  if @status.is_logged { @span } else { @split(now - @exposure + 1).0?.span }
+}
+
 // Returns the bookings that pass the test, earliest first.
 pub fn Schedule.select(self, test: fn(Booking) -> Bool) -> List<Booking> {
   @bookings.filter(test).sorted_by(booking => booking.span.start)

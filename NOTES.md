@@ -1,13 +1,7 @@
 # Notes
 
 ## Open questions
-- **Where can a log go once a later tree or wall hides its target?** It keeps the time that it holds,
-  and can move only to time that's in view now. So a cloud over a wholly hidden log spoils it, though
-  it would have moved before the wall was entered, and its count can't be corrected upward. The plan
-  doesn't remember earlier horizons or sites. It could keep each with the date that it was entered.
-- **Is the packing rule good enough for a full night with no timetable?** If she shoots several cells
-  back to back from dusk to dawn, and hadn't planned them here, a true log is often refused. A search
-  would accept more of them, but wouldn't be the one simple rule that was asked for.
+None.
 
 ## Rules that must always hold
 1. Time counts only while the sky is dark and the target clears my own horizon.
@@ -46,8 +40,10 @@
 - The cell's exposures that weren't over when the log form opened stay planned, unless a log takes some
   of their time. One that's under way can't be logged until it's over, and never blocks a log.
 - If an edited file gives a cell logs of two exposure lengths, a cloud treats each as a log of its own.
-- Logged times are estimates, and move within their night by README.md's rule. A log may always use
-  the time that it holds, even if a later tree or site would rule that out.
+- Logged times are estimates, and move within their night by README.md's one packing rule. There's no
+  search, even on a full night that had no timetable.
+- A log that a later tree, wall or site hides keeps the time that it holds. It can't be corrected upward
+  into hidden time, and a cloud that leaves it no room spoils it and says so.
 - A saved log that reaches into the future keeps its counts until she corrects it.
 - The log form offers what's logged, and the planned exposures that are over. If those have several
   lengths, it offers their time in exposures of the shortest. What an accepted offer rounds off isn't
@@ -67,8 +63,6 @@
 - While the Moon is up, a target has to be as far from it as README.md says. A Moon that's behind a
   tree still counts as up.
 - Deleting a target or a filter deletes its logs, after asking. Undo goes back 100 changes, within a run.
-- In a latitude or a declination, a last `s` means seconds if it's written like the `m` before it, as in
-  `41d16m09s`, and otherwise south.
 - A goal is at most 10,000 hours, and an exposure is 1 to 86,400 whole seconds.
 - If something else has changed the file, she chooses between reading it again and overwriting it. A
   failed save is retried, and a plan that's still unsaved at the end is printed, with exit code 1.

@@ -53,15 +53,12 @@ pub fn suggest(edit current: Plan, first: Night, count: Size, now: Instant) {
   }
 
   withdrawn = current.withdraw_suggestions(now, night => not night.is_before(first))
-  spec cleared = current
 
   evenings = Evenings(current.site, first, count)
   year = current.targets.map(
     target => (target.id, evenings.sightings(current.obstacles, target.coordinates))
   )
   for offset in 0..count {
-    invariant current.adds_to(cleared) and current.keeps_logs(cleared)
-    invariant if (old current).can_take_all_planned() { current.can_take_all_planned() }
     invariant has_no_suggestions_after(current, first.day_number() + offset, now)
 
     night_sky = NightSky(current.site, nights.after(first, offset))

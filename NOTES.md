@@ -1,7 +1,10 @@
 # Notes
 
 ## Open questions
-None.
+- Is a gap needed across noon? The ticket needs none before a night's first exposure, but in the polar
+  night that can come straight after the last one of the night before. Rule 12 wins, so there's a gap.
+- Does a change of gear move a planned exposure away from a log? It does if that gap has grown, or
+  logging just before the change would alter her count (rule 11).
 
 ## Rules that must always hold
 1. Time counts only while the sky is dark and the target clears my own horizon.
@@ -18,16 +21,33 @@ None.
 10. Planning never removes or moves what I've assigned or logged, or a suggestion for an earlier night.
 11. If I follow the timetable and accept each offer, I end with the same count however often I log
     during the night.
+12. Whatever I change, no planned exposure that's still to begin follows another planned one sooner than
+    my gear allows, or overlaps its target's flip.
+13. My gear never changes a log or my progress, and is never the reason that a log is refused.
 
 ## Other rules
 - A night runs from noon to noon by the Sun, so "tonight" is last night until about midday.
 - A target leaves the evening sky on the last night that it clears her horizon between dusk and solar
   midnight, before at least 30 nights on which it doesn't.
 - A picture that can no longer be finished this season is still favored, since these are its last nights.
-- No time is allowed for slewing, focusing or downloading. Exposures follow each other with no gap.
+- Her gear has a pause, a filter change, a slew and a flip, each 0 to 3,600 whole seconds. The gap
+  between two exposures is the longest of the first three that applies, and needn't be usable time. It's
+  kept from every other exposure, and not just from the nearest.
+- A flip begins with the minute in which its target crosses the meridian at its highest.
+- Gaps are never progress, never count toward a goal and are never offered as exposures.
+- A filter's cell allows for pauses and the flip, and the forecast for all four times. A target's own
+  line and its season allow for none.
+- A change of gear moves each planned exposure that hasn't begun later, as far as it has to, and drops it
+  if it would end after its line of the timetable did. Gear that's edited in the file does the same.
+- A run keeps its pauses when her gear gets quicker, and new exposures can be planned inside them.
+- The timetable has one line for a run with only pauses in it, and shows seconds once there are gaps.
+  Before a planned line it names the slew and the filter change that there's time for, and the flip if
+  the target waits for it.
 - The table shows a cell's usable time whatever else is booked, and dims it if none of it is free.
-- Planned exposures go as early as they fit. Time that has gone by can be logged but not planned.
-- What she assigns takes free time first, and then pushes suggestions aside.
+- Planned exposures go as early as they fit, with a gap from whatever is planned or logged. Time that has
+  gone by can be logged but not planned.
+- What she assigns takes free time first, and then pushes aside the suggestions that are in its way or
+  too close.
 - Planning replaces the suggestions for its own nights. What she has assigned, and what's suggested for
   earlier nights, counts toward a goal, unless the night is past and wasn't logged.
 - Planning gives back all the later suggestions that aren't needed, even if it suggested nothing itself.
@@ -51,6 +71,10 @@ None.
 - A log is refused, saying how many fit, if its exposures don't fit in the dark time so far when the
   target was in view, beside the night's other logs. Good ones also have to avoid clouds. Moonlight is
   no bar, since she has seen the result.
+- A log needs no gaps and ignores the flip. It's shown at its cell's planned times if those can hold it,
+  and otherwise with no pauses, as it is if it has several lengths. It isn't spread through another
+  cell's pauses.
+- A log or a cloud never drops a planned exposure for merely being near it.
 - A plan never blocks a log. Other logs move aside if that spares planned exposures. The number that a
   log says it dropped leaves out its own cell's, which it replaces.
 - A cloud drops the planned exposures that it touches, and those that logs then move onto. Exposures
@@ -58,8 +82,9 @@ None.
   brings back nothing that it dropped or spoiled.
 - If a cloud leaves too little room for several logs, those that were shown under it lose exposures,
   and the one that was shown first has the first pick of the room.
-- A change to the site, the horizon or a target drops the planned exposures that no longer fit, and
-  leaves logs alone. A new exposure length divides up the planned time that hasn't begun.
+- A change to the site, the horizon or a target drops the planned exposures that no longer fit, or
+  that the flip now falls on, and leaves logs alone. A new exposure length divides up each line's time
+  that hasn't begun, with pauses.
 - While the Moon is up, a target has to be as far from it as README.md says. A Moon that's behind a
   tree still counts as up.
 - Deleting a target or a filter deletes its logs, after asking. Undo goes back 100 changes, within a run.

@@ -95,8 +95,7 @@ pub fn Packing.layout(self, good: Size, spoiled: Size) -> Schedule? {
 // How many planned exposures lose their time to a layout.
 fn Packing.displaced(self, layout: Schedule) -> Int {
   @planned.sum(booking => {
-    kept = booking.runs_inside(layout.free([booking.span]))
-    booking.count() - spans.exposures_in(kept, booking.exposure)
+    booking.count() - schedule.count_of(booking.runs_inside(layout.free([booking.span])))
   })
 }
 
@@ -199,7 +198,7 @@ fn step_off_plans(layout: Schedule, batch: Batch, plans: [Span]) -> Schedule? {
   }
 
   runs = layout.select(booking => booking.kind() == batch.kind)
-  harmless = runs.flat_map(run => run.runs_inside(spans.without([run.span], plans)))
+  harmless = schedule.spans_of(runs.flat_map(run => run.clear_runs(plans)))
   in_the_way = spans.without(schedule.spans_of(runs), harmless)
   free = layout.free(spans.without(batch.room, plans))
   if in_the_way.is_empty() or spans.exposures_in(free, batch.kind.exposure) == 0 { return none }

@@ -63,7 +63,7 @@ spec fn seconds_planned(bookings: [Booking], site: Site, row: Row, now: Instant)
     if each.cell.row == row
         and not each.status.is_logged
         and now < site.noon(each.cell.night) + 86_400 {
-      each.span.end - each.span.start
+      each.seconds()
     } else {
       0
     }
@@ -504,8 +504,8 @@ fn Plan.packing(
   leftovers = @leftover_time(cell)
   held = spans.before(spans.joined(schedule.spans_of(earlier) + leftovers), now)
   former = @former_plans.filter(booking => booking.cell == cell)
-  clear = spans.joined(earlier.flat_map(booking => booking.clear_runs(@clouds)) + leftovers)
-    + former.flat_map(booking => booking.clear_runs(@clouds))
+  clear = spans.joined(@clear_time(earlier) + leftovers)
+    + @clear_time(former)
     + @usable(night_sky, cell.row.target, cell.row.filter)
   good = Kind { cell, status: :good, exposure }
   spoiled = Kind { cell, status: :spoiled, exposure }
@@ -521,6 +521,10 @@ fn Plan.packing(
       booking => booking.cell.night == cell.night and not booking.status.is_logged
     ),
   }
+}
+
+fn Plan.clear_time(self, bookings: [Booking]) -> List<Span> {
+  schedule.spans_of(bookings.flat_map(booking => booking.clear_runs(@clouds)))
 }
 
 // A batch for each kind of exposure that `rest` has logged on this night.
@@ -848,7 +852,7 @@ pub fn Plan.trim_planned(edit self) {
     night_sky = NightSky(@site, night)
     for booking in bookings {
       usable = @usable(night_sky, booking.cell.row.target, booking.cell.row.filter)
-      @schedule.fill(booking, booking.runs_inside(usable))
+      for run in booking.runs_inside(usable) { @schedule.restore(run) }
     }
   }
 }

@@ -4,7 +4,7 @@ part proofs/schedule
 import json { Json }
 import ./filters { Filter }
 import ./nights { Night }
-import ./spans { Exposure, Instant, Span, are_apart, is_inside }
+import ./spans { Delay, Exposure, Instant, Span, are_apart, is_inside }
 
 pub type TargetId = Int where 0 <= it < 1 << 53  // Any JSON reader keeps these exact.
 
@@ -21,9 +21,10 @@ pub table Status | is_logged: Bool {
   spoiled        | true
 }
 
-// An unbroken run of exposures.
-pub data Booking { cell: Cell, status: Status, exposure: Exposure, span: Span }
-  where (span.end - span.start) % exposure == 0, "has to hold whole exposures"
+// A run of exposures, with the same pause between each and the next. Its span includes those
+// pauses.
+pub data Booking { cell: Cell, status: Status, exposure: Exposure, span: Span, pause: Delay = 0 }
+  where (span.end - span.start + pause) % (exposure + pause) == 0, "has to hold whole exposures"
 
 // What exposures have in common if they differ only in when they are.
 pub data Kind { cell: Cell, status: Status, exposure: Exposure }
@@ -48,14 +49,23 @@ pub Schedule is Json
 
 pub fn Schedule.new() -> Schedule { Schedule {} }
 
-pub fn Booking.count(self) -> Int { @span.seconds() / @exposure }
+// From the start of one exposure to the start of the next.
+fn Booking.stride(self) -> Int { @exposure + @pause }
+
+pub fn Booking.count(self) -> Int { (@span.seconds() + @pause) / @stride() }
+
+// The time that its exposures take, without the pauses.
+pub fn Booking.seconds(self) -> Int { @count() * @exposure }
 
 pub fn Booking.kind(self) -> Kind { Kind { cell: @cell, status: @status, exposure: @exposure } }
 
 pub fn Kind.spoiled(self) -> Kind { Kind { ..self, status: :spoiled } }
 
-fn Kind.at(self, span: Span) -> Booking {
-  Booking { cell: @cell, status: @status, exposure: @exposure, span }
+pub fn Kind.run(self, start: Instant, count: Size, pause: Delay) -> Booking {
+  require count > 0
+
+  span = Span { start, end: start + count * (@exposure + pause) - pause }
+  Booking { cell: @cell, status: @status, exposure: @exposure, span, pause }
 }
 
 pub fn count_of(bookings: [Booking]) -> Int {
@@ -68,27 +78,43 @@ pub fn count_of(bookings: [Booking]) -> Int {
   bookings.sum(booking => booking.count())
 }
 
-pub fn seconds_of(bookings: [Booking]) -> Int { bookings.sum(booking => booking.span.seconds()) }
+pub fn seconds_of(bookings: [Booking]) -> Int { bookings.sum(booking => booking.seconds()) }
 
 pub fn spans_of(bookings: [Booking]) -> List<Span> { bookings.map(booking => booking.span) }
 
-// Returns the runs of this booking's exposures that lie wholly inside one of `periods`.
-pub fn Booking.runs_inside(self, periods: [Span]) -> List<Span> {
-  claim every run in result { is_inside(run, @span) and spans.holds(periods, run) }
+// Returns its first `count` exposures, and then the others.
+pub fn Booking.cut(self, count: Int) -> (Booking?, Booking?) {
+  if count <= 0 { return (none, self) }
+  if count >= @count() { return (self, none) }
 
-  var runs = List<Span>()
+  boundary = @span.start + count * @stride()
+  (
+    Booking { ..self, span: Span { start: @span.start, end: boundary - @pause } },
+    Booking { ..self, span: Span { start: boundary, end: @span.end } },
+  )
+}
+
+// Returns the runs of this booking's exposures that lie wholly inside one of `periods`.
+pub fn Booking.runs_inside(self, periods: [Span]) -> List<Booking> {
+  claim every run in result {
+    is_inside(run.span, @span) and spans.holds(periods, run.span)
+  }
+
+  var runs = List<Booking>()
   for piece in spans.within(periods, @span) {
-    start = @span.start + (piece.start - @span.start).round_up(@exposure)
-    end = @span.start + (piece.end - @span.start) / @exposure * @exposure
-    if start < end { runs.push(Span { start, end }) }
+    start = @span.start + (piece.start - @span.start).round_up(@stride())
+    end = @span.start + (piece.end + @pause - @span.start) / @stride() * @stride() - @pause
+    if start < end { runs.push(Booking { ..self, span: Span { start, end } }) }
   }
 
   runs
 }
 
 // The runs of its exposures that no cloud touches.
-pub fn Booking.clear_runs(self, clouds: [Span]) -> List<Span> {
-  claim every run in result { is_inside(run, @span) and spans.avoids(run, clouds) }
+pub fn Booking.clear_runs(self, clouds: [Span]) -> List<Booking> {
+  claim every run in result {
+    is_inside(run.span, @span) and spans.avoids(run.span, clouds)
+  }
 
   @runs_inside(spans.without([@span], clouds))
 }
@@ -101,15 +127,7 @@ pub fn Booking.split(self, now: Instant) -> (Booking?, Booking?) {
   claim if result.1 is some(part) { part.kind() == @kind() and is_inside(part.span, @span) }
   claim if result.0 is some(part) { part.has_all_begun(now) }
 
-  if now <= @span.start { return (none, self) }
-
-  boundary = @span.start + (now - @span.start).round_up(@exposure)
-  if boundary >= @span.end { return (self, none) }
-
-  (
-    Booking { ..self, span: Span { start: @span.start, end: boundary } },
-    Booking { ..self, span: Span { start: boundary, end: @span.end } },
-  )
+  @cut((now - @span.start).ceil_div(@stride()))
 }
 
 // Returns the exposures that aren't over at `now`, including one that's under way.
@@ -125,9 +143,7 @@ pub fn Schedule.select(self, test: fn(Booking) -> Bool) -> List<Booking> {
   @bookings.filter(test).sorted_by(booking => booking.span.start)
 }
 
-pub spec fn seconds_booked(bookings: [Booking]) -> Int {
-  bookings.sum(each => each.span.end - each.span.start)
-}
+pub spec fn seconds_booked(bookings: [Booking]) -> Int { bookings.sum(each => each.seconds()) }
 
 pub spec fn is_busy(bookings: [Booking], span: Span) -> Bool {
   any each in bookings { each.span.overlaps(span) }
@@ -155,13 +171,13 @@ pub fn Schedule.progress(self, row: Row) -> Int {
   claim result == good_seconds(@bookings, row)
 
   @bookings.sum(booking => {
-    if booking.cell.row == row and booking.status is :good { booking.span.seconds() } else { 0 }
+    if booking.cell.row == row and booking.status is :good { booking.seconds() } else { 0 }
   })
 }
 
 pub spec fn good_seconds(bookings: [Booking], row: Row) -> Int {
   bookings.sum(each => {
-    if each.cell.row == row and each.status == :good { each.span.end - each.span.start } else { 0 }
+    if each.cell.row == row and each.status == :good { each.seconds() } else { 0 }
   })
 }
 
@@ -174,7 +190,7 @@ pub spec fn good_seconds_elsewhere(bookings: [Booking], cell: Cell) -> Int {
 pub spec fn seconds_in(bookings: [Booking], kind: Kind) -> Int {
   bookings.sum(each => {
     if each.cell == kind.cell and each.status == kind.status and each.exposure == kind.exposure {
-      each.span.end - each.span.start
+      each.seconds()
     } else {
       0
     }
@@ -378,15 +394,15 @@ pub fn Schedule.spoil(edit self, good: Kind, clouds: [Span]) {
       every other in @bookings { are_apart(each.span, other.span) }
     }
 
-    left -= @grade(good, booking.span, clouds, left)
+    left -= @grade(good, booking, clouds, left)
   }
 }
 
-// Fills free time with up to `wanted` good exposures that avoid the clouds, and with spoiled ones
-// around them. Returns how many are good.
-fn Schedule.grade(edit self, good: Kind, time: Span, clouds: [Span], wanted: Size) -> Size {
+// Puts back a released run, with up to `wanted` of its exposures that avoid the clouds good, and
+// the others spoiled. Returns how many are good.
+fn Schedule.grade(edit self, good: Kind, run: Booking, clouds: [Span], wanted: Size) -> Size {
   proved require good.status == :good
-  proved require every each in @bookings { are_apart(each.span, time) }
+  proved require every each in @bookings { are_apart(each.span, run.span) }
 
   claim result <= wanted
   claim every kind: Kind {
@@ -395,7 +411,7 @@ fn Schedule.grade(edit self, good: Kind, time: Span, clouds: [Span], wanted: Siz
         + if kind == good {
           result * good.exposure
         } else if kind == good.spoiled() {
-          time.seconds() - result * good.exposure
+          run.seconds() - result * good.exposure
         } else {
           0
         }
@@ -403,20 +419,20 @@ fn Schedule.grade(edit self, good: Kind, time: Span, clouds: [Span], wanted: Siz
 
   claim every each in @bookings {
     (old @bookings).has(each)
-      or (is_inside(each.span, time)
+      or (is_inside(each.span, run.span)
         and (each.kind() == good.spoiled()
           or (each.kind() == good and spans.avoids(each.span, clouds))))
   }
 
-  var from = time.start, kept = 0
-  while from < time.end {
+  var left: Booking? = run, kept = 0
+  while left is some(rest) {
     invariant every kind: Kind {
       seconds_in(@bookings, kind)
         == seconds_in(old @bookings, kind)
           + if kind == good {
             kept * good.exposure
           } else if kind == good.spoiled() {
-            from - time.start - kept * good.exposure
+            run.seconds() - (left?.seconds() else 0) - kept * good.exposure
           } else {
             0
           }
@@ -424,43 +440,27 @@ fn Schedule.grade(edit self, good: Kind, time: Span, clouds: [Span], wanted: Siz
 
     invariant every each in @bookings {
       (old @bookings).has(each)
-        or (is_inside(each.span, time)
-          and each.span.end <= from
+        or (is_inside(each.span, run.span)
+          and each.span.end <= (left?.span.start else run.span.end)
           and (each.kind() == good.spoiled()
             or (each.kind() == good and spans.avoids(each.span, clouds))))
     }
 
-    rest = good.at(Span { start: from, end: time.end })
-    run = spans.fit(rest.clear_runs(clouds), good.exposure, wanted - kept).first()
-    next = if run is some(clear) and clear.start == from {
-      kept += clear.seconds() / good.exposure
-      good.at(clear)
-    } else {
-      good.spoiled().at(Span { start: from, end: run?.start else time.end })
+    clear = if kept < wanted { rest.clear_runs(clouds).first() } else { none }
+    is_good = clear?.span.start == rest.span.start
+    (next, later) = match clear {
+      some(first) if is_good => rest.cut(min(first.count(), wanted - kept))
+      some(first) => rest.split(first.span.start)
+      none => (rest, none)
     }
 
-    @bookings.push(next)
-    from = next.span.end
+    part = next else panic("each turn takes an exposure")
+    if is_good { kept += part.count() }
+    @bookings.push(Booking { ..part, status: if is_good { :good } else { :spoiled } })
+    left = later
   }
 
   kept
-}
-
-// Books as much of `periods` as is free, for the same purpose as `like`.
-pub fn Schedule.fill(edit self, like: Booking, periods: [Span]) {
-  claim every each in @bookings {
-    (old @bookings).has(each) or (each.kind() == like.kind() and spans.holds(periods, each.span))
-  }
-
-  claim if not like.status.is_logged { logs(@bookings) == logs(old @bookings) }
-
-  _ = @book(
-    like.cell,
-    like.status,
-    like.exposure,
-    periods,
-    spans.exposures_in(periods, like.exposure),
-  )
 }
 
 // Puts back those of a released booking's exposures whose time is still free.
@@ -472,7 +472,7 @@ pub fn Schedule.restore(edit self, booking: Booking) {
 
   claim if not booking.status.is_logged { has_same_logs(@bookings, old @bookings) }
 
-  @fill(booking, booking.runs_inside(@free([booking.span])))
+  @bookings.extend(booking.runs_inside(@free([booking.span])))
 }
 
 pub fn Schedule.count(self, kind: Kind) -> Int {
@@ -500,7 +500,7 @@ pub fn Schedule.release_upcoming(
     each => not each.status.is_logged and each.span.end > now and test(each)
   ) {
     (begun, upcoming) = booking.split(now)
-    if begun is some(part) { @fill(part, [part.span]) }
+    if begun is some(part) { @restore(part) }
     if upcoming is some(part) { released.push(part) }
   }
 
@@ -620,6 +620,8 @@ fn Schedule.joined(self) -> Schedule {
 
     if whole.last() is some(last)
         and last.kind() == booking.kind()
+        and last.pause == 0
+        and booking.pause == 0
         and last.span.end == booking.span.start {
       whole[whole.size - 1] = Booking { ..last, span: Span { ..last.span, end: booking.span.end } }
     } else {

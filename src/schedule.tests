@@ -36,7 +36,7 @@ test "an exposure that's under way isn't released as upcoming" {
 
 test "an exposure that's cut at either end doesn't survive" {
   booking = Booking { cell: red, status: :assigned, exposure: 100, span: span(50, 1050) }
-  expect booking.runs_inside([span(0, 349), span(351, 500), span(650, 2000)])
+  expect spans_of(booking.runs_inside([span(0, 349), span(351, 500), span(650, 2000)]))
     == [span(50, 250), span(650, 1050)]
 }
 
@@ -67,4 +67,45 @@ test "booking takes as many as fit" (requests: List<(Small, Small, Small, Small)
     expect schedule.book(red, :assigned, exposure, [span(start, start + length)], wanted)
       == expected
   }
+}
+
+// The time of each exposure.
+fn exposures(bookings: [Booking]) -> List<Span> {
+  var found = List<Span>()
+  for booking in bookings {
+    for start in booking.span.start..booking.span.end by booking.exposure + booking.pause {
+      found.push(span(start, start + booking.exposure))
+    }
+  }
+
+  found
+}
+
+test "a run with pauses is counted and cut as its exposures would be, one by one" (
+  exposure: Small,
+  pause: Small,
+  count: Small,
+  from: u8,
+  length: Small,
+) {
+  run = Kind { cell: red, status: :assigned, exposure }.run(10, count, pause - 1)
+  all = exposures([run])
+  expect all.size == count and run.count() == count and run.seconds() == count * exposure
+
+  cloud = span(from, Int(from) + length)
+  expect exposures(run.clear_runs([cloud])) == all.filter(each => not each.overlaps(cloud))
+  expect exposures([run.split(from).0].filter_map(part => part))
+    == all.filter(each => each.start < from)
+  expect exposures([run.unfinished(from)].filter_map(part => part))
+    == all.filter(each => each.end > from)
+}
+
+test "a cloud in a pause spoils nothing, and one on an exposure spoils just that" {
+  (cloud, spoiled) = each((span(100, 120), 0), (span(100, 121), 1))
+  good = Kind { cell: red, status: :good, exposure: 100 }
+  run = good.run(0, 5, 20)
+  var schedule = Schedule { bookings: [run] }
+  schedule.spoil(good, [cloud])
+  expect exposures(schedule.select(_ => true)) == exposures([run])
+  expect schedule.progress(red.row) == 500 - spoiled * 100
 }

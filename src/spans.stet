@@ -7,6 +7,9 @@ pub type Instant = Int where -62_167_219_200 <= it <= 253_402_300_799
 // The seconds that one exposure takes. It can't outlast a night.
 pub type Exposure = Int where 1 <= it <= 86_400
 
+// The seconds that her gear needs for something, such as between two exposures.
+pub type Delay = Int where 0 <= it <= 3600
+
 // It includes its start and leaves out its end.
 pub data Span { start: Instant, end: Instant } where start < end, "has to end after it starts"
 

@@ -12,6 +12,9 @@ const tolerance = 0.02
 // The program looks a year ahead for a season without allowing for that year's precession.
 const season_tolerance = 0.05
 
+// The sky turns this far in 7 seconds.
+const crossing_tolerance = 0.03
+
 // The program's Moon is good to about 0.3°. The distance that it asks for can be off by half as
 // much again, since that depends on the phase.
 const moon_tolerance = 0.4
@@ -159,6 +162,18 @@ pub fn verdict(current: Plan, row: Row, moment: Int) -> Verdict {
   if seen is :unusable { return seen }
 
   both(seen, escapes_moon(current.site.place, target, row.filter, moment))
+}
+
+// Whether a target crosses the meridian at its highest in the minute from `moment`.
+pub fn crosses(place: Place, target: Coordinates, moment: Int) -> Verdict {
+  (before, after) = (star(place, target, moment), star(place, target, moment + 60))
+  (east, west) = (eastward(before, target), -eastward(after, target))
+  both(judge(east, crossing_tolerance), judge(west, crossing_tolerance))
+}
+
+// The degrees that the sky has to turn for a star to reach the meridian, when that's near.
+fn eastward(seen: Position, target: Coordinates) -> F64 {
+  (sin(seen.azimuth) * cos(seen.altitude) / cos(target.declination)).to_degrees()
 }
 
 // Whether a target is in view at any fifth minute from `noon` to midnight.

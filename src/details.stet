@@ -84,7 +84,9 @@ fn cell_summary(state: App, line: Line) -> Text {
   }
 
   exposure = state.plan.goal(row).exposure
-  "{day}: {tally(state, row)}{spans.exposures_in(usable, exposure)} × {exposure}s fit in {times}"
+  workable = state.plan.workable(state.outlook.sky(state.night), row)
+  count = spans.paced_exposures_in(workable, exposure, state.plan.gear.pause)
+  "{day}: {tally(state, row)}{count} × {exposure}s fit in {times}"
 }
 
 // As in "48 good · 12 spoiled · ".

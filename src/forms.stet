@@ -3,13 +3,14 @@ part log_forms
 
 import zone { Zone }
 import ./filters { Filter }
+import ./gear { Gear }
 import ./horizon { Height, Obstacle }
 import ./nights { Darkness, Night, NightSky, Site }
 import ./notation
 import ./plan { Plan }
 import ./schedule { Cell, Outcome, Row, TargetId }
 import ./sky { Coordinates, Place }
-import ./spans { Exposure, Instant, Span }
+import ./spans { Delay, Exposure, Instant, Span }
 import ./targets { Goal, Target, Wanted }
 
 // A field that's left blank takes its default.
@@ -17,6 +18,7 @@ pub data Field { label: Text, hint: Text, default: Text = "", typed: Text = "" }
 
 pub type Purpose =
   | site
+  | gear
   | new_target
   | target(TargetId)
   | new_goals(TargetId)
@@ -43,6 +45,7 @@ fn invalid(field: Size, message: Str) -> Invalid { Invalid { field, message } }
 pub fn Form.apply(self, edit draft: Plan, now: Instant, local: Zone) -> Text {
   match @purpose {
     :site => @apply_site(edit draft)
+    :gear => @apply_gear(edit draft)
     :new_target => {
       id = draft.add_target(@target_name(), @coordinates())
       @add_goals(edit draft, id, 3, now)
@@ -97,6 +100,40 @@ fn Form.apply_site(self, edit draft: Plan) -> Text {
 
   draft.set_site(Site { place: Place { latitude, longitude }, darkness })
   "Your site is set. Press h to enter the roofs and trees around it."
+}
+
+pub fn gear_times(current: Gear) -> Form {
+  Form {
+    purpose: :gear,
+    title: "How long does your gear take?",
+    fields: [
+      delay_field("Pause", "after each exposure, to download it", current.pause),
+      delay_field("Filter change", "to change to another filter", current.filter_change),
+      delay_field("Slew", "to turn to another target and focus", current.slew),
+      delay_field("Flip", "to flip the mount at the meridian", current.flip),
+    ],
+  }
+}
+
+fn delay_field(label: Str, reason: Str, default: Delay) -> Field {
+  Field { label, hint: "The seconds that it needs {reason}", default: "{default}" }
+}
+
+fn Form.apply_gear(self, edit draft: Plan) -> Text {
+  draft.set_gear(Gear {
+    pause: @delay_at(0),
+    filter_change: @delay_at(1),
+    slew: @delay_at(2),
+    flip: @delay_at(3),
+  })
+
+  "Your gear is set."
+}
+
+fn Form.delay_at(self, field: Size) -> Delay {
+  some(some(delay)) = @answer(field).parse_digits(10).map(seconds => Delay.of(seconds))
+    else fail invalid(field, "Give a whole number of seconds, from 0 to 3600.")
+  delay
 }
 
 pub fn obstacle(current: Plan, position: Size?) -> Form {

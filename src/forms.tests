@@ -120,10 +120,12 @@ test "each form for a change accepts the values that it starts from" (
   any_site: Site,
   star: Coordinates,
   any_goal: Goal,
+  any_gear: Gear,
   power: Power,
 ) {
   var current = Plan(any_site)
   expect_accepted(site(any_site), current)
+  expect_accepted(gear_times(any_gear), current)
 
   for coordinates in [star, Coordinates { ..star, right_ascension: 24.0 - hair(power) }] {
     id = current.add_target("Star", coordinates)

@@ -172,11 +172,11 @@ fn goal_cell(state: App, cell: Cell) -> (Text, Style) {
   if not bookings.is_empty() { return booked_cell(bookings, state.now) }
 
   exposure = state.plan.goal(cell.row).exposure
-  usable = state.plan.usable(state.outlook.sky(cell.night), cell.row.target, cell.row.filter)
-  count = spans.exposures_in(usable, exposure)
+  workable = state.plan.workable(state.outlook.sky(cell.night), cell.row)
+  count = spans.paced_exposures_in(workable, exposure, state.plan.gear.pause)
   if count == 0 { return ("·", styles.muted) }
 
-  can_assign = spans.exposures_in(state.plan.still_free(usable, state.now), exposure) > 0
+  can_assign = spans.exposures_in(state.plan.still_free(workable, state.now), exposure) > 0
   (duration(count * exposure), if can_assign { styles.plain } else { styles.muted })
 }
 

@@ -5,6 +5,7 @@ import server/scenarios {
   HostProcess, becomes_true, read_file, run_command, start_command, write_file,
 }
 import ./garden
+import ./gear { Gear }
 import ./plan { Plan }
 
 fn on_machine(scene: fn()) { scenarios.run(main, autostart: false, scene) }
@@ -159,5 +160,30 @@ test "whatever fails during a save, the file holds the old plan or the new one" 
     })
 
     expect [40.0, 51.5].has(saved_latitude()) and saved("garden.json").targets.size == 2
+  })
+}
+
+// As the version before gear saved it.
+const old_file = """
+  \{"site":\{"place":\{"latitude":51.5,"longitude":-0.1},"darkness":18},"obstacles":[],"targets":[
+  \{"id":1,"name":"M42","coordinates":\{"right_ascension":5.588,"declination":-5.39},"goals":[
+  \{"filter":"red","wanted":14400,"exposure":300}]}],"clouds":[],"schedule":\{"bookings":[
+  \{"cell":\{"row":\{"target":1,"filter":"red"},"night":"2027-01-09"},"status":"assigned",
+  "exposure":300,"span":\{"start":1799518440,"end":1799532840}}]},"former_plans":[],"leftovers":[]}
+  """
+
+test "an old plan opens with four zeros, and her gear outlasts a restart" with scenarios {
+  on_machine(() => {
+    write_file("garden.json", old_file)
+    first = open_garden()
+    press(first, "g", "Slew           0")
+    expect saved("garden.json").gear == Gear {}
+    expect garden.timetable(saved("garden.json")) == ["18:14-22:14 M42 R assigned"]
+    press(first, "20\r60\r300\r\r", "Your gear is set.")
+    first.type_text("q")
+    expect first.wait_for_exit(1s) == 0
+
+    press(open_garden(), "g", "Slew           300")
+    expect saved("garden.json").gear == Gear { pause: 20, filter_change: 60, slew: 300 }
   })
 }

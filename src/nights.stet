@@ -6,7 +6,7 @@ import time
 import ./filters { Filter }
 import ./horizon { Obstacle }
 import ./sky { Coordinates, Direction, Moon, Orientation, Place }
-import ./spans { Instant, Span }
+import ./spans { Delay, Instant, Span }
 
 // A night runs from noon to noon by the Sun, and is known by the date on which it starts.
 pub type Night = time.Date
@@ -65,6 +65,22 @@ pub fn Site.night_at(self, moment: Instant) -> Night {
 
 pub fn after(night: Night, count: Int) -> Night {
   night.plus_days(count) else panic("nights are far from the ends of the calendar")
+}
+
+// The start of the minute in which a target is at its highest, for the first or the second time. It
+// looks from an hour before the night, since a flip that began then could reach into it.
+fn Site.crossing(self, night: Night, target: Coordinates, skipped: Size) -> Int {
+  from = @window(night).start - 3600
+  minutes = (sky.seconds_to_meridian(@place, target, from, skipped) / 60.0).floor()
+  from + 60 * (minutes.to_int(0, 2 * minutes_per_day) else panic("the stars turn once a day"))
+}
+
+// The flips that can touch this night, if each takes `length` seconds.
+pub fn Site.flips(self, night: Night, target: Coordinates, length: Delay) -> List<Span> {
+  if length == 0 { return [] }
+
+  (first, second) = (@crossing(night, target, 0), @crossing(night, target, 1))
+  [Span { start: first, end: first + length }, Span { start: second, end: second + length }]
 }
 
 pub fn Site.is_dark(self, orientation: Orientation, moment: Instant) -> Bool {

@@ -3,6 +3,7 @@ part proofs/plan
 
 import json { Json }
 import ./filters { Filter }
+import ./gear { Gear }
 import ./horizon { Obstacle }
 import ./nights { Night, NightSky, Site }
 import ./packing { Batch, Packing, seconds_wanted }
@@ -15,6 +16,7 @@ import ./targets { Goal, Target }
 
 pub type Plan {
   pub readonly site: Site,
+  pub readonly gear: Gear = Gear {},
   pub readonly obstacles: List<Obstacle> = [],
   pub readonly targets: List<Target> = [],
   pub readonly clouds: List<Span> = [],
@@ -188,6 +190,16 @@ pub fn Plan.usable(self, night_sky: NightSky, id: TargetId, filter: Filter?) -> 
   claim spans.are_in_order(result)
 
   spans.without(night_sky.usable(@obstacles, @target(id).coordinates, filter), @clouds)
+}
+
+pub fn Plan.flips(self, cell: Cell) -> List<Span> {
+  @site.flips(cell.night, @target(cell.row.target).coordinates, @gear.flip)
+}
+
+// The usable periods in which the mount isn't flipping.
+pub fn Plan.workable(self, night_sky: NightSky, row: Row) -> List<Span> {
+  usable = @usable(night_sky, row.target, row.filter)
+  spans.without(usable, @flips(Cell { row, night: night_sky.night }))
 }
 
 // The parts of `periods` that are still to come, and in which the telescope has nothing to do.
@@ -829,6 +841,13 @@ pub fn Plan.set_site(edit self, site: Site) {
 
   @site = site
   @trim_planned()
+}
+
+pub fn Plan.set_gear(edit self, changed: Gear) {
+  claim if (old self).can_take_all_planned() { @can_take_all_planned() }
+  claim @keeps_logs(old self)
+
+  @gear = changed
 }
 
 pub fn Plan.set_obstacles(edit self, take obstacles: List<Obstacle>) {

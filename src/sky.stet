@@ -34,6 +34,7 @@ type Angle { sin: F64, cos: F64 }
 const obliquity = 23.436
 const precession_per_century = 1.397
 const days_per_century = 36_525.0
+const degrees_per_day = 360.985_647_366_29  // How far the stars turn.
 
 fn Angle.new(degrees: F64) -> Angle { Angle { sin: sin(degrees), cos: cos(degrees) } }
 
@@ -92,9 +93,20 @@ fn moon_direction(time: Instant) -> Direction {
   Direction(longitude, latitude).tilted(obliquity)
 }
 
+// The right ascension that's on the meridian.
+fn sidereal_angle(place: Place, time: Instant) -> F64 {
+  280.460_618_37 + degrees_per_day * days(time) + place.longitude
+}
+
+// The seconds from `time` until a star is at its highest, if `skipped` such crossings go by first.
+pub fn seconds_to_meridian(place: Place, star: Coordinates, time: Instant, skipped: Size) -> F64 {
+  direction = star.direction(time)
+  ahead = direction.y.atan2(direction.x).to_degrees() - sidereal_angle(place, time)
+  (ahead.floor_mod(360.0) + F64(skipped) * 360.0) / degrees_per_day * 86_400.0
+}
+
 pub fn Orientation.new(place: Place, time: Instant) -> Orientation {
-  sidereal = 280.460_618_37 + 360.985_647_366_29 * days(time) + place.longitude
-  Orientation { latitude: Angle(place.latitude), sidereal: Angle(sidereal) }
+  Orientation { latitude: Angle(place.latitude), sidereal: Angle(sidereal_angle(place, time)) }
 }
 
 pub fn Orientation.locate(self, direction: Direction) -> Bearing {

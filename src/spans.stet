@@ -164,6 +164,24 @@ pub fn exposures_in(periods: [Span], exposure: Exposure) -> Int {
   periods.sum(period => period.seconds() / exposure)
 }
 
+// How many exposures fit if each is followed by a pause, which can run on outside the periods.
+pub fn paced_exposures_in(periods: [Span], exposure: Exposure, pause: Delay) -> Int {
+  claim if pause == 0 and are_in_order(periods) {
+    result == periods.sum(period => (period.end - period.start) / exposure)
+  }
+
+  var total = 0, ready = Int.min_value()
+  for period in periods {
+    start = max(period.start, ready)
+    count = (period.end + pause - start) / (exposure + pause)
+    if count > 0 {
+      (total, ready) = (total + count, start + count * (exposure + pause))
+    }
+  }
+
+  total
+}
+
 // Places up to `wanted` exposures as early as they'll go, and returns each unbroken run of them.
 pub fn fit(periods: [Span], exposure: Exposure, wanted: Size) -> List<Span> {
   claim every run in result {

@@ -46,3 +46,21 @@ test "cutting agrees with looking at each second" (
     expect has_second(before(periods, 30), time) == (has_second(periods, time) and time < 30)
   }
 }
+
+test "a pause runs on between periods, and none is needed after the last exposure" (
+  drawn: List<(Tick, Length)>,
+  exposure: Length,
+  pause: Tick,
+) {
+  periods = joined(spans_of(drawn))
+  var count = 0, time = 0
+  while time < 60 {
+    if periods.any(period => period.start <= time and time + exposure <= period.end) {
+      (count, time) = (count + 1, time + exposure + pause)
+    } else {
+      time += 1
+    }
+  }
+
+  expect paced_exposures_in(periods, exposure, pause) == count
+}

@@ -100,3 +100,18 @@ test "each filter keeps its distance as the Moon goes through Taurus" {
     }
   }
 }
+
+test "a flip begins with each minute in which its target is at its highest" (seed: Int) {
+  var rng = random.new(seed)
+  var current = draw_garden(edit rng)
+  (site, night) = (current.site, nights.after(tonight, rng.below(3650)))
+  row = draw_row(edit current, edit rng)
+  star = current.target(row.target).coordinates
+  (flips, window) = (site.flips(night, star, 3600), site.window(night))
+  expect flips.any(flip => window.has(flip.start)) and site.flips(night, star, 0).is_empty()
+  for moment in window.start - 3600..window.end by 60 {
+    verdict = almanac.crosses(site.place, star, moment)
+    is_flip = flips.has(Span { start: moment, end: moment + 3600 })
+    expect verdict is :borderline or is_flip == (verdict is :usable)
+  }
+}

@@ -92,6 +92,7 @@ fn shortcuts(edit state: App) {
   if ui.is_pressed(:char(']')) { state.go_to(nights.after(state.night, 7)) }
   if ui.is_pressed(:char('.')) { state.go_to(state.tonight()) }
   if ui.is_pressed(:char('s')) { state.form = forms.site(state.plan.site) }
+  if ui.is_pressed(:char('g')) { state.form = forms.gear_times(state.plan.gear) }
   if ui.is_pressed(:char('h')) { state.popup = :horizon(0) }
   if ui.is_pressed(:char('t')) { state.popup = :timetable }
   if ui.is_pressed(:char('?')) { state.popup = :help }
@@ -148,10 +149,11 @@ fn form_dialog(edit state: App) {
   ui.dialog("form", copy form.title, width: :fixed(64), () => {
     var hint = ""
     last = form.fields.size - 1
+    longest = form.fields.map(field => field.label.size).max() else 0
     for at in 0..=last {
       ui.row(() => {
         edit field = form.fields[at]
-        ui.label(field.label, width: :fixed(12))
+        ui.label(field.label, width: :fixed(max(longest + 2, 12)))
         if ui.text_input("{at}", edit field.typed, placeholder: field.default) {
           if at < last { ui.focus("{at + 1}") } else { is_submitted = true }
         }

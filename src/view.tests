@@ -315,6 +315,8 @@ const any_keys = [
   "fG\r\r\r",
   "hn\rE\rW\r50\r\r",
   "s-89\r180\r\r",
+  "g20\r60\r300\r600\r",
+  "g3600\r0\r0\r0\r",
 ]
 
 test "any keys, on a screen of any size, leave a plan that can be saved and read" (
@@ -645,4 +647,40 @@ test "logging during the night costs nothing when the exposure length changes" {
   }
 
   expect screen.counts(m42) == "{count} good, 0 spoiled, 0 planned, 0:00 to go"
+}
+
+const my_gear = "g20\r60\r300\r0\r"
+const with_a_flip = "g20\r60\r300\r600\r"
+const four_zeros = "g0\r0\r0\r0\r"
+
+// The table's cells for tonight, from the top down.
+fn Screen.column(edit self) -> List<Text> {
+  List.filled_by(@state.outlook.lines.size, at => {
+    @state.select(at)
+    @cell("")
+  })
+}
+
+test "the gear form starts from zeros, and takes only whole seconds up to an hour" {
+  (answer, field) = (each("-1", "3601", "2.5", "soon"), each(0..4))
+  var screen = two_messiers(one_on_the_9th)
+  expect screen.press("?").contains("g       your gear")
+    and screen.press("").contains("escape back")
+  expect screen.press("?g").contains("Filter change  0")
+  expect screen.state.form.map(form => form.fields.map(it => it.default).join(" ")) == "0 0 0 0"
+
+  shown = screen.press("\r".repeat(field) + answer + "\r".repeat(4 - field))
+  expect shown.contains("from 0 to 3600") and screen.state.form?.problem?.field == field
+  expect screen.press("\x153600" + "\r".repeat(4 - field)).contains("Your gear is set.")
+}
+
+test "a filter's cell allows for pauses and the flip, and a target's own line doesn't" {
+  var screen = two_messiers(one_on_the_9th)
+  expect screen.column() == ["9:38", "9:35", "11:47", "11:45"]
+  expect screen.press_on(m42, my_gear).contains("108 × 300s fit in 18:14–03:52")
+  expect screen.column() == ["9:38", "9:00", "11:47", "11:00"]
+  _ = screen.press(with_a_flip)
+  expect screen.column() == ["9:38", "8:50", "11:47", "10:45"]
+  expect screen.press_on(m42, "e\r60\r").contains("425 × 60s fit")
+  expect screen.press(four_zeros).contains("578 × 60s fit")
 }

@@ -50,3 +50,14 @@ pub fn timetable(garden: Plan) -> List<Text> {
     "{times} {garden.target(row.target).name} {row.filter.label} {booking.status.name}"
   })
 }
+
+// Each booking to the second, as in "18:14:00-22:29:40 48 Orion R assigned".
+pub fn runs(garden: Plan) -> List<Text> {
+  garden.schedule.select(_ => true).map(booking => {
+    (row, span) = (booking.cell.row, booking.span)
+    times =
+      [span.start, span.end].map(moment => copy time.format(Moment.from_seconds(moment))[11..19])
+    name = "{garden.target(row.target).name} {row.filter.label}"
+    "{times.join("-")} {booking.count()} {name} {booking.status.name}"
+  })
+}

@@ -1,7 +1,15 @@
 // The time that her telescope needs between exposures.
 import json { Json }
+import ./schedule { Row }
 import ./spans { Delay }
 
 pub data Gear { pause: Delay = 0, filter_change: Delay = 0, slew: Delay = 0, flip: Delay = 0 }
 
 pub Gear is Json
+
+// The seconds that it needs between an exposure of one row and one of another, in either order.
+pub fn Gear.gap(self, a: Row, b: Row) -> Delay {
+  filter_change = if a.filter == b.filter { 0 } else { @filter_change }
+  slew = if a.target == b.target { 0 } else { @slew }
+  max(@pause, max(filter_change, slew))
+}

@@ -176,7 +176,7 @@ fn goal_cell(state: App, cell: Cell) -> (Text, Style) {
   count = spans.paced_exposures_in(workable, exposure, state.plan.gear.pause)
   if count == 0 { return ("·", styles.muted) }
 
-  can_assign = spans.exposures_in(state.plan.still_free(workable, state.now), exposure) > 0
+  can_assign = state.plan.can_assign(workable, cell.row, state.now)
   (duration(count * exposure), if can_assign { styles.plain } else { styles.muted })
 }
 

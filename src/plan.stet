@@ -1,5 +1,5 @@
 // All that she has entered, and the changes that she can make to it.
-part proofs/plan
+part spacing, proofs/plan
 
 import json { Json }
 import ./filters { Filter }
@@ -202,14 +202,6 @@ pub fn Plan.workable(self, night_sky: NightSky, row: Row) -> List<Span> {
   spans.without(usable, @flips(Cell { row, night: night_sky.night }))
 }
 
-// The parts of `periods` that are still to come, and in which the telescope has nothing to do.
-pub fn Plan.still_free(self, periods: [Span], now: Instant) -> List<Span> {
-  last = periods.last() else return []
-  if now >= last.end { return [] }
-
-  @schedule.free(spans.within(periods, Span { start: now, end: last.end }))
-}
-
 // The seconds of good exposures that this row still lacks.
 pub fn Plan.remaining(self, row: Row) -> Int {
   claim result == max(@goal(row).wanted - schedule.good_seconds(@schedule.bookings, row), 0)
@@ -291,9 +283,9 @@ pub fn Plan.assign(
 
   if now >= night_sky.window.end { return 0 }
 
-  usable = @usable(night_sky, row.target, row.filter)
-  to_come = spans.within(usable, Span { start: now, end: night_sky.window.end })
-  @schedule.book(Cell { row, night: night_sky.night }, status, @goal(row).exposure, to_come, wanted)
+  cell = Cell { row, night: night_sky.night }
+  periods = @to_come(@workable(night_sky, row), row, now)
+  @schedule.book(cell, status, @goal(row).exposure, periods, wanted, @gear)
 }
 
 // Plans this many more exposures in a cell, or fewer if it's negative, and makes the cell her own.
@@ -315,7 +307,7 @@ pub fn Plan.adjust(edit self, night_sky: NightSky, row: Row, change: Int, now: I
   suggested = @withdraw_suggestions(now, night => night == night_sky.night)
   _ = @assign(night_sky, row, :assigned, lacking, now)
 
-  for booking in suggested { @schedule.restore(booking) }
+  for booking in suggested { _ = @schedule.restore_some(booking, booking.count(), @gear) }
 }
 
 // Removes the planned exposures of these cells, and returns how many. Logged ones stay.
@@ -366,7 +358,7 @@ pub fn Plan.restore_needed(edit self, withdrawn: [Booking], now: Instant) {
 
   for booking in withdrawn {
     needed = @seconds_unplanned(booking.cell.row, now).ceil_div(booking.exposure)
-    _ = @schedule.book(booking.cell, booking.status, booking.exposure, [booking.span], needed)
+    _ = @schedule.restore_some(booking, needed, @gear)
   }
 }
 

@@ -2,6 +2,7 @@ import ./filters { Filter }
 import ./garden {
   afternoon, at, orion_red, pinwheel_blue, sky_after, timetable, tonight, two_pictures,
 }
+import ./gear { Gear }
 import ./targets { Goal }
 
 fn hours(filter: Filter, count: Int) -> Goal {
@@ -84,4 +85,17 @@ test "a forecast says when a picture can be finished, or how far short it falls"
   expect forecast(current, 1, tonight, at(3, 0)) == :falls_short(50 * 300)
   expect forecast(current, 1, nights.after(tonight, 9), at(3, 0))
     == :finishes(nights.after(tonight, 1))
+}
+
+test "a forecast allows for her gear" {
+  (rig, lacking) = each(
+    (Gear {}, 5),
+    (Gear { pause: 20 }, 12),
+    (Gear { filter_change: 600 }, 7),
+    (Gear { flip: 1200 }, 9),
+  )
+  var current = two_pictures()
+  current.set_goal(1, hours(:green, 5), afternoon)
+  current.set_gear(rig)
+  expect forecast(current, 1, tonight, afternoon) == :falls_short(lacking * 300)
 }

@@ -3,6 +3,7 @@ part proofs/schedule
 
 import json { Json }
 import ./filters { Filter }
+import ./gear { Gear }
 import ./nights { Night }
 import ./spans { Delay, Exposure, Instant, Span, are_apart, is_inside }
 
@@ -166,6 +167,16 @@ pub fn Schedule.free(self, periods: [Span]) -> List<Span> {
   spans.without(periods, @bookings.map(booking => booking.span))
 }
 
+// The parts of `periods` that are free, and far enough from what's planned for this row to use.
+pub fn Schedule.open_to(self, row: Row, periods: [Span], rig: Gear) -> List<Span> {
+  spans.without(periods, @bookings.map(booking => booking.span.widened(booking.margin(row, rig))))
+}
+
+// A log needs no gaps, so it only has to be kept off.
+pub fn Booking.margin(self, row: Row, rig: Gear) -> Delay {
+  if @status.is_logged { 0 } else { rig.gap(@cell.row, row) }
+}
+
 // The seconds of good exposures for this row.
 pub fn Schedule.progress(self, row: Row) -> Int {
   claim result == good_seconds(@bookings, row)
@@ -264,7 +275,8 @@ pub spec fn has_same_logs(after: [Booking], before: [Booking]) -> Bool {
     }
 }
 
-// Books up to `wanted` exposures in the earliest free parts of `periods`, and returns how many.
+// Books up to `wanted` exposures in the earliest parts of `periods` that are free and leave `rig`
+// its gaps, and returns how many.
 pub fn Schedule.book(
   edit self,
   cell: Cell,
@@ -272,6 +284,7 @@ pub fn Schedule.book(
   exposure: Exposure,
   periods: [Span],
   wanted: Size,
+  rig: Gear = Gear {},
 ) -> Size {
   claim result <= wanted
   claim @bookings.size >= old @bookings.size and @bookings[..old @bookings.size] == old @bookings
@@ -307,11 +320,15 @@ pub fn Schedule.book(
   claim seconds_booked(@bookings[old @bookings.size..]) == result * exposure
 
   var booked = 0
-  loop {
-    run = spans.fit(@free(periods), exposure, wanted - booked).first() else return booked
-    @bookings.push(Booking { cell, status, exposure, span: run })
-    booked += run.seconds() / exposure
+  while booked < wanted {
+    open = @open_to(cell.row, periods, rig)
+    room = open.first_where(period => period.seconds() >= exposure) else break
+    count = min(wanted - booked, (room.seconds() + rig.pause) / (exposure + rig.pause))
+    @bookings.push(Kind { cell, status, exposure }.run(room.start, count, rig.pause))
+    booked += count
   }
+
+  booked
 }
 
 // Removes the bookings that pass the test, and returns them, earliest first.
@@ -473,6 +490,20 @@ pub fn Schedule.restore(edit self, booking: Booking) {
   claim if not booking.status.is_logged { has_same_logs(@bookings, old @bookings) }
 
   @bookings.extend(booking.runs_inside(@free([booking.span])))
+}
+
+// Puts back up to `wanted` of a released booking's exposures, from those that are free and leave
+// `rig` its gaps. Returns how many.
+pub fn Schedule.restore_some(edit self, booking: Booking, wanted: Size, rig: Gear) -> Size {
+  var restored = 0
+  while restored < wanted {
+    run = booking.runs_inside(@open_to(booking.cell.row, [booking.span], rig)).first() else break
+    part = run.cut(wanted - restored).0 else panic("some are wanted")
+    @bookings.push(part)
+    restored += part.count()
+  }
+
+  restored
 }
 
 pub fn Schedule.count(self, kind: Kind) -> Int {

@@ -7,8 +7,10 @@ pub type Instant = Int where -62_167_219_200 <= it <= 253_402_300_799
 // The seconds that one exposure takes. It can't outlast a night.
 pub type Exposure = Int where 1 <= it <= 86_400
 
+pub const longest_delay = 3600
+
 // The seconds that her gear needs for something, such as between two exposures.
-pub type Delay = Int where 0 <= it <= 3600
+pub type Delay = Int where 0 <= it <= longest_delay
 
 // It includes its start and leaves out its end.
 pub data Span { start: Instant, end: Instant } where start < end, "has to end after it starts"
@@ -20,6 +22,10 @@ pub fn Span.seconds(self) -> Int { @end - @start }
 pub fn Span.has(self, time: Int) -> Bool { @start <= time < @end }
 
 pub fn Span.overlaps(self, other: Span) -> Bool { @start < other.end and other.start < @end }
+
+pub fn Span.widened(self, margin: Delay) -> Span {
+  Span { start: @start - margin, end: @end + margin }
+}
 
 pub spec fn is_inside(inner: Span, outer: Span) -> Bool {
   outer.start <= inner.start and inner.end <= outer.end

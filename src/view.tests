@@ -684,3 +684,58 @@ test "a filter's cell allows for pauses and the flip, and a target's own line do
   expect screen.press_on(m42, "e\r60\r").contains("425 × 60s fit")
   expect screen.press(four_zeros).contains("578 × 60s fit")
 }
+
+const m42_green = schedule.Row { target: 1, filter: :green }
+
+fn geared(keys: Str) -> Screen {
+  var screen = two_messiers(one_on_the_9th)
+  _ = screen.press(keys)
+  screen
+}
+
+fn Screen.runs(self) -> List<Text> { garden.runs(@state.plan.value) }
+
+test "suggestions leave gaps, and those that are too close to what she assigns give way" {
+  var screen = geared(my_gear)
+  expect screen.press_on(m42, "p").contains("Suggested 10:55") and screen.cell("") == "○4:00"
+  expect screen.runs()
+    == ["18:14:00-22:29:40 48 M42 R suggested", "22:34:40-05:57:00 83 M81 L suggested"]
+
+  _ = screen.press("fG\r1\r\r")
+  _ = screen.press_on(m42_green, " ")
+  expect screen.runs() == [
+    "18:14:00-19:17:40 12 M42 G assigned",
+    "19:23:20-22:29:40 35 M42 R suggested",
+    "22:34:40-05:57:00 83 M81 L suggested",
+  ]
+}
+
+test "a target's exposures stop for its flip, and another target's don't" {
+  var screen = geared(with_a_flip)
+  _ = screen.press_on(m81, " ")
+  expect screen.runs()
+    == ["18:14:00-02:35:00 94 M81 L assigned", "02:50:00-05:56:20 35 M81 L assigned"]
+
+  _ = screen.press("x")
+  screen.state.set_time(garden.at(2, 38))
+  _ = screen.press_on(m42, "+")
+  expect screen.runs() == ["02:38:00-02:53:40 3 M42 R assigned"]
+}
+
+test "exposures are assigned with a gap before and after what's there" {
+  var screen = geared(my_gear)
+  _ = screen.press_on(m42, "++++")
+  _ = screen.press_on(m81, "+")
+  first = screen.runs()
+  expect first == ["18:14:00-19:17:40 12 M42 R assigned", "19:22:40-19:38:20 3 M81 L assigned"]
+  _ = screen.press_on(m42, "  ")
+  expect screen.runs() == first + ["19:43:20-22:55:00 36 M42 R assigned"]
+}
+
+test "a new exposure waits for the slew from a log" {
+  var screen = geared(my_gear)
+  screen.state.set_time(garden.at(19, 15))
+  _ = screen.press_on(m42, "\r12\r\r\r")
+  _ = screen.press_on(m81, "+")
+  expect screen.runs() == ["18:14:00-19:14:00 12 M42 R good", "19:19:00-19:34:40 3 M81 L assigned"]
+}

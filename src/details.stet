@@ -164,13 +164,13 @@ fn target_mark(state: App, line: Line, moment: Instant) -> (Str, Style) {
   }
 }
 
-// Each booking is a rule with its name on it. Those of other lines are dimmed.
+// Each line of the timetable is a rule with its name on it. Those of other lines are dimmed.
 fn draw_bookings(edit frame: Frame, state: App, line: Line, scale: Scale) {
-  for booking in state.plan.schedule.select(each => each.span.overlaps(scale.span)) {
-    start = max(scale.column(booking.span.start), 0)
-    width = max(min(scale.column(booking.span.end), scale.columns) - start, 1)
-    (mark, style) = styles.booking_look(booking.status)
-    row = booking.cell.row
+  for stint in state.plan.stints(each => each.span.overlaps(scale.span)) {
+    start = max(scale.column(stint.span.start), 0)
+    width = max(min(scale.column(stint.span.end), scale.columns) - start, 1)
+    (mark, style) = styles.booking_look(stint.kind.status)
+    row = stint.kind.cell.row
     name = "{mark}{row.filter.label} {state.plan.target(row.target).name}"
     label = if width < 3 { "{mark}" } else { tui.truncate(name, width) }
     frame.put(

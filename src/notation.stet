@@ -2,7 +2,7 @@
 import zone { Zone }
 import ./horizon { Azimuth }
 import ./sky { Hours, Latitude, Longitude }
-import ./spans { Instant, Span }
+import ./spans { Delay, Instant, Span }
 
 const compass_points = [
   "N", "NNE", "NE", "ENE", "E", "ESE", "SE", "SSE", "S", "SSW", "SW", "WSW", "W", "WNW", "NW",
@@ -138,6 +138,16 @@ pub fn clock(moment: Instant, local: Zone) -> Text {
 
 pub fn clock_span(span: Span, local: Zone) -> Text {
   "{clock(span.start, local)}–{clock(span.end, local)}"
+}
+
+pub fn exact_span(span: Span, local: Zone) -> Text {
+  [span.start, span.end].map(at => local.format("%H:%M:%S", Moment.from_seconds(at))).join("–")
+}
+
+// As in "5 min", "20 s" or "1 min 30 s".
+pub fn delay(seconds: Delay) -> Text {
+  if seconds < 60 { return "{seconds} s" }
+  if seconds % 60 == 0 { "{seconds / 60} min" } else { "{seconds / 60} min {seconds % 60} s" }
 }
 
 // As hours and whole minutes. Less than a minute is in seconds, so that it doesn't look like none.

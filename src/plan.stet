@@ -1,5 +1,5 @@
 // All that she has entered, and the changes that she can make to it.
-part spacing, proofs/plan
+part spacing, timetable, proofs/plan
 
 import json { Json }
 import ./filters { Filter }
@@ -11,7 +11,7 @@ import ./schedule {
   Booking, Cell, Kind, Outcome, Row, Schedule, Status, TargetId, is_taking, logs_end_by, seconds_in,
 }
 import ./sky { Coordinates }
-import ./spans { Exposure, Instant, Span }
+import ./spans { Delay, Exposure, Instant, Span }
 import ./targets { Goal, Target }
 
 pub type Plan {

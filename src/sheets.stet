@@ -2,7 +2,10 @@
 import extra/term_ui as ui
 import extra/tui { Run }
 import ./app { App }
+import ./gear { Gear }
 import ./notation
+import ./plan { Stint }
+import ./schedule
 import ./styles { left, right }
 
 const keys = [
@@ -47,30 +50,49 @@ pub fn help(edit state: App) {
 }
 
 pub fn timetable(edit state: App) {
-  ui.dialog(
-    "timetable",
-    state.date("The night of %A %-d %B", state.night),
-    width: :fixed(72),
-    () => {
-      bookings = state.plan.schedule.select(booking => booking.cell.night == state.night)
-      if bookings.is_empty() { ui.label("Nothing is assigned.") }
-      for booking in bookings {
-        (mark, style) = styles.booking_look(booking.status)
-        ui.styled_text(
-          [
-            left(notation.clock_span(booking.span, state.local.value), 13),
-            left(state.plan.target(booking.cell.row.target).name, 22, styles.heading),
-            left(" {booking.cell.row.filter.label}", 7),
-            right("{booking.count()} × {booking.exposure}s", 12),
-            Run { text: "  {mark} {booking.status.name}", style },
-          ],
-          wraps: false,
-        )
+  stints = state.plan.stints(booking => booking.cell.night == state.night)
+
+  // Gaps put exposures between the minutes.
+  has_seconds =
+    state.plan.gear != Gear {} or stints.any(stint => stint.runs.any(run => run.pause > 0))
+  time_width = if has_seconds { 19 } else { 13 }
+  title = state.date("The night of %A %-d %B", state.night)
+  ui.dialog("timetable", title, width: :fixed(59 + time_width), () => {
+    if stints.is_empty() { ui.label("Nothing is assigned.") }
+    for at, stint in stints {
+      if at > 0 { chores_line(state, stints[at - 1], stint) }
+
+      times = if has_seconds {
+        notation.exact_span(stint.span, state.local.value)
+      } else {
+        notation.clock_span(stint.span, state.local.value)
       }
 
-      closing_keys(edit state, 't')
-    },
-  )
+      ui.styled_text([left(times, time_width)] + stint_runs(state, stint), wraps: false)
+    }
+
+    closing_keys(edit state, 't')
+  })
+}
+
+fn stint_runs(state: App, stint: Stint) -> List<Run> {
+  schedule.Kind { cell, status, exposure } = stint.kind
+  (mark, style) = styles.booking_look(status)
+  [
+    left(state.plan.target(cell.row.target).name, 22, styles.heading),
+    left(" {cell.row.filter.label}", 7),
+    right("{schedule.count_of(stint.runs)} × {exposure}s", 12),
+    Run { text: "  {mark} {status.name}", style },
+  ]
+}
+
+// They share a line, since they're done at the same time.
+fn chores_line(state: App, earlier: Stint, later: Stint) {
+  chores = state.plan.chores(earlier, later)
+  if chores.is_empty() { return }
+
+  names = chores.map(((chore, seconds)) => "{chore.label} {notation.delay(seconds)}")
+  ui.label("  {names.join(" · ")}", style: styles.muted)
 }
 
 // The key that opened a page closes it too.

@@ -739,3 +739,59 @@ test "a new exposure waits for the slew from a log" {
   _ = screen.press_on(m81, "+")
   expect screen.runs() == ["18:14:00-19:14:00 12 M42 R good", "19:19:00-19:34:40 3 M81 L assigned"]
 }
+
+// The lines of the timetable, with single spaces between their words.
+fn Screen.sheet(edit self) -> List<Text> {
+  inside = @press("t").lines().filter_map(line => line.split_text("│").get(1).map(it => copy it))
+  _ = @press("t")
+  inside[..inside.size - 2].map(line => line.words().list().join(" "))
+}
+
+test "the timetable has a line for each run, and names what's needed between them" {
+  var screen = geared(my_gear + "p")
+  expect screen.sheet() == [
+    "18:14:00–22:29:40 M42 R 48 × 300s ○ suggested",
+    "slew 5 min · filter change 1 min",
+    "22:34:40–05:57:00 M81 L 83 × 300s ○ suggested",
+  ]
+
+  screen = geared("g20\r90\r300\r600\r")
+  _ = screen.press_on(m42, "fG\r0:10\r\r")
+  _ = screen.press_on(m42, "+")
+  _ = screen.press_on(m42_green, " ")
+  expect screen.sheet()[1] == "filter change 1 min 30 s"
+
+  _ = screen.press_on(m81, "x ")
+  expect screen.sheet() == [
+    "18:14:00–02:35:00 M81 L 94 × 300s ● assigned",
+    "meridian flip 10 min",
+    "02:50:00–05:56:20 M81 L 35 × 300s ● assigned",
+  ]
+}
+
+test "a run that's changed while it's under way keeps its one line" {
+  var screen = geared(my_gear)
+  _ = screen.press_on(m42, " ")
+  screen.state.set_time(garden.at(19, 16))
+  _ = screen.press("+")
+  expect screen.sheet() == ["18:14:00–22:45:40 M42 R 51 × 300s ● assigned"]
+}
+
+test "a flip is named if the next target waits for it, and not if nothing does" {
+  (minute, chores) = each(
+    (35, "slew 5 min · filter change 1 min · meridian flip 10 min"),
+    (50, "slew 5 min · filter change 1 min"),
+  )
+  var screen = geared(with_a_flip)
+  screen.state.set_time(garden.at(2, minute - 15))
+  _ = screen.press_on(m42, "+")
+  _ = screen.press_on(m81, "+")
+  expect screen.sheet()[1] == chores
+}
+
+test "a timetable that's too long for the screen can be scrolled" {
+  var screen = geared(my_gear + "nM1\r5:34\r22\rL R G B Ha OIII SII\r0:10\r\r")
+  _ = screen.press("nM45\r3:47\r24\rL R G B Ha OIII SII\r0:10\r\rp")
+  expect not screen.press("t").contains("escape back")
+  expect screen.press("\x1b[6~\x1b[6~").contains("escape back")
+}

@@ -1,0 +1,61 @@
+// The lines of a night's timetable, and what her gear has to do between them.
+part of plan
+
+// A line of the timetable: runs of one kind, with only pauses between them.
+pub data Stint { kind: Kind, span: Span, runs: List<Booking> }
+
+pub table Chore | label: Str {
+  slew          | "slew"
+  filter_change | "filter change"
+  flip          | "meridian flip"
+}
+
+// The lines of the bookings that pass the test, earliest first. It has to pass all that lie between
+// two that it does.
+pub fn Plan.stints(self, test: fn(Booking) -> Bool) -> List<Stint> {
+  var stints = List<Stint>()
+  for run in @schedule.select(test) {
+    if edit stints.last() is some(stint) and @continues(stint.runs[stint.runs.size - 1], run) {
+      stint.span = Span { start: stint.span.start, end: run.span.end }
+      stint.runs.push(run)
+    } else {
+      stints.push(Stint { kind: run.kind(), span: run.span, runs: [run] })
+    }
+  }
+
+  stints
+}
+
+// With no gear and no pauses, each booking is a line of its own.
+fn Plan.continues(self, earlier: Booking, later: Booking) -> Bool {
+  pause = max(earlier.pause, later.pause)
+  earlier.kind() == later.kind()
+    and later.span.start - earlier.span.end <= pause
+    and (pause > 0 or @gear != Gear {})
+    and (later.status.is_logged or not @flips_between(later.cell, earlier.span, later.span))
+}
+
+fn Plan.flips_between(self, cell: Cell, earlier: Span, later: Span) -> Bool {
+  @flips(cell).any(flip => earlier.end <= flip.start and flip.end <= later.start)
+}
+
+// What has to be done between two lines, and the seconds that each takes. A log needs nothing, and
+// nor does a line that was left no time for it, by a log or by beginning before her gear changed.
+pub fn Plan.chores(self, earlier: Stint, later: Stint) -> List<(Chore, Delay)> {
+  if later.kind.status.is_logged { return [] }
+
+  (from, to) = (earlier.kind.cell.row, later.kind.cell)
+  gap = later.span.start - earlier.span.end
+  var chores = List<(Chore, Delay)>()
+  if from.target != to.row.target and 0 < @gear.slew <= gap { chores.push((:slew, @gear.slew)) }
+  if from.filter != to.row.filter and 0 < @gear.filter_change <= gap {
+    chores.push((:filter_change, @gear.filter_change))
+  }
+
+  stays = from.target == to.row.target and @flips_between(to, earlier.span, later.span)
+  if stays or @flips(to).any(flip => flip.end == later.span.start) {
+    chores.push((:flip, @gear.flip))
+  }
+
+  chores
+}

@@ -307,7 +307,7 @@ pub fn Plan.adjust(edit self, night_sky: NightSky, row: Row, change: Int, now: I
   suggested = @withdraw_suggestions(now, night => night == night_sky.night)
   _ = @assign(night_sky, row, :assigned, lacking, now)
 
-  for booking in suggested { _ = @schedule.restore_some(booking, booking.count(), @gear) }
+  for booking in suggested { @put_back(booking) }
 }
 
 // Removes the planned exposures of these cells, and returns how many. Logged ones stay.
@@ -791,7 +791,7 @@ pub fn Plan.remove_target(edit self, id: TargetId) {
 }
 
 // Adds the goal, or replaces the target's goal for that filter. Time that's planned and hasn't
-// begun is divided into exposures of the new length.
+// begun is divided into exposures of the new length, with pauses.
 pub fn Plan.set_goal(edit self, id: TargetId, goal: Goal, now: Instant) {
   claim if (old self).can_take_all_planned() { @can_take_all_planned() }
   claim @keeps_logs(old self)
@@ -802,19 +802,25 @@ pub fn Plan.set_goal(edit self, id: TargetId, goal: Goal, now: Instant) {
   goals.sort_by(each => Int(each.filter))
 
   row = Row { target: id, filter: goal.filter }
-  upcoming = @schedule.release_upcoming(now, each => each.cell.row == row)
-  spec was_sound = (old self).can_take_all_planned()
-  prove if was_sound {
-    every each in upcoming { @can_take(each) }
+  stints = @stints(each => each.span.end > now)
+  for booking in @schedule.release_upcoming(now, each => each.cell.row == row) {
+    if booking.exposure == goal.exposure { @put_back(booking) }
   }
 
-  for booking in upcoming {
-    invariant if was_sound { @can_take_all_planned() }
-
-    periods = [booking.span]
-    count = spans.exposures_in(periods, goal.exposure)
-    _ = @schedule.book(booking.cell, booking.status, goal.exposure, periods, count)
+  for stint in stints {
+    if stint.kind.cell.row == row and stint.kind.exposure != goal.exposure {
+      @divide(stint, goal.exposure, now)
+    }
   }
+}
+
+// Fills the released time of a line's exposures that haven't begun with exposures of a new length.
+fn Plan.divide(edit self, stint: Stint, exposure: Exposure, now: Instant) {
+  Kind { cell, status, .. } = stint.kind
+  first = stint.upcoming(now).first() else return
+  time = Span { start: first.span.start, end: stint.span.end }
+  periods = spans.within(@workable(NightSky(@site, cell.night), cell.row), time)
+  _ = @schedule.book(cell, status, exposure, periods, time.seconds(), @gear)
 }
 
 pub fn Plan.remove_goal(edit self, row: Row) {

@@ -27,3 +27,8 @@ pub fn Plan.can_assign(self, workable: [Span], row: Row, now: Instant) -> Bool {
   open = @schedule.open_to(row, @to_come(workable, row, now), @gear)
   spans.exposures_in(open, @goal(row).exposure) > 0
 }
+
+// Puts back a released run's exposures, but for those that are now in another's way or too close.
+fn Plan.put_back(edit self, booking: Booking) {
+  _ = @schedule.restore_some(booking, booking.count(), @gear)
+}

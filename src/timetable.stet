@@ -4,6 +4,11 @@ part of plan
 // A line of the timetable: runs of one kind, with only pauses between them.
 pub data Stint { kind: Kind, span: Span, runs: List<Booking> }
 
+// Its planned exposures that haven't begun.
+fn Stint.upcoming(self, now: Instant) -> List<Booking> {
+  if @kind.status.is_logged { [] } else { @runs.filter_map(run => run.split(now).1) }
+}
+
 pub table Chore | label: Str {
   slew          | "slew"
   filter_change | "filter change"

@@ -795,3 +795,22 @@ test "a timetable that's too long for the screen can be scrolled" {
   expect not screen.press("t").contains("escape back")
   expect screen.press("\x1b[6~\x1b[6~").contains("escape back")
 }
+
+test "a cloud drops only what it touches, and a new length divides each run's time with pauses" {
+  var screen = geared(my_gear)
+  expect screen.press_on(m42, " c18:35\r19:02\r").contains("5 planned exposures dropped")
+  expect screen.runs()
+    == ["18:14:00-18:35:00 4 M42 R assigned", "19:02:00-22:29:40 39 M42 R assigned"]
+
+  _ = screen.press("e\r120\r")
+  expect screen.runs()
+    == ["18:14:00-18:34:40 9 M42 R assigned", "19:02:00-22:29:20 89 M42 R assigned"]
+}
+
+test "a new length divides a whole line, but for a cloud in one of its pauses" {
+  var screen = geared("g120\r0\r0\r0\r")
+  expect screen.press_on(m42, "+c18:19\r18:20\r").contains("0 planned exposures dropped")
+  expect screen.sheet() == ["18:14:00–18:33:00 M42 R 3 × 300s ● assigned"]
+  _ = screen.press("e\r330\r")
+  expect screen.sheet() == ["18:20:00–18:33:00 M42 R 2 × 330s ● assigned"]
+}

@@ -45,7 +45,7 @@ fn invalid(field: Size, message: Str) -> Invalid { Invalid { field, message } }
 pub fn Form.apply(self, edit draft: Plan, now: Instant, local: Zone) -> Text {
   match @purpose {
     :site => @apply_site(edit draft)
-    :gear => @apply_gear(edit draft)
+    :gear => @apply_gear(edit draft, now)
     :new_target => {
       id = draft.add_target(@target_name(), @coordinates())
       @add_goals(edit draft, id, 3, now)
@@ -119,15 +119,19 @@ fn delay_field(label: Str, reason: Str, default: Delay) -> Field {
   Field { label, hint: "The seconds that it needs {reason}", default: "{default}" }
 }
 
-fn Form.apply_gear(self, edit draft: Plan) -> Text {
-  draft.set_gear(Gear {
+fn Form.apply_gear(self, edit draft: Plan, now: Instant) -> Text {
+  changed = Gear {
     pause: @delay_at(0),
     filter_change: @delay_at(1),
     slew: @delay_at(2),
     flip: @delay_at(3),
-  })
+  }
 
-  "Your gear is set."
+  before = schedule.seconds_of(draft.schedule.bookings)
+  draft.set_gear(changed, now)
+  lost = before - schedule.seconds_of(draft.schedule.bookings)
+  if lost == 0 { return "Your gear is set." }
+  "Your gear is set. {notation.duration(lost)} was lost from what you had planned."
 }
 
 fn Form.delay_at(self, field: Size) -> Delay {

@@ -13,3 +13,10 @@ pub fn Gear.gap(self, a: Row, b: Row) -> Delay {
   slew = if a.target == b.target { 0 } else { @slew }
   max(@pause, max(filter_change, slew))
 }
+
+pub fn Gear.is_as_quick_as(self, other: Gear) -> Bool {
+  @pause <= other.pause
+    and @filter_change <= other.filter_change
+    and @slew <= other.slew
+    and @flip <= other.flip
+}

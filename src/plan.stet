@@ -841,13 +841,6 @@ pub fn Plan.set_site(edit self, site: Site) {
   @trim_planned()
 }
 
-pub fn Plan.set_gear(edit self, changed: Gear) {
-  claim if (old self).can_take_all_planned() { @can_take_all_planned() }
-  claim @keeps_logs(old self)
-
-  @gear = changed
-}
-
 pub fn Plan.set_obstacles(edit self, take obstacles: List<Obstacle>) {
   claim @can_take_all_planned()
   claim @keeps_logs(old self)

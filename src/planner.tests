@@ -96,6 +96,6 @@ test "a forecast allows for her gear" {
   )
   var current = two_pictures()
   current.set_goal(1, hours(:green, 5), afternoon)
-  current.set_gear(rig)
+  current.set_gear(rig, afternoon)
   expect forecast(current, 1, tonight, afternoon) == :falls_short(lacking * 300)
 }

@@ -506,6 +506,26 @@ pub fn Schedule.restore_some(edit self, booking: Booking, wanted: Size, rig: Gea
   restored
 }
 
+// Puts back each of a released run's exposures, in order, at the first time from its own that's in
+// `periods` and leaves `rig` its gaps. Those that can't end by `end` are dropped.
+pub fn Schedule.delay(edit self, run: Booking, periods: [Span], end: Instant, rig: Gear) {
+  var left: Booking? = run
+  while left is some(rest) {
+    ahead = spans.within(periods, Span { start: rest.span.start, end })
+    open = @open_to(run.cell.row, ahead, rig)
+    room = open.first_where(period => period.seconds() >= run.exposure) else return
+
+    // Those that are late close up, until they're back at their own times.
+    late = room.start - rest.span.start
+    pause = if late == 0 { max(run.pause, rig.pause) } else { rig.pause }
+    var count = min(rest.count(), (room.seconds() + pause) / (run.exposure + pause))
+    if pause < run.pause { count = min(count, late.ceil_div(run.pause - pause)) }
+
+    @bookings.push(run.kind().run(room.start, count, pause))
+    left = rest.cut(count).1
+  }
+}
+
 pub fn Schedule.count(self, kind: Kind) -> Int {
   claim result * kind.exposure == seconds_in(@bookings, kind)
 

@@ -32,3 +32,26 @@ pub fn Plan.can_assign(self, workable: [Span], row: Row, now: Instant) -> Bool {
 fn Plan.put_back(edit self, booking: Booking) {
   _ = @schedule.restore_some(booking, booking.count(), @gear)
 }
+
+pub fn Plan.set_gear(edit self, changed: Gear, now: Instant) {
+  claim if (old self).can_take_all_planned() { @can_take_all_planned() }
+  claim @keeps_logs(old self)
+
+  if changed.is_as_quick_as(@gear) { @gear = changed } else { @respace(changed, now) }
+}
+
+// Takes up this gear. Each planned exposure that hasn't begun moves later as far as it has to, and
+// is dropped if it would then end after its line of the timetable did.
+fn Plan.respace(edit self, changed: Gear, now: Instant) {
+  stints = @stints(each => each.span.end > now)
+  _ = @schedule.release_upcoming(now, _ => true)
+  former = replace(edit @gear, changed)
+  for night, lines in stints.group_by(stint => stint.kind.cell.night) {
+    night_sky = NightSky(@site, night)
+    for stint in lines {
+      row = stint.kind.cell.row
+      periods = spans.without(@workable(night_sky, row), @near_logs(row, former, now))
+      for run in stint.upcoming(now) { @schedule.delay(run, periods, stint.span.end, @gear) }
+    }
+  }
+}

@@ -814,3 +814,50 @@ test "a new length divides a whole line, but for a cloud in one of its pauses" {
   _ = screen.press("e\r330\r")
   expect screen.sheet() == ["18:20:00–18:33:00 M42 R 2 × 330s ● assigned"]
 }
+
+test "new gear moves exposures later within their lines, and one undo brings both back" {
+  var screen = geared("p")
+  before = copy screen.state.plan.value
+  expect screen.night(0) == m42_then_m81
+  expect screen.press(my_gear).contains("0:50 was lost")
+  spaced = screen.sheet().filter(line => line.contains("×"))
+  expect spaced == [
+    "18:14:00–22:13:40 M42 R 45 × 300s ○ suggested",
+    "22:18:40–05:57:00 M81 L 86 × 300s ○ suggested",
+  ]
+
+  expect not screen.press(four_zeros).contains("lost") and screen.sheet() == spaced
+  _ = screen.press("uu")
+  expect screen.state.plan.value == before
+}
+
+test "new gear leaves logs and the exposure that's under way as they are" {
+  var screen = under_way()
+  _ = screen.press("\r\r\r\r" + with_a_flip)
+  expect screen.runs() == [
+    "18:14:00-19:14:00 12 M42 R good",
+    "19:14:00-19:19:00 1 M42 R assigned",
+    "19:19:20-22:09:40 32 M42 R assigned",
+  ]
+  expect screen.sheet().size == 2
+}
+
+test "exposures that a longer slew makes late catch up where the pause is shorter" {
+  var screen = geared("g120\r0\r0\r0\r")
+  _ = screen.press_on(m42, "+")
+  _ = screen.press_on(m81, "++")
+  expect not screen.press("g20\r0\r270\r0\r").contains("lost")
+  expect screen.runs()[1..]
+    == ["18:37:30-18:47:50 2 M81 L assigned", "18:49:00-19:15:00 4 M81 L assigned"]
+  expect screen.sheet()[2] == "18:37:30–19:15:00 M81 L 6 × 300s ● assigned"
+}
+
+test "a longer slew is waited for after a log, and a shorter one moves nothing" {
+  (keys, start) = each(("g\r\r900\r\r", "22:47:50"), ("g\r\r299\r1\r", "22:34:40"))
+  var screen = geared(my_gear + "p")
+  screen.state.set_time(garden.at(22, 33))
+  _ = screen.press_on(m42, "\r1\r\r15530\r")
+  expect screen.runs()[0] == "18:14:00-22:32:50 1 M42 R good"
+  _ = screen.press(keys)
+  expect screen.runs()[1].starts_with(start)
+}

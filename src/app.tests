@@ -25,15 +25,15 @@ fn star(hour: Small) -> Coordinates { Coordinates { right_ascension: F64(hour), 
 fn App.make(edit self, change: Change) {
   var draft = copy @plan.value
   match change {
-    :relax(degrees) => draft.set_site(Site { ..draft.site, darkness: F64(6 + degrees) })
-    :move(step) => draft.set_site(Site {
-      ..draft.site,
-      place: Place { latitude: F64(step * 4), longitude: F64(step * 10) },
-    })
+    :relax(degrees) => draft.set_site(Site { ..draft.site, darkness: F64(6 + degrees) }, @now)
+    :move(step) => draft.set_site(
+      Site { ..draft.site, place: Place { latitude: F64(step * 4), longitude: F64(step * 10) } },
+      @now,
+    )
     :build(step) => draft.set_obstacles([
       Obstacle { name: "Roof", from: 200.0, to: 330.0, height: F64(30 + step) },
     ])
-    :correct(hour) => draft.change_target(1, "Star", star(hour))
+    :correct(hour) => draft.change_target(1, "Star", star(hour), @now)
     :want(step) => {
       goal = Goal { ..draft.goal(orion_red), wanted: (20 + step * 10) * 3600 }
       draft.set_goal(1, goal, @now)

@@ -44,14 +44,14 @@ fn invalid(field: Size, message: Str) -> Invalid { Invalid { field, message } }
 // be half changed, so pass a draft.
 pub fn Form.apply(self, edit draft: Plan, now: Instant, local: Zone) -> Text {
   match @purpose {
-    :site => @apply_site(edit draft)
+    :site => @apply_site(edit draft, now)
     :gear => @apply_gear(edit draft, now)
     :new_target => {
       id = draft.add_target(@target_name(), @coordinates())
       @add_goals(edit draft, id, 3, now)
     }
     :target(id) => {
-      draft.change_target(id, @target_name(), @coordinates())
+      draft.change_target(id, @target_name(), @coordinates(), now)
       "{@target_name()} is changed."
     }
     :obstacle(position) => @apply_obstacle(edit draft, position)
@@ -90,7 +90,7 @@ pub fn site(current: Site?) -> Form {
   }
 }
 
-fn Form.apply_site(self, edit draft: Plan) -> Text {
+fn Form.apply_site(self, edit draft: Plan, now: Instant) -> Text {
   latitude =
     notation.parse_latitude(@answer(0)) else fail invalid(0, "A latitude is from 90 S to 90 N.")
   longitude =
@@ -98,7 +98,7 @@ fn Form.apply_site(self, edit draft: Plan) -> Text {
   some(some(darkness)) = notation.parse_degrees(@answer(2)).map(degrees => Darkness.of(degrees))
     else fail invalid(2, "Darkness starts from 6 to 18 degrees down.")
 
-  draft.set_site(Site { place: Place { latitude, longitude }, darkness })
+  draft.set_site(Site { place: Place { latitude, longitude }, darkness }, now)
   "Your site is set. Press h to enter the roofs and trees around it."
 }
 

@@ -43,7 +43,7 @@ fn State.save(edit self, path: Path, overwrites: Bool = false) {
 }
 
 fn State.reload(edit self, path: Path) {
-  (file, loaded) = plan_file.load(path) catch e {
+  (file, loaded) = plan_file.load(path, @app.now) catch e {
     @app.notice = "Can't read the file: {e}"
     return
   }
@@ -72,11 +72,12 @@ fn keep_saved(edit state: State, path: Path) {
 
 fn run(path: Path) -> ui.Ending {
   local = zone.local(system.time_zone()) catch e { fail Failure { message: "{e}" } }
-  (file, loaded) = plan_file.load(path) catch e {
+  now = Clock.now().seconds()
+  (file, loaded) = plan_file.load(path, now) catch e {
     fail Failure { message: "can't read the plan: {e}" }
   }
 
-  var state = State { app: App(loaded, local, Clock.now().seconds()), file }
+  var state = State { app: App(loaded, local, now), file }
 
   // Without Alt, a quick key after Esc isn't lost.
   options = ui.Options { uses_alt: false, uses_mouse: false }

@@ -187,3 +187,19 @@ test "an old plan opens with four zeros, and her gear outlasts a restart" with s
     expect saved("garden.json").gear == Gear { pause: 20, filter_change: 60, slew: 300 }
   })
 }
+
+// The machine's date is 1 March, which is between these two nights.
+test "gear that she changes in an editor spaces out what hasn't begun" with scenarios {
+  var booked = garden.two_pictures()
+  for offset in [0, 60] {
+    booked.adjust(garden.sky_after(offset), garden.orion_red, 48, garden.afternoon)
+  }
+
+  edited = json.encode(booked).replace(`"gear":{"pause":0`, `"gear":{"pause":20`)
+  on_machine(() => {
+    write_file("garden.json", edited)
+    press(open_garden(), "fG\r\r\r", " G ")
+    expect garden.runs(saved("garden.json"))
+      == ["18:14:00-22:14:00 48 Orion R assigned", "19:48:00-23:47:40 45 Orion R assigned"]
+  })
+}

@@ -771,13 +771,20 @@ pub fn Plan.add_target(edit self, name: Str, coordinates: Coordinates) -> Target
   id
 }
 
-pub fn Plan.change_target(edit self, id: TargetId, name: Str, coordinates: Coordinates) {
+pub fn Plan.change_target(
+  edit self,
+  id: TargetId,
+  name: Str,
+  coordinates: Coordinates,
+  now: Instant,
+) {
   claim @can_take_all_planned()
   claim @keeps_logs(old self)
 
   edit target = @targets[@position(id)]
   (target.name, target.coordinates) = (name, coordinates)
   @trim_planned()
+  @clear_flips(now)
 }
 
 pub fn Plan.remove_target(edit self, id: TargetId) {
@@ -833,12 +840,13 @@ pub fn Plan.remove_goal(edit self, row: Row) {
   _ = @schedule.release(booking => booking.cell.row == row)
 }
 
-pub fn Plan.set_site(edit self, site: Site) {
+pub fn Plan.set_site(edit self, site: Site, now: Instant) {
   claim @can_take_all_planned()
   claim @keeps_logs(old self)
 
   @site = site
   @trim_planned()
+  @clear_flips(now)
 }
 
 pub fn Plan.set_obstacles(edit self, take obstacles: List<Obstacle>) {

@@ -42,8 +42,13 @@ test "corrected coordinates, or a move, take away what's no longer usable" {
   var plan = two_pictures()
   _ = plan.assign(sky_after(0), orion_red, :assigned, 60, afternoon)
   var moved = copy plan
-  moved.set_site(Site { place: sky.Place { latitude: -34.0, longitude: 151.0 } })
-  plan.change_target(1, "Far south", Coordinates { right_ascension: 5.588, declination: -69.0 })
+  moved.set_site(Site { place: sky.Place { latitude: -34.0, longitude: 151.0 } }, afternoon)
+  plan.change_target(
+    1,
+    "Far south",
+    Coordinates { right_ascension: 5.588, declination: -69.0 },
+    afternoon,
+  )
   expect timetable(plan).is_empty() and timetable(moved).is_empty()
 }
 
@@ -231,7 +236,7 @@ test "after a move, a log keeps out of time that the night before has logged" {
   plan.log(sky_after(0), pinwheel_blue, outcome(140, 0), morning)
 
   // This site's night of the 10th starts at 00:00 in London, and is dark all the way through.
-  plan.set_site(Site { place: sky.Place { latitude: 89.0, longitude: 180.0 } })
+  plan.set_site(Site { place: sky.Place { latitude: 89.0, longitude: 180.0 } }, morning)
   (next, later) = (NightSky(plan.site, nights.after(garden.tonight, 1)), morning + 86_400)
   expect plan.log(next, pinwheel_blue, outcome(288, 0), later) fails :too_many_good(217)
   plan.log(next, pinwheel_blue, outcome(217, 0), later)
@@ -270,4 +275,23 @@ test "what a log rounds off outlasts a restart, but not a cloud, another count o
   }
 
   expect plan.leftover_time(cell).is_empty()
+}
+
+test "a move or corrected coordinates drop the exposures that the flip now falls on" {
+  var plan = two_pictures()
+  plan.set_gear(Gear { pause: 20, flip: 600 }, afternoon)
+  _ = plan.assign(sky_after(0), orion_red, :assigned, 40, afternoon)
+  if each(false, true) {
+    plan.change_target(
+      1,
+      "Orion",
+      Coordinates { ..garden.orion, right_ascension: 4.588 },
+      afternoon,
+    )
+  } else {
+    plan.set_site(Site { place: sky.Place { latitude: 51.5, longitude: 14.9 } }, afternoon)
+  }
+
+  expect garden.runs(plan)
+    == ["18:14:00-21:15:00 34 Orion R assigned", "21:31:20-21:47:00 3 Orion R assigned"]
 }

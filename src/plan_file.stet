@@ -2,6 +2,7 @@
 import io
 import json
 import ./plan { Plan }
+import ./spans { Instant }
 
 // `contents` is what the file held when it was last read or written.
 pub type PlanFile { contents: Frozen<List<u8>>? = none }
@@ -18,15 +19,16 @@ ChangedElsewhere is Shown {
 }
 
 // The plan is none if there's no file yet.
-pub fn load(path: Path) -> (PlanFile, Plan?) {
+pub fn load(path: Path, now: Instant) -> (PlanFile, Plan?) {
   claim if succeeds and result.1 is some(found) { found.can_take_all_planned() }
 
   contents = io.read(path) catch io.Error { reason: :missing, .. } { return (PlanFile {}, none) }
   var loaded = json.decode_saved<Plan>(contents) catch e { fail Damaged { reason: "{e}" } }
   if loaded.flaw() is some(reason) { fail Damaged { reason } }
 
-  // She may have changed the horizon in an editor.
+  // She may have changed the horizon or her gear in an editor.
   loaded.trim_planned()
+  loaded.suit_gear(now)
   (PlanFile { contents: Frozen.of(contents) }, loaded)
 }
 

@@ -160,14 +160,22 @@ test "the rules hold after any changes" (phase: Phase, steps: List<Step>) {
         current.obstacles
           + [Obstacle { name: "Wall", from: F64(from * 15), to: F64(to * 15), height: F64(height) }]
       )
-      :move(home, twilight) => current.set_site(Site {
-        place: Place { latitude: home.latitude, longitude: home.longitude },
-        darkness: F64(18 - twilight),
-      })
-      :correct(subject, hour) => current.change_target(subject.row.target, "Star", Coordinates {
-        ..current.target(subject.row.target).coordinates,
-        right_ascension: F64(hour),
-      })
+      :move(home, twilight) => current.set_site(
+        Site {
+          place: Place { latitude: home.latitude, longitude: home.longitude },
+          darkness: F64(18 - twilight),
+        },
+        now,
+      )
+      :correct(subject, hour) => current.change_target(
+        subject.row.target,
+        "Star",
+        Coordinates {
+          ..current.target(subject.row.target).coordinates,
+          right_ascension: F64(hour),
+        },
+        now,
+      )
       :reopen => {
         current = json.decode_saved<Plan>(json.encode(current))
         expect current.flaw() is none

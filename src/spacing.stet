@@ -40,6 +40,14 @@ pub fn Plan.set_gear(edit self, changed: Gear, now: Instant) {
   if changed.is_as_quick_as(@gear) { @gear = changed } else { @respace(changed, now) }
 }
 
+// For a plan from a file, whose gear she may have changed in an editor.
+pub fn Plan.suit_gear(edit self, now: Instant) {
+  claim if (old self).can_take_all_planned() { @can_take_all_planned() }
+  claim @keeps_logs(old self)
+
+  if @gear != Gear {} { @respace(@gear, now) }
+}
+
 // Takes up this gear. Each planned exposure that hasn't begun moves later as far as it has to, and
 // is dropped if it would then end after its line of the timetable did.
 fn Plan.respace(edit self, changed: Gear, now: Instant) {
@@ -54,4 +62,19 @@ fn Plan.respace(edit self, changed: Gear, now: Instant) {
       for run in stint.upcoming(now) { @schedule.delay(run, periods, stint.span.end, @gear) }
     }
   }
+}
+
+// Drops each planned exposure that hasn't begun, and that its target's flip now falls on.
+fn Plan.clear_flips(edit self, now: Instant) {
+  claim if (old self).can_take_all_planned() { @can_take_all_planned() }
+  claim @keeps_logs(old self)
+
+  before = copy self
+  for booking in @schedule.release_upcoming(now, each => before.meets_flip(each)) {
+    for run in booking.clear_runs(@flips(booking.cell)) { @put_back(run) }
+  }
+}
+
+fn Plan.meets_flip(self, booking: Booking) -> Bool {
+  @flips(booking.cell).any(flip => flip.overlaps(booking.span))
 }

@@ -1,19 +1,27 @@
 // Finds times for a night's logged exposures. A log says how many she took and never when, so these
 // are estimates. README.md gives the rule and its limit.
+import ./gear { Gear }
 import ./schedule { Booking, Kind, Schedule, is_taking, seconds_in }
-import ./spans { Span, covers }
+import ./spans { Delay, Span, covers }
 
 // Logged exposures that are alike. `room` is all the time in which they could have been taken, and
-// `likely` is where to try them before anything is moved, best first.
-pub data Batch { kind: Kind, count: Size, room: List<Span>, likely: List<Span> }
+// `likely` is where to try them before anything is moved, best first. If they were taken with
+// pauses, `paced` has the runs whose times they'd keep.
+pub data Batch {
+  kind: Kind,
+  count: Size,
+  room: List<Span>,
+  likely: List<Span>,
+  paced: List<Booking> = [],
+}
 
 // A batch that's being entered, and has no count yet. It tries `best` before the rest of its room.
-pub fn Batch.open(kind: Kind, room: [Span], best: [Span]) -> Batch {
+pub fn Batch.open(kind: Kind, room: [Span], best: [Span], paced: [Booking]) -> Batch {
   claim result.kind == kind
   claim every time: Int { result.allows(time) == covers(room, time) }
 
   likely = best.flat_map(period => spans.within(room, period)) + copy room
-  Batch { kind, count: 0, room, likely }
+  Batch { kind, count: 0, room, likely, paced }
 }
 
 pub spec fn seconds_wanted(batches: [Batch], kind: Kind) -> Int {
@@ -69,10 +77,12 @@ pub fn Packing.layout(self, good: Size, spoiled: Size) -> Schedule? {
   }
 
   plans = schedule.spans_of(@planned)
-  unmoved = in_place(batches, plans)
+
+  // If this log has more than its timetable did, she was quicker, so it's shown with no pauses.
+  unmoved = in_place(batches, plans, batches.size) else in_place(batches, plans, @others.size)
   if unmoved is some(layout) and @displaced(layout) == 0 { return unmoved }
 
-  if plans.is_empty() { return afresh(batches) }
+  if plans.is_empty() { return afresh(batches) else in_place(batches, plans, 0) }
 
   around_plans = batches.map(batch => Batch { ..batch, room: spans.without(batch.room, plans) })
   prove every kind: Kind {
@@ -90,6 +100,7 @@ pub fn Packing.layout(self, good: Size, spoiled: Size) -> Schedule? {
   // This one is laid out as if nothing were planned, so a plan can never be why a log is refused.
   moved = afresh(batches).map(layout => off_plans(layout, batches, plans))
   [unmoved, moved].filter_map(layout => layout).min_by(layout => @displaced(layout))
+    else in_place(batches, plans, 0)
 }
 
 // How many planned exposures lose their time to a layout.
@@ -114,18 +125,38 @@ pub fn most(low: Size, high: Size, fits: fn(Size) -> Bool) -> Size {
   enough
 }
 
-fn in_place(batches: [Batch], plans: [Span]) -> Schedule? {
+// The first `paced` batches keep their pauses. The others close up, so that pauses never block a
+// log.
+fn in_place(batches: [Batch], plans: [Span], paced: Size) -> Schedule? {
   claim if result is some(layout) { lays_out(layout, batches) }
 
   var layout = Schedule()
-  for batch in batches {
+  for at, batch in batches {
     invariant keeps_to(layout, batches)
 
-    periods = spans.without(batch.likely, plans) + batch.likely
-    if add(edit layout, batch.kind, periods, batch.count) < batch.count { return none }
+    added = if at < paced and not batch.paced.is_empty() {
+      add_paced(edit layout, batch, plans)
+    } else {
+      add(edit layout, batch.kind, spans.without(batch.likely, plans) + batch.likely, batch.count)
+    }
+
+    if added < batch.count { return none }
   }
 
   layout
+}
+
+// Adds as many of a batch as can have the very times of its `paced` runs, and returns how many.
+fn add_paced(edit layout: Schedule, batch: Batch, plans: [Span]) -> Size {
+  room = spans.without(batch.room, plans)
+  var added = 0
+  for slot in batch.paced {
+    for run in slot.runs_inside(layout.free(room)) {
+      added += add(edit layout, batch.kind, [run.span], batch.count - added, run.pause)
+    }
+  }
+
+  added
 }
 
 // The batch with the least room goes first, into the time that the rest need least. Ties are broken
@@ -247,7 +278,7 @@ fn Batch.demand(self, moment: Int) -> F64 {
   F64(@count * @kind.exposure) / F64(@room_seconds())
 }
 
-fn add(edit layout: Schedule, kind: Kind, periods: [Span], wanted: Size) -> Size {
+fn add(edit layout: Schedule, kind: Kind, periods: [Span], wanted: Size, pause: Delay = 0) -> Size {
   claim result <= wanted
   claim every each: Kind {
     seconds_in(layout.bookings, each)
@@ -263,5 +294,5 @@ fn add(edit layout: Schedule, kind: Kind, periods: [Span], wanted: Size) -> Size
     }
   }
 
-  layout.book(kind.cell, kind.status, kind.exposure, periods, wanted)
+  layout.book(kind.cell, kind.status, kind.exposure, periods, wanted, Gear { pause })
 }

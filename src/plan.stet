@@ -1,5 +1,5 @@
 // All that she has entered, and the changes that she can make to it.
-part spacing, timetable, proofs/plan
+part offers, spacing, timetable, proofs/plan
 
 import json { Json }
 import ./filters { Filter }
@@ -126,32 +126,6 @@ pub fn Plan.goal(self, row: Row) -> Goal {
 
 pub fn Plan.bookings_in(self, cell: Cell) -> List<Booking> {
   @schedule.select(booking => booking.cell == cell)
-}
-
-// What the log form starts from: what's logged, and the planned exposures that are over.
-pub fn Plan.offer(self, cell: Cell, now: Instant) -> Outcome {
-  ended = @bookings_in(cell).filter(booking => booking.time_taken(now) is not none)
-  spoiled = schedule.spans_of(ended.filter(booking => booking.status is :spoiled))
-
-  // A log has one exposure length. If the cell has several, the shortest leaves the least time out.
-  exposure = ended.map(booking => booking.exposure).min() else @goal(cell.row).exposure
-  Outcome {
-    good: spans.exposures_in(@time_taken(cell, now), exposure),
-    spoiled: spans.exposures_in(spoiled, exposure),
-    exposure,
-  }
-}
-
-// The time that has gone into the cell's unspoiled exposures, whether or not they're logged yet.
-fn Plan.time_taken(self, cell: Cell, now: Instant) -> List<Span> {
-  unspoiled = @bookings_in(cell).filter(booking => booking.status is not :spoiled)
-  spans.joined(unspoiled.filter_map(booking => booking.time_taken(now)) + @leftover_time(cell))
-}
-
-// A cloud or another booking may have taken some of it since.
-fn Plan.leftover_time(self, cell: Cell) -> List<Span> {
-  kept = @leftovers.filter(each => each.cell == cell).map(each => each.span)
-  @schedule.free(spans.without(kept, @clouds))
 }
 
 // The periods in which this target can be photographed. With no filter, the Moon is ignored.
@@ -415,7 +389,9 @@ pub fn Plan.log(
   var draft = copy @schedule
   earlier = draft.clear(cell)
 
-  night = @packing(night_sky, cell, outcome.exposure, earlier, draft, now)
+  counted = min(asked else now, now)
+  slots = @slots(cell, earlier, outcome.exposure, counted)
+  night = @packing(night_sky, cell, outcome.exposure, earlier, slots, draft, now)
   layout = night.layout(outcome.good, outcome.spoiled) else fail refusal(night, outcome)
   spec cleared = draft.bookings
   draft.adopt(cell.night, layout)
@@ -435,7 +411,6 @@ pub fn Plan.log(
   prove every each in draft.bookings { is_taking(draft.bookings, each.kind(), each.span.end - 1) }
   prove schedule.is_over(draft.bookings, cell, now)
 
-  counted = min(asked else now, now)
   spec entered = draft.bookings
   for booking in earlier {
     invariant schedule.has_same_logs(draft.bookings, entered)
@@ -451,21 +426,12 @@ pub fn Plan.log(
   @remember(earlier)
 }
 
-// Keeps in mind what an accepted offer rounded off, or logging more often would cost her exposures.
-fn Plan.carry_leftovers(edit self, cell: Cell, outcome: Outcome, now: Instant) {
-  (offer, taken) = (@offer(cell, now), @time_taken(cell, now))
-  @leftovers.retain(each => each.cell != cell)
-  if outcome != offer { return }
-
-  rest = spans.without(taken, spans.fit(taken, outcome.exposure, outcome.good))
-  @leftovers += rest.map(span => Leftover { cell, span })
-}
-
 // Keeps in mind the planned ones among these bookings, if some of their time has been freed.
 fn Plan.remember(edit self, bookings: [Booking]) {
-  freed = bookings.filter(
-    each => not each.status.is_logged and not @schedule.free([each.span]).is_empty()
-  )
+  freed = bookings.filter(each => {
+    not each.status.is_logged and @schedule.free([each.span]).any(span => each.is_exposing_in(span))
+  })
+
   @former_plans = freed + @former_plans
 }
 
@@ -478,13 +444,14 @@ fn refusal(night: Packing, outcome: Outcome) -> LogError {
 }
 
 // Gathers what decides where a night's logs can go, if this cell's takes the place of `earlier`.
-// `rest` is the schedule without those.
+// `rest` is the schedule without those, and `slots` is when they had exposures of this length.
 fn Plan.packing(
   self,
   night_sky: NightSky,
   cell: Cell,
   exposure: Exposure,
   earlier: [Booking],
+  slots: [Booking],
   rest: Schedule,
   now: Instant,
 ) -> Packing {
@@ -506,19 +473,22 @@ fn Plan.packing(
   // Exposures go in the cell's own time first, and then in any other that was free and usable. She
   // is the judge of whether the Moon spoiled them, so moonlit time will do as a last resort.
   leftovers = @leftover_time(cell)
-  held = spans.before(spans.joined(schedule.spans_of(earlier) + leftovers), now)
+  held = spans.before(spans.joined(schedule.spans_of(earlier + slots) + leftovers), now)
   former = @former_plans.filter(booking => booking.cell == cell)
   clear = spans.joined(@clear_time(earlier) + leftovers)
     + @clear_time(former)
     + @usable(night_sky, cell.row.target, cell.row.filter)
   good = Kind { cell, status: :good, exposure }
   spoiled = Kind { cell, status: :spoiled, exposure }
+  has_pauses = (earlier + former).any(booking => booking.pause > 0)
+  paced = (slots + former).filter(booking => has_pauses and booking.exposure == exposure)
   Packing {
-    good: Batch.open(good, @room(night_sky, rest, good, held, now), best: clear),
+    good: Batch.open(good, @room(night_sky, rest, good, held, now), clear, paced),
     spoiled: Batch.open(
       spoiled,
       @room(night_sky, rest, spoiled, held, now),
-      best: held + schedule.spans_of(former),
+      held + schedule.spans_of(former),
+      paced,
     ),
     others: @batches(night_sky, rest, now),
     planned: rest.select(
@@ -567,6 +537,7 @@ fn Plan.batches(self, night_sky: NightSky, rest: Schedule, now: Instant) -> List
       count: schedule.count_of(runs),
       room,
       likely: schedule.spans_of(runs),
+      paced: if runs.any(run => run.pause > 0) { runs } else { [] },
     })
   }
 
@@ -703,7 +674,9 @@ fn Plan.rescue(edit self, kind: Kind, wanted: Size, now: Instant) -> Bool {
   taken = kept + @schedule.count(kind.spoiled())
   var draft = copy @schedule
   earlier = draft.release_log(kind)
-  night = @packing(NightSky(@site, kind.cell.night), kind.cell, kind.exposure, earlier, draft, now)
+  night_sky = NightSky(@site, kind.cell.night)
+  slots = @slots(kind.cell, earlier, kind.exposure, now)
+  night = @packing(night_sky, kind.cell, kind.exposure, earlier, slots, draft, now)
   good = packing.most(kept, wanted, count => night.layout(count, taken - count) is not none)
   if good == kept { return false }
 

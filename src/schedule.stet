@@ -134,9 +134,14 @@ pub fn Booking.split(self, now: Instant) -> (Booking?, Booking?) {
 // Returns the exposures that aren't over at `now`, including one that's under way.
 pub fn Booking.unfinished(self, now: Instant) -> Booking? { @split(now - @exposure + 1).1 }
 
-// All of a logged booking's time, or that of the planned exposures that are over.
-pub fn Booking.time_taken(self, now: Instant) -> Span? {
-  if @status.is_logged { @span } else { @split(now - @exposure + 1).0?.span }
+// All of a logged booking, or the planned exposures that are over.
+pub fn Booking.taken(self, now: Instant) -> Booking? {
+  if @status.is_logged { self } else { @split(now - @exposure + 1).0 }
+}
+
+// Whether the span has some of an exposure's time, and not just a pause's.
+pub fn Booking.is_exposing_in(self, span: Span) -> Bool {
+  @unfinished(span.start) is some(rest) and rest.span.start < span.end
 }
 
 // Returns the bookings that pass the test, earliest first.

@@ -861,3 +861,57 @@ test "a longer slew is waited for after a log, and a shorter one moves nothing" 
   _ = screen.press(keys)
   expect screen.runs()[1].starts_with(start)
 }
+
+test "a timetable that she followed is logged at its planned times, with no gap as progress" {
+  var screen = geared(my_gear)
+  _ = screen.press_on(m42, " ")
+  screen.state.set_time(garden.at(19, 16))
+  expect screen.press("\r\r\r\r").contains("Logged 11 good and 0 spoiled. 3:05 to go.")
+  expect screen.sheet()
+    == ["18:14:00–19:12:20 M42 R 11 × 300s ✓ good", "19:12:40–22:29:40 M42 R 37 × 300s ● assigned"]
+
+  screen.state.set_time(garden.at(8, 0))
+  expect screen.press("\r\r\r\r").contains("Logged 48 good") and screen.cell("") == "✓4:00"
+  expect screen.sheet() == ["18:14:00–22:29:40 M42 R 48 × 300s ✓ good"]
+  expect screen.state.plan.schedule.progress(m42) == 4 * 3600
+}
+
+test "a log needs no gaps and ignores the flip" {
+  var screen = geared(with_a_flip)
+  _ = screen.press_on(m42, " ")
+  screen.state.set_time(garden.at(8, 0))
+  expect screen.press("\r116\r\r\r").contains("Only 115 good")
+  expect screen.press("\x1b\r115\r\r\r").contains("Logged 115 good")
+}
+
+test "a quicker log stays in its own time, and drops no plan that's merely near it" {
+  var screen = geared(my_gear + "p")
+  screen.state.set_time(garden.at(22, 34))
+  expect not screen.press_on(m42, "\r52\r\r\r").contains("dropped")
+  expect screen.runs()
+    == ["18:14:00-22:34:00 52 M42 R good", "22:34:40-05:57:00 83 M81 L suggested"]
+}
+
+test "one log's pauses never block another" {
+  var screen = geared(my_gear + "p")
+  screen.state.set_time(garden.at(8, 0))
+  _ = screen.press_on(m42, "\r\r\r\r")
+  expect screen.press_on(m81, "\r94\r\r\r").contains("Only 93 good")
+  expect screen.press("\x1b\r93\r\r\r").contains("Logged 93 good")
+}
+
+test "a log of several lengths is offered the time of its exposures, and none of its pauses" {
+  times = each([(8, 0); 3], [(19, 16), (20, 5), (8, 0)])
+  var screen = geared(my_gear)
+  _ = screen.press_on(m42, " ")
+  screen.state.set_time(garden.at(19, 11))
+  _ = screen.press("e\r120\r")
+  expect screen.sheet()[1] == "19:12:40–22:28:20 M42 R 84 × 120s ● assigned"
+  for (hour, minute) in times {
+    screen.state.set_time(garden.at(hour, minute))
+    _ = screen.press("\r\r\r\r")
+  }
+
+  // The 11 long ones are worth 27 short ones.
+  expect screen.counts(m42) == "111 good, 0 spoiled, 0 planned, 0:18 to go"
+}

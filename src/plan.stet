@@ -2,6 +2,7 @@
 part offers, spacing, timetable, proofs/plan
 
 import json { Json }
+import time
 import ./filters { Filter }
 import ./gear { Gear }
 import ./horizon { Obstacle }
@@ -274,6 +275,7 @@ pub fn Plan.adjust(edit self, night_sky: NightSky, row: Row, change: Int, now: I
   cell = Cell { row, night: night_sky.night }
   had = schedule.count_of(@schedule.release_upcoming(now, booking => booking.cell == cell))
   prove if (old self).can_take_all_planned() { @can_take_all_planned() }
+  @open_pauses(cell.night, 1, now)
   wanted = max(had + change, 0)
   lacking = wanted - @assign(night_sky, row, :assigned, wanted, now)
   if lacking == 0 { return }

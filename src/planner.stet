@@ -53,6 +53,7 @@ pub fn suggest(edit current: Plan, first: Night, count: Size, now: Instant) {
   }
 
   withdrawn = current.withdraw_suggestions(now, night => not night.is_before(first))
+  current.open_pauses(first, count, now)
 
   evenings = Evenings(current.site, first, count)
   year = current.targets.map(

@@ -177,6 +177,11 @@ pub fn Schedule.open_to(self, row: Row, periods: [Span], rig: Gear) -> List<Span
   spans.without(periods, @bookings.map(booking => booking.span.widened(booking.margin(row, rig))))
 }
 
+// Whether it's planned, and one of its pauses could hold an exposure of this row with its gaps.
+pub fn Booking.has_room_for(self, row: Row, exposure: Exposure, rig: Gear) -> Bool {
+  @pause >= exposure + 2 * rig.gap(@cell.row, row) and not @status.is_logged and @count() > 1
+}
+
 // A log needs no gaps, so it only has to be kept off.
 pub fn Booking.margin(self, row: Row, rig: Gear) -> Delay {
   if @status.is_logged { 0 } else { rig.gap(@cell.row, row) }
@@ -528,6 +533,19 @@ pub fn Schedule.delay(edit self, run: Booking, periods: [Span], end: Instant, ri
 
     @bookings.push(run.kind().run(room.start, count, pause))
     left = rest.cut(count).1
+  }
+}
+
+// Makes each exposure of the planned runs that pass the test a booking of its own, so that the
+// pauses between them are free.
+pub fn Schedule.loosen(edit self, test: fn(Booking) -> Bool) {
+  for run in @release(each => not each.status.is_logged and test(each)) {
+    var left: Booking? = run
+    while left is some(rest) {
+      (first, later) = rest.cut(1)
+      @bookings.push(first else panic("a run has an exposure"))
+      left = later
+    }
   }
 }
 

@@ -24,8 +24,25 @@ fn Plan.near_logs(self, row: Row, former: Gear, now: Instant) -> List<Span> {
 
 // Whether another of the row's exposures could be planned in these periods.
 pub fn Plan.can_assign(self, workable: [Span], row: Row, now: Instant) -> Bool {
-  open = @schedule.open_to(row, @to_come(workable, row, now), @gear)
-  spans.exposures_in(open, @goal(row).exposure) > 0
+  (periods, exposure) = (@to_come(workable, row, now), @goal(row).exposure)
+  spans.exposures_in(@schedule.open_to(row, periods, @gear), exposure) > 0
+    or @schedule.bookings.any(each => {
+      each.has_room_for(row, exposure, @gear)
+        and each.runs_inside(periods).any(it => it.count() > 1)
+    })
+}
+
+// Frees the pauses of these nights' planned runs, where another exposure would fit in them. A run
+// keeps its pauses when her gear gets quicker, so they can be longer than it needs.
+pub fn Plan.open_pauses(edit self, first: Night, count: Size, now: Instant) {
+  @schedule.loosen(each => {
+    each.pause > 2 * @gear.pause
+      and each.span.end > now
+      and 0 <= time.days_between(first, each.cell.night) < count
+      and @targets.any(target => {
+        target.goals.any(goal => each.has_room_for(target.row(goal), goal.exposure, @gear))
+      })
+  })
 }
 
 // Puts back a released run's exposures, but for those that are now in another's way or too close.

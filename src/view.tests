@@ -915,3 +915,19 @@ test "a log of several lengths is offered the time of its exposures, and none of
   // The 11 long ones are worth 27 short ones.
   expect screen.counts(m42) == "111 good, 0 spoiled, 0 planned, 0:18 to go"
 }
+
+test "pauses that her gear no longer needs can hold new exposures" {
+  (key, status) = each(("+", "assigned"), ("p", "suggested"))
+  var screen = geared("g420\r0\r0\r0\r")
+  _ = screen.press_on(m42, "e0:15\r\r+g20\r0\r60\r0\r")
+  _ = screen.press_on(m81, "e0:15\r\r" + key)
+  expect screen.runs() == [
+    "18:14:00-18:19:00 1 M42 R assigned",
+    "18:20:00-18:25:00 1 M81 L {status}",
+    "18:26:00-18:31:00 1 M42 R assigned",
+    "18:32:00-18:37:00 1 M81 L {status}",
+    "18:38:00-18:43:00 1 M42 R assigned",
+    "18:44:00-18:49:00 1 M81 L {status}",
+  ]
+  expect screen.sheet().count(line => line.contains("1 × 300s")) == 6
+}

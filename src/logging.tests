@@ -4,6 +4,7 @@ import random { Rng }
 import zone { Zone }
 import ./forms
 import ./garden { afternoon, at, london, sky_after }
+import ./gear { Gear }
 import ./horizon { Obstacle }
 import ./nights { NightSky }
 import ./plan { Plan }
@@ -118,7 +119,7 @@ fn enter(edit current: Plan, night_sky: NightSky, entry: Entry) {
 fn exposures(current: Plan, test: fn(Booking) -> Bool) -> List<Span> {
   current.schedule.select(test).flat_map(booking => {
     List.filled_by(booking.count(), index => {
-      start = booking.span.start + index * booking.exposure
+      start = booking.span.start + index * (booking.exposure + booking.pause)
       Span { start, end: start + booking.exposure }
     })
   })
@@ -216,8 +217,16 @@ test "clouds spoil just the good exposures that the clear time can't hold" (seed
 }
 
 // Goals of a few hours each, so that the planner divides the night among several cells.
-fn draw_timetable(night_sky: NightSky, edit rng: Rng) -> Plan {
+fn draw_timetable(night_sky: NightSky, edit rng: Rng, has_gear: Bool) -> Plan {
   var drawn = draw_garden(edit rng), targets = copy drawn.targets
+  if has_gear {
+    (pause, filter_change) = (rng.below(200), rng.below(300))
+    drawn.set_gear(
+      Gear { pause, filter_change, slew: rng.below(900), flip: rng.below(900) },
+      afternoon,
+    )
+  }
+
   rng.shuffle(edit targets)
   for target in targets {
     for goal in target.goals {
@@ -252,11 +261,11 @@ fn follow(planned: Plan, clouds: [Span], carries_on: Bool, now: Int) -> Map<Row,
 }
 
 // Nothing is left out of these counts, however full the night is.
-fn follow_timetables(seed: Int) {
+fn follow_timetables(seed: Int, has_gear: Bool) {
   var rng = random.new(seed)
   night_sky = sky_after(0)
   for _ in 0..3 * nights_per_run {
-    planned = draw_timetable(night_sky, edit rng)
+    planned = draw_timetable(night_sky, edit rng, has_gear)
     (clouds, carries_on) = (draw_clouds(edit rng), rng.chance(0.5))
 
     // She may log some cells during the night too, and correct them in the morning.
@@ -282,7 +291,7 @@ fn follow_timetables(seed: Int) {
 
 test "a night that went by its timetable is logged in full, in any order" (seed: Int) {
   set_time_limit(120s)
-  follow_timetables(seed)
+  follow_timetables(seed, each(false, true))
 }
 
 fn accept_offer(edit current: Plan, cell: Cell, opened: Int, now: Int) {
@@ -291,9 +300,10 @@ fn accept_offer(edit current: Plan, cell: Cell, opened: Int, now: Int) {
 
 test "accepting each offer logs all of a timetable, however often she does it" (seed: Int) {
   set_time_limit(120s)
+  has_gear = each(false, true)
   var rng = random.new(seed)
   for _ in 0..nights_per_run {
-    var planned = draw_timetable(sky_after(0), edit rng)
+    var planned = draw_timetable(sky_after(0), edit rng, has_gear)
     for forecast in draw_clouds(edit rng) { planned.add_cloud(forecast, afternoon) }
     var cells = Set.of(planned.schedule.bookings.map(booking => booking.cell)).keys()
 
@@ -320,10 +330,11 @@ test "accepting each offer logs all of a timetable, however often she does it" (
 // The logs are drawn with no regard to the timetable, so many are refused and many displace it.
 test "an exposure that isn't over gives way to a log just if the log takes its time" (seed: Int) {
   set_time_limit(120s)
+  has_gear = each(false, true)
   var rng = random.new(seed)
   night_sky = sky_after(0)
   for _ in 0..nights_per_run {
-    var current = draw_timetable(night_sky, edit rng)
+    var current = draw_timetable(night_sky, edit rng, has_gear)
     now = at(18, 0) + rng.below(12 * 3600)
     in_use = current.schedule.bookings.first_where(booking => booking.span.has(now)) else continue
     for _ in 0..4 {

@@ -1,0 +1,298 @@
+// Plays out a night with drawn gear, and compares each change with a slow model that knows only
+// single exposures and the ticket's words.
+import json
+import random { Rng }
+import zone { Zone }
+import ./forms
+import ./garden { afternoon, at, oak, orion_red, pinwheel_blue, sky_after, tonight, two_pictures }
+import ./gear { Gear }
+import ./nights { NightSky }
+import ./plan { Plan }
+import ./planner
+import ./schedule { Cell, Outcome, Row, Status }
+import ./sky { Coordinates }
+import ./spans { Span }
+import ./targets { Goal }
+
+const rows = [orion_red, Row { target: 1, filter: :blue }, pinwheel_blue]
+const morning = at(10, 0)
+
+data Shot { row: Row, status: Status, start: Int, end: Int }
+
+fn shots(current: Plan) -> List<Shot> {
+  var found = List<Shot>()
+  for run in current.schedule.select(_ => true) {
+    for start in run.span.start..run.span.end by run.exposure + run.pause {
+      found.push(Shot { row: run.cell.row, status: run.status, start, end: start + run.exposure })
+    }
+  }
+
+  found
+}
+
+fn Shot.is_to_begin(self, now: Int) -> Bool { not @status.is_logged and @start >= now }
+
+fn gap(rig: Gear, a: Row, b: Row) -> Int {
+  var needed: Int = rig.pause
+  if a.filter != b.filter { needed = max(needed, rig.filter_change) }
+  if a.target != b.target { needed = max(needed, rig.slew) }
+  needed
+}
+
+fn Shot.is_near(self, other: Shot, rig: Gear) -> Bool {
+  needed = gap(rig, @row, other.row)
+  @start < other.end + needed and other.start < @end + needed
+}
+
+// Where a row's exposures may be.
+data Room { usable: List<Span>, flips: List<Span>, rig: Gear }
+
+fn room(current: Plan, night_sky: NightSky, row: Row) -> Room {
+  Room {
+    usable: current.usable(night_sky, row.target, row.filter),
+    flips: current.flips(Cell { row, night: tonight }),
+    rig: current.gear,
+  }
+}
+
+fn Room.allows(self, shot: Shot, others: [Shot]) -> Bool {
+  @usable.any(period => period.start <= shot.start and shot.end <= period.end)
+    and not @flips.any(flip => flip.start < shot.end and shot.start < flip.end)
+    and not others.any(other => shot.is_near(other, @rig))
+}
+
+// The exposure at the first time from its own that's allowed.
+fn Room.earliest(self, shot: Shot, others: [Shot]) -> Shot? {
+  var starts = others.map(other => other.end + gap(@rig, other.row, shot.row))
+  starts += @usable.map(period => Int(period.start)) + @flips.map(flip => Int(flip.end))
+  starts.push(shot.start)
+  for start in starts.filter(it => it >= shot.start).sorted() {
+    moved = Shot { ..shot, start, end: start + shot.end - shot.start }
+    if @allows(moved, others) { return moved }
+  }
+
+  none
+}
+
+// Adds up to `wanted` exposures like `first` that end by `end`, and returns how many.
+fn Room.fill(self, edit booked: List<Shot>, first: Shot, wanted: Int, end: Int) -> Int {
+  var next = first
+  for count in 0..wanted {
+    next = @earliest(next, booked) else return count
+    if next.end > end { return count }
+    booked.push(next)
+  }
+
+  wanted
+}
+
+fn model_adjust(before: Plan, night_sky: NightSky, row: Row, change: Int, now: Int) -> List<Shot> {
+  all = shots(before)
+  var booked = all.filter(each => not (each.row == row and each.is_to_begin(now)))
+  wanted = max(all.size - booked.size + change, 0)
+  first = Shot { row, status: :assigned, start: now, end: now + before.goal(row).exposure }
+  open = room(before, night_sky, row)
+  lacking = wanted - open.fill(edit booked, first, wanted, morning)
+
+  suggested = booked.filter(each => each.status is :suggested and each.is_to_begin(now))
+  booked.retain(each => not suggested.has(each))
+  had = booked.size
+  _ = open.fill(edit booked, first, lacking, morning)
+  booked + suggested.filter(each => not booked[had..].any(new => each.is_near(new, before.gear)))
+}
+
+fn model_gear(before: Plan, after: Plan, night_sky: NightSky, now: Int) -> List<Shot> {
+  (all, lines) = (shots(before), before.stints(_ => true))
+  var booked = all.filter(each => not each.is_to_begin(now))
+  for shot in all.filter(each => each.is_to_begin(now)) {
+    others = booked.filter(each => {
+      not each.status.is_logged
+        or gap(after.gear, each.row, shot.row) > gap(before.gear, each.row, shot.row)
+    })
+
+    moved = room(after, night_sky, shot.row).earliest(shot, others) else continue
+    if lines.any(line => line.span.has(shot.start) and moved.end <= line.span.end) {
+      booked.push(moved)
+    }
+  }
+
+  booked
+}
+
+fn model_length(before: Plan, night_sky: NightSky, row: Row, length: Int, now: Int) -> List<Shot> {
+  all = shots(before)
+  replaced = all.filter(each => {
+    each.row == row and each.is_to_begin(now) and each.end - each.start != length
+  })
+
+  var booked = all.filter(each => not replaced.has(each))
+  for line in before.stints(_ => true) {
+    first = replaced.first_where(each => line.span.has(each.start)) else continue
+    var divided = List<Shot>()
+    resized = Shot { ..first, end: first.start + length }
+    _ = room(before, night_sky, row).fill(edit divided, resized, 9999, line.span.end)
+    booked += divided
+  }
+
+  booked
+}
+
+fn expect_shots(current: Plan, expected: [Shot]) {
+  expect shots(current) == expected.sorted_by(each => each.start)
+}
+
+fn expect_spaced(current: Plan, night_sky: NightSky, now: Int) {
+  planned = shots(current).filter(each => not each.status.is_logged)
+  for row in rows {
+    open = room(current, night_sky, row)
+    for position, shot in planned {
+      if shot.row == row and shot.start >= now { expect open.allows(shot, planned[..position]) }
+    }
+  }
+}
+
+fn draw_gear(edit rng: Rng) -> Gear {
+  times = List.filled_by(4, _ => [0, 0, 20, 61, 300, 900, 3600][rng.below(7)])
+  Gear { pause: times[0], filter_change: times[1], slew: times[2], flip: times[3] }
+}
+
+fn draw_length(edit rng: Rng) -> Int { [240, 300, 450, 601][rng.below(4)] }
+
+fn draw_garden(edit rng: Rng) -> Plan {
+  var drawn = two_pictures()
+  for row in rows {
+    wanted = (1 + rng.below(4)) * 3600
+    goal = Goal { filter: row.filter, wanted, exposure: draw_length(edit rng) }
+    drawn.set_goal(row.target, goal, afternoon)
+  }
+
+  if rng.chance(0.5) { drawn.set_obstacles([oak]) }
+  drawn.set_gear(draw_gear(edit rng), afternoon)
+  planner.suggest(edit drawn, tonight, 1, afternoon)
+  drawn
+}
+
+fn change(edit current: Plan, night_sky: NightSky, now: Int, edit rng: Rng) {
+  (before, row) = (copy current, rows[rng.below(rows.size)])
+  match rng.below(10) {
+    0 | 1 => {
+      count = rng.below(30) - 5
+      current.adjust(night_sky, row, count, now)
+      expect_shots(current, model_adjust(before, night_sky, row, count, now))
+    }
+    2 | 3 => {
+      current.set_gear(draw_gear(edit rng), now)
+      expect_shots(current, model_gear(before, current, night_sky, now))
+    }
+    4 => {
+      exposure = draw_length(edit rng)
+      current.set_goal(row.target, Goal { ..current.goal(row), exposure }, now)
+      expect_shots(current, model_length(before, night_sky, row, exposure, now))
+    }
+    5 => {
+      planner.suggest(edit current, tonight, 1, now)
+      for each in rows.filter(it => current.unplanned(it, now) > 0) {
+        end = now + current.goal(each).exposure
+        another = Shot { row: each, status: :suggested, start: now, end }
+        expect room(current, night_sky, each).earliest(another, shots(current)) is none
+      }
+    }
+    6 => {
+      start = now + rng.below(4 * 3600)
+      cloud = Span { start, end: start + 1 + rng.below(1200) }
+      current.add_cloud(cloud, now)
+      expect_shots(current, shots(before).filter(it => it.end <= start or cloud.end <= it.start))
+    }
+    7 => log(edit current, night_sky, row, now, edit rng)
+    8 => {
+      star = current.target(row.target).coordinates
+      moved = Coordinates { ..star, right_ascension: star.right_ascension + rng.float() / 5.0 }
+      current.change_target(row.target, "Star", moved, now)
+      expect shots(current).all(each => shots(before).has(each))
+    }
+    else => {
+      current = json.decode_saved<Plan>(json.encode(current))
+      current.trim_planned()
+      current.suit_gear(now)
+      expect_shots(current, shots(before))
+    }
+  }
+}
+
+// She logs any count. It's accepted or refused as it would be with no gear, and takes only the
+// planned exposures that it overlaps.
+fn log(edit current: Plan, night_sky: NightSky, row: Row, now: Int, edit rng: Rng) {
+  exposure = current.goal(row).exposure
+  good = rng.below(max(now - at(18, 0), 0) / exposure + 1)
+  outcome = Outcome { good, spoiled: rng.below(2), exposure }
+  others = shots(current).filter(each => not each.status.is_logged and each.row != row)
+
+  var bare = copy current
+  bare.set_gear(Gear {}, now)
+  expect is_accepted(edit current, night_sky, row, outcome, now)
+    == is_accepted(edit bare, night_sky, row, outcome, now)
+
+  logged = shots(current).filter(each => each.status.is_logged)
+  expect shots(current).filter(each => not each.status.is_logged and each.row != row)
+    == others.filter(each => not logged.any(it => it.is_near(each, Gear {})))
+}
+
+fn is_accepted(edit current: Plan, night_sky: NightSky, row: Row, said: Outcome, now: Int) -> Bool {
+  current.log(night_sky, row, said, now) catch _ { return false }
+  true
+}
+
+test "each change does what the model does, and leaves her gear its time" (seed: Int) {
+  set_time_limit(120s)
+  var rng = random.new(seed)
+  night_sky = sky_after(0)
+  var current = draw_garden(edit rng), now = at(17, 0)
+  for _ in 0..25 {
+    change(edit current, night_sky, now, edit rng)
+    expect_spaced(current, night_sky, now)
+    now += if rng.chance(0.5) { rng.below(3600) } else { 0 }
+  }
+}
+
+fn accept_offer(edit current: Plan, row: Row, now: Int) {
+  form = forms.log(current, Cell { row, night: tonight }, "", now)
+  expect form.apply(edit current, now, Zone.new_utc()) succeeds
+}
+
+test "a followed timetable ends with the same count, however often she logs" (seed: Int) {
+  set_time_limit(120s)
+  var rng = random.new(seed)
+  night_sky = sky_after(0)
+  var once = draw_garden(edit rng), now = at(18, 0)
+  var often = copy once
+  keeps_lengths = rng.chance(0.4)
+  while now < at(6, 0) {
+    // Just after an exposure is when a log could stand in for it.
+    next = shots(once).first_where(each => each.end > now + 900)
+    now = if rng.chance(0.5) and next is some(shot) { shot.end } else { now + rng.below(3600) }
+    for row in rows.filter(_ => rng.chance(0.7)) { accept_offer(edit often, row, now) }
+
+    (row, rig, exposure) = (rows[rng.below(rows.size)], draw_gear(edit rng), draw_length(edit rng))
+    choice = rng.below(8)
+    for current in [0, 1] {
+      edit plan = if current == 0 { once } else { often }
+      if choice == 0 { plan.set_gear(rig, now) }
+      if choice == 1 { plan.adjust(night_sky, row, 3, now) }
+      if choice >= 6 and not keeps_lengths {
+        plan.set_goal(row.target, Goal { ..plan.goal(row), exposure }, now)
+      }
+    }
+  }
+
+  followed = shots(once).map(each => Shot { ..each, status: :good })
+  for row in rows {
+    accept_offer(edit once, row, morning)
+    accept_offer(edit often, row, morning)
+    expect often.schedule.progress(row) == once.schedule.progress(row)
+    expect once.schedule.progress(row)
+      <= followed.filter(each => each.row == row).sum(each => each.end - each.start)
+  }
+
+  expect shots(often).size == shots(once).size
+  if keeps_lengths { expect shots(often) == followed and shots(once) == followed }
+}

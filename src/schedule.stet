@@ -27,6 +27,8 @@ pub table Status | is_logged: Bool {
 pub data Booking { cell: Cell, status: Status, exposure: Exposure, span: Span, pause: Delay = 0 }
   where (span.end - span.start + pause) % (exposure + pause) == 0, "has to hold whole exposures"
 
+pub Booking is Json { omits_defaults = true }
+
 // What exposures have in common if they differ only in when they are.
 pub data Kind { cell: Cell, status: Status, exposure: Exposure }
 
@@ -174,7 +176,15 @@ pub fn Schedule.free(self, periods: [Span]) -> List<Span> {
 
 // The parts of `periods` that are free, and far enough from what's planned for this row to use.
 pub fn Schedule.open_to(self, row: Row, periods: [Span], rig: Gear) -> List<Span> {
-  spans.without(periods, @bookings.map(booking => booking.span.widened(booking.margin(row, rig))))
+  from = periods.map(period => period.start).min() else return []
+  to = periods.map(period => period.end).max() else return []
+
+  // Most bookings are on other nights.
+  near = @bookings.filter(each => {
+    from < each.span.end + spans.longest_delay and each.span.start - spans.longest_delay < to
+  })
+
+  spans.without(periods, near.map(booking => booking.span.widened(booking.margin(row, rig))))
 }
 
 // Whether it's planned, and one of its pauses could hold an exposure of this row with its gaps.

@@ -13,6 +13,8 @@ fn Plan.to_come(self, workable: [Span], row: Row, now: Instant) -> List<Span> {
 // The time that's too near to what's logged for an exposure of this row, where her gear needs a
 // longer gap than `former` did. What a log rounded off was taken too.
 fn Plan.near_logs(self, row: Row, former: Gear, now: Instant) -> List<Span> {
+  if @gear.is_as_quick_as(former) { return [] }
+
   recent = @schedule.bookings
     .filter(each => each.span.end + spans.longest_delay > now and each.status.is_logged)
     .map(each => (each.cell.row, each.span))

@@ -1,7 +1,8 @@
 #!/usr/bin/env python3
 """Plans a fortnight for 200 targets with nine filters each and ten years of logs, in $PROGRAM.
 
-Then it logs exposures and clouds on a night that already has 110 logs.
+Then it logs exposures and clouds on a night that already has 110 logs, and plans again with
+slow gear and with one-second exposures.
 """
 import collections
 import datetime
@@ -79,6 +80,11 @@ def press(name, keys, expected):
     print(f"{name}: {time.monotonic() - began:.2f} s")
 
 
+def enter_gear(name, keys, expected):
+    press("opening the gear form", b".g", b"Pause")
+    press(name, keys, expected)
+
+
 try:
     press("starting", b"", b"quit")
     press("moving down", b"\x1b[B", "›".encode())
@@ -89,6 +95,17 @@ try:
     press("refusing a log on the marathon's night", b"\x1b[D\r99999\r\r1\r", b"Only")
     press("correcting it", b"\x150\r\r\r", b"Logged")
     press("logging its clouds", b"c\r1\r", b"dropped")
+    with open("plan.json") as file:
+        gearless = json.load(file)["schedule"]["bookings"]
+
+    enter_gear("entering gear", b"20\r60\r300\r600\r", b"lost")
+    press("planning with it", b"P", b"Suggested")
+    enter_gear("entering quicker gear", b"1\r1\r1\r1\r", b"Your")
+    press("opening the form for a target", b"n", b"Orion")
+    press("adding one-second exposures", b"P\r1\r89.9\rHa\r999\r1\r", b"Press")
+    press("clearing a night", b"\x1b[Cx", b"Removed")
+    press("assigning a night of them", b" ", b"has")
+    enter_gear("entering slower gear", b"2\r60\r300\r600\r", b"lost")
     os.write(keyboard, b"q")
     try:
         while os.read(keyboard, 65536):
@@ -100,17 +117,32 @@ finally:
     program.kill()
 
 with open("plan.json") as file:
-    bookings = json.load(file)["schedule"]["bookings"]
+    geared = json.load(file)["schedule"]["bookings"]
 
-moved = [each for each in bookings if each["cell"]["night"] == marathon[0]["cell"]["night"]]
-assert [each for each in bookings if each["status"] != "suggested" and each not in moved] == logged
-taken = collections.Counter()
-for each in moved:
-    taken[each["cell"]["row"]["target"]] += each["span"]["end"] - each["span"]["start"]
-assert taken == {1 + count: 120 for count in range(110)}, taken
-spans = sorted((each["span"]["start"], each["span"]["end"]) for each in bookings)
-assert all(before[1] <= after[0] for before, after in zip(spans, spans[1:]))
 
-# With so many targets, most of the dark time of the thirteen clear nights is used.
-suggested = sum(each["span"]["end"] - each["span"]["start"] for each in bookings if each["status"] == "suggested")
-assert suggested > 13 * 5 * 3600, suggested
+def exposure_seconds(booking):
+    pause, span = booking.get("pause", 0), booking["span"]
+    return (span["end"] - span["start"] + pause) // (booking["exposure"] + pause) * booking["exposure"]
+
+
+for bookings in gearless, geared:
+    moved = [each for each in bookings if each["cell"]["night"] == marathon[0]["cell"]["night"]]
+    assert [each for each in bookings if each["status"] in ("good", "spoiled") and each not in moved] == logged
+    taken = collections.Counter()
+    for each in moved:
+        taken[each["cell"]["row"]["target"]] += each["span"]["end"] - each["span"]["start"]
+    assert taken == {1 + count: 120 for count in range(110)}, taken
+    spans = sorted((each["span"]["start"], each["span"]["end"]) for each in bookings)
+    assert all(before[1] <= after[0] for before, after in zip(spans, spans[1:]))
+
+    # With so many targets, most of the dark time of the clear nights is used.
+    suggested = sum(exposure_seconds(each) for each in bookings if each["status"] == "suggested")
+    assert suggested > (13 if bookings is gearless else 9) * 5 * 3600, suggested
+
+assert not any(each["status"] == "assigned" for each in gearless)
+assert sum(exposure_seconds(each) for each in geared if each["exposure"] == 1) > 3600
+planned = sorted((each for each in geared if each["span"]["start"] > time.time()), key=lambda each: each["span"]["start"])
+for before, after in zip(planned, planned[1:]):
+    a, b = before["cell"]["row"], after["cell"]["row"]
+    gap = 300 if a["target"] != b["target"] else 60 if a["filter"] != b["filter"] else 2
+    assert after["span"]["start"] - before["span"]["end"] >= gap and after["pause"] >= 2, (before, after)

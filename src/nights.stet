@@ -75,8 +75,25 @@ fn Site.crossing(self, night: Night, target: Coordinates, skipped: Size) -> Int 
   from + 60 * (minutes.to_int(0, 2 * minutes_per_day) else panic("the stars turn once a day"))
 }
 
+pub spec fn Site.misses_flips(
+  self,
+  night: Night,
+  target: Coordinates,
+  length: Delay,
+  span: Span,
+) -> Bool {
+  (first, second) = (@crossing(night, target, 0), @crossing(night, target, 1))
+  length == 0
+    or ((span.end <= first or first + length <= span.start)
+      and (span.end <= second or second + length <= span.start))
+}
+
 // The flips that can touch this night, if each takes `length` seconds.
 pub fn Site.flips(self, night: Night, target: Coordinates, length: Delay) -> List<Span> {
+  claim every span: Span {
+    spans.avoids(span, result) == @misses_flips(night, target, length, span)
+  }
+
   if length == 0 { return [] }
 
   (first, second) = (@crossing(night, target, 0), @crossing(night, target, 1))

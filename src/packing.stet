@@ -148,6 +148,22 @@ fn in_place(batches: [Batch], plans: [Span], paced: Size) -> Schedule? {
 
 // Adds as many of a batch as can have the very times of its `paced` runs, and returns how many.
 fn add_paced(edit layout: Schedule, batch: Batch, plans: [Span]) -> Size {
+  claim result <= batch.count
+  claim every each: Kind {
+    seconds_in(layout.bookings, each)
+      == seconds_in(old layout.bookings, each)
+        + if each == batch.kind { result * each.exposure } else { 0 }
+  }
+
+  claim every each: Kind {
+    every time: Int {
+      if is_taking(layout.bookings, each, time) {
+        is_taking(old layout.bookings, each, time)
+          or (each == batch.kind and covers(batch.room, time))
+      }
+    }
+  }
+
   room = spans.without(batch.room, plans)
   var added = 0
   for slot in batch.paced {

@@ -55,6 +55,31 @@ pub spec fn Plan.can_take_all_planned(self) -> Bool {
   every booking in @schedule.bookings { booking.status.is_logged or @can_take(booking) }
 }
 
+// Its pauses are long enough, and it's clear of its target's flips.
+pub spec fn Plan.lets_run(self, booking: Booking) -> Bool {
+  Cell { row, night } = booking.cell
+  booking.pause >= @gear.pause
+    and (@gear.flip == 0 or any target in @targets {
+      target.id == row.target
+        and @site.misses_flips(night, target.coordinates, @gear.flip, booking.span)
+    })
+}
+
+// No planned exposure that's still to begin follows another planned one sooner than her gear
+// allows, or overlaps its target's flip.
+pub spec fn Plan.suits_gear(self, now: Instant) -> Bool {
+  schedule.are_spaced(@schedule.bookings, @gear, now) and every booking in @schedule.bookings {
+    if booking.is_to_begin(now) { @lets_run(booking) }
+  }
+}
+
+// Whatever the time, it suits her gear if `before` did.
+pub spec fn Plan.stays_spaced(self, before: Plan) -> Bool {
+  every now: Instant {
+    if before.suits_gear(now) { @suits_gear(now) }
+  }
+}
+
 // The row's seconds that are good, or planned for a night that isn't over.
 pub spec fn Plan.expected(self, row: Row, now: Instant) -> Int {
   schedule.good_seconds(@schedule.bookings, row)
@@ -66,7 +91,7 @@ spec fn seconds_planned(bookings: [Booking], site: Site, row: Row, now: Instant)
     if each.cell.row == row
         and not each.status.is_logged
         and now < site.noon(each.cell.night) + 86_400 {
-      each.seconds()
+      each.exposed()
     } else {
       0
     }
@@ -81,7 +106,17 @@ pub spec fn Plan.could_use(self, cell: Cell, slot: Span, now: Instant) -> Bool {
     and slot.start >= now
     and slot.seconds() == goal.exposure
     and spans.avoids(slot, @clouds)
+    and not @is_near_leftover(cell.row, slot)
+    and @site.misses_flips(cell.night, target.coordinates, @gear.flip, slot)
     and @site.can_photograph(cell.night, @obstacles, target.coordinates, cell.row.filter, slot)
+}
+
+// An exposure of this row in `slot` would be too near to time that a log rounded off.
+pub spec fn Plan.is_near_leftover(self, row: Row, slot: Span) -> Bool {
+  any each in @leftovers {
+    gap = @gear.gap(each.cell.row, row)
+    gap > 0 and each.span.start < slot.end + gap and slot.start < each.span.end + gap
+  }
 }
 
 // Bookings may have been added, and nothing else has changed.
@@ -173,6 +208,22 @@ pub fn Plan.flips(self, cell: Cell) -> List<Span> {
 
 // The usable periods in which the mount isn't flipping.
 pub fn Plan.workable(self, night_sky: NightSky, row: Row) -> List<Span> {
+  require night_sky.site == @site
+
+  claim every piece in result {
+    spans.holds(@usable(night_sky, row.target, row.filter), piece)
+      and @site.misses_flips(night_sky.night, @target(row.target).coordinates, @gear.flip, piece)
+  }
+
+  claim every span: Span {
+    if spans.holds(@usable(night_sky, row.target, row.filter), span)
+        and @site.misses_flips(night_sky.night, @target(row.target).coordinates, @gear.flip, span) {
+      spans.holds(result, span)
+    }
+  }
+
+  claim spans.are_in_order(result)
+
   usable = @usable(night_sky, row.target, row.filter)
   spans.without(usable, @flips(Cell { row, night: night_sky.night }))
 }
@@ -219,6 +270,7 @@ pub fn Plan.assign(
 ) -> Size {
   require not status.is_logged
 
+  claim @stays_spaced(old self)
   claim if (old self).can_take_all_planned() and identical(night_sky.site, @site) {
     @can_take_all_planned()
   }
@@ -246,12 +298,12 @@ pub fn Plan.assign(
     @expected(row, now) == (old self).expected(row, now) + result * (old self).goal(row).exposure
   }
 
-  // It stops short only when each slot that the row could use is taken.
+  // It stops short only when each slot that the row could use is taken, or too near to one that is.
   claim result <= wanted
   claim if result < wanted and identical(night_sky.site, @site) {
     every slot: Span {
       if @could_use(Cell { row, night: night_sky.night }, slot, now) {
-        schedule.is_busy(@schedule.bookings, slot)
+        schedule.is_crowded(@schedule.bookings, row, slot, @gear)
       }
     }
   }
@@ -259,13 +311,21 @@ pub fn Plan.assign(
   if now >= night_sky.window.end { return 0 }
 
   cell = Cell { row, night: night_sky.night }
-  periods = @to_come(@workable(night_sky, row), row, now)
+  workable = @workable(night_sky, row)
+  periods = @to_come(workable, row, now)
+  prove if identical(night_sky.site, @site) {
+    every slot: Span {
+      if @could_use(cell, slot, now) { spans.holds(workable, slot) }
+    }
+  }
+
   @schedule.book(cell, status, @goal(row).exposure, periods, wanted, @gear)
 }
 
 // Plans this many more exposures in a cell, or fewer if it's negative, and makes the cell her own.
 // If there isn't enough free time, the planner's suggestions give way.
 pub fn Plan.adjust(edit self, night_sky: NightSky, row: Row, change: Int, now: Instant) {
+  claim if (old self).suits_gear(now) { @suits_gear(now) }
   claim if (old self).can_take_all_planned() and identical(night_sky.site, @site) {
     @can_take_all_planned()
   }
@@ -273,8 +333,7 @@ pub fn Plan.adjust(edit self, night_sky: NightSky, row: Row, change: Int, now: I
   claim @keeps_logs(old self)
 
   cell = Cell { row, night: night_sky.night }
-  had = schedule.count_of(@schedule.release_upcoming(now, booking => booking.cell == cell))
-  prove if (old self).can_take_all_planned() { @can_take_all_planned() }
+  had = schedule.count_of(@withdraw(now, booking => booking.cell == cell))
   @open_pauses(cell.night, 1, now)
   wanted = max(had + change, 0)
   lacking = wanted - @assign(night_sky, row, :assigned, wanted, now)
@@ -283,11 +342,12 @@ pub fn Plan.adjust(edit self, night_sky: NightSky, row: Row, change: Int, now: I
   suggested = @withdraw_suggestions(now, night => night == night_sky.night)
   _ = @assign(night_sky, row, :assigned, lacking, now)
 
-  for booking in suggested { @put_back(booking) }
+  for booking in suggested { @put_back(booking, booking.count()) }
 }
 
 // Removes the planned exposures of these cells, and returns how many. Logged ones stay.
 pub fn Plan.unassign(edit self, test: fn(Cell) -> Bool) -> Int {
+  claim @stays_spaced(old self) by { dropping_stays_spaced(self, old self) }
   claim if (old self).can_take_all_planned() { @can_take_all_planned() }
   claim @keeps_logs(old self)
 
@@ -302,6 +362,11 @@ pub fn Plan.withdraw_suggestions(
   now: Instant,
   test: fn(Night) -> Bool,
 ) -> List<Booking> {
+  claim if (old self).suits_gear(now) {
+    every each in result { @lets_run(each) }
+  }
+
+  claim @stays_spaced(old self) by { dropping_stays_spaced(self, old self) }
   claim every each in result { not each.status.is_logged }
   claim if (old self).can_take_all_planned() {
     every each in result { @can_take(each) }
@@ -317,13 +382,40 @@ pub fn Plan.withdraw_suggestions(
     if each.status == :suggested and test(each.cell.night) { each.has_all_begun(now) }
   }
 
-  @schedule.release_upcoming(now, each => each.status is :suggested and test(each.cell.night))
+  @withdraw(now, each => each.status is :suggested and test(each.cell.night))
+}
+
+// Removes and returns the planned exposures that pass the test and haven't begun.
+fn Plan.withdraw(edit self, now: Instant, test: fn(Booking) -> Bool) -> List<Booking> {
+  claim identical(self, Plan { ..old self, schedule: @schedule }) and @keeps_logs(old self)
+  claim every each in result { each.is_to_begin(now) }
+  claim if (old self).can_take_all_planned() {
+    @can_take_all_planned() and every each in result { @can_take(each) }
+  }
+
+  claim schedule.plans_nothing_new(@schedule.bookings, old @schedule.bookings)
+  claim schedule.plans_nothing_new(result, old @schedule.bookings)
+  claim @stays_spaced(old self) by { dropping_stays_spaced(self, old self) }
+  claim if (old self).suits_gear(now) {
+    every each in result { @lets_run(each) }
+  }
+
+  claim every each in old @schedule.bookings { test(each) or @schedule.bookings.has(each) }
+  claim every each in @schedule.bookings {
+    if each.is_to_begin(now) { not test(each) and (old @schedule.bookings).has(each) }
+  }
+
+  @schedule.release_upcoming(now, test)
 }
 
 // Puts withdrawn exposures back where they were, in the order given, until each row's goal is
 // covered.
 pub fn Plan.restore_needed(edit self, withdrawn: [Booking], now: Instant) {
   proved require every each in withdrawn { not each.status.is_logged }
+
+  claim if (old self).suits_gear(now) and every each in withdrawn { (old self).lets_run(each) } {
+    @suits_gear(now)
+  }
 
   claim if (old self).can_take_all_planned()
       and every each in withdrawn { (old self).can_take(each) } {
@@ -334,7 +426,7 @@ pub fn Plan.restore_needed(edit self, withdrawn: [Booking], now: Instant) {
 
   for booking in withdrawn {
     needed = @seconds_unplanned(booking.cell.row, now).ceil_div(booking.exposure)
-    _ = @schedule.restore_some(booking, needed, @gear)
+    @put_back(booking, needed)
   }
 }
 
@@ -349,6 +441,9 @@ pub fn Plan.log(
   now: Instant,
   asked: Instant? = none,
 ) {
+  claim schedule.plans_nothing_new(@schedule.bookings, old @schedule.bookings)
+  claim @stays_spaced(old self) by { dropping_stays_spaced(self, old self) }
+
   claim if fails { identical(self, old self) }
 
   // The cell adds its good exposures to the row's other nights, however many were spoiled.
@@ -578,6 +673,9 @@ fn Plan.room(
 // Planned exposures that the cloud touches are dropped. Good ones move out of its way, and those
 // that find no room become spoiled.
 pub fn Plan.add_cloud(edit self, cloud: Span, now: Instant) {
+  claim schedule.plans_nothing_new(@schedule.bookings, old @schedule.bookings)
+  claim @stays_spaced(old self) by { dropping_stays_spaced(self, old self) }
+
   claim every time: Int {
     spans.covers(@clouds, time) == (cloud.has(time) or spans.covers(old @clouds, time))
   }
@@ -659,6 +757,7 @@ pub fn Plan.add_cloud(edit self, cloud: Span, now: Instant) {
 fn Plan.rescue(edit self, kind: Kind, wanted: Size, now: Instant) -> Bool {
   proved require kind.status == :good
 
+  claim schedule.plans_nothing_new(@schedule.bookings, old @schedule.bookings)
   claim schedule.regrades(@schedule.bookings, old @schedule.bookings, kind)
   claim seconds_in(@schedule.bookings, kind)
     <= max(seconds_in(old @schedule.bookings, kind), wanted * kind.exposure)
@@ -730,6 +829,7 @@ fn Plan.rescue(edit self, kind: Kind, wanted: Size, now: Instant) -> Bool {
 
 // This makes the time usable again, but doesn't bring back exposures.
 pub fn Plan.remove_clouds(edit self, window: Span) {
+  claim @stays_spaced(old self)
   claim if (old self).can_take_all_planned() { @can_take_all_planned() }
   claim @keeps_logs(old self)
 
@@ -737,6 +837,7 @@ pub fn Plan.remove_clouds(edit self, window: Span) {
 }
 
 pub fn Plan.add_target(edit self, name: Str, coordinates: Coordinates) -> TargetId {
+  claim @stays_spaced(old self)
   claim if (old self).can_take_all_planned() { @can_take_all_planned() }
   claim @keeps_logs(old self)
 
@@ -753,6 +854,7 @@ pub fn Plan.change_target(
   coordinates: Coordinates,
   now: Instant,
 ) {
+  claim if (old self).suits_gear(now) { @suits_gear(now) }
   claim @can_take_all_planned()
   claim @keeps_logs(old self)
 
@@ -763,6 +865,7 @@ pub fn Plan.change_target(
 }
 
 pub fn Plan.remove_target(edit self, id: TargetId) {
+  claim @stays_spaced(old self)
   claim if (old self).can_take_all_planned() { @can_take_all_planned() }
   claim @schedule.bookings == (old @schedule.bookings).filter(each => each.cell.row.target != id)
 
@@ -775,6 +878,7 @@ pub fn Plan.remove_target(edit self, id: TargetId) {
 // Adds the goal, or replaces the target's goal for that filter. Time that's planned and hasn't
 // begun is divided into exposures of the new length, with pauses.
 pub fn Plan.set_goal(edit self, id: TargetId, goal: Goal, now: Instant) {
+  claim if (old self).suits_gear(now) { @suits_gear(now) }
   claim if (old self).can_take_all_planned() { @can_take_all_planned() }
   claim @keeps_logs(old self)
 
@@ -785,8 +889,8 @@ pub fn Plan.set_goal(edit self, id: TargetId, goal: Goal, now: Instant) {
 
   row = Row { target: id, filter: goal.filter }
   stints = @stints(each => each.span.end > now)
-  for booking in @schedule.release_upcoming(now, each => each.cell.row == row) {
-    if booking.exposure == goal.exposure { @put_back(booking) }
+  for booking in @withdraw(now, each => each.cell.row == row) {
+    if booking.exposure == goal.exposure { @put_back(booking, booking.count()) }
   }
 
   for stint in stints {
@@ -798,7 +902,12 @@ pub fn Plan.set_goal(edit self, id: TargetId, goal: Goal, now: Instant) {
 
 // Fills the released time of a line's exposures that haven't begun with exposures of a new length.
 fn Plan.divide(edit self, stint: Stint, exposure: Exposure, now: Instant) {
+  claim if (old self).can_take_all_planned() { @can_take_all_planned() }
+  claim @keeps_logs(old self) and @stays_spaced(old self)
+
   Kind { cell, status, .. } = stint.kind
+  if status.is_logged { return }
+
   first = stint.upcoming(now).first() else return
   time = Span { start: first.span.start, end: stint.span.end }
   periods = spans.within(@workable(NightSky(@site, cell.night), cell.row), time)
@@ -806,6 +915,7 @@ fn Plan.divide(edit self, stint: Stint, exposure: Exposure, now: Instant) {
 }
 
 pub fn Plan.remove_goal(edit self, row: Row) {
+  claim @stays_spaced(old self)
   claim if (old self).can_take_all_planned() { @can_take_all_planned() }
   claim @schedule.bookings == (old @schedule.bookings).filter(each => each.cell.row != row)
 
@@ -816,6 +926,7 @@ pub fn Plan.remove_goal(edit self, row: Row) {
 }
 
 pub fn Plan.set_site(edit self, site: Site, now: Instant) {
+  claim if (old self).suits_gear(now) { @suits_gear(now) }
   claim @can_take_all_planned()
   claim @keeps_logs(old self)
 
@@ -825,6 +936,7 @@ pub fn Plan.set_site(edit self, site: Site, now: Instant) {
 }
 
 pub fn Plan.set_obstacles(edit self, take obstacles: List<Obstacle>) {
+  claim @stays_spaced(old self)
   claim @can_take_all_planned()
   claim @keeps_logs(old self)
 
@@ -834,14 +946,28 @@ pub fn Plan.set_obstacles(edit self, take obstacles: List<Obstacle>) {
 
 // Drops each planned exposure that's no longer in usable time. Logged ones are history, and stay.
 pub fn Plan.trim_planned(edit self) {
+  claim every now: Instant {
+    if schedule.are_spaced(old @schedule.bookings, @gear, now) {
+      schedule.are_spaced(@schedule.bookings, @gear, now)
+    }
+  } by {
+    if schedule.are_spaced(old @schedule.bookings, @gear, now) {
+      schedule.dropping_keeps_gaps(@schedule, old @schedule, @gear, now)
+    }
+  }
+
+  claim schedule.plans_nothing_new(@schedule.bookings, old @schedule.bookings)
+  claim @stays_spaced(old self) by { dropping_stays_spaced(self, old self) }
   claim @can_take_all_planned()
   claim @keeps_logs(old self)
 
   planned = @schedule.release(booking => not booking.status.is_logged)
   for night, bookings in planned.group_by(booking => booking.cell.night) {
     invariant @keeps_logs(old self) and @can_take_all_planned()
+    invariant schedule.plans_nothing_new(@schedule.bookings, old @schedule.bookings)
 
     prove every each in bookings { planned.has(each) and each.cell.night == night }
+    prove every each in bookings { (old @schedule.bookings).has(each) }
     night_sky = NightSky(@site, night)
     for booking in bookings {
       usable = @usable(night_sky, booking.cell.row.target, booking.cell.row.filter)

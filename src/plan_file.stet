@@ -20,7 +20,9 @@ ChangedElsewhere is Shown {
 
 // The plan is none if there's no file yet.
 pub fn load(path: Path, now: Instant) -> (PlanFile, Plan?) {
-  claim if succeeds and result.1 is some(found) { found.can_take_all_planned() }
+  claim if succeeds and result.1 is some(found) {
+    found.can_take_all_planned() and found.suits_gear(now)
+  }
 
   contents = io.read(path) catch io.Error { reason: :missing, .. } { return (PlanFile {}, none) }
   var loaded = json.decode_saved<Plan>(contents) catch e { fail Damaged { reason: "{e}" } }

@@ -42,18 +42,20 @@ spec fn must_go_before(a: Picture, b: Picture) -> Bool {
 // Fills the free time of `count` nights, in place of what was suggested for them before, and as if
 // nothing were suggested for later ones. Those then keep only what's still needed.
 pub fn suggest(edit current: Plan, first: Night, count: Size, now: Instant) {
+  claim if (old current).suits_gear(now) { current.suits_gear(now) }
   claim if (old current).can_take_all_planned() { current.can_take_all_planned() }
   claim current.keeps_logs(old current)
 
   // It never removes or moves what she assigned or logged, or a suggestion for an earlier night.
   claim every each in (old current).schedule.bookings {
     if each.status != :suggested or each.cell.night.day_number() < first.day_number() {
-      current.schedule.bookings.has(each)
+      each.is_kept_in(current.schedule.bookings)
     }
   }
 
   withdrawn = current.withdraw_suggestions(now, night => not night.is_before(first))
   current.open_pauses(first, count, now)
+  spec opened = current.schedule.bookings
 
   evenings = Evenings(current.site, first, count)
   year = current.targets.map(
@@ -61,6 +63,8 @@ pub fn suggest(edit current: Plan, first: Night, count: Size, now: Instant) {
   )
   for offset in 0..count {
     invariant has_no_suggestions_after(current, first.day_number() + offset, now)
+    invariant opened.is_prefix_of(current.schedule.bookings)
+    invariant if (old current).suits_gear(now) { current.suits_gear(now) }
 
     night_sky = NightSky(current.site, nights.after(first, offset))
     pictures = year.map(((id, sightings)) => Picture(current, id, sightings.season(offset)))
@@ -68,7 +72,12 @@ pub fn suggest(edit current: Plan, first: Night, count: Size, now: Instant) {
   }
 
   later = withdrawn.filter(booking => time.days_between(first, booking.cell.night) >= count)
+  prove if (old current).suits_gear(now) {
+    every each in later { current.lets_run(each) }
+  }
+
   current.restore_needed(later, now)
+  proof schedule.adding_keeps(current.schedule.bookings, opened)
 }
 
 fn suggest_night(edit current: Plan, night_sky: NightSky, pictures: [Picture], now: Instant) {
@@ -77,6 +86,7 @@ fn suggest_night(edit current: Plan, night_sky: NightSky, pictures: [Picture], n
   // They would count toward its goal, and so cost a picture its pick of this night.
   proved require has_no_suggestions_after(current, night_sky.night.day_number(), now)
 
+  claim current.stays_spaced(old current)
   claim current.adds_to(old current) and current.keeps_logs(old current)
   claim if (old current).can_take_all_planned() { current.can_take_all_planned() }
   claim every added in current.schedule.bookings[(old current).schedule.bookings.size..] {
@@ -118,8 +128,8 @@ spec fn has_no_suggestions_after(current: Plan, day: Int, now: Instant) -> Bool 
   }
 }
 
-// Any slot that the picture could still use is taken by something that was booked before, or by a
-// picture that doesn't have to wait for it.
+// Any slot that the picture could still use is taken by, or too near to, something that was booked
+// before or a picture that doesn't have to wait for it.
 spec fn has_had_its_pick(
   after: Plan,
   before: Plan,
@@ -134,7 +144,7 @@ spec fn has_had_its_pick(
           and cell.night == night
           and after.could_use(cell, slot, now) {
         any each in after.schedule.bookings {
-          each.span.overlaps(slot)
+          each.crowds(cell.row, slot, after.gear)
             and (before.schedule.bookings.has(each) or any rival in pictures {
               rival.id == each.cell.row.target and not must_go_before(picture, rival)
             })
@@ -162,6 +172,7 @@ pub fn rows_in_order(current: Plan, id: TargetId, now: Instant) -> List<Row> {
 }
 
 pub fn suggest_target(edit current: Plan, night_sky: NightSky, id: TargetId, now: Instant) {
+  claim current.stays_spaced(old current)
   claim if (old current).can_take_all_planned() and identical(night_sky.site, current.site) {
     current.can_take_all_planned()
   }
@@ -180,7 +191,7 @@ pub fn suggest_target(edit current: Plan, night_sky: NightSky, id: TargetId, now
         if cell.row.target == id
             and cell.night == night_sky.night
             and current.could_use(cell, slot, now) {
-          schedule.is_busy(current.schedule.bookings, slot)
+          schedule.is_crowded(current.schedule.bookings, cell.row, slot, current.gear)
         }
       }
     }
@@ -189,6 +200,7 @@ pub fn suggest_target(edit current: Plan, night_sky: NightSky, id: TargetId, now
   rows = rows_in_order(current, id, now)
   for at, row in rows {
     invariant current.adds_to(old current) and current.keeps_logs(old current)
+    invariant current.stays_spaced(old current)
     invariant if (old current).can_take_all_planned() and identical(night_sky.site, current.site) {
       current.can_take_all_planned()
     }
@@ -203,7 +215,7 @@ pub fn suggest_target(edit current: Plan, night_sky: NightSky, id: TargetId, now
           if rows[..at].has(cell.row)
               and cell.night == night_sky.night
               and current.could_use(cell, slot, now) {
-            schedule.is_busy(current.schedule.bookings, slot)
+            schedule.is_crowded(current.schedule.bookings, cell.row, slot, current.gear)
           }
         }
       }
@@ -216,7 +228,7 @@ pub fn suggest_target(edit current: Plan, night_sky: NightSky, id: TargetId, now
     prove if identical(night_sky.site, current.site) {
       every slot: Span {
         if current.could_use(Cell { row, night: night_sky.night }, slot, now) {
-          schedule.is_busy(current.schedule.bookings, slot)
+          schedule.is_crowded(current.schedule.bookings, row, slot, current.gear)
         }
       }
     }

@@ -55,10 +55,44 @@ pub fn Schedule.new() -> Schedule { Schedule {} }
 // From the start of one exposure to the start of the next.
 fn Booking.stride(self) -> Int { @exposure + @pause }
 
-pub fn Booking.count(self) -> Int { (@span.seconds() + @pause) / @stride() }
+pub fn Booking.count(self) -> Int {
+  claim result >= 1 and result * (@exposure + @pause) == @span.end - @span.start + @pause
+
+  (@span.seconds() + @pause) / @stride()
+}
 
 // The time that its exposures take, without the pauses.
-pub fn Booking.seconds(self) -> Int { @count() * @exposure }
+pub fn Booking.seconds(self) -> Int {
+  claim result == @exposed()
+
+  @count() * @exposure
+}
+
+pub spec fn Booking.exposed(self) -> Int {
+  opaque
+
+  claim @exposure <= result <= @span.end - @span.start
+  claim if @pause == 0 { result == @span.end - @span.start }
+
+  (@span.end - @span.start + @pause) / (@exposure + @pause) * @exposure
+}
+
+// Runs with the same stride and phase have their exposures at the same times.
+pub spec fn Booking.phase(self) -> Int {
+  opaque
+
+  @span.start.floor_mod(@exposure + @pause)
+}
+
+// Each of its exposures is one of `whole`'s.
+pub spec fn Booking.is_part_of(self, whole: Booking) -> Bool {
+  @cell == whole.cell
+    and @status == whole.status
+    and @exposure == whole.exposure
+    and @pause == whole.pause
+    and @phase() == whole.phase()
+    and is_inside(@span, whole.span)
+}
 
 pub fn Booking.kind(self) -> Kind { Kind { cell: @cell, status: @status, exposure: @exposure } }
 
@@ -67,8 +101,22 @@ pub fn Kind.spoiled(self) -> Kind { Kind { ..self, status: :spoiled } }
 pub fn Kind.run(self, start: Instant, count: Size, pause: Delay) -> Booking {
   require count > 0
 
+  claim result.kind() == self and result.pause == pause and result.exposed() == count * @exposure
+  claim result.span.start == start
+    and result.span.end == start + count * (@exposure + pause) - pause
+
   span = Span { start, end: start + count * (@exposure + pause) - pause }
   Booking { cell: @cell, status: @status, exposure: @exposure, span, pause }
+}
+
+// As many of `wanted` exposures as fit from the start of `room`.
+fn Kind.run_in(self, room: Span, wanted: Size, pause: Delay) -> Booking {
+  proved require wanted > 0 and room.seconds() >= @exposure
+
+  claim result.kind() == self and result.pause == pause and is_inside(result.span, room)
+  claim result.count() <= wanted and result.exposed() == result.count() * @exposure
+
+  @run(room.start, min(wanted, (room.seconds() + pause) / (@exposure + pause)), pause)
 }
 
 pub fn count_of(bookings: [Booking]) -> Int {
@@ -87,10 +135,23 @@ pub fn spans_of(bookings: [Booking]) -> List<Span> { bookings.map(booking => boo
 
 // Returns its first `count` exposures, and then the others.
 pub fn Booking.cut(self, count: Int) -> (Booking?, Booking?) {
+  claim (result.0 is none) == (count <= 0) and (result.1 is none) == (count >= @count())
+  claim if result.0 is some(part) {
+    part.is_part_of(self)
+      and part.span.start == @span.start
+      and part.count() == min(count, @count())
+      and part.exposed() == part.count() * @exposure
+  }
+
+  claim if result.1 is some(part) { part.is_part_of(self) and part.span.end == @span.end }
+  claim if result is (some(first), some(rest)) { first.span.end + @pause == rest.span.start }
+  claim (result.0?.exposed() else 0) + (result.1?.exposed() else 0) == @exposed()
+
   if count <= 0 { return (none, self) }
   if count >= @count() { return (self, none) }
 
   boundary = @span.start + count * @stride()
+  proof strides_keep_phase(@span.start, count, @stride())
   (
     Booking { ..self, span: Span { start: @span.start, end: boundary - @pause } },
     Booking { ..self, span: Span { start: boundary, end: @span.end } },
@@ -99,25 +160,32 @@ pub fn Booking.cut(self, count: Int) -> (Booking?, Booking?) {
 
 // Returns the runs of this booking's exposures that lie wholly inside one of `periods`.
 pub fn Booking.runs_inside(self, periods: [Span]) -> List<Booking> {
-  claim every run in result {
-    is_inside(run.span, @span) and spans.holds(periods, run.span)
+  claim every run in result { run.is_part_of(self) and spans.holds(periods, run.span) }
+  claim if spans.are_in_order(periods) {
+    every later in 0..result.size {
+      every earlier in 0..later { result[earlier].span.end <= result[later].span.start }
+    }
   }
 
   var runs = List<Booking>()
-  for piece in spans.within(periods, @span) {
-    start = @span.start + (piece.start - @span.start).round_up(@stride())
-    end = @span.start + (piece.end + @pause - @span.start) / @stride() * @stride() - @pause
-    if start < end { runs.push(Booking { ..self, span: Span { start, end } }) }
+  for period in periods {
+    if @run_inside(period) is some(run) { runs.push(run) }
   }
 
   runs
 }
 
+fn Booking.run_inside(self, period: Span) -> Booking? {
+  claim if result is some(run) { run.is_part_of(self) and is_inside(run.span, period) }
+
+  if not period.overlaps(@span) { return none }
+  ended = try @split(period.end - @exposure + 1).0
+  ended.split(period.start).1
+}
+
 // The runs of its exposures that no cloud touches.
 pub fn Booking.clear_runs(self, clouds: [Span]) -> List<Booking> {
-  claim every run in result {
-    is_inside(run.span, @span) and spans.avoids(run.span, clouds)
-  }
+  claim every run in result { run.is_part_of(self) and spans.avoids(run.span, clouds) }
 
   @runs_inside(spans.without([@span], clouds))
 }
@@ -126,9 +194,15 @@ pub spec fn Booking.has_all_begun(self, now: Instant) -> Bool { @span.end - @exp
 
 // Returns the exposures that began before `now`, and then those that are still to come.
 pub fn Booking.split(self, now: Instant) -> (Booking?, Booking?) {
-  claim if result.0 is some(part) { part.kind() == @kind() and is_inside(part.span, @span) }
-  claim if result.1 is some(part) { part.kind() == @kind() and is_inside(part.span, @span) }
-  claim if result.0 is some(part) { part.has_all_begun(now) }
+  claim if result.0 is some(part) {
+    part.is_part_of(self) and part.span.start == @span.start and part.has_all_begun(now)
+  }
+
+  claim if result.1 is some(part) {
+    part.is_part_of(self) and part.span.end == @span.end and part.span.start >= now
+  }
+
+  claim if result.1 is some(part) { not part.has_all_begun(now) }
 
   @cut((now - @span.start).ceil_div(@stride()))
 }
@@ -151,7 +225,7 @@ pub fn Schedule.select(self, test: fn(Booking) -> Bool) -> List<Booking> {
   @bookings.filter(test).sorted_by(booking => booking.span.start)
 }
 
-pub spec fn seconds_booked(bookings: [Booking]) -> Int { bookings.sum(each => each.seconds()) }
+pub spec fn seconds_booked(bookings: [Booking]) -> Int { bookings.sum(each => each.exposed()) }
 
 pub spec fn is_busy(bookings: [Booking], span: Span) -> Bool {
   any each in bookings { each.span.overlaps(span) }
@@ -176,6 +250,17 @@ pub fn Schedule.free(self, periods: [Span]) -> List<Span> {
 
 // The parts of `periods` that are free, and far enough from what's planned for this row to use.
 pub fn Schedule.open_to(self, row: Row, periods: [Span], rig: Gear) -> List<Span> {
+  claim every piece in result { spans.holds(periods, piece) }
+  claim every piece in result {
+    every each in @bookings { each.leaves_room(row, piece, rig) }
+  }
+
+  claim every slot: Span {
+    if spans.holds(periods, slot) and not is_crowded(@bookings, row, slot, rig) {
+      spans.holds(result, slot)
+    }
+  }
+
   from = periods.map(period => period.start).min() else return []
   to = periods.map(period => period.end).max() else return []
 
@@ -197,6 +282,10 @@ pub fn Booking.margin(self, row: Row, rig: Gear) -> Delay {
   if @status.is_logged { 0 } else { rig.gap(@cell.row, row) }
 }
 
+spec fn Booking.leaves_room(self, row: Row, span: Span, rig: Gear) -> Bool {
+  @span.end + @margin(row, rig) <= span.start or span.end + @margin(row, rig) <= @span.start
+}
+
 // The seconds of good exposures for this row.
 pub fn Schedule.progress(self, row: Row) -> Int {
   claim result == good_seconds(@bookings, row)
@@ -208,7 +297,7 @@ pub fn Schedule.progress(self, row: Row) -> Int {
 
 pub spec fn good_seconds(bookings: [Booking], row: Row) -> Int {
   bookings.sum(each => {
-    if each.cell.row == row and each.status == :good { each.seconds() } else { 0 }
+    if each.cell.row == row and each.status == :good { each.exposed() } else { 0 }
   })
 }
 
@@ -221,7 +310,7 @@ pub spec fn good_seconds_elsewhere(bookings: [Booking], cell: Cell) -> Int {
 pub spec fn seconds_in(bookings: [Booking], kind: Kind) -> Int {
   bookings.sum(each => {
     if each.cell == kind.cell and each.status == kind.status and each.exposure == kind.exposure {
-      each.seconds()
+      each.exposed()
     } else {
       0
     }
@@ -274,15 +363,52 @@ pub spec fn has_nothing_good_in(bookings: [Booking], cloud: Span) -> Bool {
   every each in bookings { each.status != :good or are_apart(each.span, cloud) }
 }
 
-// Each planned booking is in time that `before` had planned for the same cell.
+// Each planned exposure is one that `before` had.
 pub spec fn plans_nothing_new(after: [Booking], before: [Booking]) -> Bool {
   every each in after {
-    each.status.is_logged or any earlier in before {
-      not earlier.status.is_logged
-        and earlier.cell == each.cell
-        and is_inside(each.span, earlier.span)
+    each.status.is_logged or any earlier in before { each.is_part_of(earlier) }
+  }
+}
+
+// The bookings have all of this run's exposures. If it has pauses, it may be in several parts.
+pub spec fn Booking.is_kept_in(self, bookings: [Booking]) -> Bool {
+  bookings.has(self)
+    or (@pause > 0 and every time in @span.start..@span.end { @has_part_at(bookings, time) })
+}
+
+// The second is in one of its parts, or in the pause after one.
+pub spec fn Booking.has_part_at(self, bookings: [Booking], time: Int) -> Bool {
+  any part in bookings {
+    part.is_part_of(self) and part.span.start <= time < part.span.end + @pause
+  }
+}
+
+// It's planned, and its last exposure hasn't begun.
+pub spec fn Booking.is_to_begin(self, now: Instant) -> Bool {
+  not @status.is_logged and not @has_all_begun(now)
+}
+
+// No planned exposure that's still to begin follows another sooner than `rig` allows.
+pub spec fn are_spaced(bookings: [Booking], rig: Gear, now: Instant) -> Bool {
+  every later in bookings {
+    if later.is_to_begin(now) {
+      later.pause >= rig.pause and every earlier in bookings {
+        if not earlier.status.is_logged and earlier.span.end <= later.span.start {
+          earlier.span.end + rig.gap(earlier.cell.row, later.cell.row) <= later.span.start
+        }
+      }
     }
   }
+}
+
+// An exposure of this row in `slot` would overlap the booking, or leave too short a gap.
+pub spec fn Booking.crowds(self, row: Row, slot: Span, rig: Gear) -> Bool {
+  gap = rig.gap(@cell.row, row)
+  @span.start < slot.end + gap and slot.start < @span.end + gap
+}
+
+pub spec fn is_crowded(bookings: [Booking], row: Row, slot: Span, rig: Gear) -> Bool {
+  any each in bookings { each.crowds(row, slot, rig) }
 }
 
 pub spec fn has_same_logs(after: [Booking], before: [Booking]) -> Bool {
@@ -293,6 +419,20 @@ pub spec fn has_same_logs(after: [Booking], before: [Booking]) -> Bool {
     and every each in after {
       if each.status.is_logged { before.has(each) }
     }
+}
+
+// Adds a run that's in time which `open_to` found for it.
+fn Schedule.insert(edit self, run: Booking, rig: Gear) {
+  proved require every each in @bookings { each.leaves_room(run.cell.row, run.span, rig) }
+
+  claim @bookings == old @bookings + [run]
+  claim every now: Instant {
+    if are_spaced(old @bookings, rig, now) and run.pause >= rig.pause {
+      are_spaced(@bookings, rig, now)
+    }
+  }
+
+  @bookings.push(run)
 }
 
 // Books up to `wanted` exposures in the earliest parts of `periods` that are free and leave `rig`
@@ -333,19 +473,24 @@ pub fn Schedule.book(
   // It stops short only when there's no room for another.
   claim if result < wanted {
     every slot: Span {
-      if slot.seconds() == exposure and spans.holds(periods, slot) { is_busy(@bookings, slot) }
+      if slot.seconds() == exposure and spans.holds(periods, slot) {
+        is_crowded(@bookings, cell.row, slot, rig)
+      }
     }
   }
 
   claim seconds_booked(@bookings[old @bookings.size..]) == result * exposure
+  claim every now: Instant {
+    if are_spaced(old @bookings, rig, now) { are_spaced(@bookings, rig, now) }
+  }
 
   var booked = 0
   while booked < wanted {
     open = @open_to(cell.row, periods, rig)
     room = open.first_where(period => period.seconds() >= exposure) else break
-    count = min(wanted - booked, (room.seconds() + rig.pause) / (exposure + rig.pause))
-    @bookings.push(Kind { cell, status, exposure }.run(room.start, count, rig.pause))
-    booked += count
+    run = Kind { cell, status, exposure }.run_in(room, wanted - booked, rig.pause)
+    @insert(run, rig)
+    booked += run.count()
   }
 
   booked
@@ -439,6 +584,7 @@ pub fn Schedule.spoil(edit self, good: Kind, clouds: [Span]) {
 // the others spoiled. Returns how many are good.
 fn Schedule.grade(edit self, good: Kind, run: Booking, clouds: [Span], wanted: Size) -> Size {
   proved require good.status == :good
+  proved require run.kind() == good or run.kind() == good.spoiled()
   proved require every each in @bookings { are_apart(each.span, run.span) }
 
   claim result <= wanted
@@ -448,7 +594,7 @@ fn Schedule.grade(edit self, good: Kind, run: Booking, clouds: [Span], wanted: S
         + if kind == good {
           result * good.exposure
         } else if kind == good.spoiled() {
-          run.seconds() - result * good.exposure
+          run.exposed() - result * good.exposure
         } else {
           0
         }
@@ -463,13 +609,14 @@ fn Schedule.grade(edit self, good: Kind, run: Booking, clouds: [Span], wanted: S
 
   var left: Booking? = run, kept = 0
   while left is some(rest) {
+    invariant if left is some(each) { each.is_part_of(run) and each.span.end == run.span.end }
     invariant every kind: Kind {
       seconds_in(@bookings, kind)
         == seconds_in(old @bookings, kind)
           + if kind == good {
             kept * good.exposure
           } else if kind == good.spoiled() {
-            run.seconds() - (left?.seconds() else 0) - kept * good.exposure
+            run.exposed() - (left?.exposed() else 0) - kept * good.exposure
           } else {
             0
           }
@@ -485,15 +632,24 @@ fn Schedule.grade(edit self, good: Kind, run: Booking, clouds: [Span], wanted: S
 
     clear = if kept < wanted { rest.clear_runs(clouds).first() } else { none }
     is_good = clear?.span.start == rest.span.start
-    (next, later) = match clear {
-      some(first) if is_good => rest.cut(min(first.count(), wanted - kept))
-      some(first) => rest.split(first.span.start)
-      none => (rest, none)
+    count = match clear {
+      some(first) if is_good => min(first.count(), wanted - kept)
+      some(first) => (first.span.start - rest.span.start) / rest.stride()
+      none => rest.count()
     }
 
-    part = next else panic("each turn takes an exposure")
+    (some(part), later) = rest.cut(count) else panic("each turn takes an exposure")
+    prove if is_good and clear is some(first) { part.span.end <= first.span.end } by {
+      if is_good and clear is some(first) {
+        mul_monotonic(part.count(), first.count(), rest.stride())
+      }
+    }
+
+    graded = Booking { ..part, status: if is_good { :good } else { :spoiled } }
+    prove graded.exposed() == part.exposed()
+    prove if is_good { spans.avoids(graded.span, clouds) }
     if is_good { kept += part.count() }
-    @bookings.push(Booking { ..part, status: if is_good { :good } else { :spoiled } })
+    @bookings.push(graded)
     left = later
   }
 
@@ -502,35 +658,61 @@ fn Schedule.grade(edit self, good: Kind, run: Booking, clouds: [Span], wanted: S
 
 // Puts back those of a released booking's exposures whose time is still free.
 pub fn Schedule.restore(edit self, booking: Booking) {
-  claim every each in @bookings {
-    (old @bookings).has(each)
-      or (each.kind() == booking.kind() and is_inside(each.span, booking.span))
-  }
-
+  claim every each in @bookings { (old @bookings).has(each) or each.is_part_of(booking) }
+  claim (old @bookings).is_prefix_of(@bookings)
+  claim if not booking.status.is_logged { logs(@bookings) == logs(old @bookings) }
   claim if not booking.status.is_logged { has_same_logs(@bookings, old @bookings) }
 
   @bookings.extend(booking.runs_inside(@free([booking.span])))
 }
 
 // Puts back up to `wanted` of a released booking's exposures, from those that are free and leave
-// `rig` its gaps. Returns how many.
-pub fn Schedule.restore_some(edit self, booking: Booking, wanted: Size, rig: Gear) -> Size {
+// `rig` its gaps.
+pub fn Schedule.restore_some(edit self, booking: Booking, wanted: Size, rig: Gear) {
+  proved require not booking.status.is_logged
+
+  claim (old @bookings).is_prefix_of(@bookings) and logs(@bookings) == logs(old @bookings)
+  claim every each in @bookings { (old @bookings).has(each) or each.is_part_of(booking) }
+  claim every now: Instant {
+    if are_spaced(old @bookings, rig, now) and booking.pause >= rig.pause {
+      are_spaced(@bookings, rig, now)
+    }
+  }
+
   var restored = 0
   while restored < wanted {
     run = booking.runs_inside(@open_to(booking.cell.row, [booking.span], rig)).first() else break
     part = run.cut(wanted - restored).0 else panic("some are wanted")
-    @bookings.push(part)
+    @insert(part, rig)
     restored += part.count()
   }
-
-  restored
 }
 
 // Puts back each of a released run's exposures, in order, at the first time from its own that's in
 // `periods` and leaves `rig` its gaps. Those that can't end by `end` are dropped.
 pub fn Schedule.delay(edit self, run: Booking, periods: [Span], end: Instant, rig: Gear) {
+  proved require not run.status.is_logged
+
+  claim logs(@bookings) == logs(old @bookings)
+  claim every each in @bookings {
+    (old @bookings).has(each) or (each.kind() == run.kind() and spans.holds(periods, each.span))
+  }
+
+  claim every now: Instant {
+    if are_spaced(old @bookings, rig, now) { are_spaced(@bookings, rig, now) }
+  }
+
   var left: Booking? = run
   while left is some(rest) {
+    invariant logs(@bookings) == logs(old @bookings)
+    invariant every each in @bookings {
+      (old @bookings).has(each) or (each.kind() == run.kind() and spans.holds(periods, each.span))
+    }
+
+    invariant every now: Instant {
+      if are_spaced(old @bookings, rig, now) { are_spaced(@bookings, rig, now) }
+    }
+
     ahead = spans.within(periods, Span { start: rest.span.start, end })
     open = @open_to(run.cell.row, ahead, rig)
     room = open.first_where(period => period.seconds() >= run.exposure) else return
@@ -538,24 +720,69 @@ pub fn Schedule.delay(edit self, run: Booking, periods: [Span], end: Instant, ri
     // Those that are late close up, until they're back at their own times.
     late = room.start - rest.span.start
     pause = if late == 0 { max(run.pause, rig.pause) } else { rig.pause }
-    var count = min(rest.count(), (room.seconds() + pause) / (run.exposure + pause))
-    if pause < run.pause { count = min(count, late.ceil_div(run.pause - pause)) }
+    var count = rest.count()
+    if late > 0 and pause < run.pause { count = min(count, late.ceil_div(run.pause - pause)) }
 
-    @bookings.push(run.kind().run(room.start, count, pause))
-    left = rest.cut(count).1
+    moved = run.kind().run_in(room, count, pause)
+    prove spans.holds(periods, room)
+    @insert(moved, rig)
+    left = rest.cut(moved.count()).1
   }
 }
 
 // Makes each exposure of the planned runs that pass the test a booking of its own, so that the
 // pauses between them are free.
 pub fn Schedule.loosen(edit self, test: fn(Booking) -> Bool) {
-  for run in @release(each => not each.status.is_logged and test(each)) {
-    var left: Booking? = run
-    while left is some(rest) {
-      (first, later) = rest.cut(1)
-      @bookings.push(first else panic("a run has an exposure"))
-      left = later
+  claim logs(@bookings) == logs(old @bookings) and plans_nothing_new(@bookings, old @bookings)
+  claim every each in old @bookings { each.is_kept_in(@bookings) }
+
+  runs = @release(each => not each.status.is_logged and each.pause > 0 and test(each))
+  prove every each in runs {
+    (old @bookings).has(each) and not each.status.is_logged and each.pause > 0
+  }
+
+  prove every later in 0..runs.size {
+    every earlier in 0..later { are_apart(runs[earlier].span, runs[later].span) }
+  }
+
+  spec others = @bookings
+  for at, run in runs {
+    invariant logs(@bookings) == logs(old @bookings) and plans_nothing_new(@bookings, old @bookings)
+    invariant others.is_prefix_of(@bookings)
+    invariant every each in runs[..at] { each.is_kept_in(@bookings) }
+    invariant every each in runs[at..] {
+      every other in @bookings { are_apart(each.span, other.span) }
     }
+
+    spec before = @bookings
+    @scatter(run)
+    proof adding_keeps(@bookings, before)
+  }
+}
+
+fn Schedule.scatter(edit self, run: Booking) {
+  proved require not run.status.is_logged and run.pause > 0
+  proved require every each in @bookings { are_apart(each.span, run.span) }
+
+  claim (old @bookings).is_prefix_of(@bookings) and logs(@bookings) == logs(old @bookings)
+  claim every each in @bookings { (old @bookings).has(each) or each.is_part_of(run) }
+  claim run.is_kept_in(@bookings)
+
+  var left: Booking? = run
+  while left is some(rest) {
+    invariant if left is some(each) { each.is_part_of(run) and each.span.end == run.span.end }
+    invariant every each in @bookings {
+      (old @bookings).has(each)
+        or (each.is_part_of(run) and each.span.end <= (left?.span.start else run.span.end))
+    }
+
+    invariant every time in run.span.start..(left?.span.start else run.span.end) {
+      run.has_part_at(@bookings, time)
+    }
+
+    (some(first), later) = rest.cut(1) else panic("a run has an exposure")
+    @bookings.push(first)
+    left = later
   }
 }
 
@@ -572,17 +799,22 @@ pub fn Schedule.release_upcoming(
   test: fn(Booking) -> Bool,
 ) -> List<Booking> {
   claim logs(@bookings) == logs(old @bookings)
-  claim every each in result { not each.status.is_logged }
+  claim every each in result { each.is_to_begin(now) }
   claim plans_nothing_new(@bookings, old @bookings) and plans_nothing_new(result, old @bookings)
   claim every each in old @bookings { test(each) or @bookings.has(each) }
   claim every each in @bookings {
     each.status.is_logged or not test(each) or each.has_all_begun(now)
   }
 
+  claim every each in @bookings { (old @bookings).has(each) or each.has_all_begun(now) }
+
   var released = List<Booking>()
   for booking in @release(
     each => not each.status.is_logged and each.span.end > now and test(each)
   ) {
+    invariant logs(@bookings) == logs(old @bookings)
+
+    prove not booking.status.is_logged
     (begun, upcoming) = booking.split(now)
     if begun is some(part) { @restore(part) }
     if upcoming is some(part) { released.push(part) }

@@ -3,6 +3,18 @@ part of plan
 
 // Where a row's new exposures can go in what's left of the night, if nothing were planned.
 fn Plan.to_come(self, workable: [Span], row: Row, now: Instant) -> List<Span> {
+  claim every piece in result { piece.start >= now and spans.holds(workable, piece) }
+  claim if spans.are_in_order(workable) {
+    every slot: Span {
+      if spans.holds(workable, slot)
+          and slot.start >= now
+          and not schedule.is_crowded(@schedule.bookings, row, slot, @gear)
+          and not @is_near_leftover(row, slot) {
+        spans.holds(result, slot)
+      }
+    }
+  }
+
   last = workable.last() else return []
   if now >= last.end { return [] }
 
@@ -13,15 +25,28 @@ fn Plan.to_come(self, workable: [Span], row: Row, now: Instant) -> List<Span> {
 // The time that's too near to what's logged for an exposure of this row, where her gear needs a
 // longer gap than `former` did. What a log rounded off was taken too.
 fn Plan.near_logs(self, row: Row, former: Gear, now: Instant) -> List<Span> {
+  claim every slot: Span {
+    if not schedule.is_crowded(@schedule.bookings, row, slot, @gear)
+        and not @is_near_leftover(row, slot) {
+      spans.avoids(slot, result)
+    }
+  }
+
   if @gear.is_as_quick_as(former) { return [] }
 
-  recent = @schedule.bookings
-    .filter(each => each.span.end + spans.longest_delay > now and each.status.is_logged)
-    .map(each => (each.cell.row, each.span))
-  (recent + @leftovers.map(each => (each.cell.row, each.span))).filter_map(((other, span)) => {
-    gap = @gear.gap(other, row)
-    if gap > former.gap(other, row) { span.widened(gap) } else { none }
-  })
+  var near = List<Span>()
+  for each in @schedule.bookings {
+    if each.span.end + spans.longest_delay <= now or not each.status.is_logged { continue }
+    gap = @gear.gap(each.cell.row, row)
+    if gap > former.gap(each.cell.row, row) { near.push(each.span.widened(gap)) }
+  }
+
+  for each in @leftovers {
+    gap = @gear.gap(each.cell.row, row)
+    if gap > former.gap(each.cell.row, row) { near.push(each.span.widened(gap)) }
+  }
+
+  near
 }
 
 // Whether another of the row's exposures could be planned in these periods.
@@ -37,6 +62,12 @@ pub fn Plan.can_assign(self, workable: [Span], row: Row, now: Instant) -> Bool {
 // Frees the pauses of these nights' planned runs, where another exposure would fit in them. A run
 // keeps its pauses when her gear gets quicker, so they can be longer than it needs.
 pub fn Plan.open_pauses(edit self, first: Night, count: Size, now: Instant) {
+  claim identical(self, Plan { ..old self, schedule: @schedule }) and @keeps_logs(old self)
+  claim if (old self).can_take_all_planned() { @can_take_all_planned() }
+  claim @stays_spaced(old self) by { dropping_stays_spaced(self, old self) }
+  claim schedule.plans_nothing_new(@schedule.bookings, old @schedule.bookings)
+  claim every each in old @schedule.bookings { each.is_kept_in(@schedule.bookings) }
+
   @schedule.loosen(each => {
     each.pause > 2 * @gear.pause
       and each.span.end > now
@@ -47,12 +78,22 @@ pub fn Plan.open_pauses(edit self, first: Night, count: Size, now: Instant) {
   })
 }
 
-// Puts back a released run's exposures, but for those that are now in another's way or too close.
-fn Plan.put_back(edit self, booking: Booking) {
-  _ = @schedule.restore_some(booking, booking.count(), @gear)
+// Puts back up to `wanted` of a withdrawn run's exposures, but none that's now in another's way or
+// too close to it.
+fn Plan.put_back(edit self, booking: Booking, wanted: Size) {
+  proved require not booking.status.is_logged
+
+  claim @adds_to(old self) and @keeps_logs(old self)
+  claim if (old self).can_take_all_planned() and @can_take(booking) { @can_take_all_planned() }
+  claim if @lets_run(booking) { @stays_spaced(old self) }
+
+  @schedule.restore_some(booking, wanted, @gear)
 }
 
 pub fn Plan.set_gear(edit self, changed: Gear, now: Instant) {
+  claim if (old self).suits_gear(now) { @suits_gear(now) }
+  claim @gear == changed
+  claim if changed.is_as_quick_as(old @gear) { @schedule.bookings == old @schedule.bookings }
   claim if (old self).can_take_all_planned() { @can_take_all_planned() }
   claim @keeps_logs(old self)
 
@@ -61,6 +102,7 @@ pub fn Plan.set_gear(edit self, changed: Gear, now: Instant) {
 
 // For a plan from a file, whose gear she may have changed in an editor.
 pub fn Plan.suit_gear(edit self, now: Instant) {
+  claim @suits_gear(now)
   claim if (old self).can_take_all_planned() { @can_take_all_planned() }
   claim @keeps_logs(old self)
 
@@ -70,30 +112,74 @@ pub fn Plan.suit_gear(edit self, now: Instant) {
 // Takes up this gear. Each planned exposure that hasn't begun moves later as far as it has to, and
 // is dropped if it would then end after its line of the timetable did.
 fn Plan.respace(edit self, changed: Gear, now: Instant) {
-  stints = @stints(each => each.span.end > now)
-  _ = @schedule.release_upcoming(now, _ => true)
+  claim if (old self).can_take_all_planned() { @can_take_all_planned() }
+  claim @keeps_logs(old self) and @gear == changed and @suits_gear(now)
+
+  runs = @stints(each => each.span.end > now)
+    .flat_map(stint => stint.upcoming(now).map(run => (run, stint.span.end)))
+    .filter(((run, _)) => not run.status.is_logged)
+  _ = @withdraw(now, _ => true)
   former = replace(edit @gear, changed)
-  for night, lines in stints.group_by(stint => stint.kind.cell.night) {
+  for night, moves in runs.group_by(((run, _)) => run.cell.night) {
+    invariant if (old self).can_take_all_planned() { @can_take_all_planned() }
+    invariant @keeps_logs(old self) and @suits_gear(now)
+
+    prove every each in moves { runs.has(each) and each.0.cell.night == night }
     night_sky = NightSky(@site, night)
-    for stint in lines {
-      row = stint.kind.cell.row
+    for (run, end) in moves {
+      invariant if (old self).can_take_all_planned() { @can_take_all_planned() }
+      invariant @keeps_logs(old self) and @suits_gear(now)
+
+      row = run.cell.row
       periods = spans.without(@workable(night_sky, row), @near_logs(row, former, now))
-      for run in stint.upcoming(now) { @schedule.delay(run, periods, stint.span.end, @gear) }
+      @schedule.delay(run, periods, end, @gear)
     }
   }
 }
 
 // Drops each planned exposure that hasn't begun, and that its target's flip now falls on.
 fn Plan.clear_flips(edit self, now: Instant) {
+  claim if schedule.are_spaced(old @schedule.bookings, @gear, now) { @suits_gear(now) }
   claim if (old self).can_take_all_planned() { @can_take_all_planned() }
   claim @keeps_logs(old self)
 
-  before = copy self
-  for booking in @schedule.release_upcoming(now, each => before.meets_flip(each)) {
-    for run in booking.clear_runs(@flips(booking.cell)) { @put_back(run) }
+  var met = List<Booking>()
+  for at, booking in @schedule.bookings {
+    invariant every each in @schedule.bookings[..at] {
+      each.status.is_logged or met.has(each) or each.pause < @gear.pause or @lets_run(each)
+    }
+
+    if not booking.status.is_logged and @meets_flip(booking) { met.push(booking) }
+  }
+
+  flipped = @withdraw(now, each => met.has(each))
+  spec was_spaced = schedule.are_spaced(old @schedule.bookings, @gear, now)
+  proof if was_spaced {
+    schedule.dropping_keeps_gaps(@schedule, old @schedule, @gear, now)
+  }
+
+  prove if was_spaced {
+    every each in flipped { each.pause >= @gear.pause }
+  }
+
+  for booking in flipped {
+    invariant if (old self).can_take_all_planned() { @can_take_all_planned() }
+    invariant @keeps_logs(old self) and if was_spaced { @suits_gear(now) }
+
+    for run in booking.clear_runs(@flips(booking.cell)) {
+      invariant if (old self).can_take_all_planned() { @can_take_all_planned() }
+      invariant @keeps_logs(old self) and if was_spaced { @suits_gear(now) }
+
+      prove if was_spaced { @lets_run(run) }
+      @put_back(run, run.count())
+    }
   }
 }
 
 fn Plan.meets_flip(self, booking: Booking) -> Bool {
-  @flips(booking.cell).any(flip => flip.overlaps(booking.span))
+  claim result or booking.pause < @gear.pause or @lets_run(booking)
+
+  flips = @flips(booking.cell)
+  prove spans.avoids(booking.span, flips) == not flips.any(flip => flip.overlaps(booking.span))
+  flips.any(flip => flip.overlaps(booking.span))
 }

@@ -177,7 +177,12 @@ pub fn paced_exposures_in(periods: [Span], exposure: Exposure, pause: Delay) -> 
   }
 
   var total = 0, ready = Int.min_value()
-  for period in periods {
+  for at, period in periods {
+    invariant if pause == 0 and are_in_order(periods) {
+      total == periods[..at].sum(each => (each.end - each.start) / exposure)
+        and every later in periods[at..] { ready <= later.start }
+    }
+
     start = max(period.start, ready)
     count = (period.end + pause - start) / (exposure + pause)
     if count > 0 {

@@ -4,10 +4,8 @@ part of plan
 // A line of the timetable: runs of one kind, with only pauses between them.
 pub data Stint { kind: Kind, span: Span, runs: List<Booking> }
 
-// Its planned exposures that haven't begun.
-fn Stint.upcoming(self, now: Instant) -> List<Booking> {
-  if @kind.status.is_logged { [] } else { @runs.filter_map(run => run.split(now).1) }
-}
+// Its exposures that haven't begun.
+fn Stint.upcoming(self, now: Instant) -> List<Booking> { @runs.filter_map(run => run.split(now).1) }
 
 pub table Chore | label: Str {
   slew          | "slew"

@@ -56,3 +56,20 @@ spec fn spoils_among(after: Schedule, before: Schedule, kinds: [Kind]) -> Bool {
     }
   }
 }
+
+proof fn dropping_stays_spaced(after: Plan, before: Plan) {
+  require schedule.plans_nothing_new(after.schedule.bookings, before.schedule.bookings)
+  require after.gear == before.gear
+    and identical(after.site, before.site)
+    and identical(after.targets, before.targets)
+
+  claim after.stays_spaced(before)
+
+  prove every now: Instant {
+    if before.suits_gear(now) { after.suits_gear(now) }
+  } by {
+    if before.suits_gear(now) {
+      schedule.dropping_keeps_gaps(after.schedule, before.schedule, before.gear, now)
+    }
+  }
+}

@@ -72,3 +72,60 @@ pub proof fn same_logs(after: [Booking], before: [Booking]) {
     if kind.status.is_logged { seconds_in(logs(after), kind) == seconds_in(after, kind) }
   }
 }
+
+proof fn strides_keep_phase(start: Int, count: Int, stride: Int) {
+  require stride > 0
+
+  claim (start + count * stride).floor_mod(stride) == start.floor_mod(stride)
+}
+
+pub proof fn adding_keeps(after: [Booking], before: [Booking]) {
+  require before.is_prefix_of(after)
+
+  claim every each: Booking {
+    if each.is_kept_in(before) { each.is_kept_in(after) }
+  }
+}
+
+proof fn parts_are_a_pause_apart(earlier: Booking, later: Booking) {
+  require earlier.exposure == later.exposure and earlier.pause == later.pause
+  require earlier.phase() == later.phase() and earlier.span.end <= later.span.start
+
+  claim earlier.span.end + earlier.pause <= later.span.start
+
+  spec stride = earlier.stride()
+  strides_keep_phase(earlier.span.start, earlier.count(), stride)
+  prove (earlier.span.end + earlier.pause).floor_mod(stride) == later.span.start.floor_mod(stride)
+  same_phase(later.span.start, earlier.span.end + earlier.pause, stride)
+}
+
+proof fn same_phase(a: Int, b: Int, stride: Int) {
+  require stride > 0 and a.floor_mod(stride) == b.floor_mod(stride)
+
+  claim b <= a or b >= a + stride
+}
+
+// Dropping exposures can't bring two closer together.
+pub proof fn dropping_keeps_gaps(after: Schedule, before: Schedule, rig: Gear, now: Instant) {
+  require plans_nothing_new(after.bookings, before.bookings)
+    and are_spaced(before.bookings, rig, now)
+
+  claim are_spaced(after.bookings, rig, now)
+
+  prove every later in after.bookings {
+    every earlier in after.bookings {
+      if later.is_to_begin(now)
+          and not earlier.status.is_logged
+          and earlier.span.end <= later.span.start {
+        earlier.span.end + rig.gap(earlier.cell.row, later.cell.row) <= later.span.start
+      }
+    }
+  } by {
+    if earlier.exposure == later.exposure
+        and earlier.pause == later.pause
+        and earlier.phase() == later.phase()
+        and earlier.span.end <= later.span.start {
+      parts_are_a_pause_apart(earlier, later)
+    }
+  }
+}

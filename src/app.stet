@@ -204,8 +204,11 @@ pub fn App.remove_clouds(edit self) {
   @notice = "This night has no clouds now."
 }
 
-// The nights with planned exposures that are over and haven't been logged, earliest first.
+// The nights with planned lines that are over and haven't been logged, earliest first.
 pub fn App.unlogged_nights(self) -> List<Night> {
-  over = @plan.schedule.select(booking => not booking.status.is_logged and booking.span.end <= @now)
-  Set.of(over.map(booking => booking.cell.night)).keys()
+  // A line isn't over if it goes on after a pause.
+  begun = @plan.stints(
+    each => not each.status.is_logged and each.span.start <= @now + spans.longest_delay
+  )
+  Set.of(begun.filter(stint => stint.span.end <= @now).map(stint => stint.kind.cell.night)).keys()
 }

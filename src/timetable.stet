@@ -13,8 +13,7 @@ pub table Chore | label: Str {
   flip          | "meridian flip"
 }
 
-// The lines of the bookings that pass the test, earliest first. It has to pass all that lie between
-// two that it does.
+// The lines of the bookings that pass the test, earliest first. Only those can break a line.
 pub fn Plan.stints(self, test: fn(Booking) -> Bool) -> List<Stint> {
   var stints = List<Stint>()
   for run in @schedule.select(test) {

@@ -931,3 +931,12 @@ test "pauses that her gear no longer needs can hold new exposures" {
   ]
   expect screen.sheet().count(line => line.contains("1 × 300s")) == 6
 }
+
+test "she isn't reminded to log a line that goes on after a pause" {
+  var screen = under_way()
+  _ = screen.press(my_gear)
+  screen.state.set_time(garden.at(19, 19) + 10)
+  expect not screen.press(".").contains("Not logged")
+  screen.state.set_time(garden.at(22, 14))
+  expect screen.press(".").contains("Not logged")
+}

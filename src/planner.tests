@@ -4,6 +4,7 @@ import ./garden {
 }
 import ./gear { Gear }
 import ./targets { Goal }
+import ./sky
 
 fn hours(filter: Filter, count: Int) -> Goal {
   Goal { filter, wanted: count * 3600, exposure: 300 }
@@ -98,4 +99,14 @@ test "a forecast allows for her gear" {
   current.set_goal(1, hours(:green, 5), afternoon)
   current.set_gear(rig, afternoon)
   expect forecast(current, 1, tonight, afternoon) == :falls_short(lacking * 300)
+}
+
+test "in the polar night, there's a gap across noon too" {
+  var current = Plan(nights.Site { place: sky.Place { latitude: 89.0, longitude: 0.0 } })
+  current.set_gear(Gear { pause: 300 }, afternoon)
+  id = current.add_target("Pinwheel", garden.pinwheel)
+  current.set_goal(id, hours(:hydrogen, 99), afternoon)
+  suggest(edit current, tonight, 2, at(11, 55))
+  expect garden.runs(current)
+    == ["11:55:00-12:00:00 1 Pinwheel Ha suggested", "12:05:00-12:00:00 144 Pinwheel Ha suggested"]
 }

@@ -2,6 +2,7 @@
 import json
 import ./almanac
 import ./garden { afternoon, oak, orion_red, pinwheel_blue, tonight, two_pictures }
+import ./gear { Gear }
 import ./horizon { Obstacle }
 import ./nights { NightSky, Site }
 import ./plan { Plan }
@@ -41,7 +42,52 @@ type Step =
   | correct(Subject, Hour)
   | reopen
   | expose(Subject, Count)
+  | equip(Gear)
   | wait(Hour)
+
+fn exposures(booking: Booking) -> List<Span> {
+  var found = List<Span>()
+  for start in booking.span.start..booking.span.end by booking.exposure + booking.pause {
+    found.push(Span { start, end: start + booking.exposure })
+  }
+
+  found
+}
+
+// Whether the almanac finds the exposure clear of its target's flips.
+fn misses_flip(current: Plan, row: Row, exposure: Span) -> almanac.Verdict {
+  var verdict = almanac.Verdict.usable
+  if current.gear.flip == 0 { return verdict }
+
+  first = (exposure.start - current.gear.flip) / 60 * 60 + 60
+  for minute in first..exposure.end by 60 {
+    match almanac.crosses(current.site.place, current.target(row.target).coordinates, minute) {
+      :usable => return :unusable
+      :borderline => verdict = :borderline
+      :unusable => {}
+    }
+  }
+
+  verdict
+}
+
+fn expect_spaced(current: Plan, now: Int) {
+  var previous: (Row, Span)? = none
+  for booking in current.schedule.select(each => not each.status.is_logged) {
+    row = booking.cell.row
+    for exposure in exposures(booking) {
+      if exposure.start >= now and previous is some((other, span)) {
+        gap = exposure.start - span.end
+        expect gap >= current.gear.pause
+        expect other.filter == row.filter or gap >= current.gear.filter_change
+        expect other.target == row.target or gap >= current.gear.slew
+      }
+
+      expect exposure.start < now or misses_flip(current, row, exposure) is not :unusable
+      previous = (row, exposure)
+    }
+  }
+}
 
 fn expect_usable(current: Plan, booking: Booking, moment: Int) {
   expect almanac.verdict(current, booking.cell.row, moment) is not :unusable
@@ -52,7 +98,7 @@ fn expect_rules(current: Plan, now: Int) {
   var free_from = 0
   for booking in current.schedule.bookings.sorted_by(each => each.span.start) {
     Span { start, end } = booking.span
-    expect start >= free_from and (end - start) % booking.exposure == 0
+    expect start >= free_from and exposures(booking).last()?.end == end
     free_from = end
 
     if booking.status is :suggested | :assigned {
@@ -68,18 +114,19 @@ fn expect_rules(current: Plan, now: Int) {
   }
 }
 
-// A planned exposure stays just as it was, unless some minute of it is no longer usable.
+// A planned exposure stays just as it was, unless some minute of it is no longer usable, or the
+// flip now falls on it.
 fn expect_dropped_for_cause(earlier: Plan, current: Plan) {
   for booking in earlier.schedule.bookings.filter(each => not each.status.is_logged) {
     window = current.site.window(booking.cell.night)
-    for start in booking.span.start..booking.span.end by booking.exposure {
-      end = start + booking.exposure
+    for exposure in exposures(booking) {
+      Span { start, end } = exposure
       minutes = List.filled_by(end.ceil_div(60) - start / 60 + 1, at => (start / 60 + at) * 60)
       fits = window.start <= start and end <= window.end and minutes.all(moment => {
         almanac.verdict(current, booking.cell.row, moment) is :usable
       })
 
-      if fits {
+      if fits and misses_flip(current, booking.cell.row, exposure) is :usable {
         expect current.schedule.bookings.any(each => {
           each.kind() == booking.kind() and each.span.start <= start and end <= each.span.end
         })
@@ -93,8 +140,9 @@ fn logged(current: Plan, cell: Cell) -> (Int, Int) {
   var good = 0, taken = 0
   for booking in current.schedule.bookings {
     if booking.cell != cell { continue }
-    if booking.status is :good { good += booking.span.end - booking.span.start }
-    if booking.status is :good | :spoiled { taken += booking.span.end - booking.span.start }
+    seconds = exposures(booking).size * booking.exposure
+    if booking.status is :good { good += seconds }
+    if booking.status is :good | :spoiled { taken += seconds }
   }
 
   (good, taken)
@@ -180,11 +228,13 @@ test "the rules hold after any changes" (phase: Phase, steps: List<Step>) {
         current = json.decode_saved<Plan>(json.encode(current))
         expect current.flaw() is none
         current.trim_planned()
+        current.suit_gear(now)
       }
       :expose(subject, count) => {
         goal = Goal { ..current.goal(subject.row), exposure: 30 + count * 13 }
         current.set_goal(subject.row.target, goal, now)
       }
+      :equip(rig) => current.set_gear(rig, now)
       :wait(hours) => now += hours * 3600 + 7
     }
 
@@ -193,6 +243,7 @@ test "the rules hold after any changes" (phase: Phase, steps: List<Step>) {
     }
 
     expect_rules(current, now)
+    expect_spaced(current, now)
     for subject in Subject.all {
       var good = 0
       for offset in -1..=1 {

@@ -940,3 +940,15 @@ test "she isn't reminded to log a line that goes on after a pause" {
   screen.state.set_time(garden.at(22, 14))
   expect screen.press(".").contains("Not logged")
 }
+
+test "a followed timetable with gaps is logged at its planned times, before or after its clouds" {
+  entries = ["\r48\r5\r\r", "c18:35\r19:02\r"]
+  var screen = geared(my_gear + "p")
+  screen.state.set_time(garden.at(8, 0))
+  for keys in each(copy entries[..], entries.reversed()) { _ = screen.press_on(m42, keys) }
+  expect screen.sheet()[..3] == [
+    "18:14:00–18:35:00 M42 R 4 × 300s ✓ good",
+    "18:35:20–19:01:40 M42 R 5 × 300s ✗ spoiled",
+    "19:02:00–22:29:40 M42 R 39 × 300s ✓ good",
+  ]
+}

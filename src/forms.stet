@@ -107,7 +107,7 @@ pub fn gear_times(current: Gear) -> Form {
     purpose: :gear,
     title: "How long does your gear take?",
     fields: [
-      delay_field("Pause", "after each exposure, to download it", current.pause),
+      delay_field("Pause", "to download each exposure", current.pause),
       delay_field("Filter change", "to change to another filter", current.filter_change),
       delay_field("Slew", "to turn to another target and focus", current.slew),
       delay_field("Flip", "to flip the mount at the meridian", current.flip),

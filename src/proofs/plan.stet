@@ -57,6 +57,10 @@ spec fn spoils_among(after: Schedule, before: Schedule, kinds: [Kind]) -> Bool {
   }
 }
 
+pub proof fn waiting_keeps_it_spaced(current: Plan, now: Instant, later: Instant) {
+  claim if now <= later and current.suits_gear(now) { current.suits_gear(later) }
+}
+
 proof fn dropping_stays_spaced(after: Plan, before: Plan) {
   require schedule.plans_nothing_new(after.schedule.bookings, before.schedule.bookings)
   require after.gear == before.gear

@@ -366,7 +366,7 @@ pub fn Plan.withdraw_suggestions(
     every each in result { @lets_run(each) }
   }
 
-  claim @stays_spaced(old self) by { dropping_stays_spaced(self, old self) }
+  claim @stays_spaced(old self)
   claim every each in result { not each.status.is_logged }
   claim if (old self).can_take_all_planned() {
     every each in result { @can_take(each) }

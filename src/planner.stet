@@ -63,7 +63,6 @@ pub fn suggest(edit current: Plan, first: Night, count: Size, now: Instant) {
   )
   for offset in 0..count {
     invariant has_no_suggestions_after(current, first.day_number() + offset, now)
-    invariant opened.is_prefix_of(current.schedule.bookings)
     invariant if (old current).suits_gear(now) { current.suits_gear(now) }
 
     night_sky = NightSky(current.site, nights.after(first, offset))

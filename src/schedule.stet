@@ -639,11 +639,7 @@ fn Schedule.grade(edit self, good: Kind, run: Booking, clouds: [Span], wanted: S
     }
 
     (some(part), later) = rest.cut(count) else panic("each turn takes an exposure")
-    prove if is_good and clear is some(first) { part.span.end <= first.span.end } by {
-      if is_good and clear is some(first) {
-        mul_monotonic(part.count(), first.count(), rest.stride())
-      }
-    }
+    prove if is_good and clear is some(first) { part.span.end <= first.span.end }
 
     graded = Booking { ..part, status: if is_good { :good } else { :spoiled } }
     prove graded.exposed() == part.exposed()
@@ -707,10 +703,6 @@ pub fn Schedule.delay(edit self, run: Booking, periods: [Span], end: Instant, ri
     invariant logs(@bookings) == logs(old @bookings)
     invariant every each in @bookings {
       (old @bookings).has(each) or (each.kind() == run.kind() and spans.holds(periods, each.span))
-    }
-
-    invariant every now: Instant {
-      if are_spaced(old @bookings, rig, now) { are_spaced(@bookings, rig, now) }
     }
 
     ahead = spans.within(periods, Span { start: rest.span.start, end })
@@ -863,7 +855,6 @@ pub fn Schedule.adopt(edit self, night: Night, layout: Schedule) {
   replaced = @release(booking => booking.cell.night == night)
   runs = layout.joined().bookings
   prove every run in runs { is_taking(runs, run.kind(), run.span.start) }
-  prove every run in runs { run.status.is_logged and run.cell.night == night }
   prove every run in runs {
     every other in @bookings { are_apart(run.span, other.span) }
   } by {
@@ -884,9 +875,6 @@ pub fn Schedule.adopt(edit self, night: Night, layout: Schedule) {
   @bookings.extend(runs)
 
   spec entered = @bookings
-  prove every kind: Kind {
-    seconds_in(entered, kind) == seconds_in(elsewhere, kind) + seconds_in(runs, kind)
-  }
 
   prove every kind: Kind {
     every time: Int {

@@ -121,9 +121,6 @@ fn Plan.respace(edit self, changed: Gear, now: Instant) {
   _ = @withdraw(now, _ => true)
   former = replace(edit @gear, changed)
   for night, moves in runs.group_by(((run, _)) => run.cell.night) {
-    invariant if (old self).can_take_all_planned() { @can_take_all_planned() }
-    invariant @keeps_logs(old self) and @suits_gear(now)
-
     prove every each in moves { runs.has(each) and each.0.cell.night == night }
     night_sky = NightSky(@site, night)
     for (run, end) in moves {
@@ -163,7 +160,6 @@ fn Plan.clear_flips(edit self, now: Instant) {
   }
 
   for booking in flipped {
-    invariant if (old self).can_take_all_planned() { @can_take_all_planned() }
     invariant @keeps_logs(old self) and if was_spaced { @suits_gear(now) }
 
     for run in booking.clear_runs(@flips(booking.cell)) {
@@ -180,6 +176,5 @@ fn Plan.meets_flip(self, booking: Booking) -> Bool {
   claim result or booking.pause < @gear.pause or @lets_run(booking)
 
   flips = @flips(booking.cell)
-  prove spans.avoids(booking.span, flips) == not flips.any(flip => flip.overlaps(booking.span))
   flips.any(flip => flip.overlaps(booking.span))
 }

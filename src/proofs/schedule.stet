@@ -18,7 +18,6 @@ pub proof fn progress_follows_kinds(after: [Booking], before: [Booking], row: Ro
 
   if after.first() is some(first) {
     set_aside(after, first.kind(), row)
-    set_aside(before, first.kind(), row)
     progress_follows_kinds(other_kinds(after, first.kind()), other_kinds(before, first.kind()), row)
   }
 }
@@ -94,8 +93,6 @@ proof fn parts_are_a_pause_apart(earlier: Booking, later: Booking) {
   claim earlier.span.end + earlier.pause <= later.span.start
 
   spec stride = earlier.stride()
-  strides_keep_phase(earlier.span.start, earlier.count(), stride)
-  prove (earlier.span.end + earlier.pause).floor_mod(stride) == later.span.start.floor_mod(stride)
   same_phase(later.span.start, earlier.span.end + earlier.pause, stride)
 }
 

@@ -262,6 +262,17 @@ fn step_off_plans(layout: Schedule, batch: Batch, plans: [Span]) -> Schedule? {
   var moved = copy layout
   count = schedule.count_of(moved.release(booking => booking.kind() == batch.kind))
   prove count * batch.kind.exposure == seconds_in(layout.bookings, batch.kind)
+  prove every run in runs { layout.bookings.has(run) and run.kind() == batch.kind }
+  prove every time: Int {
+    if covers(harmless, time) or covers(in_the_way, time) {
+      is_taking(layout.bookings, batch.kind, time)
+    }
+  }
+
+  prove every time: Int {
+    if covers(free, time) { covers(batch.room, time) }
+  }
+
   if add(edit moved, batch.kind, harmless + free + in_the_way, count) < count { return none }
   moved
 }

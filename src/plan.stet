@@ -507,6 +507,7 @@ pub fn Plan.log(
 
   prove every each in draft.bookings { is_taking(draft.bookings, each.kind(), each.span.end - 1) }
   prove schedule.is_over(draft.bookings, cell, now)
+  prove if logs_end_by(@schedule.bookings, now) { logs_end_by(draft.bookings, now) }
 
   spec entered = draft.bookings
   for booking in earlier {

@@ -269,7 +269,7 @@ pub fn Schedule.open_to(self, row: Row, periods: [Span], rig: Gear) -> List<Span
     from < each.span.end + spans.longest_delay and each.span.start - spans.longest_delay < to
   })
 
-  spans.without(periods, near.map(booking => booking.span.widened(booking.margin(row, rig))))
+  spans.around(periods, near.map(booking => booking.span.widened(booking.margin(row, rig))))
 }
 
 // Whether it's planned, and one of its pauses could hold an exposure of this row with its gaps.
@@ -484,13 +484,24 @@ pub fn Schedule.book(
     if are_spaced(old @bookings, rig, now) { are_spaced(@bookings, rig, now) }
   }
 
-  var booked = 0
+  var booked = 0, open = @open_to(cell.row, periods, rig)
   while booked < wanted {
-    open = @open_to(cell.row, periods, rig)
+    invariant every piece in open { spans.holds(periods, piece) }
+    invariant every piece in open {
+      every each in @bookings { each.leaves_room(cell.row, piece, rig) }
+    }
+
+    invariant every slot: Span {
+      if spans.holds(periods, slot) and not is_crowded(@bookings, cell.row, slot, rig) {
+        spans.holds(open, slot)
+      }
+    }
+
     room = open.first_where(period => period.seconds() >= exposure) else break
     run = Kind { cell, status, exposure }.run_in(room, wanted - booked, rig.pause)
     @insert(run, rig)
     booked += run.count()
+    open = spans.without(open, [run.span.widened(run.margin(cell.row, rig))])
   }
 
   booked

@@ -141,6 +141,56 @@ fn without_one(periods: [Span], gap: Span) -> List<Span> {
   pieces
 }
 
+// Like `without`, but quick even if the gaps cut a period into thousands of pieces.
+pub fn around(periods: [Span], gaps: [Span]) -> List<Span> {
+  claim every piece in result { holds(periods, piece) and avoids(piece, gaps) }
+  claim every span: Span {
+    if holds(periods, span) and avoids(span, gaps) { holds(result, span) }
+  }
+
+  sorted = gaps.sorted_by(gap => gap.start)
+  var pieces = List<Span>()
+  for at, period in periods {
+    invariant every piece in pieces { holds(periods, piece) and avoids(piece, sorted) }
+    invariant every span: Span {
+      if holds(periods[..at], span) and avoids(span, sorted) { holds(pieces, span) }
+    }
+
+    pieces.extend(between(period, sorted))
+  }
+
+  pieces
+}
+
+fn between(period: Span, gaps: [Span]) -> List<Span> {
+  proved require every later in 0..gaps.size {
+    every earlier in 0..later { gaps[earlier].start <= gaps[later].start }
+  }
+
+  claim every piece in result { is_inside(piece, period) and avoids(piece, gaps) }
+  claim every span: Span {
+    if is_inside(span, period) and avoids(span, gaps) { holds(result, span) }
+  }
+
+  var pieces = List<Span>(), from = period.start
+  for at, gap in gaps {
+    invariant from >= period.start and every earlier in gaps[..at] { earlier.end <= from }
+    invariant every piece in pieces { is_inside(piece, period) and avoids(piece, gaps) }
+    invariant every span: Span {
+      if is_inside(span, period) and avoids(span, gaps) {
+        span.start >= from or holds(pieces, span)
+      }
+    }
+
+    end = min(gap.start, period.end)
+    if from < end { pieces.push(Span { start: from, end }) }
+    from = max(from, gap.end)
+  }
+
+  if from < period.end { pieces.push(Span { start: from, end: period.end }) }
+  pieces
+}
+
 // Returns the time that any of `periods` has, earliest first, with those that touch made one.
 pub fn joined(periods: [Span]) -> List<Span> {
   claim every time: Int { covers(result, time) == covers(periods, time) }

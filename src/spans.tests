@@ -36,6 +36,7 @@ test "cutting agrees with looking at each second" (
   periods = spans_of(drawn_periods)
   gaps = spans_of(drawn_gaps)
   left = without(periods, gaps)
+  expect around(periods, gaps) == left
   inside = within(periods, span(10, 30))
   whole = joined(periods)
   for at in 1..whole.size { expect whole[at - 1].end < whole[at].start }

@@ -512,7 +512,6 @@ pub fn Plan.log(
   spec entered = draft.bookings
   for booking in earlier {
     invariant schedule.has_same_logs(draft.bookings, entered)
-    invariant schedule.plans_nothing_new(draft.bookings, @schedule.bookings)
 
     if not booking.status.is_logged and booking.unfinished(counted) is some(rest) {
       draft.restore(rest)

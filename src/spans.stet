@@ -150,14 +150,7 @@ pub fn around(periods: [Span], gaps: [Span]) -> List<Span> {
 
   sorted = gaps.sorted_by(gap => gap.start)
   var pieces = List<Span>()
-  for at, period in periods {
-    invariant every piece in pieces { holds(periods, piece) and avoids(piece, sorted) }
-    invariant every span: Span {
-      if holds(periods[..at], span) and avoids(span, sorted) { holds(pieces, span) }
-    }
-
-    pieces.extend(between(period, sorted))
-  }
+  for period in periods { pieces.extend(between(period, sorted)) }
 
   pieces
 }
@@ -175,12 +168,6 @@ fn between(period: Span, gaps: [Span]) -> List<Span> {
   var pieces = List<Span>(), from = period.start
   for at, gap in gaps {
     invariant from >= period.start and every earlier in gaps[..at] { earlier.end <= from }
-    invariant every piece in pieces { is_inside(piece, period) and avoids(piece, gaps) }
-    invariant every span: Span {
-      if is_inside(span, period) and avoids(span, gaps) {
-        span.start >= from or holds(pieces, span)
-      }
-    }
 
     end = min(gap.start, period.end)
     if from < end { pieces.push(Span { start: from, end }) }

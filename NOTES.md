@@ -1,10 +1,9 @@
 # Notes
 
 ## Open questions
-- Is a gap needed across noon? The ticket needs none before a night's first exposure, but in the polar
-  night that can come straight after the last one of the night before. Rule 12 wins, so there's a gap.
-- Does a change of gear move a planned exposure away from a log? It does if that gap has grown, or
-  logging just before the change would alter her count (rule 11).
+- Putting a night back drops what's no longer usable, but what about an exposure that lands on a log, on
+  its target's flip, or too close to another? Rules 3 and 12 win, and rule 15 lets it go nowhere else, so
+  it's dropped too, and counted in what was lost.
 
 ## Rules that must always hold
 1. Time counts only while the sky is dark and the target clears my own horizon.
@@ -24,6 +23,9 @@
 12. Whatever I change, no planned exposure that's still to begin follows another planned one sooner than
     my gear allows, or overlaps its target's flip.
 13. My gear never changes a log or my progress, and is never the reason that a log is refused.
+14. Putting a night back never changes a log, my progress or another night.
+15. Putting a night back never adds an exposure, and each one that it keeps is later by exactly the minutes
+    that I gave.
 
 ## Other rules
 - A night runs from noon to noon by the Sun, so "tonight" is last night until about midday.
@@ -32,13 +34,19 @@
 - A picture that can no longer be finished this season is still favored, since these are its last nights.
 - Her gear has a pause, a filter change, a slew and a flip, each 0 to 3,600 whole seconds. The gap
   between two exposures is the longest of the first three that applies, and needn't be usable time. It's
-  kept from every other exposure, and not just from the nearest.
+  kept from every other exposure, and not just from the nearest, and it's kept across noon.
 - A flip begins with the minute in which its target crosses the meridian at its highest.
 - Gaps are never progress, never count toward a goal and are never offered as exposures.
 - A filter's cell allows for pauses and the flip, and the forecast for all four times. A target's own
   line and its season allow for none.
 - A change of gear moves each planned exposure that hasn't begun later, as far as it has to, and drops it
-  if it would end after its line of the timetable did. Gear that's edited in the file does the same.
+  if it would end after its line of the timetable did. Gear that's edited in the file does the same. It
+  moves an exposure away from a log only if that gap grew.
+- A night that isn't over can be put back by 1 to 720 whole minutes. That moves all its planned exposures,
+  even those whose time has come, and drops those that leave usable time. The delay isn't remembered.
+- The flip and the gaps drop an exposure that's put back only as rule 12 needs, so not one whose new time
+  has come. Of two that are too close, the later goes, unless it's another night's. One that's merely near
+  a log stays, but one in a log's pauses doesn't.
 - A run keeps its pauses when her gear gets quicker, and new exposures can be planned inside them.
 - The timetable has one line for a run with only pauses in it, and shows seconds once there are gaps.
   Before a planned line it names the slew and the filter change that there's time for, and the flip if

@@ -143,9 +143,9 @@ pub fn App.submit(edit self) {
     return
   }
 
-  // A log, a cloud or her gear has its own way of saying what it cost.
+  // These forms have their own ways of saying what they cost.
   lost = schedule.seconds_of(@plan.schedule.bookings) - schedule.seconds_of(draft.schedule.bookings)
-  if lost > 0 and form.purpose is not :log(..) | :cloud(_) | :gear {
+  if lost > 0 and form.purpose is not :log(..) | :cloud(_) | :gear | :postponement(_) {
     @notice = "{duration(lost)} of what you had planned no longer fits, and is unassigned."
   }
 

@@ -107,3 +107,14 @@ pub fn App.clear_night(edit self) {
   @commit(draft)
   @notice = "Removed {count.with_noun("planned exposure", "planned exposures")}."
 }
+
+pub fn App.open_postponement(edit self) {
+  if @is_night_over() { return @notice.add(night_is_over) }
+  if not @plan.schedule.bookings.any(
+    each => each.cell.night == @night and not each.status.is_logged
+  ) {
+    return @notice.add("Nothing is planned for that night.")
+  }
+
+  @form = forms.postponement(@night, "Put back the night of {@date("%a %-d %b", @night)}")
+}

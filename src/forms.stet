@@ -7,7 +7,7 @@ import ./gear { Gear }
 import ./horizon { Height, Obstacle }
 import ./nights { Darkness, Night, NightSky, Site }
 import ./notation
-import ./plan { Plan }
+import ./plan { MinutesLate, Plan }
 import ./schedule { Cell, Outcome, Row, TargetId }
 import ./sky { Coordinates, Place }
 import ./spans { Delay, Exposure, Instant, Span }
@@ -25,6 +25,7 @@ pub type Purpose =
   | goal(Row)
   | log(Cell, asked: Instant)
   | cloud(Night)
+  | postponement(Night)
   // It holds the position of the one that's being changed.
   | obstacle(Size?)
 
@@ -57,6 +58,7 @@ pub fn Form.apply(self, edit draft: Plan, now: Instant, local: Zone) -> Text {
     :obstacle(position) => @apply_obstacle(edit draft, position)
     :log(cell, asked) => @apply_log(edit draft, cell, asked, now)
     :cloud(night) => @apply_cloud(edit draft, night, now, local)
+    :postponement(night) => @apply_postponement(edit draft, night)
     :new_goals(id) => @add_goals(edit draft, id, 0, now)
     :goal(row) => {
       draft.set_goal(row.target, @goal_at(0, row.filter), now)
@@ -129,15 +131,41 @@ fn Form.apply_gear(self, edit draft: Plan, now: Instant) -> Text {
 
   before = schedule.seconds_of(draft.schedule.bookings)
   draft.set_gear(changed, now)
-  lost = before - schedule.seconds_of(draft.schedule.bookings)
-  if lost == 0 { return "Your gear is set." }
-  "Your gear is set. {notation.duration(lost)} was lost from what you had planned."
+  with_loss("Your gear is set.", before - schedule.seconds_of(draft.schedule.bookings))
+}
+
+fn with_loss(notice: Str, lost: Int) -> Text {
+  if lost == 0 { return notice }
+  "{notice} {notation.duration(lost)} was lost from what you had planned."
 }
 
 fn Form.delay_at(self, field: Size) -> Delay {
   some(some(delay)) = @answer(field).parse_digits(10).map(seconds => Delay.of(seconds))
     else fail invalid(field, "Give a whole number of seconds, from 0 to 3600.")
   delay
+}
+
+pub fn postponement(night: Night, title: Str) -> Form {
+  Form {
+    purpose: :postponement(night),
+    title,
+    fields: [
+      Field {
+        label: "Minutes",
+        hint: "How much later all that's planned should start. If you've taken some of it, log that first.",
+      },
+    ],
+  }
+}
+
+fn Form.apply_postponement(self, edit draft: Plan, night: Night) -> Text {
+  some(some(minutes)) = @answer(0).parse_digits(10).map(number => MinutesLate.of(number))
+    else fail invalid(0, "Give a whole number of minutes, from 1 to 720.")
+
+  before = schedule.seconds_of(draft.schedule.bookings)
+  draft.postpone(night, minutes)
+  lost = before - schedule.seconds_of(draft.schedule.bookings)
+  with_loss("The night is put back {minutes.with_noun("minute", "minutes")}.", lost)
 }
 
 pub fn obstacle(current: Plan, position: Size?) -> Form {

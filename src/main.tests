@@ -203,3 +203,21 @@ test "gear that she changes in an editor spaces out what hasn't begun" with scen
       == ["18:14:00-22:14:00 48 Orion R assigned", "19:48:00-23:47:40 45 Orion R assigned"]
   })
 }
+
+// It is the morning of 1 March on the machine, so the night of the 2nd is two to the right.
+test "a night that was put back is still so after a restart" with scenarios {
+  var booked = garden.two_pictures()
+  booked.set_gear(Gear { pause: 20, filter_change: 60, slew: 300 }, garden.afternoon)
+  booked.adjust(garden.sky_after(52), garden.orion_red, 48, garden.afternoon)
+  expect garden.runs(booked) == ["19:34:00-23:49:40 48 Orion R assigned"]
+  on_machine(() => {
+    write_file("garden.json", json.encode(booked))
+    first = open_garden()
+    press(first, "\x1b[C\x1b[Cl30\r", "put back 30 minutes")
+    first.type_text("q")
+    expect first.wait_for_exit(1s) == 0
+
+    press(open_garden(), "\x1b[C\x1b[Ct", "20:04:00–00:19:40")
+    expect garden.runs(saved("garden.json")) == ["20:04:00-00:19:40 48 Orion R assigned"]
+  })
+}

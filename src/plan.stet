@@ -1,5 +1,5 @@
 // All that she has entered, and the changes that she can make to it.
-part offers, spacing, timetable, proofs/plan
+part offers, postponing, spacing, timetable, proofs/plan
 
 import json { Json }
 import time

@@ -158,6 +158,10 @@ pub fn Booking.cut(self, count: Int) -> (Booking?, Booking?) {
   )
 }
 
+pub fn Booking.later_by(self, seconds: Size) -> Booking {
+  Booking { ..self, span: Span { start: @span.start + seconds, end: @span.end + seconds } }
+}
+
 // Returns the runs of this booking's exposures that lie wholly inside one of `periods`.
 pub fn Booking.runs_inside(self, periods: [Span]) -> List<Booking> {
   claim every run in result { run.is_part_of(self) and spans.holds(periods, run.span) }

@@ -15,7 +15,7 @@ const keys = [
   ("p  P", "plan this night, or 14", "x", "unassign this whole night"),
   ("Enter", "log what you took", "c  C", "log clouds, or remove them"),
   ("h  s", "your horizon, your site", "t", "this night's timetable"),
-  ("g", "your gear's times", "", ""),
+  ("g", "your gear's times", "l", "late: put this night back"),
   ("u", "undo", "q", "quit (changes are saved)"),
 ]
 

@@ -104,6 +104,7 @@ fn shortcuts(edit state: App) {
   }
 
   if ui.is_pressed(:char('C')) { state.remove_clouds() }
+  if ui.is_pressed(:char('l')) { state.open_postponement() }
   if ui.is_pressed(:char('x')) { state.clear_night() }
   if ui.is_pressed(:char('n')) { state.form = forms.new_target() }
   if ui.is_pressed(:char('q')) { ui.quit() }

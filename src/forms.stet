@@ -58,7 +58,7 @@ pub fn Form.apply(self, edit draft: Plan, now: Instant, local: Zone) -> Text {
     :obstacle(position) => @apply_obstacle(edit draft, position)
     :log(cell, asked) => @apply_log(edit draft, cell, asked, now)
     :cloud(night) => @apply_cloud(edit draft, night, now, local)
-    :postponement(night) => @apply_postponement(edit draft, night)
+    :postponement(night) => @apply_postponement(edit draft, night, now)
     :new_goals(id) => @add_goals(edit draft, id, 0, now)
     :goal(row) => {
       draft.set_goal(row.target, @goal_at(0, row.filter), now)
@@ -158,12 +158,12 @@ pub fn postponement(night: Night, title: Str) -> Form {
   }
 }
 
-fn Form.apply_postponement(self, edit draft: Plan, night: Night) -> Text {
+fn Form.apply_postponement(self, edit draft: Plan, night: Night, now: Instant) -> Text {
   some(some(minutes)) = @answer(0).parse_digits(10).map(number => MinutesLate.of(number))
     else fail invalid(0, "Give a whole number of minutes, from 1 to 720.")
 
   before = schedule.seconds_of(draft.schedule.bookings)
-  draft.postpone(night, minutes)
+  draft.postpone(night, minutes, now)
   lost = before - schedule.seconds_of(draft.schedule.bookings)
   with_loss("The night is put back {minutes.with_noun("minute", "minutes")}.", lost)
 }

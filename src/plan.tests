@@ -295,3 +295,21 @@ test "a move or corrected coordinates drop the exposures that the flip now falls
   expect garden.runs(plan)
     == ["18:14:00-21:15:00 34 Orion R assigned", "21:31:20-21:47:00 3 Orion R assigned"]
 }
+
+test "in the polar night, what's put back leaves the next night its gap, even if it has begun" {
+  now = each(at(11, 30), at(11, 59))
+  var plan = Plan(Site { place: sky.Place { latitude: 89.0, longitude: 0.0 } })
+  plan.set_gear(Gear { pause: 300 }, afternoon)
+  id = plan.add_target("Pinwheel", garden.pinwheel)
+  plan.set_goal(id, Goal { filter: :hydrogen, wanted: 3600, exposure: 300 }, afternoon)
+  for offset in [0, 1] {
+    night_sky = NightSky(plan.site, nights.after(garden.tonight, offset))
+    plan.adjust(night_sky, Row { target: id, filter: :hydrogen }, 2, at(11, 35))
+  }
+
+  tomorrow = "12:00:00-12:15:00 2 Pinwheel Ha assigned"
+  plan.postpone(garden.tonight, 5, now)
+  expect garden.runs(plan).last() == tomorrow and schedule.count_of(plan.schedule.bookings) == 4
+  plan.postpone(garden.tonight, 1, now)
+  expect garden.runs(plan) == ["11:41:00-11:46:00 1 Pinwheel Ha assigned", tomorrow]
+}

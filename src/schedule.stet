@@ -162,6 +162,13 @@ pub fn Booking.later_by(self, seconds: Size) -> Booking {
   Booking { ..self, span: Span { start: @span.start + seconds, end: @span.end + seconds } }
 }
 
+// The same exposures, in runs whose pause is at least this long. If its own is shorter, each is a
+// run by itself.
+pub fn Booking.with_pause(self, least: Delay) -> List<Booking> {
+  if @pause >= least { return [self] }
+  List.filled_by(@count(), at => @kind().run(@span.start + at * @stride(), 1, least))
+}
+
 // Returns the runs of this booking's exposures that lie wholly inside one of `periods`.
 pub fn Booking.runs_inside(self, periods: [Span]) -> List<Booking> {
   claim every run in result { run.is_part_of(self) and spans.holds(periods, run.span) }
@@ -675,6 +682,14 @@ pub fn Schedule.restore(edit self, booking: Booking) {
   claim if not booking.status.is_logged { has_same_logs(@bookings, old @bookings) }
 
   @bookings.extend(booking.runs_inside(@free([booking.span])))
+}
+
+// Like `restore`, for a run that has all begun. It needs no gaps itself, but leaves `rig` its gap
+// before what's still to come.
+pub fn Schedule.restore_begun(edit self, run: Booking, rig: Gear, now: Instant) {
+  ahead = @bookings.filter(each => each.span.end > now)
+  near = ahead.map(each => each.span.widened(each.margin(run.cell.row, rig)))
+  for part in run.clear_runs(near) { @restore(part) }
 }
 
 // Puts back up to `wanted` of a released booking's exposures, from those that are free and leave

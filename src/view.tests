@@ -1075,3 +1075,41 @@ test "the delay isn't remembered, so new exposures still go as early as they fit
   _ = screen.press_on(m42, "l30\r-")
   expect screen.runs()[0] == "18:14:00-22:13:40 45 M42 R assigned"
 }
+
+test "an exposure that's put back onto its target's flip is lost, unless its time has come" {
+  var screen = geared(with_a_flip)
+  _ = screen.press_on(m81, " ")
+  expect screen.press("l10\r").contains("0:10 was lost")
+  expect screen.runs()
+    == ["18:24:00-02:39:40 93 M81 L assigned", "03:00:00-06:01:00 34 M81 L assigned"]
+
+  screen.state.set_time(garden.at(3, 0))
+  expect screen.press("ul10\r").contains("0:05 was lost")
+  expect screen.runs()[0] == "18:24:00-02:45:00 94 M81 L assigned"
+}
+
+test "an exposure that's put back onto a log is lost, and one that's merely near it isn't" {
+  var screen = geared(my_gear)
+  _ = screen.press_on(m42, "+")
+  _ = screen.press_on(m81, "+")
+  screen.state.set_time(garden.at(18, 40))
+  expect screen.press("\r\r\r\rl10\r").contains("0:05 was lost")
+  expect screen.runs() == [
+    "18:24:00-18:34:20 2 M42 R assigned",
+    "18:34:40-18:39:40 1 M81 L good",
+    "18:50:00-19:00:20 2 M81 L assigned",
+  ]
+}
+
+test "exposures that were due before her gear got slower are lost if they're put back too close" {
+  var screen = geared("")
+  _ = screen.press_on(m42, "+")
+  _ = screen.press_on(m81, "+")
+  screen.state.set_time(garden.at(18, 45))
+  expect screen.press(my_gear + "l60\r").contains("0:15 was lost")
+  expect screen.runs() == [
+    "19:14:00-19:19:00 1 M42 R assigned",
+    "19:24:00-19:29:00 1 M42 R assigned",
+    "19:34:00-19:39:00 1 M81 L assigned",
+  ]
+}

@@ -137,6 +137,26 @@ fn model_length(before: Plan, night_sky: NightSky, row: Row, length: Int, now: I
   booked
 }
 
+fn model_postpone(before: Plan, night_sky: NightSky, minutes: Int, now: Int) -> List<Shot> {
+  (all, logs) = (shots(before), before.schedule.select(each => each.status.is_logged))
+  var kept = List<Shot>()
+  for shot in all.filter(each => not each.status.is_logged) {
+    moved = Shot { ..shot, start: shot.start + minutes * 60, end: shot.end + minutes * 60 }
+    open = room(before, night_sky, shot.row)
+    fits = if moved.is_to_begin(now) {
+      open.allows(moved, kept)
+    } else {
+      Room { ..open, flips: [] }.allows(moved, [])
+    }
+
+    if fits and logs.all(each => each.span.end <= moved.start or moved.end <= each.span.start) {
+      kept.push(moved)
+    }
+  }
+
+  all.filter(each => each.status.is_logged) + kept
+}
+
 fn expect_shots(current: Plan, expected: [Shot]) {
   expect shots(current) == expected.sorted_by(each => each.start)
 }
@@ -158,6 +178,8 @@ fn draw_gear(edit rng: Rng) -> Gear {
 
 fn draw_length(edit rng: Rng) -> Int { [240, 300, 450, 601][rng.below(4)] }
 
+fn draw_minutes(edit rng: Rng) -> Int { 1 + rng.below([5, 30, 120, 720][rng.below(4)]) }
+
 fn draw_garden(edit rng: Rng) -> Plan {
   var drawn = two_pictures()
   for row in rows {
@@ -174,7 +196,7 @@ fn draw_garden(edit rng: Rng) -> Plan {
 
 fn change(edit current: Plan, night_sky: NightSky, now: Int, edit rng: Rng) {
   (before, row) = (copy current, rows[rng.below(rows.size)])
-  match rng.below(10) {
+  match rng.below(12) {
     0 | 1 => {
       count = rng.below(30) - 5
       current.adjust(night_sky, row, count, now)
@@ -209,6 +231,11 @@ fn change(edit current: Plan, night_sky: NightSky, now: Int, edit rng: Rng) {
       moved = Coordinates { ..star, right_ascension: star.right_ascension + rng.float() / 5.0 }
       current.change_target(row.target, "Star", moved, now)
       expect shots(current).all(each => shots(before).has(each))
+    }
+    9 | 10 => {
+      minutes = draw_minutes(edit rng)
+      current.postpone(tonight, minutes, now)
+      expect_shots(current, model_postpone(before, night_sky, minutes, now))
     }
     else => {
       current = json.decode_saved<Plan>(json.encode(current))
@@ -295,4 +322,39 @@ test "a followed timetable ends with the same count, however often she logs" (se
 
   expect shots(often).size == shots(once).size
   if keeps_lengths { expect shots(often) == followed and shots(once) == followed }
+}
+
+test "if she logs before she puts a night back, it doesn't matter how often else" (seed: Int) {
+  set_time_limit(120s)
+  var rng = random.new(seed)
+  var seldom = draw_garden(edit rng), now = at(18, 0)
+  var often = copy seldom
+  keeps_lengths = rng.chance(0.5)
+  while now < at(6, 0) {
+    now += rng.below(3600)
+    for row in rows.filter(_ => rng.chance(0.7)) { accept_offer(edit often, row, now) }
+
+    (row, exposure, minutes) = (rows[rng.below(rows.size)], draw_length(edit rng), rng.below(40))
+    choice = rng.below(5)
+    for current in [0, 1] {
+      edit plan = if current == 0 { seldom } else { often }
+      if choice == 0 {
+        for each in rows { accept_offer(edit plan, each, now) }
+        plan.postpone(tonight, 1 + minutes, now)
+      } else if choice == 1 and not keeps_lengths {
+        plan.set_goal(row.target, Goal { ..plan.goal(row), exposure }, now)
+      }
+    }
+  }
+
+  followed = shots(seldom).map(each => Shot { ..each, status: :good })
+  for row in rows {
+    accept_offer(edit seldom, row, morning)
+    accept_offer(edit often, row, morning)
+    expect often.schedule.progress(row) == seldom.schedule.progress(row)
+  }
+
+  if keeps_lengths {
+    expect shots(often) == followed and shots(seldom) == followed
+  }
 }

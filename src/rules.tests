@@ -4,8 +4,8 @@ import ./almanac
 import ./garden { afternoon, oak, orion_red, pinwheel_blue, tonight, two_pictures }
 import ./gear { Gear }
 import ./horizon { Obstacle }
-import ./nights { NightSky, Site }
-import ./plan { Plan }
+import ./nights { Night, NightSky, Site }
+import ./plan { MinutesLate, Plan }
 import ./planner
 import ./schedule { Booking, Cell, Outcome, Row }
 import ./sky { Coordinates, Place }
@@ -43,6 +43,7 @@ type Step =
   | reopen
   | expose(Subject, Count)
   | equip(Gear)
+  | postpone(Offset, MinutesLate)
   | wait(Hour)
 
 fn exposures(booking: Booking) -> List<Span> {
@@ -132,6 +133,20 @@ fn expect_dropped_for_cause(earlier: Plan, current: Plan) {
         })
       }
     }
+  }
+}
+
+// Only the night's planned exposures have changed, and each was there just these minutes sooner.
+fn expect_put_back(earlier: Plan, current: Plan, night: Night, minutes: Int) {
+  expect current.schedule.select(each => each.cell.night != night or each.status.is_logged)
+    == earlier.schedule.select(each => each.cell.night != night or each.status.is_logged)
+  expect current.clouds == earlier.clouds
+
+  had = earlier.schedule.bookings.flat_map(run => exposures(run).map(it => (run.kind(), it.start)))
+  for run in current.schedule.select(
+    each => each.cell.night == night and not each.status.is_logged
+  ) {
+    expect exposures(run).all(it => had.has((run.kind(), it.start - minutes * 60)))
   }
 }
 
@@ -235,6 +250,11 @@ test "the rules hold after any changes" (phase: Phase, steps: List<Step>) {
         current.set_goal(subject.row.target, goal, now)
       }
       :equip(rig) => current.set_gear(rig, now)
+      :postpone(offset, minutes) => {
+        night = nights.after(tonight, phase + offset)
+        current.postpone(night, minutes, now)
+        expect_put_back(earlier, current, night, minutes)
+      }
       :wait(hours) => now += hours * 3600 + 7
     }
 

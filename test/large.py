@@ -2,7 +2,7 @@
 """Plans a fortnight for 200 targets with nine filters each and ten years of logs, in $PROGRAM.
 
 Then it logs exposures and clouds on a night that already has 110 logs, and plans again with
-slow gear and with one-second exposures.
+slow gear and with one-second exposures, and puts two nights back.
 """
 import collections
 import datetime
@@ -106,6 +106,10 @@ try:
     press("clearing a night", b"\x1b[Cx", b"Removed")
     press("assigning a night of them", b" ", b"has")
     enter_gear("entering slower gear", b"2\r60\r300\r600\r", b"lost")
+    press("opening the form to put their night back", b"\x1b[Cl", b"Minutes")
+    press("putting it back", b"45\r", b"lost")
+    press("opening the form for the next night", b"\x1b[Cl", b"Minutes")
+    press("putting it back as far as it goes", b"720\r", b"lost")
     os.write(keyboard, b"q")
     try:
         while os.read(keyboard, 65536):

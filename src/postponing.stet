@@ -5,17 +5,65 @@ pub type MinutesLate = Int where 1 <= it <= 720
 
 // Starts each of the night's planned exposures this much later, or drops it if it can't be then.
 pub fn Plan.postpone(edit self, night: Night, minutes: MinutesLate, now: Instant) {
+  claim if (old self).can_take_all_planned() { @can_take_all_planned() }
+  claim if (old self).suits_gear(now) { @suits_gear(now) }
+
+  // No log, no progress, no cloud and no other night changes.
+  claim identical(self, Plan { ..old self, schedule: @schedule }) and @keeps_logs(old self)
+  claim every row: Row {
+    schedule.good_seconds(@schedule.bookings, row)
+      == schedule.good_seconds(old @schedule.bookings, row)
+  }
+
+  claim @schedule.bookings.filter(each => each.cell.night != night)
+    == (old @schedule.bookings).filter(each => each.cell.night != night)
+
+  // Each of its planned exposures is one that it had just these minutes sooner.
+  claim every each in @schedule.bookings {
+    if each.cell.night == night and not each.status.is_logged {
+      any earlier in old @schedule.bookings { each.follows(earlier, minutes * 60) }
+    }
+  }
+
   night_sky = NightSky(@site, night)
   planned = @schedule.release(each => each.cell.night == night and not each.status.is_logged)
-  for booking in planned {
-    usable = @usable(night_sky, booking.cell.row.target, booking.cell.row.filter)
-    for run in booking.later_by(minutes * 60).runs_inside(usable) { @settle(run, now) }
+  proof dropping_stays_spaced(self, old self)
+  prove every each in planned {
+    (old @schedule.bookings).has(each) and each.cell.night == night and not each.status.is_logged
   }
+
+  spec cleared = self
+  for booking in planned {
+    invariant @adds_delayed(cleared, planned, minutes * 60) and @keeps_logs(old self)
+    invariant if (old self).can_take_all_planned() { @can_take_all_planned() }
+    invariant if (old self).suits_gear(now) { @suits_gear(now) }
+
+    usable = @usable(night_sky, booking.cell.row.target, booking.cell.row.filter)
+    for run in booking.later_by(minutes * 60).runs_inside(usable) {
+      invariant @adds_delayed(cleared, planned, minutes * 60) and @keeps_logs(old self)
+      invariant if (old self).can_take_all_planned() { @can_take_all_planned() }
+      invariant if (old self).suits_gear(now) { @suits_gear(now) }
+
+      prove @can_take(run)
+      prove run.follows(booking, minutes * 60)
+      spec before = self
+      @settle(run, now)
+      proof adding_delayed(self, before, cleared, planned, booking, run, minutes * 60)
+    }
+  }
+
+  proof only_one_night_changes(self, cleared, old self, planned, night, minutes * 60)
 }
 
 // Books the exposures of a run that was put back, but none that's in another's way, and none that
 // would leave her gear short of time for one that's still to begin.
 fn Plan.settle(edit self, run: Booking, now: Instant) {
+  proved require not run.status.is_logged
+
+  claim @adds_only(old self, run) and @keeps_logs(old self)
+  claim if (old self).can_take_all_planned() and @can_take(run) { @can_take_all_planned() }
+  claim if (old self).suits_gear(now) { @suits_gear(now) }
+
   // With no gear, a run that's cut in two would be two lines of the timetable.
   if @gear == Gear {} { return @schedule.restore(run) }
 
@@ -24,7 +72,23 @@ fn Plan.settle(edit self, run: Booking, now: Instant) {
 
   rest = upcoming else return
   for clear in rest.clear_runs(@flips(run.cell)) {
+    invariant @adds_only(old self, run) and @keeps_logs(old self)
+    invariant if (old self).can_take_all_planned() and @can_take(run) { @can_take_all_planned() }
+    invariant if (old self).suits_gear(now) { @suits_gear(now) }
+
+    prove clear.follows(run, 0)
+
     // It may have been due to begin before her gear got slower, and have too short a pause.
-    for part in clear.with_pause(@gear.pause) { @put_back(part, part.count()) }
+    for part in clear.with_pause(@gear.pause) {
+      invariant @adds_only(old self, run) and @keeps_logs(old self)
+      invariant if (old self).can_take_all_planned() and @can_take(run) { @can_take_all_planned() }
+      invariant if (old self).suits_gear(now) { @suits_gear(now) }
+
+      prove part.follows(run, 0) and @lets_run(part)
+      prove if @can_take(run) { @can_take(part) }
+      spec before = self
+      @put_back(part, part.count())
+      proof adding_parts(self, before, old self, part, run)
+    }
   }
 }

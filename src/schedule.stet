@@ -94,6 +94,20 @@ pub spec fn Booking.is_part_of(self, whole: Booking) -> Bool {
     and is_inside(@span, whole.span)
 }
 
+pub spec fn Booking.starts_one_at(self, time: Int) -> Bool {
+  @span.start <= time < @span.end
+    and time.floor_mod(@exposure + @pause) == @span.start.floor_mod(@exposure + @pause)
+}
+
+// Each of its exposures is one of `earlier`'s, but starts just this many seconds later.
+pub spec fn Booking.follows(self, earlier: Booking, seconds: Int) -> Bool {
+  opaque
+
+  @kind() == earlier.kind() and every time: Int {
+    if @starts_one_at(time) { earlier.starts_one_at(time - seconds) }
+  }
+}
+
 pub fn Booking.kind(self) -> Kind { Kind { cell: @cell, status: @status, exposure: @exposure } }
 
 pub fn Kind.spoiled(self) -> Kind { Kind { ..self, status: :spoiled } }
@@ -159,14 +173,31 @@ pub fn Booking.cut(self, count: Int) -> (Booking?, Booking?) {
 }
 
 pub fn Booking.later_by(self, seconds: Size) -> Booking {
+  claim result.follows(self, seconds) by { shift_follows(result, self, seconds) }
+
   Booking { ..self, span: Span { start: @span.start + seconds, end: @span.end + seconds } }
 }
 
 // The same exposures, in runs whose pause is at least this long. If its own is shorter, each is a
 // run by itself.
 pub fn Booking.with_pause(self, least: Delay) -> List<Booking> {
+  claim every run in result {
+    run.kind() == @kind()
+      and run.pause >= least
+      and run.follows(self, 0)
+      and is_inside(run.span, @span)
+  }
+
   if @pause >= least { return [self] }
-  List.filled_by(@count(), at => @kind().run(@span.start + at * @stride(), 1, least))
+
+  var runs = List<Booking>()
+  for at in 0..@count() {
+    alone = @kind().run(@span.start + at * @stride(), 1, least)
+    proof one_follows(alone, self, at)
+    runs.push(alone)
+  }
+
+  runs
 }
 
 // Returns the runs of this booking's exposures that lie wholly inside one of `periods`.
@@ -687,6 +718,12 @@ pub fn Schedule.restore(edit self, booking: Booking) {
 // Like `restore`, for a run that has all begun. It needs no gaps itself, but leaves `rig` its gap
 // before what's still to come.
 pub fn Schedule.restore_begun(edit self, run: Booking, rig: Gear, now: Instant) {
+  proved require not run.status.is_logged and run.has_all_begun(now)
+
+  claim (old @bookings).is_prefix_of(@bookings) and logs(@bookings) == logs(old @bookings)
+  claim every added in @bookings[old @bookings.size..] { added.is_part_of(run) }
+  claim if are_spaced(old @bookings, rig, now) { are_spaced(@bookings, rig, now) }
+
   ahead = @bookings.filter(each => each.span.end > now)
   near = ahead.map(each => each.span.widened(each.margin(run.cell.row, rig)))
   for part in run.clear_runs(near) { @restore(part) }
@@ -699,6 +736,7 @@ pub fn Schedule.restore_some(edit self, booking: Booking, wanted: Size, rig: Gea
 
   claim (old @bookings).is_prefix_of(@bookings) and logs(@bookings) == logs(old @bookings)
   claim every each in @bookings { (old @bookings).has(each) or each.is_part_of(booking) }
+  claim every added in @bookings[old @bookings.size..] { added.is_part_of(booking) }
   claim every now: Instant {
     if are_spaced(old @bookings, rig, now) and booking.pause >= rig.pause {
       are_spaced(@bookings, rig, now)

@@ -84,6 +84,10 @@ fn Plan.put_back(edit self, booking: Booking, wanted: Size) {
   proved require not booking.status.is_logged
 
   claim @adds_to(old self) and @keeps_logs(old self)
+  claim every added in @schedule.bookings[old @schedule.bookings.size..] {
+    added.is_part_of(booking)
+  }
+
   claim if (old self).can_take_all_planned() and @can_take(booking) { @can_take_all_planned() }
   claim if @lets_run(booking) { @stays_spaced(old self) }
 

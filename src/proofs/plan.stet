@@ -77,3 +77,85 @@ proof fn dropping_stays_spaced(after: Plan, before: Plan) {
     }
   }
 }
+
+// Nothing has changed, except that some of the run's exposures may have been added.
+spec fn Plan.adds_only(self, before: Plan, run: Booking) -> Bool {
+  @adds_to(before)
+    and every added in @schedule.bookings[before.schedule.bookings.size..] { added.follows(run, 0) }
+}
+
+// The same for the exposures of several runs, each this many seconds later.
+spec fn Plan.adds_delayed(self, before: Plan, runs: [Booking], seconds: Int) -> Bool {
+  @adds_to(before) and every added in @schedule.bookings[before.schedule.bookings.size..] {
+    any run in runs { added.follows(run, seconds) }
+  }
+}
+
+proof fn adding_parts(after: Plan, before: Plan, first: Plan, part: Booking, run: Booking) {
+  require before.adds_only(first, run) and after.adds_to(before) and part.follows(run, 0)
+  require every added in after.schedule.bookings[before.schedule.bookings.size..] {
+    added.is_part_of(part)
+  }
+
+  claim after.adds_only(first, run)
+
+  prove after.adds_only(before, part)
+}
+
+proof fn adding_delayed(
+  after: Plan,
+  before: Plan,
+  first: Plan,
+  runs: [Booking],
+  earlier: Booking,
+  run: Booking,
+  seconds: Int,
+) {
+  require before.adds_delayed(first, runs, seconds) and after.adds_only(before, run)
+  require runs.has(earlier) and run.follows(earlier, seconds)
+
+  claim after.adds_delayed(first, runs, seconds)
+}
+
+proof fn only_one_night_changes(
+  after: Plan,
+  cleared: Plan,
+  before: Plan,
+  planned: [Booking],
+  night: Night,
+  seconds: Int,
+) {
+  require after.adds_delayed(cleared, planned, seconds)
+  require cleared.schedule.bookings == before.schedule.bookings.filter(
+    each => not (each.cell.night == night and not each.status.is_logged)
+  )
+  require every each in planned {
+    before.schedule.bookings.has(each) and each.cell.night == night and not each.status.is_logged
+  }
+
+  claim after.schedule.bookings.filter(each => each.cell.night != night)
+    == before.schedule.bookings.filter(each => each.cell.night != night)
+  claim every row: Row {
+    schedule.good_seconds(after.schedule.bookings, row)
+      == schedule.good_seconds(before.schedule.bookings, row)
+  }
+
+  claim every each in after.schedule.bookings {
+    if each.cell.night == night and not each.status.is_logged {
+      any earlier in before.schedule.bookings { each.follows(earlier, seconds) }
+    }
+  }
+
+  spec added = after.schedule.bookings[cleared.schedule.bookings.size..]
+  prove after.schedule.bookings == cleared.schedule.bookings + added
+  prove every each in added { each.cell.night == night and not each.status.is_logged }
+  prove added.filter(each => each.cell.night != night).is_empty()
+  other_nights_outlast(before.schedule.bookings, night)
+}
+
+proof fn other_nights_outlast(bookings: [Booking], night: Night) {
+  claim bookings
+      .filter(each => not (each.cell.night == night and not each.status.is_logged))
+      .filter(each => each.cell.night != night)
+    == bookings.filter(each => each.cell.night != night)
+}

@@ -126,3 +126,40 @@ pub proof fn dropping_keeps_gaps(after: Schedule, before: Schedule, rig: Gear, n
     }
   }
 }
+
+proof fn shift_follows(later: Booking, earlier: Booking, seconds: Int) {
+  require later.kind() == earlier.kind() and later.pause == earlier.pause
+  require later.span.start == earlier.span.start + seconds
+    and later.span.end == earlier.span.end + seconds
+
+  claim later.follows(earlier, seconds)
+}
+
+proof fn one_follows(alone: Booking, run: Booking, at: Int) {
+  require alone.kind() == run.kind() and 0 <= at < run.count()
+  require alone.span.start == run.span.start + at * run.stride()
+    and alone.span.seconds() == run.exposure
+
+  claim alone.follows(run, 0) and is_inside(alone.span, run.span)
+
+  strides_keep_phase(run.span.start, at, run.stride())
+  prove every time: Int {
+    if alone.starts_one_at(time) { time == alone.span.start }
+  } by {
+    if alone.starts_one_at(time) { same_phase(alone.span.start, time, alone.stride()) }
+  }
+}
+
+pub proof fn parts_follow(part: Booking, whole: Booking) {
+  about part.follows(whole, 0)
+
+  claim if part.is_part_of(whole) { part.follows(whole, 0) }
+}
+
+pub proof fn delays_add_up(last: Booking, middle: Booking, first: Booking, seconds: Int) {
+  about last.follows(middle, 0), middle.follows(first, seconds)
+
+  claim if last.follows(middle, 0) and middle.follows(first, seconds) {
+    last.follows(first, seconds)
+  }
+}

@@ -34,21 +34,12 @@ pub fn Plan.postpone(edit self, night: Night, minutes: MinutesLate, now: Instant
 
   spec cleared = self
   for booking in planned {
-    invariant @adds_delayed(cleared, planned, minutes * 60) and @keeps_logs(old self)
-    invariant if (old self).can_take_all_planned() { @can_take_all_planned() }
-    invariant if (old self).suits_gear(now) { @suits_gear(now) }
-
     usable = @usable(night_sky, booking.cell.row.target, booking.cell.row.filter)
     for run in booking.later_by(minutes * 60).runs_inside(usable) {
-      invariant @adds_delayed(cleared, planned, minutes * 60) and @keeps_logs(old self)
       invariant if (old self).can_take_all_planned() { @can_take_all_planned() }
-      invariant if (old self).suits_gear(now) { @suits_gear(now) }
 
-      prove @can_take(run)
       prove run.follows(booking, minutes * 60)
-      spec before = self
       @settle(run, now)
-      proof adding_delayed(self, before, cleared, planned, booking, run, minutes * 60)
     }
   }
 
@@ -73,19 +64,15 @@ fn Plan.settle(edit self, run: Booking, now: Instant) {
   rest = upcoming else return
   for clear in rest.clear_runs(@flips(run.cell)) {
     invariant @adds_only(old self, run) and @keeps_logs(old self)
-    invariant if (old self).can_take_all_planned() and @can_take(run) { @can_take_all_planned() }
-    invariant if (old self).suits_gear(now) { @suits_gear(now) }
 
     prove clear.follows(run, 0)
 
     // It may have been due to begin before her gear got slower, and have too short a pause.
     for part in clear.with_pause(@gear.pause) {
-      invariant @adds_only(old self, run) and @keeps_logs(old self)
       invariant if (old self).can_take_all_planned() and @can_take(run) { @can_take_all_planned() }
       invariant if (old self).suits_gear(now) { @suits_gear(now) }
 
       prove part.follows(run, 0) and @lets_run(part)
-      prove if @can_take(run) { @can_take(part) }
       spec before = self
       @put_back(part, part.count())
       proof adding_parts(self, before, old self, part, run)

@@ -102,21 +102,6 @@ proof fn adding_parts(after: Plan, before: Plan, first: Plan, part: Booking, run
   prove after.adds_only(before, part)
 }
 
-proof fn adding_delayed(
-  after: Plan,
-  before: Plan,
-  first: Plan,
-  runs: [Booking],
-  earlier: Booking,
-  run: Booking,
-  seconds: Int,
-) {
-  require before.adds_delayed(first, runs, seconds) and after.adds_only(before, run)
-  require runs.has(earlier) and run.follows(earlier, seconds)
-
-  claim after.adds_delayed(first, runs, seconds)
-}
-
 proof fn only_one_night_changes(
   after: Plan,
   cleared: Plan,

@@ -145,8 +145,6 @@ proof fn one_follows(alone: Booking, run: Booking, at: Int) {
   strides_keep_phase(run.span.start, at, run.stride())
   prove every time: Int {
     if alone.starts_one_at(time) { time == alone.span.start }
-  } by {
-    if alone.starts_one_at(time) { same_phase(alone.span.start, time, alone.stride()) }
   }
 }
 

@@ -966,6 +966,7 @@ test "l puts the night back, and adds to that when it's pressed again" {
   expect screen.press("?").contains("l       late: put this night back")
   expect screen.press("?l").contains("Put back the night of Sat 9 Jan")
   expect screen.state.form.map(form => form.fields.map(it => it.label).join(" ")) == "Minutes"
+  expect screen.press("").contains("log that first.")
 
   shown = screen.press("30\r")
   expect shown.contains("The night is put back 30 minutes.") and not shown.contains("lost")

@@ -62,3 +62,63 @@ These follow README.md or NOTES.md, but could hurt.
 - **Should a new wall bar the log of a night before it?** If it hides M42 and is entered the next morning,
   the night's plan is dropped, and its log is refused with "Only 0". A wall that's edited into the file
   drops planned exposures with no message at all.
+
+## 9 January 2027, again, at 230906c
+Four more bugs, and the first two lose logs. Each was seen in the built program. The code is as it was for
+the review above, so its bugs and questions stand. Examples start as they do there, but at about 16:30.
+
+### What was tried
+- Undo, the forms for changing an entry, two copies at once, a folder that goes away and comes back, pasting,
+  Ctrl-Z, odd values of `TZ`, and ways of writing angles and times.
+- 120 drawn runs of 90 steps, at the poles, the equator and the date line, on screens from 0 to 1,000 columns.
+  Nothing panicked. By separate astronomy, all that they left planned was dark and clear of the horizon.
+  The Moon wasn't checked. One run fell 90 s behind its keys, but replayed, none of its steps took 10 s.
+- Seven pictures planned and logged night after night, in a copy with a clock that can be set, through changes
+  of the clocks, a leap day, the polar night and a season's end. Each ended just as it was first forecast.
+- A plan of 39,000 runs takes 8 s to open, and 6 s for a tree or a cloud. With 200 targets and ten years of
+  logs on a screen of 240 by 70, each letter that's typed in a form takes 0.2 s.
+
+### Bugs
+**1. Undoing `p` can delete a log instead.**
+- Input: press `p` on tonight. On 8 January, log 30 of M81 L. Go back to tonight and press `p` again, which
+  says "Suggested 11:45 in 1 night, the most urgent first." Press `u`.
+- Right: the log stays. README.md says of `p` that one undo reverses the whole step, and rule 6 says that a log
+  is never lost behind her back. Nothing told her that this `p` gave the same plan and so wasn't a step.
+- Seen: the log is gone from the table and the file, and the message is just "Undone." There's no redo. The
+  same happens after `g` with the same four times ("Your gear is set."), and after `C` on a night with no clouds.
+
+**2. The dialog for a changed file says that one change is at stake, and gives up many.**
+- Input: run with a file in a folder, and rename the folder, as if a drive were unplugged. Log 10, 20 and 30
+  of M42 R on 8, 7 and 6 January. Rename a target in the file, bring the folder back, and wait 5 s. Press `R`.
+- Right: she's told that three logs are unsaved before she chooses, or else the first two survive (rule 6).
+- Seen: "Not saved" shows while the folder is away. Then the dialog says "Your last change hasn't been saved",
+  shows just the log of 30, and offers to "give up that change". All three go, and `u` has nothing to undo.
+
+**3. Correcting only a tree's distance gives it a wrong height.**
+- Input: `h`, `n`, and Oak, SE, SW, height 30, distance 60, which is 26.6°. Press `e`, and type only a distance
+  of 45, since the form says "gray stays unless you type".
+- Right: 33.7°, as when 30 is typed again, which leaves M42 49 exposures. Or it asks for the height again.
+- Seen: 30.6°, and 81 exposures. M42 counts as usable from 21:00 to 23:40, when it's behind the oak (rule 1).
+  In meters it's further off: a roof that's 3 high and moves from 6 away to 8 becomes 73.2°, and not 20.6°.
+
+**4. A unit before the decimal point is silently misread.** This one is small.
+- Input: an RA of `5h.588` or a Dec of `-5°.39`, as printed catalogs write them.
+- Right: the same as `5.588h` and `-5.39`, or refused.
+- Seen: they're saved as 5.0098 hours and -5.0065°. With that RA, M42 sets at 03:17, and not at 03:52.
+
+### For the owner to decide
+These follow README.md or NOTES.md, but could hurt.
+- **Should one typed letter overwrite another copy's logs?** Open two copies, and log 24 in one. In the other,
+  enter a garage, and go straight on to `n` and `Oak` without looking up. The dialog has appeared, and takes
+  the `O` as Overwrite. It closes with no message, the log is gone from the file, and `u` doesn't bring it back.
+- **Should clouded exposures stay good because she accepted the offer first?** Follow `p` on 8 January, with
+  cloud from 19:00 to 20:00. Logging the cloud and then both offers gives 35 of M42 and 93 of M81, which is
+  true. Accepting M42's offer before the cloud gives 48 and 80, and M42 is called finished with 1:05 lacking.
+  The only sign is "13 planned exposures dropped", and those are M81's, which were taken in clear sky.
+- **Should a night that's over count toward a goal until noon?** Press `p` on 8 January, and take and log
+  nothing. At 08:00 its cells show `?` and it's called over, but `p` on the 9th gives M81 all 11:45 and M42,
+  which leaves sooner, nothing. At 13:00, the same key gives M42 its 4:00.
+- **Should a cloud that's wholly in daylight be accepted?** From `9` to `11`, meaning the evening, is saved for
+  the next morning. It says "Clouds logged: 0 planned exposures dropped", and all 48 of M42 stay planned.
+- **Should a thin mast count?** One from 180.1° to 180.2°, and 60° high, costs M42 nothing, so an exposure
+  can be planned across it.

@@ -1114,3 +1114,14 @@ test "exposures that were due before her gear got slower are lost if they're put
     "19:34:00-19:39:00 1 M81 L assigned",
   ]
 }
+
+test "undoing a key that changed nothing leaves the log before it" {
+  keys = each("p", "g\r\r\r\r", "C", right + "x")
+  var screen = geared("p" + left)
+  _ = screen.press_on(m81, "\r30\r\r\r" + right + keys)
+  expect not screen.press("u").contains("M81 L on")
+  expect screen.counts(m81) == "30 good, 0 spoiled, 93 planned, 17:30 to go"
+
+  expect screen.press("u").contains("Undone. That removed the log of M81 L on Fri 8 Jan.")
+  expect screen.counts(m81) == "0 good, 0 spoiled, 93 planned, 20:00 to go"
+}

@@ -99,6 +99,11 @@ fn App.refresh(edit self) {
 
 // Every change to the plan comes through here, so each can be undone and is saved.
 fn App.commit(edit self, take draft: Plan) {
+  // The next undo goes back to just before this, and no further.
+  claim if old @has_site {
+    @earlier_plans.last() is some(last) and identical(last.value, old @plan.value)
+  }
+
   if @has_site {
     if draft == @plan.value { return }
     if @earlier_plans.size == undo_depth { _ = @earlier_plans.remove(0) }

@@ -12,7 +12,7 @@
 4. A spoiled exposure never counts as progress, and nor does one that I've only planned.
 5. A picture whose target leaves the evening sky sooner gets the first pick of a night, whatever has
    been suggested for later nights.
-6. What I've logged is never lost behind my back.
+6. What I've logged is never lost behind my back, whether by undo or by a changed file.
 7. An exposure that can't have ended yet is never logged.
 8. Logging one cell never changes how many good or spoiled exposures another cell has, and a refused
    log changes nothing.
@@ -95,7 +95,12 @@
   that hasn't begun, with pauses.
 - While the Moon is up, a target has to be as far from it as README.md says. A Moon that's behind a
   tree still counts as up.
-- Deleting a target or a filter deletes its logs, after asking. Undo goes back 100 changes, within a run.
+- Deleting a target or a filter deletes its logs, after asking.
+- Undo goes back 100 steps, within a run, and not past the first site. Space, `+` and `p` are steps even
+  if they find no room. They're refused, and so aren't, on a night that's over, on a line that they don't
+  suit, and when Space finds that nothing is needed.
+- A log's counts differ if it has more or fewer good or spoiled exposures of some length. Its times don't
+  matter.
 - A goal is at most 10,000 hours, and an exposure is 1 to 86,400 whole seconds.
 - If something else has changed the file, she chooses between reading it again and overwriting it. A
   failed save is retried, and a plan that's still unsaved at the end is printed, with exit code 1.

@@ -12,6 +12,7 @@ import ./planner
 import ./schedule { Cell }
 import ./sky { Place }
 import ./spans { Instant }
+import ./tallies
 
 const undo_depth = 100
 
@@ -97,7 +98,8 @@ fn App.refresh(edit self) {
   @go_to(@night)
 }
 
-// Every change to the plan comes through here, so each can be undone and is saved.
+// Each key or form that's carried out comes through here once, so it's saved and is one step for
+// undo, even if the plan is the same after it. One that's refused mustn't come here.
 fn App.commit(edit self, take draft: Plan) {
   // The next undo goes back to just before this, and no further.
   claim if old @has_site {
@@ -105,9 +107,9 @@ fn App.commit(edit self, take draft: Plan) {
   }
 
   if @has_site {
-    if draft == @plan.value { return }
     if @earlier_plans.size == undo_depth { _ = @earlier_plans.remove(0) }
     @earlier_plans.push(@plan)
+    if draft == @plan.value { return }
   } else {
     @night = draft.site.night_at(@now)
   }
@@ -135,8 +137,22 @@ pub fn App.undo(edit self) {
     return
   }
 
-  @show_plan(earlier)
-  @notice = "Undone."
+  changed = tallies.changed_logs(@plan.schedule.bookings, earlier.schedule.bookings).keys()
+  if earlier.value != @plan.value { @show_plan(earlier) }
+  @notice = match changed {
+    [] => "Undone."
+    [cell] => {
+      verb = if @plan.bookings_in(cell).any(it => it.status.is_logged) {
+        "changed"
+      } else {
+        "removed"
+      }
+
+      line = Line { target: cell.row.target, filter: cell.row.filter }
+      "Undone. That {verb} the log of {@name_of(line)} on {@date("%a %-d %b", cell.night)}."
+    }
+    else => "Undone. That changed {changed.size} logs."
+  }
 }
 
 // Closes the form if its answers are accepted. Otherwise it stays open, with its problem.

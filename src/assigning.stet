@@ -30,7 +30,8 @@ pub fn App.toggle(edit self, line: Line) {
 
   rows = planner.rows_in_order(draft, line.target, @now).filter(row => line.includes(row))
   if rows.is_empty() { return @notice.add("Press f to give this target a filter.") }
-  if not @is_night_over() and rows.all(row => draft.unplanned(row, @now) == 0) {
+  if @is_night_over() { return @notice.add(night_is_over) }
+  if rows.all(row => draft.unplanned(row, @now) == 0) {
     return @notice.add("All that it needs is taken or planned. Press + on a filter for more.")
   }
 
@@ -46,6 +47,8 @@ pub fn App.toggle(edit self, line: Line) {
 // `steps` is 1 for more time, and -1 for less.
 pub fn App.nudge(edit self, line: Line, steps: Int) {
   row = line.row() else return @notice.add("Move down to one of this target's filters.")
+  if @is_night_over() { return @notice.add(night_is_over) }
+
   before = @planned_for(line)
   var draft = copy @plan.value
   draft.adjust(
@@ -57,7 +60,7 @@ pub fn App.nudge(edit self, line: Line, steps: Int) {
   @commit(draft)
 
   is_stuck = steps > 0 and @planned_for(line) == before
-  @notice = if is_stuck or @is_night_over() { @why_no_time(line) } else { @planned_notice(line) }
+  @notice = if is_stuck { @why_no_time(line) } else { @planned_notice(line) }
 }
 
 fn App.planned_notice(self, line: Line) -> Text {
@@ -65,7 +68,6 @@ fn App.planned_notice(self, line: Line) -> Text {
 }
 
 fn App.why_no_time(self, line: Line) -> Text {
-  if @is_night_over() { return night_is_over }
   if @plan.usable(@outlook.sky(@night), line.target, line.filter).is_empty() {
     return "{@name_of(line)} has no usable time on this night."
   }
@@ -86,8 +88,9 @@ pub fn App.suggest(edit self, count: Size) {
   last = nights.after(@night, count - 1)
   given_back = booked_after(@plan.value, last) - booked_after(draft, last)
 
-  // Planning can put the same bookings in another order, which is nothing to save or undo.
-  if draft.schedule.select(_ => true) != @plan.schedule.select(_ => true) { @commit(draft) }
+  // Planning can put the same bookings in another order, which is nothing to save.
+  if draft.schedule.select(_ => true) == @plan.schedule.select(_ => true) { draft = @plan.value }
+  @commit(draft)
   @notice = if suggested.is_empty() {
     "No unfinished picture can use the free time."
   } else {

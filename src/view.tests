@@ -580,7 +580,7 @@ test "Space still counts later suggestions, and + takes none of them back" {
   expect screen.night(0) == ["18:14-18:29 M42 R assigned"] and screen.night(tenth_of_march) == march
 }
 
-test "planning a night that has no usable time leaves nothing to undo" {
+test "planning a night that has no usable time leaves nothing to save" {
   var screen = two_messiers(one_on_the_9th)
   _ = screen.press_after(tenth_of_march, "p.c\r\r" + right)
   _ = screen.press_on(m81, "+.")
@@ -1124,4 +1124,19 @@ test "undoing a key that changed nothing leaves the log before it" {
 
   expect screen.press("u").contains("Undone. That removed the log of M81 L on Fri 8 Jan.")
   expect screen.counts(m81) == "0 good, 0 spoiled, 93 planned, 20:00 to go"
+}
+
+test "undo says which log it changed, or how many" {
+  (keys, said) = each(
+    ("\r20\r\r\r", "Undone. That changed the log of M42 R on Fri 8 Jan."),
+    ("\r\r\r150\r", "Undone. That changed the log of M42 R on Fri 8 Jan."),
+    ("c\r\r", "Undone. That changed the log of M42 R on Fri 8 Jan."),
+    ("dy", "Undone. That changed 2 logs."),
+    ("c\r21:00\r", "Undone."),  // The log moved, and kept its counts.
+    ("\r\r\r\r", "Undone."),
+  )
+  var screen = geared(left + left)
+  _ = screen.press_on(m42, "\r10\r\r\r" + right + "\r24\r\r\r" + keys + "u")
+  expect screen.state.notice == said
+  expect screen.counts(m42) == "34 good, 0 spoiled, 0 planned, 1:10 to go"
 }

@@ -221,3 +221,38 @@ test "a night that was put back is still so after a restart" with scenarios {
     expect garden.runs(saved("garden.json")) == ["20:04:00-00:19:40 48 Orion R assigned"]
   })
 }
+
+const left = "\x1b[D"
+const down = "\x1b[B"
+
+// It's 13:00 on 9 January, she wants 4 hours of M42 and 20 of M81, and nothing is logged.
+fn with_two_messiers(path: Str, scene: fn()) {
+  on_machine(() => {
+    scenarios.move_clock(Moment.from_seconds(garden.at(13, 0)) - Clock.now())
+    write_file(path, json.encode(Plan(garden.london)))
+    program = start_command(path, has_terminal: true)
+    press(program, "nM42\r5:35:17\r-5:23\rR\r4\r300\rnM81\r9:55:33\r+69:04\rL\r20\r300\r", "20:00")
+    program.type_text("q")
+    expect program.wait_for_exit(1s) == 0
+    scene()
+  })
+}
+
+fn is_asking(program: HostProcess) -> Bool { screen(program).contains("changed elsewhere") }
+
+test "a tree's name doesn't answer the dialog for a changed file" with scenarios {
+  with_two_messiers("garden.json", () => {
+    (first, second) = (open_garden(), open_garden())
+    press(first, down + left + "\r24\r\r\r", "Logged 24")
+    logged = read_file("garden.json")
+    press(second, "hnGarage\rN\rNE\r20\r\r", "changed elsewhere")
+
+    second.type_text("nOak\rR\rO\r")
+    _ = tasks.sleep(1s)
+    expect is_asking(second) and read_file("garden.json") == logged
+
+    press(second, "read\r", "✓2:00")
+    press(second, "h", "Nothing stands in the way")
+    expect read_file("garden.json") == logged
+  })
+}

@@ -1,4 +1,5 @@
 // These tests run the real main on a simulated machine, where waiting takes no time.
+import random
 import tasks
 import extra/tui
 import server/scenarios {
@@ -254,5 +255,63 @@ test "a tree's name doesn't answer the dialog for a changed file" with scenarios
     press(second, "read\r", "✓2:00")
     press(second, "h", "Nothing stands in the way")
     expect read_file("garden.json") == logged
+  })
+}
+
+// What she may type without looking up, and some near misses.
+const stray_lines = [
+  "",
+  "nOak",
+  "Red maple",
+  "nread",
+  "reads",
+  "Read",
+  "rea",
+  "over",
+  "OVERWRITE",
+  "overwrite it",
+  "\x1b",
+  "\t" + down + "q",
+]
+
+test "nothing but its two words answers the dialog for a changed file" (seed: Int) with scenarios {
+  set_time_limit(120s)
+  var rng = random.new(seed)
+  on_machine(() => {
+    program = open_garden()
+    edited = json.encode(garden.two_pictures()).replace("Orion", "M42")
+    write_file("garden.json", edited)
+    press(program, "s40\r\r\r", "changed elsewhere")
+
+    for _ in 0..6 {
+      key = Char(u8(' ' + rng.below(95)))
+      program.type_text(
+        if rng.chance(0.5) { "{key}" } else { stray_lines[rng.below(stray_lines.size)] }
+      )
+      _ = tasks.sleep(200ms)
+      program.type_text("\r")
+    }
+
+    _ = tasks.sleep(1s)
+    expect is_asking(program) and read_file("garden.json") == edited
+
+    // Each Enter cleared the line, so a word is now enough.
+    (word, latitude) = if rng.chance(0.5) { ("read", 51.5) } else { ("overwrite", 40.0) }
+    program.type_text(word)
+    _ = tasks.sleep(1s)
+    expect is_asking(program)
+    program.type_text("\r")
+    expect becomes_true(1s, () => not is_asking(program)) and saved_latitude() == latitude
+  })
+}
+
+test "Ctrl-C at that dialog leaves the file alone, and prints her plan" with scenarios {
+  on_machine(() => {
+    (first, second) = (open_garden(), open_garden())
+    press(first, "s40\r\r\r", "40°N")
+    press(second, "s30\r\r\r", "changed elsewhere")
+    second.type_text("over\x03")
+    expect second.wait_for_exit(10s) == 1
+    expect second.terminal_output().contains(`"latitude":30`) and saved_latitude() == 40.0
   })
 }

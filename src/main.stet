@@ -27,8 +27,15 @@ const clock_interval = 30s
 
 type Saving = saved | failed(Text) | in_conflict
 
-// `saving` is how it went when the app's `revision` was last tried.
-type State { app: App, file: PlanFile, revision: Int = 0, saving: Saving = :saved }
+// `saving` is how it went when the app's `revision` was last tried. `typed` is her answer so far
+// to a conflict.
+type State {
+  app: App,
+  file: PlanFile,
+  revision: Int = 0,
+  saving: Saving = :saved,
+  typed: Text = "",
+}
 
 type Failure { message: LogLine }
 
@@ -62,7 +69,7 @@ fn keep_saved(edit state: State, path: Path) {
       view.warning("Not saved: {reason}")
       if ui.every("retry", retry_interval) { state.save(path) }
     }
-    :in_conflict => match view.conflict_dialog(state.app.notice) {
+    :in_conflict => match view.conflict_dialog(state.app.notice, edit state.typed) {
       some(:reload) => state.reload(path)
       some(:overwrite) => state.save(path, overwrites: true)
       none => {}

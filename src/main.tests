@@ -61,12 +61,12 @@ test "two copies don't overwrite each other unless she says so" with scenarios {
     press(second, "s30\r\r\r", "changed elsewhere")
     expect saved_latitude() == 40.0
 
-    press(second, "R", "40°N")
+    press(second, "read\r", "40°N")
     press(second, "s20\r\r\r", "20°N")
     press(first, "s10\r\r\r", "changed elsewhere")
     expect saved_latitude() == 20.0
 
-    first.type_text("O")
+    first.type_text("overwrite\r")
     expect becomes_true(1s, () => saved_latitude() == 10.0)
   })
 }

@@ -182,16 +182,22 @@ fn form_dialog(edit state: App) {
 
 pub fn warning(message: Str) { ui.label(" {message}", style: alarming) }
 
-// It appears by itself, so its keys are capitals that mean nothing anywhere else.
-pub fn conflict_dialog(notice: Str) -> Resolution? {
+// It appears by itself, perhaps while she's typing something else, so it takes only a whole word.
+pub fn conflict_dialog(notice: Str, edit typed: Text) -> Resolution? {
   var chosen: Resolution? = none
   ui.dialog("conflict", "The plan's file was changed elsewhere", width: :fixed(64), () => {
     ui.text("Your last change hasn't been saved.\n")
-    ui.text("R  Read the file again, and give up that change")
-    ui.text("O  Overwrite the file, and give up what was changed there")
+    ui.text("read       Read the file again, and give up that change")
+    ui.text("overwrite  Overwrite it, and give up what was changed there")
     ui.text(notice, style: muted)
-    if ui.is_pressed(:char('R')) { chosen = :reload }
-    if ui.is_pressed(:char('O')) { chosen = :overwrite }
+    ui.row(() => {
+      ui.label("Type one of those words, and Enter: ")
+      if ui.text_input("choice", edit typed) {
+        if typed == "read" { chosen = :reload }
+        if typed == "overwrite" { chosen = :overwrite }
+        typed.clear()
+      }
+    })
   })
 
   chosen

@@ -315,3 +315,34 @@ test "Ctrl-C at that dialog leaves the file alone, and prints her plan" with sce
     expect second.terminal_output().contains(`"latitude":30`) and saved_latitude() == 40.0
   })
 }
+
+fn expect_stakes(program: HostProcess, by_reading: Str, by_overwriting: Str) {
+  expect becomes_true(10s, () => screen(program).contains("Reading it again loses {by_reading}."))
+  expect screen(program).contains("Overwriting it loses {by_overwriting}.")
+}
+
+fn good_counts(path: Str) -> List<Int> {
+  saved(path).schedule.select(each => each.status is :good).map(each => each.count())
+}
+
+test "the dialog counts all the logs that weren't saved while a folder was away" with scenarios {
+  path = "plans/garden.json"
+  with_two_messiers(path, () => {
+    program = start_command(path, has_terminal: true)
+    press(program, down, "M81")
+    before = read_file(path) else panic("there's no file")
+    scenarios.main_host().edit_disk(disk => {
+      disk.files.retain((name, _) => not name.starts_with("plans/"))
+      disk.folders.retain((name, _) => not name.ends_with("plans"))
+    })
+
+    for count in [10, 20, 30] { press(program, left + "\r{count}\r\r\r", "Logged {count}") }
+    expect screen(program).contains("Not saved")
+
+    write_file(path, before.replace("M81", "Bode"))
+    expect_stakes(program, "3 logs", "no log")
+    expect not screen(program).contains("last change")
+    program.type_text("overwrite\r")
+    expect becomes_true(1s, () => good_counts(path) == [30, 20, 10])
+  })
+}

@@ -8,6 +8,7 @@ import server/scenarios {
 import ./garden
 import ./gear { Gear }
 import ./plan { Plan }
+import ./schedule { Outcome }
 
 fn on_machine(scene: fn()) { scenarios.run(main, autostart: false, scene) }
 
@@ -247,6 +248,7 @@ test "a tree's name doesn't answer the dialog for a changed file" with scenarios
     press(first, down + left + "\r24\r\r\r", "Logged 24")
     logged = read_file("garden.json")
     press(second, "hnGarage\rN\rNE\r20\r\r", "changed elsewhere")
+    expect_stakes(second, "no log", "1 log")
 
     second.type_text("nOak\rR\rO\r")
     _ = tasks.sleep(1s)
@@ -344,5 +346,113 @@ test "the dialog counts all the logs that weren't saved while a folder was away"
     expect not screen(program).contains("last change")
     program.type_text("overwrite\r")
     expect becomes_true(1s, () => good_counts(path) == [30, 20, 10])
+  })
+}
+
+// What's logged for Orion on each of the three nights before the 9th, latest first.
+table Entry | good: Size | spoiled: Size | exposure: Int {
+  nothing   | 0          | 0             | 300
+  two       | 2          | 0             | 300
+  three     | 3          | 0             | 300
+  marred    | 2          | 1             | 300
+  short     | 4          | 0             | 150
+}
+
+type Diary = [Entry; 3]
+
+fn file_with(diary: Diary, name: Str) -> Text {
+  var written = garden.two_pictures()
+  written.change_target(1, name, garden.orion, garden.afternoon)
+  for at, entry in diary {
+    outcome = Outcome { good: entry.good, spoiled: entry.spoiled, exposure: entry.exposure }
+    written.log(garden.sky_after(-1 - at), garden.orion_red, outcome, garden.afternoon)
+  }
+
+  json.encode(written)
+}
+
+fn count_lost(given_up: Diary, kept: Diary) -> Int {
+  [0, 1, 2].count(at => given_up[at] is not :nothing and given_up[at] != kept[at])
+}
+
+fn expect_told(program: HostProcess, here: Diary, there: Diary) {
+  words = ["no log", "1 log", "2 logs", "3 logs"]
+  expect_stakes(program, words[count_lost(here, there)], words[count_lost(there, here)])
+}
+
+// The file has `there` when the dialog opens, and `later` when she answers.
+test "neither choice loses more logs than the dialog said" (
+  here: Diary,
+  there: Diary,
+  later: Diary,
+  reads: Bool,
+) with scenarios {
+  set_time_limit(120s)
+  on_machine(() => {
+    scenarios.move_clock(Moment.from_seconds(garden.afternoon) - Clock.now())
+    program = open_garden()
+    scenarios.main_host().edit_disk(disk => disk.denied = ["garden.json"])
+    press(program, "s40\r\r\r" + down, "Not saved")
+    for entry in here {
+      keys = "\r{entry.good + entry.spoiled}\r{entry.spoiled}\r{entry.exposure}\r"
+      press(program, left + keys, "Logged")
+    }
+
+    write_file("garden.json", file_with(there, "M42"))
+    scenarios.main_host().edit_disk(disk => disk.denied = [])
+    expect_told(program, here, there)
+
+    write_file("garden.json", file_with(later, "M42"))
+    (word, said, lost) = if reads {
+      ("read\r", count_lost(here, there), count_lost(here, later))
+    } else {
+      ("overwrite\r", count_lost(there, here), count_lost(later, here))
+    }
+
+    program.type_text(word)
+    if lost > said {
+      expect_told(program, here, later)
+      expect read_file("garden.json") == file_with(later, "M42")
+      program.type_text(word)
+    }
+
+    expect becomes_true(1s, () => not is_asking(program))
+    expect saved_latitude() == if reads { 51.5 } else { 40.0 }
+    kept = if reads { later } else { here }
+    expect saved("garden.json").schedule.progress(garden.orion_red)
+      == kept.sum(entry => entry.good * entry.exposure)
+  })
+}
+
+test "the dialog says if the file can't be read, and counts its logs once it can" with scenarios {
+  is_mended = each(false, true)
+  on_machine(() => {
+    program = open_garden()
+    write_file("garden.json", "shopping list")
+    press(program, "s40\r\r\r", "The file can't be read")
+    program.type_text("read\r")
+    _ = tasks.sleep(1s)
+    expect is_asking(program) and not screen(program).contains("no log")
+
+    if is_mended {
+      write_file("garden.json", file_with([:two, :two, :two], "M42"))
+      press(program, "overwrite\r", "changed again")
+      expect_stakes(program, "no log", "3 logs")
+    }
+
+    program.type_text("overwrite\r")
+    expect becomes_true(1s, () => not is_asking(program)) and saved_latitude() == 40.0
+  })
+}
+
+// Each copy gives its next target the same id.
+test "the same counts for two different new targets are two different logs" with scenarios {
+  on_machine(() => {
+    (first, second) = (open_garden(), open_garden())
+    scenarios.main_host().edit_disk(disk => disk.free_bytes = 0)
+    press(second, "nM82\r9:56\r69:41\rL\r\r\r\r5\r\r\r", "Logged 5")
+    scenarios.main_host().edit_disk(disk => disk.free_bytes = 1 << 30)
+    press(first, "nM81\r9:55\r69:04\rL\r\r\r\r5\r\r\r", "Logged 5")
+    expect_stakes(second, "1 log", "1 log")
   })
 }

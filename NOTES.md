@@ -102,5 +102,7 @@
 - A log's counts differ if it has more or fewer good or spoiled exposures of some length. Its times don't
   matter.
 - A goal is at most 10,000 hours, and an exposure is 1 to 86,400 whole seconds.
-- If something else has changed the file, she chooses between reading it again and overwriting it. A
-  failed save is retried, and a plan that's still unsaved at the end is printed, with exit code 1.
+- The dialog for a changed file takes its two words exactly, in lowercase. If the file has gone by then,
+  either one saves her plan. A target whose name and position both differ in the file is taken for
+  another one, so its logs count as lost.
+- A failed save is retried, and a plan that's still unsaved at the end is printed, with exit code 1.

@@ -10,7 +10,9 @@ import terminal
 import zone
 import extra/term_ui as ui
 import ./app { App }
-import ./plan_file { ChangedElsewhere, PlanFile }
+import ./conflicts { Conflict, Resolution, Stakes }
+import ./plan { Plan }
+import ./plan_file { ChangedElsewhere, Found, PlanFile }
 import ./view
 
 // Plans deep-sky photographs around darkness, trees, moonlight and the seasons.
@@ -25,39 +27,49 @@ const time_to_stop = 5s
 const retry_interval = 5s
 const clock_interval = 30s
 
-type Saving = saved | failed(Text) | in_conflict
+// A conflict is none until the file has been looked at.
+type Saving = saved | failed(Text) | in_conflict(Conflict?)
 
-// `saving` is how it went when the app's `revision` was last tried. `typed` is her answer so far
-// to a conflict.
-type State {
-  app: App,
-  file: PlanFile,
-  revision: Int = 0,
-  saving: Saving = :saved,
-  typed: Text = "",
-}
+// `saving` is how it went when the app's `revision` was last tried.
+type State { app: App, file: PlanFile, revision: Int = 0, saving: Saving = :saved }
 
 type Failure { message: LogLine }
 
-fn State.save(edit self, path: Path, overwrites: Bool = false) {
+fn State.save(edit self, path: Path) {
   (@revision, @saving) = (@app.revision, :saved)
-  @file.save(path, @app.plan.value, overwrites) catch e {
+  @file.save(path, @app.plan.value) catch e {
     @saving = match e {
-      ChangedElsewhere(_) => :in_conflict
+      ChangedElsewhere(_) => :in_conflict(none)
       io.Error(reason) => :failed("{reason}")
     }
   }
 }
 
-fn State.reload(edit self, path: Path) {
-  (file, loaded) = plan_file.load(path, @app.now) catch e {
-    @app.notice = "Can't read the file: {e}"
+fn State.stakes(self, found: Found) -> Stakes {
+  match found {
+    :plan(there) => conflicts.weigh(@app.plan.value, there)
+    :missing => :logs(0, 0)  // There's nothing left to conflict with, so either choice saves.
+    :unreadable(reason) => :unreadable("{reason}")
+  }
+}
+
+// The file may have changed again since she was told what's at stake.
+fn State.resolve(edit self, path: Path, choice: Resolution, told: Stakes) {
+  (file, found) = plan_file.load(path, @app.now)
+  stakes = @stakes(found)
+  if not conflicts.allows(told, choice, stakes) {
+    @saving = :in_conflict(Conflict { told: stakes, has_changed_again: stakes != told })
     return
   }
 
-  // If the file has gone, there's nothing left to conflict with.
-  @app.reload(loaded else return @save(path))
-  (@file, @revision, @saving) = (file, @app.revision, :saved)
+  // A save replaces only what has just been weighed.
+  @file = file
+  if choice is :reload and found is :plan(loaded) {
+    @app.reload(loaded)
+    (@revision, @saving) = (@app.revision, :saved)
+  } else {
+    @save(path)
+  }
 }
 
 fn keep_saved(edit state: State, path: Path) {
@@ -69,10 +81,12 @@ fn keep_saved(edit state: State, path: Path) {
       view.warning("Not saved: {reason}")
       if ui.every("retry", retry_interval) { state.save(path) }
     }
-    :in_conflict => match view.conflict_dialog(state.app.notice, edit state.typed) {
-      some(:reload) => state.reload(path)
-      some(:overwrite) => state.save(path, overwrites: true)
-      none => {}
+    :in_conflict(known) => {
+      var conflict = known
+        else Conflict { told: state.stakes(plan_file.load(path, state.app.now).1) }
+      chosen = view.conflict_dialog(edit conflict)
+      state.saving = :in_conflict(conflict)
+      if chosen is some(choice) { state.resolve(path, choice, conflict.told) }
     }
   }
 }
@@ -80,8 +94,11 @@ fn keep_saved(edit state: State, path: Path) {
 fn run(path: Path) -> ui.Ending {
   local = zone.local(system.time_zone()) catch e { fail Failure { message: "{e}" } }
   now = Clock.now().seconds()
-  (file, loaded) = plan_file.load(path, now) catch e {
-    fail Failure { message: "can't read the plan: {e}" }
+  (file, found) = plan_file.load(path, now)
+  loaded: Plan? = match take found {
+    :plan(saved) => saved
+    :missing => none
+    :unreadable(reason) => fail Failure { message: "can't read the plan: {reason}" }
   }
 
   var state = State { app: App(loaded, local, now), file }

@@ -393,9 +393,10 @@ test "neither choice loses more logs than the dialog said" (
     program = open_garden()
     scenarios.main_host().edit_disk(disk => disk.denied = ["garden.json"])
     press(program, "s40\r\r\r" + down, "Not saved")
-    for entry in here {
+    for at, entry in here {
+      press(program, left, "{8 - at} Jan:")
       keys = "\r{entry.good + entry.spoiled}\r{entry.spoiled}\r{entry.exposure}\r"
-      press(program, left + keys, "Logged")
+      press(program, keys, "Logged")
     }
 
     write_file("garden.json", file_with(there, "M42"))

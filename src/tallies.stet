@@ -1,16 +1,18 @@
 // Compares the logs of two plans, so that she can be told what going from one to the other costs.
 import ./schedule { Booking, Cell, Kind, seconds_in }
 
-// The cells whose logs differ in their good or spoiled exposures. When those were doesn't matter,
-// since that's only an estimate.
-pub fn changed_logs(before: [Booking], after: [Booking]) -> Set<Cell> {
-  claim every cell: Cell {
-    result.has(cell) == any kind: Kind {
-      kind.cell == cell
-        and kind.status.is_logged
-        and seconds_in(before, kind) != seconds_in(after, kind)
-    }
+// The cell's good or spoiled exposures differ. When those were doesn't matter, since that's only an
+// estimate.
+pub spec fn counts_differ(before: [Booking], after: [Booking], cell: Cell) -> Bool {
+  any kind: Kind {
+    kind.cell == cell
+      and kind.status.is_logged
+      and seconds_in(before, kind) != seconds_in(after, kind)
   }
+}
+
+pub fn changed_logs(before: [Booking], after: [Booking]) -> Set<Cell> {
+  claim every cell: Cell { result.has(cell) == counts_differ(before, after, cell) }
 
   (had, has) = (tally(before), tally(after))
   kinds = had.keys() + has.keys()

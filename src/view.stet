@@ -2,6 +2,7 @@
 import extra/term_ui as ui
 import extra/tui { Style }
 import ./app { App }
+import ./conflicts { Conflict, Resolution, Stakes }
 import ./details
 import ./forms
 import ./grid
@@ -11,8 +12,6 @@ import ./outlook { Line }
 import ./sheets
 import ./skyline
 import ./styles { alarming, muted }
-
-pub type Resolution = reload | overwrite
 
 const page_lines = 10
 const fortnight = 14
@@ -183,22 +182,41 @@ fn form_dialog(edit state: App) {
 pub fn warning(message: Str) { ui.label(" {message}", style: alarming) }
 
 // It appears by itself, perhaps while she's typing something else, so it takes only a whole word.
-pub fn conflict_dialog(notice: Str, edit typed: Text) -> Resolution? {
+pub fn conflict_dialog(edit conflict: Conflict) -> Resolution? {
   var chosen: Resolution? = none
   ui.dialog("conflict", "The plan's file was changed elsewhere", width: :fixed(64), () => {
-    ui.text("Your last change hasn't been saved.\n")
-    ui.text("read       Read the file again, and give up that change")
-    ui.text("overwrite  Overwrite it, and give up what was changed there")
-    ui.text(notice, style: muted)
+    ui.text(
+      "To read the file again gives up all that isn't saved here. To overwrite it gives up all that was changed there."
+    )
+    ui.separator()
+    if conflict.has_changed_again {
+      ui.text("It has changed again, so choose again.", style: alarming)
+    }
+
+    ui.text(stakes_text(conflict.told), style: styles.caution)
+    ui.separator()
     ui.row(() => {
-      ui.label("Type one of those words, and Enter: ")
-      if ui.text_input("choice", edit typed) {
-        if typed == "read" { chosen = :reload }
-        if typed == "overwrite" { chosen = :overwrite }
-        typed.clear()
+      ui.label("Type read or overwrite, and Enter: ")
+      if ui.text_input("choice", edit conflict.typed) {
+        if conflict.typed == "read" { chosen = :reload }
+        if conflict.typed == "overwrite" { chosen = :overwrite }
+        conflict.typed.clear()
       }
     })
   })
 
   chosen
+}
+
+fn stakes_text(stakes: Stakes) -> Text {
+  match stakes {
+    :logs(by_reading, by_overwriting) =>
+      "Reading it again loses {logs(by_reading)}.\nOverwriting it loses {logs(by_overwriting)}."
+    :unreadable(reason) =>
+      "The file can't be read: {reason}\nOverwriting it loses whatever it holds."
+  }
+}
+
+fn logs(count: Size) -> Text {
+  if count == 0 { "no log" } else { count.with_noun("log", "logs") }
 }

@@ -1140,3 +1140,18 @@ test "undo says which log it changed, or how many" {
   expect screen.state.notice == said
   expect screen.counts(m42) == "34 good, 0 spoiled, 0 planned, 1:10 to go"
 }
+
+test "a tree's new distance is refused until its height is typed again" {
+  var screen = geared("")
+  expect screen.press_on(m42, "hnOak\rSE\rSW\r30\r60\r").contains("Oak is 26.6° high.")
+  expect screen.press("\x1b").contains("101 × 300s fit")
+  before = copy screen.state.plan.value
+
+  expect screen.press("he\r\r\r\r45\r").contains("Type the height again")
+  expect screen.session.focused_name() == "3" and screen.state.plan.value == before
+  expect screen.press("30\r\r").contains("Oak is 33.7° high.")
+  expect screen.press("\x1b").contains("49 × 300s fit")
+
+  expect screen.press("heElm\r\r\r\r\r").contains("Elm is 33.7° high.")
+  expect screen.press("e\r\r\r40\r\r").contains("Elm is 40° high.")
+}

@@ -139,3 +139,30 @@ test "each form for a change accepts the values that it starts from" (
     expect_accepted(obstacle(current, 0), current)
   }
 }
+
+type Measure = Int where 1 <= it <= 90
+
+test "a tree's height is what it was, or comes wholly from what she typed" (
+  was: Height,
+  typed_height: Measure?,
+  typed_distance: Measure?,
+) {
+  var current = two_pictures()
+  current.set_obstacles([Obstacle { ..oak, height: was }])
+  var form = obstacle(current, 0)
+  form.fields[3].typed = typed_height.map(it => "{it}") else " "
+  form.fields[4].typed = typed_distance.map(it => "{it}") else " "
+
+  expected = match (typed_height, typed_distance) {
+    (none, none) => F64(was)
+    (some(degrees), none) => F64(degrees)
+    (some(rise), some(distance)) => (F64(rise) / F64(distance)).atan().to_degrees()
+    (none, some(_)) => {
+      expect form.apply(edit current, afternoon, Zone.new_utc()) fails Invalid { field: 3, .. }
+      return
+    }
+  }
+
+  expect form.apply(edit current, afternoon, Zone.new_utc()) succeeds
+  expect (current.obstacles[0].height - expected).abs() < 0.01
+}

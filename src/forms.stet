@@ -220,6 +220,13 @@ fn Form.height(self) -> Height {
     return height
   }
 
+  if @fields[3].typed.is_blank() and not @fields[3].default.is_empty() {
+    fail invalid(
+      3,
+      "Type the height again, in the same unit as the distance. The gray one is in degrees.",
+    )
+  }
+
   rise = notation.parse_number(@answer(3)) else fail invalid(3, "Give just a number, with no unit.")
   distance =
     notation.parse_number(@answer(4)) else fail invalid(4, "Give just a number, with no unit.")

@@ -1155,3 +1155,55 @@ test "a tree's new distance is refused until its height is typed again" {
   expect screen.press("heElm\r\r\r\r\r").contains("Elm is 33.7° high.")
   expect screen.press("e\r\r\r40\r\r").contains("Elm is 40° high.")
 }
+
+// She took 5 of M42's 48, stopped to wipe off dew, and has logged them at 19:16.
+fn after_dew() -> Screen {
+  var screen = m42_assigned()
+  screen.state.set_time(garden.at(19, 16))
+  expect screen.press("\r5\r\r\r").contains("Logged 5 good and 0 spoiled. 3:35 to go. 6 missed.")
+  screen
+}
+
+const the_five = "18:14:00–18:40:20 M42 R 5 × 300s ✓ good"
+
+test "exposures that she missed are put back with the rest" {
+  var screen = after_dew()
+  expect not screen.press("l36\r").contains("lost")
+  expect screen.sheet() == [the_five, "19:16:40–23:05:40 M42 R 43 × 300s ● assigned"]
+
+  screen.state.set_time(garden.at(8, 0))
+  expect screen.press("\r\r\r\r").contains("Logged 48 good and 0 spoiled. 0:00 to go.")
+  expect screen.press("").contains("finished")
+    and screen.state.plan.schedule.progress(m42) == 4 * 3600
+}
+
+test "undo brings missed exposures back, and those that would still be over are no loss" {
+  var screen = after_dew()
+  _ = screen.press("l36\ru")
+  expect screen.sheet() == [the_five, "19:12:40–22:29:40 M42 R 37 × 300s ● assigned"]
+  expect not screen.press("l10\r").contains("lost")
+  expect screen.sheet() == [the_five, "19:12:00–22:39:40 M42 R 39 × 300s ● assigned"]
+}
+
+test "missed exposures aren't offered again, and count toward no goal" {
+  var screen = after_dew()
+  expect screen.state.plan.unplanned(m42, screen.state.now) == 6
+  screen.state.set_time(garden.at(8, 0))
+  expect screen.press("\r\r\r\r").contains("Logged 42 good and 0 spoiled. 0:30 to go.")
+}
+
+test "missed exposures are forgotten when she logs their cell again" {
+  var screen = after_dew()
+  expect not screen.press("\r11\r\r\r").contains("missed")
+  _ = screen.press("l36\r")
+  expect screen.sheet()[1..] == ["19:48:40–23:05:40 M42 R 37 × 300s ● assigned"]
+}
+
+test "missed exposures can be put back when nothing else is planned" {
+  var screen = m42_assigned()
+  screen.state.set_time(garden.at(23, 0))
+  expect screen.press("\r40\r\r\r").contains("8 missed.")
+  expect not screen.press("l73\r").contains("lost")
+  expect screen.sheet()[1..] == ["23:00:20–23:42:40 M42 R 8 × 300s ● assigned"]
+  expect screen.counts(m42) == "40 good, 0 spoiled, 8 planned, 0:40 to go"
+}

@@ -7,6 +7,7 @@ import ./forms
 import ./garden { afternoon, at, oak, orion_red, pinwheel_blue, sky_after, tonight, two_pictures }
 import ./gear { Gear }
 import ./nights { NightSky }
+import ./notation
 import ./plan { Plan }
 import ./planner
 import ./schedule { Cell, Outcome, Row, Status }
@@ -15,6 +16,7 @@ import ./spans { Span }
 import ./targets { Goal }
 
 const rows = [orion_red, Row { target: 1, filter: :blue }, pinwheel_blue]
+const dawn = at(6, 1)
 const morning = at(10, 0)
 
 data Shot { row: Row, status: Status, start: Int, end: Int }
@@ -137,10 +139,31 @@ fn model_length(before: Plan, night_sky: NightSky, row: Row, length: Int, now: I
   booked
 }
 
-fn model_postpone(before: Plan, night_sky: NightSky, minutes: Int, now: Int) -> List<Shot> {
+fn Shot.seconds(self) -> Int { @end - @start }
+
+// The row's exposures that she misses by logging this many seconds.
+fn model_missed(before: Plan, row: Row, logged: Int, now: Int) -> List<Shot> {
+  offer = before.offer(Cell { row, night: tonight }, now)
+  shortfall = (offer.good + offer.spoiled) * offer.exposure - logged
+  var due = shots(before).filter(it => it.row == row and not it.status.is_logged and it.end <= now)
+  while not due.is_empty() and (now >= dawn or due.sum(each => each.seconds()) > shortfall) {
+    _ = due.remove(0)
+  }
+
+  due
+}
+
+// `planned` is what's to be put back, earliest first.
+fn model_postpone(
+  before: Plan,
+  planned: [Shot],
+  night_sky: NightSky,
+  minutes: Int,
+  now: Int,
+) -> List<Shot> {
   (all, logs) = (shots(before), before.schedule.select(each => each.status.is_logged))
   var kept = List<Shot>()
-  for shot in all.filter(each => not each.status.is_logged) {
+  for shot in planned {
     moved = Shot { ..shot, start: shot.start + minutes * 60, end: shot.end + minutes * 60 }
     open = room(before, night_sky, shot.row)
     fits = if moved.is_to_begin(now) {
@@ -194,7 +217,41 @@ fn draw_garden(edit rng: Rng) -> Plan {
   drawn
 }
 
-fn change(edit current: Plan, night_sky: NightSky, now: Int, edit rng: Rng) {
+// Each exposure that was planned, or was missed and wouldn't be over, is moved or said to be lost.
+fn put_back(
+  edit current: Plan,
+  edit missed: List<Shot>,
+  night_sky: NightSky,
+  minutes: Int,
+  now: Int,
+) {
+  before = copy current
+  var form = forms.postponement(tonight, "")
+  form.fields[0].typed = "{minutes}"
+  notice = form.apply(edit current, now, Zone.new_utc())
+
+  ahead = replace(edit missed, []).filter(each => each.end + minutes * 60 > now)
+  planned =
+    (shots(before).filter(each => not each.status.is_logged) + ahead).sorted_by(each => each.start)
+  expect_shots(current, model_postpone(before, planned, night_sky, minutes, now))
+
+  kept = shots(current).filter(each => not each.status.is_logged)
+  lost = planned.sum(each => each.seconds()) - kept.sum(each => each.seconds())
+  expect if lost == 0 {
+    not notice.contains("lost")
+  } else {
+    notice.contains(" {notation.duration(lost)} was lost")
+  }
+}
+
+// `missed` is what the model has in mind for when she puts the night back.
+fn change(
+  edit current: Plan,
+  edit missed: List<Shot>,
+  night_sky: NightSky,
+  now: Int,
+  edit rng: Rng,
+) {
   (before, row) = (copy current, rows[rng.below(rows.size)])
   match rng.below(12) {
     0 | 1 => {
@@ -225,22 +282,19 @@ fn change(edit current: Plan, night_sky: NightSky, now: Int, edit rng: Rng) {
       current.add_cloud(cloud, now)
       expect_shots(current, shots(before).filter(it => it.end <= start or cloud.end <= it.start))
     }
-    7 => log(edit current, night_sky, row, now, edit rng)
+    7 => log(edit current, edit missed, night_sky, row, now, edit rng)
     8 => {
       star = current.target(row.target).coordinates
       moved = Coordinates { ..star, right_ascension: star.right_ascension + rng.float() / 5.0 }
       current.change_target(row.target, "Star", moved, now)
       expect shots(current).all(each => shots(before).has(each))
     }
-    9 | 10 => {
-      minutes = draw_minutes(edit rng)
-      current.postpone(tonight, minutes, now)
-      expect_shots(current, model_postpone(before, night_sky, minutes, now))
-    }
+    9 | 10 => put_back(edit current, edit missed, night_sky, draw_minutes(edit rng), now)
     else => {
       current = json.decode_saved<Plan>(json.encode(current))
       current.trim_planned()
       current.suit_gear(now)
+      missed.clear()
       expect_shots(current, shots(before))
     }
   }
@@ -248,7 +302,14 @@ fn change(edit current: Plan, night_sky: NightSky, now: Int, edit rng: Rng) {
 
 // She logs any count. It's accepted or refused as it would be with no gear, and takes only the
 // planned exposures that it overlaps.
-fn log(edit current: Plan, night_sky: NightSky, row: Row, now: Int, edit rng: Rng) {
+fn log(
+  edit current: Plan,
+  edit missed: List<Shot>,
+  night_sky: NightSky,
+  row: Row,
+  now: Int,
+  edit rng: Rng,
+) {
   exposure = current.goal(row).exposure
   good = rng.below(max(now - at(18, 0), 0) / exposure + 1)
   outcome = Outcome { good, spoiled: rng.below(2), exposure }
@@ -256,8 +317,12 @@ fn log(edit current: Plan, night_sky: NightSky, row: Row, now: Int, edit rng: Rn
 
   var bare = copy current
   bare.set_gear(Gear {}, now)
-  expect is_accepted(edit current, night_sky, row, outcome, now)
-    == is_accepted(edit bare, night_sky, row, outcome, now)
+  newly_missed = model_missed(current, row, (good + outcome.spoiled) * exposure, now)
+  was_accepted = is_accepted(edit current, night_sky, row, outcome, now)
+  expect was_accepted == is_accepted(edit bare, night_sky, row, outcome, now)
+  if was_accepted {
+    missed = missed.filter(each => each.row != row) + newly_missed
+  }
 
   logged = shots(current).filter(each => each.status.is_logged)
   expect shots(current).filter(each => not each.status.is_logged and each.row != row)
@@ -273,11 +338,55 @@ test "each change does what the model does, and leaves her gear its time" (seed:
   set_time_limit(120s)
   var rng = random.new(seed)
   night_sky = sky_after(0)
-  var current = draw_garden(edit rng), now = at(17, 0)
+  var current = draw_garden(edit rng), now = at(17, 0), missed = List<Shot>()
   for _ in 0..25 {
-    change(edit current, night_sky, now, edit rng)
+    change(edit current, edit missed, night_sky, now, edit rng)
     expect_spaced(current, night_sky, now)
     now += if rng.chance(0.5) { rng.below(3600) } else { 0 }
+  }
+}
+
+// She logs no more than is offered, perhaps in shorter exposures, and is told what she missed.
+fn log_short(edit current: Plan, edit missed: List<Shot>, row: Row, now: Int, edit rng: Rng) {
+  cell = Cell { row, night: tonight }
+  offer = current.offer(cell, now)
+  taken = max(offer.good + offer.spoiled - rng.below(8), 0)
+  exposure = offer.exposure - [0, 0, 0, 7][rng.below(4)]
+  newly_missed = model_missed(current, row, taken * exposure, now)
+
+  var form = forms.log(current, cell, "", now)
+  for field, answer in [taken, min(rng.below(2), taken), exposure] {
+    form.fields[field].typed = "{answer}"
+  }
+
+  notice = form.apply(edit current, now, Zone.new_utc()) catch _ { return }
+  expect notice.contains(" {newly_missed.size} missed.") or newly_missed.is_empty()
+  expect notice.contains("missed") == not newly_missed.is_empty()
+  missed = missed.filter(each => each.row != row) + newly_missed
+
+  // None of them is progress, or is offered again.
+  again = current.offer(cell, now)
+  expect again.good + again.spoiled == taken
+  expect current.schedule.progress(row) == again.good * exposure
+}
+
+test "what she misses is put back with the rest, or she's told that it's lost" (seed: Int) {
+  set_time_limit(120s)
+  var rng = random.new(seed)
+  night_sky = sky_after(0)
+  var current = draw_garden(edit rng), now = at(18, 0), missed = List<Shot>()
+  while now < dawn {
+    now += rng.below(2 * 3600)
+    for row in rows.filter(_ => rng.chance(0.7)) {
+      log_short(edit current, edit missed, row, now, edit rng)
+    }
+
+    if rng.chance(0.4) { change(edit current, edit missed, night_sky, now, edit rng) }
+    if rng.chance(0.6) {
+      put_back(edit current, edit missed, night_sky, 1 + rng.below(60), now)
+    }
+
+    expect_spaced(current, night_sky, now)
   }
 }
 

@@ -24,8 +24,10 @@
     my gear allows, or overlaps its target's flip.
 13. My gear never changes a log or my progress, and is never the reason that a log is refused.
 14. Putting a night back never changes a log, my progress or another night.
-15. Putting a night back never adds an exposure, and each one that it keeps is later by exactly the minutes
-    that I gave.
+15. Putting a night back never adds an exposure that wasn't planned or missed, and each one that it keeps
+    is later by exactly the minutes that I gave.
+16. A missed exposure is never progress. It's offered again only if `l` has moved it, by exactly the
+    minutes that I gave.
 
 ## Other rules
 - A night runs from noon to noon by the Sun, so "tonight" is last night until about midday.
@@ -47,6 +49,11 @@
 - The flip and the gaps drop an exposure that's put back only as rule 12 needs, so not one whose new time
   has come. Of two that are too close, the later goes, unless it's another night's. One that's merely near
   a log stays, but one in a log's pauses doesn't.
+- Missed exposures are counted back from the latest, and stop at the first that the shortfall doesn't
+  cover. Spoiled exposures count as time logged, and the offer is the one that the form opened with.
+- Missed exposures keep their length, and outlast clouds, new gear and other cells' logs. `P` forgets them
+  on each of its 14 nights, and a key that's refused doesn't. They aren't saved, so reading the file again
+  forgets them, as does deleting their line.
 - A run keeps its pauses when her gear gets quicker, and new exposures can be planned inside them.
 - The timetable has one line for a run with only pauses in it, and shows seconds once there are gaps.
   Before a planned line it names the slew and the filter change that there's time for, and the flip if

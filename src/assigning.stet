@@ -6,9 +6,13 @@ const step_seconds = 15 * 60
 
 const night_is_over = "That night is over. Press Enter to log what you took."
 
-fn App.is_night_over(self) -> Bool {
-  night_sky = @outlook.sky(@night)
-  @now >= (night_sky.dark_periods().last()?.end else night_sky.window.end)
+fn App.is_night_over(self) -> Bool { @outlook.sky(@night).is_over(@now) }
+
+// Commits a change to what's planned for `count` nights from the selected one. That gives up what
+// she missed on them.
+fn App.replan(edit self, take draft: Plan, count: Size = 1) {
+  draft.forget_missed(cell => 0 <= time.days_between(@night, cell.night) < count)
+  @commit(draft)
 }
 
 // The seconds that are planned on the selected night for a line's rows.
@@ -25,7 +29,7 @@ pub fn App.toggle(edit self, line: Line) {
   var draft = copy @plan.value
   if draft.unassign(cell => cell.night == @night and line.includes(cell.row)) > 0 {
     @notice = "{@name_of(line)} is unassigned."
-    return @commit(draft)
+    return @replan(draft)
   }
 
   rows = planner.rows_in_order(draft, line.target, @now).filter(row => line.includes(row))
@@ -40,7 +44,7 @@ pub fn App.toggle(edit self, line: Line) {
     if wanted > 0 { draft.adjust(@outlook.sky(@night), row, wanted, @now) }
   }
 
-  @commit(draft)
+  @replan(draft)
   @notice = if @planned_for(line) > 0 { @planned_notice(line) } else { @why_no_time(line) }
 }
 
@@ -57,7 +61,7 @@ pub fn App.nudge(edit self, line: Line, steps: Int) {
     steps * max(step_seconds / draft.goal(row).exposure, 1),
     @now,
   )
-  @commit(draft)
+  @replan(draft)
 
   is_stuck = steps > 0 and @planned_for(line) == before
   @notice = if is_stuck { @why_no_time(line) } else { @planned_notice(line) }
@@ -90,7 +94,7 @@ pub fn App.suggest(edit self, count: Size) {
 
   // Planning can put the same bookings in another order, which is nothing to save.
   if draft.schedule.select(_ => true) == @plan.schedule.select(_ => true) { draft = @plan.value }
-  @commit(draft)
+  @replan(draft, count)
   @notice = if suggested.is_empty() {
     "No unfinished picture can use the free time."
   } else {
@@ -107,15 +111,15 @@ fn booked_after(current: Plan, night: Night) -> Int {
 pub fn App.clear_night(edit self) {
   var draft = copy @plan.value
   count = draft.unassign(cell => cell.night == @night)
-  @commit(draft)
+  @replan(draft)
   @notice = "Removed {count.with_noun("planned exposure", "planned exposures")}."
 }
 
 pub fn App.open_postponement(edit self) {
   if @is_night_over() { return @notice.add(night_is_over) }
-  if not @plan.schedule.bookings.any(
-    each => each.cell.night == @night and not each.status.is_logged
-  ) {
+  has_plans =
+    @plan.schedule.bookings.any(each => each.cell.night == @night and not each.status.is_logged)
+  if not has_plans and @plan.count_missed(cell => cell.night == @night) == 0 {
     return @notice.add("Nothing is planned for that night.")
   }
 

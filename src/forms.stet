@@ -163,6 +163,7 @@ fn Form.apply_postponement(self, edit draft: Plan, night: Night, now: Instant) -
     else fail invalid(0, "Give a whole number of minutes, from 1 to 720.")
 
   before = schedule.seconds_of(draft.schedule.bookings)
+    + schedule.seconds_of(draft.to_make_up(night, minutes, now))
   draft.postpone(night, minutes, now)
   lost = before - schedule.seconds_of(draft.schedule.bookings)
   with_loss("The night is put back {minutes.with_noun("minute", "minutes")}.", lost)

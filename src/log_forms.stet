@@ -39,6 +39,9 @@ fn Form.apply_log(self, edit draft: Plan, cell: Cell, asked: Instant, now: Insta
 
   to_go = notation.duration(draft.remaining(cell.row))
   var notice = "Logged {outcome.good} good and {spoiled} spoiled. {to_go} to go."
+  missed = draft.count_missed(each => each == cell)
+  if missed > 0 { notice.add(" {missed} missed.") }
+
   dropped = planned - count_planned_beside(draft, cell)
   if dropped > 0 {
     notice.add(" {dropped.with_noun("planned exposure", "planned exposures")} dropped.")

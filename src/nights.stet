@@ -175,6 +175,10 @@ pub fn NightSky.dark_periods(self) -> List<Span> {
   periods_of(@window.start, @samples.map(sample => sample.is_dark))
 }
 
+pub fn NightSky.is_over(self, now: Instant) -> Bool {
+  now >= (@dark_periods().last()?.end else @window.end)
+}
+
 // The periods in which nothing hinders the target, if the night is clear.
 pub fn NightSky.usable(
   self,

@@ -1,5 +1,5 @@
 // All that she has entered, and the changes that she can make to it.
-part offers, postponing, spacing, timetable, proofs/plan
+part missed, offers, postponing, spacing, timetable, proofs/plan
 
 import json { Json }
 import time
@@ -26,13 +26,17 @@ pub type Plan {
   // time, but she may have followed them, so they're where their cells' logs most likely belong.
   former_plans: List<Booking> = [],
   leftovers: List<Leftover> = [],
+  missed: List<Missed> = [],
 }
 
 // Time that a cell's exposures took, and that its log rounded off, since a log has only one length.
 // It holds no time and isn't progress, but it counts toward the next offer.
 data Leftover { cell: Cell, span: Span }
 
-pub Plan is Json { is_saved = true }
+pub Plan is Json {
+  is_saved = true
+  skip missed
+}
 
 // Why an outcome can't be logged. The numbers are how many exposures did fit.
 pub type LogError = night_to_come | too_many_good(Size) | too_many_taken(Size)
@@ -432,7 +436,8 @@ pub fn Plan.restore_needed(edit self, withdrawn: [Booking], now: Instant) {
 
 // Records what came of a cell, in place of what was planned or logged there before. Exposures that
 // aren't over, or weren't when she was `asked`, stay planned unless a log takes some of their time.
-// Other cells' logs may move, and their plans give way.
+// Other cells' logs may move, and their plans give way. Until the night is over, planned exposures
+// that it leaves out are missed.
 pub fn Plan.log(
   edit self,
   night_sky: NightSky,
@@ -518,6 +523,8 @@ pub fn Plan.log(
     }
   }
 
+  @forget_missed(each => each == cell)
+  if not night_sky.is_over(now) { @missed += @left_out(cell, outcome, counted) }
   @carry_leftovers(cell, outcome, counted)
   @schedule = draft
   @remember(earlier)
@@ -872,6 +879,7 @@ pub fn Plan.remove_target(edit self, id: TargetId) {
   @targets.retain(target => target.id != id)
   @former_plans.retain(booking => booking.cell.row.target != id)
   @leftovers.retain(each => each.cell.row.target != id)
+  @forget_missed(cell => cell.row.target == id)
   _ = @schedule.release(booking => booking.cell.row.target == id)
 }
 
@@ -922,6 +930,7 @@ pub fn Plan.remove_goal(edit self, row: Row) {
   @targets[@position(row.target)].goals.retain(goal => goal.filter != row.filter)
   @former_plans.retain(booking => booking.cell.row != row)
   @leftovers.retain(each => each.cell.row != row)
+  @forget_missed(cell => cell.row == row)
   _ = @schedule.release(booking => booking.cell.row == row)
 }
 

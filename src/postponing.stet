@@ -4,12 +4,15 @@ part of plan
 pub type MinutesLate = Int where 1 <= it <= 720
 
 // Starts each of the night's planned exposures this much later, or drops it if it can't be then.
+// Those that she missed go with them, unless they would still be over.
 pub fn Plan.postpone(edit self, night: Night, minutes: MinutesLate, now: Instant) {
   claim if (old self).can_take_all_planned() { @can_take_all_planned() }
   claim if (old self).suits_gear(now) { @suits_gear(now) }
 
   // No log, no progress, no cloud and no other night changes.
-  claim identical(self, Plan { ..old self, schedule: @schedule }) and @keeps_logs(old self)
+  claim identical(self, Plan { ..old self, schedule: @schedule, missed: @missed })
+    and @keeps_logs(old self)
+  claim @missed == (old @missed).filter(each => each.cell.night != night)
   claim every row: Row {
     schedule.good_seconds(@schedule.bookings, row)
       == schedule.good_seconds(old @schedule.bookings, row)
@@ -18,15 +21,18 @@ pub fn Plan.postpone(edit self, night: Night, minutes: MinutesLate, now: Instant
   claim @schedule.bookings.filter(each => each.cell.night != night)
     == (old @schedule.bookings).filter(each => each.cell.night != night)
 
-  // Each of its planned exposures is one that it had just these minutes sooner.
+  // Each of its planned exposures is one that it had, or that she missed, just these minutes
+  // sooner.
   claim every each in @schedule.bookings {
     if each.cell.night == night and not each.status.is_logged {
-      any earlier in old @schedule.bookings { each.follows(earlier, minutes * 60) }
+      any earlier in old @schedule.bookings + old @missed { each.follows(earlier, minutes * 60) }
     }
   }
 
   night_sky = NightSky(@site, night)
-  planned = @schedule.release(each => each.cell.night == night and not each.status.is_logged)
+  released = @schedule.release(each => each.cell.night == night and not each.status.is_logged)
+  planned = (@to_make_up(night, minutes, now) + released).sorted_by(each => each.span.start)
+  @forget_missed(cell => cell.night == night)
   proof dropping_stays_spaced(self, old self)
   prove every each in planned {
     (old @schedule.bookings).has(each) and each.cell.night == night and not each.status.is_logged

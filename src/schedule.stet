@@ -35,6 +35,8 @@ pub data Kind { cell: Cell, status: Status, exposure: Exposure }
 // What came of one cell.
 pub data Outcome { good: Size, spoiled: Size, exposure: Exposure }
 
+pub fn Outcome.taken_seconds(self) -> Int { (@good + @spoiled) * @exposure }
+
 // The seconds that an outcome has of one of its cell's logged kinds.
 pub spec fn Outcome.seconds(self, kind: Kind) -> Int {
   if kind.exposure != @exposure { return 0 }

@@ -333,8 +333,10 @@ test "any keys, on a screen of any size, leave a plan that can be saved and read
     _ = screen.press(any_keys[choice % any_keys.size])
   }
 
-  saved = json.decode_saved<Plan>(json.encode(screen.state.plan.value))
-  expect saved == screen.state.plan.value and saved.flaw() is none
+  var kept = copy screen.state.plan.value
+  saved = json.decode_saved<Plan>(json.encode(kept))
+  kept.forget_missed(_ => true)
+  expect saved == kept and saved.flaw() is none
 }
 
 // The hour and minute of the night of 8 January, when M42 is usable from 18:13 to 03:56 and M81
@@ -1206,4 +1208,70 @@ test "missed exposures can be put back when nothing else is planned" {
   expect not screen.press("l73\r").contains("lost")
   expect screen.sheet()[1..] == ["23:00:20–23:42:40 M42 R 8 × 300s ● assigned"]
   expect screen.counts(m42) == "40 good, 0 spoiled, 8 planned, 0:40 to go"
+}
+
+test "planning a night afresh forgets what she missed on it, and undo brings that back" {
+  keys = each(" ", "+", "-", "p", "P", "x", "l1\r", left + "P", "dy", up + "dy")
+  on_m81 = each(false, true)
+  var screen = after_dew()
+  _ = screen.press_on(if on_m81 and not keys.ends_with("dy") { m81 } else { m42 }, keys)
+  expect screen.state.plan.count_missed(_ => true) == 0
+
+  expect not screen.press("u.l36\r").contains("lost")
+  expect screen.sheet() == [the_five, "19:16:40–23:05:40 M42 R 43 × 300s ● assigned"]
+}
+
+test "other keys, other nights, and what's refused or canceled leave what she missed" {
+  keys = each(
+    right + " ",
+    right + "Px",
+    "c18:45\r19:10\r",
+    "C",
+    my_gear,
+    "l\x1b",
+    "l0\r\x1b",
+    "\r99\r\r\r\x1b",
+    down + down + "\r\r\r\r",
+    left + "\r3\r\r\r",
+  )
+  var screen = after_dew()
+  expect not screen.press(keys + ".l36\r").contains("lost")
+  expect screen.sheet() == [the_five, "19:16:40–23:05:40 M42 R 43 × 300s ● assigned"]
+}
+
+test "a missed exposure that's put back under a cloud is counted as lost" {
+  var screen = after_dew()
+  expect screen.press("c19:10\r19:18\r").contains("1 planned exposure dropped")
+  expect screen.press("l36\r").contains("0:05 was lost")
+  expect screen.counts(m42) == "5 good, 0 spoiled, 41 planned, 3:35 to go"
+}
+
+test "only whole exposures that were due are missed, and none once the night is over" {
+  (hour, minute, keys, missed) = each(
+    (19, 16, "\r11\r6\r\r", 0),  // Spoiled ones were taken.
+    (19, 16, "\r21\r\r150\r", 0),
+    (19, 16, "\r19\r\r150\r", 1),
+    (19, 16, "\r0\r\r\r", 11),
+    (19, 16, "\r\r\r\r\r5\r\r\r", 0),  // She corrects a log, and nothing planned was due.
+    (6, 0, "\r40\r\r\r", 8),
+    (6, 1, "\r40\r\r\r", 0),
+  )
+  var screen = m42_assigned()
+  screen.state.set_time(garden.at(hour, minute))
+  shown = screen.press(keys)
+  expect shown.contains("Logged") and screen.state.plan.count_missed(_ => true) == missed
+  expect if missed == 0 {
+    not shown.contains("missed")
+  } else {
+    shown.contains(" {missed} missed.")
+  }
+}
+
+test "an exposure that ends while the log form is open isn't missed" {
+  var screen = m42_assigned()
+  screen.state.set_time(garden.at(19, 16))
+  _ = screen.press("\r")
+  screen.state.set_time(garden.at(19, 20))
+  expect screen.press("5\r\r\r").contains("6 missed.")
+  expect screen.counts(m42) == "5 good, 0 spoiled, 37 planned, 3:35 to go"
 }

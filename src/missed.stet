@@ -45,6 +45,24 @@ pub fn Plan.to_make_up(self, night: Night, minutes: MinutesLate, now: Instant) -
   runs
 }
 
+// Both lists, earliest first. A run with no pauses that a log cut in two is made whole, or it would
+// be two lines of the timetable.
+fn rejoined(missed: [Booking], planned: [Booking]) -> List<Booking> {
+  var runs = copy planned
+  for run in missed {
+    if run.pause == 0
+        and runs.find_where(
+          rest => rest.kind() == run.kind() and rest.pause == 0 and rest.span.start == run.span.end
+        ) is some(at) {
+      runs[at] = Booking { ..run, span: Span { start: run.span.start, end: runs[at].span.end } }
+    } else {
+      runs.push(run)
+    }
+  }
+
+  runs.sorted_by(run => run.span.start)
+}
+
 pub fn Plan.forget_missed(edit self, test: fn(Cell) -> Bool) {
   claim identical(self, Plan { ..old self, missed: @missed })
   claim @missed == (old @missed).filter(each => not test(each.cell))

@@ -31,7 +31,7 @@ pub fn Plan.postpone(edit self, night: Night, minutes: MinutesLate, now: Instant
 
   night_sky = NightSky(@site, night)
   released = @schedule.release(each => each.cell.night == night and not each.status.is_logged)
-  planned = (@to_make_up(night, minutes, now) + released).sorted_by(each => each.span.start)
+  planned = rejoined(@to_make_up(night, minutes, now), released)
   @forget_missed(cell => cell.night == night)
   proof dropping_stays_spaced(self, old self)
   prove every each in planned {

@@ -1275,3 +1275,11 @@ test "an exposure that ends while the log form is open isn't missed" {
   expect screen.press("5\r\r\r").contains("6 missed.")
   expect screen.counts(m42) == "5 good, 0 spoiled, 37 planned, 3:35 to go"
 }
+
+test "with no gear, what she missed and the rest of its line are one line again" {
+  var screen = under_way()
+  expect screen.press("\r5\r\r\r").contains("7 missed.")
+  _ = screen.press("l37\r")
+  expect screen.sheet()
+    == ["18:14–18:39 M42 R 5 × 300s ✓ good", "19:16–22:51 M42 R 43 × 300s ● assigned"]
+}

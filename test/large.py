@@ -2,7 +2,8 @@
 """Plans a fortnight for 200 targets with nine filters each and ten years of logs, in $PROGRAM.
 
 Then it logs exposures and clouds on a night that already has 110 logs, and plans again with
-slow gear and with one-second exposures, and puts two nights back.
+slow gear and with one-second exposures, and puts two nights back. It undoes the loss of a
+target's logs, and weighs a changed file. Last, it puts back thousands of exposures that were missed.
 """
 import collections
 import datetime
@@ -64,10 +65,23 @@ with open("plan.json", "w") as file:
         "schedule": {"bookings": logged + marathon},
     }, file)
 
-keyboard, terminal = pty.openpty()
-fcntl.ioctl(terminal, termios.TIOCSWINSZ, struct.pack("4H", 50, 160, 0, 0))
-program = subprocess.Popen([os.environ["PROGRAM"], "plan.json"], stdin=terminal, stdout=terminal)
-os.close(terminal)
+
+def start(path):
+    keyboard, terminal = pty.openpty()
+    fcntl.ioctl(terminal, termios.TIOCSWINSZ, struct.pack("4H", 50, 160, 0, 0))
+    program = subprocess.Popen([os.environ["PROGRAM"], path], stdin=terminal, stdout=terminal)
+    os.close(terminal)
+    return keyboard, program
+
+
+def finish():
+    os.write(keyboard, b"q")
+    try:
+        while os.read(keyboard, 65536):
+            pass
+    except OSError:
+        pass  # On Linux, this is how a read says that the program has closed the terminal.
+    assert program.wait(60) == 0
 
 
 def press(name, keys, expected):
@@ -85,6 +99,7 @@ def enter_gear(name, keys, expected):
     press(name, keys, expected)
 
 
+keyboard, program = start("plan.json")
 try:
     press("starting", b"", b"quit")
     press("moving down", b"\x1b[B", "›".encode())
@@ -110,13 +125,15 @@ try:
     press("putting it back", b"45\r", b"lost")
     press("opening the form for the next night", b"\x1b[Cl", b"Minutes")
     press("putting it back as far as it goes", b"720\r", b"lost")
-    os.write(keyboard, b"q")
-    try:
-        while os.read(keyboard, 65536):
-            pass
-    except OSError:
-        pass  # On Linux, this is how a read says that the program has closed the terminal.
-    assert program.wait(60) == 0
+    press("selecting a target with logs", b"\x1b[5~d", b"Delete")
+    press("deleting it", b"y", b"deleted")
+    press("undoing that", b"u", b"logs.")
+    with open("plan.json", "a") as file:
+        file.write("\n")
+
+    press("weighing a changed file", b"dy", b"Overwriting")
+    press("reading it", b"read\r", b"file.")
+    finish()
 finally:
     program.kill()
 
@@ -150,3 +167,40 @@ for before, after in zip(planned, planned[1:]):
     a, b = before["cell"]["row"], after["cell"]["row"]
     gap = 300 if a["target"] != b["target"] else 60 if a["filter"] != b["filter"] else 2
     assert after["span"]["start"] - before["span"]["end"] >= gap and after["pause"] >= 2, (before, after)
+
+# It's 2 in the morning at this site, and each exposure since 10 is a booking of its own.
+now = int(time.time())
+longitude = ((2 * 3600 - now) / 240 + 180) % 360 - 180
+night = datetime.datetime.fromtimestamp(now + longitude * 240 - 12 * 3600, datetime.timezone.utc).date()
+cell = {"row": {"target": 1, "filter": "hydrogen"}, "night": night.isoformat()}
+with open("dew.json", "w") as file:
+    json.dump({
+        "site": {"place": {"latitude": 10, "longitude": longitude}},
+        "gear": {"pause": 2},
+        "targets": [{
+            "id": 1,
+            "name": "Pole",
+            "coordinates": {"right_ascension": 1, "declination": 89.9},
+            "goals": [{"filter": "hydrogen", "wanted": 3600, "exposure": 1}],
+        }],
+        "schedule": {"bookings": [
+            {"cell": cell, "status": "assigned", "exposure": 1, "pause": 2, "span": {"start": at, "end": at + 1}}
+            for at in range(now - 4 * 3600, now, 3)
+        ]},
+    }, file)
+
+keyboard, program = start("dew.json")
+try:
+    press("starting after dew", b"", b"quit")
+    press("logging 10 of 4,800", b"\x1b[B\r10\r\r\r", b"4790")
+    press("putting back what was missed", b"l120\r", b"minutes.")
+    finish()
+finally:
+    program.kill()
+
+with open("dew.json") as file:
+    made_up = [each for each in json.load(file)["schedule"]["bookings"] if each["status"] == "assigned"]
+
+# Those of the last two hours are left, less any that would have ended while this ran.
+starts = sorted(each["span"]["start"] for each in made_up)
+assert starts == list(range(starts[0], now + 2 * 3600, 3)) and now <= starts[0] <= time.time() + 3

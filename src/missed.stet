@@ -7,14 +7,38 @@ type Missed = Booking where not it.status.is_logged
 // The cell's latest planned exposures that are over, as many whole ones as the outcome falls short
 // of the offer.
 fn Plan.left_out(self, cell: Cell, outcome: Outcome, now: Instant) -> List<Missed> {
+  claim every run in result {
+    run.cell == cell
+      and run.span.end <= now
+      and any each in @schedule.bookings { run.is_part_of(each) }
+  }
+
+  // With what she logged, they never come to more than was offered.
+  claim result.is_empty()
+    or schedule.seconds_booked(result) + outcome.taken_seconds()
+      <= @offer(cell, now).taken_seconds()
+
   offer = @offer(cell, now)
   var shortfall = offer.taken_seconds() - outcome.taken_seconds(), missed = List<Missed>()
   for booking in reverse @bookings_in(cell) {
+    invariant every run in missed {
+      run.cell == cell
+        and run.span.end <= now
+        and any each in @schedule.bookings { run.is_part_of(each) }
+    }
+
+    invariant shortfall
+      == offer.taken_seconds() - outcome.taken_seconds() - schedule.seconds_booked(missed)
+    invariant missed.is_empty() or shortfall >= 0
+
+    prove @schedule.bookings.has(booking) and booking.cell == cell
     if booking.status.is_logged { continue }
 
     due = booking.taken(now) else continue
-    (earlier, latest) = due.cut(due.count() - shortfall / due.exposure)
+    (earlier, latest) = due.cut_last(shortfall)
     if latest is some(run) {
+      prove run.is_part_of(booking) and run.span.end <= now
+      prove run.exposed() <= shortfall
       missed.push(run)
       shortfall -= run.seconds()
     }
@@ -31,13 +55,18 @@ pub fn Plan.count_missed(self, test: fn(Cell) -> Bool) -> Int {
 
 // The night's missed exposures that wouldn't be over if they were put back, at their old times.
 pub fn Plan.to_make_up(self, night: Night, minutes: MinutesLate, now: Instant) -> List<Booking> {
-  claim every run in result {
-    run.cell.night == night and any each in @missed { run.is_part_of(each) }
+  claim every run in result { run.cell.night == night and not run.status.is_logged }
+
+  claim every kind: Kind {
+    every time: Int {
+      if starts_one(result, kind, time) { starts_one(@missed, kind, time) }
+    }
   }
 
   var runs = List<Booking>()
   for each in @missed {
     if each.cell.night == night and each.unfinished(now - minutes * 60) is some(run) {
+      proof schedule.parts_start_alike(run, each)
       runs.push(run)
     }
   }
@@ -48,13 +77,32 @@ pub fn Plan.to_make_up(self, night: Night, minutes: MinutesLate, now: Instant) -
 // Both lists, earliest first. A run with no pauses that a log cut in two is made whole, or it would
 // be two lines of the timetable.
 fn rejoined(missed: [Booking], planned: [Booking]) -> List<Booking> {
+  claim every run in result {
+    any each in missed + planned { each.kind() == run.kind() }
+  }
+
+  claim every kind: Kind {
+    every time: Int {
+      if starts_one(result, kind, time) {
+        starts_one(missed, kind, time) or starts_one(planned, kind, time)
+      }
+    }
+  }
+
   var runs = copy planned
   for run in missed {
+    invariant every kind: Kind {
+      every time: Int {
+        if starts_one(runs, kind, time) {
+          starts_one(missed, kind, time) or starts_one(planned, kind, time)
+        }
+      }
+    }
+
     if run.pause == 0
-        and runs.find_where(
-          rest => rest.kind() == run.kind() and rest.pause == 0 and rest.span.start == run.span.end
-        ) is some(at) {
-      runs[at] = Booking { ..run, span: Span { start: run.span.start, end: runs[at].span.end } }
+        and runs.find_where(rest => rest.span.start == run.span.end) is some(at)
+        and run.joined_to(runs[at]) is some(whole) {
+      runs[at] = whole
     } else {
       runs.push(run)
     }

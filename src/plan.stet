@@ -10,6 +10,7 @@ import ./nights { Night, NightSky, Site }
 import ./packing { Batch, Packing, seconds_wanted }
 import ./schedule {
   Booking, Cell, Kind, Outcome, Row, Schedule, Status, TargetId, is_taking, logs_end_by, seconds_in,
+  starts_one,
 }
 import ./sky { Coordinates }
 import ./spans { Delay, Exposure, Instant, Span }
@@ -485,6 +486,26 @@ pub fn Plan.log(
   claim if logs_end_by(old @schedule.bookings, now) { logs_end_by(@schedule.bookings, now) }
   claim if (old self).can_take_all_planned() { @can_take_all_planned() }
 
+  // Nothing that was due is still planned for the cell, so it can't be offered again.
+  claim if succeeds {
+    every each in @schedule.bookings {
+      if each.cell == Cell { row, night: night_sky.night } and not each.status.is_logged {
+        each.span.start + each.exposure > min(asked else now, now)
+      }
+    }
+  }
+
+  // What she misses was planned for this cell and was due.
+  claim if succeeds {
+    every each in @missed {
+      if each.cell == Cell { row, night: night_sky.night } {
+        each.span.end <= now and any earlier in old @schedule.bookings { each.is_part_of(earlier) }
+      } else {
+        (old @missed).has(each)
+      }
+    }
+  }
+
   if now < night_sky.window.start { fail LogError.night_to_come }
 
   cell = Cell { row, night: night_sky.night }
@@ -517,6 +538,11 @@ pub fn Plan.log(
   spec entered = draft.bookings
   for booking in earlier {
     invariant schedule.has_same_logs(draft.bookings, entered)
+    invariant every each in draft.bookings {
+      if each.cell == cell and not each.status.is_logged {
+        each.span.start + each.exposure > counted
+      }
+    }
 
     if not booking.status.is_logged and booking.unfinished(counted) is some(rest) {
       draft.restore(rest)

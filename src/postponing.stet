@@ -23,9 +23,14 @@ pub fn Plan.postpone(edit self, night: Night, minutes: MinutesLate, now: Instant
 
   // Each of its planned exposures is one that it had, or that she missed, just these minutes
   // sooner.
-  claim every each in @schedule.bookings {
-    if each.cell.night == night and not each.status.is_logged {
-      any earlier in old @schedule.bookings + old @missed { each.follows(earlier, minutes * 60) }
+  claim every kind: Kind {
+    every time: Int {
+      if kind.cell.night == night
+          and not kind.status.is_logged
+          and starts_one(@schedule.bookings, kind, time) {
+        starts_one(old @schedule.bookings, kind, time - minutes * 60)
+          or starts_one(old @missed, kind, time - minutes * 60)
+      }
     }
   }
 
@@ -34,8 +39,17 @@ pub fn Plan.postpone(edit self, night: Night, minutes: MinutesLate, now: Instant
   planned = rejoined(@to_make_up(night, minutes, now), released)
   @forget_missed(cell => cell.night == night)
   proof dropping_stays_spaced(self, old self)
-  prove every each in planned {
+  prove every each in released {
     (old @schedule.bookings).has(each) and each.cell.night == night and not each.status.is_logged
+  }
+
+  prove every each in planned { each.cell.night == night and not each.status.is_logged }
+  prove every kind: Kind {
+    every time: Int {
+      if starts_one(planned, kind, time) {
+        starts_one(old @schedule.bookings, kind, time) or starts_one(old @missed, kind, time)
+      }
+    }
   }
 
   spec cleared = self

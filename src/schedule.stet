@@ -174,10 +174,35 @@ pub fn Booking.cut(self, count: Int) -> (Booking?, Booking?) {
   )
 }
 
+// Like `cut`, where the second part has as many whole exposures as these seconds cover.
+pub fn Booking.cut_last(self, seconds: Int) -> (Booking?, Booking?) {
+  claim if result.1 is some(part) { part.is_part_of(self) and part.exposed() <= seconds }
+  claim if result.0 is not none { (result.1?.exposed() else 0) + @exposure > seconds }
+
+  prove @seconds() == @count() * @exposure
+  @cut(@count() - seconds / @exposure)
+}
+
 pub fn Booking.later_by(self, seconds: Size) -> Booking {
   claim result.follows(self, seconds) by { shift_follows(result, self, seconds) }
 
   Booking { ..self, span: Span { start: @span.start + seconds, end: @span.end + seconds } }
+}
+
+// The two as one run, if they have no pauses and `rest` goes straight on from this one.
+pub fn Booking.joined_to(self, rest: Booking) -> Booking? {
+  claim if result is some(whole) {
+    whole.kind() == @kind() and rest.kind() == @kind() and every time: Int {
+      if whole.starts_one_at(time) { @starts_one_at(time) or rest.starts_one_at(time) }
+    }
+  }
+
+  if @span.end != rest.span.start or @pause > 0 or rest.pause > 0 or @kind() != rest.kind() {
+    return none
+  }
+
+  proof strides_keep_phase(@span.start, @count(), @stride())
+  Booking { ..self, span: Span { start: @span.start, end: rest.span.end } }
 }
 
 // The same exposures, in runs whose pause is at least this long. If its own is shorter, each is a
@@ -364,6 +389,11 @@ pub spec fn seconds_in(bookings: [Booking], kind: Kind) -> Int {
 // An exposure of this kind is under way in this second.
 pub spec fn is_taking(bookings: [Booking], kind: Kind, time: Int) -> Bool {
   any each in bookings { each.kind() == kind and each.span.has(time) }
+}
+
+// An exposure of this kind starts in this second.
+pub spec fn starts_one(bookings: [Booking], kind: Kind, time: Int) -> Bool {
+  any each in bookings { each.kind() == kind and each.starts_one_at(time) }
 }
 
 // All that's logged for the cell has ended by `now`.

@@ -114,9 +114,7 @@ proof fn only_one_night_changes(
   require cleared.schedule.bookings == before.schedule.bookings.filter(
     each => not (each.cell.night == night and not each.status.is_logged)
   )
-  require every each in planned {
-    before.schedule.bookings.has(each) and each.cell.night == night and not each.status.is_logged
-  }
+  require every each in planned { each.cell.night == night and not each.status.is_logged }
 
   claim after.schedule.bookings.filter(each => each.cell.night != night)
     == before.schedule.bookings.filter(each => each.cell.night != night)
@@ -125,9 +123,13 @@ proof fn only_one_night_changes(
       == schedule.good_seconds(before.schedule.bookings, row)
   }
 
-  claim every each in after.schedule.bookings {
-    if each.cell.night == night and not each.status.is_logged {
-      any earlier in before.schedule.bookings { each.follows(earlier, seconds) }
+  claim every kind: Kind {
+    every time: Int {
+      if kind.cell.night == night
+          and not kind.status.is_logged
+          and starts_one(after.schedule.bookings, kind, time) {
+        starts_one(planned, kind, time - seconds)
+      }
     }
   }
 
@@ -136,6 +138,7 @@ proof fn only_one_night_changes(
   prove every each in added { each.cell.night == night and not each.status.is_logged }
   prove added.filter(each => each.cell.night != night).is_empty()
   other_nights_outlast(before.schedule.bookings, night)
+  schedule.followers_start_later(added, planned, seconds)
 }
 
 proof fn other_nights_outlast(bookings: [Booking], night: Night) {

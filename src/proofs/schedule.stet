@@ -161,3 +161,23 @@ pub proof fn delays_add_up(last: Booking, middle: Booking, first: Booking, secon
     last.follows(first, seconds)
   }
 }
+
+pub proof fn parts_start_alike(part: Booking, whole: Booking) {
+  require part.is_part_of(whole)
+
+  claim every time: Int {
+    if part.starts_one_at(time) { whole.starts_one_at(time) }
+  }
+}
+
+pub proof fn followers_start_later(later: [Booking], earlier: [Booking], seconds: Int) {
+  require every each in later {
+    any run in earlier { each.follows(run, seconds) }
+  }
+
+  claim every kind: Kind {
+    every time: Int {
+      if starts_one(later, kind, time) { starts_one(earlier, kind, time - seconds) }
+    }
+  }
+}

@@ -1,9 +1,10 @@
 # Notes
 
 ## Open questions
-- Putting a night back drops what's no longer usable, but what about an exposure that lands on a log, on
-  its target's flip, or too close to another? Rules 3 and 12 win, and rule 15 lets it go nowhere else, so
-  it's dropped too, and counted in what was lost.
+- Is a key that finds no room refused, or carried out? Space, `+` and `p` are taken to be carried out, so
+  they're steps for undo and forget missed exposures. That way, `u` after one of them can't reach a log.
+- REVIEWS.md has other questions, and small bugs, that the owner has left as they are. README.md gives
+  their limits.
 
 ## Rules that must always hold
 1. Time counts only while the sky is dark and the target clears my own horizon.
@@ -30,6 +31,7 @@
     minutes that I gave.
 
 ## Other rules
+- Rule 1 is kept minute by minute, so what hides a target for less than a minute can be missed.
 - A night runs from noon to noon by the Sun, so "tonight" is last night until about midday.
 - A target leaves the evening sky on the last night that it clears her horizon between dusk and solar
   midnight, before at least 30 nights on which it doesn't.
@@ -42,13 +44,14 @@
 - A filter's cell allows for pauses and the flip, and the forecast for all four times. A target's own
   line and its season allow for none.
 - A change of gear moves each planned exposure that hasn't begun later, as far as it has to, and drops it
-  if it would end after its line of the timetable did. Gear that's edited in the file does the same. It
-  moves an exposure away from a log only if that gap grew.
+  if it would end after its line of the timetable did. It moves an exposure away from a log only if that
+  gap grew. Gear that's edited in the file does the same, but never moves an exposure away from a log.
 - A night that isn't over can be put back by 1 to 720 whole minutes. That moves all its planned exposures,
   even those whose time has come, and drops those that leave usable time. The delay isn't remembered.
-- The flip and the gaps drop an exposure that's put back only as rule 12 needs, so not one whose new time
-  has come. Of two that are too close, the later goes, unless it's another night's. One that's merely near
-  a log stays, but one in a log's pauses doesn't.
+- An exposure that's put back onto a log, onto its flip or too close to another is dropped, and counted as
+  lost. The flip and the gaps drop it only as rule 12 needs, so not if its new time has come. Of two that
+  are too close, the later goes, unless it's another night's. One that's merely near a log stays, but one
+  in a log's pauses doesn't.
 - Missed exposures are counted back from the latest, and stop at the first that the shortfall doesn't
   cover. Spoiled exposures count as time logged, and the offer is the one that the form opened with.
 - Missed exposures keep their length, and outlast clouds, new gear and other cells' logs. `P` forgets them
@@ -64,14 +67,15 @@
 - What she assigns takes free time first, and then pushes aside the suggestions that are in its way or
   too close.
 - Planning replaces the suggestions for its own nights. What she has assigned, and what's suggested for
-  earlier nights, counts toward a goal, unless the night is past and wasn't logged.
+  earlier nights, counts toward a goal. A night that wasn't logged stops counting at the next noon, and
+  not at dawn, so until then it can cost a picture the first pick that rule 5 gives it.
 - Planning gives back all the later suggestions that aren't needed, even if it suggested nothing itself.
   Nothing else gives them back, and Space counts them toward a goal.
 - Of two pictures that leave together, the one that's nearer to done goes first. Within a picture, the
   filters that need the darkest sky go first, and then the one that's furthest behind.
 - The forecast supposes that every night is clear, and that this picture has the first pick of each.
-- A log replaces the cell's earlier log, and has one exposure length. Tonight and earlier nights can be
-  logged, whether or not they were planned.
+- A log replaces the cell's earlier log without asking, whatever its length, and has one exposure length.
+  Tonight and earlier nights can be logged, whether or not they were planned.
 - The cell's exposures that weren't over when the log form opened stay planned, unless a log takes some
   of their time. One that's under way can't be logged until it's over, and never blocks a log.
 - If an edited file gives a cell logs of two exposure lengths, a cloud treats each as a log of its own.
@@ -85,16 +89,18 @@
   progress, but counts toward the next offer, unless a cloud or another log takes that time.
 - A log is refused, saying how many fit, if its exposures don't fit in the dark time so far when the
   target was in view, beside the night's other logs. Good ones also have to avoid clouds. Moonlight is
-  no bar, since she has seen the result.
+  no bar, since she has seen the result. It goes by today's horizon, and by the one packing rule, so a
+  true log can be refused.
 - A log needs no gaps and ignores the flip. It's shown at its cell's planned times if those can hold it,
   and otherwise with no pauses, as it is if it has several lengths. It isn't spread through another
   cell's pauses.
 - A log or a cloud never drops a planned exposure for merely being near it.
 - A plan never blocks a log. Other logs move aside if that spares planned exposures. The number that a
-  log says it dropped leaves out its own cell's, which it replaces.
+  log says it dropped leaves out its own cell's, which it replaces or calls missed.
 - A cloud drops the planned exposures that it touches, and those that logs then move onto. Exposures
   that are already spoiled can be the ones under it, so it doesn't cost her twice. Removing the cloud
-  brings back nothing that it dropped or spoiled.
+  brings back nothing that it dropped or spoiled. Good exposures that are already logged move out of its
+  way if they can, even if they were really taken under it.
 - If a cloud leaves too little room for several logs, those that were shown under it lose exposures,
   and the one that was shown first has the first pick of the room.
 - A change to the site, the horizon or a target drops the planned exposures that no longer fit, or
@@ -103,9 +109,9 @@
 - While the Moon is up, a target has to be as far from it as README.md says. A Moon that's behind a
   tree still counts as up.
 - Deleting a target or a filter deletes its logs, after asking.
-- Undo goes back 100 steps, within a run, and not past the first site. Space, `+` and `p` are steps even
-  if they find no room. They're refused, and so aren't, on a night that's over, on a line that they don't
-  suit, and when Space finds that nothing is needed.
+- Undo goes back 100 steps, within a run, and not past the first site or a reading of the file. Space, `+`,
+  `-` and `p` are refused on a night that's over, unless Space unassigns something. So are `+` and `-` on a
+  target's own line, and Space if nothing is needed.
 - A log's counts differ if it has more or fewer good or spoiled exposures of some length. Its times don't
   matter.
 - A goal is at most 10,000 hours, and an exposure is 1 to 86,400 whole seconds.

@@ -3,7 +3,7 @@
 ## Open questions
 - Is a key that finds no room refused, or carried out? Space, `+` and `p` are taken to be carried out, so
   they're steps for undo and forget missed exposures. That way, `u` after one of them can't reach a log.
-- REVIEWS.md has other questions, and small bugs, that the owner has left as they are. README.md gives
+- REVIEWS.md has other questions and bugs, which the owner has left as they are. README.md gives
   their limits.
 
 ## Rules that must always hold

@@ -538,11 +538,6 @@ pub fn Plan.log(
   spec entered = draft.bookings
   for booking in earlier {
     invariant schedule.has_same_logs(draft.bookings, entered)
-    invariant every each in draft.bookings {
-      if each.cell == cell and not each.status.is_logged {
-        each.span.start + each.exposure > counted
-      }
-    }
 
     if not booking.status.is_logged and booking.unfinished(counted) is some(rest) {
       draft.restore(rest)

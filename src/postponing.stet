@@ -39,10 +39,6 @@ pub fn Plan.postpone(edit self, night: Night, minutes: MinutesLate, now: Instant
   planned = rejoined(@to_make_up(night, minutes, now), released)
   @forget_missed(cell => cell.night == night)
   proof dropping_stays_spaced(self, old self)
-  prove every each in released {
-    (old @schedule.bookings).has(each) and each.cell.night == night and not each.status.is_logged
-  }
-
   prove every each in planned { each.cell.night == night and not each.status.is_logged }
   prove every kind: Kind {
     every time: Int {

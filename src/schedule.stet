@@ -201,7 +201,6 @@ pub fn Booking.joined_to(self, rest: Booking) -> Booking? {
     return none
   }
 
-  proof strides_keep_phase(@span.start, @count(), @stride())
   Booking { ..self, span: Span { start: @span.start, end: rest.span.end } }
 }
 

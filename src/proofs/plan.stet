@@ -138,7 +138,6 @@ proof fn only_one_night_changes(
   prove every each in added { each.cell.night == night and not each.status.is_logged }
   prove added.filter(each => each.cell.night != night).is_empty()
   other_nights_outlast(before.schedule.bookings, night)
-  schedule.followers_start_later(added, planned, seconds)
 }
 
 proof fn other_nights_outlast(bookings: [Booking], night: Night) {

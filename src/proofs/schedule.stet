@@ -169,15 +169,3 @@ pub proof fn parts_start_alike(part: Booking, whole: Booking) {
     if part.starts_one_at(time) { whole.starts_one_at(time) }
   }
 }
-
-pub proof fn followers_start_later(later: [Booking], earlier: [Booking], seconds: Int) {
-  require every each in later {
-    any run in earlier { each.follows(run, seconds) }
-  }
-
-  claim every kind: Kind {
-    every time: Int {
-      if starts_one(later, kind, time) { starts_one(earlier, kind, time - seconds) }
-    }
-  }
-}

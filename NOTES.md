@@ -86,7 +86,8 @@
 - A saved log that reaches into the future keeps its counts until she corrects it.
 - The log form offers what's logged, and the planned exposures that are over. If those have several
   lengths, it offers their time in exposures of the shortest. What an accepted offer rounds off isn't
-  progress, but counts toward the next offer, unless a cloud or another log takes that time.
+  progress, but counts toward the next offer, unless a cloud or another log takes that time. Her gear's
+  gaps are kept after it, as after a log.
 - A log is refused, saying how many fit, if its exposures don't fit in the dark time so far when the
   target was in view, beside the night's other logs. Good ones also have to avoid clouds. Moonlight is
   no bar, since she has seen the result. It goes by today's horizon, and by the one packing rule, so a

@@ -1,6 +1,6 @@
 // Plays out a night with drawn gear, and compares each change with a slow model that knows only
 // single exposures and the ticket's words.
-import json
+import json { Json }
 import random { Rng }
 import zone { Zone }
 import ./forms
@@ -30,6 +30,16 @@ fn shots(current: Plan) -> List<Shot> {
   }
 
   found
+}
+
+data Leftover { cell: Cell, span: Span }
+data Saved is Json { leftovers: List<Leftover> }
+
+// Time that an accepted offer rounded off. It was taken too, so it's owed the gaps that a log is.
+fn rounded_off(current: Plan) -> List<Shot> {
+  json.decode<Saved>(json.encode(current)).leftovers.map(each => {
+    Shot { row: each.cell.row, status: :good, start: each.span.start, end: each.span.end }
+  })
 }
 
 fn Shot.is_to_begin(self, now: Int) -> Bool { not @status.is_logged and @start >= now }
@@ -89,7 +99,7 @@ fn Room.fill(self, edit booked: List<Shot>, first: Shot, wanted: Int, end: Int) 
 }
 
 fn model_adjust(before: Plan, night_sky: NightSky, row: Row, change: Int, now: Int) -> List<Shot> {
-  all = shots(before)
+  all = rounded_off(before) + shots(before)
   var booked = all.filter(each => not (each.row == row and each.is_to_begin(now)))
   wanted = max(all.size - booked.size + change, 0)
   first = Shot { row, status: :assigned, start: now, end: now + before.goal(row).exposure }
@@ -100,14 +110,16 @@ fn model_adjust(before: Plan, night_sky: NightSky, row: Row, change: Int, now: I
   booked.retain(each => not suggested.has(each))
   had = booked.size
   _ = open.fill(edit booked, first, lacking, morning)
-  booked + suggested.filter(each => not booked[had..].any(new => each.is_near(new, before.gear)))
+  kept = suggested.filter(each => not booked[had..].any(new => each.is_near(new, before.gear)))
+  booked.split_off(rounded_off(before).size) + kept
 }
 
 fn model_gear(before: Plan, after: Plan, night_sky: NightSky, now: Int) -> List<Shot> {
   (all, lines) = (shots(before), before.stints(_ => true))
+  taken_too = rounded_off(before)
   var booked = all.filter(each => not each.is_to_begin(now))
   for shot in all.filter(each => each.is_to_begin(now)) {
-    others = booked.filter(each => {
+    others = (booked + taken_too).filter(each => {
       not each.status.is_logged
         or gap(after.gear, each.row, shot.row) > gap(before.gear, each.row, shot.row)
     })
@@ -273,7 +285,8 @@ fn change(
       for each in rows.filter(it => current.unplanned(it, now) > 0) {
         end = now + current.goal(each).exposure
         another = Shot { row: each, status: :suggested, start: now, end }
-        expect room(current, night_sky, each).earliest(another, shots(current)) is none
+        booked = shots(current) + rounded_off(current)
+        expect room(current, night_sky, each).earliest(another, booked) is none
       }
     }
     6 => {
@@ -370,8 +383,7 @@ fn log_short(edit current: Plan, edit missed: List<Shot>, row: Row, now: Int, ed
   expect current.schedule.progress(row) == again.good * exposure
 }
 
-test "what she misses is put back with the rest, or she's told that it's lost" (seed: Int) {
-  set_time_limit(120s)
+fn play_with_stops(seed: Int) {
   var rng = random.new(seed)
   night_sky = sky_after(0)
   var current = draw_garden(edit rng), now = at(18, 0), missed = List<Shot>()
@@ -389,6 +401,13 @@ test "what she misses is put back with the rest, or she's told that it's lost" (
     expect_spaced(current, night_sky, now)
   }
 }
+
+test "what she misses is put back with the rest, or she's told that it's lost" (seed: Int) {
+  set_time_limit(120s)
+  play_with_stops(seed)
+}
+
+test "slower gear keeps its gap after time that a log rounded off" { play_with_stops(119_999_999) }
 
 fn accept_offer(edit current: Plan, row: Row, now: Int) {
   form = forms.log(current, Cell { row, night: tonight }, "", now)

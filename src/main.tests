@@ -319,8 +319,8 @@ test "Ctrl-C at that dialog leaves the file alone, and prints her plan" with sce
 }
 
 fn expect_stakes(program: HostProcess, by_reading: Str, by_overwriting: Str) {
-  expect becomes_true(10s, () => screen(program).contains("Reading it again loses {by_reading}."))
-  expect screen(program).contains("Overwriting it loses {by_overwriting}.")
+  lines = ["Reading it again loses {by_reading}.", "Overwriting it loses {by_overwriting}."]
+  expect becomes_true(10s, () => lines.all(line => screen(program).contains(line)))
 }
 
 fn good_counts(path: Str) -> List<Int> {

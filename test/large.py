@@ -127,7 +127,7 @@ try:
     press("putting it back as far as it goes", b"720\r", b"lost")
     press("selecting a target with logs", b"\x1b[5~d", b"Delete")
     press("deleting it", b"y", b"deleted")
-    press("undoing that", b"u", b"logs.")
+    press("undoing that", b"u", b"Undone")
     with open("plan.json", "a") as file:
         file.write("\n")
 

@@ -1,16 +1,13 @@
 # Notes
 
 ## Open questions
-- Is a key that finds no room refused, or carried out? Space, `+` and `p` are taken to be carried out, so
-  they're steps for undo and forget missed exposures. That way, `u` after one of them can't reach a log.
-- REVIEWS.md has other questions and bugs, which the owner has left as they are. README.md gives
-  their limits.
+There are none.
 
 ## Rules that must always hold
 1. Time counts only while the sky is dark and the target clears my own horizon.
 2. Only whole exposures that fit inside a usable period are counted.
 3. My telescope is never assigned two targets at once.
-4. A spoiled exposure never counts as progress, and nor does one that I've only planned.
+4. A spoiled exposure never counts as progress, and nor does one that I've only planned or have missed.
 5. A picture whose target leaves the evening sky sooner gets the first pick of a night, whatever has
    been suggested for later nights.
 6. What I've logged is never lost behind my back, whether by undo or by a changed file.
@@ -24,11 +21,9 @@
 12. Whatever I change, no planned exposure that's still to begin follows another planned one sooner than
     my gear allows, or overlaps its target's flip.
 13. My gear never changes a log or my progress, and is never the reason that a log is refused.
-14. Putting a night back never changes a log, my progress or another night.
-15. Putting a night back never adds an exposure that wasn't planned or missed, and each one that it keeps
-    is later by exactly the minutes that I gave.
-16. A missed exposure is never progress. It's offered again only if `l` has moved it, by exactly the
-    minutes that I gave.
+14. Putting a night back never changes a log, my progress or another night. It adds no exposure that wasn't
+    planned or missed, and each one that it keeps is later by exactly the minutes that I gave. Nothing else
+    brings a missed exposure back to be offered.
 
 ## Other rules
 - Rule 1 is kept minute by minute, so what hides a target for less than a minute can be missed.
@@ -113,6 +108,8 @@
 - Undo goes back 100 steps, within a run, and not past the first site or a reading of the file. Space, `+`,
   `-` and `p` are refused on a night that's over, unless Space unassigns something. So are `+` and `-` on a
   target's own line, and Space if nothing is needed.
+- Space, `+` or `p` that finds no room is still carried out, so it's a step for undo and forgets the night's
+  missed exposures.
 - A log's counts differ if it has more or fewer good or spoiled exposures of some length. Its times don't
   matter.
 - A goal is at most 10,000 hours, and an exposure is 1 to 86,400 whole seconds.

@@ -457,3 +457,23 @@ test "the same counts for two different new targets are two different logs" with
     expect_stakes(second, "1 log", "1 log")
   })
 }
+
+test "if the changed file has gone when she answers, either word saves her plan" with scenarios {
+  word = each("read", "overwrite")
+  with_two_messiers("garden.json", () => {
+    program = open_garden()
+    before = read_file("garden.json") else panic("there's no file")
+    write_file("garden.json", before.replace("M81", "Bode"))
+    press(program, down + left + "\r24\r\r\r", "changed elsewhere")
+    expect_stakes(program, "1 log", "no log")
+
+    scenarios.main_host().edit_disk(disk => {
+      disk.files.retain((name, _) => not name.ends_with("garden.json"))
+    })
+
+    expect read_file("garden.json") is none
+    program.type_text("{word}\r")
+    expect becomes_true(1s, () => not is_asking(program))
+    expect good_counts("garden.json") == [24] and saved("garden.json").target(2).name == "M81"
+  })
+}

@@ -1283,3 +1283,89 @@ test "with no gear, what she missed and the rest of its line are one line again"
   expect screen.sheet()
     == ["18:14–18:39 M42 R 5 × 300s ✓ good", "19:16–22:51 M42 R 43 × 300s ● assigned"]
 }
+
+test "a new exposure length says what no longer fits, and = adds time as + does" {
+  var screen = two_messiers(one_on_the_9th)
+  _ = screen.press_on(m42, " e\r420\r")
+  expect screen.state.notice == "0:02 of what you had planned no longer fits, and is unassigned."
+  expect screen.runs() == ["18:14:00-22:12:00 34 M42 R assigned"]
+
+  _ = screen.press("=")
+  expect screen.state.notice == "M42 R has 4:12 on Sat 9 Jan."
+  expect screen.runs() == ["18:14:00-22:26:00 36 M42 R assigned"]
+}
+
+test "a target's new position says what no longer fits" {
+  var screen = two_messiers(one_on_the_9th)
+  _ = screen.press_on(m42, " " + up + "e\r\r-30\r")
+  expect screen.state.notice == "1:15 of what you had planned no longer fits, and is unassigned."
+  expect screen.runs() == ["19:29:00-22:14:00 33 M42 R assigned"]
+}
+
+test "with no gear, a run that's changed under way is two lines, until gear makes them one" {
+  var screen = under_way()
+  _ = screen.press("+")
+  expect screen.sheet()
+    == ["18:14–19:19 M42 R 13 × 300s ● assigned", "19:19–22:29 M42 R 38 × 300s ● assigned"]
+
+  _ = screen.press(my_gear)
+  expect screen.state.notice == "Your gear is set. 0:15 was lost from what you had planned."
+  expect screen.sheet() == ["18:14:00–22:25:40 M42 R 48 × 300s ● assigned"]
+}
+
+test "a line that's deleted and added again has nothing missed, until both are undone" {
+  var screen = after_dew()
+  _ = screen.press("dy")
+  screen.state.select(
+    screen.state.outlook.lines.find_where(line => line.target == m42.target) else panic("no M42")
+  )
+  _ = screen.press("fR\r4\r\rl")
+  expect screen.state.plan.goal(m42).wanted == 4 * 3600
+  expect screen.state.notice == "Nothing is planned for that night."
+
+  _ = screen.press("uu")
+  expect screen.state.notice == "Undone. That changed the log of M42 R on Sat 9 Jan."
+  _ = screen.press("l36\r")
+  expect screen.sheet() == [the_five, "19:16:40–23:05:40 M42 R 43 × 300s ● assigned"]
+}
+
+// She has logged 24 of M42 on the night of the 8th, which is still selected.
+fn logged_last_night() -> Screen {
+  var screen = two_messiers(one_on_the_9th)
+  expect screen.press_on(m42, left + "\r24\r\r\r").contains("Logged 24 good")
+  screen
+}
+
+test "Space that finds no room is a step for undo" {
+  var screen = logged_last_night()
+  _ = screen.press_after(42, " ")  // The Moon is full on 20 February.
+  expect screen.state.notice == "M42 R has no usable time on this night."
+
+  _ = screen.press("u")
+  expect screen.state.notice == "Undone."
+  expect screen.counts(m42) == "24 good, 0 spoiled, 0 planned, 2:00 to go"
+  _ = screen.press("u")
+  expect screen.state.notice == "Undone. That removed the log of M42 R on Fri 8 Jan."
+}
+
+test "undo goes back 100 steps, and no further" {
+  var screen = logged_last_night()
+  _ = screen.press("C".repeat(100) + "u".repeat(100))
+  expect screen.state.notice == "Undone."
+
+  _ = screen.press("u")
+  expect screen.state.notice == "There's nothing to undo."
+  expect screen.counts(m42) == "24 good, 0 spoiled, 0 planned, 2:00 to go"
+}
+
+test "a planned night is logged the next morning, with its clouds first" {
+  var screen = two_messiers(one_on_the_9th)
+  _ = screen.press("p")
+  screen.state.set_time(garden.at(7, 0))
+  _ = screen.press("c19:00\r20:00\r")
+  expect screen.state.notice == "Clouds logged: 13 planned exposures dropped."
+  _ = screen.press_on(m42, "\r\r\r\r")
+  expect screen.state.notice == "Logged 35 good and 0 spoiled. 1:05 to go."
+  _ = screen.press_on(m81, "\r\r\r\r")
+  expect screen.state.notice == "Logged 93 good and 0 spoiled. 12:15 to go."
+}

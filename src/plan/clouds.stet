@@ -35,7 +35,7 @@ pub fn Plan.add_cloud(edit self, cloud: Span, now: Instant) {
   clouded = @schedule.select(booking => booking.span.overlaps(cloud))
   @clouds = spans.without(@clouds, [cloud]) + [cloud]
   @trim_planned()
-  @remember(clouded)
+  @keep_former_plans(clouded)
   proof schedule.same_logs(@schedule.bookings, old @schedule.bookings)
 
   // Spoiling them in place always works, so no exposure is lost if the night can't be rearranged.
@@ -108,11 +108,11 @@ fn Plan.rescue(edit self, kind: Kind, wanted: Size, now: Instant) -> Bool {
   earlier = draft.release_log(kind)
   night_sky = NightSky(@site, kind.cell.night)
   slots = @slots(kind.cell, earlier, kind.exposure, now)
-  night = @packing(night_sky, kind.cell, kind.exposure, earlier, slots, draft, now)
-  good = packing.most(kept, wanted, count => night.layout(count, taken - count) is not none)
+  night_packing = @packing(night_sky, kind.cell, kind.exposure, earlier, slots, draft, now)
+  good = packing.most(kept, wanted, count => night_packing.layout(count, taken - count) is not none)
   if good == kept { return false }
 
-  layout = night.layout(good, taken - good) else panic("the search found that it fits")
+  layout = night_packing.layout(good, taken - good) else panic("the search found that it fits")
   prove if logs_end_by(@schedule.bookings, now) {
     every each: Kind {
       every time: Int {

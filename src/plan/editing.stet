@@ -35,10 +35,7 @@ pub fn Plan.remove_target(edit self, id: TargetId) {
   claim @schedule.bookings == (old @schedule.bookings).filter(each => each.cell.row.target != id)
 
   @targets.retain(target => target.id != id)
-  @former_plans.retain(booking => booking.cell.row.target != id)
-  @leftovers.retain(each => each.cell.row.target != id)
-  @forget_missed(cell => cell.row.target == id)
-  _ = @schedule.release(booking => booking.cell.row.target == id)
+  @remove_cells(cell => cell.row.target == id)
 }
 
 // Adds the goal, or replaces the target's goal for that filter. Time that's planned and hasn't
@@ -86,10 +83,15 @@ pub fn Plan.remove_goal(edit self, row: Row) {
   claim @schedule.bookings == (old @schedule.bookings).filter(each => each.cell.row != row)
 
   @targets[@position(row.target)].goals.retain(goal => goal.filter != row.filter)
-  @former_plans.retain(booking => booking.cell.row != row)
-  @leftovers.retain(each => each.cell.row != row)
-  @forget_missed(cell => cell.row == row)
-  _ = @schedule.release(booking => booking.cell.row == row)
+  @remove_cells(cell => cell.row == row)
+}
+
+// Removes all that these cells have booked, and all that's kept in mind about them.
+fn Plan.remove_cells(edit self, test: fn(Cell) -> Bool) {
+  @former_plans.retain(booking => not test(booking.cell))
+  @leftovers.retain(each => not test(each.cell))
+  @forget_missed(test)
+  _ = @schedule.release(booking => test(booking.cell))
 }
 
 pub fn Plan.set_site(edit self, site: Site, now: Instant) {

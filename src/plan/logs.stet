@@ -78,13 +78,67 @@ pub fn Plan.log(
   if now < night_sky.window.start { fail LogError.night_to_come }
 
   cell = Cell { row, night: night_sky.night }
+  counted = min(asked else now, now)
+  replaced = @bookings_in(cell)
+  logged = @schedule_with_log(night_sky, cell, outcome, counted, now)
+
+  // These two go by what was offered, so they need the schedule as it was.
+  @carry_missed(cell, outcome, counted, is_night_over: night_sky.is_over(now))
+  @carry_leftovers(cell, outcome, counted)
+  @schedule = logged
+  @keep_former_plans(replaced)
+}
+
+// The schedule with this outcome in place of all that the cell had, except for planned exposures
+// that weren't over when hers were `counted`. It fails if the night has no room for the outcome.
+fn Plan.schedule_with_log(
+  self,
+  night_sky: NightSky,
+  cell: Cell,
+  outcome: Outcome,
+  counted: Instant,
+  now: Instant,
+) -> Schedule {
+  proved require cell.night == night_sky.night
+
+  claim if succeeds {
+    schedule.plans_nothing_new(result.bookings, @schedule.bookings)
+  }
+
+  claim if succeeds {
+    every kind: Kind {
+      if kind.status.is_logged {
+        seconds_in(result.bookings, kind)
+          == if kind.cell == cell {
+            outcome.seconds(kind)
+          } else {
+            seconds_in(@schedule.bookings, kind)
+          }
+      }
+    }
+  }
+
+  claim if succeeds {
+    schedule.good_seconds(result.bookings, cell.row)
+      == schedule.good_seconds_elsewhere(@schedule.bookings, cell) + outcome.good * outcome.exposure
+  }
+
+  claim if succeeds { schedule.is_over(result.bookings, cell, now) }
+  claim if succeeds and logs_end_by(@schedule.bookings, now) { logs_end_by(result.bookings, now) }
+  claim if succeeds {
+    every each in result.bookings {
+      if each.cell == cell and not each.status.is_logged {
+        each.span.start + each.exposure > counted
+      }
+    }
+  }
+
   var draft = copy @schedule
   earlier = draft.clear(cell)
-
-  counted = min(asked else now, now)
   slots = @slots(cell, earlier, outcome.exposure, counted)
-  night = @packing(night_sky, cell, outcome.exposure, earlier, slots, draft, now)
-  layout = night.layout(outcome.good, outcome.spoiled) else fail refusal(night, outcome)
+  night_packing = @packing(night_sky, cell, outcome.exposure, earlier, slots, draft, now)
+  layout =
+    night_packing.layout(outcome.good, outcome.spoiled) else fail refusal(night_packing, outcome)
   spec cleared = draft.bookings
   draft.adopt(cell.night, layout)
   prove every kind: Kind {
@@ -113,28 +167,24 @@ pub fn Plan.log(
     }
   }
 
-  @forget_missed(each => each == cell)
-  if not night_sky.is_over(now) { @missed += @left_out(cell, outcome, counted) }
-  @carry_leftovers(cell, outcome, counted)
-  @schedule = draft
-  @remember(earlier)
+  draft
+}
+
+fn refusal(night_packing: Packing, outcome: Outcome) -> LogError {
+  good = packing.most(0, outcome.good, count => night_packing.layout(count, 0) is not none)
+  if good < outcome.good { return :too_many_good(good) }
+
+  spoiled = packing.most(0, outcome.spoiled, count => night_packing.layout(good, count) is not none)
+  :too_many_taken(good + spoiled)
 }
 
 // Keeps in mind the planned ones among these bookings, if some of their time has been freed.
-fn Plan.remember(edit self, bookings: [Booking]) {
+fn Plan.keep_former_plans(edit self, bookings: [Booking]) {
   freed = bookings.filter(each => {
     not each.status.is_logged and @schedule.free([each.span]).any(span => each.is_exposing_in(span))
   })
 
   @former_plans = freed + @former_plans
-}
-
-fn refusal(night: Packing, outcome: Outcome) -> LogError {
-  good = packing.most(0, outcome.good, count => night.layout(count, 0) is not none)
-  if good < outcome.good { return :too_many_good(good) }
-
-  spoiled = packing.most(0, outcome.spoiled, count => night.layout(good, count) is not none)
-  :too_many_taken(good + spoiled)
 }
 
 // Gathers what decides where a night's logs can go, if this cell's takes the place of `earlier`.

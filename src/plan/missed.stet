@@ -4,6 +4,13 @@ part of plan
 
 type Missed = Booking where not it.status.is_logged
 
+// Keeps in mind what this outcome leaves out, in place of what the cell's earlier log did. A night
+// that's over can't be put back, so nothing of it is missed.
+fn Plan.carry_missed(edit self, cell: Cell, outcome: Outcome, now: Instant, is_night_over: Bool) {
+  @forget_missed(each => each == cell)
+  if not is_night_over { @missed += @left_out(cell, outcome, now) }
+}
+
 // The cell's latest planned exposures that are over, as many whole ones as the outcome falls short
 // of the offer.
 fn Plan.left_out(self, cell: Cell, outcome: Outcome, now: Instant) -> List<Missed> {

@@ -230,7 +230,7 @@ fn draw_garden(edit rng: Rng) -> Plan {
 }
 
 // Each exposure that was planned, or was missed and wouldn't be over, is moved or said to be lost.
-fn put_back(
+fn postpone(
   edit current: Plan,
   edit missed: List<Shot>,
   night_sky: NightSky,
@@ -302,7 +302,7 @@ fn change(
       current.change_target(row.target, "Star", moved, now)
       expect shots(current).all(each => shots(before).has(each))
     }
-    9 | 10 => put_back(edit current, edit missed, night_sky, draw_minutes(edit rng), now)
+    9 | 10 => postpone(edit current, edit missed, night_sky, draw_minutes(edit rng), now)
     else => {
       current = json.decode_saved<Plan>(json.encode(current))
       current.trim_planned()
@@ -395,7 +395,7 @@ fn play_with_stops(seed: Int) {
 
     if rng.chance(0.4) { change(edit current, edit missed, night_sky, now, edit rng) }
     if rng.chance(0.6) {
-      put_back(edit current, edit missed, night_sky, 1 + rng.below(60), now)
+      postpone(edit current, edit missed, night_sky, 1 + rng.below(60), now)
     }
 
     expect_spaced(current, night_sky, now)

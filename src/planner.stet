@@ -75,7 +75,7 @@ pub fn suggest(edit current: Plan, first: Night, count: Size, now: Instant) {
     every each in later { current.lets_run(each) }
   }
 
-  current.restore_needed(later, now)
+  current.rebook_needed_with_gaps(later, now)
   proof schedule.adding_keeps(current.schedule.bookings, opened)
 }
 

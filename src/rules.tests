@@ -137,7 +137,7 @@ fn expect_dropped_for_cause(earlier: Plan, current: Plan) {
 }
 
 // Only the night's planned exposures have changed, and each was there just these minutes sooner.
-fn expect_put_back(earlier: Plan, current: Plan, night: Night, minutes: Int) {
+fn expect_postponed(earlier: Plan, current: Plan, night: Night, minutes: Int) {
   expect current.schedule.select(each => each.cell.night != night or each.status.is_logged)
     == earlier.schedule.select(each => each.cell.night != night or each.status.is_logged)
   expect current.clouds == earlier.clouds
@@ -253,7 +253,7 @@ test "the rules hold after any changes" (phase: Phase, steps: List<Step>) {
       :postpone(offset, minutes) => {
         night = nights.after(tonight, phase + offset)
         current.postpone(night, minutes, now)
-        expect_put_back(earlier, current, night, minutes)
+        expect_postponed(earlier, current, night, minutes)
       }
       :wait(hours) => now += hours * 3600 + 7
     }

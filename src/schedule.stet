@@ -246,7 +246,7 @@ pub fn Schedule.release_upcoming(
 
     prove not booking.status.is_logged
     (begun, upcoming) = booking.split(now)
-    if begun is some(part) { @restore(part) }
+    if begun is some(part) { @rebook_ignoring_gaps(part) }
     if upcoming is some(part) { released.push(part) }
   }
 

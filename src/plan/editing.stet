@@ -53,7 +53,7 @@ pub fn Plan.set_goal(edit self, id: TargetId, goal: Goal, now: Instant) {
   row = Row { target: id, filter: goal.filter }
   stints = @stints(each => each.span.end > now)
   for booking in @withdraw(now, each => each.cell.row == row) {
-    if booking.exposure == goal.exposure { @put_back(booking, booking.count()) }
+    if booking.exposure == goal.exposure { @rebook_with_gaps(booking, booking.count()) }
   }
 
   for stint in stints {
@@ -140,7 +140,7 @@ pub fn Plan.trim_planned(edit self) {
     night_sky = NightSky(@site, night)
     for booking in bookings {
       usable = @usable(night_sky, booking.cell.row.target, booking.cell.row.filter)
-      for run in booking.runs_inside(usable) { @schedule.restore(run) }
+      for run in booking.runs_inside(usable) { @schedule.rebook_ignoring_gaps(run) }
     }
   }
 }

@@ -163,7 +163,7 @@ fn Plan.schedule_with_log(
     invariant schedule.has_same_logs(draft.bookings, entered)
 
     if not booking.status.is_logged and booking.unfinished(counted) is some(rest) {
-      draft.restore(rest)
+      draft.rebook_ignoring_gaps(rest)
     }
   }
 

@@ -84,7 +84,7 @@ pub fn Plan.adjust(edit self, night_sky: NightSky, row: Row, change: Int, now: I
   suggested = @withdraw_suggestions(now, night => night == night_sky.night)
   _ = @assign(night_sky, row, :assigned, lacking, now)
 
-  for booking in suggested { @put_back(booking, booking.count()) }
+  for booking in suggested { @rebook_with_gaps(booking, booking.count()) }
 }
 
 // Removes the planned exposures of these cells, and returns how many. Logged ones stay.
@@ -150,9 +150,8 @@ fn Plan.withdraw(edit self, now: Instant, test: fn(Booking) -> Bool) -> List<Boo
   @schedule.release_upcoming(now, test)
 }
 
-// Puts withdrawn exposures back where they were, in the order given, until each row's goal is
-// covered.
-pub fn Plan.restore_needed(edit self, withdrawn: [Booking], now: Instant) {
+// Rebooks withdrawn exposures in the order given, until each row's goal is covered.
+pub fn Plan.rebook_needed_with_gaps(edit self, withdrawn: [Booking], now: Instant) {
   proved require every each in withdrawn { not each.status.is_logged }
 
   claim if (old self).suits_gear(now) and every each in withdrawn { (old self).lets_run(each) } {
@@ -168,6 +167,6 @@ pub fn Plan.restore_needed(edit self, withdrawn: [Booking], now: Instant) {
 
   for booking in withdrawn {
     needed = @seconds_unplanned(booking.cell.row, now).ceil_div(booking.exposure)
-    @put_back(booking, needed)
+    @rebook_with_gaps(booking, needed)
   }
 }

@@ -1,4 +1,4 @@
-// Puts a night's timetable back when she's running late.
+// What `l` does when she's running late. The screen calls this putting the night back.
 part of plan
 
 pub type MinutesLate = Int where 1 <= it <= 720
@@ -55,16 +55,16 @@ pub fn Plan.postpone(edit self, night: Night, minutes: MinutesLate, now: Instant
       invariant if (old self).can_take_all_planned() { @can_take_all_planned() }
 
       prove run.follows(booking, minutes * 60)
-      @settle(run, now)
+      @rebook_postponed(run, now)
     }
   }
 
   proof only_one_night_changes(self, cleared, old self, planned, night, minutes * 60)
 }
 
-// Books the exposures of a run that was put back, but none that's in another's way, and none that
-// would leave her gear short of time for one that's still to begin.
-fn Plan.settle(edit self, run: Booking, now: Instant) {
+// Books a run that already has its later times, but none of its exposures that's in another's way,
+// and none that would leave her gear short of time for one that's still to begin.
+fn Plan.rebook_postponed(edit self, run: Booking, now: Instant) {
   proved require not run.status.is_logged
 
   claim @adds_only(old self, run) and @keeps_logs(old self)
@@ -72,10 +72,10 @@ fn Plan.settle(edit self, run: Booking, now: Instant) {
   claim if (old self).suits_gear(now) { @suits_gear(now) }
 
   // With no gear, a run that's cut in two would be two lines of the timetable.
-  if @gear == Gear {} { return @schedule.restore(run) }
+  if @gear == Gear {} { return @schedule.rebook_ignoring_gaps(run) }
 
   (begun, upcoming) = run.split(now)
-  if begun is some(part) { @schedule.restore_begun(part, @gear, now) }
+  if begun is some(part) { @schedule.rebook_with_gap_after(part, @gear, now) }
 
   rest = upcoming else return
   for clear in rest.clear_runs(@flips(run.cell)) {
@@ -90,7 +90,7 @@ fn Plan.settle(edit self, run: Booking, now: Instant) {
 
       prove part.follows(run, 0) and @lets_run(part)
       spec before = self
-      @put_back(part, part.count())
+      @rebook_with_gaps(part, part.count())
       proof adding_parts(self, before, old self, part, run)
     }
   }

@@ -78,9 +78,9 @@ pub fn Plan.open_pauses(edit self, first: Night, count: Size, now: Instant) {
   })
 }
 
-// Puts back up to `wanted` of a withdrawn run's exposures, but none that's now in another's way or
-// too close to it.
-fn Plan.put_back(edit self, booking: Booking, wanted: Size) {
+// Books up to `wanted` of a withdrawn run's exposures at their own times, but none that's now in
+// another's way or too close to it.
+fn Plan.rebook_with_gaps(edit self, booking: Booking, wanted: Size) {
   proved require not booking.status.is_logged
 
   claim @adds_to(old self) and @keeps_logs(old self)
@@ -91,7 +91,7 @@ fn Plan.put_back(edit self, booking: Booking, wanted: Size) {
   claim if (old self).can_take_all_planned() and @can_take(booking) { @can_take_all_planned() }
   claim if @lets_run(booking) { @stays_spaced(old self) }
 
-  @schedule.restore_some(booking, wanted, @gear)
+  @schedule.rebook_with_gaps(booking, wanted, @gear)
 }
 
 pub fn Plan.set_gear(edit self, changed: Gear, now: Instant) {
@@ -133,7 +133,7 @@ fn Plan.respace(edit self, changed: Gear, now: Instant) {
 
       row = run.cell.row
       periods = spans.without(@workable(night_sky, row), @near_logs(row, former, now))
-      @schedule.delay(run, periods, end, @gear)
+      @schedule.slide_later(run, periods, end, @gear)
     }
   }
 }
@@ -171,7 +171,7 @@ fn Plan.clear_flips(edit self, now: Instant) {
       invariant @keeps_logs(old self) and if was_spaced { @suits_gear(now) }
 
       prove if was_spaced { @lets_run(run) }
-      @put_back(run, run.count())
+      @rebook_with_gaps(run, run.count())
     }
   }
 }

@@ -85,7 +85,7 @@ spec fn Plan.adds_only(self, before: Plan, run: Booking) -> Bool {
 }
 
 // The same for the exposures of several runs, each this many seconds later.
-spec fn Plan.adds_delayed(self, before: Plan, runs: [Booking], seconds: Int) -> Bool {
+spec fn Plan.adds_postponed(self, before: Plan, runs: [Booking], seconds: Int) -> Bool {
   @adds_to(before) and every added in @schedule.bookings[before.schedule.bookings.size..] {
     any run in runs { added.follows(run, seconds) }
   }
@@ -110,7 +110,7 @@ proof fn only_one_night_changes(
   night: Night,
   seconds: Int,
 ) {
-  require after.adds_delayed(cleared, planned, seconds)
+  require after.adds_postponed(cleared, planned, seconds)
   require cleared.schedule.bookings == before.schedule.bookings.filter(
     each => not (each.cell.night == night and not each.status.is_logged)
   )

@@ -154,7 +154,7 @@ pub proof fn parts_follow(part: Booking, whole: Booking) {
   claim if part.is_part_of(whole) { part.follows(whole, 0) }
 }
 
-pub proof fn delays_add_up(last: Booking, middle: Booking, first: Booking, seconds: Int) {
+pub proof fn shifts_add_up(last: Booking, middle: Booking, first: Booking, seconds: Int) {
   about last.follows(middle, 0), middle.follows(first, seconds)
 
   claim if last.follows(middle, 0) and middle.follows(first, seconds) {

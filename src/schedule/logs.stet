@@ -62,7 +62,7 @@ pub fn Schedule.spoil(edit self, good: Kind, clouds: [Span]) {
   }
 }
 
-// Puts back a released run, with up to `wanted` of its exposures that avoid the clouds good, and
+// Books a released run again, with up to `wanted` of its exposures that avoid the clouds good, and
 // the others spoiled. Returns how many are good.
 fn Schedule.grade(edit self, good: Kind, run: Booking, clouds: [Span], wanted: Size) -> Size {
   proved require good.status == :good
@@ -205,7 +205,7 @@ pub fn Schedule.adopt(edit self, night: Night, layout: Schedule) {
   for booking in replaced {
     invariant has_same_logs(@bookings, entered) and plans_nothing_new(@bookings, old @bookings)
 
-    if not booking.status.is_logged { @restore(booking) }
+    if not booking.status.is_logged { @rebook_ignoring_gaps(booking) }
   }
 }
 

@@ -1,8 +1,10 @@
-// The ways of booking a planned run again, once it has been released.
+// The ways of booking a planned run again, once it has been released. To *rebook* never moves an
+// exposure: each has the time that it's given, or is dropped. Only two things move one. New gear
+// makes it *slide* later, and `l` *postpones* it, which is what the screen calls putting it back.
 part of schedule
 
-// Puts back those of a released booking's exposures whose time is still free.
-pub fn Schedule.restore(edit self, booking: Booking) {
+// Books those of a released booking's exposures whose time is still free, however near to others.
+pub fn Schedule.rebook_ignoring_gaps(edit self, booking: Booking) {
   claim every each in @bookings { (old @bookings).has(each) or each.is_part_of(booking) }
   claim (old @bookings).is_prefix_of(@bookings)
   claim if not booking.status.is_logged { logs(@bookings) == logs(old @bookings) }
@@ -11,9 +13,9 @@ pub fn Schedule.restore(edit self, booking: Booking) {
   @bookings.extend(booking.runs_inside(@free([booking.span])))
 }
 
-// Like `restore`, for a run that has all begun. It needs no gaps itself, but leaves `rig` its gap
-// before what's still to come.
-pub fn Schedule.restore_begun(edit self, run: Booking, rig: Gear, now: Instant) {
+// For a run that has all begun. It needs no gap before it, but leaves `rig` its gap before what's
+// still to come.
+pub fn Schedule.rebook_with_gap_after(edit self, run: Booking, rig: Gear, now: Instant) {
   proved require not run.status.is_logged and run.has_all_begun(now)
 
   claim (old @bookings).is_prefix_of(@bookings) and logs(@bookings) == logs(old @bookings)
@@ -22,12 +24,12 @@ pub fn Schedule.restore_begun(edit self, run: Booking, rig: Gear, now: Instant) 
 
   ahead = @bookings.filter(each => each.span.end > now)
   near = ahead.map(each => each.span.widened(each.margin(run.cell.row, rig)))
-  for part in run.clear_runs(near) { @restore(part) }
+  for part in run.clear_runs(near) { @rebook_ignoring_gaps(part) }
 }
 
-// Puts back up to `wanted` of a released booking's exposures, from those that are free and leave
-// `rig` its gaps.
-pub fn Schedule.restore_some(edit self, booking: Booking, wanted: Size, rig: Gear) {
+// Books up to `wanted` of a released booking's exposures, from those that are free and leave `rig`
+// its gaps on both sides.
+pub fn Schedule.rebook_with_gaps(edit self, booking: Booking, wanted: Size, rig: Gear) {
   proved require not booking.status.is_logged
 
   claim (old @bookings).is_prefix_of(@bookings) and logs(@bookings) == logs(old @bookings)
@@ -39,18 +41,18 @@ pub fn Schedule.restore_some(edit self, booking: Booking, wanted: Size, rig: Gea
     }
   }
 
-  var restored = 0
-  while restored < wanted {
+  var booked = 0
+  while booked < wanted {
     run = booking.runs_inside(@open_to(booking.cell.row, [booking.span], rig)).first() else break
-    part = run.cut(wanted - restored).0 else panic("some are wanted")
+    part = run.cut(wanted - booked).0 else panic("some are wanted")
     @insert(part, rig)
-    restored += part.count()
+    booked += part.count()
   }
 }
 
-// Puts back each of a released run's exposures, in order, at the first time from its own that's in
+// Moves each of a released run's exposures, in order, to the first time from its own that's in
 // `periods` and leaves `rig` its gaps. Those that can't end by `end` are dropped.
-pub fn Schedule.delay(edit self, run: Booking, periods: [Span], end: Instant, rig: Gear) {
+pub fn Schedule.slide_later(edit self, run: Booking, periods: [Span], end: Instant, rig: Gear) {
   proved require not run.status.is_logged
 
   claim logs(@bookings) == logs(old @bookings)

@@ -10,7 +10,7 @@ fn App.is_night_over(self) -> Bool { @outlook.sky(@night).is_over(@now) }
 
 // Commits a change to what's planned for `count` nights from the selected one. That gives up what
 // she missed on them.
-fn App.replan(edit self, take draft: Plan, count: Size = 1) {
+fn App.commit_and_forget_missed(edit self, take draft: Plan, count: Size = 1) {
   draft.forget_missed(cell => 0 <= time.days_between(@night, cell.night) < count)
   @commit(draft)
 }
@@ -29,7 +29,7 @@ pub fn App.toggle(edit self, line: Line) {
   var draft = copy @plan.value
   if draft.unassign(cell => cell.night == @night and line.includes(cell.row)) > 0 {
     @notice = "{@name_of(line)} is unassigned."
-    return @replan(draft)
+    return @commit_and_forget_missed(draft)
   }
 
   rows = planner.rows_in_order(draft, line.target, @now).filter(row => line.includes(row))
@@ -44,7 +44,7 @@ pub fn App.toggle(edit self, line: Line) {
     if wanted > 0 { draft.adjust(@outlook.sky(@night), row, wanted, @now) }
   }
 
-  @replan(draft)
+  @commit_and_forget_missed(draft)
   @notice = if @planned_for(line) > 0 { @planned_notice(line) } else { @why_no_time(line) }
 }
 
@@ -61,7 +61,7 @@ pub fn App.nudge(edit self, line: Line, steps: Int) {
     steps * max(step_seconds / draft.goal(row).exposure, 1),
     @now,
   )
-  @replan(draft)
+  @commit_and_forget_missed(draft)
 
   is_stuck = steps > 0 and @planned_for(line) == before
   @notice = if is_stuck { @why_no_time(line) } else { @planned_notice(line) }
@@ -94,7 +94,7 @@ pub fn App.suggest(edit self, count: Size) {
 
   // Planning can put the same bookings in another order, which is nothing to save.
   if draft.schedule.select(_ => true) == @plan.schedule.select(_ => true) { draft = @plan.value }
-  @replan(draft, count)
+  @commit_and_forget_missed(draft, count)
   @notice = if suggested.is_empty() {
     "No unfinished picture can use the free time."
   } else {
@@ -111,7 +111,7 @@ fn booked_after(current: Plan, night: Night) -> Int {
 pub fn App.clear_night(edit self) {
   var draft = copy @plan.value
   count = draft.unassign(cell => cell.night == @night)
-  @replan(draft)
+  @commit_and_forget_missed(draft)
   @notice = "Removed {count.with_noun("planned exposure", "planned exposures")}."
 }
 

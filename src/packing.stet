@@ -1,7 +1,7 @@
 // Finds times for a night's logged exposures. A log says how many she took and never when, so these
 // are estimates. README.md gives the rule and its limit.
 import ./gear { Gear }
-import ./schedule { Booking, Kind, Schedule, is_taking, seconds_in }
+import ./schedule { Booking, Kind, Schedule, has_run_at, seconds_in }
 import ./spans { Delay, Span, covers }
 
 // Logged exposures that are alike. `room` is all the time in which they could have been taken, and
@@ -37,7 +37,7 @@ pub spec fn allows(batches: [Batch], kind: Kind, time: Int) -> Bool {
 pub spec fn keeps_to(layout: Schedule, batches: [Batch]) -> Bool {
   every kind: Kind {
     every time: Int {
-      if is_taking(layout.bookings, kind, time) { allows(batches, kind, time) }
+      if has_run_at(layout.bookings, kind, time) { allows(batches, kind, time) }
     }
   }
 }
@@ -157,8 +157,8 @@ fn add_paced(edit layout: Schedule, batch: Batch, plans: [Span]) -> Size {
 
   claim every each: Kind {
     every time: Int {
-      if is_taking(layout.bookings, each, time) {
-        is_taking(old layout.bookings, each, time)
+      if has_run_at(layout.bookings, each, time) {
+        has_run_at(old layout.bookings, each, time)
           or (each == batch.kind and covers(batch.room, time))
       }
     }
@@ -236,8 +236,8 @@ fn step_off_plans(layout: Schedule, batch: Batch, plans: [Span]) -> Schedule? {
   claim if result is some(moved) {
     every kind: Kind {
       every time: Int {
-        if is_taking(moved.bookings, kind, time) {
-          is_taking(layout.bookings, kind, time)
+        if has_run_at(moved.bookings, kind, time) {
+          has_run_at(layout.bookings, kind, time)
             or (kind == batch.kind and covers(batch.room, time))
         }
       }
@@ -245,7 +245,7 @@ fn step_off_plans(layout: Schedule, batch: Batch, plans: [Span]) -> Schedule? {
   }
 
   runs = layout.select(booking => booking.kind() == batch.kind)
-  harmless = schedule.spans_of(runs.flat_map(run => run.clear_runs(plans)))
+  harmless = schedule.spans_of(runs.flat_map(run => run.runs_outside(plans)))
   in_the_way = spans.without(schedule.spans_of(runs), harmless)
   free = layout.free(spans.without(batch.room, plans))
   if in_the_way.is_empty() or spans.exposures_in(free, batch.kind.exposure) == 0 { return none }
@@ -265,7 +265,7 @@ fn step_off_plans(layout: Schedule, batch: Batch, plans: [Span]) -> Schedule? {
   prove every run in runs { layout.bookings.has(run) and run.kind() == batch.kind }
   prove every time: Int {
     if covers(harmless, time) or covers(in_the_way, time) {
-      is_taking(layout.bookings, batch.kind, time)
+      has_run_at(layout.bookings, batch.kind, time)
     }
   }
 
@@ -315,8 +315,8 @@ fn add(edit layout: Schedule, kind: Kind, periods: [Span], wanted: Size, pause: 
 
   claim every each: Kind {
     every time: Int {
-      if is_taking(layout.bookings, each, time) {
-        is_taking(old layout.bookings, each, time) or (each == kind and covers(periods, time))
+      if has_run_at(layout.bookings, each, time) {
+        has_run_at(old layout.bookings, each, time) or (each == kind and covers(periods, time))
       }
     }
   }

@@ -10,8 +10,8 @@ import ./horizon { Obstacle }
 import ./nights { Night, NightSky, Site }
 import ./packing { Batch, Packing, seconds_wanted }
 import ./schedule {
-  Booking, Cell, Kind, Outcome, Row, Schedule, Status, TargetId, is_taking, logs_end_by, seconds_in,
-  starts_one,
+  Booking, Cell, Kind, Outcome, Row, Schedule, Status, TargetId, has_run_at, logs_end_by,
+  seconds_in, starts_one,
 }
 import ./sky { Coordinates }
 import ./spans { Delay, Exposure, Instant, Span }

@@ -93,7 +93,7 @@ test "a run with pauses is counted and cut as its exposures would be, one by one
   expect all.size == count and run.count() == count and run.seconds() == count * exposure
 
   cloud = span(from, Int(from) + length)
-  expect exposures(run.clear_runs([cloud])) == all.filter(each => not each.overlaps(cloud))
+  expect exposures(run.runs_outside([cloud])) == all.filter(each => not each.overlaps(cloud))
   expect exposures([run.split(from).0].filter_map(part => part))
     == all.filter(each => each.start < from)
   expect exposures([run.unfinished(from)].filter_map(part => part))

@@ -116,7 +116,7 @@ fn Plan.rescue(edit self, kind: Kind, wanted: Size, now: Instant) -> Bool {
   prove if logs_end_by(@schedule.bookings, now) {
     every each: Kind {
       every time: Int {
-        if is_taking(layout.bookings, each, time) { time < now }
+        if has_run_at(layout.bookings, each, time) { time < now }
       }
     }
   }
@@ -139,9 +139,9 @@ fn Plan.rescue(edit self, kind: Kind, wanted: Size, now: Instant) -> Bool {
   prove every each: Kind {
     every time: Int {
       if each.status == :good
-          and is_taking(draft.bookings, each, time)
+          and has_run_at(draft.bookings, each, time)
           and spans.covers(@clouds, time) {
-        is_taking(@schedule.bookings, each, time)
+        has_run_at(@schedule.bookings, each, time)
       }
     }
   }
@@ -149,11 +149,11 @@ fn Plan.rescue(edit self, kind: Kind, wanted: Size, now: Instant) -> Bool {
   prove every cloud in @clouds {
     every each in draft.bookings {
       spans.are_apart(each.span, cloud)
-        or is_taking(draft.bookings, each.kind(), max(each.span.start, cloud.start))
+        or has_run_at(draft.bookings, each.kind(), max(each.span.start, cloud.start))
     }
   }
 
-  prove every each in draft.bookings { is_taking(draft.bookings, each.kind(), each.span.end - 1) }
+  prove every each in draft.bookings { has_run_at(draft.bookings, each.kind(), each.span.end - 1) }
   @schedule = draft
   true
 }

@@ -154,7 +154,7 @@ fn Plan.schedule_with_log(
     exposure: outcome.exposure,
   })
 
-  prove every each in draft.bookings { is_taking(draft.bookings, each.kind(), each.span.end - 1) }
+  prove every each in draft.bookings { has_run_at(draft.bookings, each.kind(), each.span.end - 1) }
   prove schedule.is_over(draft.bookings, cell, now)
   prove if logs_end_by(@schedule.bookings, now) { logs_end_by(draft.bookings, now) }
 
@@ -242,7 +242,7 @@ fn Plan.packing(
 }
 
 fn Plan.clear_time(self, bookings: [Booking]) -> List<Span> {
-  schedule.spans_of(bookings.flat_map(booking => booking.clear_runs(@clouds)))
+  schedule.spans_of(bookings.flat_map(booking => booking.runs_outside(@clouds)))
 }
 
 // A batch for each kind of exposure that `rest` has logged on this night.

@@ -78,7 +78,7 @@ fn Plan.rebook_postponed(edit self, run: Booking, now: Instant) {
   if begun is some(part) { @schedule.rebook_with_gap_after(part, @gear, now) }
 
   rest = upcoming else return
-  for clear in rest.clear_runs(@flips(run.cell)) {
+  for clear in rest.runs_outside(@flips(run.cell)) {
     invariant @adds_only(old self, run) and @keeps_logs(old self)
 
     prove clear.follows(run, 0)

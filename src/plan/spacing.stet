@@ -166,7 +166,7 @@ fn Plan.clear_flips(edit self, now: Instant) {
   for booking in flipped {
     invariant @keeps_logs(old self) and if was_spaced { @suits_gear(now) }
 
-    for run in booking.clear_runs(@flips(booking.cell)) {
+    for run in booking.runs_outside(@flips(booking.cell)) {
       invariant if (old self).can_take_all_planned() { @can_take_all_planned() }
       invariant @keeps_logs(old self) and if was_spaced { @suits_gear(now) }
 

@@ -31,7 +31,7 @@ spec fn Plan.can_move(self, batch: Batch, rest: Schedule, night: Night, now: Ins
     and (any each in rest.bookings { each.kind() == kind })
     and every time: Int {
       if batch.allows(time) {
-        (is_taking(rest.bookings, kind, time) or @has_room(rest, kind, time))
+        (has_run_at(rest.bookings, kind, time) or @has_room(rest, kind, time))
           and (time < now or not logs_end_by(rest.bookings, now))
       }
     }

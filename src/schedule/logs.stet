@@ -112,7 +112,7 @@ fn Schedule.grade(edit self, good: Kind, run: Booking, clouds: [Span], wanted: S
             or (each.kind() == good and spans.avoids(each.span, clouds))))
     }
 
-    clear = if kept < wanted { rest.clear_runs(clouds).first() } else { none }
+    clear = if kept < wanted { rest.runs_outside(clouds).first() } else { none }
     is_good = clear?.span.start == rest.span.start
     count = match clear {
       some(first) if is_good => min(first.count(), wanted - kept)
@@ -139,7 +139,7 @@ fn Schedule.grade(edit self, good: Kind, run: Booking, clouds: [Span], wanted: S
 pub fn Schedule.adopt(edit self, night: Night, layout: Schedule) {
   proved require every kind: Kind {
     every time: Int {
-      if is_taking(layout.bookings, kind, time) {
+      if has_run_at(layout.bookings, kind, time) {
         kind.status.is_logged and kind.cell.night == night and is_left_to(@bookings, night, time)
       }
     }
@@ -154,8 +154,8 @@ pub fn Schedule.adopt(edit self, night: Night, layout: Schedule) {
 
   claim every kind: Kind {
     every time: Int {
-      if kind.status.is_logged and is_taking(@bookings, kind, time) {
-        is_taking(
+      if kind.status.is_logged and has_run_at(@bookings, kind, time) {
+        has_run_at(
           if kind.cell.night == night { layout.bookings } else { old @bookings },
           kind,
           time,
@@ -168,12 +168,12 @@ pub fn Schedule.adopt(edit self, night: Night, layout: Schedule) {
 
   replaced = @release(booking => booking.cell.night == night)
   runs = layout.joined().bookings
-  prove every run in runs { is_taking(runs, run.kind(), run.span.start) }
+  prove every run in runs { has_run_at(runs, run.kind(), run.span.start) }
   prove every run in runs {
     every other in @bookings { are_apart(run.span, other.span) }
   } by {
     prove are_apart(run.span, other.span)
-      or is_taking(runs, run.kind(), max(run.span.start, other.span.start))
+      or has_run_at(runs, run.kind(), max(run.span.start, other.span.start))
   }
 
   spec elsewhere = @bookings
@@ -192,11 +192,11 @@ pub fn Schedule.adopt(edit self, night: Night, layout: Schedule) {
 
   prove every kind: Kind {
     every time: Int {
-      if is_taking(entered, kind, time) {
+      if has_run_at(entered, kind, time) {
         if kind.cell.night == night {
-          is_taking(runs, kind, time)
+          has_run_at(runs, kind, time)
         } else {
-          is_taking(old @bookings, kind, time)
+          has_run_at(old @bookings, kind, time)
         }
       }
     }
@@ -217,7 +217,7 @@ fn Schedule.joined(self) -> Schedule {
 
   claim every kind: Kind {
     every time: Int {
-      if is_taking(result.bookings, kind, time) { is_taking(@bookings, kind, time) }
+      if has_run_at(result.bookings, kind, time) { has_run_at(@bookings, kind, time) }
     }
   }
 
@@ -228,7 +228,7 @@ fn Schedule.joined(self) -> Schedule {
     invariant every kind: Kind { seconds_in(whole, kind) == seconds_in(sorted[..at], kind) }
     invariant every kind: Kind {
       every time: Int {
-        if is_taking(whole, kind, time) { is_taking(@bookings, kind, time) }
+        if has_run_at(whole, kind, time) { has_run_at(@bookings, kind, time) }
       }
     }
 

@@ -24,7 +24,7 @@ pub fn Schedule.rebook_with_gap_after(edit self, run: Booking, rig: Gear, now: I
 
   ahead = @bookings.filter(each => each.span.end > now)
   near = ahead.map(each => each.span.widened(each.margin(run.cell.row, rig)))
-  for part in run.clear_runs(near) { @rebook_ignoring_gaps(part) }
+  for part in run.runs_outside(near) { @rebook_ignoring_gaps(part) }
 }
 
 // Books up to `wanted` of a released booking's exposures, from those that are free and leave `rig`

@@ -139,11 +139,11 @@ fn Booking.run_inside(self, period: Span) -> Booking? {
   ended.split(period.start).1
 }
 
-// The runs of its exposures that no cloud touches.
-pub fn Booking.clear_runs(self, clouds: [Span]) -> List<Booking> {
-  claim every run in result { run.is_part_of(self) and spans.avoids(run.span, clouds) }
+// The runs of its exposures that nothing `barred` touches. A run is also cut at a barred pause.
+pub fn Booking.runs_outside(self, barred: [Span]) -> List<Booking> {
+  claim every run in result { run.is_part_of(self) and spans.avoids(run.span, barred) }
 
-  @runs_inside(spans.without([@span], clouds))
+  @runs_inside(spans.without([@span], barred))
 }
 
 pub fn Booking.later_by(self, seconds: Size) -> Booking {

@@ -95,8 +95,8 @@ pub spec fn is_busy(bookings: [Booking], span: Span) -> Bool {
   any each in bookings { each.span.overlaps(span) }
 }
 
-// An exposure of this kind is under way in this second.
-pub spec fn is_taking(bookings: [Booking], kind: Kind, time: Int) -> Bool {
+// A run of this kind has this second, in one of its exposures or in a pause between two.
+pub spec fn has_run_at(bookings: [Booking], kind: Kind, time: Int) -> Bool {
   any each in bookings { each.kind() == kind and each.span.has(time) }
 }
 

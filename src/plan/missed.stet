@@ -81,43 +81,6 @@ pub fn Plan.to_make_up(self, night: Night, minutes: MinutesLate, now: Instant) -
   runs
 }
 
-// Both lists, earliest first. A run with no pauses that a log cut in two is made whole, or it would
-// be two lines of the timetable.
-fn rejoined(missed: [Booking], planned: [Booking]) -> List<Booking> {
-  claim every run in result {
-    any each in missed + planned { each.kind() == run.kind() }
-  }
-
-  claim every kind: Kind {
-    every time: Int {
-      if starts_one(result, kind, time) {
-        starts_one(missed, kind, time) or starts_one(planned, kind, time)
-      }
-    }
-  }
-
-  var runs = copy planned
-  for run in missed {
-    invariant every kind: Kind {
-      every time: Int {
-        if starts_one(runs, kind, time) {
-          starts_one(missed, kind, time) or starts_one(planned, kind, time)
-        }
-      }
-    }
-
-    if run.pause == 0
-        and runs.find_where(rest => rest.span.start == run.span.end) is some(at)
-        and run.joined_to(runs[at]) is some(whole) {
-      runs[at] = whole
-    } else {
-      runs.push(run)
-    }
-  }
-
-  runs.sorted_by(run => run.span.start)
-}
-
 pub fn Plan.forget_missed(edit self, test: fn(Cell) -> Bool) {
   claim identical(self, Plan { ..old self, missed: @missed })
   claim @missed == (old @missed).filter(each => not test(each.cell))

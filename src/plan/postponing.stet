@@ -71,8 +71,7 @@ fn Plan.rebook_postponed(edit self, run: Booking, now: Instant) {
   claim if (old self).can_take_all_planned() and @can_take(run) { @can_take_all_planned() }
   claim if (old self).suits_gear(now) { @suits_gear(now) }
 
-  // With no gear, a run that's cut in two would be two lines of the timetable.
-  if @gear == Gear {} { return @schedule.rebook_ignoring_gaps(run) }
+  if @has_line_per_booking() { return @schedule.rebook_ignoring_gaps(run) }
 
   (begun, upcoming) = run.split(now)
   if begun is some(part) { @schedule.rebook_with_gap_after(part, @gear, now) }

@@ -236,12 +236,8 @@ fn Schedule.joined(self) -> Schedule {
       every later in sorted[at..] { each.span.end <= later.span.start }
     }
 
-    if whole.last() is some(last)
-        and last.kind() == booking.kind()
-        and last.pause == 0
-        and booking.pause == 0
-        and last.span.end == booking.span.start {
-      whole[whole.size - 1] = Booking { ..last, span: Span { ..last.span, end: booking.span.end } }
+    if whole.last() is some(last) and last.joined_to(booking) is some(both) {
+      whole[whole.size - 1] = both
     } else {
       whole.push(booking)
     }

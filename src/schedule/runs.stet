@@ -160,6 +160,12 @@ pub fn Booking.joined_to(self, rest: Booking) -> Booking? {
     }
   }
 
+  claim if result is some(whole) {
+    whole.span == Span { start: @span.start, end: rest.span.end }
+      and @span.end == rest.span.start
+      and whole.exposed() == @exposed() + rest.exposed()
+  }
+
   if @span.end != rest.span.start or @pause > 0 or rest.pause > 0 or @kind() != rest.kind() {
     return none
   }

@@ -164,12 +164,6 @@ pub fn App.submit(edit self) {
     return
   }
 
-  // These forms have their own ways of saying what they cost.
-  lost = schedule.seconds_of(@plan.schedule.bookings) - schedule.seconds_of(draft.schedule.bookings)
-  if lost > 0 and form.purpose is not :log(..) | :cloud(_) | :gear | :postponement(_) {
-    @notice = "{duration(lost)} of what you had planned no longer fits, and is unassigned."
-  }
-
   is_new_target = form.purpose is :new_target
   @form = none
   @commit(draft)

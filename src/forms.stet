@@ -1,5 +1,5 @@
 // The questions that the program asks, and what each set of answers does to the plan.
-part log_forms
+part form_costs, log_forms
 
 import zone { Zone }
 import ./filters { Filter }
@@ -8,7 +8,7 @@ import ./horizon { Height, Obstacle }
 import ./nights { Darkness, Night, NightSky, Site }
 import ./notation
 import ./plan { MinutesLate, Plan }
-import ./schedule { Cell, Outcome, Row, TargetId }
+import ./schedule { Booking, Cell, Outcome, Row, TargetId }
 import ./sky { Coordinates, Place }
 import ./spans { Delay, Exposure, Instant, Span }
 import ./targets { Goal, Target, Wanted }
@@ -44,6 +44,12 @@ fn invalid(field: Size, message: Str) -> Invalid { Invalid { field, message } }
 // Changes the plan as the answers say, and returns what to tell her. After a failure the plan may
 // be half changed, so pass a draft.
 pub fn Form.apply(self, edit draft: Plan, now: Instant, local: Zone) -> Text {
+  before = @at_stake(draft, now)
+  notice = @make_change(edit draft, now, local)
+  @with_cost(notice, before.minus(@at_stake(draft, now)))
+}
+
+fn Form.make_change(self, edit draft: Plan, now: Instant, local: Zone) -> Text {
   match @purpose {
     :site => @apply_site(edit draft, now)
     :gear => @apply_gear(edit draft, now)
@@ -129,14 +135,8 @@ fn Form.apply_gear(self, edit draft: Plan, now: Instant) -> Text {
     flip: @delay_at(3),
   }
 
-  before = schedule.seconds_of(draft.schedule.bookings)
   draft.set_gear(changed, now)
-  with_loss("Your gear is set.", before - schedule.seconds_of(draft.schedule.bookings))
-}
-
-fn with_loss(notice: Str, lost: Int) -> Text {
-  if lost == 0 { return notice }
-  "{notice} {notation.duration(lost)} was lost from what you had planned."
+  "Your gear is set."
 }
 
 fn Form.delay_at(self, field: Size) -> Delay {
@@ -159,14 +159,15 @@ pub fn postponement(night: Night, title: Str) -> Form {
 }
 
 fn Form.apply_postponement(self, edit draft: Plan, night: Night, now: Instant) -> Text {
+  minutes = @minutes_late()
+  draft.postpone(night, minutes, now)
+  "The night is put back {minutes.with_noun("minute", "minutes")}."
+}
+
+fn Form.minutes_late(self) -> MinutesLate {
   some(some(minutes)) = @answer(0).parse_digits(10).map(number => MinutesLate.of(number))
     else fail invalid(0, "Give a whole number of minutes, from 1 to 720.")
-
-  before = schedule.seconds_of(draft.schedule.bookings)
-    + schedule.seconds_of(draft.to_make_up(night, minutes, now))
-  draft.postpone(night, minutes, now)
-  lost = before - schedule.seconds_of(draft.schedule.bookings)
-  with_loss("The night is put back {minutes.with_noun("minute", "minutes")}.", lost)
+  minutes
 }
 
 pub fn obstacle(current: Plan, position: Size?) -> Form {

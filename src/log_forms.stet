@@ -26,7 +26,6 @@ fn Form.apply_log(self, edit draft: Plan, cell: Cell, asked: Instant, now: Insta
   if spoiled > taken { fail invalid(1, "Give from 0 to the number taken.") }
 
   outcome = Outcome { good: taken - spoiled, spoiled, exposure: @exposure_at(2) }
-  planned = count_planned_beside(draft, cell)
   draft.log(NightSky(draft.site, cell.night), cell.row, outcome, now, asked) catch refusal {
     room = "fit in the dark time so far when it was in view"
     fail invalid(0, match refusal {
@@ -42,18 +41,7 @@ fn Form.apply_log(self, edit draft: Plan, cell: Cell, asked: Instant, now: Insta
   missed = draft.count_missed(each => each == cell)
   if missed > 0 { notice.add(" {missed} missed.") }
 
-  dropped = planned - count_planned_beside(draft, cell)
-  if dropped > 0 {
-    notice.add(" {dropped.with_noun("planned exposure", "planned exposures")} dropped.")
-  }
-
   notice
-}
-
-fn count_planned_beside(current: Plan, cell: Cell) -> Int {
-  schedule.count_of(
-    current.schedule.select(booking => not booking.status.is_logged and booking.cell != cell)
-  )
 }
 
 pub fn cloud(night: Night, title: Str) -> Form {
@@ -87,16 +75,6 @@ fn Form.apply_cloud(self, edit draft: Plan, night: Night, now: Instant, local: Z
     fail invalid(1, "Clouds have to end after they start, between noon and noon.")
   }
 
-  before = copy draft.schedule
   draft.add_cloud(Span { start, end }, now)
-  dropped = schedule.count_of(before.bookings) - schedule.count_of(draft.schedule.bookings)
-  spoiled = count_good(before) - count_good(draft.schedule)
-
-  var notice = "Clouds logged: {dropped.with_noun("planned exposure", "planned exposures")} dropped"
-  if spoiled > 0 { notice.add(", and {spoiled} logged as good now spoiled") }
-  notice + "."
-}
-
-fn count_good(booked: schedule.Schedule) -> Int {
-  schedule.count_of(booked.select(booking => booking.status is :good))
+  "Clouds logged"
 }

@@ -1295,6 +1295,13 @@ test "a new exposure length says what no longer fits, and = adds time as + does"
   expect screen.runs() == ["18:14:00-22:26:00 36 M42 R assigned"]
 }
 
+test "longer exposures that gain time from the pauses cost nothing" {
+  var screen = m42_assigned()
+  _ = screen.press("e\r1500\r")
+  expect screen.state.notice == "The goal for R is changed."
+  expect screen.runs() == ["18:14:00-22:27:00 10 M42 R assigned"]
+}
+
 test "a target's new position says what no longer fits" {
   var screen = two_messiers(one_on_the_9th)
   _ = screen.press_on(m42, " " + up + "e\r\r-30\r")

@@ -1,7 +1,6 @@
 // The state of the interface, and what she can do to it. It uses no ports, so it's told the time.
 part assigning
 
-import time
 import zone { Zone }
 import ./forms { Form }
 import ./nights { Night, Site }

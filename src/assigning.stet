@@ -11,7 +11,7 @@ fn App.is_night_over(self) -> Bool { @outlook.sky(@night).is_over(@now) }
 // Commits a change to what's planned for `count` nights from the selected one. That gives up what
 // she missed on them.
 fn App.commit_and_forget_missed(edit self, take draft: Plan, count: Size = 1) {
-  draft.forget_missed(cell => 0 <= time.days_between(@night, cell.night) < count)
+  draft.forget_missed(cell => nights.is_among(cell.night, @night, count))
   @commit(draft)
 }
 
@@ -86,7 +86,7 @@ pub fn App.suggest(edit self, count: Size) {
   var draft = copy @plan.value
   planner.suggest(edit draft, @night, count, @now)
   suggested = draft.schedule.select(booking => {
-    booking.status is :suggested and 0 <= time.days_between(@night, booking.cell.night) < count
+    booking.status is :suggested and nights.is_among(booking.cell.night, @night, count)
   })
 
   last = nights.after(@night, count - 1)

@@ -85,7 +85,7 @@ fn cell_summary(state: App, line: Line) -> Text {
 
   exposure = state.plan.goal(row).exposure
   workable = state.plan.workable(state.outlook.sky(state.night), row)
-  count = spans.paced_exposures_in(workable, exposure, state.plan.gear.pause)
+  count = state.plan.count_that_fit(workable, row)
   "{day}: {tally(state, row)}{count} × {exposure}s fit in {times}"
 }
 

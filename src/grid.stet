@@ -173,7 +173,7 @@ fn goal_cell(state: App, cell: Cell) -> (Text, Style) {
 
   exposure = state.plan.goal(cell.row).exposure
   workable = state.plan.workable(state.outlook.sky(cell.night), cell.row)
-  count = spans.paced_exposures_in(workable, exposure, state.plan.gear.pause)
+  count = state.plan.count_that_fit(workable, cell.row)
   if count == 0 { return ("·", styles.muted) }
 
   can_assign = state.plan.can_assign(workable, cell.row, state.now)

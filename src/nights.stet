@@ -67,6 +67,11 @@ pub fn after(night: Night, count: Int) -> Night {
   night.plus_days(count) else panic("nights are far from the ends of the calendar")
 }
 
+// Whether it's one of the `count` nights from `first` on.
+pub fn is_among(night: Night, first: Night, count: Size) -> Bool {
+  0 <= time.days_between(first, night) < count
+}
+
 // The start of the minute in which a target is at its highest, for the first or the second time. It
 // looks from an hour before the night, since a flip that began then could reach into it.
 fn Site.crossing(self, night: Night, target: Coordinates, skipped: Size) -> Int {

@@ -3,7 +3,6 @@ part plan/clouds, plan/editing, plan/logs, plan/missed, plan/offers, plan/planni
 part plan/postponing, plan/spacing, plan/terms, plan/timetable, proofs/plan
 
 import json { Json }
-import time
 import ./filters { Filter }
 import ./gear { Gear }
 import ./horizon { Obstacle }
@@ -141,6 +140,11 @@ pub fn Plan.workable(self, night_sky: NightSky, row: Row) -> List<Span> {
 
   usable = @usable(night_sky, row.target, row.filter)
   spans.without(usable, @flips(Cell { row, night: night_sky.night }))
+}
+
+// How many of the row's exposures fit in these periods with her pauses, whatever else is booked.
+pub fn Plan.count_that_fit(self, workable: [Span], row: Row) -> Int {
+  spans.paced_exposures_in(workable, @goal(row).exposure, @gear.pause)
 }
 
 // The seconds of good exposures that this row still lacks.

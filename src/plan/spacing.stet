@@ -71,7 +71,7 @@ pub fn Plan.open_pauses(edit self, first: Night, count: Size, now: Instant) {
   @schedule.loosen(each => {
     each.pause > 2 * @gear.pause
       and each.span.end > now
-      and 0 <= time.days_between(first, each.cell.night) < count
+      and nights.is_among(each.cell.night, first, count)
       and @targets.any(target => {
         target.goals.any(goal => each.has_room_for(target.row(goal), goal.exposure, @gear))
       })

@@ -1,3 +1,4 @@
+import ./counting { exposures, one_by_one }
 import ./garden { afternoon, at, oak, orion_red, sky_after, tonight, two_pictures }
 
 type Minutes = Int where 0 <= it <= 120
@@ -12,29 +13,14 @@ const cell = Cell { row: orion_red, night: tonight }
 
 // Each of the cell's exposures that has ended and isn't spoiled, as its length.
 fn unspoiled(current: Plan, now: Int) -> List<Int> {
-  var lengths = List<Int>()
-  for booking in current.bookings_in(cell) {
-    for start in booking.span.start..booking.span.end by booking.exposure {
-      if booking.status is not :spoiled and start + booking.exposure <= now {
-        lengths.push(booking.exposure)
-      }
-    }
-  }
-
-  lengths
+  one_by_one(current.bookings_in(cell))
+    .filter(each => each.status is not :spoiled and each.span.end <= now)
+    .map(each => Int(each.exposure))
 }
 
 // Each of the cell's exposures that hasn't ended.
 fn unfinished(current: Plan, now: Int) -> List<Span> {
-  var found = List<Span>()
-  for booking in current.bookings_in(cell) {
-    for start in booking.span.start..booking.span.end by booking.exposure {
-      end = start + booking.exposure
-      if end > now { found.push(Span { start, end }) }
-    }
-  }
-
-  found
+  exposures(current.bookings_in(cell)).filter(span => span.end > now)
 }
 
 // `unlogged` has the same timetable and no log, so it says how much time has really been spent.

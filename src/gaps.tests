@@ -3,6 +3,7 @@
 import json { Json }
 import random { Rng }
 import zone { Zone }
+import ./counting { one_by_one }
 import ./forms
 import ./garden { afternoon, at, oak, orion_red, pinwheel_blue, sky_after, tonight, two_pictures }
 import ./gear { Gear }
@@ -22,14 +23,9 @@ const morning = at(10, 0)
 data Shot { row: Row, status: Status, start: Int, end: Int }
 
 fn shots(current: Plan) -> List<Shot> {
-  var found = List<Shot>()
-  for run in current.schedule.select(_ => true) {
-    for start in run.span.start..run.span.end by run.exposure + run.pause {
-      found.push(Shot { row: run.cell.row, status: run.status, start, end: start + run.exposure })
-    }
-  }
-
-  found
+  one_by_one(current.schedule.select(_ => true)).map(each => {
+    Shot { row: each.cell.row, status: each.status, start: each.span.start, end: each.span.end }
+  })
 }
 
 data Leftover { cell: Cell, span: Span }

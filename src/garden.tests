@@ -1,6 +1,7 @@
 // A garden in London in January 2027, which the other tests share. The Moon is new on the 7th, and
 // the sky is dark from 18:14 to 06:01 on the 9th.
 import time
+import ./counting
 import ./horizon { Obstacle }
 import ./nights { Night, NightSky, Site }
 import ./plan { Plan }
@@ -58,6 +59,6 @@ pub fn runs(garden: Plan) -> List<Text> {
     times =
       [span.start, span.end].map(moment => copy time.format(Moment.from_seconds(moment))[11..19])
     name = "{garden.target(row.target).name} {row.filter.label}"
-    "{times.join("-")} {booking.count()} {name} {booking.status.name}"
+    "{times.join("-")} {counting.exposures([booking]).size} {name} {booking.status.name}"
   })
 }

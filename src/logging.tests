@@ -2,6 +2,7 @@
 // happen, it fits, and the plan has to end up saying just that.
 import random { Rng }
 import zone { Zone }
+import ./counting
 import ./forms
 import ./garden { afternoon, at, london, sky_after }
 import ./gear { Gear }
@@ -107,7 +108,7 @@ fn observe(current: Plan, night_sky: NightSky, clouds: [Span], edit rng: Rng) ->
 fn enter(edit current: Plan, night_sky: NightSky, entry: Entry) {
   match entry {
     :log(row, outcome) => {
-      planned = exposures(current, each => not each.status.is_logged and each.cell.row != row)
+      planned = exposures_where(current, each => not each.status.is_logged and each.cell.row != row)
       expect current.log(night_sky, row, outcome, morning) succeeds
       expect_displaced(current, night_sky, planned)
     }
@@ -115,20 +116,15 @@ fn enter(edit current: Plan, night_sky: NightSky, entry: Entry) {
   }
 }
 
-// Each exposure's time, whatever runs they're booked in.
-fn exposures(current: Plan, test: fn(Booking) -> Bool) -> List<Span> {
-  current.schedule.select(test).flat_map(booking => {
-    List.filled_by(booking.count(), index => {
-      start = booking.span.start + index * (booking.exposure + booking.pause)
-      Span { start, end: start + booking.exposure }
-    })
-  })
+// The time of each exposure in the runs that pass the test, earliest first.
+fn exposures_where(current: Plan, test: fn(Booking) -> Bool) -> List<Span> {
+  counting.exposures(current.schedule.select(test))
 }
 
 // A planned exposure is dropped just if a log has taken its time, for want of enough free time.
 fn expect_displaced(current: Plan, night_sky: NightSky, planned: [Span]) {
   logged = current.schedule.select(each => each.status.is_logged)
-  expect exposures(current, each => not each.status.is_logged)
+  expect exposures_where(current, each => not each.status.is_logged)
     == planned.filter(span => not logged.any(each => each.span.overlaps(span)))
 
   for booking in logged.filter(each => planned.any(span => span.overlaps(each.span))) {
@@ -140,8 +136,8 @@ fn expect_displaced(current: Plan, night_sky: NightSky, planned: [Span]) {
 }
 
 fn expect_logged(current: Plan, night_sky: NightSky, row: Row, outcome: Outcome) {
-  good = exposures(current, each => each.cell.row == row and each.status is :good)
-  spoiled = exposures(current, each => each.cell.row == row and each.status is :spoiled)
+  good = exposures_where(current, each => each.cell.row == row and each.status is :good)
+  spoiled = exposures_where(current, each => each.cell.row == row and each.status is :spoiled)
   expect (good.size, spoiled.size) == (outcome.good, outcome.spoiled)
 
   periods = in_view(current, night_sky, row)
@@ -150,7 +146,7 @@ fn expect_logged(current: Plan, night_sky: NightSky, row: Row, outcome: Outcome)
 }
 
 fn expect_spoiled_for_cause(current: Plan, night_sky: NightSky, row: Row, said: Outcome) {
-  good = exposures(current, each => each.cell.row == row and each.status is :good).size
+  good = exposures_where(current, each => each.cell.row == row and each.status is :good).size
   expect good <= said.good
   expect_logged(current, night_sky, row, Outcome {
     ..said,
@@ -159,7 +155,7 @@ fn expect_spoiled_for_cause(current: Plan, night_sky: NightSky, row: Row, said: 
   })
 
   clear = spans.without(in_view(current, night_sky, row), current.clouds)
-  unused = spans.without(clear, exposures(current, each => each.status.is_logged))
+  unused = spans.without(clear, exposures_where(current, each => each.status.is_logged))
   if good < said.good { expect spans.exposures_in(unused, said.exposure) == 0 }
 }
 
@@ -244,7 +240,7 @@ fn draw_timetable(night_sky: NightSky, edit rng: Rng, has_gear: Bool) -> Plan {
 fn follow(planned: Plan, clouds: [Span], carries_on: Bool, now: Int) -> Map<Row, Outcome> {
   var taken = Map<Row, Outcome>()
   for booking in planned.schedule.bookings {
-    for span in exposures(planned, each => each == booking).filter(span => span.end <= now) {
+    for span in exposures_where(planned, each => each == booking).filter(span => span.end <= now) {
       none_yet = Outcome { good: 0, spoiled: 0, exposure: booking.exposure }
       edit outcome = taken.get_or_insert(booking.cell.row, none_yet)
       if clouds.any(cloud => cloud.overlaps(span)) {
@@ -321,8 +317,8 @@ test "accepting each offer logs all of a timetable, however often she does it" (
     rng.shuffle(edit cells)
     for cell in cells { accept_offer(edit current, cell, morning, morning) }
     for cell in cells {
-      expect exposures(current, each => each.cell == cell and each.status is :good)
-        == exposures(planned, each => each.cell == cell)
+      expect exposures_where(current, each => each.cell == cell and each.status is :good)
+        == exposures_where(planned, each => each.cell == cell)
     }
   }
 }
@@ -339,7 +335,7 @@ test "an exposure that isn't over gives way to a log just if the log takes its t
     in_use = current.schedule.bookings.first_where(booking => booking.span.has(now)) else continue
     for _ in 0..4 {
       unfinished =
-        exposures(current, each => not each.status.is_logged).filter(span => span.end > now)
+        exposures_where(current, each => not each.status.is_logged).filter(span => span.end > now)
       var without = copy current
       _ = without.withdraw_suggestions(unfinished.first()?.start else now, _ => true)
 
@@ -350,8 +346,9 @@ test "an exposure that isn't over gives way to a log just if the log takes its t
       expect is_accepted(edit current, row, outcome, now)
         == is_accepted(edit without, row, outcome, now)
 
-      logged = exposures(current, each => each.status.is_logged)
-      expect exposures(current, each => not each.status.is_logged).filter(span => span.end > now)
+      logged = exposures_where(current, each => each.status.is_logged)
+      expect exposures_where(current, each => not each.status.is_logged)
+          .filter(span => span.end > now)
         == unfinished.filter(span => not logged.any(each => each.overlaps(span)))
     }
   }

@@ -1,6 +1,7 @@
 // Makes changes to a plan in any order, and checks NOTES.md's rules after each.
 import json
 import ./almanac
+import ./counting { exposures }
 import ./garden { afternoon, oak, orion_red, pinwheel_blue, tonight, two_pictures }
 import ./gear { Gear }
 import ./horizon { Obstacle }
@@ -46,15 +47,6 @@ type Step =
   | postpone(Offset, MinutesLate)
   | wait(Hour)
 
-fn exposures(booking: Booking) -> List<Span> {
-  var found = List<Span>()
-  for start in booking.span.start..booking.span.end by booking.exposure + booking.pause {
-    found.push(Span { start, end: start + booking.exposure })
-  }
-
-  found
-}
-
 // Whether the almanac finds the exposure clear of its target's flips.
 fn misses_flip(current: Plan, row: Row, exposure: Span) -> almanac.Verdict {
   var verdict = almanac.Verdict.usable
@@ -76,7 +68,7 @@ fn expect_spaced(current: Plan, now: Int) {
   var previous: (Row, Span)? = none
   for booking in current.schedule.select(each => not each.status.is_logged) {
     row = booking.cell.row
-    for exposure in exposures(booking) {
+    for exposure in exposures([booking]) {
       if exposure.start >= now and previous is some((other, span)) {
         gap = exposure.start - span.end
         expect gap >= current.gear.pause
@@ -99,7 +91,7 @@ fn expect_rules(current: Plan, now: Int) {
   var free_from = 0
   for booking in current.schedule.bookings.sorted_by(each => each.span.start) {
     Span { start, end } = booking.span
-    expect start >= free_from and exposures(booking).last()?.end == end
+    expect start >= free_from and exposures([booking]).last()?.end == end
     free_from = end
 
     if booking.status is :suggested | :assigned {
@@ -120,7 +112,7 @@ fn expect_rules(current: Plan, now: Int) {
 fn expect_dropped_for_cause(earlier: Plan, current: Plan) {
   for booking in earlier.schedule.bookings.filter(each => not each.status.is_logged) {
     window = current.site.window(booking.cell.night)
-    for exposure in exposures(booking) {
+    for exposure in exposures([booking]) {
       Span { start, end } = exposure
       minutes = List.filled_by(end.ceil_div(60) - start / 60 + 1, at => (start / 60 + at) * 60)
       fits = window.start <= start and end <= window.end and minutes.all(moment => {
@@ -142,11 +134,13 @@ fn expect_postponed(earlier: Plan, current: Plan, night: Night, minutes: Int) {
     == earlier.schedule.select(each => each.cell.night != night or each.status.is_logged)
   expect current.clouds == earlier.clouds
 
-  had = earlier.schedule.bookings.flat_map(run => exposures(run).map(it => (run.kind(), it.start)))
+  had = earlier.schedule.bookings.flat_map(
+    run => exposures([run]).map(it => (run.kind(), it.start))
+  )
   for run in current.schedule.select(
     each => each.cell.night == night and not each.status.is_logged
   ) {
-    expect exposures(run).all(it => had.has((run.kind(), it.start - minutes * 60)))
+    expect exposures([run]).all(it => had.has((run.kind(), it.start - minutes * 60)))
   }
 }
 
@@ -155,7 +149,7 @@ fn logged(current: Plan, cell: Cell) -> (Int, Int) {
   var good = 0, taken = 0
   for booking in current.schedule.bookings {
     if booking.cell != cell { continue }
-    seconds = exposures(booking).size * booking.exposure
+    seconds = exposures([booking]).size * booking.exposure
     if booking.status is :good { good += seconds }
     if booking.status is :good | :spoiled { taken += seconds }
   }

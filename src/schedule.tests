@@ -1,4 +1,5 @@
 import time
+import ./counting { exposures }
 
 const tonight = time.Date { year: 2027, month: 1, day: 9 }
 const red = Cell { row: Row { target: 1, filter: :red }, night: tonight }
@@ -67,18 +68,6 @@ test "booking takes as many as fit" (requests: List<(Small, Small, Small, Small)
     expect schedule.book(red, :assigned, exposure, [span(start, start + length)], wanted)
       == expected
   }
-}
-
-// The time of each exposure.
-fn exposures(bookings: [Booking]) -> List<Span> {
-  var found = List<Span>()
-  for booking in bookings {
-    for start in booking.span.start..booking.span.end by booking.exposure + booking.pause {
-      found.push(span(start, start + booking.exposure))
-    }
-  }
-
-  found
 }
 
 test "a run with pauses is counted and cut as its exposures would be, one by one" (

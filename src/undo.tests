@@ -2,6 +2,7 @@
 import zone { Zone }
 import extra/term_ui as ui
 import ./app { App }
+import ./counting { one_by_one }
 import ./garden { orion_red, pinwheel_blue, tonight }
 import ./nights
 import ./plan { Plan }
@@ -88,9 +89,7 @@ fn Desk.play(edit self, action: Action, cell: Cell) -> Bool {
 // The cell's good and spoiled exposures, each as its length.
 fn tally(current: Plan, cell: Cell) -> List<(Bool, Int)> {
   logged = current.bookings_in(cell).filter(each => each.status.is_logged)
-  logged
-    .flat_map(each => List.filled(each.count(), (each.status is :good, Int(each.exposure))))
-    .sorted()
+  one_by_one(logged).map(each => (each.status is :good, Int(each.exposure))).sorted()
 }
 
 fn cell_at(is_orion: Bool, is_tonight: Bool) -> Cell {

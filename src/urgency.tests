@@ -3,6 +3,7 @@
 import random { Rng }
 import time
 import ./almanac { Verdict }
+import ./counting
 import ./filters { Filter }
 import ./garden { tonight }
 import ./horizon { Obstacle }
@@ -165,26 +166,21 @@ test "no picture gets time that one which leaves sooner could have used" (seed: 
 }
 
 // A row's exposures among these, each as a booking of its own.
-fn one_by_one(bookings: [Booking], row: Row) -> List<Booking> {
-  bookings.filter(each => each.cell.row == row).flat_map(booking => {
-    List.filled_by(booking.count(), index => {
-      start = booking.span.start + index * booking.exposure
-      Booking { ..booking, span: Span { start, end: start + booking.exposure } }
-    })
-  })
+fn exposures_of(bookings: [Booking], row: Row) -> List<Booking> {
+  counting.one_by_one(bookings.filter(each => each.cell.row == row))
 }
 
 // What's left of a row's `later` suggestions once it has given back, one at a time, all that it
 // can. `rest` is the plan without them.
 fn still_needed(later: [Booking], rest: Plan, row: Row, now: Int) -> List<Booking> {
-  var kept = one_by_one(later, row)
-  counted = (one_by_one(rest.schedule.bookings, row) + kept).filter(each => match each.status {
+  var kept = exposures_of(later, row)
+  counted = (exposures_of(rest.schedule.bookings, row) + kept).filter(each => match each.status {
     :good => true
     :spoiled => false
     :assigned | :suggested => now < rest.site.window(each.cell.night).end
   })
 
-  var spare = schedule.seconds_of(counted) - rest.goal(row).wanted
+  var spare = counted.sum(each => Int(each.exposure)) - rest.goal(row).wanted
   while kept.last() is some(latest) and latest.span.start >= now and latest.exposure <= spare {
     spare -= latest.exposure
     _ = kept.pop()
@@ -231,7 +227,7 @@ test "later suggestions play no part in planning, and only the needed ones stay"
 
   kept = current.schedule.select(each => is_suggested_from(each, next))
   for row in rows(current) {
-    expect one_by_one(kept, row) == still_needed(later, alone, row, now)
+    expect exposures_of(kept, row) == still_needed(later, alone, row, now)
   }
 }
 

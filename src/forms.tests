@@ -1,5 +1,5 @@
 import ./counting { exposures, one_by_one }
-import ./garden { afternoon, at, oak, orion_red, sky_after, tonight, two_pictures }
+import ./garden { afternoon, at, morning, oak, orion_red, sky_after, tonight, two_pictures }
 
 type Minutes = Int where 0 <= it <= 120
 type Length = Int where 30 <= it <= 900
@@ -24,12 +24,12 @@ fn unfinished(current: Plan, now: Int) -> List<Span> {
 }
 
 // `unlogged` has the same timetable and no log, so it says how much time has really been spent.
-fn accept_offer(edit current: Plan, unlogged: Plan, now: Int) {
+fn accept_and_check(edit current: Plan, unlogged: Plan, now: Int) {
   to_come = unfinished(current, now)
   (lengths, runs) = (unspoiled(current, now), current.bookings_in(cell).size)
   spoiled = schedule.seconds_of(current.schedule.select(booking => booking.status is :spoiled))
   rounded_off = unspoiled(unlogged, now).sum() - lengths.sum() - spoiled
-  expect log(current, cell, "", now).apply(edit current, now, Zone.new_utc()) succeeds
+  garden.accept_offer(edit current, orion_red, now)
   expect unfinished(current, now) == to_come
 
   // Only where lengths are mixed can part of an exposure be left over from each run, or what
@@ -55,7 +55,7 @@ test "what the log form offers is the time that the telescope has spent" (steps:
         current.set_goal(1, goal, now)
         unlogged.set_goal(1, goal, now)
       }
-      :accept_offer => accept_offer(edit current, unlogged, now)
+      :accept_offer => accept_and_check(edit current, unlogged, now)
       :spoil_one => {
         var form = log(current, cell, "", now)
         form.fields[1].typed = "1"
@@ -64,7 +64,7 @@ test "what the log form offers is the time that the telescope has spent" (steps:
     }
   }
 
-  accept_offer(edit current, unlogged, max(now, at(10, 0)))
+  accept_and_check(edit current, unlogged, max(now, morning))
 }
 
 // She waits, may accept the offer, and may then change the exposure length.
@@ -80,7 +80,7 @@ test "the night ends with the same count, however often she accepts the offer" (
   var often = copy once
   for visit in visits {
     now += visit.minutes * 60
-    if visit.logs { accept_offer(edit often, once, now) }
+    if visit.logs { accept_and_check(edit often, once, now) }
     if visit.exposure is some(exposure) {
       goal = Goal { ..once.goal(orion_red), exposure }
       once.set_goal(1, goal, now)
@@ -89,8 +89,8 @@ test "the night ends with the same count, however often she accepts the offer" (
   }
 
   unlogged = copy once
-  accept_offer(edit once, unlogged, max(now, at(10, 0)))
-  accept_offer(edit often, unlogged, max(now, at(10, 0)))
+  accept_and_check(edit once, unlogged, max(now, morning))
+  accept_and_check(edit often, unlogged, max(now, morning))
   expect often.schedule.progress(orion_red) == once.schedule.progress(orion_red)
   expect schedule.count_of(often.schedule.bookings) == schedule.count_of(once.schedule.bookings)
 }

@@ -5,7 +5,10 @@ import random { Rng }
 import zone { Zone }
 import ./counting { one_by_one }
 import ./forms
-import ./garden { afternoon, at, oak, orion_red, pinwheel_blue, sky_after, tonight, two_pictures }
+import ./garden {
+  accept_offer, afternoon, at, is_accepted, morning, oak, orion_red, pinwheel_blue, sky_after,
+  tonight, two_pictures,
+}
 import ./gear { Gear }
 import ./nights { NightSky }
 import ./notation
@@ -18,7 +21,6 @@ import ./targets { Goal }
 
 const rows = [orion_red, Row { target: 1, filter: :blue }, pinwheel_blue]
 const dawn = at(6, 1)
-const morning = at(10, 0)
 
 data Shot { row: Row, status: Status, start: Int, end: Int }
 
@@ -338,11 +340,6 @@ fn log(
     == others.filter(each => not logged.any(it => it.is_near(each, Gear {})))
 }
 
-fn is_accepted(edit current: Plan, night_sky: NightSky, row: Row, said: Outcome, now: Int) -> Bool {
-  current.log(night_sky, row, said, now) catch _ { return false }
-  true
-}
-
 test "each change does what the model does, and leaves her gear its time" (seed: Int) {
   set_time_limit(120s)
   var rng = random.new(seed)
@@ -404,11 +401,6 @@ test "what she misses is put back with the rest, or she's told that it's lost" (
 }
 
 test "slower gear keeps its gap after time that a log rounded off" { play_with_stops(119_999_999) }
-
-fn accept_offer(edit current: Plan, row: Row, now: Int) {
-  form = forms.log(current, Cell { row, night: tonight }, "", now)
-  expect form.apply(edit current, now, Zone.new_utc()) succeeds
-}
 
 test "a followed timetable ends with the same count, however often she logs" (seed: Int) {
   set_time_limit(120s)

@@ -1,10 +1,8 @@
 // Plays out nights at the telescope, and then enters what happened in any order. Since it did
 // happen, it fits, and the plan has to end up saying just that.
 import random { Rng }
-import zone { Zone }
 import ./counting
-import ./forms
-import ./garden { afternoon, at, london, sky_after }
+import ./garden { accept_offer, afternoon, at, is_accepted, london, morning, sky_after }
 import ./gear { Gear }
 import ./horizon { Obstacle }
 import ./nights { NightSky }
@@ -16,7 +14,6 @@ import ./spans { Span }
 import ./targets { Goal }
 import ./filters
 
-const morning = at(10, 0)
 const nights_per_run = 10
 
 // They set, rise or stay up at different times of the night.
@@ -290,10 +287,6 @@ test "a night that went by its timetable is logged in full, in any order" (seed:
   follow_timetables(seed, each(false, true))
 }
 
-fn accept_offer(edit current: Plan, cell: Cell, opened: Int, now: Int) {
-  expect forms.log(current, cell, "", opened).apply(edit current, now, Zone.new_utc()) succeeds
-}
-
 test "accepting each offer logs all of a timetable, however often she does it" (seed: Int) {
   set_time_limit(120s)
   has_gear = each(false, true)
@@ -311,11 +304,11 @@ test "accepting each offer logs all of a timetable, however often she does it" (
       now = opened + if rng.chance(0.3) { rng.below(900) } else { 0 }
       in_use = planned.schedule.bookings.first_where(booking => booking.span.has(opened))
       cell = if rng.chance(0.7) { in_use?.cell } else { rng.choice(cells) }
-      accept_offer(edit current, cell else continue, opened, now)
+      accept_offer(edit current, cell?.row else continue, now, opened)
     }
 
     rng.shuffle(edit cells)
-    for cell in cells { accept_offer(edit current, cell, morning, morning) }
+    for cell in cells { accept_offer(edit current, cell.row, morning) }
     for cell in cells {
       expect exposures_where(current, each => each.cell == cell and each.status is :good)
         == exposures_where(planned, each => each.cell == cell)
@@ -343,8 +336,8 @@ test "an exposure that isn't over gives way to a log just if the log takes its t
       exposure = [30, 120, 300][rng.below(3)]
       room = spans.exposures_in(spans.before(in_view(current, night_sky, row), now), exposure)
       outcome = Outcome { good: room / (1 + rng.below(3)), spoiled: rng.below(2), exposure }
-      expect is_accepted(edit current, row, outcome, now)
-        == is_accepted(edit without, row, outcome, now)
+      expect is_accepted(edit current, night_sky, row, outcome, now)
+        == is_accepted(edit without, night_sky, row, outcome, now)
 
       logged = exposures_where(current, each => each.status.is_logged)
       expect exposures_where(current, each => not each.status.is_logged)
@@ -352,9 +345,4 @@ test "an exposure that isn't over gives way to a log just if the log takes its t
         == unfinished.filter(span => not logged.any(each => each.overlaps(span)))
     }
   }
-}
-
-fn is_accepted(edit current: Plan, row: Row, outcome: Outcome, now: Int) -> Bool {
-  current.log(sky_after(0), row, outcome, now) catch _ { return false }
-  true
 }

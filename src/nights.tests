@@ -1,11 +1,8 @@
-const london = Site { place: Place { latitude: 51.5, longitude: -0.1 } }
-const orion = Coordinates { right_ascension: 5.588, declination: -5.39 }
+import ./garden { clock, london, oak, orion }
 
 fn night(text: Str) -> Night { time.Date.parse(text) else panic("not a date") }
 
 fn minutes(periods: [Span]) -> Int { periods.sum(period => period.seconds()) / 60 }
-
-fn clock(moment: Instant) -> Text { time.format(Moment.from_seconds(moment))[11..16] }
 
 fn times(periods: [Span]) -> List<Text> {
   periods.map(period => "{clock(period.start)}-{clock(period.end)}")
@@ -28,7 +25,6 @@ test "a tree in the south splits Orion's night in two" {
   clear = NightSky(london, night("2027-01-09"))
   expect times(clear.usable([], orion, none)) == ["18:14-03:52"]
 
-  oak = Obstacle { name: "Oak", from: 170.0, to: 190.0, height: 40.0 }
   expect times(clear.usable([oak], orion, none)) == ["18:14-21:46", "22:54-03:52"]
 }
 

@@ -1,4 +1,6 @@
-import ./garden { afternoon, at, oak, orion_red, pinwheel_blue, sky_after, timetable, two_pictures }
+import ./garden {
+  afternoon, at, morning, oak, orion_red, pinwheel_blue, sky_after, timetable, two_pictures,
+}
 
 test "a second target gets the time that the first leaves" {
   var plan = two_pictures()
@@ -69,8 +71,6 @@ test "removing a target or a filter frees its time, and a new target starts afre
   _ = plan.add_target("Helix", garden.helix)
   expect timetable(plan).is_empty() and plan.targets.all(target => target.goals.is_empty())
 }
-
-const morning = at(8, 0)
 
 // Orion is assigned from 18:14 to 23:14.
 fn assigned() -> Plan {

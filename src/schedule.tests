@@ -1,9 +1,8 @@
-import time
 import ./counting { exposures }
+import ./garden { orion_red, pinwheel_blue, tonight }
 
-const tonight = time.Date { year: 2027, month: 1, day: 9 }
-const red = Cell { row: Row { target: 1, filter: :red }, night: tonight }
-const blue = Cell { row: Row { target: 2, filter: :blue }, night: tonight }
+const red = Cell { row: orion_red, night: tonight }
+const blue = Cell { row: pinwheel_blue, night: tonight }
 
 fn span(start: Instant, end: Instant) -> Span { Span { start, end } }
 

@@ -180,7 +180,7 @@ test "suggestions give way to what she assigns, and x clears the night" {
 fn morning_after() -> Screen {
   var screen = Screen(two_pictures())
   _ = screen.press(down + " ")
-  screen.state.set_time(garden.at(8, 0))
+  screen.state.set_time(garden.morning)
   _ = screen.press(".")  // A key clears yesterday's notice.
   screen
 }
@@ -474,7 +474,7 @@ test "the form doesn't offer short exposures as long ones" {
 test "a night that went by its timetable can be logged after its clouds" {
   var screen = Screen(two_pictures())
   _ = screen.press("p")
-  screen.state.set_time(garden.at(10, 0))
+  screen.state.set_time(garden.morning)
   _ = screen.press("c\r19:00\rc04:00\r\r")
   expect screen.press_on(garden.pinwheel_blue, "\r40\r12\r\r").contains("28 good and 12 spoiled")
   expect screen.press_on(garden.orion_red, "\r60\r10\r\r").contains("50 good and 10 spoiled")
@@ -618,7 +618,7 @@ test "logging during the night loses no exposure" {
   expect screen.press("\x1b\r\r\r\r").contains("Logged 24 good")
   expect screen.night(0) == ["18:14-20:14 M42 R good", "20:14-22:14 M42 R assigned"]
 
-  screen.state.set_time(garden.at(8, 0))
+  screen.state.set_time(garden.morning)
   expect screen.press("\r\r\r\r").contains("Logged 48 good")
   expect screen.counts(m42) == "48 good, 0 spoiled, 0 planned, 0:00 to go"
 }
@@ -873,7 +873,7 @@ test "a timetable that she followed is logged at its planned times, with no gap 
   expect screen.sheet()
     == ["18:14:00–19:12:20 M42 R 11 × 300s ✓ good", "19:12:40–22:29:40 M42 R 37 × 300s ● assigned"]
 
-  screen.state.set_time(garden.at(8, 0))
+  screen.state.set_time(garden.morning)
   expect screen.press("\r\r\r\r").contains("Logged 48 good") and screen.cell("") == "✓4:00"
   expect screen.sheet() == ["18:14:00–22:29:40 M42 R 48 × 300s ✓ good"]
   expect screen.state.plan.schedule.progress(m42) == 4 * 3600
@@ -882,7 +882,7 @@ test "a timetable that she followed is logged at its planned times, with no gap 
 test "a log needs no gaps and ignores the flip" {
   var screen = geared(with_a_flip)
   _ = screen.press_on(m42, " ")
-  screen.state.set_time(garden.at(8, 0))
+  screen.state.set_time(garden.morning)
   expect screen.press("\r116\r\r\r").contains("Only 115 good")
   expect screen.press("\x1b\r115\r\r\r").contains("Logged 115 good")
 }
@@ -897,7 +897,7 @@ test "a quicker log stays in its own time, and drops no plan that's merely near 
 
 test "one log's pauses never block another" {
   var screen = geared(my_gear + "p")
-  screen.state.set_time(garden.at(8, 0))
+  screen.state.set_time(garden.morning)
   _ = screen.press_on(m42, "\r\r\r\r")
   expect screen.press_on(m81, "\r94\r\r\r").contains("Only 93 good")
   expect screen.press("\x1b\r93\r\r\r").contains("Logged 93 good")
@@ -947,7 +947,7 @@ test "she isn't reminded to log a line that goes on after a pause" {
 test "a followed timetable with gaps is logged at its planned times, before or after its clouds" {
   entries = ["\r48\r5\r\r", "c18:35\r19:02\r"]
   var screen = geared(my_gear + "p")
-  screen.state.set_time(garden.at(8, 0))
+  screen.state.set_time(garden.morning)
   for keys in each(copy entries[..], entries.reversed()) { _ = screen.press_on(m42, keys) }
   expect screen.sheet()[..3] == [
     "18:14:00–18:35:00 M42 R 4 × 300s ✓ good",
@@ -1025,7 +1025,7 @@ test "what she logged before putting the night back stays, and the rest adds to 
   expect screen.runs() == ["18:14:00-19:12:20 11 M42 R good", "19:32:40-22:49:40 37 M42 R assigned"]
   expect screen.counts(m42) == "11 good, 0 spoiled, 37 planned, 3:05 to go"
 
-  screen.state.set_time(garden.at(8, 0))
+  screen.state.set_time(garden.morning)
   expect screen.press("\r\r\r\r").contains("Logged 48 good and 0 spoiled. 0:00 to go.")
   expect screen.runs() == ["18:14:00-19:12:20 11 M42 R good", "19:32:40-22:49:40 37 M42 R good"]
   expect screen.state.plan.schedule.progress(m42) == 4 * 3600
@@ -1037,7 +1037,7 @@ test "what's put back under a cloud is lost, and the rest is logged at its new t
   expect screen.runs()
     == ["18:24:00-18:55:40 6 M42 R assigned", "19:44:00-22:39:40 33 M42 R assigned"]
 
-  screen.state.set_time(garden.at(8, 0))
+  screen.state.set_time(garden.morning)
   _ = screen.press("\r\r\r\r")
   expect screen.runs() == ["18:24:00-18:55:40 6 M42 R good", "19:44:00-22:39:40 33 M42 R good"]
 }
@@ -1173,7 +1173,7 @@ test "exposures that she missed are put back with the rest" {
   expect not screen.press("l36\r").contains("lost")
   expect screen.sheet() == [the_five, "19:16:40–23:05:40 M42 R 43 × 300s ● assigned"]
 
-  screen.state.set_time(garden.at(8, 0))
+  screen.state.set_time(garden.morning)
   expect screen.press("\r\r\r\r").contains("Logged 48 good and 0 spoiled. 0:00 to go.")
   expect screen.press("").contains("finished")
     and screen.state.plan.schedule.progress(m42) == 4 * 3600
@@ -1190,7 +1190,7 @@ test "undo brings missed exposures back, and those that would still be over are 
 test "missed exposures aren't offered again, and count toward no goal" {
   var screen = after_dew()
   expect screen.state.plan.unplanned(m42, screen.state.now) == 6
-  screen.state.set_time(garden.at(8, 0))
+  screen.state.set_time(garden.morning)
   expect screen.press("\r\r\r\r").contains("Logged 42 good and 0 spoiled. 0:30 to go.")
 }
 

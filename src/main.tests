@@ -9,6 +9,8 @@ import ./garden
 import ./gear { Gear }
 import ./plan { Plan }
 import ./schedule { Outcome }
+import ./screens/scenes { enter_messiers, one_on_the_9th }
+import ./screens/session { down, left, right }
 
 fn on_machine(scene: fn()) { scenarios.run(main, autostart: false, scene) }
 
@@ -215,25 +217,22 @@ test "a night that was put back is still so after a restart" with scenarios {
   on_machine(() => {
     write_file("garden.json", json.encode(booked))
     first = open_garden()
-    press(first, "\x1b[C\x1b[Cl30\r", "put back 30 minutes")
+    press(first, right + right + "l30\r", "put back 30 minutes")
     first.type_text("q")
     expect first.wait_for_exit(1s) == 0
 
-    press(open_garden(), "\x1b[C\x1b[Ct", "20:04:00–00:19:40")
+    press(open_garden(), right + right + "t", "20:04:00–00:19:40")
     expect garden.runs(saved("garden.json")) == ["20:04:00-00:19:40 48 Orion R assigned"]
   })
 }
 
-const left = "\x1b[D"
-const down = "\x1b[B"
-
 // It's 13:00 on 9 January, she wants 4 hours of M42 and 20 of M81, and nothing is logged.
 fn with_two_messiers(path: Str, scene: fn()) {
   on_machine(() => {
-    scenarios.move_clock(Moment.from_seconds(garden.at(13, 0)) - Clock.now())
+    scenarios.move_clock(Moment.from_seconds(one_on_the_9th) - Clock.now())
     write_file(path, json.encode(Plan(garden.london)))
     program = start_command(path, has_terminal: true)
-    press(program, "nM42\r5:35:17\r-5:23\rR\r4\r300\rnM81\r9:55:33\r+69:04\rL\r20\r300\r", "20:00")
+    press(program, enter_messiers, "20:00")
     program.type_text("q")
     expect program.wait_for_exit(1s) == 0
     scene()

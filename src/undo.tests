@@ -1,13 +1,10 @@
 // Presses drawn keys, beside a model that keeps a copy of the plan for each that's carried out.
-import zone { Zone }
-import extra/term_ui as ui
-import ./app { App }
 import ./counting { one_by_one }
 import ./garden { orion_red, pinwheel_blue, tonight }
 import ./nights
 import ./plan { Plan }
 import ./schedule { Cell }
-import ./view
+import ./screens/session { Screen }
 
 // Keys that are carried out on any night and whatever the plan, often with nothing to show for it.
 const always_steps = [
@@ -43,42 +40,30 @@ type Action =
 data Turn { action: Action, is_orion: Bool, is_tonight: Bool }
 type Turns = List<Turn> where it.size <= 8
 
-type Desk { state: App, session: ui.Session }
-
-fn Desk.press(edit self, keys: Str) {
-  @session.send_keys(keys, uses_alt: false)
-  _ = @session.render((edit provider) => with ui.View = edit provider { view.show(edit @state) })
-}
-
-fn Desk.point_at(edit self, cell: Cell) {
-  @state.go_to(cell.night)
-  @state.select(
-    @state.outlook.lines.find_where(line => line.row() == cell.row) else panic("no row")
-  )
-}
-
-// Does what the turn says, and returns whether the ticket makes that a step.
-fn Desk.play(edit self, action: Action, cell: Cell) -> Bool {
+// Does what the turn says, and returns whether it was carried out, which makes it a step.
+fn play(edit screen: Screen, action: Action, cell: Cell) -> Bool {
   is_over = cell.night != tonight
   match action {
-    :always_step(choice) => @press(always_steps[choice % always_steps.size])
+    :always_step(choice) => _ = screen.press(always_steps[choice % always_steps.size])
     :step_until_dawn(choice) => {
-      @press(steps_until_dawn[choice % steps_until_dawn.size])
+      _ = screen.press(steps_until_dawn[choice % steps_until_dawn.size])
       return not is_over
     }
     :never_step(choice) => {
-      @press(never_steps[choice % never_steps.size])
+      _ = screen.press(never_steps[choice % never_steps.size])
       return false
     }
     :log(taken, has_spoiled, is_short) => {
-      @press("\r{taken}\r{if has_spoiled { 1 } else { 0 }}\r{if is_short { 60 } else { 300 }}\r")
-      is_accepted = @state.form is none
-      @press("\x1b")
+      _ = screen.press(
+        "\r{taken}\r{if has_spoiled { 1 } else { 0 }}\r{if is_short { 60 } else { 300 }}\r"
+      )
+      is_accepted = screen.state.form is none
+      _ = screen.press("\x1b")
       return is_accepted
     }
     :space => {
-      @press(" ")
-      return not is_over and not @state.notice.contains("All that it needs")
+      _ = screen.press(" ")
+      return not is_over and not screen.state.notice.contains("All that it needs")
     }
     :undo => panic("it's played apart")
   }
@@ -99,20 +84,20 @@ fn cell_at(is_orion: Bool, is_tonight: Bool) -> Cell {
   }
 }
 
-fn Desk.expect_undone(edit self, earlier: Plan) {
+fn expect_undone(edit screen: Screen, earlier: Plan) {
   cells = [true, false].flat_map(is_orion => [cell_at(is_orion, true), cell_at(is_orion, false)])
-  changed = cells.filter(cell => tally(@state.plan.value, cell) != tally(earlier, cell))
-  @press("u")
-  expect @state.plan.value == earlier
+  changed = cells.filter(cell => tally(screen.state.plan.value, cell) != tally(earlier, cell))
+  _ = screen.press("u")
+  expect screen.state.plan.value == earlier
 
   match changed {
-    [] => expect @state.notice == "Undone."
+    [] => expect screen.state.notice == "Undone."
     [cell] => {
       line = if cell.row == orion_red { "Orion R" } else { "Pinwheel B" }
       night = if cell.night == tonight { "Sat 9 Jan" } else { "Fri 8 Jan" }
-      expect @state.notice.contains("the log of {line} on {night}")
+      expect screen.state.notice.contains("the log of {line} on {night}")
     }
-    else => expect @state.notice.contains("{changed.size} logs")
+    else => expect screen.state.notice.contains("{changed.size} logs")
   }
 }
 
@@ -120,8 +105,7 @@ test "u takes back just the last thing that was carried out, and owns up to any 
   turns: Turns,
 ) {
   set_time_limit(120s)
-  state = App(garden.two_pictures(), Zone.new_utc(), garden.at(21, 0))
-  var desk = Desk { state, session: ui.Session.new((80, 24)) }, steps = List<Plan>()
+  var screen = Screen(garden.two_pictures(), garden.at(21, 0)), steps = List<Plan>()
 
   // There are logs to lose from the start.
   opening = [true, false].map(is_orion => Turn {
@@ -132,18 +116,19 @@ test "u takes back just the last thing that was carried out, and owns up to any 
 
   for turn in opening + turns {
     cell = cell_at(turn.is_orion, turn.is_tonight)
-    before = copy desk.state.plan.value
-    desk.point_at(cell)
+    before = copy screen.state.plan.value
+    screen.state.go_to(cell.night)
+    screen.select(cell.row)
     if turn.action is :undo {
-      if steps.pop() is some(earlier) { desk.expect_undone(earlier) }
-    } else if desk.play(turn.action, cell) {
+      if steps.pop() is some(earlier) { expect_undone(edit screen, earlier) }
+    } else if play(edit screen, turn.action, cell) {
       steps.push(before)
     } else {
-      expect desk.state.plan.value == before
+      expect screen.state.plan.value == before
     }
   }
 
-  while steps.pop() is some(earlier) { desk.expect_undone(earlier) }
-  desk.press("u")
-  expect desk.state.notice == "There's nothing to undo."
+  while steps.pop() is some(earlier) { expect_undone(edit screen, earlier) }
+  _ = screen.press("u")
+  expect screen.state.notice == "There's nothing to undo."
 }

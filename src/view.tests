@@ -1,34 +1,12 @@
-// A Session runs the view with no terminal.
 import json
-import zone { Zone }
 import ./garden { afternoon, two_pictures }
 import ./plan { Plan }
+import ./screens/scenes {
+  after_typing, four_zeros, m42, m42_assigned, m42_green, m42_then_m81, m81, my_gear,
+  one_on_the_9th, two_messiers, under_way, with_a_flip,
+}
+import ./screens/session { Screen, down, left, right, up }
 import ./targets
-import ./schedule
-
-const up = "\x1b[A"
-const down = "\x1b[B"
-const right = "\x1b[C"
-const left = "\x1b[D"
-
-type Screen { state: App, session: ui.Session }
-
-fn Screen.new(take saved: Plan?) -> Screen {
-  Screen { state: App(saved, Zone.new_utc(), afternoon), session: ui.Session.new((80, 24)) }
-}
-
-// Returns the text on the screen after these keys are typed.
-fn Screen.press(edit self, keys: Str) -> Text { @frame_after(keys).text() }
-
-// Returns the text of the selected cell after these keys are typed.
-fn Screen.cell(edit self, keys: Str) -> Text {
-  ui.highlighted_text(@frame_after(keys)).lines()[1..].join("|").trim()
-}
-
-fn Screen.frame_after(edit self, keys: Str) -> tui.Frame {
-  @session.send_keys(keys, uses_alt: false)
-  @session.render((edit provider) => with ui.View = edit provider { show(edit @state) })
-}
 
 test "the first run asks where she is, until it gets an answer that makes sense" {
   var screen = Screen(none)
@@ -343,34 +321,6 @@ test "any keys, on a screen of any size, leave a plan that can be saved and read
 // from 18:13 to 06:01.
 fn on_the_8th(hour: Int, minute: Int) -> Int { garden.at(hour, minute) - 86_400 }
 
-const m42 = schedule.Row { target: 1, filter: :red }
-const m81 = schedule.Row { target: 2, filter: :luminance }
-
-// She wants 4 hours of M42 and 20 of M81, and the night of the 8th is selected.
-fn two_messiers(now: Int) -> Screen {
-  var screen = Screen(Plan(garden.london))
-  screen.state.set_time(now)
-  _ = screen.press(".nM42\r5:35:17\r-5:23\rR\r4\r300\rnM81\r9:55:33\r+69:04\rL\r20\r300\r")
-  screen
-}
-
-// Types the keys on a row's line, wherever the ranking has put it.
-fn Screen.press_on(edit self, row: schedule.Row, keys: Str) -> Text {
-  position = @state.outlook.lines.find_where(line => line.row() == row) else panic("no such row")
-  @state.select(position)
-  @press(keys)
-}
-
-// As in "18 good, 2 spoiled, 0 planned, 2:30 to go".
-fn Screen.counts(self, row: schedule.Row) -> Text {
-  bookings = @state.plan.schedule.select(booking => booking.cell.row == row)
-  good = schedule.count_of(bookings.filter(booking => booking.status is :good))
-  spoiled = schedule.count_of(bookings.filter(booking => booking.status is :spoiled))
-  planned = schedule.count_of(bookings) - good - spoiled
-  to_go = notation.duration(@state.plan.remaining(row))
-  "{good} good, {spoiled} spoiled, {planned} planned, {to_go} to go"
-}
-
 test "the form offers nothing before dusk" {
   var screen = two_messiers(on_the_8th(10, 5))  // 15:35 on the 9th in Delhi
   _ = screen.press("s28.6 N\r77.2 E\r\r.")
@@ -492,23 +442,7 @@ test "a target just short of 24 hours can be renamed" {
   expect screen.press(up + "eRim\r\r\r").contains("Rim is changed.")
 }
 
-const one_on_the_9th = garden.at(13, 0)
 const tenth_of_march = 60  // Nights after 9 January.
-
-// Types the keys on the night that's this many after 9 January.
-fn Screen.press_after(edit self, offset: Int, keys: Str) -> Text {
-  @state.go_to(nights.after(garden.tonight, offset))
-  @press(keys)
-}
-
-// The timetable of the night that's this many after 9 January.
-fn Screen.night(self, offset: Int) -> List<Text> {
-  var alone = copy @state.plan.value
-  _ = alone.unassign(cell => cell.night != nights.after(garden.tonight, offset))
-  garden.timetable(alone)
-}
-
-const m42_then_m81: List<Text> = ["18:14-22:14 M42 R suggested", "22:14-05:59 M81 L suggested"]
 
 test "tonight isn't given away for a night in March, and one undo reverses the step" {
   var screen = two_messiers(one_on_the_9th)
@@ -599,14 +533,6 @@ test "an exposure that has begun isn't given back, even when the goal no longer 
   expect screen.night(0) == ["18:14-19:19 M42 R suggested", "22:14-05:59 M81 L suggested"]
 }
 
-// M42 is assigned 48 exposures from 18:14, and the thirteenth is under way.
-fn under_way() -> Screen {
-  var screen = two_messiers(one_on_the_9th)
-  _ = screen.press_on(m42, " ")
-  screen.state.set_time(garden.at(19, 16))
-  screen
-}
-
 test "logging during the night loses no exposure" {
   var screen = under_way()
   expect screen.press("\r13\r\r\r").contains("Only 12 good")
@@ -652,18 +578,6 @@ test "logging during the night costs nothing when the exposure length changes" {
   expect screen.counts(m42) == "{count} good, 0 spoiled, 0 planned, 0:00 to go"
 }
 
-const my_gear = "g20\r60\r300\r0\r"
-const with_a_flip = "g20\r60\r300\r600\r"
-const four_zeros = "g0\r0\r0\r0\r"
-
-// The table's cells for tonight, from the top down.
-fn Screen.column(edit self) -> List<Text> {
-  List.filled_by(@state.outlook.lines.size, at => {
-    @state.select(at)
-    @cell("")
-  })
-}
-
 test "the gear form starts from zeros, and takes only whole seconds up to an hour" {
   (answer, field) = (each("-1", "3601", "2.5", "soon"), each(0..4))
   var screen = two_messiers(one_on_the_9th)
@@ -688,18 +602,8 @@ test "a filter's cell allows for pauses and the flip, and a target's own line do
   expect screen.press(four_zeros).contains("578 × 60s fit")
 }
 
-const m42_green = schedule.Row { target: 1, filter: :green }
-
-fn geared(keys: Str) -> Screen {
-  var screen = two_messiers(one_on_the_9th)
-  _ = screen.press(keys)
-  screen
-}
-
-fn Screen.runs(self) -> List<Text> { garden.runs(@state.plan.value) }
-
 test "suggestions leave gaps, and those that are too close to what she assigns give way" {
-  var screen = geared(my_gear)
+  var screen = after_typing(my_gear)
   expect screen.press_on(m42, "p").contains("Suggested 10:55") and screen.cell("") == "○4:00"
   expect screen.runs()
     == ["18:14:00-22:29:40 48 M42 R suggested", "22:34:40-05:57:00 83 M81 L suggested"]
@@ -714,7 +618,7 @@ test "suggestions leave gaps, and those that are too close to what she assigns g
 }
 
 test "a target's exposures stop for its flip, and another target's don't" {
-  var screen = geared(with_a_flip)
+  var screen = after_typing(with_a_flip)
   _ = screen.press_on(m81, " ")
   expect screen.runs()
     == ["18:14:00-02:35:00 94 M81 L assigned", "02:50:00-05:56:20 35 M81 L assigned"]
@@ -726,7 +630,7 @@ test "a target's exposures stop for its flip, and another target's don't" {
 }
 
 test "exposures are assigned with a gap before and after what's there" {
-  var screen = geared(my_gear)
+  var screen = after_typing(my_gear)
   _ = screen.press_on(m42, "++++")
   _ = screen.press_on(m81, "+")
   first = screen.runs()
@@ -736,29 +640,22 @@ test "exposures are assigned with a gap before and after what's there" {
 }
 
 test "a new exposure waits for the slew from a log" {
-  var screen = geared(my_gear)
+  var screen = after_typing(my_gear)
   screen.state.set_time(garden.at(19, 15))
   _ = screen.press_on(m42, "\r12\r\r\r")
   _ = screen.press_on(m81, "+")
   expect screen.runs() == ["18:14:00-19:14:00 12 M42 R good", "19:19:00-19:34:40 3 M81 L assigned"]
 }
 
-// The lines of the timetable, with single spaces between their words.
-fn Screen.sheet(edit self) -> List<Text> {
-  inside = @press("t").lines().filter_map(line => line.split_text("│").get(1).map(it => copy it))
-  _ = @press("t")
-  inside[..inside.size - 2].map(line => line.words().list().join(" "))
-}
-
 test "the timetable has a line for each run, and names what's needed between them" {
-  var screen = geared(my_gear + "p")
+  var screen = after_typing(my_gear + "p")
   expect screen.sheet() == [
     "18:14:00–22:29:40 M42 R 48 × 300s ○ suggested",
     "slew 5 min · filter change 1 min",
     "22:34:40–05:57:00 M81 L 83 × 300s ○ suggested",
   ]
 
-  screen = geared("g20\r90\r300\r600\r")
+  screen = after_typing("g20\r90\r300\r600\r")
   _ = screen.press_on(m42, "fG\r0:10\r\r")
   _ = screen.press_on(m42, "+")
   _ = screen.press_on(m42_green, " ")
@@ -773,7 +670,7 @@ test "the timetable has a line for each run, and names what's needed between the
 }
 
 test "a run that's changed while it's under way keeps its one line" {
-  var screen = geared(my_gear)
+  var screen = after_typing(my_gear)
   _ = screen.press_on(m42, " ")
   screen.state.set_time(garden.at(19, 16))
   _ = screen.press("+")
@@ -785,7 +682,7 @@ test "a flip is named if the next target waits for it, and not if nothing does" 
     (35, "slew 5 min · filter change 1 min · meridian flip 10 min"),
     (50, "slew 5 min · filter change 1 min"),
   )
-  var screen = geared(with_a_flip)
+  var screen = after_typing(with_a_flip)
   screen.state.set_time(garden.at(2, minute - 15))
   _ = screen.press_on(m42, "+")
   _ = screen.press_on(m81, "+")
@@ -793,14 +690,14 @@ test "a flip is named if the next target waits for it, and not if nothing does" 
 }
 
 test "a timetable that's too long for the screen can be scrolled" {
-  var screen = geared(my_gear + "nM1\r5:34\r22\rL R G B Ha OIII SII\r0:10\r\r")
+  var screen = after_typing(my_gear + "nM1\r5:34\r22\rL R G B Ha OIII SII\r0:10\r\r")
   _ = screen.press("nM45\r3:47\r24\rL R G B Ha OIII SII\r0:10\r\rp")
   expect not screen.press("t").contains("escape back")
   expect screen.press("\x1b[6~\x1b[6~").contains("escape back")
 }
 
 test "a cloud drops only what it touches, and a new length divides each run's time with pauses" {
-  var screen = geared(my_gear)
+  var screen = after_typing(my_gear)
   expect screen.press_on(m42, " c18:35\r19:02\r").contains("5 planned exposures dropped")
   expect screen.runs()
     == ["18:14:00-18:35:00 4 M42 R assigned", "19:02:00-22:29:40 39 M42 R assigned"]
@@ -811,7 +708,7 @@ test "a cloud drops only what it touches, and a new length divides each run's ti
 }
 
 test "a new length divides a whole line, but for a cloud in one of its pauses" {
-  var screen = geared("g120\r0\r0\r0\r")
+  var screen = after_typing("g120\r0\r0\r0\r")
   expect screen.press_on(m42, "+c18:19\r18:20\r").contains("0 planned exposures dropped")
   expect screen.sheet() == ["18:14:00–18:33:00 M42 R 3 × 300s ● assigned"]
   _ = screen.press("e\r330\r")
@@ -819,7 +716,7 @@ test "a new length divides a whole line, but for a cloud in one of its pauses" {
 }
 
 test "new gear moves exposures later within their lines, and one undo brings both back" {
-  var screen = geared("p")
+  var screen = after_typing("p")
   before = copy screen.state.plan.value
   expect screen.night(0) == m42_then_m81
   expect screen.press(my_gear).contains("0:50 was lost")
@@ -846,7 +743,7 @@ test "new gear leaves logs and the exposure that's under way as they are" {
 }
 
 test "exposures that a longer slew makes late catch up where the pause is shorter" {
-  var screen = geared("g120\r0\r0\r0\r")
+  var screen = after_typing("g120\r0\r0\r0\r")
   _ = screen.press_on(m42, "+")
   _ = screen.press_on(m81, "++")
   expect not screen.press("g20\r0\r270\r0\r").contains("lost")
@@ -857,7 +754,7 @@ test "exposures that a longer slew makes late catch up where the pause is shorte
 
 test "a longer slew is waited for after a log, and a shorter one moves nothing" {
   (keys, start) = each(("g\r\r900\r\r", "22:47:50"), ("g\r\r299\r1\r", "22:34:40"))
-  var screen = geared(my_gear + "p")
+  var screen = after_typing(my_gear + "p")
   screen.state.set_time(garden.at(22, 33))
   _ = screen.press_on(m42, "\r1\r\r15530\r")
   expect screen.runs()[0] == "18:14:00-22:32:50 1 M42 R good"
@@ -866,7 +763,7 @@ test "a longer slew is waited for after a log, and a shorter one moves nothing" 
 }
 
 test "a timetable that she followed is logged at its planned times, with no gap as progress" {
-  var screen = geared(my_gear)
+  var screen = after_typing(my_gear)
   _ = screen.press_on(m42, " ")
   screen.state.set_time(garden.at(19, 16))
   expect screen.press("\r\r\r\r").contains("Logged 11 good and 0 spoiled. 3:05 to go.")
@@ -880,7 +777,7 @@ test "a timetable that she followed is logged at its planned times, with no gap 
 }
 
 test "a log needs no gaps and ignores the flip" {
-  var screen = geared(with_a_flip)
+  var screen = after_typing(with_a_flip)
   _ = screen.press_on(m42, " ")
   screen.state.set_time(garden.morning)
   expect screen.press("\r116\r\r\r").contains("Only 115 good")
@@ -888,7 +785,7 @@ test "a log needs no gaps and ignores the flip" {
 }
 
 test "a quicker log stays in its own time, and drops no plan that's merely near it" {
-  var screen = geared(my_gear + "p")
+  var screen = after_typing(my_gear + "p")
   screen.state.set_time(garden.at(22, 34))
   expect not screen.press_on(m42, "\r52\r\r\r").contains("dropped")
   expect screen.runs()
@@ -896,7 +793,7 @@ test "a quicker log stays in its own time, and drops no plan that's merely near 
 }
 
 test "one log's pauses never block another" {
-  var screen = geared(my_gear + "p")
+  var screen = after_typing(my_gear + "p")
   screen.state.set_time(garden.morning)
   _ = screen.press_on(m42, "\r\r\r\r")
   expect screen.press_on(m81, "\r94\r\r\r").contains("Only 93 good")
@@ -905,7 +802,7 @@ test "one log's pauses never block another" {
 
 test "a log of several lengths is offered the time of its exposures, and none of its pauses" {
   times = each([(8, 0); 3], [(19, 16), (20, 5), (8, 0)])
-  var screen = geared(my_gear)
+  var screen = after_typing(my_gear)
   _ = screen.press_on(m42, " ")
   screen.state.set_time(garden.at(19, 11))
   _ = screen.press("e\r120\r")
@@ -921,7 +818,7 @@ test "a log of several lengths is offered the time of its exposures, and none of
 
 test "pauses that her gear no longer needs can hold new exposures" {
   (key, status) = each(("+", "assigned"), ("p", "suggested"))
-  var screen = geared("g420\r0\r0\r0\r")
+  var screen = after_typing("g420\r0\r0\r0\r")
   _ = screen.press_on(m42, "e0:15\r\r+g20\r0\r60\r0\r")
   _ = screen.press_on(m81, "e0:15\r\r" + key)
   expect screen.runs() == [
@@ -946,7 +843,7 @@ test "she isn't reminded to log a line that goes on after a pause" {
 
 test "a followed timetable with gaps is logged at its planned times, before or after its clouds" {
   entries = ["\r48\r5\r\r", "c18:35\r19:02\r"]
-  var screen = geared(my_gear + "p")
+  var screen = after_typing(my_gear + "p")
   screen.state.set_time(garden.morning)
   for keys in each(copy entries[..], entries.reversed()) { _ = screen.press_on(m42, keys) }
   expect screen.sheet()[..3] == [
@@ -954,13 +851,6 @@ test "a followed timetable with gaps is logged at its planned times, before or a
     "18:35:20–19:01:40 M42 R 5 × 300s ✗ spoiled",
     "19:02:00–22:29:40 M42 R 39 × 300s ✓ good",
   ]
-}
-
-// She has her gear, and M42's 48 are assigned from 18:14:00 to 22:29:40.
-fn m42_assigned() -> Screen {
-  var screen = geared(my_gear)
-  _ = screen.press_on(m42, " ")
-  screen
 }
 
 test "l puts the night back, and adds to that when it's pressed again" {
@@ -978,7 +868,7 @@ test "l puts the night back, and adds to that when it's pressed again" {
 }
 
 test "what's put back past the dawn is lost, and one undo brings it all back" {
-  var screen = geared(my_gear + "p")
+  var screen = after_typing(my_gear + "p")
   expect screen.press("l30\r").contains("put back 30 minutes. 0:25 was lost")
   expect screen.runs()
     == ["18:44:00-22:59:40 48 M42 R suggested", "23:04:40-06:00:20 78 M81 L suggested"]
@@ -991,7 +881,7 @@ test "what's put back past the dawn is lost, and one undo brings it all back" {
 }
 
 test "an exposure that's put back can end just as its usable time does" {
-  var screen = geared("p")
+  var screen = after_typing("p")
   expect not screen.press("l2\r").contains("lost")
   expect screen.runs()
     == ["18:16:00-22:16:00 48 M42 R suggested", "22:16:00-06:01:00 93 M81 L suggested"]
@@ -1011,7 +901,7 @@ test "exposures whose time has come are put back too, and are offered by their n
 
 test "a line that's still under way when it has been put back stays one line" {
   (keys, times) = each(("", "18:24–22:24"), (my_gear, "18:24:00–22:39:40"))
-  var screen = geared(keys)
+  var screen = after_typing(keys)
   _ = screen.press_on(m42, " ")
   screen.state.set_time(garden.at(18, 40))
   _ = screen.press("l10\r")
@@ -1043,7 +933,7 @@ test "what's put back under a cloud is lost, and the rest is logged at its new t
 }
 
 test "only the selected night is put back" {
-  var screen = geared(my_gear + "P")
+  var screen = after_typing(my_gear + "P")
   before = screen.runs()
   expect before.last() == "18:16:00-20:29:00 25 M81 L suggested"
   _ = screen.press_after(2, "l60\r")
@@ -1051,7 +941,7 @@ test "only the selected night is put back" {
 }
 
 test "a night that's over, or has nothing planned, can't be put back" {
-  var screen = geared(my_gear)
+  var screen = after_typing(my_gear)
   expect screen.press("l").contains("Nothing is planned") and screen.state.form is none
   expect screen.press_after(-1, "l").contains("That night is over") and screen.state.form is none
 
@@ -1066,21 +956,21 @@ test "a night that's over, or has nothing planned, can't be put back" {
 
 test "a night is put back only by whole minutes from 1 to 720" {
   answer = each("0", "721", "-5", "2.5", "soon", "", "99999999999999999999")
-  var screen = geared(my_gear + "p")
+  var screen = after_typing(my_gear + "p")
   before = copy screen.state.plan.value
   expect screen.press("l{answer}\r").contains("from 1 to 720")
   expect not screen.press("\x1b").contains("Minutes") and screen.state.plan.value == before
 }
 
 test "the delay isn't remembered, so new exposures still go as early as they fit" {
-  var screen = geared(my_gear + "pl30\rp")
+  var screen = after_typing(my_gear + "pl30\rp")
   expect screen.runs()[0] == "18:14:00-22:29:40 48 M42 R suggested"
   _ = screen.press_on(m42, "l30\r-")
   expect screen.runs()[0] == "18:14:00-22:13:40 45 M42 R assigned"
 }
 
 test "an exposure that's put back onto its target's flip is lost, unless its time has come" {
-  var screen = geared(with_a_flip)
+  var screen = after_typing(with_a_flip)
   _ = screen.press_on(m81, " ")
   expect screen.press("l10\r").contains("0:10 was lost")
   expect screen.runs()
@@ -1092,7 +982,7 @@ test "an exposure that's put back onto its target's flip is lost, unless its tim
 }
 
 test "an exposure that's put back onto a log is lost, and one that's merely near it isn't" {
-  var screen = geared(my_gear)
+  var screen = after_typing(my_gear)
   _ = screen.press_on(m42, "+")
   _ = screen.press_on(m81, "+")
   screen.state.set_time(garden.at(18, 40))
@@ -1105,7 +995,7 @@ test "an exposure that's put back onto a log is lost, and one that's merely near
 }
 
 test "exposures that were due before her gear got slower are lost if they're put back too close" {
-  var screen = geared("")
+  var screen = after_typing("")
   _ = screen.press_on(m42, "+")
   _ = screen.press_on(m81, "+")
   screen.state.set_time(garden.at(18, 45))
@@ -1119,7 +1009,7 @@ test "exposures that were due before her gear got slower are lost if they're put
 
 test "undoing a key that changed nothing leaves the log before it" {
   keys = each("p", "g\r\r\r\r", "C", right + "x")
-  var screen = geared("p" + left)
+  var screen = after_typing("p" + left)
   _ = screen.press_on(m81, "\r30\r\r\r" + right + keys)
   expect not screen.press("u").contains("M81 L on")
   expect screen.counts(m81) == "30 good, 0 spoiled, 93 planned, 17:30 to go"
@@ -1137,14 +1027,14 @@ test "undo says which log it changed, or how many" {
     ("c\r21:00\r", "Undone."),  // The log moved, and kept its counts.
     ("\r\r\r\r", "Undone."),
   )
-  var screen = geared(left + left)
+  var screen = after_typing(left + left)
   _ = screen.press_on(m42, "\r10\r\r\r" + right + "\r24\r\r\r" + keys + "u")
   expect screen.state.notice == said
   expect screen.counts(m42) == "34 good, 0 spoiled, 0 planned, 1:10 to go"
 }
 
 test "a tree's new distance is refused until its height is typed again" {
-  var screen = geared("")
+  var screen = after_typing("")
   expect screen.press_on(m42, "hnOak\rSE\rSW\r30\r60\r").contains("Oak is 26.6° high.")
   expect screen.press("\x1b").contains("101 × 300s fit")
   before = copy screen.state.plan.value

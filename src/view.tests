@@ -1,167 +1,11 @@
 import json
-import ./garden { afternoon, two_pictures }
+import ./garden { two_pictures }
 import ./plan { Plan }
 import ./screens/scenes {
-  after_typing, four_zeros, m42, m42_assigned, m42_green, m42_then_m81, m81, my_gear,
-  one_on_the_9th, two_messiers, under_way, with_a_flip,
+  after_typing, four_zeros, m42, m42_assigned, m42_green, m42_then_m81, m81, morning_after,
+  morning_of_the_9th, my_gear, on_the_8th, one_on_the_9th, two_messiers, under_way, with_a_flip,
 }
 import ./screens/session { Screen, down, left, right, up }
-import ./targets
-
-test "the first run asks where she is, until it gets an answer that makes sense" {
-  var screen = Screen(none)
-  expect screen.press("").contains("Where is your telescope?")
-  expect screen.press("51.5\r200 W\r\r").contains("A longitude is from")
-  expect not screen.state.has_site
-  expect screen.press("\x150.1 W\r\r").contains("51.5°N 0.1°W")
-  expect screen.state.plan.site == garden.london
-}
-
-test "Esc quits the first form, and only closes a later one" {
-  var first = Screen(none), later = Screen(Plan(garden.london))
-  _ = first.press("\x1b")
-  expect first.session.has_quit()
-  expect not later.press("s10\x1b").contains("Where") and not later.session.has_quit()
-  expect later.state.revision == 0
-}
-
-test "a blank field keeps its value, and a change can be undone" {
-  var screen = Screen(Plan(garden.london))
-  expect screen.press("s40\r\r\r").contains("40°N 0.1°W")
-  expect screen.press("u").contains("51.5°N 0.1°W")
-  expect screen.press("u").contains("nothing to undo")
-}
-
-test "each cell shows the time of the whole exposures that fit" {
-  var screen = Screen(two_pictures())
-  expect screen.cell("") == "9:38"
-  expect screen.cell(down) == "9:35"
-  expect screen.cell(down + down) == "11:40"
-}
-
-test "what's left over on each side of a tree doesn't add up to an exposure" {
-  var garden_plan = two_pictures()
-  garden_plan.set_obstacles([garden.oak])
-  var screen = Screen(garden_plan)
-  expect screen.cell("") == "8:30"
-  expect screen.cell(down) == "8:25"
-}
-
-test "the table moves through the nights, and back to tonight" {
-  var screen = Screen(two_pictures())
-  expect screen.press(down + "]]]]]]").contains("February 2027")
-  expect screen.cell("") == "·"  // The Moon is full.
-  expect screen.press("." + left + left + right).contains("Fri 8")
-  expect screen.cell(right + up) == "9:38"
-}
-
-test "the picture that leaves first is at the top" {
-  var garden_plan = two_pictures()
-  helix = garden_plan.add_target("Helix", garden.helix)
-  garden_plan.set_goal(
-    helix,
-    targets.Goal { filter: :oxygen, wanted: 3600, exposure: 60 },
-    afternoon,
-  )
-  var screen = Screen(garden_plan)
-  names = screen.press("").lines().filter(line => line.contains(" by "))
-  expect names[0].contains("Helix") and names[1].contains("Orion") and names[2].contains("Pinwheel")
-  expect names[1].contains("by 18 Apr")
-}
-
-test "a long table scrolls to keep the selection in view" {
-  var garden_plan = Plan(garden.london)
-  for number in 1..=40 { _ = garden_plan.add_target("Star {number}", garden.orion) }
-  var screen = Screen(garden_plan)
-  expect screen.press("").contains("↓")
-  expect screen.press(down.repeat(50)).contains("›Star 40") and not screen.press("").contains("↓")
-}
-
-test "a new target gets a line for each filter, and its first is selected" {
-  var screen = Screen(two_pictures())
-  shown = screen.press("nM31\r0h42m44s\r+41 16\rha, L\r2:30\r120\r")
-  expect shown.contains("› L      120s ·······    2:30") and shown.contains("  Ha     120s")
-  expect screen.state.name_of(screen.state.line() else panic("no line")) == "M31 L"
-}
-
-test "a mistake in any field is pointed out, and nothing is added" {
-  (keys, field) = each(
-    ("\r5\r5\r\r\r\r", 0),
-    ("A\r83.8\r5\r\r\r\r", 1),
-    ("A\r5\r91\r\r\r\r", 2),
-    ("A\r5\r5\rL X\r\r\r", 3),
-    ("A\r5\r5\rL l\r\r\r", 3),
-    ("A\r5\r5\r\r0\r\r", 4),
-    ("A\r5\r5\r\r\r0\r", 5),
-  )
-  var screen = Screen(two_pictures())
-  _ = screen.press("n" + keys)
-  expect screen.state.form?.problem?.field == field and screen.session.focused_name() == "{field}"
-  expect screen.state.plan.value == two_pictures()
-}
-
-test "targets and filters can be changed, added and deleted" {
-  var screen = Screen(two_pictures())
-  expect screen.press("eM42\r\r\r").contains("›M42")
-  expect screen.press("foiii\r1\r\r").contains("  OIII   300s ·······    1:00")
-  expect screen.press(down + "e7\r60\r").contains("› R       60s ·······    7:00")
-  expect screen.press("d").contains("Delete M42 R?")
-  expect screen.press("n").contains("› R ")
-  expect screen.press("dy").contains("› OIII")
-  expect screen.press(up + "dydy").contains("Press n to enter a target")
-  expect screen.press("uuu").contains(" R       60s")
-}
-
-test "Space assigns what a cell needs and can get, and takes it back" {
-  var screen = Screen(two_pictures())
-  expect screen.cell(down + " ") == "●5:00"
-  expect screen.cell(down + down + " ") == "●6:40"
-  expect screen.press("+").contains("No more whole exposures fit")
-  expect screen.cell("-") == "●6:30" and screen.cell("+") == "●6:40"
-  expect screen.cell(" ") == "11:40"
-}
-
-test "Space on a heading assigns each of the target's filters" {
-  var screen = Screen(two_pictures())
-  expect screen.press("fG\r1\r\r ").contains("Orion has 6:00 on Sat 9 Jan.")
-  expect screen.press(" ").contains("Orion is unassigned.")
-    and screen.state.plan.schedule.bookings.is_empty()
-}
-
-test "it says why a cell gets no time" {
-  (keys, reason) = each(
-    (left + " ", "That night is over"),
-    (left + "p", "That night is over"),
-    ("]]]]]] ", "no usable time"),
-    (" " + right + " ", "All that it needs"),
-    (up + "+", "Move down"),
-  )
-  var screen = Screen(two_pictures())
-  expect screen.press(down + keys).contains(reason)
-}
-
-test "suggestions give way to what she assigns, and x clears the night" {
-  var screen = Screen(two_pictures())
-  expect screen.press("p").contains("Suggested 11:40 in 1 night")
-  expect screen.cell(down) == "○5:00"
-  _ = screen.press(down + down + "+")
-  expect garden.timetable(screen.state.plan.value) == [
-    "18:14-18:24 Pinwheel B assigned",
-    "18:24-23:14 Orion R suggested",
-    "23:14-05:54 Pinwheel B assigned",
-  ]
-  expect screen.press("x").contains("Removed 99 planned exposures")
-  expect screen.press("P").contains("Suggested 15:00 in 14 nights")
-}
-
-// Orion was assigned from 18:14 to 23:14, and it's now the next morning.
-fn morning_after() -> Screen {
-  var screen = Screen(two_pictures())
-  _ = screen.press(down + " ")
-  screen.state.set_time(garden.morning)
-  _ = screen.press(".")  // A key clears yesterday's notice.
-  screen
-}
 
 test "she's reminded to log a night, and spoiled exposures are left to go" {
   var screen = morning_after()
@@ -170,12 +14,6 @@ test "she's reminded to log a night, and spoiled exposures are left to go" {
   expect screen.cell(left + right) == "✓4:00" and not screen.press("").contains("Not logged")
   expect screen.cell("\r\r\r\r") == "✓4:00"
   expect screen.cell("\r\r60\r\r") == "✗0:00"
-}
-
-test "a finished picture moves to the bottom, and the selection goes with it" {
-  var screen = morning_after()
-  expect screen.press("\r\r\r\r").contains("finished")
-  expect screen.state.selected == 3 and screen.cell("") == "✓5:00"
 }
 
 test "a log that can't be true is refused" {
@@ -200,56 +38,6 @@ test "clouds take their time out of the night, until they're removed" {
   expect screen.cell("\r\r\r\r") == "✓3:55"
   expect screen.press("c\r\r").contains("47 logged as good now spoiled")
   expect screen.cell("") == "✗0:00" and not screen.press("C").contains("≈")
-}
-
-test "the panel explains a cell, and draws its night" {
-  var garden_plan = two_pictures()
-  garden_plan.set_obstacles([garden.oak])
-  var screen = Screen(garden_plan)
-  shown = screen.press(down + "p")
-  expect shown.contains("Orion has 100 nights left. Clear skies could finish it by 9 Jan.")
-  expect shown.contains("Sat 9 Jan: 60 suggested · 101 × 300s fit in 18:14–21:46, 22:54–03:52")
-  expect shown.contains("▃######▃") and shown.contains("○R Orion━")
-}
-
-test "the panel says why a cell has no time" {
-  (keys, reason) = each(
-    ("]]]]]]", "the Moon is too bright"),
-    ("]".repeat(17), "doesn't clear your horizon"),
-    ("]".repeat(23), "doesn't get dark"),
-    ("c\r\r", "clouded out"),
-  )
-  var screen = Screen(two_pictures())
-  expect screen.press(down + keys).contains(reason)
-}
-
-test "the panel warns of a picture that can't be finished in time" {
-  var screen = Screen(two_pictures())
-  expect screen.press("nHelix\r22:29:39\r-20:50\rHa\r50\r\r").contains("At best it falls")
-}
-
-test "a tree is entered by its height and distance, and takes its time out of the plan" {
-  var screen = Screen(two_pictures())
-  expect screen.press(down + " h").contains("Nothing stands in the way")
-  shown = screen.press("nOak\r170\r190\r12\r12\r")
-  expect shown.contains("170° to 190°") and shown.contains("45° high") and shown.contains("*xx")
-  expect shown.contains("1:10 of what you had planned no longer fits")
-  expect screen.cell("\x1b") == "●3:50"
-}
-
-test "obstacles can be changed and deleted" {
-  var screen = Screen(two_pictures())
-  _ = screen.press("hn\rNW\rNE\r20\r\rnRoof\rS\rW\r30\r\r")
-  expect screen.press(down + "e\r\r\r35\r\r").contains("Roof is 35° high.")
-  expect screen.press("d").contains("315° to 45°") and screen.state.plan.obstacles.size == 1
-  expect screen.press("du").contains("315° to 45°")
-}
-
-test "an obstacle that makes no sense is refused" {
-  keys = each("\rup\r9\r9\r\r", "\r9\r9\r9\r\r", "\r1\r9\r91\r\r", "\r1\r9\r9\r-1\r")
-  var screen = Screen(two_pictures())
-  _ = screen.press("hn" + keys)
-  expect screen.state.form?.problem is not none and screen.state.plan.obstacles.is_empty()
 }
 
 test "the timetable lists a night in order, and the help fits on the screen" {
@@ -317,10 +105,6 @@ test "any keys, on a screen of any size, leave a plan that can be saved and read
   expect saved == kept and saved.flaw() is none
 }
 
-// The hour and minute of the night of 8 January, when M42 is usable from 18:13 to 03:56 and M81
-// from 18:13 to 06:01.
-fn on_the_8th(hour: Int, minute: Int) -> Int { garden.at(hour, minute) - 86_400 }
-
 test "the form offers nothing before dusk" {
   var screen = two_messiers(on_the_8th(10, 5))  // 15:35 on the 9th in Delhi
   _ = screen.press("s28.6 N\r77.2 E\r\r.")
@@ -343,8 +127,6 @@ test "a log holds only exposures that could have ended by now" {
   expect screen.press("\x1b\r\r\r\r").contains("Logged 12 good and 0 spoiled. 3:00 to go.")
   expect screen.counts(m42) == "12 good, 0 spoiled, 36 planned, 3:00 to go"
 }
-
-const morning_of_the_9th = on_the_8th(10, 0)
 
 test "two logs that fit together are accepted in either order" {
   entries = [(m81, "\r48\r\r\r"), (m42, "\r72\r\r\r")]
@@ -436,103 +218,6 @@ test "a night that went by its timetable can be logged after its clouds" {
   ]
 }
 
-test "a target just short of 24 hours can be renamed" {
-  var screen = Screen(Plan(garden.london))
-  _ = screen.press("nEdge\r359.9999°\r60\rHa\r\r\r")
-  expect screen.press(up + "eRim\r\r\r").contains("Rim is changed.")
-}
-
-const tenth_of_march = 60  // Nights after 9 January.
-
-test "tonight isn't given away for a night in March, and one undo reverses the step" {
-  var screen = two_messiers(one_on_the_9th)
-  expect not screen.press_after(tenth_of_march, "p").contains("given back")
-  expect screen.night(tenth_of_march)
-    == ["19:48-23:48 M42 R suggested", "23:48-04:28 M81 L suggested"]
-  before = copy screen.state.plan.value
-
-  shown = screen.press_after(0, "p")
-  expect screen.night(0) == m42_then_m81
-  expect screen.night(tenth_of_march) == ["23:48-04:28 M81 L suggested"]
-  expect shown.contains("Suggested 11:45 in 1 night, the most urgent first. 4:00 was given back.")
-
-  _ = screen.press("u")
-  expect screen.state.plan.value == before
-}
-
-test "a later night keeps the exposures that a goal still needs" {
-  var screen = two_messiers(one_on_the_9th)
-  _ = screen.press_on(m42, "e12\r\r")
-  _ = screen.press_after(tenth_of_march, "p")
-  expect screen.night(tenth_of_march)
-    == ["19:48-23:53 M42 R suggested", "23:53-04:28 M81 L suggested"]
-
-  shown = screen.press_after(0, "p")
-  expect screen.night(0) == ["18:14-03:49 M42 R suggested", "03:49-05:59 M81 L suggested"]
-  expect screen.night(tenth_of_march)
-    == ["19:48-22:13 M42 R suggested", "23:53-04:28 M81 L suggested"]
-  expect shown.contains("1:40 was given back.")
-}
-
-test "a night whose forecast clears is planned, and the latest suggestions are given back" {
-  var screen = two_messiers(one_on_the_9th)
-  _ = screen.press("c\r\rP")
-  expect screen.night(1) == ["18:15-22:15 M42 R suggested", "22:15-06:00 M81 L suggested"]
-  expect screen.night(2) == ["18:16-05:56 M81 L suggested"]
-  expect screen.night(3) == ["18:18-18:53 M81 L suggested"]
-
-  shown = screen.press("Cp")
-  expect screen.night(0) == m42_then_m81
-  expect screen.night(1) == ["22:15-06:00 M81 L suggested"]
-  expect screen.night(2) == ["18:16-22:46 M81 L suggested"] and screen.night(3).is_empty()
-  expect shown.contains("11:45 was given back.")
-
-  revision = screen.state.revision
-  expect not screen.press("p").contains("given back") and screen.state.revision == revision
-}
-
-test "what she assigned for a later night counts toward its goal, and stays" {
-  var screen = two_messiers(one_on_the_9th)
-  _ = screen.press_after(tenth_of_march, "")
-  _ = screen.press_on(m42, " ")
-  expect not screen.press_after(0, "p").contains("given back")
-  expect screen.night(0) == ["18:14-05:59 M81 L suggested"]
-  expect screen.night(tenth_of_march) == ["19:48-23:48 M42 R assigned"]
-}
-
-test "a suggestion for an earlier night counts toward its goal, and stays" {
-  var screen = two_messiers(one_on_the_9th)
-  _ = screen.press("p" + right + "p")
-  expect screen.night(0) == m42_then_m81
-  expect screen.night(1) == ["18:15-06:00 M81 L suggested"]
-}
-
-test "Space still counts later suggestions, and + takes none of them back" {
-  var screen = two_messiers(one_on_the_9th)
-  _ = screen.press_after(tenth_of_march, "p.")
-  march = screen.night(tenth_of_march)
-  expect screen.press_on(m42, " ").contains("All that it needs is taken or planned.")
-  _ = screen.press("+")
-  expect screen.night(0) == ["18:14-18:29 M42 R assigned"] and screen.night(tenth_of_march) == march
-}
-
-test "planning a night that has no usable time leaves nothing to save" {
-  var screen = two_messiers(one_on_the_9th)
-  _ = screen.press_after(tenth_of_march, "p.c\r\r" + right)
-  _ = screen.press_on(m81, "+.")
-  revision = screen.state.revision
-  expect screen.press("p").contains("No unfinished picture") and screen.state.revision == revision
-}
-
-test "an exposure that has begun isn't given back, even when the goal no longer needs it" {
-  var screen = two_messiers(one_on_the_9th)
-  _ = screen.press("p")
-  screen.state.set_time(garden.at(19, 16))
-  _ = screen.press_on(m42, "e0:30\r\r")
-  expect screen.press_after(-14, "P").contains("the free time. 2:55 was given back.")
-  expect screen.night(0) == ["18:14-19:19 M42 R suggested", "22:14-05:59 M81 L suggested"]
-}
-
 test "logging during the night loses no exposure" {
   var screen = under_way()
   expect screen.press("\r13\r\r\r").contains("Only 12 good")
@@ -589,17 +274,6 @@ test "the gear form starts from zeros, and takes only whole seconds up to an hou
   shown = screen.press("\r".repeat(field) + answer + "\r".repeat(4 - field))
   expect shown.contains("from 0 to 3600") and screen.state.form?.problem?.field == field
   expect screen.press("\x153600" + "\r".repeat(4 - field)).contains("Your gear is set.")
-}
-
-test "a filter's cell allows for pauses and the flip, and a target's own line doesn't" {
-  var screen = two_messiers(one_on_the_9th)
-  expect screen.column() == ["9:38", "9:35", "11:47", "11:45"]
-  expect screen.press_on(m42, my_gear).contains("108 × 300s fit in 18:14–03:52")
-  expect screen.column() == ["9:38", "9:00", "11:47", "11:00"]
-  _ = screen.press(with_a_flip)
-  expect screen.column() == ["9:38", "8:50", "11:47", "10:45"]
-  expect screen.press_on(m42, "e\r60\r").contains("425 × 60s fit")
-  expect screen.press(four_zeros).contains("578 × 60s fit")
 }
 
 test "suggestions leave gaps, and those that are too close to what she assigns give way" {
@@ -694,25 +368,6 @@ test "a timetable that's too long for the screen can be scrolled" {
   _ = screen.press("nM45\r3:47\r24\rL R G B Ha OIII SII\r0:10\r\rp")
   expect not screen.press("t").contains("escape back")
   expect screen.press("\x1b[6~\x1b[6~").contains("escape back")
-}
-
-test "a cloud drops only what it touches, and a new length divides each run's time with pauses" {
-  var screen = after_typing(my_gear)
-  expect screen.press_on(m42, " c18:35\r19:02\r").contains("5 planned exposures dropped")
-  expect screen.runs()
-    == ["18:14:00-18:35:00 4 M42 R assigned", "19:02:00-22:29:40 39 M42 R assigned"]
-
-  _ = screen.press("e\r120\r")
-  expect screen.runs()
-    == ["18:14:00-18:34:40 9 M42 R assigned", "19:02:00-22:29:20 89 M42 R assigned"]
-}
-
-test "a new length divides a whole line, but for a cloud in one of its pauses" {
-  var screen = after_typing("g120\r0\r0\r0\r")
-  expect screen.press_on(m42, "+c18:19\r18:20\r").contains("0 planned exposures dropped")
-  expect screen.sheet() == ["18:14:00–18:33:00 M42 R 3 × 300s ● assigned"]
-  _ = screen.press("e\r330\r")
-  expect screen.sheet() == ["18:20:00–18:33:00 M42 R 2 × 330s ● assigned"]
 }
 
 test "new gear moves exposures later within their lines, and one undo brings both back" {
@@ -1033,21 +688,6 @@ test "undo says which log it changed, or how many" {
   expect screen.counts(m42) == "34 good, 0 spoiled, 0 planned, 1:10 to go"
 }
 
-test "a tree's new distance is refused until its height is typed again" {
-  var screen = after_typing("")
-  expect screen.press_on(m42, "hnOak\rSE\rSW\r30\r60\r").contains("Oak is 26.6° high.")
-  expect screen.press("\x1b").contains("101 × 300s fit")
-  before = copy screen.state.plan.value
-
-  expect screen.press("he\r\r\r\r45\r").contains("Type the height again")
-  expect screen.session.focused_name() == "3" and screen.state.plan.value == before
-  expect screen.press("30\r\r").contains("Oak is 33.7° high.")
-  expect screen.press("\x1b").contains("49 × 300s fit")
-
-  expect screen.press("heElm\r\r\r\r\r").contains("Elm is 33.7° high.")
-  expect screen.press("e\r\r\r40\r\r").contains("Elm is 40° high.")
-}
-
 // She took 5 of M42's 48, stopped to wipe off dew, and has logged them at 19:16.
 fn after_dew() -> Screen {
   var screen = m42_assigned()
@@ -1172,31 +812,6 @@ test "with no gear, what she missed and the rest of its line are one line again"
   _ = screen.press("l37\r")
   expect screen.sheet()
     == ["18:14–18:39 M42 R 5 × 300s ✓ good", "19:16–22:51 M42 R 43 × 300s ● assigned"]
-}
-
-test "a new exposure length says what no longer fits, and = adds time as + does" {
-  var screen = two_messiers(one_on_the_9th)
-  _ = screen.press_on(m42, " e\r420\r")
-  expect screen.state.notice == "0:02 of what you had planned no longer fits, and is unassigned."
-  expect screen.runs() == ["18:14:00-22:12:00 34 M42 R assigned"]
-
-  _ = screen.press("=")
-  expect screen.state.notice == "M42 R has 4:12 on Sat 9 Jan."
-  expect screen.runs() == ["18:14:00-22:26:00 36 M42 R assigned"]
-}
-
-test "longer exposures that gain time from the pauses cost nothing" {
-  var screen = m42_assigned()
-  _ = screen.press("e\r1500\r")
-  expect screen.state.notice == "The goal for R is changed."
-  expect screen.runs() == ["18:14:00-22:27:00 10 M42 R assigned"]
-}
-
-test "a target's new position says what no longer fits" {
-  var screen = two_messiers(one_on_the_9th)
-  _ = screen.press_on(m42, " " + up + "e\r\r-30\r")
-  expect screen.state.notice == "1:15 of what you had planned no longer fits, and is unassigned."
-  expect screen.runs() == ["19:29:00-22:14:00 33 M42 R assigned"]
 }
 
 test "with no gear, a run that's changed under way is two lines, until gear makes them one" {

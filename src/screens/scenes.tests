@@ -1,9 +1,9 @@
-// Where the screens' tests start: the London garden, with 4 hours wanted of M42 through R and 20 of
-// M81 through L, in exposures of 300 seconds.
+// Where the screens' tests start. Most are in the London garden, with 4 hours wanted of M42 through
+// R and 20 of M81 through L, in exposures of 300 seconds.
 import ../garden
 import ../plan { Plan }
 import ../schedule { Row }
-import ./session { Screen }
+import ./session { Screen, down }
 
 pub const m42 = Row { target: 1, filter: :red }
 pub const m81 = Row { target: 2, filter: :luminance }
@@ -47,5 +47,20 @@ pub fn under_way() -> Screen {
 pub fn m42_assigned() -> Screen {
   var screen = after_typing(my_gear)
   _ = screen.press_on(m42, " ")
+  screen
+}
+
+// The hour and minute of the night of 8 January, when M42 is usable from 18:13 to 03:56 and M81
+// from 18:13 to 06:01.
+pub fn on_the_8th(hour: Int, minute: Int) -> Int { garden.at(hour, minute) - 86_400 }
+
+pub const morning_of_the_9th = on_the_8th(10, 0)
+
+// Orion was assigned from 18:14 to 23:14, and it's now the next morning.
+pub fn morning_after() -> Screen {
+  var screen = Screen(garden.two_pictures())
+  _ = screen.press(down + " ")
+  screen.state.set_time(garden.morning)
+  _ = screen.press(".")  // A key clears yesterday's notice.
   screen
 }

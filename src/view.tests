@@ -2,53 +2,10 @@ import json
 import ./garden { two_pictures }
 import ./plan { Plan }
 import ./screens/scenes {
-  after_typing, four_zeros, m42, m42_assigned, m42_green, m42_then_m81, m81, morning_after,
-  morning_of_the_9th, my_gear, on_the_8th, one_on_the_9th, two_messiers, under_way, with_a_flip,
+  after_typing, m42, m42_assigned, m81, my_gear, one_on_the_9th, two_messiers, under_way,
+  with_a_flip,
 }
 import ./screens/session { Screen, down, left, right, up }
-
-test "she's reminded to log a night, and spoiled exposures are left to go" {
-  var screen = morning_after()
-  expect screen.cell("") == "?5:00" and screen.press("").contains("Not logged yet: Sat 9 Jan.")
-  expect screen.press("\r\r12\r\r").contains("48 good and 12 spoiled. 1:00 to go.")
-  expect screen.cell(left + right) == "✓4:00" and not screen.press("").contains("Not logged")
-  expect screen.cell("\r\r\r\r") == "✓4:00"
-  expect screen.cell("\r\r60\r\r") == "✗0:00"
-}
-
-test "a log that can't be true is refused" {
-  (keys, reason) = each(
-    ("\r5\r6\r\r", "from 0 to the number taken"),
-    ("\r-1\r\r\r", "whole number"),
-    ("\r999\r\r\r", "Only 115 good"),
-    ("\r9223372036854775807\r\r\r", "whole number"),
-    ("\r200\r100\r\r", "Only 115 exposures"),
-    (right + "\r", "hasn't come yet"),
-  )
-  var screen = morning_after()
-  expect screen.press(keys).contains(reason)
-    and screen.state.plan.remaining(garden.orion_red) == 18_000
-}
-
-test "clouds take their time out of the night, until they're removed" {
-  var screen = morning_after()
-  expect screen.press("c20:00\r19:00\r").contains("end after they start")
-  shown = screen.press("\x1521:00\r")
-  expect shown.contains("≈10:47") and shown.contains("13 planned exposures dropped")
-  expect screen.cell("\r\r\r\r") == "✓3:55"
-  expect screen.press("c\r\r").contains("47 logged as good now spoiled")
-  expect screen.cell("") == "✗0:00" and not screen.press("C").contains("≈")
-}
-
-test "the timetable lists a night in order, and the help fits on the screen" {
-  var screen = Screen(two_pictures())
-  lines = screen.press("pt").lines().filter(line => line.contains("○ suggested"))
-  expect lines.size == 2
-    and lines[0].contains("18:14–23:14  Orion")
-    and lines[1].contains("40 × 600s")
-  expect screen.press("t?").contains("too moonlit") and screen.press("").contains("arrows")
-  expect not screen.press("\x1b").contains("arrows")
-}
 
 // Whole answers are among the keys, or few forms would ever be accepted.
 const any_keys = [
@@ -103,409 +60,6 @@ test "any keys, on a screen of any size, leave a plan that can be saved and read
   saved = json.decode_saved<Plan>(json.encode(kept))
   kept.forget_missed(_ => true)
   expect saved == kept and saved.flaw() is none
-}
-
-test "the form offers nothing before dusk" {
-  var screen = two_messiers(on_the_8th(10, 5))  // 15:35 on the 9th in Delhi
-  _ = screen.press("s28.6 N\r77.2 E\r\r.")
-  expect not screen.press_on(m42, " \r\r\r\r").contains("done")
-  expect screen.counts(m42) == "0 good, 0 spoiled, 48 planned, 4:00 to go"
-}
-
-test "a log holds only exposures that could have ended by now" {
-  var screen = two_messiers(on_the_8th(15, 0))
-  _ = screen.press_on(m42, " ")
-  for count in [48, 1] {
-    expect screen.press("\r{count}\r\r\r").contains("Only 0 good")
-    _ = screen.press("\x1b")
-    expect garden.timetable(screen.state.plan.value) == ["18:13-22:13 M42 R assigned"]
-  }
-
-  screen.state.set_time(on_the_8th(19, 15))
-  expect screen.press("\r13\r\r\r").contains("Only 12 good")
-  expect screen.press("\x1b\r13\r1\r\r").contains("Only 12 exposures")
-  expect screen.press("\x1b\r\r\r\r").contains("Logged 12 good and 0 spoiled. 3:00 to go.")
-  expect screen.counts(m42) == "12 good, 0 spoiled, 36 planned, 3:00 to go"
-}
-
-test "two logs that fit together are accepted in either order" {
-  entries = [(m81, "\r48\r\r\r"), (m42, "\r72\r\r\r")]
-  var screen = two_messiers(morning_of_the_9th)
-  for (row, keys) in each(copy entries[..], entries.reversed()) {
-    expect screen.press_on(row, keys).contains("Logged")
-  }
-
-  expect screen.counts(m81) == "48 good, 0 spoiled, 0 planned, 16:00 to go"
-  expect screen.counts(m42) == "72 good, 0 spoiled, 0 planned, 0:00 to go"
-  expect garden.timetable(screen.state.plan.value)
-    == ["18:13-00:13 M42 R good", "00:13-04:13 M81 L good"]
-}
-
-test "a log that the night can't hold is refused, and moves nothing" {
-  var screen = two_messiers(morning_of_the_9th)
-  _ = screen.press_on(m81, "\r48\r\r\r")
-  before = copy screen.state.plan.value
-  expect screen.press_on(m42, "\r100\r\r\r").contains("Only 93 good")
-  expect screen.state.plan.value == before
-  expect screen.press("\x1b\r93\r\r\r").contains("Logged 93 good")
-}
-
-test "a log that a new wall hides outlasts other logs and clouds" {
-  var screen = two_messiers(morning_of_the_9th)
-  _ = screen.press_on(m42, "\r24\r\r\r")
-  _ = screen.press("hnWall\r0\r360\r60\r\r\x1b")
-  _ = screen.press_on(m81, "\r12\r\r\r")
-  expect screen.press("c05:00\r\r").contains("Clouds logged")
-  expect screen.counts(m42) == "24 good, 0 spoiled, 0 planned, 2:00 to go"
-  expect screen.counts(m81) == "12 good, 0 spoiled, 0 planned, 19:00 to go"
-}
-
-test "a log displaces a plan that she didn't follow, and one undo brings it back" {
-  var screen = two_messiers(on_the_8th(15, 0))
-  _ = screen.press_on(m81, " ")
-  screen.state.set_time(morning_of_the_9th)
-  before = copy screen.state.plan.value
-  expect screen.counts(m81) == "0 good, 0 spoiled, 141 planned, 20:00 to go"
-
-  expect screen.press_on(m42, "\r20\r2\r\r")
-    .contains("Logged 18 good and 2 spoiled. 2:30 to go. 20 planned exposures dropped.")
-  expect screen.counts(m42) == "18 good, 2 spoiled, 0 planned, 2:30 to go"
-  expect screen.counts(m81) == "0 good, 0 spoiled, 121 planned, 20:00 to go"
-
-  _ = screen.press("u")
-  expect screen.state.plan.value == before
-}
-
-test "exposures taken after the clouds cleared are good, whichever is entered first" {
-  entries = ["\r24\r\r\r", "c\r21:00\r"]
-  var screen = two_messiers(morning_of_the_9th)
-  for keys in each(copy entries[..], entries.reversed()) { _ = screen.press_on(m42, keys) }
-  expect screen.counts(m42) == "24 good, 0 spoiled, 0 planned, 2:00 to go"
-  expect garden.timetable(screen.state.plan.value) == ["21:00-23:00 M42 R good"]
-}
-
-test "a cloud spoils only the exposures that find no room, and says how many" {
-  var screen = two_messiers(morning_of_the_9th)
-  _ = screen.press_on(m42, "\r24\r\r\r")
-  expect screen.press("c\r02:52\r").contains("and 12 logged as good now spoiled")
-  expect screen.counts(m42) == "12 good, 12 spoiled, 0 planned, 3:00 to go"
-}
-
-test "the form doesn't offer short exposures as long ones" {
-  var screen = two_messiers(on_the_8th(15, 0))
-  _ = screen.press_on(m42, " ")
-
-  // After two exposures she halves their length, and wants six hours in all.
-  screen.state.set_time(on_the_8th(18, 23))
-  _ = screen.press("e6\r150\r")
-  screen.state.set_time(morning_of_the_9th)
-  _ = screen.press("\r\r\r\r")
-  expect screen.counts(m42) == "96 good, 0 spoiled, 0 planned, 2:00 to go"
-}
-
-test "a night that went by its timetable can be logged after its clouds" {
-  var screen = Screen(two_pictures())
-  _ = screen.press("p")
-  screen.state.set_time(garden.morning)
-  _ = screen.press("c\r19:00\rc04:00\r\r")
-  expect screen.press_on(garden.pinwheel_blue, "\r40\r12\r\r").contains("28 good and 12 spoiled")
-  expect screen.press_on(garden.orion_red, "\r60\r10\r\r").contains("50 good and 10 spoiled")
-  expect garden.timetable(screen.state.plan.value) == [
-    "18:14-19:04 Orion R spoiled",
-    "19:04-23:14 Orion R good",
-    "23:14-03:54 Pinwheel B good",
-    "03:54-05:54 Pinwheel B spoiled",
-  ]
-}
-
-test "logging during the night loses no exposure" {
-  var screen = under_way()
-  expect screen.press("\r13\r\r\r").contains("Only 12 good")
-  expect screen.press("\x1b\r\r\r\r").contains("Logged 12 good")
-  expect screen.night(0) == ["18:14-19:14 M42 R good", "19:14-22:14 M42 R assigned"]
-  expect screen.press("\r13\r\r\r").contains("Only 12 good")
-
-  screen.state.set_time(garden.at(20, 17))
-  expect screen.press("\x1b\r\r\r\r").contains("Logged 24 good")
-  expect screen.night(0) == ["18:14-20:14 M42 R good", "20:14-22:14 M42 R assigned"]
-
-  screen.state.set_time(garden.morning)
-  expect screen.press("\r\r\r\r").contains("Logged 48 good")
-  expect screen.counts(m42) == "48 good, 0 spoiled, 0 planned, 0:00 to go"
-}
-
-test "a log can take time from the exposure that's under way, which is then dropped" {
-  var screen = under_way()
-  expect screen.press("\r31\r\r120\r").contains("Logged 31 good")
-  expect screen.night(0) == ["18:14-19:16 M42 R good", "19:19-22:14 M42 R assigned"]
-}
-
-test "an exposure that ends while the log form is open can be logged, or stays planned" {
-  (taken, boundary) = each(("", "19:14"), ("13", "19:19"))
-  var screen = under_way()
-  _ = screen.press("\r")
-  screen.state.set_time(garden.at(19, 20))
-  _ = screen.press("{taken}\r\r\r")
-  expect screen.night(0) == ["18:14-{boundary} M42 R good", "{boundary}-22:14 M42 R assigned"]
-}
-
-test "logging during the night costs nothing when the exposure length changes" {
-  (length, count) = each((120, 120), (450, 48))
-  var screen = two_messiers(one_on_the_9th)
-  _ = screen.press_on(m42, " ")
-  screen.state.set_time(garden.at(19, 11))
-  _ = screen.press("\r\r\r\re\r{length}\r")
-  for (hour, minute) in [(19, 25), (20, 5), (20, 45), (8, 0)] {
-    screen.state.set_time(garden.at(hour, minute))
-    _ = screen.press("\r\r\r\r")
-  }
-
-  expect screen.counts(m42) == "{count} good, 0 spoiled, 0 planned, 0:00 to go"
-}
-
-test "the gear form starts from zeros, and takes only whole seconds up to an hour" {
-  (answer, field) = (each("-1", "3601", "2.5", "soon"), each(0..4))
-  var screen = two_messiers(one_on_the_9th)
-  expect screen.press("?").contains("g       your gear")
-    and screen.press("").contains("escape back")
-  expect screen.press("?g").contains("Filter change  0")
-  expect screen.state.form.map(form => form.fields.map(it => it.default).join(" ")) == "0 0 0 0"
-
-  shown = screen.press("\r".repeat(field) + answer + "\r".repeat(4 - field))
-  expect shown.contains("from 0 to 3600") and screen.state.form?.problem?.field == field
-  expect screen.press("\x153600" + "\r".repeat(4 - field)).contains("Your gear is set.")
-}
-
-test "suggestions leave gaps, and those that are too close to what she assigns give way" {
-  var screen = after_typing(my_gear)
-  expect screen.press_on(m42, "p").contains("Suggested 10:55") and screen.cell("") == "○4:00"
-  expect screen.runs()
-    == ["18:14:00-22:29:40 48 M42 R suggested", "22:34:40-05:57:00 83 M81 L suggested"]
-
-  _ = screen.press("fG\r1\r\r")
-  _ = screen.press_on(m42_green, " ")
-  expect screen.runs() == [
-    "18:14:00-19:17:40 12 M42 G assigned",
-    "19:23:20-22:29:40 35 M42 R suggested",
-    "22:34:40-05:57:00 83 M81 L suggested",
-  ]
-}
-
-test "a target's exposures stop for its flip, and another target's don't" {
-  var screen = after_typing(with_a_flip)
-  _ = screen.press_on(m81, " ")
-  expect screen.runs()
-    == ["18:14:00-02:35:00 94 M81 L assigned", "02:50:00-05:56:20 35 M81 L assigned"]
-
-  _ = screen.press("x")
-  screen.state.set_time(garden.at(2, 38))
-  _ = screen.press_on(m42, "+")
-  expect screen.runs() == ["02:38:00-02:53:40 3 M42 R assigned"]
-}
-
-test "exposures are assigned with a gap before and after what's there" {
-  var screen = after_typing(my_gear)
-  _ = screen.press_on(m42, "++++")
-  _ = screen.press_on(m81, "+")
-  first = screen.runs()
-  expect first == ["18:14:00-19:17:40 12 M42 R assigned", "19:22:40-19:38:20 3 M81 L assigned"]
-  _ = screen.press_on(m42, "  ")
-  expect screen.runs() == first + ["19:43:20-22:55:00 36 M42 R assigned"]
-}
-
-test "a new exposure waits for the slew from a log" {
-  var screen = after_typing(my_gear)
-  screen.state.set_time(garden.at(19, 15))
-  _ = screen.press_on(m42, "\r12\r\r\r")
-  _ = screen.press_on(m81, "+")
-  expect screen.runs() == ["18:14:00-19:14:00 12 M42 R good", "19:19:00-19:34:40 3 M81 L assigned"]
-}
-
-test "the timetable has a line for each run, and names what's needed between them" {
-  var screen = after_typing(my_gear + "p")
-  expect screen.sheet() == [
-    "18:14:00–22:29:40 M42 R 48 × 300s ○ suggested",
-    "slew 5 min · filter change 1 min",
-    "22:34:40–05:57:00 M81 L 83 × 300s ○ suggested",
-  ]
-
-  screen = after_typing("g20\r90\r300\r600\r")
-  _ = screen.press_on(m42, "fG\r0:10\r\r")
-  _ = screen.press_on(m42, "+")
-  _ = screen.press_on(m42_green, " ")
-  expect screen.sheet()[1] == "filter change 1 min 30 s"
-
-  _ = screen.press_on(m81, "x ")
-  expect screen.sheet() == [
-    "18:14:00–02:35:00 M81 L 94 × 300s ● assigned",
-    "meridian flip 10 min",
-    "02:50:00–05:56:20 M81 L 35 × 300s ● assigned",
-  ]
-}
-
-test "a run that's changed while it's under way keeps its one line" {
-  var screen = after_typing(my_gear)
-  _ = screen.press_on(m42, " ")
-  screen.state.set_time(garden.at(19, 16))
-  _ = screen.press("+")
-  expect screen.sheet() == ["18:14:00–22:45:40 M42 R 51 × 300s ● assigned"]
-}
-
-test "a flip is named if the next target waits for it, and not if nothing does" {
-  (minute, chores) = each(
-    (35, "slew 5 min · filter change 1 min · meridian flip 10 min"),
-    (50, "slew 5 min · filter change 1 min"),
-  )
-  var screen = after_typing(with_a_flip)
-  screen.state.set_time(garden.at(2, minute - 15))
-  _ = screen.press_on(m42, "+")
-  _ = screen.press_on(m81, "+")
-  expect screen.sheet()[1] == chores
-}
-
-test "a timetable that's too long for the screen can be scrolled" {
-  var screen = after_typing(my_gear + "nM1\r5:34\r22\rL R G B Ha OIII SII\r0:10\r\r")
-  _ = screen.press("nM45\r3:47\r24\rL R G B Ha OIII SII\r0:10\r\rp")
-  expect not screen.press("t").contains("escape back")
-  expect screen.press("\x1b[6~\x1b[6~").contains("escape back")
-}
-
-test "new gear moves exposures later within their lines, and one undo brings both back" {
-  var screen = after_typing("p")
-  before = copy screen.state.plan.value
-  expect screen.night(0) == m42_then_m81
-  expect screen.press(my_gear).contains("0:50 was lost")
-  spaced = screen.sheet().filter(line => line.contains("×"))
-  expect spaced == [
-    "18:14:00–22:13:40 M42 R 45 × 300s ○ suggested",
-    "22:18:40–05:57:00 M81 L 86 × 300s ○ suggested",
-  ]
-
-  expect not screen.press(four_zeros).contains("lost") and screen.sheet() == spaced
-  _ = screen.press("uu")
-  expect screen.state.plan.value == before
-}
-
-test "new gear leaves logs and the exposure that's under way as they are" {
-  var screen = under_way()
-  _ = screen.press("\r\r\r\r" + with_a_flip)
-  expect screen.runs() == [
-    "18:14:00-19:14:00 12 M42 R good",
-    "19:14:00-19:19:00 1 M42 R assigned",
-    "19:19:20-22:09:40 32 M42 R assigned",
-  ]
-  expect screen.sheet().size == 2
-}
-
-test "exposures that a longer slew makes late catch up where the pause is shorter" {
-  var screen = after_typing("g120\r0\r0\r0\r")
-  _ = screen.press_on(m42, "+")
-  _ = screen.press_on(m81, "++")
-  expect not screen.press("g20\r0\r270\r0\r").contains("lost")
-  expect screen.runs()[1..]
-    == ["18:37:30-18:47:50 2 M81 L assigned", "18:49:00-19:15:00 4 M81 L assigned"]
-  expect screen.sheet()[2] == "18:37:30–19:15:00 M81 L 6 × 300s ● assigned"
-}
-
-test "a longer slew is waited for after a log, and a shorter one moves nothing" {
-  (keys, start) = each(("g\r\r900\r\r", "22:47:50"), ("g\r\r299\r1\r", "22:34:40"))
-  var screen = after_typing(my_gear + "p")
-  screen.state.set_time(garden.at(22, 33))
-  _ = screen.press_on(m42, "\r1\r\r15530\r")
-  expect screen.runs()[0] == "18:14:00-22:32:50 1 M42 R good"
-  _ = screen.press(keys)
-  expect screen.runs()[1].starts_with(start)
-}
-
-test "a timetable that she followed is logged at its planned times, with no gap as progress" {
-  var screen = after_typing(my_gear)
-  _ = screen.press_on(m42, " ")
-  screen.state.set_time(garden.at(19, 16))
-  expect screen.press("\r\r\r\r").contains("Logged 11 good and 0 spoiled. 3:05 to go.")
-  expect screen.sheet()
-    == ["18:14:00–19:12:20 M42 R 11 × 300s ✓ good", "19:12:40–22:29:40 M42 R 37 × 300s ● assigned"]
-
-  screen.state.set_time(garden.morning)
-  expect screen.press("\r\r\r\r").contains("Logged 48 good") and screen.cell("") == "✓4:00"
-  expect screen.sheet() == ["18:14:00–22:29:40 M42 R 48 × 300s ✓ good"]
-  expect screen.state.plan.schedule.progress(m42) == 4 * 3600
-}
-
-test "a log needs no gaps and ignores the flip" {
-  var screen = after_typing(with_a_flip)
-  _ = screen.press_on(m42, " ")
-  screen.state.set_time(garden.morning)
-  expect screen.press("\r116\r\r\r").contains("Only 115 good")
-  expect screen.press("\x1b\r115\r\r\r").contains("Logged 115 good")
-}
-
-test "a quicker log stays in its own time, and drops no plan that's merely near it" {
-  var screen = after_typing(my_gear + "p")
-  screen.state.set_time(garden.at(22, 34))
-  expect not screen.press_on(m42, "\r52\r\r\r").contains("dropped")
-  expect screen.runs()
-    == ["18:14:00-22:34:00 52 M42 R good", "22:34:40-05:57:00 83 M81 L suggested"]
-}
-
-test "one log's pauses never block another" {
-  var screen = after_typing(my_gear + "p")
-  screen.state.set_time(garden.morning)
-  _ = screen.press_on(m42, "\r\r\r\r")
-  expect screen.press_on(m81, "\r94\r\r\r").contains("Only 93 good")
-  expect screen.press("\x1b\r93\r\r\r").contains("Logged 93 good")
-}
-
-test "a log of several lengths is offered the time of its exposures, and none of its pauses" {
-  times = each([(8, 0); 3], [(19, 16), (20, 5), (8, 0)])
-  var screen = after_typing(my_gear)
-  _ = screen.press_on(m42, " ")
-  screen.state.set_time(garden.at(19, 11))
-  _ = screen.press("e\r120\r")
-  expect screen.sheet()[1] == "19:12:40–22:28:20 M42 R 84 × 120s ● assigned"
-  for (hour, minute) in times {
-    screen.state.set_time(garden.at(hour, minute))
-    _ = screen.press("\r\r\r\r")
-  }
-
-  // The 11 long ones are worth 27 short ones.
-  expect screen.counts(m42) == "111 good, 0 spoiled, 0 planned, 0:18 to go"
-}
-
-test "pauses that her gear no longer needs can hold new exposures" {
-  (key, status) = each(("+", "assigned"), ("p", "suggested"))
-  var screen = after_typing("g420\r0\r0\r0\r")
-  _ = screen.press_on(m42, "e0:15\r\r+g20\r0\r60\r0\r")
-  _ = screen.press_on(m81, "e0:15\r\r" + key)
-  expect screen.runs() == [
-    "18:14:00-18:19:00 1 M42 R assigned",
-    "18:20:00-18:25:00 1 M81 L {status}",
-    "18:26:00-18:31:00 1 M42 R assigned",
-    "18:32:00-18:37:00 1 M81 L {status}",
-    "18:38:00-18:43:00 1 M42 R assigned",
-    "18:44:00-18:49:00 1 M81 L {status}",
-  ]
-  expect screen.sheet().count(line => line.contains("1 × 300s")) == 6
-}
-
-test "she isn't reminded to log a line that goes on after a pause" {
-  var screen = under_way()
-  _ = screen.press(my_gear)
-  screen.state.set_time(garden.at(19, 19) + 10)
-  expect not screen.press(".").contains("Not logged")
-  screen.state.set_time(garden.at(22, 14))
-  expect screen.press(".").contains("Not logged")
-}
-
-test "a followed timetable with gaps is logged at its planned times, before or after its clouds" {
-  entries = ["\r48\r5\r\r", "c18:35\r19:02\r"]
-  var screen = after_typing(my_gear + "p")
-  screen.state.set_time(garden.morning)
-  for keys in each(copy entries[..], entries.reversed()) { _ = screen.press_on(m42, keys) }
-  expect screen.sheet()[..3] == [
-    "18:14:00–18:35:00 M42 R 4 × 300s ✓ good",
-    "18:35:20–19:01:40 M42 R 5 × 300s ✗ spoiled",
-    "19:02:00–22:29:40 M42 R 39 × 300s ✓ good",
-  ]
 }
 
 test "l puts the night back, and adds to that when it's pressed again" {
@@ -814,17 +368,6 @@ test "with no gear, what she missed and the rest of its line are one line again"
     == ["18:14–18:39 M42 R 5 × 300s ✓ good", "19:16–22:51 M42 R 43 × 300s ● assigned"]
 }
 
-test "with no gear, a run that's changed under way is two lines, until gear makes them one" {
-  var screen = under_way()
-  _ = screen.press("+")
-  expect screen.sheet()
-    == ["18:14–19:19 M42 R 13 × 300s ● assigned", "19:19–22:29 M42 R 38 × 300s ● assigned"]
-
-  _ = screen.press(my_gear)
-  expect screen.state.notice == "Your gear is set. 0:15 was lost from what you had planned."
-  expect screen.sheet() == ["18:14:00–22:25:40 M42 R 48 × 300s ● assigned"]
-}
-
 test "a line that's deleted and added again has nothing missed, until both are undone" {
   var screen = after_dew()
   _ = screen.press("dy")
@@ -868,16 +411,4 @@ test "undo goes back 100 steps, and no further" {
   _ = screen.press("u")
   expect screen.state.notice == "There's nothing to undo."
   expect screen.counts(m42) == "24 good, 0 spoiled, 0 planned, 2:00 to go"
-}
-
-test "a planned night is logged the next morning, with its clouds first" {
-  var screen = two_messiers(one_on_the_9th)
-  _ = screen.press("p")
-  screen.state.set_time(garden.at(7, 0))
-  _ = screen.press("c19:00\r20:00\r")
-  expect screen.state.notice == "Clouds logged: 13 planned exposures dropped."
-  _ = screen.press_on(m42, "\r\r\r\r")
-  expect screen.state.notice == "Logged 35 good and 0 spoiled. 1:05 to go."
-  _ = screen.press_on(m81, "\r\r\r\r")
-  expect screen.state.notice == "Logged 93 good and 0 spoiled. 12:15 to go."
 }

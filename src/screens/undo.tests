@@ -1,10 +1,66 @@
-// Presses drawn keys, beside a model that keeps a copy of the plan for each that's carried out.
-import ./counting { one_by_one }
-import ./garden { orion_red, pinwheel_blue, tonight }
-import ./nights
-import ./plan { Plan }
-import ./schedule { Cell }
-import ./screens/session { Screen }
+// What u takes back, and what it says. The cases come first, and then a test with drawn keys.
+import ../counting { one_by_one }
+import ../garden { orion_red, pinwheel_blue, tonight }
+import ../nights
+import ../plan { Plan }
+import ../schedule { Cell }
+import ./scenes { after_typing, m42, m81, one_on_the_9th, two_messiers }
+import ./session { Screen, left, right }
+
+// She has logged 24 of M42 on the night of the 8th, which is still selected.
+fn logged_last_night() -> Screen {
+  var screen = two_messiers(one_on_the_9th)
+  expect screen.press_on(m42, left + "\r24\r\r\r").contains("Logged 24 good")
+  screen
+}
+
+test "undoing a key that changed nothing leaves the log before it" {
+  keys = each("p", "g\r\r\r\r", "C", right + "x")
+  var screen = after_typing("p" + left)
+  _ = screen.press_on(m81, "\r30\r\r\r" + right + keys)
+  expect not screen.press("u").contains("M81 L on")
+  expect screen.counts(m81) == "30 good, 0 spoiled, 93 planned, 17:30 to go"
+
+  expect screen.press("u").contains("Undone. That removed the log of M81 L on Fri 8 Jan.")
+  expect screen.counts(m81) == "0 good, 0 spoiled, 93 planned, 20:00 to go"
+}
+
+test "undo says which log it changed, or how many" {
+  (keys, said) = each(
+    ("\r20\r\r\r", "Undone. That changed the log of M42 R on Fri 8 Jan."),
+    ("\r\r\r150\r", "Undone. That changed the log of M42 R on Fri 8 Jan."),
+    ("c\r\r", "Undone. That changed the log of M42 R on Fri 8 Jan."),
+    ("dy", "Undone. That changed 2 logs."),
+    ("c\r21:00\r", "Undone."),  // The log moved, and kept its counts.
+    ("\r\r\r\r", "Undone."),
+  )
+  var screen = after_typing(left + left)
+  _ = screen.press_on(m42, "\r10\r\r\r" + right + "\r24\r\r\r" + keys + "u")
+  expect screen.state.notice == said
+  expect screen.counts(m42) == "34 good, 0 spoiled, 0 planned, 1:10 to go"
+}
+
+test "Space that finds no room is a step for undo" {
+  var screen = logged_last_night()
+  _ = screen.press_after(42, " ")  // The Moon is full on 20 February.
+  expect screen.state.notice == "M42 R has no usable time on this night."
+
+  _ = screen.press("u")
+  expect screen.state.notice == "Undone."
+  expect screen.counts(m42) == "24 good, 0 spoiled, 0 planned, 2:00 to go"
+  _ = screen.press("u")
+  expect screen.state.notice == "Undone. That removed the log of M42 R on Fri 8 Jan."
+}
+
+test "undo goes back 100 steps, and no further" {
+  var screen = logged_last_night()
+  _ = screen.press("C".repeat(100) + "u".repeat(100))
+  expect screen.state.notice == "Undone."
+
+  _ = screen.press("u")
+  expect screen.state.notice == "There's nothing to undo."
+  expect screen.counts(m42) == "24 good, 0 spoiled, 0 planned, 2:00 to go"
+}
 
 // Keys that are carried out on any night and whatever the plan, often with nothing to show for it.
 const always_steps = [
@@ -101,6 +157,7 @@ fn expect_undone(edit screen: Screen, earlier: Plan) {
   }
 }
 
+// The model keeps a copy of the plan for each key or form that's carried out.
 test "u takes back just the last thing that was carried out, and owns up to any log" (
   turns: Turns,
 ) {

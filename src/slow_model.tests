@@ -1,5 +1,8 @@
-// Plays out a night with drawn gear, and compares each change with a slow model that knows only
-// single exposures and the ticket's words.
+// A slow model of one night, which places a single exposure at a time by the rules in README.md and
+// NOTES.md. It covers assigning, gear, new exposure lengths, missed exposures and putting the night
+// back with `l`. The tests play out drawn nights, and compare each change with it.
+//
+// Keep it apart from the code that it checks, however alike they look.
 import json { Json }
 import random { Rng }
 import zone { Zone }

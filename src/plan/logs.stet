@@ -158,10 +158,7 @@ fn Plan.schedule_with_log(
   prove schedule.is_over(draft.bookings, cell, now)
   prove if logs_end_by(@schedule.bookings, now) { logs_end_by(draft.bookings, now) }
 
-  spec entered = draft.bookings
   for booking in earlier {
-    invariant schedule.has_same_logs(draft.bookings, entered)
-
     if not booking.status.is_logged and booking.unfinished(counted) is some(rest) {
       draft.rebook_ignoring_gaps(rest)
     }

@@ -79,9 +79,14 @@ pub fn Screen.column(edit self) -> List<Text> {
   })
 }
 
-// The lines of the timetable, with single spaces between their words.
-pub fn Screen.sheet(edit self) -> List<Text> {
+// The lines of the timetable, without its frame and its keys.
+pub fn Screen.sheet_as_shown(edit self) -> List<Text> {
   inside = @press("t").lines().filter_map(line => line.split_text("│").get(1).map(it => copy it))
   _ = @press("t")
-  inside[..inside.size - 2].map(line => line.words().list().join(" "))
+  inside[..inside.size - 2].map(line => copy line.trim_prefix(" ").trim_end())
+}
+
+// The same, with single spaces between their words.
+pub fn Screen.sheet(edit self) -> List<Text> {
+  @sheet_as_shown().map(line => line.words().list().join(" "))
 }
